@@ -1,0 +1,113 @@
+// Exact fractions of any size. A teaspoon is a third of a tablespoon, and sauces are made of
+// fractions of other sauces, so any fixed number of decimals would tip some price over its step.
+import big { Nat }
+
+// A fraction that's never negative.
+pub type Ratio { numerator: Nat, denominator: Nat }
+  claim @denominator.value() > 0
+
+pub spec fn Ratio.top(self) -> Int {
+  claim result >= 0
+
+  @numerator.value()
+}
+
+pub spec fn Ratio.bottom(self) -> Int {
+  claim result > 0
+
+  @denominator.value()
+}
+
+pub fn Ratio.whole(number: Int) -> Ratio {
+  require number >= 0
+  claim result.top() == number and result.bottom() == 1
+
+  Ratio { numerator: Nat.from_u64(u64(number)), denominator: Nat.from_u64(1) }
+}
+
+pub fn Ratio.new(top: Int, bottom: Int) -> Ratio {
+  require top >= 0 and bottom > 0
+  claim result.top() * bottom == top * result.bottom()
+
+  reduced(Nat.from_u64(u64(top)), Nat.from_u64(u64(bottom)))
+}
+
+// Lowest terms keep the numbers short, and let `==` compare fractions. The library's gcd isn't
+// proved, so its answer is only used once it has been seen to divide both.
+fn reduced(numerator: Nat, denominator: Nat) -> Ratio {
+  proved require denominator.value() > 0
+  claim result.top() * denominator.value() == numerator.value() * result.bottom()
+
+  common = numerator.gcd(denominator)
+  if divide_exactly(numerator, common) is some(top)
+      and divide_exactly(denominator, common) is some(bottom) {
+    return Ratio { numerator: top, denominator: bottom }
+  }
+
+  Ratio { numerator, denominator }
+}
+
+fn divide_exactly(number: Nat, divisor: Nat) -> Nat? {
+  claim if result is some(quotient) { quotient.value() * divisor.value() == number.value() }
+
+  division = try number.div_rem(divisor)
+  if division.remainder.is_zero() { division.quotient } else { none }
+}
+
+pub fn Ratio.is_zero(self) -> Bool {
+  claim result == (@top() == 0)
+
+  @numerator.is_zero()
+}
+
+pub fn Ratio.is_below(self, other: Ratio) -> Bool {
+  claim result == (@top() * other.bottom() < other.top() * @bottom())
+
+  @numerator.mul(other.denominator).compare(other.numerator.mul(@denominator)) < 0
+}
+
+pub fn Ratio.plus(self, other: Ratio) -> Ratio {
+  spec top = @top() * other.bottom() + other.top() * @bottom()
+  claim result.top() * (@bottom() * other.bottom()) == top * result.bottom()
+
+  sum = @numerator.mul(other.denominator).add(other.numerator.mul(@denominator))
+  reduced(sum, @denominator.mul(other.denominator))
+}
+
+pub fn Ratio.times(self, other: Ratio) -> Ratio {
+  claim result.top() * (@bottom() * other.bottom()) == @top() * other.top() * result.bottom()
+
+  reduced(@numerator.mul(other.numerator), @denominator.mul(other.denominator))
+}
+
+pub fn Ratio.over(self, other: Ratio) -> Ratio {
+  require not other.is_zero()
+  claim result.top() * (@bottom() * other.top()) == @top() * other.bottom() * result.bottom()
+
+  reduced(@numerator.mul(other.denominator), @denominator.mul(other.numerator))
+}
+
+// The least whole number that isn't below this one.
+pub fn Ratio.ceiling(self) -> Ratio {
+  claim result.bottom() == 1
+  claim (result.top() - 1) * @bottom() < @top() <= result.top() * @bottom()
+
+  division = @numerator.div_rem(@denominator) else panic("a denominator is never zero")
+  extra = Nat.from_u64(if division.remainder.is_zero() { 0 } else { 1 })
+  Ratio { numerator: division.quotient.add(extra), denominator: Nat.from_u64(1) }
+}
+
+// Writes the number with exactly this many decimals. A half is rounded up.
+pub fn Ratio.to_fixed(self, places: Size) -> Text {
+  scaled = @numerator.mul(Nat.from_u64(10).pow(places))
+  division = scaled.shl(1).add(@denominator).div_rem(@denominator.shl(1))
+    else panic("a denominator is never zero")
+  digits = division.quotient.decimal().pad_start(places + 1, '0')
+  point = digits.size - places
+  if places == 0 { digits } else { "{digits[..point]}.{digits[point..]}" }
+}
+
+// This is only for drawing and sorting. No figure on the page is worked out from a float.
+pub fn Ratio.to_float(self) -> F64 {
+  @numerator.to_integer().divide_to_float(@denominator.to_integer()) else F64.max_value()
+}
