@@ -37,6 +37,7 @@ pub fn Ratio.new(top: Int, bottom: Int) -> Ratio {
 fn reduced(numerator: Nat, denominator: Nat) -> Ratio {
   proved require denominator.value() > 0
   claim result.top() * denominator.value() == numerator.value() * result.bottom()
+  claim (result.top() > 0) == (numerator.value() > 0)
 
   common = numerator.gcd(denominator)
   if divide_exactly(numerator, common) is some(top)
@@ -76,6 +77,7 @@ pub fn Ratio.plus(self, other: Ratio) -> Ratio {
 
 pub fn Ratio.times(self, other: Ratio) -> Ratio {
   claim result.top() * (@bottom() * other.bottom()) == @top() * other.top() * result.bottom()
+  claim (result.top() > 0) == (@top() > 0 and other.top() > 0)
 
   reduced(@numerator.mul(other.numerator), @denominator.mul(other.denominator))
 }
@@ -83,6 +85,7 @@ pub fn Ratio.times(self, other: Ratio) -> Ratio {
 pub fn Ratio.over(self, other: Ratio) -> Ratio {
   require not other.is_zero()
   claim result.top() * (@bottom() * other.top()) == @top() * other.bottom() * result.bottom()
+  claim (result.top() > 0) == (@top() > 0)
 
   reduced(@numerator.mul(other.denominator), @denominator.mul(other.numerator))
 }
