@@ -90,14 +90,27 @@ pub fn Ratio.over(self, other: Ratio) -> Ratio {
   reduced(@numerator.mul(other.denominator), @denominator.mul(other.numerator))
 }
 
-// The least whole number that isn't below this one.
-pub fn Ratio.ceiling(self) -> Ratio {
-  claim result.bottom() == 1
-  claim (result.top() - 1) * @bottom() < @top() <= result.top() * @bottom()
+// Multiplies by `top / bottom` and rounds up. Returns none if that's too large for an Int.
+pub fn Ratio.times_rounded_up(self, top: Int, bottom: Int) -> Int? {
+  require top >= 0 and bottom > 0
+  spec above = @top() * top
+  spec below = @bottom() * bottom
+  claim if result is some(whole) { whole >= 0 and (whole - 1) * below < above <= whole * below }
+  claim if result is none { above > Int.max_value() * below }
 
-  division = @numerator.div_rem(@denominator) else panic("a denominator is never zero")
-  extra = Nat.from_u64(if division.remainder.is_zero() { 0 } else { 1 })
-  Ratio { numerator: division.quotient.add(extra), denominator: Nat.from_u64(1) }
+  dividend = @numerator.mul(Nat.from_u64(u64(top)))
+  divide_rounding_up(dividend, @denominator.mul(Nat.from_u64(u64(bottom))))
+}
+
+fn divide_rounding_up(dividend: Nat, divisor: Nat) -> Int? {
+  spec above = dividend.value()
+  spec below = divisor.value()
+  claim if result is some(whole) { whole >= 0 and (whole - 1) * below < above <= whole * below }
+  claim if result is none { above > Int.max_value() * below }
+
+  division = dividend.div_rem(divisor) else panic("a denominator is never zero")
+  whole = try division.quotient.to_integer().to_int()
+  if division.remainder.is_zero() { whole } else { whole.checked_add(1) }
 }
 
 // Writes the number with exactly this many decimals. A half is rounded up.

@@ -3,14 +3,14 @@ type Divisor = u16 where it > 0
 test "three thirds are exactly one" {
   third = Ratio(1, 3)
   expect third.plus(third).plus(third) == Ratio.whole(1)
-  expect third.times(Ratio.whole(3)).ceiling() == Ratio.whole(1)
+  expect third.times_rounded_up(3, 1) == 1
 }
 
 test "fractions agree with whole numbers" (a: u16, b: Divisor, c: Divisor, d: Divisor) {
   (left, right) = (Ratio(a, b), Ratio(c, d))
   expect left.plus(right) == Ratio(Int(a) * d + Int(c) * b, Int(b) * d)
   expect left.times(right).over(right) == left
-  expect left.ceiling() == Ratio.whole(Int(a).ceil_div(b))
+  expect left.times_rounded_up(c, d) == (Int(a) * c).ceil_div(Int(b) * d)
 }
 
 test "a half is rounded up, and only when it's written" {
