@@ -1,4 +1,4 @@
-fn measure(top: Int, unit: Unit) -> Measure { Measure { amount: Amount { top }, unit } }
+import ./examples { measure }
 
 test "each unit is the right multiple of a smaller one" {
   multiples: [(Unit, Int, Unit)] = [

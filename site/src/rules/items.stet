@@ -1,0 +1,91 @@
+// What a cook writes down: ingredients as they're bought, and recipes.
+import json { Json }
+import ./amount { Amount }
+import ./pricing { Margin, Price, Rounding }
+import ./units { Conversions, Measure, Unit }
+
+pub type Id = Text
+
+pub table Pack | plural: Str {
+  pack         | "packs"
+  bag          | "bags"
+  bottle       | "bottles"
+  box          | "boxes"
+  bunch        | "bunches"
+  can          | "cans"
+  carton       | "cartons"
+  case         | "cases"
+  jar          | "jars"
+  jug          | "jugs"
+  sack         | "sacks"
+  tub          | "tubs"
+}
+
+// The percent of a purchase that's thrown away, as peel, bone or stalk.
+pub type Trim = Int where 0 <= it <= 99
+
+pub data Ingredient {
+  name: Text,
+  pack: Pack,
+  contents: Measure,
+  price: Price?,
+  trim: Trim = 0,
+  conversions: Conversions = Conversions {},
+}
+
+// With no unit, it counts whole packs of an ingredient, or whole batches of a recipe.
+pub data Quantity { amount: Amount, unit: Unit? }
+
+pub data Line { key id: Text, item: Id, quantity: Quantity }
+
+pub type Portions = Int where 1 <= it <= 999_999, "Enter a whole number of portions."
+
+pub data Dish {
+  portions: Portions,
+  target_margin: Margin = 70,
+  rounding: Rounding = :half_dollar,
+  menu_price: Price? = none,
+}
+
+// Anything that's made in house to go into other recipes, so a stock or a dough is one too.
+pub data Sauce { makes: Measure, conversions: Conversions = Conversions {} }
+
+pub type Role = dish(Dish) | sauce(Sauce)
+pub Role is Json { tag = :member("type") }
+
+pub data Recipe { name: Text, role: Role, lines: List<Line> = [] }
+
+pub type Item = ingredient(Ingredient) | recipe(Recipe)
+pub Item is Json { tag = :member("type") }
+
+pub fn Item.title(self) -> Str {
+  match self {
+    :ingredient(ingredient) => ingredient.name
+    :recipe(recipe) => recipe.name
+  }
+}
+
+pub fn Item.lines(self) -> [Line] {
+  match self {
+    :ingredient(_) => []
+    :recipe(recipe) => recipe.lines
+  }
+}
+
+// How much there is in one pack, or in one batch.
+pub fn Item.whole(self) -> Measure {
+  match self {
+    :ingredient(ingredient) => ingredient.contents
+    :recipe(recipe) => match recipe.role {
+      :dish(dish) => Measure { amount: Amount { top: dish.portions }, unit: :piece }
+      :sauce(sauce) => sauce.makes
+    }
+  }
+}
+
+pub fn Item.conversions(self) -> Conversions {
+  match self {
+    :ingredient(ingredient) => ingredient.conversions
+    :recipe(recipe) => if recipe.role is :sauce(sauce) { sauce.conversions } else { Conversions {} }
+  }
+}

@@ -1,0 +1,144 @@
+// All of a cook's ingredients and recipes, kept so that no recipe can contain itself.
+import ./items { Id, Item }
+
+pub type Items = Map<Id, Item>
+
+// A loop lists the recipes on the way from one back to itself, with that one at both ends.
+pub type Refusal = looped(List<Id>) | missing(Id)
+
+// Whatever a recipe uses exists, and ranks below it. Ranks can't fall for ever, so there's no loop.
+pub type Kitchen { pub readonly items: Items, ranks: Map<Id, Size> }
+  claim every id, _ in @items { @ranks.has(id) }
+  claim are_ranked(@items, @ranks)
+
+spec fn are_ranked(items: Items, ranks: Map<Id, Size>) -> Bool {
+  every id, rank in ranks {
+    rank < ranks.size
+      and items.get(id) is some(item)
+      and every line in item.lines() { ranks.get(line.item) is some(lower) and lower < rank }
+  }
+}
+
+pub spec fn Kitchen.rank(self, id: Id) -> Int { @ranks.get(id) else 0 }
+
+pub spec fn has_line_for(items: Items, user: Id, used: Id) -> Bool {
+  items.get(user) is some(item) and any line in item.lines() { line.item == used }
+}
+
+// Each one in the chain has a line for the next.
+pub spec fn is_chain(items: Items, chain: [Id]) -> Bool {
+  every i in 1..chain.size { has_line_for(items, chain[i - 1], chain[i]) }
+}
+
+spec fn is_loop(items: Items, chain: [Id]) -> Bool {
+  chain.size > 1 and is_chain(items, chain) and chain[0] == chain[chain.size - 1]
+}
+
+pub proof fn no_recipe_contains_itself(kitchen: Kitchen, chain: [Id]) {
+  claim not is_loop(kitchen.items, chain)
+
+  if is_loop(kitchen.items, chain) { ranks_fall_along(kitchen, chain, chain.size - 1) }
+}
+
+proof fn ranks_fall_along(kitchen: Kitchen, chain: [Id], at: Int) {
+  require is_chain(kitchen.items, chain) and 0 < at < chain.size
+  claim kitchen.rank(chain[at]) < kitchen.rank(chain[0])
+
+  if at > 1 { ranks_fall_along(kitchen, chain, at - 1) }
+}
+
+pub fn Kitchen.empty() -> Kitchen { Kitchen { items: Map(), ranks: Map() } }
+
+pub fn Kitchen.from_items(take items: Items) -> Kitchen {
+  claim if succeeds { identical(result.items, items) }
+
+  // Nothing is refused without cause.
+  claim if fails :looped(chain) { is_loop(items, chain) }
+  claim if fails :missing(id) {
+    not items.has(id) and any user: Id { has_line_for(items, user, id) }
+  }
+
+  var ranks = Map<Id, Size>()
+  for id, item in items {
+    if not ranks.has(id) { add_ranks(items, id, item, [id], edit ranks) }
+  }
+
+  Kitchen { items, ranks }
+}
+
+// Ranks an item after all that it uses. `path` is the recipes that led here, and ends with `id`.
+fn add_ranks(items: Items, id: Id, item: Item, path: [Id], edit ranks: Map<Id, Size>)
+    fails Refusal {
+  proved require items.get(id) == item and path.last() == id and is_chain(items, path)
+  proved require are_ranked(items, ranks) and every above in path { not ranks.has(above) }
+  claim are_ranked(items, ranks)
+  claim every other, _ in old ranks { ranks.has(other) }
+  claim every above in path { above == id or not ranks.has(above) }
+  claim if succeeds { ranks.has(id) }
+  claim if fails :looped(chain) { is_loop(items, chain) }
+  claim if fails :missing(used) {
+    not items.has(used) and any user: Id { has_line_for(items, user, used) }
+  }
+
+  for at, line in item.lines() {
+    invariant are_ranked(items, ranks)
+    invariant every above in path { not ranks.has(above) }
+    invariant every done in item.lines()[..at] { ranks.has(done.item) }
+
+    if ranks.has(line.item) { continue }
+    used = items.get(line.item) else fail Refusal.missing(line.item)
+    longer = path + [line.item]
+    if path.find(line.item) is some(start) { fail Refusal.looped(longer[start..]) }
+    add_ranks(items, line.item, used, longer, edit ranks)
+  }
+
+  ranks[id] = ranks.size
+}
+
+// Adds an item, or replaces the one that has this id.
+pub fn Kitchen.put(edit self, id: Id, item: Item) {
+  claim if fails { identical(self, old self) } else { @items.get(id) == item }
+  claim every other: Id { other == id or @items.get(other) == (old @items).get(other) }
+
+  var changed = @items
+  changed[id] = item
+  self = Kitchen.from_items(changed)
+}
+
+// Fails while any recipe uses the item.
+pub fn Kitchen.remove(edit self, id: Id) {
+  claim if fails { identical(self, old self) } else { not @items.has(id) }
+  claim every other: Id { other == id or @items.get(other) == (old @items).get(other) }
+
+  var changed = @items
+  _ = changed.swap_remove(id)
+  self = Kitchen.from_items(changed)
+}
+
+// For an id that came from this kitchen, as a line's does.
+pub fn Kitchen.item(self, id: Str) -> read Item { @items.get(id) else panic("no item has this id") }
+
+// Every recipe that the item ends up in, however many sauces lie between.
+pub fn Kitchen.users_of(self, id: Str) -> Set<Id> {
+  var users = Set<Id>()
+
+  // The ranks are in rising order, so a recipe comes after all that it uses.
+  for candidate, _ in @ranks {
+    if @item(candidate).lines().any(line => line.item == id or users.has(line.item)) {
+      users.add(candidate)
+    }
+  }
+
+  users
+}
+
+// A saved kitchen is ranked again as it's read, so not even a file can bring in a loop.
+pub Kitchen is StandIn {
+  rejection = "has a recipe that contains itself, or uses something that's missing"
+
+  fn stand_in(self) -> Items { @items }
+
+  fn from_stand_in(take items: Items) -> Kitchen? {
+    Kitchen.from_items(items) catch _ { none }
+  }
+}
