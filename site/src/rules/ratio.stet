@@ -1,6 +1,7 @@
 // Exact fractions of any size. A teaspoon is a third of a tablespoon, and sauces are made of
 // fractions of other sauces, so any fixed number of decimals would tip some price over its step.
 import big { Nat }
+import ./fraction { Fraction }
 
 // A fraction that's never negative.
 pub type Ratio { numerator: Nat, denominator: Nat }
@@ -17,6 +18,8 @@ pub spec fn Ratio.bottom(self) -> Int {
 
   @denominator.value()
 }
+
+pub spec fn Ratio.value(self) -> Fraction { Fraction { top: @top(), bottom: @bottom() } }
 
 pub fn Ratio.whole(number: Int) -> Ratio {
   require number >= 0
@@ -68,15 +71,14 @@ pub fn Ratio.is_below(self, other: Ratio) -> Bool {
 }
 
 pub fn Ratio.plus(self, other: Ratio) -> Ratio {
-  spec top = @top() * other.bottom() + other.top() * @bottom()
-  claim result.top() * (@bottom() * other.bottom()) == top * result.bottom()
+  claim result.value().equals(@value().plus(other.value()))
 
   sum = @numerator.mul(other.denominator).add(other.numerator.mul(@denominator))
   reduced(sum, @denominator.mul(other.denominator))
 }
 
 pub fn Ratio.times(self, other: Ratio) -> Ratio {
-  claim result.top() * (@bottom() * other.bottom()) == @top() * other.top() * result.bottom()
+  claim result.value().equals(@value().times(other.value()))
   claim (result.top() > 0) == (@top() > 0 and other.top() > 0)
 
   reduced(@numerator.mul(other.numerator), @denominator.mul(other.denominator))

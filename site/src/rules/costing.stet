@@ -1,0 +1,127 @@
+// What a pack, a line and a batch cost.
+import ./fraction
+import ./items { Id, Ingredient, Item, Quantity }
+import ./kitchen { Kitchen }
+import ./pricing
+import ./ratio { Ratio }
+import ./meaning {
+  are_first_lines_known, cost_of_first_lines, is_fully_known, lacks_conversion, true_cost,
+}
+import ./units { Measure }
+
+// An incomplete cost has only the part that's known, so the real one is at least that much.
+pub data Cost { known: Ratio, is_complete: Bool }
+
+// The cost of one whole pack or batch of each item.
+pub type Costs = Map<Id, Cost>
+
+fn Cost.unknown() -> Cost { Cost { known: Ratio.whole(0), is_complete: false } }
+
+pub fn Cost.plus(self, other: Cost) -> Cost {
+  Cost { known: @known.plus(other.known), is_complete: @is_complete and other.is_complete }
+}
+
+pub fn Cost.times(self, share: Ratio) -> Cost {
+  Cost { known: @known.times(share), is_complete: @is_complete }
+}
+
+// A cook weighs or spoons what's left after trimming, but counts onions and bunches as they come.
+pub fn is_measured_after_trim(quantity: Quantity) -> Bool {
+  quantity.unit is some(unit) and unit.kind != :count
+}
+
+pub fn usable_part(ingredient: Ingredient) -> Ratio {
+  claim result.top() > 0
+
+  Ratio(100 - ingredient.trim, 100)
+}
+
+// How many packs or batches of the item a quantity uses up, counting what's thrown away.
+pub fn share_of(item: Item, quantity: Quantity) -> Ratio? {
+  claim if result is some(share) { share.top() > 0 }
+  claim (result is none) == lacks_conversion(item, quantity)
+
+  unit = quantity.unit else return quantity.amount.ratio()
+  whole = item.whole()
+  needed =
+    try item.conversions().convert(Measure { amount: quantity.amount, unit }, whole.unit.kind)
+  share = needed.over(whole.in_base_units())
+  if item is :ingredient(ingredient) and is_measured_after_trim(quantity) {
+    share.over(usable_part(ingredient))
+  } else {
+    share
+  }
+}
+
+// A recipe with no lines isn't free. It just hasn't been written yet.
+pub fn cost_before_lines(item: Item) -> Cost {
+  match item {
+    :ingredient(ingredient) => {
+      price = ingredient.price else return Cost.unknown()
+      Cost { known: pricing.exact(price), is_complete: true }
+    }
+    :recipe(recipe) => Cost { known: Ratio.whole(0), is_complete: not recipe.lines.is_empty() }
+  }
+}
+
+// Each sauce is costed once, however many recipes it's in.
+pub fn cost_everything(kitchen: Kitchen) -> Costs {
+  claim every id, _ in kitchen.items {
+    result.get(id) is some(cost) and is_right(cost, kitchen, id)
+  }
+
+  var costs = Costs()
+  for id, _ in kitchen.items { _ = add_cost(kitchen, id, edit costs) }
+  costs
+}
+
+spec fn is_right(cost: Cost, kitchen: Kitchen, id: Id) -> Bool {
+  kitchen.items.has(id)
+    and cost.known.value().equals(true_cost(kitchen, id))
+    and cost.is_complete == is_fully_known(kitchen, id)
+}
+
+fn add_cost(kitchen: Kitchen, id: Id, edit costs: Costs) -> Cost {
+  proved require kitchen.items.has(id)
+  proved require every done, cost in costs { is_right(cost, kitchen, done) }
+  claim is_right(result, kitchen, id) and costs.has(id)
+  claim every done, cost in costs { is_right(cost, kitchen, done) }
+  claim every done, _ in old costs { costs.has(done) }
+
+  if costs.get(id) is some(cost) { return cost }
+
+  item = kitchen.item(id)
+  var total = cost_before_lines(item)
+  for at, line in item.lines() {
+    invariant every done, cost in costs { is_right(cost, kitchen, done) }
+    invariant total.known.value().equals(cost_of_first_lines(kitchen, id, at))
+    invariant total.is_complete == are_first_lines_known(kitchen, id, at)
+
+    whole = add_cost(kitchen, line.item, edit costs)
+    share = share_of(kitchen.item(line.item), line.quantity) else {
+      total.is_complete = false
+      continue
+    }
+
+    part = whole.times(share)
+    sum = total.plus(part)
+    proof fraction.same_sum(
+      total.known.value(),
+      whole.known.value(),
+      share.value(),
+      part.known.value(),
+      sum.known.value(),
+      cost_of_first_lines(kitchen, id, at),
+      true_cost(kitchen, line.item),
+    )
+    total = sum
+  }
+
+  costs[id] = total
+  total
+}
+
+// For an id from the kitchen that was costed.
+pub fn whole_cost(costs: Costs, id: Str) -> read Cost {
+  costs.get(id) else panic("every item has a cost")
+}
