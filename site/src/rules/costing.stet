@@ -1,11 +1,11 @@
 // What a pack, a line and a batch cost.
-import ./fraction
 import ./items { Id, Ingredient, Item, Quantity }
 import ./kitchen { Kitchen }
 import ./pricing
 import ./ratio { Ratio }
 import ./meaning {
   are_first_lines_known, cost_of_first_lines, is_fully_known, lacks_conversion, true_cost,
+  true_share,
 }
 import ./units { Measure }
 
@@ -38,8 +38,8 @@ pub fn usable_part(ingredient: Ingredient) -> Ratio {
 
 // How many packs or batches of the item a quantity uses up, counting what's thrown away.
 pub fn share_of(item: Item, quantity: Quantity) -> Ratio? {
-  claim if result is some(share) { share.top() > 0 }
   claim (result is none) == lacks_conversion(item, quantity)
+  claim if result is some(share) { share.equals(true_share(item, quantity)) }
 
   unit = quantity.unit else return quantity.amount.ratio()
   whole = item.whole()
@@ -77,7 +77,7 @@ pub fn cost_everything(kitchen: Kitchen) -> Costs {
 
 spec fn is_right(cost: Cost, kitchen: Kitchen, id: Id) -> Bool {
   kitchen.items.has(id)
-    and cost.known.value().equals(true_cost(kitchen, id))
+    and cost.known.equals(true_cost(kitchen, id))
     and cost.is_complete == is_fully_known(kitchen, id)
 }
 
@@ -94,27 +94,14 @@ fn add_cost(kitchen: Kitchen, id: Id, edit costs: Costs) -> Cost {
   var total = cost_before_lines(item)
   for at, line in item.lines() {
     invariant every done, cost in costs { is_right(cost, kitchen, done) }
-    invariant total.known.value().equals(cost_of_first_lines(kitchen, id, at))
+    invariant total.known.equals(cost_of_first_lines(kitchen, id, at))
     invariant total.is_complete == are_first_lines_known(kitchen, id, at)
 
     whole = add_cost(kitchen, line.item, edit costs)
-    share = share_of(kitchen.item(line.item), line.quantity) else {
-      total.is_complete = false
-      continue
+    match share_of(kitchen.item(line.item), line.quantity) {
+      some(share) => total = total.plus(whole.times(share))
+      none => total.is_complete = false
     }
-
-    part = whole.times(share)
-    sum = total.plus(part)
-    proof fraction.same_sum(
-      total.known.value(),
-      whole.known.value(),
-      share.value(),
-      part.known.value(),
-      sum.known.value(),
-      cost_of_first_lines(kitchen, id, at),
-      true_cost(kitchen, line.item),
-    )
-    total = sum
   }
 
   costs[id] = total

@@ -6,6 +6,10 @@ pub spec fn Fraction.equals(self, other: Fraction) -> Bool {
   @top * other.bottom == other.top * @bottom
 }
 
+pub spec fn Fraction.is_below(self, other: Fraction) -> Bool {
+  @top * other.bottom < other.top * @bottom
+}
+
 pub spec fn Fraction.plus(self, other: Fraction) -> Fraction {
   Fraction { top: @top * other.bottom + other.top * @bottom, bottom: @bottom * other.bottom }
 }
@@ -14,34 +18,82 @@ pub spec fn Fraction.times(self, other: Fraction) -> Fraction {
   Fraction { top: @top * other.top, bottom: @bottom * other.bottom }
 }
 
+pub spec fn Fraction.over(self, other: Fraction) -> Fraction {
+  require other.top > 0
+
+  Fraction { top: @top * other.bottom, bottom: @bottom * other.top }
+}
+
 proof fn equality_carries(a: Fraction, b: Fraction, c: Fraction) {
   claim if a.equals(b) and b.equals(c) { a.equals(c) }
 }
 
-proof fn equals_add_alike(a: Fraction, b: Fraction, c: Fraction, d: Fraction) {
-  claim if a.equals(c) and b.equals(d) { a.plus(b).equals(c.plus(d)) }
+// The next three say that it makes no difference whether fractions are in their lowest terms.
+pub proof fn same_sum(x: Fraction, y: Fraction, answer: Fraction, a: Fraction, b: Fraction) {
+  require answer.equals(x.plus(y))
+  claim if x.equals(a) and y.equals(b) { answer.equals(a.plus(b)) }
+
+  if x.equals(a) and y.equals(b) {
+    prove x.plus(y).equals(a.plus(b))
+    equality_carries(answer, x.plus(y), a.plus(b))
+  }
 }
 
-proof fn equals_scale_alike(a: Fraction, b: Fraction, factor: Fraction) {
-  claim if a.equals(b) { a.times(factor).equals(b.times(factor)) }
+pub proof fn same_product(x: Fraction, y: Fraction, answer: Fraction, a: Fraction, b: Fraction) {
+  require answer.equals(x.times(y))
+  claim if x.equals(a) and y.equals(b) { answer.equals(a.times(b)) }
+
+  if x.equals(a) and y.equals(b) {
+    prove x.times(y).equals(a.times(b))
+    equality_carries(answer, x.times(y), a.times(b))
+  }
 }
 
-// Reducing the fractions along the way doesn't change `a + b * factor`.
-pub proof fn same_sum(
-  like_a: Fraction,
-  like_b: Fraction,
-  factor: Fraction,
-  product: Fraction,
-  sum: Fraction,
+pub proof fn same_quotient(x: Fraction, y: Fraction, answer: Fraction, a: Fraction, b: Fraction) {
+  require y.top > 0 and answer.equals(x.over(y))
+  claim if x.equals(a) and y.equals(b) { b.top > 0 and answer.equals(a.over(b)) }
+
+  if x.equals(a) and y.equals(b) {
+    prove b.top > 0 and x.over(y).equals(a.over(b))
+    equality_carries(answer, x.over(y), a.over(b))
+  }
+}
+
+// `a + b * factor` rises if either term does, so long as neither falls.
+pub proof fn sum_rises(
   a: Fraction,
   b: Fraction,
+  new_a: Fraction,
+  new_b: Fraction,
+  factor: Fraction,
 ) {
-  require like_a.equals(a) and like_b.equals(b)
-  require product.equals(like_b.times(factor)) and sum.equals(like_a.plus(product))
-  claim sum.equals(a.plus(b.times(factor)))
+  spec sum = a.plus(b.times(factor))
+  spec new_sum = new_a.plus(new_b.times(factor))
 
-  equals_scale_alike(like_b, b, factor)
-  equality_carries(product, like_b.times(factor), b.times(factor))
-  equals_add_alike(like_a, product, a, b.times(factor))
-  equality_carries(sum, like_a.plus(product), a.plus(b.times(factor)))
+  require factor.top > 0 and not new_a.is_below(a) and not new_b.is_below(b)
+
+  claim not new_sum.is_below(sum)
+  claim if a.is_below(new_a) or b.is_below(new_b) { sum.is_below(new_sum) }
+
+  scaling_keeps_order(b, new_b, factor)
+  scaling_keeps_order(new_b, b, factor)
+  adding_keeps_order(a, b.times(factor), new_a, new_b.times(factor))
 }
+
+proof fn scaling_keeps_order(a: Fraction, b: Fraction, factor: Fraction) {
+  require factor.top > 0
+  claim a.times(factor).is_below(b.times(factor)) == a.is_below(b)
+}
+
+proof fn adding_keeps_order(a: Fraction, b: Fraction, new_a: Fraction, new_b: Fraction) {
+  require not new_a.is_below(a) and not new_b.is_below(b)
+  claim not new_a.plus(new_b).is_below(a.plus(b))
+  claim if a.is_below(new_a) or b.is_below(new_b) { a.plus(b).is_below(new_a.plus(new_b)) }
+
+  first = rise(a, new_a) * (b.bottom * new_b.bottom)
+  second = rise(b, new_b) * (a.bottom * new_a.bottom)
+  prove rise(a.plus(b), new_a.plus(new_b)) == first + second
+  prove first >= rise(a, new_a) and second >= rise(b, new_b)
+}
+
+spec fn rise(from: Fraction, to: Fraction) -> Int { to.top * from.bottom - from.top * to.bottom }

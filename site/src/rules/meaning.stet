@@ -1,9 +1,10 @@
 // What a cost means, for the proofs. It goes all the way down to today's prices every time, and
 // remembers nothing on the way. None of this runs, and costing.stet is proved to agree with it.
-import ./costing { share_of }
+import ./amount { Amount }
 import ./fraction { Fraction }
 import ./items { Id, Item, Quantity }
 import ./kitchen { Kitchen }
+import ./units { Conversions, Kind, Measure }
 
 pub spec fn true_cost(kitchen: Kitchen, id: Id) -> Fraction {
   require kitchen.items.has(id)
@@ -23,8 +24,57 @@ pub spec fn cost_of_first_lines(kitchen: Kitchen, id: Id, count: Int) -> Fractio
 
   line = kitchen.items[id].lines()[count - 1]
   earlier = cost_of_first_lines(kitchen, id, count - 1)
-  share = share_of(kitchen.items[line.item], line.quantity) else return earlier
-  earlier.plus(true_cost(kitchen, line.item).times(share.value()))
+  used = kitchen.items[line.item]
+  if lacks_conversion(used, line.quantity) { return earlier }
+  earlier.plus(true_cost(kitchen, line.item).times(true_share(used, line.quantity)))
+}
+
+// The packs or batches that a quantity uses up.
+pub spec fn true_share(item: Item, quantity: Quantity) -> Fraction {
+  require not lacks_conversion(item, quantity)
+  claim result.top > 0
+
+  unit = quantity.unit else return true_amount(quantity.amount)
+  measure = Measure { amount: quantity.amount, unit }
+  untrimmed = true_conversion(item.conversions(), measure, item.whole().unit.kind)
+    .over(true_size(item.whole()))
+  if item is :ingredient(ingredient) and unit.kind is :weight | :volume {
+    untrimmed.over(Fraction { top: 100 - ingredient.trim, bottom: 100 })
+  } else {
+    untrimmed
+  }
+}
+
+pub spec fn true_conversion(stated: Conversions, measure: Measure, to: Kind) -> Fraction {
+  require measure.unit.kind == to or (stated.can_weigh(measure.unit.kind) and stated.can_weigh(to))
+  claim result.top > 0
+
+  if measure.unit.kind == to { return true_size(measure) }
+  true_size(measure).times(true_grams(stated, measure.unit.kind)).over(true_grams(stated, to))
+}
+
+pub spec fn true_grams(stated: Conversions, kind: Kind) -> Fraction {
+  require stated.can_weigh(kind)
+  claim result.top > 0
+
+  if kind == :volume and stated.density is some(density) {
+    true_size(density.weight).over(true_size(density.volume))
+  } else if kind == :count and stated.piece_weight is some(weight) {
+    true_size(weight)
+  } else {
+    Fraction { top: 1, bottom: 1 }
+  }
+}
+
+pub spec fn true_size(measure: Measure) -> Fraction {
+  claim result.top > 0
+
+  true_amount(measure.amount)
+    .times(Fraction { top: measure.unit.size.units, bottom: 100_000_000_000 })
+}
+
+pub spec fn true_amount(amount: Amount) -> Fraction {
+  Fraction { top: amount.top, bottom: amount.bottom }
 }
 
 pub spec fn cents_paid(item: Item) -> Int {

@@ -1,4 +1,5 @@
 // From the cost of a portion to a price for the menu.
+import ./fraction { Fraction }
 import ./ratio { Ratio }
 
 const trillion = 1_000_000_000_000
@@ -19,7 +20,7 @@ pub table Rounding | label: Str       | step: Int | short: Int {
 }
 
 pub fn exact(price: Price) -> Ratio {
-  claim result.top() * 100 == price.units * result.bottom()
+  claim result.equals(Fraction { top: price.units, bottom: 100 })
 
   Ratio(price.units, 100)
 }

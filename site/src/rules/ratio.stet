@@ -21,6 +21,12 @@ pub spec fn Ratio.bottom(self) -> Int {
 
 pub spec fn Ratio.value(self) -> Fraction { Fraction { top: @top(), bottom: @bottom() } }
 
+pub spec fn Ratio.equals(self, other: Fraction) -> Bool {
+  opaque
+
+  @value().equals(other)
+}
+
 pub fn Ratio.whole(number: Int) -> Ratio {
   require number >= 0
   claim result.top() == number and result.bottom() == 1
@@ -30,7 +36,8 @@ pub fn Ratio.whole(number: Int) -> Ratio {
 
 pub fn Ratio.new(top: Int, bottom: Int) -> Ratio {
   require top >= 0 and bottom > 0
-  claim result.top() * bottom == top * result.bottom()
+  claim result.equals(Fraction { top, bottom })
+  claim (result.top() > 0) == (top > 0)
 
   reduced(Nat.from_u64(u64(top)), Nat.from_u64(u64(bottom)))
 }
@@ -71,14 +78,27 @@ pub fn Ratio.is_below(self, other: Ratio) -> Bool {
 }
 
 pub fn Ratio.plus(self, other: Ratio) -> Ratio {
-  claim result.value().equals(@value().plus(other.value()))
+  claim every a: Fraction {
+    every b: Fraction {
+      if @equals(a) and other.equals(b) { result.equals(a.plus(b)) }
+    }
+  } by {
+    fraction.same_sum(@value(), other.value(), result.value(), a, b)
+  }
 
   sum = @numerator.mul(other.denominator).add(other.numerator.mul(@denominator))
   reduced(sum, @denominator.mul(other.denominator))
 }
 
 pub fn Ratio.times(self, other: Ratio) -> Ratio {
-  claim result.value().equals(@value().times(other.value()))
+  claim every a: Fraction {
+    every b: Fraction {
+      if @equals(a) and other.equals(b) { result.equals(a.times(b)) }
+    }
+  } by {
+    fraction.same_product(@value(), other.value(), result.value(), a, b)
+  }
+
   claim (result.top() > 0) == (@top() > 0 and other.top() > 0)
 
   reduced(@numerator.mul(other.numerator), @denominator.mul(other.denominator))
@@ -86,7 +106,14 @@ pub fn Ratio.times(self, other: Ratio) -> Ratio {
 
 pub fn Ratio.over(self, other: Ratio) -> Ratio {
   require not other.is_zero()
-  claim result.top() * (@bottom() * other.top()) == @top() * other.bottom() * result.bottom()
+  claim every a: Fraction {
+    every b: Fraction {
+      if @equals(a) and other.equals(b) { b.top > 0 and result.equals(a.over(b)) }
+    }
+  } by {
+    fraction.same_quotient(@value(), other.value(), result.value(), a, b)
+  }
+
   claim (result.top() > 0) == (@top() > 0)
 
   reduced(@numerator.mul(other.denominator), @denominator.mul(other.numerator))

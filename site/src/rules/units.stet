@@ -1,6 +1,7 @@
 // Units, and the conversions between weight, volume and count.
 import json { Json }
 import ./amount { Amount }
+import ./meaning { true_conversion, true_grams, true_size }
 import ./ratio { Ratio }
 
 pub type Kind = weight | volume | count
@@ -36,7 +37,7 @@ pub fn Unit.in_base_units(self) -> Ratio {
 pub data Measure { amount: Amount, unit: Unit }
 
 pub fn Measure.in_base_units(self) -> Ratio {
-  claim result.top() > 0
+  claim result.top() > 0 and result.equals(true_size(self))
 
   @amount.ratio().times(@unit.in_base_units())
 }
@@ -62,7 +63,7 @@ pub spec fn Conversions.can_weigh(self, kind: Kind) -> Bool {
 // What one gram, one milliliter or one piece weighs, in grams.
 pub fn Conversions.grams_in_one(self, kind: Kind) -> Ratio? {
   claim (result is not none) == @can_weigh(kind)
-  claim if result is some(grams) { grams.top() > 0 }
+  claim if result is some(grams) { grams.top() > 0 and grams.equals(true_grams(self, kind)) }
 
   match kind {
     :weight => Ratio.whole(1)
@@ -78,6 +79,8 @@ pub fn Conversions.grams_in_one(self, kind: Kind) -> Ratio? {
 pub fn Conversions.convert(self, measure: Measure, to: Kind) -> Ratio? {
   spec from = measure.unit.kind
   claim (result is not none) == (from == to or (@can_weigh(from) and @can_weigh(to)))
+
+  claim if result is some(converted) { converted.equals(true_conversion(self, measure, to)) }
 
   // Converting never makes something vanish, and so come free.
   claim if result is some(converted) { converted.top() > 0 }

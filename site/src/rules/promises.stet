@@ -1,0 +1,100 @@
+// The harms that must never come to a cook, as theorems about the costs in meaning.stet. Each
+// `chain` leads from a dish, through any number of sauces, down to something that's in it.
+import ./fraction
+import ./items { Id, Ingredient }
+import ./kitchen { Kitchen, has_line_for, is_chain }
+import ./meaning {
+  are_first_lines_known, cents_paid, cost_of_first_lines, is_fully_known, lacks_conversion,
+  true_cost, true_share,
+}
+
+// No dish keeps its old cost after a price in it has gone up. Swap the kitchens for a price cut.
+pub proof fn a_price_reaches_every_dish(cheap: Kitchen, dear: Kitchen, chain: [Id]) {
+  require chain.size > 0 and is_chain(cheap.items, chain)
+  require is_price_rise(cheap, dear, chain[chain.size - 1])
+  require cheap.items.has(chain[0]) and is_fully_known(cheap, chain[0])
+  claim true_cost(cheap, chain[0]).is_below(true_cost(dear, chain[0]))
+  decreases chain.size
+
+  if chain.size > 1 {
+    count = cheap.items[chain[0]].lines().size
+    prove has_line_for(cheap.items, chain[0], chain[1])
+    known_lines_are_known(cheap, chain[0], count)
+    a_price_reaches_every_dish(cheap, dear, chain[1..])
+    lines_pass_on_a_rise(cheap, dear, chain[chain.size - 1], chain[0], count)
+  }
+}
+
+// No dish is called complete if, anywhere inside it, a volume is used of something that comes by
+// weight, or the other way round, and the cook hasn't said what a volume of it weighs.
+pub proof fn no_density_is_guessed(kitchen: Kitchen, chain: [Id]) {
+  require chain.size > 0 and is_chain(kitchen.items, chain) and kitchen.items.has(chain[0])
+  require needs_a_guess(kitchen, chain[chain.size - 1])
+  claim not is_fully_known(kitchen, chain[0])
+  decreases chain.size
+
+  known_lines_are_known(kitchen, chain[0], kitchen.items[chain[0]].lines().size)
+  if chain.size > 1 {
+    prove has_line_for(kitchen.items, chain[0], chain[1])
+    no_density_is_guessed(kitchen, chain[1..])
+  }
+}
+
+spec fn needs_a_guess(kitchen: Kitchen, id: Id) -> Bool {
+  kitchen.items.get(id) is some(recipe) and any line in recipe.lines() {
+    used = kitchen.items[line.item]
+    line.quantity.unit is some(unit)
+      and used.conversions().density is none
+      and (unit.kind, used.whole().unit.kind) is (:volume, :weight) | (:weight, :volume)
+  }
+}
+
+// The two kitchens differ only in that one ingredient costs more in the second.
+spec fn is_price_rise(cheap: Kitchen, dear: Kitchen, raised: Id) -> Bool {
+  cheap.items.get(raised) is some(:ingredient(was))
+    and dear.items.get(raised) is some(:ingredient(now))
+    and now == Ingredient { ..was, price: now.price }
+    and cents_paid(cheap.items[raised]) < cents_paid(dear.items[raised])
+    and every id: Id { id == raised or cheap.items.get(id) == dear.items.get(id) }
+}
+
+proof fn known_lines_are_known(kitchen: Kitchen, id: Id, count: Int) {
+  require kitchen.items.has(id) and 0 <= count <= kitchen.items[id].lines().size
+  claim if are_first_lines_known(kitchen, id, count) {
+    every line in kitchen.items[id].lines()[..count] {
+      is_fully_known(kitchen, line.item)
+        and not lacks_conversion(kitchen.items[line.item], line.quantity)
+    }
+  }
+
+  if count > 0 { known_lines_are_known(kitchen, id, count - 1) }
+}
+
+proof fn lines_pass_on_a_rise(cheap: Kitchen, dear: Kitchen, raised: Id, id: Id, count: Int) {
+  require is_price_rise(cheap, dear, raised)
+  require cheap.items.has(id) and 0 <= count <= cheap.items[id].lines().size
+  claim not cost_of_first_lines(dear, id, count).is_below(cost_of_first_lines(cheap, id, count))
+  claim every line in cheap.items[id].lines()[..count] {
+    lacks_conversion(cheap.items[line.item], line.quantity)
+      or not true_cost(cheap, line.item).is_below(true_cost(dear, line.item))
+      or cost_of_first_lines(cheap, id, count).is_below(cost_of_first_lines(dear, id, count))
+  }
+
+  decreases (cheap.rank(id), count)
+
+  if count == 0 { return }
+  line = cheap.items[id].lines()[count - 1]
+  lines_pass_on_a_rise(cheap, dear, raised, id, count - 1)
+  lines_pass_on_a_rise(cheap, dear, raised, line.item, cheap.items[line.item].lines().size)
+  used = cheap.items[line.item]
+  if not lacks_conversion(used, line.quantity) {
+    prove true_share(used, line.quantity) == true_share(dear.items[line.item], line.quantity)
+    fraction.sum_rises(
+      cost_of_first_lines(cheap, id, count - 1),
+      true_cost(cheap, line.item),
+      cost_of_first_lines(dear, id, count - 1),
+      true_cost(dear, line.item),
+      true_share(used, line.quantity),
+    )
+  }
+}
