@@ -72,6 +72,10 @@ pub fn Item.lines(self) -> [Line] {
   }
 }
 
+pub fn Item.dish(self) -> Dish? {
+  if self is :recipe(recipe) and recipe.role is :dish(dish) { dish } else { none }
+}
+
 // How much there is in one pack, or in one batch.
 pub fn Item.whole(self) -> Measure {
   match self {

@@ -1,0 +1,63 @@
+// The figures at the foot of a card.
+import ./amount { Amount }
+import ./costing { Cost }
+import ./fraction { Fraction }
+import ./items { Dish, Item, Quantity }
+import ./pricing { Percent, Price }
+import ./ratio { Ratio }
+import ./units { Unit }
+
+// How the price on the menu stands against the target.
+pub type Standing = incomplete | unpriced | on_target | under_target
+
+pub data DishSummary {
+  portion: Cost,
+  suggested: Price? = none,
+  margin: Percent? = none,
+  standing: Standing,
+}
+
+pub fn summarize(dish: Dish, batch: Cost) -> DishSummary {
+  claim result.portion.known.equals(batch.known.value()
+    .times(Fraction { top: 1, bottom: dish.portions }))
+  claim result.portion.is_complete == batch.is_complete
+  claim if batch.is_complete {
+    result.suggested
+      == pricing.suggested_price(result.portion.known, dish.target_margin, dish.rounding)
+  }
+
+  // Part of a cost would make any price look better than it is.
+  claim if not batch.is_complete {
+    result.suggested is none and result.margin is none and result.standing == :incomplete
+  }
+
+  portion = batch.times(Ratio(1, dish.portions))
+  if not portion.is_complete { return DishSummary { portion, standing: :incomplete } }
+
+  suggested = pricing.suggested_price(portion.known, dish.target_margin, dish.rounding)
+  price = dish.menu_price else return DishSummary { portion, suggested, standing: :unpriced }
+  margin = pricing.margin_at(price, portion.known)
+  is_met = pricing.meets_target(price, portion.known, dish.target_margin)
+  DishSummary {
+    portion,
+    suggested,
+    margin,
+    standing: if is_met { :on_target } else { :under_target },
+  }
+}
+
+// What one handy unit of the item costs, once it's ready to use.
+pub fn unit_cost(item: Item, whole: Cost) -> (Cost, Unit) {
+  unit = handy_unit(item.whole().unit)
+  share = costing.share_of(item, Quantity { amount: Amount { top: 1 }, unit })
+    else panic("units of one kind always convert")
+  (whole.times(share), unit)
+}
+
+table handy_unit(unit: Unit) -> Unit {
+  :g or :kg        => :kg
+  :oz or :lb       => :lb
+  :ml or :liter    => :liter
+  :piece or :dozen => :piece
+  else             => :cup
+}

@@ -1,0 +1,86 @@
+// How money, amounts and units are written on the page.
+import ./rules/costing { Cost }
+import ./rules/items { Item, Quantity }
+import ./rules/pricing { Price }
+import ./rules/ratio { Ratio }
+import ./rules/units { Measure, Unit }
+
+pub fn money(dollars: Ratio) -> Text {
+  plain = dollars.to_fixed(2)
+  if plain == "0.00" and not dollars.is_zero() { "<$0.01" } else { "${with_commas(plain)}" }
+}
+
+pub fn price(dollars: Price) -> Text { money(pricing.exact(dollars)) }
+
+// An incomplete cost is never written as if it were the whole of it.
+pub fn cost(found: Cost) -> Text {
+  if found.is_complete { return money(found.known) }
+  if found.known.is_below(Ratio(1, 100)) { "$?" } else { "{money(found.known)}+" }
+}
+
+// Three figures are as many as a kitchen scale deserves.
+pub fn number(value: Ratio) -> Text {
+  var places: Size = 0, shifted = value
+  while not shifted.is_zero() and shifted.is_below(Ratio.whole(100)) {
+    shifted = shifted.times(Ratio.whole(10))
+    places += 1
+  }
+
+  var text = value.to_fixed(places)
+  while text.has('.') and (text.ends_with("0") or text.ends_with(".")) {
+    text.truncate(text.size - 1)
+  }
+
+  with_commas(text)
+}
+
+fn with_commas(plain: Str) -> Text {
+  point = plain.find('.') else plain.size
+  var text = ""
+  for at, digit in plain.bytes {
+    if 0 < at < point and (point - at) % 3 == 0 { text.push(',') }
+    text.push(digit)
+  }
+
+  text
+}
+
+pub fn measure(written: Measure) -> Text {
+  "{written.amount.text()} {unit_name(written.unit, is_plural(written.amount.ratio()))}"
+}
+
+pub fn quantity(item: Item, written: Quantity) -> Text {
+  "{written.amount.text()} {unit_of(item, written.unit, is_plural(written.amount.ratio()))}"
+}
+
+// An amount that was worked out, and not typed.
+pub fn amount_of(item: Item, amount: Ratio, unit: Unit?) -> Text {
+  "{number(amount)} {unit_of(item, unit, is_plural(amount))}"
+}
+
+pub fn unit_of(item: Item, unit: Unit?, plural: Bool) -> Text {
+  if unit is some(named) {
+    if named == :piece and item.dish() is not none {
+      return if plural { "portions" } else { "portion" }
+    }
+
+    return unit_name(named, plural)
+  }
+
+  match item {
+    :ingredient(ingredient) => if plural { ingredient.pack.plural } else { ingredient.pack.name }
+    :recipe(_) => if plural { "batches" } else { "batch" }
+  }
+}
+
+// As in "per lb" or "each", to follow a cost.
+pub fn per(item: Item, unit: Unit) -> Text {
+  name = unit_of(item, unit, false)
+  if name == Unit.piece.label { name } else { "per {name}" }
+}
+
+fn unit_name(unit: Unit, plural: Bool) -> Text {
+  if unit == :cup and plural { "cups" } else { unit.label }
+}
+
+fn is_plural(amount: Ratio) -> Bool { Ratio.whole(1).is_below(amount) }
