@@ -1,5 +1,5 @@
 // What a pack, a line and a batch cost.
-import ./items { Id, Ingredient, Item, Quantity }
+import ./items { Id, Ingredient, Item, Line, Quantity }
 import ./kitchen { Kitchen }
 import ./pricing
 import ./ratio { Ratio }
@@ -15,7 +15,7 @@ pub data Cost { known: Ratio, is_complete: Bool }
 // The cost of one whole pack or batch of each item.
 pub type Costs = Map<Id, Cost>
 
-fn Cost.unknown() -> Cost { Cost { known: Ratio.whole(0), is_complete: false } }
+pub fn Cost.unknown() -> Cost { Cost { known: Ratio.whole(0), is_complete: false } }
 
 pub fn Cost.plus(self, other: Cost) -> Cost {
   Cost { known: @known.plus(other.known), is_complete: @is_complete and other.is_complete }
@@ -111,4 +111,9 @@ fn add_cost(kitchen: Kitchen, id: Id, edit costs: Costs) -> Cost {
 // For an id from the kitchen that was costed.
 pub fn whole_cost(costs: Costs, id: Str) -> read Cost {
   costs.get(id) else panic("every item has a cost")
+}
+
+pub fn line_cost(kitchen: Kitchen, costs: Costs, line: Line) -> Cost {
+  share = share_of(kitchen.item(line.item), line.quantity) else return Cost.unknown()
+  whole_cost(costs, line.item).times(share)
 }
