@@ -1,5 +1,6 @@
 // Each screen is in views/, and gives its own address.
 import calls { CallError }
+import ./views/card
 import ./views/layout { Layout }
 import ./views/recipes
 

@@ -3,7 +3,7 @@ import ./rules/costing { Cost }
 import ./rules/items { Item, Quantity }
 import ./rules/pricing { Price }
 import ./rules/ratio { Ratio }
-import ./rules/units { Measure, Unit }
+import ./rules/units { Conversions, Kind, Measure, Unit }
 
 pub fn money(dollars: Ratio) -> Text {
   plain = dollars.to_fixed(2)
@@ -51,6 +51,20 @@ pub fn measure(written: Measure) -> Text {
 
 pub fn quantity(item: Item, written: Quantity) -> Text {
   "{written.amount.text()} {unit_of(item, written.unit, is_plural(written.amount.ratio()))}"
+}
+
+// What's in one pack or batch.
+pub fn whole(item: Item) -> Text {
+  quantity(item, Quantity { amount: item.whole().amount, unit: item.whole().unit })
+}
+
+// What has been stated about the weight of a volume, or of a piece.
+pub fn conversion(stated: Conversions, kind: Kind) -> Text? {
+  match kind {
+    :weight => none
+    :volume => stated.density.map(it => "{measure(it.volume)} = {measure(it.weight)}")
+    :count => stated.piece_weight.map(weight => "1 piece = {measure(weight)}")
+  }
 }
 
 // An amount that was worked out, and not typed.

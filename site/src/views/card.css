@@ -1,0 +1,29 @@
+.desk { display: grid; grid-template-columns: minmax(0, 1fr) 20rem; align-items: start; gap: 2.5rem }
+
+.recipe-card {
+  display: grid;
+  grid-template-columns: minmax(0, 1fr);
+  gap: 0.9rem;
+  padding: clamp(0.9rem, 3vw, 1.75rem);
+  border: 1px solid var(--rule);
+  border-radius: 0.5rem;
+  background: var(--paper);
+  box-shadow: var(--lift);
+}
+
+header {
+  display: flex;
+  flex-wrap: wrap;
+  align-items: start;
+  justify-content: space-between;
+  gap: 0.5rem 1rem;
+  padding-bottom: 0.9rem;
+  border-bottom: 3px double var(--primary-text);
+}
+
+.total { max-width: none; display: flex; justify-content: space-between; margin: 0; padding: 0.7rem 1.85rem 0; border-top: 1.5px solid var(--foreground); font-size: 1.02rem }
+.total b { font-family: var(--font-till) }
+
+@media screen and (width < 60rem) {
+  .desk { grid-template-columns: minmax(0, 1fr) }
+}

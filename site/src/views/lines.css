@@ -1,0 +1,19 @@
+.legend { display: flex; align-items: center; justify-content: space-between; gap: 1rem }
+.legend p { margin: 0; color: var(--muted-foreground); font-size: 0.85rem }
+
+.entry { display: flex; flex: 1; align-items: baseline; gap: 0.7rem; min-width: 0; padding-block: 0.2rem; white-space: normal }
+.entry.top { padding-block: 0.6rem; font-size: 1.02rem }
+.entry.top :is(.what, .cost) { font-weight: 600 }
+.entry:not(.top) .cost:not(.warning), .entry-step { color: var(--muted-foreground) }
+.entry-step, .entry-gap { font-size: 0.85rem; font-style: italic }
+.entry-gap { color: var(--warning) }
+
+.quantity { flex: none; min-width: 5.5rem }
+.what { flex: 1; min-width: 0; overflow-wrap: anywhere }
+.cost { font-family: var(--font-till) }
+.swatch { flex: none; width: 0.65rem; height: 0.65rem; border-radius: 50% }
+.house { margin-inline-start: 0.3rem; color: var(--primary-text); font: italic 400 0.9rem var(--font-heading); white-space: nowrap }
+
+.lines { overflow: visible; max-height: none }
+.lines :global(.tree-row) { height: auto; border-radius: 0 }
+.lines :global(.tree-row[aria-level="1"]) { border-top: 1px solid var(--rule) }

@@ -1,0 +1,72 @@
+// A recipe's lines, as a tree that unfolds.
+import icons { Icon }
+import extra/tree_view
+import ../book
+import ../rules/items { Line }
+import ../unfolding { Row }
+import ../words
+import ./plate { line_color }
+
+fn tree_items(rows: [Row]) -> List<tree_view.Item> {
+  rows.map(row => tree_view.Item {
+    id: row.id,
+    label: row.label,
+    children: tree_items(row.children),
+    is_branch: row.sort is :ingredient | :recipe,
+  })
+}
+
+fn flattened(rows: [Row]) -> List<Row> {
+  rows.flat_map(row => [Row { ..row, children: [] }] + flattened(row.children))
+}
+
+pub view Lines(lines: [Line]) {
+  var open = List<Text>()
+  live rows = unfolding.unfold(book.kitchen, book.costs, lines, Set.of(@open))
+  live rows_by_id = Map.of(flattened(@rows), row => (row.id, row))
+  live is_folded = lines.all(line => not @open.has(line.id))
+
+  <div class="legend">
+    <p>"Press a line to see its working."</p>
+    <button
+      class="ghost small"
+      on.click={@open = if @is_folded { unfolding.all_branches(book.kitchen, lines) } else { [] }}
+    >
+      if @is_folded {
+        <Icon name={icons.chevrons_up_down}/>"Unfold all"
+      } else {
+        <Icon name={icons.chevrons_down_up}/>"Fold all"
+      }
+    </button>
+  </div>
+  <tree_view.Tree
+    class="lines"
+    items={tree_items(@rows)}
+    label="Lines"
+    open={@open}
+    on.open={@open = value}
+  >
+    view text(drawn) {
+      if @rows_by_id.get(drawn.id) is some(row) {
+        <RowText
+          row={row}
+          color={if drawn.depth == 0 { line_color(drawn.number - 1) } else { none }}
+        />
+      }
+    }
+  </tree_view.Tree>
+}
+
+view RowText(row: Row, color: Literal?) {
+  <span class="entry entry-{row.sort.name}" class.top={color is not none}>
+    <span class="quantity">"{row.quantity} "</span>
+    <span class="what">
+      {row.label}
+      if row.sort == :recipe { " " <span class="house">"house-made"</span> }
+    </span>
+    if row.cost is some(cost) {
+      <span class="cost" class.warning={not cost.is_complete}>" {words.cost(cost)}"</span>
+    }
+    <span class="swatch" style.background-color={color else "transparent"}></span>
+  </span>
+}
