@@ -5,12 +5,20 @@ import ../rules/items { Id, Item }
 import ../words
 import ./layout { Layout }
 import ./lines { Lines }
+import ./receipt { DishReceipt, SauceReceipt }
 
 pub view Card(id: Id) at "/recipes/{id}" in Layout {
   if book.kitchen.items.get(id) is some(item) and item is :recipe(_) {
     <title>"{item.title()} · Cost of a Plate"</title>
     <div class="desk">
       <Sheet id={id} item={item}/>
+      <aside aria-label="Cost and price">
+        if item.dish() is some(dish) {
+          <DishReceipt id={id} item={item} dish={dish}/>
+        } else {
+          <SauceReceipt id={id} item={item}/>
+        }
+      </aside>
     </div>
   } else {
     <title>"Cost of a Plate"</title>

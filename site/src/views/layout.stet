@@ -1,9 +1,28 @@
 // The frame round every screen.
 import icons { Icon }
 import router
+import widgets/shortcuts { Command }
+import widgets/toasts
+import ../book
+
+type Shortcut = undo | redo
 
 pub view Layout(children: view()) {
-  <div class="shell">
+  var listener = shortcuts.Listener()
+
+  fn press(key: KeyEvent) {
+    commands = [
+      Command { id: Shortcut.undo, label: "Undo", keys: "mod+z" },
+      Command { id: Shortcut.redo, label: "Redo", keys: "mod+shift+z" },
+    ]
+    shortcut = @listener.press(key, commands) else return
+    match shortcut {
+      :undo => book.step_back()
+      :redo => book.step_forward()
+    }
+  }
+
+  <div class="shell" on.keydown={press(event)}>
     <header>
       <a class="brand" href="/"><Icon name={icons.utensils}/>"Cost of a Plate"</a>
       <nav>
@@ -11,7 +30,26 @@ pub view Layout(children: view()) {
           <Icon name={icons.chef_hat}/>"Recipes"
         </a>
       </nav>
+      <div class="row tools">
+        <button
+          class="ghost icon"
+          aria-label="Undo"
+          disabled={not book.can_undo}
+          on.click={book.step_back()}
+        >
+          <Icon name={icons.undo_2}/>
+        </button>
+        <button
+          class="ghost icon"
+          aria-label="Redo"
+          disabled={not book.can_redo}
+          on.click={book.step_forward()}
+        >
+          <Icon name={icons.redo_2}/>
+        </button>
+      </div>
     </header>
     <main class="flow">children()</main>
+    <toasts.ToastList/>
   </div>
 }
