@@ -8,6 +8,7 @@
   --font-till: ui-monospace, "SF Mono", Menlo, Consolas, "Liberation Mono", monospace;
   --cloth: light-dark(#f7f1e6, #191512);
   --paper: light-dark(#fffdf8, #241f1b);
+  --background: var(--paper);
   --rule: light-dark(#e4d9c6, #3d352e);
   --lift: 0 1px 2px #3b24141a, 0 8px 18px -12px #3b241459;
 }
@@ -23,3 +24,11 @@ h1 { font-size: clamp(1.7rem, 4vw, 2.4rem); line-height: 1.1; overflow-wrap: any
 h2, h3 { font-family: var(--font-heading) }
 h2 { font-size: 1.4rem }
 .brand { color: var(--primary-text); font: 700 1.25rem var(--font-heading); white-space: nowrap }
+
+.paper {
+  padding: clamp(0.9rem, 3vw, 1.75rem);
+  border: 1px solid var(--rule);
+  border-radius: 0.5rem;
+  background: var(--paper);
+  box-shadow: var(--lift);
+}

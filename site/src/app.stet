@@ -2,6 +2,7 @@
 import calls { CallError }
 import ./views/card
 import ./views/layout { Layout }
+import ./views/pantry
 import ./views/recipes
 
 view NotFound(error: CallError) at else in Layout {

@@ -3,9 +3,10 @@
 import storage
 import extra/undo
 import widgets/toasts
-import ./rules/costing
+import ./rules/costing { Costs }
 import ./rules/items { Dish, Id, Item }
 import ./rules/kitchen { Kitchen, Refusal }
+import ./rules/pricing { Price }
 import ./sample
 
 live store =
@@ -19,6 +20,11 @@ var history = undo.History<Kitchen>.new(max_steps: 100)
 // Changes in a row that name the same gesture, such as the drag of a slider, are one step to undo.
 var last_gesture: Text? = none
 
+pub data Repricing { ingredient: Id, costs_before: Costs }
+
+// This is none unless the latest change was to what an ingredient costs.
+pub var repricing: Repricing? = none
+
 pub live can_undo = @history.can_undo()
 pub live can_redo = @history.can_redo()
 
@@ -26,6 +32,7 @@ pub live can_redo = @history.can_redo()
 fn forget_history() {
   @history.clear()
   @last_gesture = none
+  @repricing = none
 }
 
 pub fn step_back() {
@@ -41,6 +48,7 @@ pub fn step_forward() {
 fn restore(restored: Kitchen) {
   @store.set(restored)
   @last_gesture = none
+  @repricing = none
 }
 
 // If the change is refused, this tells the cook why and returns false.
@@ -57,6 +65,7 @@ fn commit(change: pure fn(edit Kitchen) fails Refusal, gesture: Text? = none) ->
   if before == @kitchen { return true }
   if gesture is none or gesture != @last_gesture { @history.record(before) }
   @last_gesture = gesture
+  @repricing = none
   true
 }
 
@@ -80,4 +89,13 @@ pub fn change_dish(id: Id, change: pure fn(edit Dish), gesture: Text? = none) {
   change_item(id, item => {
     if edit item is :recipe(recipe) and edit recipe.role is :dish(dish) { change(edit dish) }
   }, gesture: gesture)
+}
+
+pub fn set_price(id: Id, price: Price?) {
+  costs_before = copy @costs
+  change_item(id, item => {
+    if edit item is :ingredient(ingredient) { ingredient.price = price }
+  })
+
+  if @costs != costs_before { @repricing = Repricing { ingredient: id, costs_before } }
 }

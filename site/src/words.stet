@@ -87,14 +87,10 @@ pub fn unit_of(item: Item, unit: Unit?, plural: Bool) -> Text {
   }
 }
 
-// As in "per lb" or "each", to follow a cost.
-pub fn per(item: Item, unit: Unit) -> Text {
-  name = unit_of(item, unit, false)
-  if name == Unit.piece.label { name } else { "per {name}" }
-}
+pub fn per(item: Item, unit: Unit) -> Text { "per {unit_of(item, unit, false)}" }
 
 fn unit_name(unit: Unit, plural: Bool) -> Text {
-  if unit == :cup and plural { "cups" } else { unit.label }
+  if unit is :cup | :piece and plural { "{unit.label}s" } else { unit.label }
 }
 
 fn is_plural(amount: Ratio) -> Bool { Ratio.whole(1).is_below(amount) }

@@ -24,7 +24,7 @@ pub table Unit | label: Str | kind: Kind | size: BaseUnits {
   gallon       | "gal"      | :volume    | 3785.411784
   ml           | "ml"       | :volume    | 1
   liter        | "L"        | :volume    | 1000
-  piece        | "each"     | :count     | 1
+  piece        | "piece"    | :count     | 1
   dozen        | "dozen"    | :count     | 12
 }
 

@@ -5,11 +5,6 @@ aside { --plate-size: 14.5rem; display: grid; justify-items: center; gap: 1.5rem
   display: grid;
   grid-template-columns: minmax(0, 1fr);
   gap: 0.9rem;
-  padding: clamp(0.9rem, 3vw, 1.75rem);
-  border: 1px solid var(--rule);
-  border-radius: 0.5rem;
-  background: var(--paper);
-  box-shadow: var(--lift);
 }
 
 header {

@@ -28,7 +28,7 @@ pub view Card(id: Id) at "/recipes/{id}" in Layout {
 }
 
 view Sheet(id: Id, item: Item) {
-  <div class="recipe-card">
+  <div class="recipe-card paper">
     <header>
       <hgroup>
         <h1>{item.title()}</h1>

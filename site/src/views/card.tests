@@ -39,7 +39,7 @@ test "a sauce unfolds through other sauces, scaled to what this dish uses" {
     "0.422 qt Veal stock house-made $1.93",
     "0.0527 batch of 8 qt, at $36.59 a batch",
     "0.791 lb Veal bones $1.78",
-    "0.211 each Onions $0.09",
+    "0.211 piece Onions $0.09",
     "0.0264 bunch Thyme $0.06",
   ]
   tab.click("Fold all")

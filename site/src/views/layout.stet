@@ -29,6 +29,9 @@ pub view Layout(children: view()) {
         <a href="/" aria-current={if router.segments() != ["pantry"] { "page" }}>
           <Icon name={icons.chef_hat}/>"Recipes"
         </a>
+        <a href="/pantry" aria-current={if router.segments() == ["pantry"] { "page" }}>
+          <Icon name={icons.shopping_basket}/>"Pantry"
+        </a>
       </nav>
       <div class="row tools">
         <button

@@ -1,0 +1,7 @@
+.shelves { display: grid; grid-template-columns: minmax(0, 1fr) 19rem; align-items: start; gap: 1.75rem }
+.input { display: inline-flex; width: 6.5rem }
+input { text-align: end }
+
+@media (width < 72rem) {
+  .shelves { display: flex; flex-direction: column; align-items: stretch }
+}

@@ -1,0 +1,95 @@
+// The ingredients as they're bought, with their prices ready to change.
+import fields
+import extra/data_table
+import ../book
+import ../rules/costing { whole_cost }
+import ../rules/items { Id }
+import ../rules/pricing { Price }
+import ../rules/summary
+import ../words
+import ./layout { Layout }
+import ./ripple { Ripple }
+
+data Stocked {
+  id: Id,
+  name: Text,
+  pack: Text,
+  price: Price?,
+  trim: Int,
+  usable: Text,
+  recipes: Int,
+}
+
+Stocked is fields.Fields
+
+fn stocked() -> List<Stocked> {
+  var rows = List<Stocked>()
+  for id, item in book.kitchen.items {
+    :ingredient(ingredient) = item else continue
+    (cost, unit) = summary.unit_cost(item, whole_cost(book.costs, id))
+    rows.push(Stocked {
+      id,
+      name: ingredient.name,
+      pack: "{ingredient.pack.name} of {words.whole(item)}",
+      price: ingredient.price,
+      trim: ingredient.trim,
+      usable: "{words.cost(cost)} {words.per(item, unit)}",
+      recipes: book.kitchen.users_of(id).size,
+    })
+  }
+
+  rows
+}
+
+pub view Pantry() at "/pantry" in Layout {
+  live rows = stocked()
+  live columns = [
+    data_table.column("name", "Ingredient", cell_class: "wrap"),
+    data_table.column("pack", "Bought by the"),
+    data_table.column("price", "Price"),
+    data_table.column("trim", "Trim"),
+    data_table.column("usable", "Ready to use", sortable: false, numeric: true),
+    data_table.column("recipes", "Recipes"),
+  ]
+  live table = data_table.table(@rows, row => row.id, @columns, default_sort: "name")
+
+  <title>"Pantry · Cost of a Plate"</title>
+  <header>
+    <hgroup>
+      <h1>"Pantry"</h1>
+      <p>"Everything as it comes through the door: by the case, the bunch or the bottle."</p>
+    </hgroup>
+  </header>
+  <div class="shelves">
+    <div class="stack paper">
+      <data_table.Search table={@table} label="Search the pantry"/>
+      <data_table.Table
+        table={@table}
+        label="Ingredients"
+        empty="The pantry is bare. Add what you buy."
+      >
+        view cell(row, field) {
+          match field {
+            "price" => <PriceField row={row}/>
+            "trim" => if row.trim == 0 { "–" } else { "{row.trim}%" }
+            else => "{@table.cell_text(row, field)}"
+          }
+        }
+      </data_table.Table>
+      <data_table.Footer table={@table}/>
+    </div>
+    <Ripple/>
+  </div>
+}
+
+view PriceField(row: Stocked) {
+  <span class="input">
+    <span>"$"</span>
+    <input
+      aria-label="Price of {row.name}"
+      inputmode="decimal"
+      value={row.price}
+      on.change={book.set_price(row.id, value)}
+    />
+  </span>
+}

@@ -1,0 +1,51 @@
+// Shows each recipe that the latest change of price has reached.
+import ../book { Repricing }
+import ../rules/costing { Costs, whole_cost }
+import ../rules/items { Id }
+import ../rules/summary
+import ../words
+import ./standing { StandingBadge }
+
+pub view Ripple() {
+  <aside class="ripple" class.paper={book.repricing is not none} aria-live="polite">
+    if book.repricing is some(repricing) {
+      <Reached repricing={repricing}/>
+    } else {
+      <h2>"New invoice?"</h2>
+      <p>
+        "Type a new price and press Enter. Every sauce and dish that it reaches will show here."
+      </p>
+    }
+  </aside>
+}
+
+view Reached(repricing: Repricing) {
+  users = book.kitchen.users_of(repricing.ingredient)
+
+  <h2>{book.kitchen.item(repricing.ingredient).title()}</h2>
+  <p>
+    if users.is_empty() {
+      "No recipe uses it yet."
+    } else {
+      "The change reached {users.size.with_noun("recipe", "recipes")}."
+    }
+  </p>
+  <ul>
+    for id in users { <Change id={id} costs_before={repricing.costs_before}/> }
+  </ul>
+}
+
+view Change(id: Id, costs_before: Costs) {
+  item = book.kitchen.item(id)
+  (before, unit) = summary.unit_cost(item, whole_cost(costs_before, id))
+  (after, _) = summary.unit_cost(item, whole_cost(book.costs, id))
+
+  <li>
+    <a href="/recipes/{id}">{item.title()}</a>
+    " "
+    if item.dish() is some(dish) {
+      <StandingBadge standing={summary.summarize(dish, whole_cost(book.costs, id)).standing}/>
+    }
+    <p>"{words.cost(before)} → " <b>{words.cost(after)}</b> " {words.per(item, unit)}"</p>
+  </li>
+}
