@@ -32,3 +32,5 @@ h2 { font-size: 1.4rem }
   background: var(--paper);
   box-shadow: var(--lift);
 }
+
+dialog footer .aside { margin-inline-end: auto }

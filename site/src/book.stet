@@ -51,14 +51,22 @@ fn restore(restored: Kitchen) {
   @repricing = none
 }
 
+data ChangedElsewhere {}
+
 // If the change is refused, this tells the cook why and returns false.
-fn commit(change: pure fn(edit Kitchen) fails Refusal, gesture: Text? = none) -> ignorable Bool {
+fn commit(change: pure fn(edit Kitchen) fails Refusal | ChangedElsewhere, gesture: Text? = none) -> ignorable Bool {
   before = @store.change(newest => {
     was = copy newest
     change(edit newest)
     was
-  }) catch refusal {
-    toasts.show(explain(refusal), kind: :error)
+  }) catch failure {
+    reason = match failure {
+      Refusal(:looped(_)) => "It would put a recipe inside itself."
+      Refusal(:missing(_)) => "It would leave a recipe without something that it uses."
+      ChangedElsewhere(_) => "This has changed since you opened it, perhaps in another tab."
+    }
+
+    toasts.show("That wasn't saved. {reason}", kind: :error)
     return false
   }
 
@@ -69,17 +77,10 @@ fn commit(change: pure fn(edit Kitchen) fails Refusal, gesture: Text? = none) ->
   true
 }
 
-fn explain(refusal: Refusal) -> Text {
-  match refusal {
-    :looped(_) => "That would put a recipe inside itself."
-    :missing(_) => "That wasn't saved, since something that it needs has been deleted."
-  }
-}
-
 // The change is made to the newest copy of the item, so it keeps what another tab has done.
 fn change_item(id: Id, change: pure fn(edit Item), gesture: Text? = none) -> ignorable Bool {
   commit(newest => {
-    var item = copy (newest.items.get(id) else fail Refusal.missing(id))
+    var item = copy (newest.items.get(id) else fail ChangedElsewhere {})
     change(edit item)
     newest.put(id, item)
   }, gesture: gesture)
@@ -93,9 +94,32 @@ pub fn change_dish(id: Id, change: pure fn(edit Dish), gesture: Text? = none) {
 
 pub fn set_price(id: Id, price: Price?) {
   costs_before = copy @costs
-  change_item(id, item => {
+  is_saved = change_item(id, item => {
     if edit item is :ingredient(ingredient) { ingredient.price = price }
   })
 
-  if @costs != costs_before { @repricing = Repricing { ingredient: id, costs_before } }
+  if is_saved { note_repricing(id, costs_before) }
 }
+
+// `was` is the item as the form found it, or none for a new one.
+pub fn save(id: Id, was: Item?, item: Item) -> Bool {
+  costs_before = copy @costs
+  is_saved = commit(newest => {
+    if newest.items.get(id) != was { fail ChangedElsewhere {} }
+    newest.put(id, item)
+  })
+  if is_saved and was is some(:ingredient(_)) { note_repricing(id, costs_before) }
+  is_saved
+}
+
+fn note_repricing(ingredient: Id, costs_before: Costs) {
+  // The items can differ if another tab saved at the same moment.
+  if @costs != costs_before and @costs.all((id, _) => costs_before.has(id)) {
+    @repricing = Repricing { ingredient, costs_before }
+  }
+}
+
+pub fn remove(id: Id) -> Bool { commit(newest => newest.remove(id)) }
+
+// Ids are random, so that two tabs never hand out the same one.
+pub fn new_id() -> Id { Random.below(1 << 48).hex(12) }

@@ -1,12 +1,15 @@
 // The ingredients as they're bought, with their prices ready to change.
 import fields
 import extra/data_table
+import icons { Icon }
 import ../book
+import ../drafts
 import ../rules/costing { whole_cost }
 import ../rules/items { Id }
 import ../rules/pricing { Price }
 import ../rules/summary
 import ../words
+import ./item_form { Editing, ItemForm }
 import ./layout { Layout }
 import ./ripple { Ripple }
 
@@ -42,6 +45,7 @@ fn stocked() -> List<Stocked> {
 }
 
 pub view Pantry() at "/pantry" in Layout {
+  var editing: Editing? = none
   live rows = stocked()
   live columns = [
     data_table.column("name", "Ingredient", cell_class: "wrap"),
@@ -59,6 +63,9 @@ pub view Pantry() at "/pantry" in Layout {
       <h1>"Pantry"</h1>
       <p>"Everything as it comes through the door: by the case, the bunch or the bottle."</p>
     </hgroup>
+    <button class="primary" on.click={@editing = Editing.start(drafts.new_ingredient(""))}>
+      <Icon name={icons.plus}/>"New ingredient"
+    </button>
   </header>
   <div class="shelves">
     <div class="stack paper">
@@ -70,6 +77,7 @@ pub view Pantry() at "/pantry" in Layout {
       >
         view cell(row, field) {
           match field {
+            "name" => <button class="link" on.click={@editing = Editing.open(row.id)}>{row.name}</button>
             "price" => <PriceField row={row}/>
             "trim" => if row.trim == 0 { "–" } else { "{row.trim}%" }
             else => "{@table.cell_text(row, field)}"
@@ -80,6 +88,7 @@ pub view Pantry() at "/pantry" in Layout {
     </div>
     <Ripple/>
   </div>
+  <ItemForm editing={edit @editing}/>
 }
 
 view PriceField(row: Stocked) {

@@ -1,0 +1,8 @@
+fieldset { display: grid; gap: 0.5rem; margin: 0 }
+legend { margin-bottom: 0.4rem; color: var(--primary-text); font: 700 1.1rem var(--font-heading) }
+
+.sentence { display: flex; flex-wrap: wrap; align-items: center; gap: 0.5rem }
+.sentence select { width: auto }
+.sentence .input { width: 6.5rem }
+.measure { display: flex; gap: 0.25rem }
+.measure input { width: 4.5rem }

@@ -1,0 +1,97 @@
+// The dialog that adds, changes or deletes an ingredient, a sauce or a dish.
+import locale
+import widgets/dialog
+import widgets/toasts
+import ../book
+import ../drafts { Field, ItemDraft, Mistake }
+import ../rules/items { Id, Item }
+import ./item_fields { ItemFields }
+
+pub data Editing { id: Id, item: Item, is_new: Bool, focus: Field = :name }
+
+pub fn Editing.start(item: Item) -> Editing { Editing { id: book.new_id(), item, is_new: true } }
+
+pub fn Editing.open(id: Id, focus: Field = :name) -> Editing {
+  Editing { id, item: book.kitchen.item(id), is_new: false, focus }
+}
+
+fn Editing.first_draft(self) -> ItemDraft {
+  var draft = ItemDraft.from(@item)
+
+  // A size that's already filled in is easily overlooked, and every cost is divided by it.
+  if @is_new { draft.whole.amount = "" }
+  draft
+}
+
+// It's open while `editing` has a value.
+pub view ItemForm(edit editing: Editing?, on.save: Id, on.delete: Id) {
+  if @editing is some(editing) {
+    <Form
+      key={editing.id}
+      editing={editing}
+      on.save={on.save(editing.id)}
+      on.delete={on.delete(editing.id)}
+      on.close={@editing = none}
+    />
+  }
+}
+
+view Form(editing: Editing, on.save, on.delete, on.close) {
+  var draft = editing.first_draft()
+  var mistake: Mistake? = none
+  live title = if editing.is_new { "New {noun(editing.item)}" } else { "Edit {noun(editing.item)}" }
+  live users =
+    book.kitchen.items.values().filter(item => item.lines().any(line => line.item == editing.id))
+
+  fn save() {
+    item = @draft.finish(book.kitchen, editing.id, editing.item) catch found {
+      Window.focus(found.field.name)
+      @mistake = found
+      return
+    }
+
+    if book.save(editing.id, if editing.is_new { none } else { editing.item }, item) {
+      on.save()
+      on.close()
+    }
+  }
+
+  fn delete() {
+    if not book.remove(editing.id) { return }
+    toasts.show("Deleted {editing.item.title()}. Undo brings it back.")
+    on.delete()
+    on.close()
+  }
+
+  // A stray click outside an AlertDialog doesn't lose what's been typed.
+  <dialog.AlertDialog aria-label={@title} on.close={on.close()}>
+    <form on.submit={save()} on.input={@mistake = none}>
+      <h2>{@title}</h2>
+      <ItemFields item={editing.item} draft={edit @draft} focus={editing.focus}/>
+      if @mistake is some(mistake) { <p class="alert danger" role="alert">{mistake.message}</p> }
+      if not @users.is_empty() {
+        <small class="muted">
+          "It can't be deleted while it's in {locale.list(@users.map(user => Text(user.title())))}."
+        </small>
+      }
+      <footer>
+        if not editing.is_new {
+          <button
+            type="button"
+            class="ghost danger aside"
+            disabled={not @users.is_empty()}
+            on.click={delete()}
+          >
+            "Delete"
+          </button>
+        }
+        <button type="button" on.click={on.close()}>"Cancel"</button>
+        <button class="primary">"Save"</button>
+      </footer>
+    </form>
+  </dialog.AlertDialog>
+}
+
+fn noun(item: Item) -> Text {
+  if item is :ingredient(_) { "ingredient" } else if item.dish() is none { "sauce" } else { "dish" }
+}

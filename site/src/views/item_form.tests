@@ -1,0 +1,72 @@
+import test_tabs { css, open_tab, role }
+
+with test_tabs
+
+test "an ingredient is added once its mistakes are put right" {
+  tab = open_tab("/pantry")
+  tab.click("New ingredient")
+  expect tab.value("Pack size") == ""
+  tab.type("Pack size", "lots")
+  tab.click("Save")
+  expect tab.is_visible("Give it a name.") and tab.is_focused("Name")
+
+  tab.type("Name", "Artichokes")
+  tab.click("Save")
+  expect tab.is_focused("Pack size")
+
+  tab.type("Pack size", "12 1/2")
+  tab.type("Pack price", "30")
+  tab.type("Percent trimmed", "100")
+  tab.click("Save")
+  expect tab.count(css("dialog")) == 1
+
+  tab.type("Percent trimmed", "60")
+  tab.click("Save")
+  expect tab.texts(css("tbody tr"))[0] == "Artichokes case of 12½ lb $ 60% $6.00 per lb 0"
+}
+
+test "a stated density completes the dish that was waiting for it" {
+  tab = open_tab("/pantry")
+  tab.click("Honey")
+  tab.type("Weight of that volume", "340")
+  tab.click("Save")
+  expect tab.texts(css(".ripple li"))
+    == ["Honey madeleines No menu price $0.66+ → $1.05 per portion"]
+}
+
+test "a form that's abandoned leaves nothing behind" {
+  tab = open_tab("/pantry")
+  tab.click("Honey")
+  tab.type("Name", "Syrup")
+  tab.press("escape")
+  tab.click("Honey")
+  expect tab.value("Name") == "Honey"
+}
+
+test "only what no recipe uses can be deleted" {
+  tab = open_tab("/pantry")
+  tab.click("Garlic")
+  expect tab.is_disabled("Delete") and tab.is_visible("It can't be deleted while it's in Aioli.")
+  tab.click("Cancel")
+
+  tab.click("New ingredient")
+  tab.type("Name", "Capers")
+  tab.type("Pack size", "2")
+  tab.click("Save")
+  tab.click("Capers")
+  tab.click("Delete")
+  expect not tab.is_visible(role(:button, "Capers"))
+  tab.click("Undo")
+  expect tab.is_visible(role(:button, "Capers"))
+}
+
+test "a form left open can't put back a price that another tab has changed" {
+  (slow, quick) = (open_tab("/pantry"), open_tab("/pantry"))
+  slow.click("Honey")
+  quick.type("Price of Honey", "40")
+  quick.press("enter")
+  slow.click("Save")
+  expect slow.has_text(css(".toast"), "changed since you opened it")
+  slow.click("Cancel")
+  expect slow.value("Price of Honey") == "40.00"
+}
