@@ -54,7 +54,10 @@ fn restore(restored: Kitchen) {
 data ChangedElsewhere {}
 
 // If the change is refused, this tells the cook why and returns false.
-fn commit(change: pure fn(edit Kitchen) fails Refusal | ChangedElsewhere, gesture: Text? = none) -> ignorable Bool {
+fn commit(
+  change: pure fn(edit Kitchen) fails Refusal | ChangedElsewhere,
+  gesture: Text? = none,
+) -> ignorable Bool {
   before = @store.change(newest => {
     was = copy newest
     change(edit newest)
@@ -108,6 +111,7 @@ pub fn save(id: Id, was: Item?, item: Item) -> Bool {
     if newest.items.get(id) != was { fail ChangedElsewhere {} }
     newest.put(id, item)
   })
+
   if is_saved and was is some(:ingredient(_)) { note_repricing(id, costs_before) }
   is_saved
 }

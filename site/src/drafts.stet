@@ -46,6 +46,12 @@ pub fn new_dish() -> Item {
   :recipe(Recipe { name: "", role: :dish(Dish { portions: 1 }) })
 }
 
+pub fn duplicate(kitchen: Kitchen, recipe: Recipe) -> Item {
+  var number = 2
+  while find_name(kitchen, "{recipe.name} {number}") is not none { number += 1 }
+  :recipe(Recipe { ..recipe, name: "{recipe.name} {number}" })
+}
+
 pub fn find_name(kitchen: Kitchen, name: Str) -> Id? {
   wanted = unicode.name_key(name)
   for id, item in kitchen.items {

@@ -17,6 +17,8 @@ header {
   border-bottom: 3px double var(--primary-text);
 }
 
+.actions { --gap: 0 }
+
 .total { max-width: none; display: flex; justify-content: space-between; margin: 0; padding: 0.7rem 1.85rem 0; border-top: 1.5px solid var(--foreground); font-size: 1.02rem }
 .total b { font-family: var(--font-till) }
 

@@ -1,8 +1,12 @@
 // The costing card of one recipe.
+import icons { Icon }
+import router
 import ../book
+import ../drafts
 import ../rules/costing { whole_cost }
 import ../rules/items { Id, Item }
 import ../words
+import ./item_form { Editing, ItemForm }
 import ./layout { Layout }
 import ./lines { Lines }
 import ./receipt { DishReceipt, SauceReceipt }
@@ -36,6 +40,7 @@ view Sheet(id: Id, item: Item) {
           "{if item.dish() is none { "House sauce" } else { "Dish" }} · makes {words.whole(item)}"
         </p>
       </hgroup>
+      <Actions id={id} item={item}/>
     </header>
     if item.lines().is_empty() {
       <p class="empty">"There's nothing in it yet. Add its first line below."</p>
@@ -47,4 +52,24 @@ view Sheet(id: Id, item: Item) {
       </p>
     }
   </div>
+}
+
+view Actions(id: Id, item: Item) {
+  var editing: Editing? = none
+
+  fn duplicate() {
+    :recipe(recipe) = item else return
+    twin = book.new_id()
+    if book.save(twin, none, drafts.duplicate(book.kitchen, recipe)) {
+      router.push("/recipes/{twin}")
+    }
+  }
+
+  <div class="row actions">
+    <button class="ghost" on.click={@editing = Editing.open(id)}>
+      <Icon name={icons.pencil}/>"Edit"
+    </button>
+    <button class="ghost" on.click={duplicate()}><Icon name={icons.copy_plus}/>"Duplicate"</button>
+  </div>
+  <ItemForm editing={edit @editing} on.delete={router.replace("/")}/>
 }

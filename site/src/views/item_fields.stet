@@ -4,7 +4,9 @@ import ../rules/items { Item, Pack }
 import ../rules/units { Kind, Unit }
 
 pub view ItemFields(item: Item, edit draft: ItemDraft, focus: Field) {
-  <label>"Name" <input id="name" autocomplete="off" autofocus={focus == :name} value={edit @draft.name}/></label>
+  <label>
+    "Name" <input id="name" autocomplete="off" autofocus={focus == :name} value={edit @draft.name}/>
+  </label>
   if item is :ingredient(_) {
     <Purchase draft={edit @draft} focus={focus}/>
     <Conversions draft={edit @draft} focus={focus}/>
@@ -39,7 +41,13 @@ view Purchase(edit draft: ItemDraft, focus: Field) {
       <span>"The whole {@draft.pack.name} costs"</span>
       <span class="input">
         <span>"$"</span>
-        <input id="price" aria-label="Pack price" inputmode="decimal" autofocus={focus == :price} value={edit @draft.price}/>
+        <input
+          id="price"
+          aria-label="Pack price"
+          inputmode="decimal"
+          autofocus={focus == :price}
+          value={edit @draft.price}
+        />
       </span>
     </div>
   </fieldset>
@@ -52,7 +60,9 @@ view Purchase(edit draft: ItemDraft, focus: Field) {
       </span>
       <span>"is thrown away"</span>
     </div>
-    <small class="muted">"This is added to whatever a recipe weighs or spoons, but not to whole pieces."</small>
+    <small class="muted">
+      "This is added to whatever a recipe weighs or spoons, but not to whole pieces."
+    </small>
   </fieldset>
 }
 
@@ -62,13 +72,27 @@ view Conversions(edit draft: ItemDraft, focus: Field) {
     <div class="sentence">
       <MeasureField id="volume" label="Volume" kind={:volume} measure={edit @draft.volume}/>
       <span>"weighs"</span>
-      <MeasureField id="weight" label="Weight of that volume" kind={:weight} autofocus={focus == :weight} measure={edit @draft.weight}/>
+      <MeasureField
+        id="weight"
+        label="Weight of that volume"
+        kind={:weight}
+        autofocus={focus == :weight}
+        measure={edit @draft.weight}
+      />
     </div>
     <div class="sentence">
       <span>"One whole piece weighs"</span>
-      <MeasureField id="piece_weight" label="Weight of one piece" kind={:weight} autofocus={focus == :piece_weight} measure={edit @draft.piece_weight}/>
+      <MeasureField
+        id="piece_weight"
+        label="Weight of one piece"
+        kind={:weight}
+        autofocus={focus == :piece_weight}
+        measure={edit @draft.piece_weight}
+      />
     </div>
-    <small class="muted">"Leave a weight blank if you don't know it. It will never be guessed."</small>
+    <small class="muted">
+      "Leave a weight blank if you don't know it. It will never be guessed."
+    </small>
   </fieldset>
 }
 

@@ -70,3 +70,39 @@ test "a form left open can't put back a price that another tab has changed" {
   slow.click("Cancel")
   expect slow.value("Price of Honey") == "40.00"
 }
+
+test "a new dish opens on its empty card, and can be deleted from there" {
+  tab = open_tab("/")
+  tab.click("New dish")
+  tab.type("Name", "Cassoulet")
+  tab.type("Portions", "")
+  tab.click("Save")
+  expect tab.is_visible("Say how many portions it makes.")
+
+  tab.type("Portions", "6")
+  tab.click("Save")
+  expect tab.is_visible("Dish · makes 6 portions") and tab.is_visible("Incomplete")
+
+  tab.click("Edit")
+  tab.click("Delete")
+  expect tab.address() == "/" and tab.count(css(".dish")) == 6
+}
+
+test "a sauce that's reduced further costs more by the cup" {
+  tab = open_tab("/recipes/demi-glace")
+  tab.click("Edit")
+  tab.type("Batch size: unit", "pt")
+  tab.click("Save")
+  expect tab.texts(css(".figure")) == ["Batch of 1 pt $16.56", "Cost per cup $8.28"]
+}
+
+test "a duplicate is changed without touching the original" {
+  tab = open_tab("/recipes/coq-au-vin")
+  tab.click("Duplicate")
+  tab.click("Edit")
+  tab.type("Portions", "10")
+  tab.click("Save")
+  tab.click(css("nav a", text: "Recipes"))
+  expect tab.texts(css(".dish h2"))[..2] == ["Coq au vin", "Coq au vin 2"]
+  expect tab.texts(css(".portion-cost"))[..2] == ["$6.42", "$3.85"]
+}

@@ -1,7 +1,7 @@
 // The ingredients as they're bought, with their prices ready to change.
 import fields
-import extra/data_table
 import icons { Icon }
+import extra/data_table
 import ../book
 import ../drafts
 import ../rules/costing { whole_cost }
@@ -77,7 +77,9 @@ pub view Pantry() at "/pantry" in Layout {
       >
         view cell(row, field) {
           match field {
-            "name" => <button class="link" on.click={@editing = Editing.open(row.id)}>{row.name}</button>
+            "name" => <button class="link" on.click={@editing = Editing.open(row.id)}>
+              {row.name}
+            </button>
             "price" => <PriceField row={row}/>
             "trim" => if row.trim == 0 { "–" } else { "{row.trim}%" }
             else => "{@table.cell_text(row, field)}"

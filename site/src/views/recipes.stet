@@ -1,10 +1,14 @@
 // The first screen: every dish as a plate, and the sauces behind them.
+import icons { Icon }
 import locale
+import router
 import ../book
+import ../drafts
 import ../rules/costing { whole_cost }
 import ../rules/items { Dish, Id, Item }
 import ../rules/summary
 import ../words
+import ./item_form { Editing, ItemForm }
 import ./layout { Layout }
 import ./plate { Plate }
 import ./standing { StandingBadge }
@@ -22,6 +26,7 @@ fn recipes_by_name() -> List<Listed> {
 }
 
 pub view Recipes() at "/" in Layout {
+  var editing: Editing? = none
   live recipes = recipes_by_name()
   live sauces = @recipes.filter(listed => listed.item.dish() is none)
 
@@ -31,6 +36,9 @@ pub view Recipes() at "/" in Layout {
       <h1>"What does each plate cost?"</h1>
       <p>"Open a dish to follow it through its sauces and trimmings, down to what you buy."</p>
     </hgroup>
+    <button class="primary" on.click={@editing = Editing.start(drafts.new_dish())}>
+      <Icon name={icons.plus}/>"New dish"
+    </button>
   </header>
   if @recipes.size == @sauces.size {
     <p class="empty">"There are no dishes yet. Start one, and add its ingredients as you go."</p>
@@ -47,12 +55,16 @@ pub view Recipes() at "/" in Layout {
         <h2>"House sauces"</h2>
         <p>"Stocks, doughs and anything else that goes into another recipe."</p>
       </hgroup>
+      <button on.click={@editing = Editing.start(drafts.new_sauce(""))}>
+        <Icon name={icons.plus}/>"New sauce"
+      </button>
     </header>
     if @sauces.is_empty() { <p class="empty">"There are no sauces yet."</p> }
     <ul class="sauces">
       for listed in @sauces { <li><SauceTile listed={listed}/></li> }
     </ul>
   </section>
+  <ItemForm editing={edit @editing} on.save={router.push("/recipes/{value}")}/>
 }
 
 view DishTile(listed: Listed, dish: Dish) {
