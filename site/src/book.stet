@@ -4,7 +4,7 @@ import storage
 import extra/undo
 import widgets/toasts
 import ./rules/costing { Costs }
-import ./rules/items { Dish, Id, Item }
+import ./rules/items { Dish, Id, Item, Line }
 import ./rules/kitchen { Kitchen, Refusal }
 import ./rules/pricing { Price }
 import ./sample
@@ -93,6 +93,23 @@ pub fn change_dish(id: Id, change: pure fn(edit Dish), gesture: Text? = none) {
   change_item(id, item => {
     if edit item is :recipe(recipe) and edit recipe.role is :dish(dish) { change(edit dish) }
   }, gesture: gesture)
+}
+
+// Adds a line to a recipe, or replaces the one that has its id.
+pub fn put_line(id: Id, line: Line) -> Bool {
+  change_item(id, item => {
+    :recipe(recipe) = edit item else return
+    match recipe.lines.find_where(other => other.id == line.id) {
+      some(at) => recipe.lines[at] = copy line
+      none => recipe.lines.push(copy line)
+    }
+  })
+}
+
+pub fn remove_line(id: Id, line_id: Text) {
+  change_item(id, item => {
+    if edit item is :recipe(recipe) { recipe.lines.retain(line => line.id != line_id) }
+  })
 }
 
 pub fn set_price(id: Id, price: Price?) {

@@ -19,7 +19,7 @@ header {
 
 .actions { --gap: 0 }
 
-.total { max-width: none; display: flex; justify-content: space-between; margin: 0; padding: 0.7rem 1.85rem 0; border-top: 1.5px solid var(--foreground); font-size: 1.02rem }
+.total { max-width: none; display: flex; justify-content: space-between; margin: 0; padding: 0.7rem 3.75rem 0 1.6rem; border-top: 1.5px solid var(--foreground); font-size: 1.02rem }
 .total b { font-family: var(--font-till) }
 
 @media screen and (width < 60rem) {

@@ -45,7 +45,7 @@ view Sheet(id: Id, item: Item) {
     if item.lines().is_empty() {
       <p class="empty">"There's nothing in it yet. Add its first line below."</p>
     } else {
-      <Lines lines={item.lines()}/>
+      <Lines recipe={id} lines={item.lines()}/>
       <p class="total">
         <span>"Cost of {words.whole(item)}"</span>
         <b>{words.cost(whole_cost(book.costs, id))}</b>

@@ -15,5 +15,9 @@
 .house { margin-inline-start: 0.3rem; color: var(--primary-text); font: italic 400 0.9rem var(--font-heading); white-space: nowrap }
 
 .lines { overflow: visible; max-height: none }
-.lines :global(.tree-row) { height: auto; border-radius: 0 }
+.lines :global(.tree-row) { position: relative; height: auto; padding-inline-end: 2.4rem; border-radius: 0 }
 .lines :global(.tree-row[aria-level="1"]) { border-top: 1px solid var(--rule) }
+
+/* The tree would show a line's button only under the pointer, where a finger never finds it. */
+.lines :global(.tree-buttons) { position: absolute; inset-inline-end: 0; display: flex; visibility: visible; opacity: 1 }
+.lines button { width: 2rem; height: 2rem }

@@ -2,9 +2,10 @@
 import icons { Icon }
 import extra/tree_view
 import ../book
-import ../rules/items { Line }
+import ../rules/items { Id, Line }
 import ../unfolding { Row }
 import ../words
+import ./line_form { LineDraft, LineForm }
 import ./plate { line_color }
 
 fn tree_items(rows: [Row]) -> List<tree_view.Item> {
@@ -20,7 +21,8 @@ fn flattened(rows: [Row]) -> List<Row> {
   rows.flat_map(row => [Row { ..row, children: [] }] + flattened(row.children))
 }
 
-pub view Lines(lines: [Line]) {
+pub view Lines(recipe: Id, lines: [Line]) {
+  var draft: LineDraft? = none
   var open = List<Text>()
   live rows = unfolding.unfold(book.kitchen, book.costs, lines, Set.of(@open))
   live rows_by_id = Map.of(flattened(@rows), row => (row.id, row))
@@ -54,7 +56,21 @@ pub view Lines(lines: [Line]) {
         />
       }
     }
+    view buttons(drawn) {
+      if lines.first_where(line => line.id == drawn.id) is some(line) {
+        <button
+          class="ghost icon small"
+          aria-label="Change {drawn.label}"
+          on.click={@draft = LineDraft.from(line)}
+        >
+          <Icon name={icons.pencil}/>
+        </button>
+      }
+    }
   </tree_view.Tree>
+  if @draft is some(draft) {
+    <LineForm key={draft.id} recipe={recipe} start={draft} on.close={@draft = none}/>
+  }
 }
 
 view RowText(row: Row, color: Literal?) {

@@ -1,0 +1,99 @@
+// The dialog that asks how much of something a recipe uses.
+import widgets/dialog
+import ../book
+import ../drafts
+import ../rules/amount { Amount }
+import ../rules/costing
+import ../rules/items { Id, Item, Line, Quantity }
+import ../rules/units { Kind, Unit }
+import ../words
+
+pub data LineDraft { id: Text, item: Id, amount: Text, unit: Unit? }
+
+pub fn LineDraft.from(line: Line) -> LineDraft {
+  LineDraft {
+    id: line.id,
+    item: line.item,
+    amount: line.quantity.amount.text(),
+    unit: line.quantity.unit,
+  }
+}
+
+fn LineDraft.line(self) -> Line? {
+  Line {
+    id: @id,
+    item: @item,
+    quantity: Quantity { amount: try Amount.parse(@amount), unit: @unit },
+  }
+}
+
+pub view LineForm(recipe: Id, start: LineDraft, on.save, on.close) {
+  var draft = start
+  var was_tried = false
+
+  fn save() {
+    @was_tried = true
+    if @draft.line() is some(line) and book.put_line(recipe, line) {
+      on.save()
+      on.close()
+    }
+  }
+
+  fn remove() {
+    book.remove_line(recipe, start.id)
+    on.close()
+  }
+
+  // Another tab may delete it while this is open.
+  item = book.kitchen.items.get(start.item) else return
+  is_saved =
+    book.kitchen.items.get(recipe) is some(user) and user.lines().any(line => line.id == start.id)
+
+  <dialog.Dialog aria-label="How much {item.title()}?" on.close={on.close()}>
+    <form on.submit={save()}>
+      <h2>"How much {item.title()}?"</h2>
+      <div class="columns pair">
+        <label>"Amount" <input autofocus autocomplete="off" value={edit @draft.amount}/></label>
+        <label>"Unit" <UnitSelect item={item} unit={edit @draft.unit}/></label>
+      </div>
+      if @draft.line() is some(line) {
+        <p role="status">{preview(item, line)}</p>
+      } else {
+        <p role="status" class.danger={@was_tried}>{drafts.amount_advice}</p>
+      }
+      if item is :recipe(_) {
+        <a href="/recipes/{start.item}">"Open the card for {item.title()}"</a>
+      }
+      <footer>
+        if is_saved {
+          <button type="button" class="ghost danger aside" on.click={remove()}>
+            "Remove line"
+          </button>
+        }
+        <button type="button" on.click={on.close()}>"Cancel"</button>
+        <button class="primary">"Save"</button>
+      </footer>
+    </form>
+  </dialog.Dialog>
+}
+
+fn preview(item: Item, line: Line) -> Text {
+  if costing.share_of(item, line.quantity) is none {
+    return "It comes by {item.whole().unit.kind.name}, so this unit will need a conversion."
+  }
+
+  "That comes to {words.cost(costing.line_cost(book.kitchen, book.costs, line))}"
+}
+
+view UnitSelect(item: Item, edit unit: Unit?) {
+  <select value={edit @unit}>
+    <option value="">{words.unit_of(item, none, false)}</option>
+    for kind in Kind.all {
+      <optgroup label="By {kind.name}">
+        for choice in Unit.all if choice.kind == kind {
+          <option value={choice.name}>{words.unit_of(item, choice, false)}</option>
+        }
+      </optgroup>
+    }
+  </select>
+}
