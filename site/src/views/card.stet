@@ -6,6 +6,7 @@ import ../drafts
 import ../rules/costing { whole_cost }
 import ../rules/items { Id, Item }
 import ../words
+import ./add_line { AddLine }
 import ./item_form { Editing, ItemForm }
 import ./layout { Layout }
 import ./lines { Lines }
@@ -51,6 +52,7 @@ view Sheet(id: Id, item: Item) {
         <b>{words.cost(whole_cost(book.costs, id))}</b>
       </p>
     }
+    <AddLine recipe={id}/>
   </div>
 }
 

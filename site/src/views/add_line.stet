@@ -1,0 +1,113 @@
+// The field under a card, where a new line is typed in one go.
+import widgets/combobox
+import ../book
+import ../drafts
+import ../jotting { Jotting }
+import ../rules/costing
+import ../rules/items { Id, Line }
+import ../words
+import ./item_form { Editing, ItemForm }
+import ./line_form { LineDraft, LineForm }
+
+const max_offered = 50
+
+type Choice = existing(Id) | new_ingredient | new_sauce
+
+fn choices_for(jotted: Jotting) -> List<Choice> {
+  var choices = jotted.matches(book.kitchen).map(id => Choice.existing(id))
+  choices.truncate(max_offered)
+  if not jotted.name.is_empty() and drafts.find_name(book.kitchen, jotted.name) is none {
+    choices.extend([:new_ingredient, :new_sauce])
+  }
+
+  choices
+}
+
+pub view AddLine(recipe: Id) {
+  var typed = ""
+  var editing: Editing? = none
+  var asking: LineDraft? = none
+  live jotted = Jotting.parse(@typed)
+  live choices = choices_for(@jotted)
+  live users = book.kitchen.users_of(recipe)
+  live looping =
+    @choices.filter(choice => choice is :existing(id) and (id == recipe or @users.has(id)))
+
+  fn pick(choice: Choice) {
+    match choice {
+      :existing(id) => add(id)
+      :new_ingredient => @editing = Editing.start(drafts.new_ingredient(@jotted.name))
+      :new_sauce => @editing = Editing.start(drafts.new_sauce(@jotted.name))
+    }
+  }
+
+  fn add(item: Id) {
+    id = book.new_id()
+    used = book.kitchen.item(item)
+    if @jotted.quantity_of(used) is some(quantity) {
+      if book.put_line(recipe, Line { id, item, quantity }) { @typed = "" }
+    } else {
+      @asking = LineDraft {
+        id,
+        item,
+        amount: @jotted.amount?.text() else "",
+        unit: used.whole().unit,
+      }
+    }
+  }
+
+  <label class="add-line">
+    "Add a line"
+    <combobox.Combobox
+      aria-label="Add a line"
+      placeholder="Such as 2 tbsp butter, or 1/2 bunch thyme"
+      text={@typed}
+      options={@choices}
+      disabled={@looping}
+      mode={if @jotted.name.is_empty() { :suggest } else { :auto_highlight }}
+      on.input={@typed = value}
+      on.pick={pick(value)}
+    >
+      view row(choice) {
+        match choice {
+          :existing(id) => <Offer
+            id={id}
+            recipe={recipe}
+            jotted={@jotted}
+            would_loop={@looping.has(choice)}
+          />
+          :new_ingredient => "New ingredient “{@jotted.name}”…"
+          :new_sauce => "New sauce “{@jotted.name}”…"
+        }
+      }
+    </combobox.Combobox>
+  </label>
+  <ItemForm editing={edit @editing} on.save={add(value)}/>
+  if @asking is some(asking) {
+    <LineForm
+      key={asking.id}
+      recipe={recipe}
+      start={asking}
+      on.save={@typed = ""}
+      on.close={@asking = none}
+    />
+  }
+}
+
+view Offer(id: Id, recipe: Id, jotted: Jotting, would_loop: Bool) {
+  item = book.kitchen.items.get(id) else return
+
+  <span>"{item.title()} "</span>
+  <small>
+    if id == recipe {
+      "A recipe can't contain itself"
+    } else if would_loop {
+      "It already contains this recipe"
+    } else if jotted.quantity_of(item) is some(quantity) {
+      cost = costing.line_cost(book.kitchen, book.costs, Line { id, item: id, quantity })
+      "{words.quantity(item, quantity)} · {words.cost(cost)}"
+    } else {
+      "{words.unit_of(item, none, false)} of {words.whole(item)}"
+    }
+  </small>
+}
