@@ -132,6 +132,18 @@ pub fn Kitchen.users_of(self, id: Str) -> Set<Id> {
   users
 }
 
+// The item and everything that ends up in it. Each comes after all the recipes that use it.
+pub fn Kitchen.top_down(self, id: Str) -> List<Id> {
+  var wanted = Set.of([Text(id)]), found = List<Id>()
+  for candidate in @ranks.keys().reversed() {
+    if not wanted.has(candidate) { continue }
+    for line in @item(candidate).lines() { wanted.add(line.item) }
+    found.push(candidate)
+  }
+
+  found
+}
+
 // A saved kitchen is ranked again as it's read, so not even a file can bring in a loop.
 pub Kitchen is StandIn {
   rejection = "has a recipe that contains itself, or uses something that's missing"

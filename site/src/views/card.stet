@@ -7,6 +7,7 @@ import ../rules/costing { whole_cost }
 import ../rules/items { Id, Item }
 import ../words
 import ./add_line { AddLine }
+import ./gaps { Gaps }
 import ./item_form { Editing, ItemForm }
 import ./layout { Layout }
 import ./lines { Lines }
@@ -43,6 +44,7 @@ view Sheet(id: Id, item: Item) {
       </hgroup>
       <Actions id={id} item={item}/>
     </header>
+    <Gaps recipe={id}/>
     if item.lines().is_empty() {
       <p class="empty">"There's nothing in it yet. Add its first line below."</p>
     } else {

@@ -1,0 +1,22 @@
+import test_tabs { css, open_tab }
+
+with test_tabs
+
+test "a missing conversion is explained, and filled in from the card" {
+  tab = open_tab("/recipes/honey-madeleines")
+  expect tab.texts(css(".gap")) == ["Honey has no stated weight for a spoon or a cup of it."]
+  tab.click("Weigh a cup")
+  expect tab.is_focused("Weight of that volume")
+  tab.type("Weight of that volume", "340")
+  tab.press("enter")
+  expect tab.count(css(".gap")) == 0 and tab.texts(css("output")) == ["$7.00"]
+}
+
+test "a price that's missing three sauces down is named on the dish" {
+  tab = open_tab("/pantry")
+  tab.type("Price of Thyme", "")
+  tab.press("enter")
+  tab.visit("/recipes/steak-frites")
+  expect tab.texts(css(".gap")) == ["Thyme has no price."]
+  expect tab.texts(css(".entry"))[1] == "¾ cup Bordelaise house-made $4.22+"
+}
