@@ -3,7 +3,7 @@ import ./rules/costing { Cost, Costs, whole_cost }
 import ./rules/items { Id, Item, Line }
 import ./rules/kitchen { Kitchen }
 import ./rules/ratio { Ratio }
-import ./rules/units { Measure, Unit }
+import ./rules/units { Measure, Unit, small_unit }
 import ./words
 
 // A line uses an ingredient or a recipe, a step is a part of its sum, and a gap is a step that
@@ -138,12 +138,4 @@ fn measuring_steps(item: Item, line: Line, used: Measure) -> List<Step> {
   }
 
   found
-}
-
-table small_unit(unit: Unit) -> Unit {
-  :g or :kg        => :g
-  :oz or :lb       => :oz
-  :ml or :liter    => :ml
-  :piece or :dozen => :piece
-  else             => :fl_oz
 }

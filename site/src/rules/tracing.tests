@@ -1,4 +1,3 @@
-import ./costing
 import ./examples { bought, dish, kitchen_of, line, measure, sauce }
 import ./items { Ingredient, Trim }
 import ./pricing { Dollars }
@@ -55,4 +54,17 @@ test "each gap is named once, however deep it is" {
     Gap { item: "rub", lack: :lines },
     Gap { item: "rice", lack: :not_by_portion },
   ])
+}
+
+test "the raw purchases add up to exactly the recipe's cost" (entries: List<Entry>) {
+  made = kitchen_from(entries)
+  costs = costing.cost_everything(made)
+  for id, cost in costs {
+    var total = Ratio.whole(0)
+    for raw, need in purchases(made, id, Ratio.whole(1)) {
+      total = total.plus(costing.whole_cost(costs, raw).known.times(need.count))
+    }
+
+    expect total == cost.known
+  }
 }

@@ -34,6 +34,15 @@ pub fn Unit.in_base_units(self) -> Ratio {
   Ratio(@size.units, BaseUnits(1).units)
 }
 
+// The unit in which to give a little of something that comes in this one.
+pub table small_unit(unit: Unit) -> Unit {
+  :g or :kg        => :g
+  :oz or :lb       => :oz
+  :ml or :liter    => :ml
+  :piece or :dozen => :piece
+  else             => :fl_oz
+}
+
 pub data Measure { amount: Amount, unit: Unit }
 
 pub fn Measure.in_base_units(self) -> Ratio {

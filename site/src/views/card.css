@@ -19,8 +19,10 @@ header {
 
 .actions { --gap: 0 }
 
-.total { max-width: none; display: flex; justify-content: space-between; margin: 0; padding: 0.7rem 3.75rem 0 1.6rem; border-top: 1.5px solid var(--foreground); font-size: 1.02rem }
-.total b { font-family: var(--font-till) }
+.side { display: grid; grid-template-columns: minmax(0, 1fr); gap: 0.75rem; margin: 0; padding: 0 }
+
+/* This puts the total under the lines' costs. */
+.side .total { padding-inline: 1.6rem 3.75rem }
 
 @media screen and (width < 60rem) {
   .desk { grid-template-columns: minmax(0, 1fr) }

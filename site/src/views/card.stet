@@ -1,6 +1,7 @@
 // The costing card of one recipe.
 import icons { Icon }
 import router
+import widgets/tabs
 import ../book
 import ../drafts
 import ../rules/costing { whole_cost }
@@ -11,6 +12,7 @@ import ./gaps { Gaps }
 import ./item_form { Editing, ItemForm }
 import ./layout { Layout }
 import ./lines { Lines }
+import ./purchases { Purchases }
 import ./receipt { DishReceipt, SauceReceipt }
 
 pub view Card(id: Id) at "/recipes/{id}" in Layout {
@@ -33,7 +35,14 @@ pub view Card(id: Id) at "/recipes/{id}" in Layout {
   }
 }
 
+table Side | label: Str {
+  written  | "As written"
+  bought   | "Raw purchases"
+}
+
 view Sheet(id: Id, item: Item) {
+  var side = Side.written
+
   <div class="recipe-card paper">
     <header>
       <hgroup>
@@ -45,17 +54,35 @@ view Sheet(id: Id, item: Item) {
       <Actions id={id} item={item}/>
     </header>
     <Gaps recipe={id}/>
-    if item.lines().is_empty() {
-      <p class="empty">"There's nothing in it yet. Add its first line below."</p>
-    } else {
-      <Lines recipe={id} lines={item.lines()}/>
-      <p class="total">
-        <span>"Cost of {words.whole(item)}"</span>
-        <b>{words.cost(whole_cost(book.costs, id))}</b>
-      </p>
-    }
-    <AddLine recipe={id}/>
+    <tabs.Tabs
+      id="sides"
+      aria-label="Sides of the card"
+      items={Side.all}
+      selected={@side}
+      on.select={@side = value}
+    >
+      view label(side) { {side.label} }
+    </tabs.Tabs>
+    <tabs.Panel id="sides" class="side">
+      match @side {
+        :written => <AsWritten id={id} item={item}/>
+        :bought => <Purchases id={id} item={item}/>
+      }
+    </tabs.Panel>
   </div>
+}
+
+view AsWritten(id: Id, item: Item) {
+  if item.lines().is_empty() {
+    <p class="empty">"There's nothing in it yet. Add its first line below."</p>
+  } else {
+    <Lines recipe={id} lines={item.lines()}/>
+    <p class="total">
+      <span>"Cost of {words.whole(item)}"</span>
+      <b>{words.cost(whole_cost(book.costs, id))}</b>
+    </p>
+  }
+  <AddLine recipe={id}/>
 }
 
 view Actions(id: Id, item: Item) {
