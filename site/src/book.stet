@@ -14,6 +14,8 @@ live store =
 
 pub live kitchen = @store.value
 pub live costs = costing.cost_everything(@kitchen)
+pub live is_first_visit = @store.found is none and not @store.is_unreadable
+pub live is_unreadable = @store.is_unreadable
 
 var history = undo.History<Kitchen>.new(max_steps: 100)
 
@@ -141,6 +143,8 @@ fn note_repricing(ingredient: Id, costs_before: Costs) {
 }
 
 pub fn remove(id: Id) -> Bool { commit(newest => newest.remove(id)) }
+
+pub fn replace_all(replacement: Kitchen) { commit(newest => newest = copy replacement) }
 
 // Ids are random, so that two tabs never hand out the same one.
 pub fn new_id() -> Id { Random.below(1 << 48).hex(12) }

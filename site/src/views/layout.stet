@@ -1,9 +1,11 @@
 // The frame round every screen.
 import icons { Icon }
 import router
+import widgets/dialog
 import widgets/shortcuts { Command }
 import widgets/toasts
 import ../book
+import ./backups { KitchenMenu }
 
 type Shortcut = undo | redo
 
@@ -50,9 +52,18 @@ pub view Layout(children: view()) {
         >
           <Icon name={icons.redo_2}/>
         </button>
+        <KitchenMenu/>
       </div>
     </header>
-    <main class="flow">children()</main>
+    <main class="flow">
+      if book.is_unreadable {
+        <p class="alert danger" role="alert">
+          "The kitchen saved in this browser couldn't be read, so this is the sample. Restore a backup if you have one."
+        </p>
+      }
+      children()
+    </main>
+    <dialog.ConfirmDialog/>
     <toasts.ToastList/>
   </div>
 }

@@ -8,6 +8,7 @@ import ../rules/costing { whole_cost }
 import ../rules/items { Dish, Id, Item }
 import ../rules/summary
 import ../words
+import ./backups
 import ./item_form { Editing, ItemForm }
 import ./layout { Layout }
 import ./plate { Plate }
@@ -35,6 +36,12 @@ pub view Recipes() at "/" in Layout {
     <hgroup>
       <h1>"What does each plate cost?"</h1>
       <p>"Open a dish to follow it through its sauces and trimmings, down to what you buy."</p>
+      if book.is_first_visit {
+        <p>
+          "This is a sample bistro to play in. "
+          <button class="link" on.click={backups.start_empty()}>"Start your own kitchen"</button>
+        </p>
+      }
     </hgroup>
     <button class="primary" on.click={@editing = Editing.start(drafts.new_dish())}>
       <Icon name={icons.plus}/>"New dish"

@@ -1,0 +1,84 @@
+// Downloads the whole kitchen, or replaces it with another.
+import browser
+import icons { Icon }
+import json
+import router
+import uploads
+import widgets/dialog
+import widgets/menus
+import ../book
+import ../rules/kitchen { Kitchen }
+import ../sample
+
+pub view KitchenMenu() {
+  var is_restoring = false
+
+  <menus.Menu class="ghost icon" aria-label="Kitchen">
+    view label() { <Icon name={icons.ellipsis}/> }
+    <menus.MenuItem
+      on.click={Files.download(File([json.encode(book.kitchen)], "cost-of-a-plate.json"))}
+    >
+      "Download a backup"
+    </menus.MenuItem>
+    <menus.MenuItem on.click={@is_restoring = true}>"Restore a backup"</menus.MenuItem>
+    <menus.MenuItem on.click={start_empty()}>"Start an empty kitchen"</menus.MenuItem>
+    <menus.MenuItem on.click={offer(sample.bistro(), "the sample bistro")}>
+      "Load the sample bistro"
+    </menus.MenuItem>
+  </menus.Menu>
+  if @is_restoring { <Restore on.close={@is_restoring = false}/> }
+}
+
+pub fn start_empty() { offer(Kitchen.empty(), "an empty kitchen") }
+
+action offer(replacement: Kitchen, description: Text) {
+  skip if running
+
+  detail = "Undo can bring back what's here now, but only until you close or reload the page."
+  if await dialog.confirm(
+    "Replace everything with {description}?",
+    detail: detail,
+    accept: "Replace",
+    is_destructive: true,
+  ) {
+    book.replace_all(replacement)
+    router.push("/")
+  }
+}
+
+view Restore(on.close) {
+  var has_failed = false
+
+  action read(file: File) {
+    restart if running
+
+    if await Files.read_text(file) is some(text) and json.try_decode<Kitchen>(text) is some(saved) {
+      offer(saved, "this backup of {saved.items.size.with_noun("item", "items")}")
+      await on.close()
+    } else {
+      @has_failed = true
+    }
+  }
+
+  <dialog.Dialog aria-label="Restore a backup" on.close={on.close()}>
+    <form>
+      <h2>"Restore a backup"</h2>
+      <uploads.DropZone class="empty" on.files={for file in value { read(file) }}>
+        <p>"Drop a backup here, or"</p>
+        <uploads.FileButton
+          accept=".json"
+          multiple={false}
+          on.files={for file in value { read(file) }}
+        >
+          "Choose a file"
+        </uploads.FileButton>
+      </uploads.DropZone>
+      if @has_failed {
+        <p class="alert danger" role="alert">
+          "That isn't a backup from this page, or it's damaged."
+        </p>
+      }
+      <footer><button type="button" on.click={on.close()}>"Cancel"</button></footer>
+    </form>
+  </dialog.Dialog>
+}

@@ -1,0 +1,55 @@
+import test_tabs { BrowserTab, css, open_tab }
+
+with test_tabs
+
+fn choose_backup(tab: BrowserTab, contents: [u8]) {
+  tab.add_file("backup.json", "application/json", contents)
+  tab.click("Kitchen")
+  tab.click("Restore a backup")
+  tab.type("Choose a file", "backup.json")
+}
+
+test "a backup brings back a kitchen that was cleared" {
+  tab = open_tab("/pantry")
+  tab.type("Price of Mussels", "77")
+  tab.click("Kitchen")
+  tab.click("Download a backup")
+  tab.click("Kitchen")
+  tab.click("Start an empty kitchen")
+  tab.click("Replace")
+  expect tab.count(css(".dish")) == 0 and tab.is_visible("There are no sauces yet.")
+
+  choose_backup(tab, tab.downloads()[0].body)
+  tab.click("Replace")
+  expect tab.count(css(".dish")) == 6 and tab.is_visible("$12.22")
+}
+
+test "a file with a loop, a missing item or nonsense in it changes nothing" {
+  good = json.encode(sample.bistro())
+  bad = good.replace(`"item":"veal-bones"`, each(`"item":"bordelaise"`, `"item":"gone"`, "?"))
+  tab = open_tab("/")
+  choose_backup(tab, bad)
+  expect tab.is_visible("That isn't a backup from this page, or it's damaged.")
+  expect tab.count(css(".dish")) == 6
+}
+
+test "clearing the sample can be declined, or undone" {
+  tab = open_tab("/")
+  tab.click("Start your own kitchen")
+  tab.click("Cancel")
+  expect tab.count(css(".dish")) == 6
+
+  tab.click("Start your own kitchen")
+  tab.click("Replace")
+  tab.click(css("nav a", text: "Pantry"))
+  expect tab.is_visible("The pantry is bare. Add what you buy.")
+  tab.click("Undo")
+  expect tab.value("Price of Mussels") == "38.50"
+}
+
+test "a saved kitchen that can't be read is reported" {
+  tab = open_tab("/")
+  tab.store(:unsent, "kitchen", "scrambled")
+  tab.reload()
+  expect tab.has_text(css("main .alert"), "couldn't be read")
+}
