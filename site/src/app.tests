@@ -1,7 +1,38 @@
-import test_tabs { open_tab }
+import test_tabs { css, open_tab }
 
-test "an unknown address leads back to the recipes" with test_tabs {
+with test_tabs
+
+test "an unknown address leads back to the recipes" {
   tab = open_tab("/cellar")
   tab.click("Back to the recipes")
   expect tab.is_visible("What does each plate cost?")
+}
+
+test "a printed card keeps its figures, and drops its controls" {
+  tab = open_tab("/recipes/trout-meuniere")
+  expect tab.is_visible("Print") and tab.is_visible(css(".add-line"))
+  tab.set_printing(true)
+  expect not tab.is_visible("Print") and not tab.is_visible(css(".add-line"))
+  expect tab.is_visible("$7.85") and tab.is_visible("$26.50")
+}
+
+test "an unfolded card fits a phone, and can be read to its end" {
+  tab = open_tab("/recipes/steak-frites")
+  tab.resize(360, 740)
+  tab.click("Unfold all")
+  tab.hover(css(".total"))
+  expect tab.texts(css(".entry")).last() == "0.208 bunch of 60 g, at $1.20 a bunch"
+  expect not tab.overflows_horizontally(css("html"))
+}
+
+test "the other screens fit a phone, where the list of changed costs can be put away" {
+  tab = open_tab("/")
+  tab.resize(360, 740)
+  expect not tab.overflows_horizontally(css("html"))
+  tab.click(css("nav a", text: "Pantry"))
+  tab.type("Price of Butter", "199")
+  tab.press("enter")
+  expect tab.count(css(".ripple li")) == 5 and not tab.overflows_horizontally(css("html"))
+  tab.click("Close")
+  expect tab.count(css(".ripple li")) == 0
 }

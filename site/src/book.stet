@@ -142,6 +142,8 @@ fn note_repricing(ingredient: Id, costs_before: Costs) {
   }
 }
 
+pub fn dismiss_repricing() { @repricing = none }
+
 pub fn remove(id: Id) -> Bool { commit(newest => newest.remove(id)) }
 
 pub fn replace_all(replacement: Kitchen) { commit(newest => newest = copy replacement) }

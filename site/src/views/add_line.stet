@@ -56,7 +56,7 @@ pub view AddLine(recipe: Id) {
     }
   }
 
-  <label class="add-line">
+  <label class="add-line screen-only">
     "Add a line"
     <combobox.Combobox
       aria-label="Add a line"

@@ -27,3 +27,10 @@ header {
 @media screen and (width < 60rem) {
   .desk { grid-template-columns: minmax(0, 1fr) }
 }
+
+@media print {
+  .desk { grid-template-columns: minmax(0, 1fr) 14rem; gap: 1.25rem; print-color-adjust: exact }
+  .recipe-card.paper { padding: 0; border: 0 }
+  .side .total { padding-inline-end: 1.35rem }
+  aside { --plate-size: 10rem; filter: none }
+}

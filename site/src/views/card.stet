@@ -56,6 +56,7 @@ view Sheet(id: Id, item: Item) {
     <Gaps recipe={id}/>
     <tabs.Tabs
       id="sides"
+      class="screen-only"
       aria-label="Sides of the card"
       items={Side.all}
       selected={@side}
@@ -96,11 +97,12 @@ view Actions(id: Id, item: Item) {
     }
   }
 
-  <div class="row actions">
+  <div class="row actions screen-only">
     <button class="ghost" on.click={@editing = Editing.open(id)}>
       <Icon name={icons.pencil}/>"Edit"
     </button>
     <button class="ghost" on.click={duplicate()}><Icon name={icons.copy_plus}/>"Duplicate"</button>
+    <button class="ghost" on.click={Window.print()}><Icon name={icons.printer}/>"Print"</button>
   </div>
   <ItemForm editing={edit @editing} on.delete={router.replace("/")}/>
 }

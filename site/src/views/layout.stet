@@ -35,7 +35,7 @@ pub view Layout(children: view()) {
           <Icon name={icons.shopping_basket}/>"Pantry"
         </a>
       </nav>
-      <div class="row tools">
+      <div class="row screen-only">
         <button
           class="ghost icon"
           aria-label="Undo"

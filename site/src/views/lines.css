@@ -21,3 +21,16 @@
 /* The tree would show a line's button only under the pointer, where a finger never finds it. */
 .lines :global(.tree-buttons) { position: absolute; inset-inline-end: 0; display: flex; visibility: visible; opacity: 1 }
 .lines button { width: 2rem; height: 2rem }
+
+@media print {
+  .lines :global(.tree-row) { padding-inline-end: 0; background: none; break-inside: avoid }
+}
+
+@media screen and (width < 36rem) {
+  .entry { gap: 0.4rem }
+  .quantity { min-width: 0 }
+  .top .quantity { min-width: 3.4rem }
+  .entry-step, .entry-gap { display: block }
+  .house, .entry:not(.top) .swatch { display: none }
+  .lines :global(.tree-row:not([aria-level="1"])) { padding-inline-end: 0.4rem }
+}

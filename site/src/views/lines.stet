@@ -28,7 +28,7 @@ pub view Lines(recipe: Id, lines: [Line]) {
   live rows_by_id = Map.of(flattened(@rows), row => (row.id, row))
   live is_folded = lines.all(line => not @open.has(line.id))
 
-  <div class="legend">
+  <div class="legend screen-only">
     <p>"Press a line to see its working."</p>
     <button
       class="ghost small"
@@ -59,7 +59,7 @@ pub view Lines(recipe: Id, lines: [Line]) {
     view buttons(drawn) {
       if lines.first_where(line => line.id == drawn.id) is some(line) {
         <button
-          class="ghost icon small"
+          class="ghost icon small screen-only"
           aria-label="Change {drawn.label}"
           on.click={@draft = LineDraft.from(line)}
         >

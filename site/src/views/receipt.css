@@ -1,6 +1,6 @@
 /* The mask tears the slip off along its bottom edge. */
 .receipt {
-  width: 100%;
+  width: min(100%, 26rem);
   padding: 0.5rem 1.25rem 1rem;
   background: var(--paper);
   font: 0.92rem var(--font-till);
@@ -21,3 +21,9 @@ select, .input { flex: none; width: 10.25rem; font-size: 0.85rem }
 
 .verdict { justify-items: center; text-align: center }
 output { color: var(--primary-text); font: 700 2.9rem / 1 var(--font-heading) }
+
+@media print {
+  .receipt { padding-inline: 0.75rem; border: 1px solid var(--input); font-size: 0.8rem; mask: none }
+  button, [type="range"], label:has(select) { display: none }
+  .input { width: 6rem; border: 0; box-shadow: none }
+}

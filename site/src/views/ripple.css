@@ -1,5 +1,6 @@
 .ripple { position: sticky; top: 4.5rem; max-height: calc(100dvh - 6rem); padding: 1.25rem; overflow: auto }
 .ripple:not(.paper) { border: 1px dashed var(--input); border-radius: 0.5rem }
+button { float: inline-end }
 h2 { margin: 0 0 0.3rem }
 p { width: 100%; margin: 0; color: var(--muted-foreground) }
 b { color: var(--foreground) }

@@ -1,4 +1,5 @@
 // Shows each recipe that the latest change of price has reached.
+import icons { Icon }
 import ../book { Repricing }
 import ../rules/costing { Costs, whole_cost }
 import ../rules/items { Id }
@@ -22,6 +23,9 @@ pub view Ripple() {
 view Reached(repricing: Repricing) {
   users = book.kitchen.users_of(repricing.ingredient)
 
+  <button class="ghost icon small" aria-label="Close" on.click={book.dismiss_repricing()}>
+    <Icon name={icons.x}/>
+  </button>
   <h2>{book.kitchen.item(repricing.ingredient).title()}</h2>
   <p>
     if users.is_empty() {
