@@ -36,3 +36,18 @@ test "the other screens fit a phone, where the list of changed costs can be put 
   tab.click("Close")
   expect tab.count(css(".ripple li")) == 0
 }
+
+test "Undo doesn't erase a change that this tab hasn't yet heard of" {
+  tab = open_tab("/pantry")
+  tab.type("Price of Butter", "199")
+  tab.press("enter")
+  saved = tab.stored(:unsent, "kitchen") else panic("the price was saved")
+  tab.store(:unsent, "kitchen", saved.replace("38.50", "44.00"), is_heard: false)
+  tab.click("Undo")
+  expect tab.value("Price of Mussels") == "44.00"
+}
+
+test "random use breaks nothing" {
+  set_time_limit(120s)
+  open_tab(each("/", "/pantry", "/recipes/honey-madeleines")).run_random_steps(40)
+}

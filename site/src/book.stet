@@ -37,12 +37,15 @@ fn forget_history() {
   @repricing = none
 }
 
+// A tab that was asleep may have missed a change, so these two read the store first.
 pub fn step_back() {
+  @store.read_again()
   var restored = copy @kitchen
   if @history.undo(edit restored) { restore(restored) }
 }
 
 pub fn step_forward() {
+  @store.read_again()
   var restored = copy @kitchen
   if @history.redo(edit restored) { restore(restored) }
 }
