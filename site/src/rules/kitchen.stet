@@ -146,11 +146,16 @@ pub fn Kitchen.top_down(self, id: Str) -> List<Id> {
 
 // A saved kitchen is ranked again as it's read, so not even a file can bring in a loop.
 pub Kitchen is StandIn {
-  rejection = "has a recipe that contains itself, or uses something that's missing"
+  rejection = "has a recipe that contains itself, repeats a line or uses something missing"
 
   fn stand_in(self) -> Items { @items }
 
   fn from_stand_in(take items: Items) -> Kitchen? {
+    if items.any((_, item) => repeats_a_line(item)) { return none }
     Kitchen.from_items(items) catch _ { none }
   }
+}
+
+fn repeats_a_line(item: Item) -> Bool {
+  Set.of(item.lines().map(line => line.id)).size < item.lines().size
 }

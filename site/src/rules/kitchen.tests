@@ -56,3 +56,8 @@ test "just the lines that would close a loop are refused" (tried: List<(Name, Na
     for user in Name.all { expect users.has(user.name) == reaches(links, user, used) }
   }
 }
+
+test "a saved recipe whose lines can't be told apart isn't read" {
+  saved = json.encode(kitchen_of([using("a", ["b", "c"]), using("b", []), using("c", [])]))
+  expect json.try_decode<Kitchen>(saved.replace(`"id":"c"`, `"id":"b"`)) is none
+}
