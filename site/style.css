@@ -33,9 +33,19 @@ h2 { font-size: 1.4rem }
   box-shadow: var(--lift);
 }
 
+dialog form p { margin: 0 }
 dialog footer .aside { margin-inline-end: auto }
 
-.total { max-width: none; display: flex; justify-content: space-between; margin: 0; padding: 0.7rem 0 0; border-top: 1.5px solid var(--foreground); font-size: 1.02rem }
+.total {
+  max-width: none;
+  display: flex;
+  justify-content: space-between;
+  margin: 0;
+  padding: 0.7rem 0 0;
+  border-top: 1.5px solid var(--foreground);
+  font-size: 1.02rem;
+}
+
 .total b { font-family: var(--font-till) }
 
 @media print {

@@ -1,6 +1,6 @@
 // Unfolds a recipe's lines into the working behind each cost, down to what's bought.
 import ./rules/costing { Cost, Costs, whole_cost }
-import ./rules/items { Id, Item, Line }
+import ./rules/items { Item, Line }
 import ./rules/kitchen { Kitchen }
 import ./rules/ratio { Ratio }
 import ./rules/units { Measure, Unit, small_unit }
@@ -14,7 +14,6 @@ pub type Sort = ingredient | recipe | step | gap
 pub data Row {
   id: Text,
   sort: Sort,
-  item: Id,
   quantity: Text,
   label: Text,
   cost: Cost? = none,
@@ -49,15 +48,7 @@ fn line_row(
 ) -> Row {
   item = kitchen.item(line.item)
   sort = if item is :recipe(_) { Sort.recipe } else { Sort.ingredient }
-  var row = Row {
-    id,
-    sort,
-    item: line.item,
-    quantity: "?",
-    label: item.title(),
-    cost: Cost.unknown(),
-  }
-
+  var row = Row { id, sort, quantity: "?", label: item.title(), cost: Cost.unknown() }
   if batches is some(scale) {
     row.cost = costing.line_cost(kitchen, costs, line).times(scale)
     row.quantity = if scale == Ratio.whole(1) {
@@ -74,7 +65,6 @@ fn line_row(
     row.children.push(Row {
       id: "{id}#{at}",
       sort: step.sort,
-      item: line.item,
       quantity: quantity else "?",
       label: step.label,
     })

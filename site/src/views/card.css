@@ -1,5 +1,17 @@
-.desk { display: grid; grid-template-columns: minmax(0, 1fr) 20rem; align-items: start; gap: 2.5rem }
-aside { --plate-size: 14.5rem; display: grid; justify-items: center; gap: 1.5rem; filter: drop-shadow(0 1px 1.5px #3b241433) }
+.desk {
+  display: grid;
+  grid-template-columns: minmax(0, 1fr) 20rem;
+  align-items: start;
+  gap: 2.5rem;
+}
+
+aside {
+  --plate-size: 14.5rem;
+  display: grid;
+  justify-items: center;
+  gap: 1.5rem;
+  filter: drop-shadow(0 1px 1.5px #3b241433);
+}
 
 .recipe-card {
   display: grid;

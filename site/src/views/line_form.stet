@@ -52,7 +52,7 @@ pub view LineForm(recipe: Id, start: LineDraft, on.save, on.close) {
   <dialog.Dialog aria-label="How much {item.title()}?" on.close={on.close()}>
     <form on.submit={save()}>
       <h2>"How much {item.title()}?"</h2>
-      <div class="columns pair">
+      <div class="columns">
         <label>"Amount" <input autofocus autocomplete="off" value={edit @draft.amount}/></label>
         <label>"Unit" <UnitSelect item={item} unit={edit @draft.unit}/></label>
       </div>

@@ -1,4 +1,10 @@
-.shelves { display: grid; grid-template-columns: minmax(0, 1fr) 19rem; align-items: start; gap: 1.75rem }
+.shelves {
+  display: grid;
+  grid-template-columns: minmax(0, 1fr) 19rem;
+  align-items: start;
+  gap: 1.75rem;
+}
+
 .input { display: inline-flex; width: 6.5rem }
 input { text-align: end }
 

@@ -23,7 +23,14 @@ select, .input { flex: none; width: 10.25rem; font-size: 0.85rem }
 output { color: var(--primary-text); font: 700 2.9rem / 1 var(--font-heading) }
 
 @media print {
-  .receipt { padding-inline: 0.75rem; border: 1px solid var(--input); font-size: 0.8rem; mask: none }
+
+  .receipt {
+    padding-inline: 0.75rem;
+    border: 1px solid var(--input);
+    font-size: 0.8rem;
+    mask: none;
+  }
+
   button, [type="range"], label:has(select) { display: none }
   .input { width: 6rem; border: 0; box-shadow: none }
 }

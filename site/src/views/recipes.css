@@ -6,12 +6,27 @@ a p { margin: 0; color: var(--muted-foreground); font-size: 0.875rem }
 a b { color: var(--foreground) }
 a:hover :is(h2, h3) { color: var(--primary-text) }
 
-.dishes { grid-template-columns: repeat(auto-fill, minmax(min(22rem, 100%), 1fr)); gap: 2rem 1.25rem }
-.dish { display: grid; grid-template-columns: auto 1fr; align-items: center; gap: 1.1rem; border-radius: 6rem 1rem 1rem 6rem }
+.dishes {
+  grid-template-columns: repeat(auto-fill, minmax(min(22rem, 100%), 1fr));
+  gap: 2rem 1.25rem;
+}
+
+.dish {
+  display: grid;
+  grid-template-columns: auto 1fr;
+  align-items: center;
+  gap: 1.1rem;
+  border-radius: 6rem 1rem 1rem 6rem;
+}
+
 .about { display: grid; justify-items: start; gap: 0.3rem }
 .about h2 { margin: 0; font-size: 1.35rem; line-height: 1.15 }
 
-.sauces { grid-template-columns: repeat(auto-fill, minmax(9.5rem, 1fr)); gap: 1.75rem 1.25rem; padding-top: 1rem }
+.sauces {
+  grid-template-columns: repeat(auto-fill, minmax(9.5rem, 1fr));
+  gap: 1.75rem 1.25rem;
+  padding-top: 1rem;
+}
 
 /* Each sauce is a jar, with a lid. */
 .sauce {
