@@ -26,6 +26,11 @@ pub fn summarize(dish: Dish, batch: Cost) -> DishSummary {
       == pricing.suggested_price(result.portion.known, dish.target_margin, dish.rounding)
   }
 
+  claim (result.standing == :on_target)
+    == (batch.is_complete
+      and dish.menu_price is some(price)
+      and pricing.meets_target(price, result.portion.known, dish.target_margin))
+
   // Part of a cost would make any price look better than it is.
   claim if not batch.is_complete {
     result.suggested is none and result.margin is none and result.standing == :incomplete
