@@ -24,39 +24,20 @@ pub spec fn Fraction.over(self, other: Fraction) -> Fraction {
   Fraction { top: @top * other.bottom, bottom: @bottom * other.top }
 }
 
-proof fn equality_carries(a: Fraction, b: Fraction, c: Fraction) {
-  claim if a.equals(b) and b.equals(c) { a.equals(c) }
-}
-
 // The next three say that it makes no difference whether fractions are in their lowest terms.
 pub proof fn same_sum(x: Fraction, y: Fraction, answer: Fraction, a: Fraction, b: Fraction) {
   require answer.equals(x.plus(y))
   claim if x.equals(a) and y.equals(b) { answer.equals(a.plus(b)) }
-
-  if x.equals(a) and y.equals(b) {
-    prove x.plus(y).equals(a.plus(b))
-    equality_carries(answer, x.plus(y), a.plus(b))
-  }
 }
 
 pub proof fn same_product(x: Fraction, y: Fraction, answer: Fraction, a: Fraction, b: Fraction) {
   require answer.equals(x.times(y))
   claim if x.equals(a) and y.equals(b) { answer.equals(a.times(b)) }
-
-  if x.equals(a) and y.equals(b) {
-    prove x.times(y).equals(a.times(b))
-    equality_carries(answer, x.times(y), a.times(b))
-  }
 }
 
 pub proof fn same_quotient(x: Fraction, y: Fraction, answer: Fraction, a: Fraction, b: Fraction) {
   require y.top > 0 and answer.equals(x.over(y))
   claim if x.equals(a) and y.equals(b) { b.top > 0 and answer.equals(a.over(b)) }
-
-  if x.equals(a) and y.equals(b) {
-    prove b.top > 0 and x.over(y).equals(a.over(b))
-    equality_carries(answer, x.over(y), a.over(b))
-  }
 }
 
 // `a + b * factor` rises if either term does, so long as neither falls.
@@ -76,7 +57,6 @@ pub proof fn sum_rises(
   claim if a.is_below(new_a) or b.is_below(new_b) { sum.is_below(new_sum) }
 
   scaling_keeps_order(b, new_b, factor)
-  scaling_keeps_order(new_b, b, factor)
   adding_keeps_order(a, b.times(factor), new_a, new_b.times(factor))
 }
 
@@ -93,7 +73,6 @@ proof fn adding_keeps_order(a: Fraction, b: Fraction, new_a: Fraction, new_b: Fr
   first = rise(a, new_a) * (b.bottom * new_b.bottom)
   second = rise(b, new_b) * (a.bottom * new_a.bottom)
   prove rise(a.plus(b), new_a.plus(new_b)) == first + second
-  prove first >= rise(a, new_a) and second >= rise(b, new_b)
 }
 
 spec fn rise(from: Fraction, to: Fraction) -> Int { to.top * from.bottom - from.top * to.bottom }

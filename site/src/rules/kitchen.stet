@@ -81,7 +81,6 @@ fn add_ranks(items: Items, id: Id, item: Item, path: [Id], edit ranks: Map<Id, S
   }
 
   for at, line in item.lines() {
-    invariant are_ranked(items, ranks)
     invariant every above in path { not ranks.has(above) }
     invariant every done in item.lines()[..at] { ranks.has(done.item) }
 

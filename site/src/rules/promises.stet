@@ -34,10 +34,7 @@ pub proof fn no_density_is_guessed(kitchen: Kitchen, chain: [Id]) {
   decreases chain.size
 
   known_lines_are_known(kitchen, chain[0], kitchen.items[chain[0]].lines().size)
-  if chain.size > 1 {
-    prove has_line_for(kitchen.items, chain[0], chain[1])
-    no_density_is_guessed(kitchen, chain[1..])
-  }
+  if chain.size > 1 { no_density_is_guessed(kitchen, chain[1..]) }
 }
 
 spec fn needs_a_guess(kitchen: Kitchen, id: Id) -> Bool {
