@@ -51,3 +51,30 @@ test "random use breaks nothing" {
   set_time_limit(120s)
   open_tab(each("/", "/pantry", "/recipes/honey-madeleines")).run_random_steps(40)
 }
+
+test "a cook costs a dish from an empty kitchen, writing its sauce on the way" {
+  set_time_limit(120s)
+  tab = open_tab("/")
+  for button in ["Start your own kitchen", "Replace", "New dish"] { tab.click(button) }
+  tab.type("Name", "Toast")
+  tab.click("Save")
+
+  tab.type("Add a line", "2 tbsp Jam")
+  tab.click("New sauce “Jam”…")
+  tab.type("Batch size", "1")
+  tab.click("Save")
+  expect tab.texts(css(".gap")) == ["Jam has nothing in it yet."]
+
+  tab.click("Write it")
+  tab.type("Add a line", "4 lb Plums")
+  tab.press("enter")
+  tab.type("Pack size", "20")
+  tab.type("Pack price", "64")
+  tab.type("Percent trimmed", "20")
+  tab.click("Save")
+
+  // Five pounds of plums, at $3.20, make 64 tablespoons.
+  tab.click("Toast")
+  expect tab.texts(css(".entry")) == ["2 tbsp Jam house-made $0.50"]
+  expect tab.texts(css("output")) == ["$2.00"]
+}

@@ -63,3 +63,18 @@ test "only a recipe has a card" {
   tab = open_tab("/recipes/{each("butter", "gone")}")
   expect tab.is_visible("There's no such recipe")
 }
+
+test "a sauce that can't be converted still unfolds, but gives no amounts" {
+  tab = open_tab("/recipes/frites")
+  tab.type("Add a line", "50 g demi")
+  tab.press("enter")
+  tab.click(css(".what", text: "Demi-glace house-made"))
+  expect tab.texts(css(".entry"))[5..] == ["? Veal stock house-made $?", "? Red wine $?"]
+}
+
+test "a line's dot has the color of its helping on the plate" {
+  tab = open_tab("/recipes/steak-frites")
+  expect tab.attribute(css(`.helping[stroke-dasharray="0 79.1 10.0 100"]`), "stroke") == "#e0a030"
+  dot = tab.attribute(css(`[aria-posinset="2"] .swatch`), "style") else ""
+  expect dot.replace("rgb(224, 160, 48)", "#e0a030").contains("#e0a030")
+}

@@ -21,3 +21,13 @@ test "an amount that can't be converted is listed as unknown" {
   tab.click("Raw purchases")
   expect tab.texts(css("tbody tr")).last() == "Honey ? ? $?"
 }
+
+test "a sauce is scaled by batches, and an amount that's partly known says so" {
+  tab = open_tab("/recipes/frites")
+  tab.type("Add a line", "1 cup potatoes")
+  tab.press("enter")
+  tab.click("Raw purchases")
+  tab.type("Batches to make", "4")
+  expect tab.texts(css("tbody tr"))
+    == ["Potatoes at least 55.1 lb at least 2 sacks $34.17+", "Sunflower oil 96 fl oz 1 jug $13.20"]
+}
