@@ -1,4 +1,4 @@
-import test_tabs { css, open_tab, role }
+import test_tabs { BrowserTab, css, open_tab, role }
 
 with test_tabs
 
@@ -105,4 +105,35 @@ test "a duplicate is changed without touching the original" {
   tab.click(css("nav a", text: "Recipes"))
   expect tab.texts(css(".dish h2"))[..2] == ["Coq au vin", "Coq au vin 2"]
   expect tab.texts(css(".portion-cost"))[..2] == ["$6.42", "$3.85"]
+}
+
+// Fills in an ingredient's form from the pantry, and leaves it open.
+fn fill_in_pack(tab: BrowserTab, name: Str, pack: Str, size: Str, unit: Str, price: Str) {
+  tab.click(role(:button, name))
+  tab.type("Pack", pack)
+  tab.type("Pack size", size)
+  tab.type("Pack size: unit", unit)
+  tab.type("Pack price", price)
+}
+
+test "wine that's now bought by the case is still a bottle's worth in the coq au vin" {
+  tab = open_tab("/pantry")
+  fill_in_pack(tab, "Red wine", "case", "9", "L", "96")
+  tab.click("Save")
+
+  tab.visit("/recipes/coq-au-vin")
+  for _ in 0..2 {
+    expect tab.texts(css(".entry"))[1] == "750 ml Red wine $8.00"
+    expect tab.texts(css(".figure"))[1] == "Portion cost $6.24"
+    expect tab.texts(css("output")) == ["$22.50"]
+    tab.reload()
+  }
+
+  tab.visit("/recipes/bordelaise")
+  expect tab.texts(css(".entry"))[1] == "375 ml Red wine $4.00"
+  expect tab.texts(css(".total b")) == ["$10.80"]
+  tab.visit("/recipes/demi-glace")
+  expect tab.texts(css(".entry"))[1] == "1 cup Red wine $2.52"
+  tab.visit("/recipes/steak-frites")
+  expect tab.texts(css(".figure"))[1] == "Portion cost $10.66" and tab.is_visible("On target")
 }
