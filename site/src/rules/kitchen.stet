@@ -1,5 +1,6 @@
 // All of a cook's ingredients and recipes, kept so that no recipe can contain itself.
 import ./items { Id, Item }
+import ./meaning { keeps_amounts }
 
 pub type Items = Map<Id, Item>
 
@@ -10,6 +11,8 @@ pub type Refusal = looped(List<Id>) | missing(Id)
 pub type Kitchen { pub readonly items: Items, ranks: Map<Id, Size> }
   claim every id, _ in @items { @ranks.has(id) }
   claim are_ranked(@items, @ranks)
+  // Buying something in another kind of pack never changes how much of it goes into any recipe.
+  claim every method { keeps_amounts((old self).items, @items) }
 
 spec fn are_ranked(items: Items, ranks: Map<Id, Size>) -> Bool {
   every id, rank in ranks {

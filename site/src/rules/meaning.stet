@@ -2,8 +2,8 @@
 // remembers nothing on the way. None of this runs, and costing.stet is proved to agree with it.
 import ./amount { Amount }
 import ./fraction { Fraction }
-import ./items { Id, Item, Quantity }
-import ./kitchen { Kitchen }
+import ./items { Id, Ingredient, Item, Line, Quantity }
+import ./kitchen { Items, Kitchen }
 import ./units { Conversions, Kind, Measure }
 
 pub spec fn true_cost(kitchen: Kitchen, id: Id) -> Fraction {
@@ -114,4 +114,68 @@ pub spec fn lacks_conversion(item: Item, quantity: Quantity) -> Bool {
   quantity.unit is some(unit)
     and unit.kind != bought_by
     and not (stated.can_weigh(unit.kind) and stated.can_weigh(bought_by))
+}
+
+// If something has come to be bought in another kind of pack, every line has as much as it had.
+pub spec fn keeps_amounts(before: Items, after: Items) -> Bool {
+  every id, item in before {
+    if item is :ingredient(was)
+        and after.get(id) is some(:ingredient(now))
+        and now.pack != was.pack {
+      every user, recipe in before {
+        after.get(user) is some(changed)
+          and have_as_much(recipe.lines(), changed.lines(), id, was, now)
+      }
+    }
+  }
+}
+
+pub spec fn have_as_much(
+  before: [Line],
+  after: [Line],
+  id: Id,
+  was: Ingredient,
+  now: Ingredient,
+) -> Bool {
+  after.size == before.size and every at in 0..before.size {
+    if before[at].item == id and before[at].quantity.unit is none {
+      after[at].id == before[at].id
+        and after[at].item == id
+        and is_as_much(before[at].quantity.amount, was, after[at].quantity, now)
+    } else {
+      after[at] == before[at]
+    }
+  }
+}
+
+// A quantity of the ingredient as it's now bought puts in just what that many old packs did.
+pub spec fn is_as_much(
+  packs: Amount,
+  was: Ingredient,
+  quantity: Quantity,
+  now: Ingredient,
+) -> Bool {
+  kind = was.contents.unit.kind
+  went_in = true_amount(packs).times(true_yield(was, kind))
+  match quantity.unit {
+    some(unit) =>
+      unit.kind == kind and true_size(Measure { amount: quantity.amount, unit }).equals(went_in)
+    none => can_measure(now, kind)
+      and true_amount(quantity.amount).times(true_yield(now, kind)).equals(went_in)
+  }
+}
+
+// The grams, milliliters or pieces that one pack puts into a recipe.
+pub spec fn true_yield(bought: Ingredient, kind: Kind) -> Fraction {
+  require can_measure(bought, kind)
+
+  left = if kind == :count { 100 } else { 100 - bought.trim }
+  true_conversion(bought.conversions, bought.contents, kind)
+    .times(Fraction { top: left, bottom: 100 })
+}
+
+pub spec fn can_measure(bought: Ingredient, kind: Kind) -> Bool {
+  bought_by = bought.contents.unit.kind
+  kind == bought_by
+    or (bought.conversions.can_weigh(kind) and bought.conversions.can_weigh(bought_by))
 }
