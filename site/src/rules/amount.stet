@@ -1,5 +1,6 @@
 // An amount as a cook writes it: 2, 0.75, 1/3, 1 1/2 or 1½.
 import json { Json }
+import ./meaning { true_amount }
 import ./ratio { Ratio }
 
 type Positive = Int where 1 <= it <= 1_000_000_000_000
@@ -19,6 +20,28 @@ pub fn Amount.ratio(self) -> Ratio {
   claim result.top() > 0
 
   Ratio(@top, @bottom)
+}
+
+// An amount that was worked out, as a decimal if it can be one, and otherwise as a fraction.
+// Returns none if a cook couldn't type it, since a form that showed it couldn't then be saved.
+pub fn Amount.exactly(value: Ratio) -> Amount? {
+  claim if result is some(amount) { value.equals(true_amount(amount)) }
+
+  (top, bottom) = try value.top_and_bottom()
+  fraction = try amount_of(top, bottom)
+  amount = fraction.as_decimal() else fraction
+  if Amount.parse(amount.text()) == amount { amount } else { none }
+}
+
+fn Amount.as_decimal(self) -> Amount? {
+  claim if result is some(decimal) { true_amount(decimal).equals(true_amount(self)) }
+
+  for places in 0..=max_digits {
+    bottom = Int(10).pow(places)
+    if bottom % @bottom == 0 { return amount_of(@top * (bottom / @bottom), bottom) }
+  }
+
+  none
 }
 
 // Returns none for anything but an amount above zero.

@@ -34,3 +34,24 @@ test "an amount reads back as the same number" (top: u16, bottom: u16) {
 }
 
 test "no text makes the reader panic" (typed: Text) { _ = rewritten(typed) }
+
+fn worked_out(top: Int, bottom: Int) -> Text? { Amount.exactly(Ratio(top, bottom))?.text() }
+
+test worked_out {
+  750, 1                     => "750"
+  13, 40                     => "0.325"
+  13, 60                     => "13/60"
+  1, 64                      => "0.015625"
+  1, 128                     => "1/128"
+  999_999_999_999, 1_000_000 => "999999.999999"
+  999_998_999_999, 999_999   => "999999 999998/999999"
+  1_000_000, 1               => none
+  1, 1_000_001               => none
+  1, 10_000_000              => none
+  0, 1                       => none
+}
+
+test "an amount that has outgrown an Int isn't kept" {
+  large = Ratio.whole(Int.max_value())
+  expect Amount.exactly(large.times(large)) is none
+}

@@ -119,6 +119,13 @@ pub fn Ratio.over(self, other: Ratio) -> Ratio {
   reduced(@numerator.mul(other.denominator), @denominator.mul(other.numerator))
 }
 
+// Returns none if either is too large for an Int.
+pub fn Ratio.top_and_bottom(self) -> (Int, Int)? {
+  claim if result is some((top, bottom)) { top == @top() and bottom == @bottom() }
+
+  (try @numerator.to_integer().to_int(), try @denominator.to_integer().to_int())
+}
+
 // Multiplies by `top / bottom` and rounds up. Returns none if that's too large for an Int.
 pub fn Ratio.times_rounded_up(self, top: Int, bottom: Int) -> Int? {
   require top >= 0 and bottom > 0
