@@ -7,6 +7,7 @@ import ./rules/costing { Costs }
 import ./rules/items { Dish, Id, Item, Line }
 import ./rules/kitchen { Kitchen, Refusal }
 import ./rules/pricing { Price }
+import ./rules/repacking { Inexact }
 import ./sample
 
 live store =
@@ -60,7 +61,7 @@ data ChangedElsewhere {}
 
 // If the change is refused, this tells the cook why and returns false.
 fn commit(
-  change: pure fn(edit Kitchen) fails Refusal | ChangedElsewhere,
+  change: pure fn(edit Kitchen) fails Refusal | Inexact | ChangedElsewhere,
   gesture: Text? = none,
 ) -> ignorable Bool {
   before = @store.change(newest => {
@@ -68,9 +69,10 @@ fn commit(
     change(edit newest)
     was
   }) catch failure {
-    reason = match failure {
+    reason: Text = match failure {
       Refusal(:looped(_)) => "It would put a recipe inside itself."
       Refusal(:missing(_)) => "It would leave a recipe without something that it uses."
+      Inexact(use) => "{use.recipe_name} uses it by the {use.pack.name}, and what that comes to has too many digits to keep exactly. Change that line first."
       ChangedElsewhere(_) => "This has changed since you opened it, perhaps in another tab."
     }
 

@@ -40,6 +40,16 @@ pub proof fn same_quotient(x: Fraction, y: Fraction, answer: Fraction, a: Fracti
   claim if x.equals(a) and y.equals(b) { b.top > 0 and answer.equals(a.over(b)) }
 }
 
+pub proof fn both_equal(x: Fraction, a: Fraction, b: Fraction) {
+  require x.equals(a) and x.equals(b)
+  claim a.equals(b)
+}
+
+pub proof fn equal_products(x: Fraction, y: Fraction, a: Fraction, b: Fraction) {
+  require x.equals(a) and y.equals(b)
+  claim x.times(y).equals(a.times(b))
+}
+
 // `a + b * factor` rises if either term does, so long as neither falls.
 pub proof fn sum_rises(
   a: Fraction,

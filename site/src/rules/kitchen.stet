@@ -1,6 +1,7 @@
 // All of a cook's ingredients and recipes, kept so that no recipe can contain itself.
 import ./items { Id, Item }
-import ./meaning { keeps_amounts }
+import ./meaning { differ_only_in_lines, is_repacked, keeps_amounts }
+import ./repacking
 
 pub type Items = Map<Id, Item>
 
@@ -97,12 +98,21 @@ fn add_ranks(items: Items, id: Id, item: Item, path: [Id], edit ranks: Map<Id, S
   ranks[id] = ranks.size
 }
 
-// Adds an item, or replaces the one that has this id.
+// Adds an item, or replaces the one that has this id. If an ingredient's new pack would change what
+// a count of packs means, the lines that counted the old one are rewritten as what it held.
 pub fn Kitchen.put(edit self, id: Id, item: Item) {
   claim if fails { identical(self, old self) } else { @items.get(id) == item }
-  claim every other: Id { other == id or @items.get(other) == (old @items).get(other) }
+  claim differ_only_in_lines(old @items, @items, id)
+  claim is_repacked((old @items).get(id), item)
+    or every other: Id { other == id or @items.get(other) == (old @items).get(other) }
 
   var changed = @items
+  if @items.get(id) is some(:ingredient(was))
+      and item is :ingredient(now)
+      and repacking.outdates_counts(was, now) {
+    changed = repacking.spell_out(@items, id, was)
+  }
+
   changed[id] = item
   self = Kitchen.from_items(changed)
 }

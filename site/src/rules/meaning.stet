@@ -4,7 +4,7 @@ import ./amount { Amount }
 import ./fraction { Fraction }
 import ./items { Id, Ingredient, Item, Line, Quantity }
 import ./kitchen { Items, Kitchen }
-import ./units { Conversions, Kind, Measure }
+import ./units { Conversions, Kind, Measure, Unit }
 
 pub spec fn true_cost(kitchen: Kitchen, id: Id) -> Fraction {
   require kitchen.items.has(id)
@@ -69,8 +69,11 @@ pub spec fn true_grams(stated: Conversions, kind: Kind) -> Fraction {
 pub spec fn true_size(measure: Measure) -> Fraction {
   claim result.top > 0
 
-  true_amount(measure.amount)
-    .times(Fraction { top: measure.unit.size.units, bottom: 100_000_000_000 })
+  true_amount(measure.amount).times(true_unit(measure.unit))
+}
+
+pub spec fn true_unit(unit: Unit) -> Fraction {
+  Fraction { top: unit.size.units, bottom: 100_000_000_000 }
 }
 
 pub spec fn true_amount(amount: Amount) -> Fraction {
@@ -114,6 +117,28 @@ pub spec fn lacks_conversion(item: Item, quantity: Quantity) -> Bool {
   quantity.unit is some(unit)
     and unit.kind != bought_by
     and not (stated.can_weigh(unit.kind) and stated.can_weigh(bought_by))
+}
+
+pub spec fn is_repacked(before: Item?, after: Item) -> Bool {
+  before is some(:ingredient(was)) and after is :ingredient(now) and now.pack != was.pack
+}
+
+// Apart from the item that was saved, that is.
+pub spec fn differ_only_in_lines(before: Items, after: Items, saved: Id) -> Bool {
+  every id: Id {
+    id == saved or match (before.get(id), after.get(id)) {
+      (some(was), some(now)) => is_same_but_for_lines(was, now)
+      (none, none) => true
+      else => false
+    }
+  }
+}
+
+pub spec fn is_same_but_for_lines(before: Item, after: Item) -> Bool {
+  match (before, after) {
+    (:recipe(was), :recipe(now)) => now.name == was.name and now.role == was.role
+    else => after == before
+  }
 }
 
 // If something has come to be bought in another kind of pack, every line has as much as it had.
@@ -169,9 +194,11 @@ pub spec fn is_as_much(
 pub spec fn true_yield(bought: Ingredient, kind: Kind) -> Fraction {
   require can_measure(bought, kind)
 
-  left = if kind == :count { 100 } else { 100 - bought.trim }
-  true_conversion(bought.conversions, bought.contents, kind)
-    .times(Fraction { top: left, bottom: 100 })
+  true_conversion(bought.conversions, bought.contents, kind).times(part_kept(bought, kind))
+}
+
+pub spec fn part_kept(bought: Ingredient, kind: Kind) -> Fraction {
+  Fraction { top: if kind == :count { 100 } else { 100 - bought.trim }, bottom: 100 }
 }
 
 pub spec fn can_measure(bought: Ingredient, kind: Kind) -> Bool {

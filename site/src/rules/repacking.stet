@@ -1,0 +1,112 @@
+// What becomes of a line such as "1 bottle", once the wine is bought by the case.
+import ./amount { Amount }
+import ./costing
+import ./fraction
+import ./items { Id, Ingredient, Item, Pack, Quantity, Recipe }
+import ./kitchen { Items }
+import ./meaning {
+  have_as_much, is_as_much, is_same_but_for_lines, part_kept, true_amount, true_conversion,
+  true_size, true_unit, true_yield,
+}
+import ./ratio { Ratio }
+
+// The recipe counts these packs, and no line could say exactly what they held.
+pub data Inexact { recipe_name: Text, pack: Pack }
+
+// Whether a count of the old packs would be another amount if it counted the new ones. A new size
+// for the same kind of pack may only put a mistake right, so counts follow it.
+pub fn outdates_counts(was: Ingredient, now: Ingredient) -> Bool {
+  now.pack != was.pack and not holds_as_much(was, now)
+}
+
+// Both as it comes, and once it's trimmed.
+fn holds_as_much(was: Ingredient, now: Ingredient) -> Bool {
+  claim if result {
+    every amount: Amount {
+      is_as_much(amount, was, Quantity { amount, unit: none }, now)
+    }
+  }
+
+  kind = was.contents.unit.kind
+  held = now.conversions.convert(now.contents, kind) else return false
+  if held != was.contents.in_base_units() { return false }
+  if kind != :count and now.trim != was.trim { return false }
+
+  spec holds = true_conversion(now.conversions, now.contents, kind)
+  proof fraction.both_equal(held.value(), holds, true_size(was.contents))
+  proof fraction.equal_products(
+    holds,
+    part_kept(now, kind),
+    true_size(was.contents),
+    part_kept(was, kind),
+  )
+  prove every amount: Amount {
+    is_as_much(amount, was, Quantity { amount, unit: none }, now)
+  } by {
+    fraction.equal_products(
+      true_amount(amount),
+      true_yield(now, kind),
+      true_amount(amount),
+      true_yield(was, kind),
+    )
+  }
+
+  true
+}
+
+// Rewrites each line that counts packs of this ingredient as what those packs held.
+pub fn spell_out(items: Items, id: Id, was: Ingredient) -> Items {
+  claim if succeeds {
+    every user: Id { result.has(user) == items.has(user) }
+  }
+
+  claim if succeeds {
+    every user, item in items { is_spelled_out(item, result[user], id, was) }
+  }
+
+  var changed = items
+  for user, item in items { changed[user] = spell_out_in(item, id, was) }
+  changed
+}
+
+// Its lines no longer depend on how the ingredient is bought.
+spec fn is_spelled_out(before: Item, after: Item, id: Id, was: Ingredient) -> Bool {
+  is_same_but_for_lines(before, after)
+    and every now: Ingredient { have_as_much(before.lines(), after.lines(), id, was, now) }
+}
+
+fn spell_out_in(item: Item, id: Id, was: Ingredient) -> Item {
+  claim if succeeds { is_spelled_out(item, result, id, was) }
+
+  :recipe(recipe) = item else return item
+  var lines = recipe.lines
+  for at, line in recipe.lines {
+    if line.item == id and line.quantity.unit is none {
+      lines[at].quantity = held_in(line.quantity.amount, was)
+        else fail Inexact { recipe_name: recipe.name, pack: was.pack }
+    }
+  }
+
+  :recipe(Recipe { ..recipe, lines })
+}
+
+// What that many packs put into a recipe. Returns none if no line could say it exactly.
+fn held_in(packs: Amount, bought: Ingredient) -> Quantity? {
+  claim if result is some(held) {
+    every now: Ingredient { is_as_much(packs, bought, held, now) }
+  }
+
+  unit = bought.contents.unit
+  kept = if unit.kind == :count { Ratio.whole(1) } else { costing.usable_part(bought) }
+  total = packs.ratio().times(bought.contents.amount.ratio()).times(kept)
+  amount = try Amount.exactly(total)
+
+  spec whole = true_amount(packs).times(true_amount(bought.contents.amount))
+  spec left = whole.times(part_kept(bought, unit.kind))
+  prove kept.equals(part_kept(bought, unit.kind))
+  prove total.equals(left)
+  proof fraction.both_equal(total.value(), true_amount(amount), left)
+  proof fraction.equal_products(true_amount(amount), true_unit(unit), left, true_unit(unit))
+  prove left.times(true_unit(unit)) == true_amount(packs).times(true_yield(bought, unit.kind))
+  Quantity { amount, unit }
+}

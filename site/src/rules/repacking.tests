@@ -1,0 +1,150 @@
+import ../sample
+import ../words
+import ./costing { cost_everything, line_cost, whole_cost }
+import ./examples { dish, kitchen_of, line, measure }
+import ./items { Line, Trim }
+import ./kitchen { Kitchen }
+import ./pricing { Price }
+import ./units { Conversions, Density, Measure, Unit }
+
+fn amount(typed: Str) -> Amount {
+  Amount.parse(typed) else panic("a test's amounts can be read")
+}
+
+// One of the bistro's ingredients, in another pack.
+fn repacked(id: Id, pack: Pack, size: Str, unit: Unit, price: Price) -> Ingredient {
+  bistro = sample.bistro()
+  :ingredient(was) = bistro.item(id) else panic("it's an ingredient")
+  Ingredient { ..was, pack, contents: Measure { amount: amount(size), unit }, price }
+}
+
+fn bistro_buying(id: Id, now: Ingredient) -> Kitchen {
+  var bistro = sample.bistro()
+  bistro.put(id, :ingredient(now))
+  bistro
+}
+
+fn packs_of(id: Id, count: Str) -> Line {
+  Line { id: count, item: id, quantity: Quantity { amount: amount(count), unit: none } }
+}
+
+// A recipe's lines for one ingredient, with their costs.
+fn written(kitchen: Kitchen, recipe: Id, id: Id) -> List<Text> {
+  costs = cost_everything(kitchen)
+  kitchen.item(recipe).lines().filter(it => it.item == id).map(it => {
+    "{words.quantity(kitchen.item(id), it.quantity)} {words.cost(line_cost(kitchen, costs, it))}"
+  })
+}
+
+test "a line gets what was left after trimming, so no cost moves" {
+  bistro = bistro_buying("thyme", repacked("thyme", :bag, "1", :lb, 36.00))
+  expect written(bistro, "veal-stock", "thyme") == ["0.325 oz $1.13"]
+  expect words.cost(whole_cost(cost_everything(bistro), "veal-stock")) == "$36.59"
+
+  before = cost_everything(sample.bistro())
+  for id, cost in cost_everything(bistro) { expect id == "thyme" or cost == whole_cost(before, id) }
+}
+
+test "it's the old trim that counts" {
+  picked = Ingredient { ..repacked("thyme", :bag, "1", :lb, 36.00), trim: 0 }
+  expect written(bistro_buying("thyme", picked), "veal-stock", "thyme") == ["0.325 oz $0.73"]
+}
+
+test "pieces lose nothing to trimming" {
+  var bistro = sample.bistro()
+  lines = bistro.item("coq-au-vin").lines() + [packs_of("eggs", "1/2")]
+  bistro.put("coq-au-vin", dish("Coq au vin", 6, lines))
+  expect written(bistro, "coq-au-vin", "eggs") == ["½ case $26.10"]
+
+  bistro.put("eggs", :ingredient(repacked("eggs", :carton, "30", :piece, 8.70)))
+  expect written(bistro, "coq-au-vin", "eggs") == ["7.5 dozen $26.10"]
+  expect written(bistro, "aioli", "eggs") == ["3 pieces $0.87"]
+}
+
+test "a pack that holds just as much keeps the count" {
+  bistro = bistro_buying("red-wine", repacked("red-wine", :jug, "0.75", :liter, 9.00))
+  expect written(bistro, "coq-au-vin", "red-wine") == ["1 jug $9.00"]
+}
+
+test "750 g is as much as 750 ml only by a stated conversion" {
+  var boxed = repacked("red-wine", :box, "750", :g, 9.00)
+  expect written(bistro_buying("red-wine", boxed), "coq-au-vin", "red-wine") == ["750 ml $?"]
+
+  boxed.conversions.density = Density { volume: measure(1, :liter), weight: measure(1, :kg) }
+  expect written(bistro_buying("red-wine", boxed), "coq-au-vin", "red-wine") == ["1 box $9.00"]
+}
+
+test "an ounce of picked leaves isn't as much as an ounce on the stalk, but a piece is a piece" {
+  picked = Ingredient { ..repacked("thyme", :tub, "1", :oz, 4.00), trim: 0 }
+  expect written(bistro_buying("thyme", picked), "veal-stock", "thyme") == ["0.325 oz $1.30"]
+
+  var bistro = sample.bistro()
+  bistro.put("flan", dish("Flan", 1, [packs_of("eggs", "1/2")]))
+  bistro.put("eggs", :ingredient(Ingredient {
+    ..repacked("eggs", :box, "180", :piece, 52.20),
+    trim: 0,
+  }))
+
+  expect written(bistro, "flan", "eggs") == ["½ box $26.10"]
+}
+
+test "a count follows a new size of the same kind of pack" {
+  bistro = bistro_buying("red-wine", repacked("red-wine", :bottle, "1500", :ml, 16.00))
+  expect written(bistro, "coq-au-vin", "red-wine") == ["1 bottle $16.00"]
+}
+
+test "batches and portions stay as they're written" {
+  var bistro = sample.bistro()
+  feast = dish("Feast", 1, [line(1, none, "coq-au-vin"), line(2, :piece, "coq-au-vin")])
+  bistro.put("feast", feast)
+  bistro.put("coq-au-vin", dish("Coq au vin", 12, bistro.item("coq-au-vin").lines()))
+  bistro.put("red-wine", :ingredient(repacked("red-wine", :case, "9", :liter, 96.00)))
+  expect bistro.item("feast") == feast
+}
+
+test "every count of the old pack is rewritten, once, and no other ingredient's" {
+  var bistro = sample.bistro()
+  lines = [packs_of("red-wine", "1/7"), packs_of("white-wine", "1"), packs_of("red-wine", "2")]
+  bistro.put("punch", dish("Punch", 1, lines))
+  bistro.put("red-wine", :ingredient(repacked("red-wine", :case, "9", :liter, 96.00)))
+  bistro.put("red-wine", :ingredient(repacked("red-wine", :box, "3", :liter, 42.00)))
+  expect written(bistro, "punch", "red-wine") == ["107 1/7 ml $1.50", "1500 ml $21.00"]
+  expect written(bistro, "punch", "white-wine") == ["1 bottle $8.25"]
+}
+
+test "an amount that can't be kept exactly refuses the whole change" {
+  var bistro = sample.bistro()
+  bistro.put("tea", dish("Tea", 1, [packs_of("thyme", "0.00001"), packs_of("red-wine", "2000")]))
+  before = copy bistro
+
+  thyme = Item.ingredient(repacked("thyme", :bag, "1", :lb, 36.00))
+  wine = Item.ingredient(repacked("red-wine", :case, "9", :liter, 96.00))
+  expect bistro.put("thyme", thyme) fails Inexact { recipe_name: "Tea", pack: :bunch }
+  expect bistro.put("red-wine", wine) fails Inexact { recipe_name: "Tea", pack: :bottle }
+  expect bistro == before
+}
+
+type Small = Int where 1 <= it <= 99
+
+test "an everyday count is never refused, and costs the same from a larger pack at the same rate" (
+  top: Small,
+  bottom: Small,
+  size: Small,
+  unit: Unit,
+  trim: Trim,
+  times: Small,
+) {
+  was = Ingredient { name: "a", pack: :bag, contents: measure(size, unit), price: 1.00, trim }
+  now = Ingredient {
+    ..was,
+    pack: :sack,
+    contents: measure(size * times, unit),
+    price: Price.units(100 * times),
+  }
+
+  quantity = Quantity { amount: Amount { top, bottom }, unit: none }
+  var kitchen =
+    kitchen_of([:ingredient(was), dish("b", 1, [Line { id: "a", item: "a", quantity }])])
+  kitchen.put("a", :ingredient(now))
+  expect whole_cost(cost_everything(kitchen), "b").known == quantity.amount.ratio()
+}
