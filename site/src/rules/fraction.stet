@@ -50,6 +50,57 @@ pub proof fn equal_products(x: Fraction, y: Fraction, a: Fraction, b: Fraction) 
   claim x.times(y).equals(a.times(b))
 }
 
+pub proof fn equal_sums(x: Fraction, y: Fraction, a: Fraction, b: Fraction) {
+  require x.equals(a) and y.equals(b)
+  claim x.plus(y).equals(a.plus(b))
+}
+
+pub proof fn last_factor_cancels(
+  x: Fraction,
+  y: Fraction,
+  a: Fraction,
+  b: Fraction,
+  last: Fraction,
+) {
+  require last.top > 0 and x.times(y.times(last)).equals(a.times(b.times(last)))
+  claim x.times(y).equals(a.times(b))
+
+  prove rise(x.times(y.times(last)), a.times(b.times(last)))
+    == rise(x.times(y), a.times(b)) * (last.top * last.bottom)
+  prove rise(x.times(y), a.times(b)) == 0
+}
+
+pub proof fn middle_cancels(a: Fraction, middle: Fraction, b: Fraction, product: Fraction) {
+  require middle.top > 0 and a.times(b).equals(product)
+  claim a.over(middle).times(middle.times(b)).equals(product)
+
+  both_equal(a.times(b), a.over(middle).times(middle.times(b)), product)
+}
+
+// If x/y is a/b, and zy is cb, then xz is ac.
+pub proof fn divisors_cancel(
+  x: Fraction,
+  y: Fraction,
+  z: Fraction,
+  a: Fraction,
+  b: Fraction,
+  c: Fraction,
+) {
+  require y.top > 0 and b.top > 0 and x.over(y).equals(a.over(b)) and z.times(y).equals(c.times(b))
+  claim x.times(z).equals(a.times(c))
+
+  equal_products(x.over(y), z.times(y), a.over(b), c.times(b))
+  both_equal(x.over(y).times(z.times(y)), a.over(b).times(c.times(b)), x.times(z))
+  both_equal(a.over(b).times(c.times(b)), x.times(z), a.times(c))
+}
+
+// If xy is a, then it's (a/b)b too, and both sides can be divided by the same part.
+pub proof fn equal_shares(x: Fraction, y: Fraction, a: Fraction, b: Fraction, part: Fraction) {
+  require b.top > 0 and part.top > 0 and x.times(y).equals(a)
+  claim x.times(y).equals(a.over(b).times(b))
+  claim x.over(part).times(y).equals(a.over(b).over(part).times(b))
+}
+
 // `a + b * factor` rises if either term does, so long as neither falls.
 pub proof fn sum_rises(
   a: Fraction,
