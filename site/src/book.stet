@@ -1,10 +1,11 @@
 // The cook's book: the kitchen that's saved in this browser, and every way to change it. No cost is
 // ever saved, so none can go stale.
+import locale
 import storage
 import extra/undo
 import widgets/toasts
 import ./rules/costing { Costs }
-import ./rules/items { Dish, Id, Item, Line }
+import ./rules/items { Dish, Id, Item, Line, Pack }
 import ./rules/kitchen { Kitchen, Refusal }
 import ./rules/pricing { Price }
 import ./rules/repacking { Inexact }
@@ -59,11 +60,12 @@ fn restore(restored: Kitchen) {
 
 data ChangedElsewhere {}
 
-// If the change is refused, this tells the cook why and returns false.
+// Returns the kitchen as it was. If the change is refused, this tells the cook why and returns
+// none.
 fn commit(
   change: pure fn(edit Kitchen) fails Refusal | Inexact | ChangedElsewhere,
   gesture: Text? = none,
-) -> ignorable Bool {
+) -> ignorable Kitchen? {
   before = @store.change(newest => {
     was = copy newest
     change(edit newest)
@@ -77,14 +79,14 @@ fn commit(
     }
 
     toasts.show("That wasn't saved. {reason}", kind: :error)
-    return false
+    return none
   }
 
-  if before == @kitchen { return true }
+  if before == @kitchen { return before }
   if gesture is none or gesture != @last_gesture { @history.record(before) }
   @last_gesture = gesture
   @repricing = none
-  true
+  before
 }
 
 // The change is made to the newest copy of the item, so it keeps what another tab has done.
@@ -93,7 +95,7 @@ fn change_item(id: Id, change: pure fn(edit Item), gesture: Text? = none) -> ign
     var item = copy (newest.items.get(id) else fail ChangedElsewhere {})
     change(edit item)
     newest.put(id, item)
-  }, gesture: gesture)
+  }, gesture: gesture) is not none
 }
 
 pub fn change_dish(id: Id, change: pure fn(edit Dish), gesture: Text? = none) {
@@ -131,13 +133,28 @@ pub fn set_price(id: Id, price: Price?) {
 // `was` is the item as the form found it, or none for a new one.
 pub fn save(id: Id, was: Item?, item: Item) -> Bool {
   costs_before = copy @costs
-  is_saved = commit(newest => {
+  before = commit(newest => {
     if newest.items.get(id) != was { fail ChangedElsewhere {} }
     newest.put(id, item)
-  })
+  }) else return false
 
-  if is_saved and was is some(:ingredient(_)) { note_repricing(id, costs_before) }
-  is_saved
+  if was is some(:ingredient(bought)) {
+    note_repricing(id, costs_before)
+    name_rewritten(before, id, bought.pack)
+  }
+
+  true
+}
+
+fn name_rewritten(before: Kitchen, ingredient: Id, old_pack: Pack) {
+  var names = List<Text>()
+  for id, item in before.items {
+    if @kitchen.item(id).lines() != item.lines() { names.push(item.title()) }
+  }
+
+  if names.is_empty() { return }
+  counted = "{old_pack.plural} of {@kitchen.item(ingredient).title()}"
+  toasts.show("Rewrote {counted} as what they held, in {locale.list(names)}.", duration: 15s)
 }
 
 fn note_repricing(ingredient: Id, costs_before: Costs) {
@@ -149,7 +166,7 @@ fn note_repricing(ingredient: Id, costs_before: Costs) {
 
 pub fn dismiss_repricing() { @repricing = none }
 
-pub fn remove(id: Id) -> Bool { commit(newest => newest.remove(id)) }
+pub fn remove(id: Id) -> Bool { commit(newest => newest.remove(id)) is not none }
 
 pub fn replace_all(replacement: Kitchen) { commit(newest => newest = copy replacement) }
 

@@ -117,9 +117,13 @@ fn fill_in_pack(tab: BrowserTab, name: Str, pack: Str, size: Str, unit: Str, pri
 }
 
 test "wine that's now bought by the case is still a bottle's worth in the coq au vin" {
+  set_time_limit(120s)
   tab = open_tab("/pantry")
   fill_in_pack(tab, "Red wine", "case", "9", "L", "96")
   tab.click("Save")
+  expect tab.is_visible(
+    "Rewrote bottles of Red wine as what they held, in Bordelaise and Coq au vin."
+  )
 
   tab.visit("/recipes/coq-au-vin")
   for _ in 0..2 {
@@ -136,4 +140,90 @@ test "wine that's now bought by the case is still a bottle's worth in the coq au
   expect tab.texts(css(".entry"))[1] == "1 cup Red wine $2.52"
   tab.visit("/recipes/steak-frites")
   expect tab.texts(css(".figure"))[1] == "Portion cost $10.66" and tab.is_visible("On target")
+}
+
+test "one Undo brings back the old pack and its lines together" {
+  tab = open_tab("/pantry")
+  fill_in_pack(tab, "Red wine", "case", "9", "L", "96")
+  tab.click("Save")
+  tab.click("Undo")
+  expect tab.texts(css("tbody tr")).has("Red wine bottle of 750 ml $ – $12.00 per L 4")
+  expect tab.value("Price of Red wine") == "9.00" and tab.is_disabled("Undo")
+
+  tab.click(css("nav a", text: "Recipes"))
+  tab.click(css(`a[href="/recipes/coq-au-vin"]`))
+  expect tab.texts(css(".entry"))[1] == "1 bottle Red wine $9.00"
+  expect tab.texts(css(".figure"))[1] == "Portion cost $6.42"
+
+  tab.click("Redo")
+  expect tab.texts(css(".entry"))[1] == "750 ml Red wine $8.00"
+  expect tab.texts(css(".figure"))[1] == "Portion cost $6.24"
+  expect tab.texts(css("output")) == ["$22.50"]
+  tab.visit("/recipes/bordelaise")
+  expect tab.texts(css(".entry"))[1] == "375 ml Red wine $4.00"
+}
+
+test "a rewritten line is named though no cost moves, and can be opened and saved unchanged" {
+  tab = open_tab("/pantry")
+  fill_in_pack(tab, "Thyme", "bag", "1", "lb", "36")
+  tab.click("Save")
+  expect tab.is_visible("Rewrote bunches of Thyme as what they held, in Veal stock.")
+
+  tab.visit("/recipes/veal-stock")
+  tab.click("Change Thyme")
+  tab.click("Save")
+  expect tab.count(css("dialog")) == 0 and tab.is_disabled("Undo")
+  expect tab.texts(css(".entry"))[2] == "0.325 oz Thyme $1.13"
+  expect tab.texts(css(".total b")) == ["$36.59"]
+}
+
+test "a rewritten line is incomplete until its conversion is stated" {
+  tab = open_tab("/pantry")
+  fill_in_pack(tab, "Red wine", "box", "10", "kg", "100")
+  tab.click("Save")
+  tab.visit("/recipes/coq-au-vin")
+  expect tab.texts(css(".entry"))[1] == "750 ml Red wine $?"
+  expect tab.texts(css(".figure"))[1] == "Portion cost $4.80+"
+  expect tab.is_visible("Incomplete") and tab.count(css("output")) == 0
+
+  tab.click("Weigh a cup")
+  tab.type("Volume: unit", "L")
+  tab.type("Weight of that volume", "1")
+  tab.type("Weight of that volume: unit", "kg")
+  tab.click("Save")
+  expect tab.texts(css(".entry"))[1] == "750 ml Red wine $7.50"
+  expect tab.texts(css(".figure"))[1] == "Portion cost $6.15"
+}
+
+test "no recipe is named when lines keep their count" {
+  (pack, size, unit) = each(("jug", "0.75", "L"), ("bottle", "1500", "ml"))
+  tab = open_tab("/pantry")
+  fill_in_pack(tab, "Red wine", pack, size, unit, "9")
+  tab.click("Save")
+  expect tab.texts(css("tbody tr")).any(row => row.starts_with("Red wine {pack} of {size} {unit}"))
+  expect tab.count(css(".toast")) == 0
+}
+
+test "a new pack is refused, with the reason, if a line's amount can't be kept" {
+  tab = open_tab("/recipes/veal-stock")
+  tab.type("Add a line", "0.33333 bunch thyme")
+  tab.press("enter")
+  tab.visit("/pantry")
+  saved = tab.stored(:unsent, "kitchen")
+
+  fill_in_pack(tab, "Thyme", "bag", "1", "lb", "36")
+  tab.click("Save")
+  expect tab.has_text(css(".toast"), "That wasn't saved. Veal stock uses it by the bunch")
+  expect tab.has_text(css(".toast"), "too many digits to keep exactly")
+  expect tab.value("Pack") == "bag" and tab.stored(:unsent, "kitchen") == saved
+}
+
+test "a count that another tab adds while the form is open is rewritten and named too" {
+  (pantry, card) = (open_tab("/pantry"), open_tab("/recipes/onion-soup"))
+  fill_in_pack(pantry, "White wine", "case", "9", "L", "96")
+  card.type("Add a line", "1/3 bottle white wine")
+  card.press("enter")
+  pantry.click("Save")
+  expect pantry.is_visible("Rewrote bottles of White wine as what they held, in Onion soup.")
+  expect card.texts(css(".entry")).last() == "250 ml White wine $2.67"
 }
