@@ -27,3 +27,35 @@ test "a line is removed, and Undo puts it back" {
   tab.click("Undo")
   expect tab.texts(css(".entry"))[4] == "4 tbsp Butter $0.55"
 }
+
+test "a form left open on 1 bottle can't save it as 1 case" {
+  (card, pantry) = (open_tab("/recipes/coq-au-vin"), open_tab("/pantry"))
+  card.click("Change Red wine")
+  pantry.click("Red wine")
+  pantry.type("Pack", "case")
+  pantry.type("Pack size", "9000")
+  pantry.type("Pack price", "96")
+  pantry.click("Save")
+
+  card.click("Save")
+  expect card.texts(css(".entry"))[1] == "750 ml Red wine $8.00"
+  expect card.has_text(css(".toast"), "changed since you opened it")
+
+  card.type("Unit", "L")
+  card.click("Save")
+  expect card.texts(css(".entry"))[1] == "1 L Red wine $10.67"
+}
+
+test "a tab that hasn't heard of the case can't add a bottle as one" {
+  tab = open_tab("/recipes/demi-glace")
+  tab.click("Change Red wine")
+  tab.click("Remove line")
+  saved = tab.stored(:unsent, "kitchen") else panic("the change was saved")
+  by_the_case = saved.replace(`"bottle"`, `"case"`).replace(`"top":750`, `"top":9000`)
+
+  tab.type("Add a line", "1 bottle red wine")
+  tab.store(:unsent, "kitchen", by_the_case, is_heard: false)
+  tab.press("enter")
+  expect tab.count(css(".entry")) == 1
+  expect tab.has_text(css(".toast"), "changed since you opened it")
+}
