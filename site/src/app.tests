@@ -1,4 +1,7 @@
+import json
 import test_tabs { css, open_tab }
+import ./rules/examples
+import ./rules/kitchen { Kitchen }
 
 with test_tabs
 
@@ -77,4 +80,21 @@ test "a cook costs a dish from an empty kitchen, writing its sauce on the way" {
   tab.click("Toast")
   expect tab.texts(css(".entry")) == ["2 tbsp Jam house-made $0.50"]
   expect tab.texts(css("output")) == ["$2.00"]
+}
+
+test "whatever saves a recipe in a tab that missed a new pack, it has as much wine as before" {
+  set_time_limit(120s)
+  tab = open_tab("/recipes/coq-au-vin")
+  tab.type("Target margin", "75")
+  saved = tab.stored(:unsent, "kitchen") else panic("the target was saved")
+  var kitchen = json.decode<Kitchen>(saved)
+  by_the_case = examples.bought("Red wine", examples.measure(9, :liter), 108.00)
+  kitchen.put("red-wine", :ingredient(by_the_case))
+  tab.store(:unsent, "kitchen", json.encode(kitchen), is_heard: false)
+
+  buttons =
+    each("Duplicate", "Change Red wine,Save", "Change Shallots,Save", "Edit,Save", "Use this price")
+  for button in buttons.split(',') { tab.click(button) }
+  tab.reload()
+  expect tab.texts(css(".entry"))[1] == "750 ml Red wine $9.00"
 }
