@@ -104,15 +104,32 @@ pub fn change_dish(id: Id, change: pure fn(edit Dish), gesture: Text? = none) {
   }, gesture: gesture)
 }
 
-// Adds a line to a recipe, or replaces the one that has its id.
-pub fn put_line(id: Id, line: Line) -> Bool {
-  change_item(id, item => {
+// "1 bottle" mustn't be saved as "1 case", if the pack has changed since the cook saw it.
+fn check_packs(lines: [Line], seen: Kitchen, newest: Kitchen) {
+  for line in lines {
+    if line.quantity.unit is none
+        and seen.items.get(line.item) is some(:ingredient(was))
+        and newest.items.get(line.item) is some(:ingredient(now))
+        and repacking.outdates_counts(was, now) {
+      fail ChangedElsewhere {}
+    }
+  }
+}
+
+// Adds a line to a recipe, or replaces the one that has its id. `seen` is the kitchen as it was
+// when the cook began the line.
+pub fn put_line(id: Id, line: Line, seen: Kitchen) -> Bool {
+  commit(newest => {
+    check_packs([line], seen, newest)
+    var item = copy (newest.items.get(id) else fail ChangedElsewhere {})
     :recipe(recipe) = edit item else return
     match recipe.lines.find_where(other => other.id == line.id) {
       some(at) => recipe.lines[at] = copy line
       none => recipe.lines.push(copy line)
     }
-  })
+
+    newest.put(id, item)
+  }) is not none
 }
 
 pub fn remove_line(id: Id, line_id: Text) {
@@ -133,8 +150,10 @@ pub fn set_price(id: Id, price: Price?) {
 // `was` is the item as the form found it, or none for a new one.
 pub fn save(id: Id, was: Item?, item: Item) -> Bool {
   costs_before = copy @costs
+  seen = copy @kitchen
   before = commit(newest => {
     if newest.items.get(id) != was { fail ChangedElsewhere {} }
+    check_packs(item.lines(), seen, newest)
     newest.put(id, item)
   }) else return false
 

@@ -45,7 +45,7 @@ pub view AddLine(recipe: Id) {
     id = book.new_id()
     used = book.kitchen.item(item)
     if @jotted.quantity_of(used) is some(quantity) {
-      if book.put_line(recipe, Line { id, item, quantity }) { @typed = "" }
+      if book.put_line(recipe, Line { id, item, quantity }, book.kitchen) { @typed = "" }
     } else {
       @asking = LineDraft {
         id,

@@ -29,11 +29,12 @@ fn LineDraft.line(self) -> Line? {
 
 pub view LineForm(recipe: Id, start: LineDraft, on.save, on.close) {
   var draft = start
+  var seen = book.kitchen
   var was_tried = false
 
   fn save() {
     @was_tried = true
-    if @draft.line() is some(line) and book.put_line(recipe, line) {
+    if @draft.line() is some(line) and book.put_line(recipe, line, @seen) {
       on.save()
       on.close()
     }

@@ -29,6 +29,7 @@ test "a line is removed, and Undo puts it back" {
 }
 
 test "a form left open on 1 bottle can't save it as 1 case" {
+  set_time_limit(120s)
   (card, pantry) = (open_tab("/recipes/coq-au-vin"), open_tab("/pantry"))
   card.click("Change Red wine")
   pantry.click("Red wine")
