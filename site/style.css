@@ -36,6 +36,9 @@ h2 { font-size: 1.4rem }
 dialog form p { margin: 0 }
 dialog footer .aside { margin-inline-end: auto }
 
+/* A notice can name every recipe in the kitchen. */
+.toast { align-items: safe center; max-height: 50dvh; overflow-y: auto }
+
 .total {
   max-width: none;
   display: flex;
