@@ -195,13 +195,19 @@ test "a rewritten line is incomplete until its conversion is stated" {
   expect tab.texts(css(".figure"))[1] == "Portion cost $6.15"
 }
 
-test "no recipe is named when lines keep their count" {
-  (pack, size, unit) = each(("jug", "0.75", "L"), ("bottle", "1500", "ml"))
+test "lines that keep their count follow the new pack, and no recipe is named" {
+  set_time_limit(120s)
+  (pack, size, unit, price, portion) =
+    each(("jug", "0.75", "L", "9", "$6.42"), ("bottle", "1500", "ml", "16", "$7.57"))
   tab = open_tab("/pantry")
-  fill_in_pack(tab, "Red wine", pack, size, unit, "9")
+  fill_in_pack(tab, "Red wine", pack, size, unit, price)
   tab.click("Save")
   expect tab.texts(css("tbody tr")).any(row => row.starts_with("Red wine {pack} of {size} {unit}"))
   expect tab.count(css(".toast")) == 0
+
+  tab.visit("/recipes/coq-au-vin")
+  expect tab.texts(css(".entry"))[1] == "1 {pack} Red wine ${price}.00"
+  expect tab.texts(css(".figure"))[1] == "Portion cost {portion}"
 }
 
 test "a new pack is refused, with the reason, if a line's amount can't be kept" {
