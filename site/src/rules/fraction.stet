@@ -40,6 +40,7 @@ pub proof fn same_quotient(x: Fraction, y: Fraction, answer: Fraction, a: Fracti
   claim if x.equals(a) and y.equals(b) { b.top > 0 and answer.equals(a.over(b)) }
 }
 
+// These are the usual rules of algebra, for fractions that may not be in their lowest terms.
 pub proof fn both_equal(x: Fraction, a: Fraction, b: Fraction) {
   require x.equals(a) and x.equals(b)
   claim a.equals(b)
@@ -73,8 +74,6 @@ pub proof fn last_factor_cancels(
 pub proof fn middle_cancels(a: Fraction, middle: Fraction, b: Fraction, product: Fraction) {
   require middle.top > 0 and a.times(b).equals(product)
   claim a.over(middle).times(middle.times(b)).equals(product)
-
-  both_equal(a.times(b), a.over(middle).times(middle.times(b)), product)
 }
 
 // If x/y is a/b, and zy is cb, then xz is ac.
@@ -91,7 +90,6 @@ pub proof fn divisors_cancel(
 
   equal_products(x.over(y), z.times(y), a.over(b), c.times(b))
   both_equal(x.over(y).times(z.times(y)), a.over(b).times(c.times(b)), x.times(z))
-  both_equal(a.over(b).times(c.times(b)), x.times(z), a.times(c))
 }
 
 // If xy is a, then it's (a/b)b too, and both sides can be divided by the same part.

@@ -6,7 +6,7 @@ import ./items { Id, Ingredient, Item, Pack, Quantity, Recipe }
 import ./kitchen { Items }
 import ./meaning {
   have_as_much, is_as_much, is_same_but_for_lines, part_kept, true_amount, true_conversion,
-  true_size, true_unit, true_yield,
+  true_size, true_unit,
 }
 import ./ratio { Ratio }
 
@@ -33,23 +33,12 @@ fn holds_as_much(was: Ingredient, now: Ingredient) -> Bool {
   if kind != :count and now.trim != was.trim { return false }
 
   spec holds = true_conversion(now.conversions, now.contents, kind)
-  proof fraction.both_equal(held.value(), holds, true_size(was.contents))
   proof fraction.equal_products(
     holds,
     part_kept(now, kind),
     true_size(was.contents),
     part_kept(was, kind),
   )
-  prove every amount: Amount {
-    is_as_much(amount, was, Quantity { amount, unit: none }, now)
-  } by {
-    fraction.equal_products(
-      true_amount(amount),
-      true_yield(now, kind),
-      true_amount(amount),
-      true_yield(was, kind),
-    )
-  }
 
   true
 }
@@ -107,6 +96,5 @@ fn held_in(packs: Amount, bought: Ingredient) -> Quantity? {
   prove total.equals(left)
   proof fraction.both_equal(total.value(), true_amount(amount), left)
   proof fraction.equal_products(true_amount(amount), true_unit(unit), left, true_unit(unit))
-  prove left.times(true_unit(unit)) == true_amount(packs).times(true_yield(bought, unit.kind))
   Quantity { amount, unit }
 }

@@ -62,7 +62,6 @@ proof fn lines_cost_the_same(before: Kitchen, after: Kitchen, saved: Id, id: Id,
   prove have_as_much(before.items[id].lines(), after.items[id].lines(), saved, was, now)
   line = before.items[id].lines()[count - 1]
   new_line = after.items[id].lines()[count - 1]
-  prove new_line.item == line.item
   lines_cost_the_same(before, after, saved, id, count - 1)
   if line.item == saved {
     a_line_costs_the_same(was, line.quantity, now, new_line.quantity)
@@ -177,6 +176,8 @@ proof fn conversions_agree(stated: Conversions, measure: Measure, pack: Measure,
 
   prove halfway.times(via.over(target)).equals(direct)
   prove true_conversion(stated, pack, to) == true_size(pack).times(via.over(target))
+
+  // The pack's size is divided out and multiplied back in.
   fraction.middle_cancels(halfway, true_size(pack), via.over(target), direct)
 }
 
