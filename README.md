@@ -22,6 +22,22 @@ It opens on a sample bistro. Try these:
 
 The top bar has Undo and Redo, and a menu to download a backup, restore one or start an empty kitchen.
 
+## Changing how you buy something
+
+When an ingredient is saved with **another kind of pack, which holds a different amount:**
+
+- Every line that counted the old pack is rewritten as what it held, in the unit of the old pack's size, so "1 bottle" becomes "750 ml". Other lines stay as written.
+- A weight or a volume is what was left after the old trim, so half of a 1 oz bunch with 35% trim becomes 0.325 oz. Pieces lose nothing.
+- From then on it's an ordinary line. If it needs a conversion that isn't stated, the cost is incomplete.
+- A notice names the recipes that were rewritten. One Undo brings back the ingredient and the lines together.
+- If an amount can't be kept exactly, the change is refused with the reason, and nothing changes. A line holds what you could type: a decimal or a fraction, with up to six digits in each part.
+
+If **the new kind of pack holds just as much,** in any unit or by a conversion that you've stated, lines keep their count under the new name. But if the old pack was sized by weight or volume, and the same save changes the trim, they're rewritten as above. An ounce of picked leaves puts more in a recipe than an ounce on the stalk.
+
+If **only the size changes,** the page can't tell a corrected mistake from a bigger bottle. So "1 bottle" stays "1 bottle", and follows the new size. Batches and portions stay as they are too.
+
+If another tab changes the pack while you're writing a line or duplicating a recipe, a count of the old pack is refused. Open it again.
+
 ## The rules
 
 ### Proved
@@ -32,12 +48,15 @@ The claims are in site/src/rules. They're about calls that return.
 - **Volume is converted to weight, or back, only by that item's own stated conversion.** Without one, the recipe and every recipe above it are incomplete. A cost is incomplete just when a conversion, a price or a recipe's lines are missing somewhere in it (units.stet, costing.stet, promises.stet).
 - **A changed price reaches every dish.** Each recipe's cost is exactly what you'd get by working down to today's prices from scratch, with trim and conversions and no rounding. If a price rises or falls, so does the cost of every complete recipe that has that ingredient at any depth, though perhaps by less than a cent (costing.stet, meaning.stet, promises.stet).
 - **The suggested price meets the target margin,** is rounded as you asked, and would miss the target if it were a step lower. It's never below the portion's cost. A dish is "On target" just when its menu price meets the target, and an incomplete dish gets no price or margin (pricing.stet, summary.stet).
+- **Saving an ingredient with another kind of pack never changes how much of it goes into any recipe.** Only lines that counted the old pack can change, and a save that's refused changes nothing. No other save of an item changes another item (kitchen.stet, repacking.stet).
+- **Another kind of pack changes no recipe's cost,** or whether it's complete, if the price by weight, volume or piece is the same, and so are the trim and conversions (same_rate.stet).
 
 ### Only tested
 
 - What the proofs share with the code: the sizes of the units, and looking up an item's lines, size and conversions.
 - Reading typed amounts and lines, and rounding figures to show them, including the margin's percent.
-- The cost shown on each line, the unfolded working, costs per unit, the raw purchases, the reasons given for an incomplete cost, and the list of recipes that a price reached.
+- For a new kind of pack: whether a line keeps its count or is rewritten, the unit that it gets, that it can be saved again unchanged, and that only amounts that can't be kept are refused.
+- The cost shown on each line, the unfolded working, costs per unit, the raw purchases, the reasons given for an incomplete cost, and the lists of recipes that a price reached or a new pack rewrote.
 - All that the page does: drawing, forms, saving, backups, Undo and two tabs at once. Printing is tested by its styles, and not on paper.
 
 ## Where the brief is silent
