@@ -1,5 +1,8 @@
 import json
-import ./examples { dish, kitchen_of, line }
+import ./amount { Amount }
+import ./examples { bought, dish, kitchen_of, line, measure, sauce }
+import ./items { Dish, Ingredient, Line, Quantity, Recipe }
+import ./units { Conversions, Density }
 
 fn using(name: Str, used: [Text]) -> Item { dish(name, 1, used.map(id => line(1, none, id))) }
 
@@ -60,4 +63,24 @@ test "just the lines that would close a loop are refused" (tried: List<(Name, Na
 test "a saved recipe whose lines can't be told apart isn't read" {
   saved = json.encode(kitchen_of([using("a", ["b", "c"]), using("b", []), using("c", [])]))
   expect json.try_decode<Kitchen>(saved.replace(`"id":"c"`, `"id":"b"`)) is none
+}
+
+const first_backup: Str = embed "first_backup.json"
+
+test "a backup from the first version reads as it was written" {
+  density = Density { volume: measure(1, :cup), weight: measure(160, :g) }
+  conversions = Conversions { density, piece_weight: measure(250, :g) }
+  half = Quantity { amount: Amount { top: 5, bottom: 10 }, unit: none }
+  soup = Dish { portions: 8, target_margin: 75, rounding: :ninety_five, menu_price: 14.95 }
+  written = kitchen_of([
+    :recipe(Recipe {
+      name: "soup",
+      role: :dish(soup),
+      lines: [Line { id: "1", item: "stock", quantity: half }],
+    }),
+    sauce("stock", measure(8, :quart), [line(4, :piece, "onions"), line(2, :gallon, "water")]),
+    :ingredient(Ingredient { ..bought("onions", measure(25, :lb), 19.50), trim: 12, conversions }),
+    :ingredient(bought("water", measure(1, :liter), none)),
+  ])
+  expect json.try_decode<Kitchen>(first_backup) == written
 }
