@@ -11,7 +11,7 @@ pub type Refusal = looped(List<Id>) | missing(Id)
 // Whatever a recipe uses exists, and ranks below it. Ranks can't fall for ever, so there's no loop.
 pub type Kitchen { pub readonly items: Items, ranks: Map<Id, Size> }
   claim every id, _ in @items { @ranks.has(id) }
-  claim are_ranked(@items, @ranks)
+  claim are_ranked(@items, @ranks) and are_in_order(@ranks)
   // Buying something in another kind of pack never changes how much of it goes into any recipe.
   claim every method { keeps_amounts((old self).items, @items) }
 
@@ -23,10 +23,28 @@ spec fn are_ranked(items: Items, ranks: Map<Id, Size>) -> Bool {
   }
 }
 
+// So a loop over the ranks comes to a recipe after all that it uses.
+spec fn are_in_order(ranks: Map<Id, Size>) -> Bool {
+  every at, id in ranks.keys() { ranks.get(id) == at }
+}
+
 pub spec fn Kitchen.rank(self, id: Id) -> Int { @ranks.get(id) else 0 }
 
 pub spec fn has_line_for(items: Items, user: Id, used: Id) -> Bool {
   items.get(user) is some(item) and any line in item.lines() { line.item == used }
+}
+
+// The recipe has a line for the item, or for something that contains it.
+pub spec fn Kitchen.contains(self, user: Id, used: Id) -> Bool {
+  decreases @rank(user)
+  claim if result { @items.has(used) and @rank(used) < @rank(user) }
+
+  @items.get(user) is some(item)
+    and any line in item.lines() { line.item == used or @contains(line.item, used) }
+}
+
+pub spec fn Kitchen.is_or_contains(self, user: Id, used: Id) -> Bool {
+  @items.has(user) and (used == user or @contains(user, used))
 }
 
 // Each one in the chain has a line for the next.
@@ -75,7 +93,8 @@ fn add_ranks(items: Items, id: Id, item: Item, path: [Id], edit ranks: Map<Id, S
     fails Refusal {
   proved require items.get(id) == item and path.last() == id and is_chain(items, path)
   proved require are_ranked(items, ranks) and every above in path { not ranks.has(above) }
-  claim are_ranked(items, ranks)
+  proved require are_in_order(ranks)
+  claim are_ranked(items, ranks) and are_in_order(ranks)
   claim every other, _ in old ranks { ranks.has(other) }
   claim every above in path { above == id or not ranks.has(above) }
   claim if succeeds { ranks.has(id) }
@@ -132,10 +151,14 @@ pub fn Kitchen.item(self, id: Str) -> read Item { @items.get(id) else panic("no 
 
 // Every recipe that the item ends up in, however many sauces lie between.
 pub fn Kitchen.users_of(self, id: Str) -> Set<Id> {
-  var users = Set<Id>()
+  claim every user: Id { result.has(user) == @contains(user, id) }
 
-  // The ranks are in rising order, so a recipe comes after all that it uses.
+  var users = Set<Id>()
   for candidate, _ in @ranks {
+    invariant every user: Id {
+      users.has(user) == (not _rest.has(user) and @contains(user, id))
+    }
+
     if @item(candidate).lines().any(line => line.item == id or users.has(line.item)) {
       users.add(candidate)
     }
@@ -146,14 +169,61 @@ pub fn Kitchen.users_of(self, id: Str) -> Set<Id> {
 
 // The item and everything that ends up in it. Each comes after all the recipes that use it.
 pub fn Kitchen.top_down(self, id: Str) -> List<Id> {
+  claim every used: Id { result.has(used) == @is_or_contains(id, used) }
+  claim @is_top_down(result)
+
   var wanted = Set.of([Text(id)]), found = List<Id>()
-  for candidate in @ranks.keys().reversed() {
+  for rank, candidate in reverse @ranks.keys() {
+    invariant every used: Id {
+      found.has(used) == (@rank(used) >= rank and @is_or_contains(id, used))
+    }
+
+    invariant wanted.has(id) and every used in wanted { used == id or @contains(id, used) }
+    invariant every user in found {
+      every line in @items[user].lines() { wanted.has(line.item) }
+    }
+
+    invariant @is_top_down(found)
+
+    proof is_in_by_way_of_a_user(self, id, candidate)
     if not wanted.has(candidate) { continue }
-    for line in @item(candidate).lines() { wanted.add(line.item) }
+    spec already = wanted
+    for at, line in @item(candidate).lines() {
+      invariant every used in already { wanted.has(used) }
+      invariant every done in @items[candidate].lines()[..at] { wanted.has(done.item) }
+
+      proof is_in_by_way_of_a_user(self, id, line.item)
+      wanted.add(line.item)
+    }
+
     found.push(candidate)
   }
 
   found
+}
+
+pub spec fn Kitchen.is_top_down(self, ids: [Id]) -> Bool {
+  every later in 0..ids.size {
+    every earlier in 0..later { @rank(ids[earlier]) > @rank(ids[later]) }
+  }
+}
+
+// `contains` takes the first step down from a recipe, and this takes the last.
+pub proof fn is_in_by_way_of_a_user(kitchen: Kitchen, top: Id, used: Id) {
+  claim kitchen.contains(top, used) == any user: Id {
+    kitchen.is_or_contains(top, user) and has_line_for(kitchen.items, user, used)
+  }
+
+  decreases kitchen.rank(top)
+
+  item = kitchen.items.get(top) else return
+  prove every line in item.lines() {
+    kitchen.contains(line.item, used) == any user: Id {
+      kitchen.is_or_contains(line.item, user) and has_line_for(kitchen.items, user, used)
+    }
+  } by {
+    is_in_by_way_of_a_user(kitchen, line.item, used)
+  }
 }
 
 // A saved kitchen is ranked again as it's read, so not even a file can bring in a loop.

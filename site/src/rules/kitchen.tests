@@ -60,6 +60,20 @@ test "just the lines that would close a loop are refused" (tried: List<(Name, Na
   }
 }
 
+test "what two sauces share is listed once, after both, in whatever order they were entered" {
+  var all = [
+    using("c", ["d"]),
+    using("a", ["d", "b"]),
+    using("d", []),
+    using("b", ["c"]),
+    using("e", ["d"]),
+  ]
+  if each(false, true) { all.reverse() }
+  kitchen = kitchen_of(all)
+  expect kitchen.top_down("a") == ["a", "b", "c", "d"]
+  expect kitchen.top_down("gone").is_empty() and kitchen.users_of("gone").is_empty()
+}
+
 test "a saved recipe whose lines can't be told apart isn't read" {
   saved = json.encode(kitchen_of([using("a", ["b", "c"]), using("b", []), using("c", [])]))
   expect json.try_decode<Kitchen>(saved.replace(`"id":"c"`, `"id":"b"`)) is none
