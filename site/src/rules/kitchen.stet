@@ -3,6 +3,8 @@ import ./items { Id, Item }
 import ./meaning { differ_only_in_lines, is_repacked, keeps_amounts }
 import ./repacking
 
+part kitchen_changes
+
 pub type Items = Map<Id, Item>
 
 // A loop lists the recipes on the way from one back to itself, with that one at both ends.
@@ -125,6 +127,15 @@ pub fn Kitchen.put(edit self, id: Id, item: Item) {
   claim is_repacked((old @items).get(id), item)
     or every other: Id { other == id or @items.get(other) == (old @items).get(other) }
 
+  // A recipe is refused just when it can't use one of its lines, and the reason given is true.
+  claim (fails Refusal) == any line in item.lines() { not (old self).can_use(id, line.item) }
+  claim if fails :looped(_) { leads_back(old self, item, id) }
+  claim if fails :missing(used) {
+    used != id and not (old @items).has(used) and any line in item.lines() { line.item == used }
+  }
+
+  claim succeeds or fails Refusal or is_repacked((old @items).get(id), item)
+
   var changed = @items
   if @items.get(id) is some(:ingredient(was))
       and item is :ingredient(now)
@@ -133,16 +144,42 @@ pub fn Kitchen.put(edit self, id: Id, item: Item) {
   }
 
   changed[id] = item
+  spec before = self
+  prove has_same_links(before.items, changed, id)
+  prove every chain: List<Id> {
+    if is_loop(changed, chain) { leads_back(before, item, id) }
+  } by {
+    a_new_loop_needs_a_new_line(before, changed, id, chain)
+  }
+
   self = Kitchen.from_items(changed)
+  prove every line in item.lines() { not before.contains(line.item, id) } by {
+    still_contains(before, self, line.item, id)
+  }
+}
+
+// A line for `used` would neither dangle nor close a loop.
+spec fn Kitchen.can_use(self, user: Id, used: Id) -> Bool {
+  @items.has(used) and used != user and not @contains(used, user)
+}
+
+spec fn leads_back(kitchen: Kitchen, item: Item, id: Id) -> Bool {
+  any line in item.lines() { line.item == id or kitchen.contains(line.item, id) }
 }
 
 // Fails while any recipe uses the item.
 pub fn Kitchen.remove(edit self, id: Id) {
   claim if fails { identical(self, old self) } else { not @items.has(id) }
   claim every other: Id { other == id or @items.get(other) == (old @items).get(other) }
+  claim fails == any user: Id { has_line_for(old @items, user, id) }
+  claim if fails { fails :missing(used) and used == id }
 
   var changed = @items
   _ = changed.swap_remove(id)
+  prove every chain: List<Id> { not is_loop(changed, chain) } by {
+    no_recipe_contains_itself(self, chain)
+  }
+
   self = Kitchen.from_items(changed)
 }
 
@@ -233,6 +270,19 @@ pub Kitchen is StandIn {
   fn stand_in(self) -> Items { @items }
 
   fn from_stand_in(take items: Items) -> Kitchen? {
+    claim if result is some(kitchen) { identical(kitchen.items, items) }
+
+    // A kitchen that was saved is never taken for one with a loop, or with something missing.
+    claim every saved: Kitchen {
+      if identical(saved.items, items) {
+        (result is none) == items.any((_, item) => repeats_a_line(item))
+      }
+    } by {
+      prove every chain: List<Id> { not is_loop(saved.items, chain) } by {
+        no_recipe_contains_itself(saved, chain)
+      }
+    }
+
     if items.any((_, item) => repeats_a_line(item)) { return none }
     Kitchen.from_items(items) catch _ { none }
   }

@@ -17,6 +17,13 @@ test "a recipe can't use itself, directly or through others" {
   expect kitchen.users_of("b") == Set.of(["a", "c"])
 }
 
+test "a new recipe can't use itself, or what isn't there" {
+  var kitchen = kitchen_of([using("a", [])])
+  expect kitchen.put("b", using("b", ["a", "b"])) fails :looped(["b", "b"])
+  expect kitchen.put("b", using("b", ["a", "gone"])) fails :missing("gone")
+  expect kitchen.put("b", using("b", ["a", "a"])) succeeds
+}
+
 test "what's in use can't be removed" {
   var kitchen = kitchen_of([using("a", ["b"]), using("b", [])])
   expect kitchen.remove("b") fails :missing("b")
