@@ -24,7 +24,7 @@ pub spec fn Fraction.over(self, other: Fraction) -> Fraction {
   Fraction { top: @top * other.bottom, bottom: @bottom * other.top }
 }
 
-// The next three say that it makes no difference whether fractions are in their lowest terms.
+// The next four say that it makes no difference whether fractions are in their lowest terms.
 pub proof fn same_sum(x: Fraction, y: Fraction, answer: Fraction, a: Fraction, b: Fraction) {
   require answer.equals(x.plus(y))
   claim if x.equals(a) and y.equals(b) { answer.equals(a.plus(b)) }
@@ -38,6 +38,10 @@ pub proof fn same_product(x: Fraction, y: Fraction, answer: Fraction, a: Fractio
 pub proof fn same_quotient(x: Fraction, y: Fraction, answer: Fraction, a: Fraction, b: Fraction) {
   require y.top > 0 and answer.equals(x.over(y))
   claim if x.equals(a) and y.equals(b) { b.top > 0 and answer.equals(a.over(b)) }
+}
+
+pub proof fn same_comparison(x: Fraction, y: Fraction, a: Fraction, b: Fraction) {
+  claim if x.equals(a) and y.equals(b) { x.equals(y) == a.equals(b) }
 }
 
 // These are the usual rules of algebra, for fractions that may not be in their lowest terms.

@@ -1,7 +1,7 @@
 // All of a cook's ingredients and recipes, kept so that no recipe can contain itself.
 import ./items { Id, Item }
-import ./meaning { differ_only_in_lines, is_repacked, keeps_amounts }
-import ./repacking
+import ./meaning { differ_only_in_lines, is_repacked, keeps_amounts, needs_rewriting }
+import ./repacking { Inexact, can_spell_out, is_spelled_out }
 
 part kitchen_changes
 
@@ -134,7 +134,15 @@ pub fn Kitchen.put(edit self, id: Id, item: Item) {
     used != id and not (old @items).has(used) and any line in item.lines() { line.item == used }
   }
 
-  claim succeeds or fails Refusal or is_repacked((old @items).get(id), item)
+  // Lines are rewritten just when they have to be, and only one that can't be refuses a new pack.
+  claim if (old @items).get(id) is some(:ingredient(was)) and item is :ingredient(now) and needs_rewriting(was, now) {
+    succeeds == (every _, user in old @items { can_spell_out(user, id, was) })
+      and (fails or every other, user in old @items {
+        other == id or (@items.get(other) is some(rewritten) and is_spelled_out(user, rewritten, id, was))
+      })
+  } else {
+    not fails Inexact and every other: Id { other == id or @items.get(other) == (old @items).get(other) }
+  }
 
   var changed = @items
   if @items.get(id) is some(:ingredient(was))

@@ -123,6 +123,20 @@ pub spec fn is_repacked(before: Item?, after: Item) -> Bool {
   before is some(:ingredient(was)) and after is :ingredient(now) and now.pack != was.pack
 }
 
+// It's another kind of pack, and holds another amount, either as it comes or once it's trimmed.
+pub spec fn needs_rewriting(was: Ingredient, now: Ingredient) -> Bool {
+  now.pack != was.pack and not holds_the_same(was, now)
+}
+
+pub spec fn holds_the_same(was: Ingredient, now: Ingredient) -> Bool {
+  opaque
+
+  kind = was.contents.unit.kind
+  can_measure(now, kind)
+    and true_conversion(now.conversions, now.contents, kind).equals(true_size(was.contents))
+    and part_kept(now, kind) == part_kept(was, kind)
+}
+
 // Apart from the item that was saved, that is.
 pub spec fn differ_only_in_lines(before: Items, after: Items, saved: Id) -> Bool {
   every id: Id {

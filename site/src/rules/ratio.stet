@@ -77,6 +77,19 @@ pub fn Ratio.is_below(self, other: Ratio) -> Bool {
   @numerator.mul(other.denominator).compare(other.numerator.mul(@denominator)) < 0
 }
 
+// Unlike `==`, this doesn't depend on both being in their lowest terms, which isn't proved.
+pub fn Ratio.is_same_as(self, other: Ratio) -> Bool {
+  claim every a: Fraction {
+    every b: Fraction {
+      if @equals(a) and other.equals(b) { result == a.equals(b) }
+    }
+  } by {
+    fraction.same_comparison(@value(), other.value(), a, b)
+  }
+
+  not @is_below(other) and not other.is_below(self)
+}
+
 pub fn Ratio.plus(self, other: Ratio) -> Ratio {
   claim every a: Fraction {
     every b: Fraction {

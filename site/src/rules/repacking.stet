@@ -5,8 +5,8 @@ import ./fraction
 import ./items { Id, Ingredient, Item, Pack, Quantity, Recipe }
 import ./kitchen { Items }
 import ./meaning {
-  have_as_much, is_as_much, is_same_but_for_lines, part_kept, true_amount, true_conversion,
-  true_size, true_unit,
+  have_as_much, holds_the_same, is_as_much, is_same_but_for_lines, needs_rewriting, part_kept,
+  true_amount, true_conversion, true_size, true_unit,
 }
 import ./ratio { Ratio }
 
@@ -16,11 +16,14 @@ pub data Inexact { recipe_name: Text, pack: Pack }
 // Whether a count of the old packs would be another amount if it counted the new ones. A new size
 // for the same kind of pack may only put a mistake right, so counts follow it.
 pub fn outdates_counts(was: Ingredient, now: Ingredient) -> Bool {
+  claim result == needs_rewriting(was, now)
+
   now.pack != was.pack and not holds_as_much(was, now)
 }
 
 // Both as it comes, and once it's trimmed.
 fn holds_as_much(was: Ingredient, now: Ingredient) -> Bool {
+  claim result == holds_the_same(was, now)
   claim if result {
     every amount: Amount {
       is_as_much(amount, was, Quantity { amount, unit: none }, now)
@@ -29,7 +32,7 @@ fn holds_as_much(was: Ingredient, now: Ingredient) -> Bool {
 
   kind = was.contents.unit.kind
   held = now.conversions.convert(now.contents, kind) else return false
-  if held != was.contents.in_base_units() { return false }
+  if not held.is_same_as(was.contents.in_base_units()) { return false }
   if kind != :count and now.trim != was.trim { return false }
 
   spec holds = true_conversion(now.conversions, now.contents, kind)
@@ -45,6 +48,7 @@ fn holds_as_much(was: Ingredient, now: Ingredient) -> Bool {
 
 // Rewrites each line that counts packs of this ingredient as what those packs held.
 pub fn spell_out(items: Items, id: Id, was: Ingredient) -> Items {
+  claim succeeds == every _, item in items { can_spell_out(item, id, was) }
   claim if succeeds {
     every user: Id { result.has(user) == items.has(user) }
   }
@@ -58,13 +62,28 @@ pub fn spell_out(items: Items, id: Id, was: Ingredient) -> Items {
   changed
 }
 
+pub spec fn can_spell_out(item: Item, id: Id, was: Ingredient) -> Bool {
+  every line in item.lines() {
+    if line.item == id and line.quantity.unit is none {
+      held_in(line.quantity.amount, was) is not none
+    }
+  }
+}
+
 // Its lines no longer depend on how the ingredient is bought.
-spec fn is_spelled_out(before: Item, after: Item, id: Id, was: Ingredient) -> Bool {
+pub spec fn is_spelled_out(before: Item, after: Item, id: Id, was: Ingredient) -> Bool {
   is_same_but_for_lines(before, after)
     and every now: Ingredient { have_as_much(before.lines(), after.lines(), id, was, now) }
+    and after.lines().size == before.lines().size
+    and every at, line in before.lines() {
+      if line.item == id and line.quantity.unit is none {
+        after.lines()[at].quantity.unit == was.contents.unit
+      }
+    }
 }
 
 fn spell_out_in(item: Item, id: Id, was: Ingredient) -> Item {
+  claim succeeds == can_spell_out(item, id, was)
   claim if succeeds { is_spelled_out(item, result, id, was) }
 
   :recipe(recipe) = item else return item
@@ -81,6 +100,7 @@ fn spell_out_in(item: Item, id: Id, was: Ingredient) -> Item {
 
 // What that many packs put into a recipe. Returns none if no line could say it exactly.
 fn held_in(packs: Amount, bought: Ingredient) -> Quantity? {
+  claim if result is some(held) { held.unit == bought.contents.unit }
   claim if result is some(held) {
     every now: Ingredient { is_as_much(packs, bought, held, now) }
   }
