@@ -71,8 +71,26 @@ pub fn meets_target(price: Price, cost: Ratio, target: Margin) -> Bool {
 
 pub type Percent = Decimal(1)
 
+// What's left of the price, as a percent of it, rounded down to a tenth.
+pub spec fn is_margin(shown: Percent, cents: Int, cost: Ratio) -> Bool {
+  whole = cents * cost.bottom()
+  left = whole - 100 * cost.top()
+  shown.units * whole <= 1000 * left < (shown.units + 1) * whole
+}
+
+// A plate that's given away has none. Past a trillion dollars of cost, it may be too low to hold.
+pub spec fn has_margin(cents: Int, cost: Ratio) -> Bool {
+  cents > 0 and cost.top() <= trillion * cost.bottom()
+}
+
 // It's rounded down, so that a margin which just misses its target never reads as meeting it.
 pub fn margin_at(price: Price, cost: Ratio) -> Percent? {
+  claim if result is some(shown) { is_margin(shown, price.units, cost) }
+  claim if has_margin(price.units, cost) { result is not none }
+  claim if result is some(shown) {
+    every target: Margin { (shown.units >= 10 * target) == leaves_margin(price.units, cost, target) }
+  }
+
   if price == 0 { return none }
   Percent.units(1000 - (try cost.times_rounded_up(100_000, price.units)))
 }
