@@ -4,7 +4,7 @@ import ./fraction
 import ./items { Id, Ingredient }
 import ./kitchen { Kitchen, has_line_for, is_chain }
 import ./meaning {
-  are_first_lines_known, cents_paid, cost_of_first_lines, is_fully_known, lacks_conversion,
+  are_first_lines_known, cents_paid, cost_of_first_lines, is_filled_in, is_fully_known, lacks_conversion,
   true_cost, true_share,
 }
 
@@ -55,14 +55,13 @@ spec fn is_price_rise(cheap: Kitchen, dear: Kitchen, raised: Id) -> Bool {
     and every id: Id { id == raised or cheap.items.get(id) == dear.items.get(id) }
 }
 
-proof fn known_lines_are_known(kitchen: Kitchen, id: Id, count: Int) {
+pub proof fn known_lines_are_known(kitchen: Kitchen, id: Id, count: Int) {
   require kitchen.items.has(id) and 0 <= count <= kitchen.items[id].lines().size
-  claim if are_first_lines_known(kitchen, id, count) {
-    every line in kitchen.items[id].lines()[..count] {
+  claim are_first_lines_known(kitchen, id, count) == (is_filled_in(kitchen.items[id])
+    and every line in kitchen.items[id].lines()[..count] {
       is_fully_known(kitchen, line.item)
         and not lacks_conversion(kitchen.items[line.item], line.quantity)
-    }
-  }
+    })
 
   if count > 0 { known_lines_are_known(kitchen, id, count - 1) }
 }
