@@ -4,8 +4,8 @@ import ./kitchen { Kitchen }
 import ./pricing
 import ./ratio { Ratio }
 import ./meaning {
-  are_first_lines_known, cost_of_first_lines, is_fully_known, lacks_conversion, true_cost,
-  true_share,
+  are_first_lines_known, cost_of_first_lines, is_fully_known, is_line_known, lacks_conversion,
+  true_cost, true_line_cost, true_share,
 }
 import ./units { Measure }
 
@@ -66,13 +66,15 @@ pub fn cost_before_lines(item: Item) -> Cost {
 
 // Each sauce is costed once, however many recipes it's in.
 pub fn cost_everything(kitchen: Kitchen) -> Costs {
-  claim every id, _ in kitchen.items {
-    result.get(id) is some(cost) and is_right(cost, kitchen, id)
-  }
+  claim are_right(result, kitchen)
 
   var costs = Costs()
   for id, _ in kitchen.items { _ = add_cost(kitchen, id, edit costs) }
   costs
+}
+
+pub spec fn are_right(costs: Costs, kitchen: Kitchen) -> Bool {
+  every id, _ in kitchen.items { costs.get(id) is some(cost) and is_right(cost, kitchen, id) }
 }
 
 spec fn is_right(cost: Cost, kitchen: Kitchen, id: Id) -> Bool {
@@ -114,6 +116,11 @@ pub fn whole_cost(costs: Costs, id: Str) -> read Cost {
 }
 
 pub fn line_cost(kitchen: Kitchen, costs: Costs, line: Line) -> Cost {
+  claim if are_right(costs, kitchen) {
+    result.known.equals(true_line_cost(kitchen, line))
+      and result.is_complete == is_line_known(kitchen, line)
+  }
+
   share = share_of(kitchen.item(line.item), line.quantity) else return Cost.unknown()
   whole_cost(costs, line.item).times(share)
 }

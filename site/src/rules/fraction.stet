@@ -24,6 +24,12 @@ pub spec fn Fraction.over(self, other: Fraction) -> Fraction {
   Fraction { top: @top * other.bottom, bottom: @bottom * other.top }
 }
 
+pub spec fn zero() -> Fraction { Fraction { top: 0, bottom: 1 } }
+
+pub spec fn total(parts: [Fraction]) -> Fraction {
+  if parts.size == 0 { zero() } else { total(parts[..parts.size - 1]).plus(parts[parts.size - 1]) }
+}
+
 // The next four say that it makes no difference whether fractions are in their lowest terms.
 pub proof fn same_sum(x: Fraction, y: Fraction, answer: Fraction, a: Fraction, b: Fraction) {
   require answer.equals(x.plus(y))

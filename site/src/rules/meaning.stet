@@ -29,6 +29,19 @@ pub spec fn cost_of_first_lines(kitchen: Kitchen, id: Id, count: Int) -> Fractio
   earlier.plus(true_cost(kitchen, line.item).times(true_share(used, line.quantity)))
 }
 
+pub spec fn true_line_cost(kitchen: Kitchen, line: Line) -> Fraction {
+  if not converts(kitchen, line) { return fraction.zero() }
+  true_cost(kitchen, line.item).times(true_share(kitchen.items[line.item], line.quantity))
+}
+
+pub spec fn is_line_known(kitchen: Kitchen, line: Line) -> Bool {
+  converts(kitchen, line) and is_fully_known(kitchen, line.item)
+}
+
+pub spec fn converts(kitchen: Kitchen, line: Line) -> Bool {
+  kitchen.items.get(line.item) is some(used) and not lacks_conversion(used, line.quantity)
+}
+
 // The packs or batches that a quantity uses up.
 pub spec fn true_share(item: Item, quantity: Quantity) -> Fraction {
   require not lacks_conversion(item, quantity)

@@ -4,7 +4,7 @@ import ./fraction
 import ./items { Id, Ingredient }
 import ./kitchen { Kitchen, has_line_for, is_chain }
 import ./meaning {
-  are_first_lines_known, cents_paid, cost_of_first_lines, is_filled_in, is_fully_known, lacks_conversion,
+  are_first_lines_known, cents_paid, cost_of_first_lines, is_filled_in, is_fully_known, is_line_known, true_line_cost, lacks_conversion,
   true_cost, true_share,
 }
 
@@ -23,6 +23,27 @@ pub proof fn a_price_reaches_every_dish(cheap: Kitchen, dear: Kitchen, chain: [I
     a_price_reaches_every_dish(cheap, dear, chain[1..])
     lines_pass_on_a_rise(cheap, dear, chain[chain.size - 1], chain[0], count)
   }
+}
+
+// The list of recipes that a change reached leaves out none whose cost has moved.
+pub proof fn a_change_reaches_only_its_users(before: Kitchen, after: Kitchen, changed: Id, id: Id) {
+  require every other: Id { other == changed or before.items.get(other) == after.items.get(other) }
+  require after.items.has(id) and not after.is_or_contains(id, changed)
+  claim true_cost(after, id) == true_cost(before, id)
+  claim is_fully_known(after, id) == is_fully_known(before, id)
+
+  lines_are_untouched(before, after, changed, id, after.items[id].lines().size)
+}
+
+// A card's total hides no cost that isn't on a line, and counts none twice.
+pub proof fn lines_add_up_to_the_total(kitchen: Kitchen, id: Id) {
+  require kitchen.items.get(id) is some(:recipe(_))
+  spec lines = kitchen.items[id].lines()
+  claim true_cost(kitchen, id).equals(fraction.total(lines.map(line => true_line_cost(kitchen, line))))
+  claim is_fully_known(kitchen, id) == (lines.size > 0 and every line in lines { is_line_known(kitchen, line) })
+
+  first_lines_add_up(kitchen, id, lines.size)
+  known_lines_are_known(kitchen, id, lines.size)
 }
 
 // No dish is called complete if, anywhere inside it, a volume is used of something that comes by
@@ -93,4 +114,29 @@ proof fn lines_pass_on_a_rise(cheap: Kitchen, dear: Kitchen, raised: Id, id: Id,
       true_share(used, line.quantity),
     )
   }
+}
+
+proof fn lines_are_untouched(before: Kitchen, after: Kitchen, changed: Id, id: Id, count: Int) {
+  require every other: Id { other == changed or before.items.get(other) == after.items.get(other) }
+  require after.items.has(id) and not after.is_or_contains(id, changed)
+  require 0 <= count <= after.items[id].lines().size
+  claim cost_of_first_lines(after, id, count) == cost_of_first_lines(before, id, count)
+  claim are_first_lines_known(after, id, count) == are_first_lines_known(before, id, count)
+  decreases (after.rank(id), count)
+
+  if count == 0 { return }
+  line = after.items[id].lines()[count - 1]
+  lines_are_untouched(before, after, changed, id, count - 1)
+  lines_are_untouched(before, after, changed, line.item, after.items[line.item].lines().size)
+}
+
+proof fn first_lines_add_up(kitchen: Kitchen, id: Id, count: Int) {
+  require kitchen.items.get(id) is some(:recipe(recipe)) and 0 <= count <= recipe.lines.size
+  spec costs = kitchen.items[id].lines().map(line => true_line_cost(kitchen, line))
+  claim cost_of_first_lines(kitchen, id, count).equals(fraction.total(costs[..count]))
+
+  if count == 0 { return }
+  first_lines_add_up(kitchen, id, count - 1)
+  last = costs[count - 1]
+  fraction.equal_sums(cost_of_first_lines(kitchen, id, count - 1), last, fraction.total(costs[..count - 1]), last)
 }
