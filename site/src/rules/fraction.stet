@@ -145,3 +145,63 @@ proof fn adding_keeps_order(a: Fraction, b: Fraction, new_a: Fraction, new_b: Fr
 }
 
 spec fn rise(from: Fraction, to: Fraction) -> Int { to.top * from.bottom - from.top * to.bottom }
+
+pub proof fn total_of_one_part(parts: [Fraction], at: Int) {
+  require 0 <= at and every i in 0..parts.size { i == at or parts[i].top == 0 }
+  claim total(parts).equals(if at < parts.size { parts[at] } else { zero() })
+
+  if parts.size > 0 { total_of_one_part(parts[..parts.size - 1], at) }
+}
+
+pub proof fn total_grows_with_a_part(before: [Fraction], after: [Fraction], at: Int, more: Fraction) {
+  require 0 <= at < before.size and after.size == before.size
+  require every i in 0..before.size { i == at or after[i] == before[i] }
+  require after[at].equals(before[at].plus(more))
+  claim total(after).equals(total(before).plus(more))
+  decreases before.size
+
+  last = before.size - 1
+  (was, now) = (total(before[..last]), total(after[..last]))
+  if at == last {
+    prove after[..last] == before[..last]
+    second_term_grows(was, before[last], after[last], more)
+  } else {
+    total_grows_with_a_part(before[..last], after[..last], at, more)
+    first_term_grows(was, now, before[last], more)
+  }
+}
+
+proof fn first_term_grows(a: Fraction, new_a: Fraction, b: Fraction, more: Fraction) {
+  require new_a.equals(a.plus(more))
+  claim new_a.plus(b).equals(a.plus(b).plus(more))
+
+  equal_sums(new_a, b, a.plus(more), b)
+}
+
+proof fn second_term_grows(a: Fraction, b: Fraction, new_b: Fraction, more: Fraction) {
+  require new_b.equals(b.plus(more))
+  claim a.plus(new_b).equals(a.plus(b).plus(more))
+
+  equal_sums(a, new_b, a, b.plus(more))
+}
+
+// If x is r + az, and y is x + bz, then y is r + (a + b)z.
+pub proof fn like_terms_gather(x: Fraction, y: Fraction, r: Fraction, a: Fraction, b: Fraction, z: Fraction) {
+  require x.equals(r.plus(a.times(z))) and y.equals(x.plus(b.times(z)))
+  claim y.equals(r.plus(a.plus(b).times(z)))
+
+  spread = r.plus(a.times(z).plus(b.times(z)))
+  prove spread == r.plus(a.times(z)).plus(b.times(z))
+  equal_sums(r, a.times(z).plus(b.times(z)), r, a.plus(b).times(z))
+  same_sum(x, b.times(z), y, r.plus(a.times(z)), b.times(z))
+  both_equal(spread, y, r.plus(a.plus(b).times(z)))
+}
+
+// If x is a + bc, then zx is za + zbc.
+pub proof fn factor_spreads(x: Fraction, a: Fraction, b: Fraction, c: Fraction, z: Fraction) {
+  require x.equals(a.plus(b.times(c)))
+  claim z.times(x).equals(z.times(a).plus(z.times(b).times(c)))
+
+  equal_products(z, x, z, a.plus(b.times(c)))
+  both_equal(z.times(a.plus(b.times(c))), z.times(x), z.times(a).plus(z.times(b).times(c)))
+}

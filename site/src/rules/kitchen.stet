@@ -271,6 +271,21 @@ pub proof fn is_in_by_way_of_a_user(kitchen: Kitchen, top: Id, used: Id) {
   }
 }
 
+pub proof fn contains_what_it_contains(kitchen: Kitchen, top: Id, middle: Id, low: Id) {
+  require kitchen.is_or_contains(top, middle) and kitchen.contains(middle, low)
+  claim kitchen.contains(top, low)
+  decreases kitchen.rank(top)
+
+  if kitchen.items[top].lines().first_where(it => kitchen.is_or_contains(it.item, middle)) is some(line) {
+    contains_what_it_contains(kitchen, line.item, middle, low)
+  }
+}
+
+pub proof fn ranks_differ(kitchen: Kitchen, a: Id, b: Id) {
+  require kitchen.items.has(a) and kitchen.items.has(b)
+  claim a == b or kitchen.rank(a) != kitchen.rank(b)
+}
+
 // A saved kitchen is ranked again as it's read, so not even a file can bring in a loop.
 pub Kitchen is StandIn {
   rejection = "has a recipe that contains itself, repeats a line or uses something missing"

@@ -42,6 +42,43 @@ pub spec fn converts(kitchen: Kitchen, line: Line) -> Bool {
   kitchen.items.get(line.item) is some(used) and not lacks_conversion(used, line.quantity)
 }
 
+// The packs of a raw ingredient that go into one batch, by every route together.
+pub spec fn true_packs(kitchen: Kitchen, id: Id, raw: Id) -> Fraction {
+  require kitchen.items.has(id)
+  decreases (kitchen.rank(id), 1, 0)
+
+  packs_in_first_lines(kitchen, id, raw, kitchen.items[id].lines().size)
+}
+
+pub spec fn packs_in_first_lines(kitchen: Kitchen, id: Id, raw: Id, count: Int) -> Fraction {
+  require kitchen.items.has(id) and 0 <= count <= kitchen.items[id].lines().size
+  decreases (kitchen.rank(id), 0, count)
+
+  if count == 0 {
+    return Fraction { top: if id == raw and is_bought(kitchen, id) { 1 } else { 0 }, bottom: 1 }
+  }
+
+  line = kitchen.items[id].lines()[count - 1]
+  earlier = packs_in_first_lines(kitchen, id, raw, count - 1)
+  if not converts(kitchen, line) { return earlier }
+  earlier.plus(true_packs(kitchen, line.item, raw).times(true_share(kitchen.items[line.item], line.quantity)))
+}
+
+pub spec fn is_bought(kitchen: Kitchen, id: Id) -> Bool {
+  kitchen.items.get(id) is some(:ingredient(_))
+}
+
+// Some route from the recipe down to the item has a line that can't be converted.
+pub spec fn is_in_doubt(kitchen: Kitchen, recipe: Id, id: Id) -> Bool {
+  opaque
+
+  any user: Id {
+    kitchen.is_or_contains(recipe, user) and any line in kitchen.items[user].lines() {
+      not converts(kitchen, line) and kitchen.is_or_contains(line.item, id)
+    }
+  }
+}
+
 // The packs or batches that a quantity uses up.
 pub spec fn true_share(item: Item, quantity: Quantity) -> Fraction {
   require not lacks_conversion(item, quantity)

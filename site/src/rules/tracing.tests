@@ -68,3 +68,24 @@ test "the raw purchases add up to exactly the recipe's cost" (entries: List<Entr
     expect total == cost.known
   }
 }
+
+test "purchases gather every route, and doubt just what's under a line that can't be converted" {
+  made = kitchen_of([
+    dish("roast", 1, [line(1, :liter, "stock"), line(3, none, "gravy"), line(5, :g, "glaze")]),
+    sauce("gravy", measure(1, :liter), [line(2, :liter, "stock"), line(1, none, "wine")]),
+    sauce("glaze", measure(1, :cup), [line(1, none, "syrup")]),
+    sauce("syrup", measure(1, :cup), [line(1, none, "wine"), line(1, :kg, "sugar")]),
+    sauce("stock", measure(4, :liter), [line(2, :kg, "bones")]),
+    :ingredient(Ingredient { ..bought("bones", measure(10, :kg), none), trim: 20 }),
+    :ingredient(bought("wine", measure(750, :ml), 9.00)),
+    :ingredient(bought("sugar", measure(1, :kg), 2.00)),
+    :ingredient(bought("salt", measure(1, :kg), 1.00)),
+  ])
+
+  // Two roasts take 14 liters of stock, so 7 kg of bones, or 8.75 kg before they're trimmed.
+  expect purchases(made, "roast", Ratio.whole(2)) == Map.of_pairs([
+    ("bones", Need { count: Ratio(7, 8) }),
+    ("wine", Need { count: Ratio.whole(6), is_complete: false }),
+    ("sugar", Need { count: Ratio.whole(0), is_complete: false }),
+  ])
+}
