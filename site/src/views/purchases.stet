@@ -2,11 +2,11 @@
 import fields
 import extra/data_table
 import ../book
-import ../rules/costing { Cost, whole_cost }
+import ../rules/costing { whole_cost }
 import ../rules/items { Id, Item }
+import ../rules/ordering
 import ../rules/ratio { Ratio }
 import ../rules/tracing { Need }
-import ../rules/units
 import ../words
 
 type Count = Int where it >= 1, "Enter a whole number, from 1 up."
@@ -17,23 +17,15 @@ Purchase is fields.Fields
 
 fn purchase(id: Id, need: Need) -> Purchase {
   item = book.kitchen.item(id)
-  priced = whole_cost(book.costs, id).times(need.count)
-  packs = need.count.times_rounded_up(1, 1).map(whole => Ratio.whole(whole)) else need.count
+  order = ordering.order_for(item, whole_cost(book.costs, id), need)
   Purchase {
     id,
     name: item.title(),
-    amount: hedged(contents_of(item, need.count), need),
-    order: hedged(words.amount_of(item, packs, none), need),
-    cost: words.cost(Cost { ..priced, is_complete: priced.is_complete and need.is_complete }),
-    dollars: priced.known.to_float(),
+    amount: hedged(words.amount_of(item, order.untrimmed, order.unit), need),
+    order: hedged(words.amount_of(item, order.packs, none), need),
+    cost: words.cost(order.cost),
+    dollars: order.cost.known.to_float(),
   }
-}
-
-fn contents_of(item: Item, packs: Ratio) -> Text {
-  size = packs.times(item.whole().in_base_units())
-  var unit = item.whole().unit
-  if size.is_below(unit.in_base_units()) { unit = units.small_unit(unit) }
-  words.amount_of(item, size.over(unit.in_base_units()), unit)
 }
 
 fn hedged(text: Str, need: Need) -> Text {
