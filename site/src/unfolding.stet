@@ -1,7 +1,9 @@
 // Unfolds a recipe's lines into the working behind each cost, down to what's bought.
-import ./rules/costing { Cost, Costs, whole_cost }
+import ./rules/costing { Cost, Costs, are_right, whole_cost }
+import ./rules/fraction { Fraction }
 import ./rules/items { Item, Line }
 import ./rules/kitchen { Kitchen }
+import ./rules/meaning { converts, is_line_known, true_line_cost, true_share }
 import ./rules/ratio { Ratio }
 import ./rules/units { Measure, Unit, small_unit }
 import ./words
@@ -22,7 +24,61 @@ pub data Row {
 
 // Only the lines that are open have children, since sauces that share sauces soon make a vast tree.
 pub fn unfold(kitchen: Kitchen, costs: Costs, lines: [Line], open: Set<Text>) -> List<Row> {
+  claim result.size == lines.size
+  claim if are_right(costs, kitchen) {
+    every at, line in lines {
+      result[at].id == line.id
+        and is_row_for(kitchen, result[at], line, Fraction { top: 1, bottom: 1 }, open)
+    }
+  }
+
   lines.map(line => line_row(kitchen, costs, line, line.id, Ratio.whole(1), open))
+}
+
+// An open row has its steps, and then a row for each of its item's lines, and so on down.
+spec fn is_row_for(
+  kitchen: Kitchen,
+  row: Row,
+  line: Line,
+  batches: Fraction?,
+  open: Set<Text>,
+) -> Bool {
+  decreases kitchen.rank(line.item)
+
+  item = kitchen.items.get(line.item) else return false
+  if row.label != item.title() or not has_cost_of(kitchen, row.cost, line, batches) { return false }
+  if not open.has(row.id) { return row.children.size == 0 }
+
+  first = row.children.size - item.lines().size
+  first > 0
+    and (every at in 0..first { row.children[at].cost is none })
+    and every at, inner in item.lines() {
+      is_row_for(
+        kitchen,
+        row.children[first + at],
+        inner,
+        batches_below(kitchen, line, batches),
+        open,
+      )
+    }
+}
+
+spec fn has_cost_of(kitchen: Kitchen, shown: Cost?, line: Line, batches: Fraction?) -> Bool {
+  opaque
+
+  cost = shown else return false
+  scale = batches else return cost.known.top() == 0 and not cost.is_complete
+  cost.known.equals(true_line_cost(kitchen, line).times(scale))
+    and cost.is_complete == is_line_known(kitchen, line)
+}
+
+spec fn batches_below(kitchen: Kitchen, line: Line, batches: Fraction?) -> Fraction? {
+  if not converts(kitchen, line) { return none }
+  true_share(kitchen.items[line.item], line.quantity).times(try batches)
+}
+
+spec fn is_exactly(amount: Ratio?, meant: Fraction?) -> Bool {
+  if amount is some(known) { meant is some(value) and known.equals(value) } else { meant is none }
 }
 
 // The lines to open in order to see everything, or as many of the upper ones as `limit` allows.
@@ -46,6 +102,49 @@ fn line_row(
   batches: Ratio?,
   open: Set<Text>,
 ) -> Row {
+  claim result.id == id
+  claim every meant: Fraction? {
+    if are_right(costs, kitchen) and is_exactly(batches, meant) {
+      is_row_for(kitchen, result, line, meant, open)
+    }
+  }
+
+  row = folded_row(kitchen, costs, line, id, batches)
+  if not open.has(id) { return row }
+
+  item = kitchen.item(line.item)
+  var children = step_rows(item, line, whole_cost(costs, line.item), id, batches)
+  spec working = children
+  share = scaled(costing.share_of(item, line.quantity), batches)
+  prove every meant: Fraction? {
+    if is_exactly(batches, meant) { is_exactly(share, batches_below(kitchen, line, meant)) }
+  }
+
+  for at, inner in item.lines() {
+    invariant children.size == working.size + at and children[..working.size] == working
+    invariant every meant: Fraction? {
+      if are_right(costs, kitchen) and is_exactly(share, meant) {
+        every i in 0..at {
+          is_row_for(kitchen, children[working.size + i], item.lines()[i], meant, open)
+        }
+      }
+    }
+
+    children.push(line_row(kitchen, costs, inner, "{id}/{inner.id}", share, open))
+  }
+
+  Row { ..row, children }
+}
+
+fn folded_row(kitchen: Kitchen, costs: Costs, line: Line, id: Str, batches: Ratio?) -> Row {
+  claim kitchen.items.get(line.item) is some(item) and result.label == item.title()
+  claim result.id == id and result.children.size == 0
+  claim every meant: Fraction? {
+    if are_right(costs, kitchen) and is_exactly(batches, meant) {
+      has_cost_of(kitchen, result.cost, line, meant)
+    }
+  }
+
   item = kitchen.item(line.item)
   sort = if item is :recipe(_) { Sort.recipe } else { Sort.ingredient }
   var row = Row { id, sort, quantity: "?", label: item.title(), cost: Cost.unknown() }
@@ -58,11 +157,16 @@ fn line_row(
     }
   }
 
-  if not open.has(id) { return row }
+  row
+}
 
-  for at, step in steps(item, line, whole_cost(costs, line.item)) {
+fn step_rows(item: Item, line: Line, whole: Cost, id: Str, batches: Ratio?) -> List<Row> {
+  claim result.size > 0 and every row in result { row.cost is none }
+
+  var rows = List<Row>()
+  for at, step in steps(item, line, whole) {
     quantity = scaled(step.amount, batches).map(amount => words.amount_of(item, amount, step.unit))
-    row.children.push(Row {
+    rows.push(Row {
       id: "{id}#{at}",
       sort: step.sort,
       quantity: quantity else "?",
@@ -70,12 +174,7 @@ fn line_row(
     })
   }
 
-  share = scaled(costing.share_of(item, line.quantity), batches)
-  for inner in item.lines() {
-    row.children.push(line_row(kitchen, costs, inner, "{id}/{inner.id}", share, open))
-  }
-
-  row
+  rows
 }
 
 fn scaled(amount: Ratio?, scale: Ratio?) -> Ratio? { (try amount).times(try scale) }
@@ -83,6 +182,8 @@ fn scaled(amount: Ratio?, scale: Ratio?) -> Ratio? { (try amount).times(try scal
 data Step { sort: Sort = :step, amount: Ratio?, unit: Unit?, label: Text }
 
 fn steps(item: Item, line: Line, whole: Cost) -> List<Step> {
+  claim result.size > 0
+
   var found = List<Step>()
   if line.quantity.unit is some(unit) {
     found = measuring_steps(item, line, Measure { amount: line.quantity.amount, unit })

@@ -153,7 +153,12 @@ pub proof fn total_of_one_part(parts: [Fraction], at: Int) {
   if parts.size > 0 { total_of_one_part(parts[..parts.size - 1], at) }
 }
 
-pub proof fn total_grows_with_a_part(before: [Fraction], after: [Fraction], at: Int, more: Fraction) {
+pub proof fn total_grows_with_a_part(
+  before: [Fraction],
+  after: [Fraction],
+  at: Int,
+  more: Fraction,
+) {
   require 0 <= at < before.size and after.size == before.size
   require every i in 0..before.size { i == at or after[i] == before[i] }
   require after[at].equals(before[at].plus(more))
@@ -171,6 +176,25 @@ pub proof fn total_grows_with_a_part(before: [Fraction], after: [Fraction], at: 
   }
 }
 
+pub proof fn total_scales(parts: [Fraction], scaled: [Fraction], factor: Fraction) {
+  require scaled.size == parts.size
+    and every i in 0..parts.size { scaled[i] == parts[i].times(factor) }
+  claim total(scaled).equals(total(parts).times(factor))
+  decreases parts.size
+
+  if parts.size == 0 { return }
+  last = parts.size - 1
+  total_scales(parts[..last], scaled[..last], factor)
+  like_terms_gather(
+    total(scaled[..last]),
+    total(scaled),
+    zero(),
+    total(parts[..last]),
+    parts[last],
+    factor,
+  )
+}
+
 proof fn first_term_grows(a: Fraction, new_a: Fraction, b: Fraction, more: Fraction) {
   require new_a.equals(a.plus(more))
   claim new_a.plus(b).equals(a.plus(b).plus(more))
@@ -186,7 +210,14 @@ proof fn second_term_grows(a: Fraction, b: Fraction, new_b: Fraction, more: Frac
 }
 
 // If x is r + az, and y is x + bz, then y is r + (a + b)z.
-pub proof fn like_terms_gather(x: Fraction, y: Fraction, r: Fraction, a: Fraction, b: Fraction, z: Fraction) {
+pub proof fn like_terms_gather(
+  x: Fraction,
+  y: Fraction,
+  r: Fraction,
+  a: Fraction,
+  b: Fraction,
+  z: Fraction,
+) {
   require x.equals(r.plus(a.times(z))) and y.equals(x.plus(b.times(z)))
   claim y.equals(r.plus(a.plus(b).times(z)))
 

@@ -135,13 +135,17 @@ pub fn Kitchen.put(edit self, id: Id, item: Item) {
   }
 
   // Lines are rewritten just when they have to be, and only one that can't be refuses a new pack.
-  claim if (old @items).get(id) is some(:ingredient(was)) and item is :ingredient(now) and needs_rewriting(was, now) {
+  claim if (old @items).get(id) is some(:ingredient(was))
+      and item is :ingredient(now)
+      and needs_rewriting(was, now) {
     succeeds == (every _, user in old @items { can_spell_out(user, id, was) })
       and (fails or every other, user in old @items {
-        other == id or (@items.get(other) is some(rewritten) and is_spelled_out(user, rewritten, id, was))
+        other == id
+          or (@items.get(other) is some(rewritten) and is_spelled_out(user, rewritten, id, was))
       })
   } else {
-    not fails Inexact and every other: Id { other == id or @items.get(other) == (old @items).get(other) }
+    not fails Inexact
+      and every other: Id { other == id or @items.get(other) == (old @items).get(other) }
   }
 
   var changed = @items
@@ -276,7 +280,8 @@ pub proof fn contains_what_it_contains(kitchen: Kitchen, top: Id, middle: Id, lo
   claim kitchen.contains(top, low)
   decreases kitchen.rank(top)
 
-  if kitchen.items[top].lines().first_where(it => kitchen.is_or_contains(it.item, middle)) is some(line) {
+  if kitchen.items[top].lines().first_where(it => kitchen.is_or_contains(it.item, middle))
+      is some(line) {
     contains_what_it_contains(kitchen, line.item, middle, low)
   }
 }

@@ -61,7 +61,9 @@ pub spec fn packs_in_first_lines(kitchen: Kitchen, id: Id, raw: Id, count: Int) 
   line = kitchen.items[id].lines()[count - 1]
   earlier = packs_in_first_lines(kitchen, id, raw, count - 1)
   if not converts(kitchen, line) { return earlier }
-  earlier.plus(true_packs(kitchen, line.item, raw).times(true_share(kitchen.items[line.item], line.quantity)))
+  earlier.plus(
+    true_packs(kitchen, line.item, raw).times(true_share(kitchen.items[line.item], line.quantity))
+  )
 }
 
 pub spec fn is_bought(kitchen: Kitchen, id: Id) -> Bool {

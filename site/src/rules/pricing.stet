@@ -88,7 +88,9 @@ pub fn margin_at(price: Price, cost: Ratio) -> Percent? {
   claim if result is some(shown) { is_margin(shown, price.units, cost) }
   claim if has_margin(price.units, cost) { result is not none }
   claim if result is some(shown) {
-    every target: Margin { (shown.units >= 10 * target) == leaves_margin(price.units, cost, target) }
+    every target: Margin {
+      (shown.units >= 10 * target) == leaves_margin(price.units, cost, target)
+    }
   }
 
   if price == 0 { return none }

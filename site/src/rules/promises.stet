@@ -1,11 +1,11 @@
 // The harms that must never come to a cook, as theorems about the costs in meaning.stet. Each
 // `chain` leads from a dish, through any number of sauces, down to something that's in it.
-import ./fraction
-import ./items { Id, Ingredient }
+import ./fraction { Fraction }
+import ./items { Id, Ingredient, Line }
 import ./kitchen { Kitchen, has_line_for, is_chain }
 import ./meaning {
-  are_first_lines_known, cents_paid, cost_of_first_lines, is_filled_in, is_fully_known, is_line_known, true_line_cost, lacks_conversion,
-  true_cost, true_share,
+  are_first_lines_known, cents_paid, converts, cost_of_first_lines, is_filled_in, is_fully_known,
+  is_line_known, true_line_cost, lacks_conversion, true_cost, true_share,
 }
 
 // No dish keeps its old cost after a price in it has gone up. Swap the kitchens for a price cut.
@@ -27,7 +27,10 @@ pub proof fn a_price_reaches_every_dish(cheap: Kitchen, dear: Kitchen, chain: [I
 
 // The list of recipes that a change reached leaves out none whose cost has moved.
 pub proof fn a_change_reaches_only_its_users(before: Kitchen, after: Kitchen, changed: Id, id: Id) {
-  require every other: Id { other == changed or before.items.get(other) == after.items.get(other) }
+  require every other: Id {
+    other == changed or before.items.get(other) == after.items.get(other)
+  }
+
   require after.items.has(id) and not after.is_or_contains(id, changed)
   claim true_cost(after, id) == true_cost(before, id)
   claim is_fully_known(after, id) == is_fully_known(before, id)
@@ -38,12 +41,32 @@ pub proof fn a_change_reaches_only_its_users(before: Kitchen, after: Kitchen, ch
 // A card's total hides no cost that isn't on a line, and counts none twice.
 pub proof fn lines_add_up_to_the_total(kitchen: Kitchen, id: Id) {
   require kitchen.items.get(id) is some(:recipe(_))
+
   spec lines = kitchen.items[id].lines()
-  claim true_cost(kitchen, id).equals(fraction.total(lines.map(line => true_line_cost(kitchen, line))))
-  claim is_fully_known(kitchen, id) == (lines.size > 0 and every line in lines { is_line_known(kitchen, line) })
+  claim true_cost(kitchen, id)
+    .equals(fraction.total(lines.map(line => true_line_cost(kitchen, line))))
+  claim is_fully_known(kitchen, id)
+    == (lines.size > 0 and every line in lines { is_line_known(kitchen, line) })
 
   first_lines_add_up(kitchen, id, lines.size)
   known_lines_are_known(kitchen, id, lines.size)
+}
+
+// Nor does a sauce that's unfolded, however much of it is used.
+pub proof fn an_unfolded_sauce_adds_up(kitchen: Kitchen, line: Line, batches: Fraction) {
+  require converts(kitchen, line) and kitchen.items[line.item] is :recipe(_)
+
+  spec sauce = kitchen.items[line.item]
+  spec used = true_share(sauce, line.quantity).times(batches)
+  spec rows = sauce.lines().map(inner => true_line_cost(kitchen, inner).times(used))
+  claim fraction.total(rows).equals(true_line_cost(kitchen, line).times(batches))
+
+  costs = sauce.lines().map(inner => true_line_cost(kitchen, inner))
+  whole = true_cost(kitchen, line.item)
+  lines_add_up_to_the_total(kitchen, line.item)
+  fraction.total_scales(costs, rows, used)
+  fraction.equal_products(whole, used, fraction.total(costs), used)
+  fraction.both_equal(fraction.total(costs).times(used), fraction.total(rows), whole.times(used))
 }
 
 // No dish is called complete if, anywhere inside it, a volume is used of something that comes by
@@ -78,8 +101,8 @@ spec fn is_price_rise(cheap: Kitchen, dear: Kitchen, raised: Id) -> Bool {
 
 pub proof fn known_lines_are_known(kitchen: Kitchen, id: Id, count: Int) {
   require kitchen.items.has(id) and 0 <= count <= kitchen.items[id].lines().size
-  claim are_first_lines_known(kitchen, id, count) == (is_filled_in(kitchen.items[id])
-    and every line in kitchen.items[id].lines()[..count] {
+  claim are_first_lines_known(kitchen, id, count)
+    == (is_filled_in(kitchen.items[id]) and every line in kitchen.items[id].lines()[..count] {
       is_fully_known(kitchen, line.item)
         and not lacks_conversion(kitchen.items[line.item], line.quantity)
     })
@@ -117,7 +140,10 @@ proof fn lines_pass_on_a_rise(cheap: Kitchen, dear: Kitchen, raised: Id, id: Id,
 }
 
 proof fn lines_are_untouched(before: Kitchen, after: Kitchen, changed: Id, id: Id, count: Int) {
-  require every other: Id { other == changed or before.items.get(other) == after.items.get(other) }
+  require every other: Id {
+    other == changed or before.items.get(other) == after.items.get(other)
+  }
+
   require after.items.has(id) and not after.is_or_contains(id, changed)
   require 0 <= count <= after.items[id].lines().size
   claim cost_of_first_lines(after, id, count) == cost_of_first_lines(before, id, count)
@@ -132,11 +158,17 @@ proof fn lines_are_untouched(before: Kitchen, after: Kitchen, changed: Id, id: I
 
 proof fn first_lines_add_up(kitchen: Kitchen, id: Id, count: Int) {
   require kitchen.items.get(id) is some(:recipe(recipe)) and 0 <= count <= recipe.lines.size
+
   spec costs = kitchen.items[id].lines().map(line => true_line_cost(kitchen, line))
   claim cost_of_first_lines(kitchen, id, count).equals(fraction.total(costs[..count]))
 
   if count == 0 { return }
   first_lines_add_up(kitchen, id, count - 1)
   last = costs[count - 1]
-  fraction.equal_sums(cost_of_first_lines(kitchen, id, count - 1), last, fraction.total(costs[..count - 1]), last)
+  fraction.equal_sums(
+    cost_of_first_lines(kitchen, id, count - 1),
+    last,
+    fraction.total(costs[..count - 1]),
+    last,
+  )
 }

@@ -1,7 +1,7 @@
 // Units, and the conversions between weight, volume and count.
 import json { Json }
 import ./amount { Amount }
-import ./meaning { true_conversion, true_grams, true_size }
+import ./meaning { true_conversion, true_grams, true_size, true_unit }
 import ./ratio { Ratio }
 
 pub type Kind = weight | volume | count
@@ -29,7 +29,7 @@ pub table Unit | label: Str | kind: Kind | size: BaseUnits {
 }
 
 pub fn Unit.in_base_units(self) -> Ratio {
-  claim result.top() > 0
+  claim result.top() > 0 and result.equals(true_unit(self))
 
   Ratio(@size.units, BaseUnits(1).units)
 }

@@ -1,0 +1,36 @@
+import ./rules/examples { bought, dish, kitchen_of, line, measure }
+import ./sample
+
+fn unfolded(kitchen: Kitchen, id: Str) -> List<Row> {
+  lines = kitchen.item(id).lines()
+  unfold(kitchen, costing.cost_everything(kitchen), lines, Set.of(all_branches(kitchen, lines)))
+}
+
+fn every_row(rows: [Row]) -> List<Row> { rows.flat_map(row => [row] + every_row(row.children)) }
+
+test "Unfold all opens every line of every recipe, and each row has an id of its own" {
+  bistro = sample.bistro()
+  for id, _ in bistro.items {
+    rows = every_row(unfolded(bistro, id))
+    expect rows.all(row => row.children.is_empty() == (row.sort is :step | :gap))
+    expect Set.of(rows.map(row => row.id)).size == rows.size
+  }
+}
+
+test "Unfold all stops short of a vast tree, and what stays folded still has its cost" {
+  var all: List<Item> = [:ingredient(bought("0", measure(1, :kg), 1.00))]
+  for level in 1..=30 {
+    below = line(1, none, "{level - 1}")
+    all.push(dish("{level}", 1, [below, Line { ..below, id: "again" }]))
+  }
+
+  rows = every_row(unfolded(kitchen_of(all), "30"))
+  expect rows.count(row => not row.children.is_empty()) == 300
+
+  var total = Ratio.whole(0)
+  for row in rows {
+    if row.children.is_empty() and row.cost is some(cost) { total = total.plus(cost.known) }
+  }
+
+  expect total == Ratio.whole(Int(2).pow(30))
+}
