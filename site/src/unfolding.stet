@@ -1,12 +1,17 @@
 // Unfolds a recipe's lines into the working behind each cost, down to what's bought.
 import ./rules/costing { Cost, Costs, are_right, whole_cost }
 import ./rules/fraction { Fraction }
-import ./rules/items { Item, Line }
+import ./rules/items { Item, Line, Quantity }
 import ./rules/kitchen { Kitchen }
-import ./rules/meaning { converts, is_line_known, true_line_cost, true_share }
+import ./rules/meaning {
+  converts, is_line_known, lacks_conversion, true_amount, true_conversion, true_line_cost,
+  true_share, true_unit,
+}
 import ./rules/ratio { Ratio }
 import ./rules/units { Measure, Unit, small_unit }
 import ./words
+
+part unfolding_meaning
 
 // A line uses an ingredient or a recipe, a step is a part of its sum, and a gap is a step that
 // can't be taken.
@@ -33,52 +38,6 @@ pub fn unfold(kitchen: Kitchen, costs: Costs, lines: [Line], open: Set<Text>) ->
   }
 
   lines.map(line => line_row(kitchen, costs, line, line.id, Ratio.whole(1), open))
-}
-
-// An open row has its steps, and then a row for each of its item's lines, and so on down.
-spec fn is_row_for(
-  kitchen: Kitchen,
-  row: Row,
-  line: Line,
-  batches: Fraction?,
-  open: Set<Text>,
-) -> Bool {
-  decreases kitchen.rank(line.item)
-
-  item = kitchen.items.get(line.item) else return false
-  if row.label != item.title() or not has_cost_of(kitchen, row.cost, line, batches) { return false }
-  if not open.has(row.id) { return row.children.size == 0 }
-
-  first = row.children.size - item.lines().size
-  first > 0
-    and (every at in 0..first { row.children[at].cost is none })
-    and every at, inner in item.lines() {
-      is_row_for(
-        kitchen,
-        row.children[first + at],
-        inner,
-        batches_below(kitchen, line, batches),
-        open,
-      )
-    }
-}
-
-spec fn has_cost_of(kitchen: Kitchen, shown: Cost?, line: Line, batches: Fraction?) -> Bool {
-  opaque
-
-  cost = shown else return false
-  scale = batches else return cost.known.top() == 0 and not cost.is_complete
-  cost.known.equals(true_line_cost(kitchen, line).times(scale))
-    and cost.is_complete == is_line_known(kitchen, line)
-}
-
-spec fn batches_below(kitchen: Kitchen, line: Line, batches: Fraction?) -> Fraction? {
-  if not converts(kitchen, line) { return none }
-  true_share(kitchen.items[line.item], line.quantity).times(try batches)
-}
-
-spec fn is_exactly(amount: Ratio?, meant: Fraction?) -> Bool {
-  if amount is some(known) { meant is some(value) and known.equals(value) } else { meant is none }
 }
 
 // The lines to open in order to see everything, or as many of the upper ones as `limit` allows.
@@ -140,6 +99,12 @@ fn folded_row(kitchen: Kitchen, costs: Costs, line: Line, id: Str, batches: Rati
   claim kitchen.items.get(line.item) is some(item) and result.label == item.title()
   claim result.id == id and result.children.size == 0
   claim every meant: Fraction? {
+    if is_exactly(batches, meant) {
+      has_quantity_of(kitchen.items[line.item], result.quantity, line.quantity, meant)
+    }
+  }
+
+  claim every meant: Fraction? {
     if are_right(costs, kitchen) and is_exactly(batches, meant) {
       has_cost_of(kitchen, result.cost, line, meant)
     }
@@ -153,7 +118,7 @@ fn folded_row(kitchen: Kitchen, costs: Costs, line: Line, id: Str, batches: Rati
     row.quantity = if scale == Ratio.whole(1) {
       words.quantity(item, line.quantity)
     } else {
-      words.amount_of(item, line.quantity.amount.ratio().times(scale), line.quantity.unit)
+      scaled_text(item, line.quantity.amount.ratio(), batches, line.quantity.unit)
     }
   }
 
@@ -161,28 +126,50 @@ fn folded_row(kitchen: Kitchen, costs: Costs, line: Line, id: Str, batches: Rati
 }
 
 fn step_rows(item: Item, line: Line, whole: Cost, id: Str, batches: Ratio?) -> List<Row> {
-  claim result.size > 0 and every row in result { row.cost is none }
-
-  var rows = List<Row>()
-  for at, step in steps(item, line, whole) {
-    quantity = scaled(step.amount, batches).map(amount => words.amount_of(item, amount, step.unit))
-    rows.push(Row {
-      id: "{id}#{at}",
-      sort: step.sort,
-      quantity: quantity else "?",
-      label: step.label,
-    })
+  claim every meant: Fraction? {
+    if is_exactly(batches, meant) { is_working_of(item, result, line.quantity, meant) }
   }
 
-  rows
+  found = steps(item, line, whole)
+  List.filled_by(found.size, at => step_row(item, found[at], "{id}#{at}", batches))
+}
+
+fn step_row(item: Item, step: Step, id: Str, batches: Ratio?) -> Row {
+  claim every figure: Figure {
+    every meant: Fraction? {
+      if is_figure(step, figure) and is_exactly(batches, meant) {
+        shows_figure(item, result, figure, meant)
+      }
+    }
+  }
+
+  Row {
+    id,
+    sort: step.sort,
+    quantity: scaled_text(item, step.amount, batches, step.unit),
+    label: step.label,
+  }
 }
 
 fn scaled(amount: Ratio?, scale: Ratio?) -> Ratio? { (try amount).times(try scale) }
 
+fn scaled_text(item: Item, amount: Ratio?, scale: Ratio?, unit: Unit?) -> Text {
+  claim every a: Fraction? {
+    every b: Fraction? {
+      if is_exactly(amount, a) and is_exactly(scale, b) {
+        spells(item, result, product(a, b), unit)
+      }
+    }
+  }
+
+  known = scaled(amount, scale) else return "?"
+  words.amount_of(item, known, unit)
+}
+
 data Step { sort: Sort = :step, amount: Ratio?, unit: Unit?, label: Text }
 
 fn steps(item: Item, line: Line, whole: Cost) -> List<Step> {
-  claim result.size > 0
+  claim are_figures(result, true_working(item, line.quantity))
 
   var found = List<Step>()
   if line.quantity.unit is some(unit) {
@@ -207,26 +194,44 @@ fn steps(item: Item, line: Line, whole: Cost) -> List<Step> {
 
 // The conversion and the trim, for a line that needs them.
 fn measuring_steps(item: Item, line: Line, used: Measure) -> List<Step> {
-  var found = List<Step>(), amount = used.amount.ratio(), unit = used.unit
-  kinds = [unit.kind, item.whole().unit.kind]
-  if kinds[0] != kinds[1] {
-    converted = item.conversions().convert(used, kinds[1]) else {
-      label = "by {kinds[1].name}, as no conversion from {kinds[0].name} is stated"
-      return [Step { sort: :gap, amount: none, unit: none, label }]
+  proved require line.quantity == Quantity { amount: used.amount, unit: used.unit }
+  claim are_figures(
+    result,
+    if lacks_conversion(item, line.quantity) {
+      [Figure { amount: none, unit: none }]
+    } else {
+      true_measuring(item, used)
+    },
+  )
+
+  kinds = [used.unit.kind, item.whole().unit.kind]
+  if kinds[0] == kinds[1] {
+    return trimming_steps(item, line, used.amount.ratio(), used.unit)
+  }
+
+  converted = item.conversions().convert(used, kinds[1]) else {
+    label = "by {kinds[1].name}, as no conversion from {kinds[0].name} is stated"
+    return [Step { sort: :gap, amount: none, unit: none, label }]
+  }
+
+  unit = small_unit(item.whole().unit)
+  amount = converted.over(unit.in_base_units())
+  prove unit.kind == kinds[1]
+  prove amount.equals(true_conversion(item.conversions(), used, unit.kind).over(true_unit(unit)))
+  stated = kinds.filter_map(kind => words.conversion(item.conversions(), kind)).join(" and ")
+  [Step { amount, unit, label: "by {kinds[1].name}, as {stated}" }]
+    + trimming_steps(item, line, amount, unit)
+}
+
+fn trimming_steps(item: Item, line: Line, amount: Ratio, unit: Unit) -> List<Step> {
+  claim every meant: Fraction {
+    if amount.equals(meant) {
+      are_figures(result, before_trim(item, line.quantity.unit, meant, unit))
     }
-
-    unit = small_unit(item.whole().unit)
-    amount = converted.over(unit.in_base_units())
-    stated = kinds.filter_map(kind => words.conversion(item.conversions(), kind)).join(" and ")
-    found.push(Step { amount, unit, label: "by {kinds[1].name}, as {stated}" })
   }
 
-  if item is :ingredient(bought)
-      and bought.trim > 0
-      and costing.is_measured_after_trim(line.quantity) {
-    label = "before {bought.trim}% is trimmed away"
-    found.push(Step { amount: amount.over(costing.usable_part(bought)), unit, label })
-  }
-
-  found
+  :ingredient(bought) = item else return []
+  if bought.trim == 0 or not costing.is_measured_after_trim(line.quantity) { return [] }
+  label = "before {bought.trim}% is trimmed away"
+  [Step { amount: amount.over(costing.usable_part(bought)), unit, label }]
 }

@@ -17,7 +17,7 @@ const glyphs: [(Str, Int, Int)] = [
 ]
 
 pub fn Amount.ratio(self) -> Ratio {
-  claim result.top() > 0
+  claim result.top() > 0 and result.equals(true_amount(self))
 
   Ratio(@top, @bottom)
 }
