@@ -27,25 +27,29 @@ pub data Row {
   children: List<Row> = [],
 }
 
+// A backup can give a line any id, which mustn't be taken for the path to another row.
+pub fn row_id(line: Line) -> Text {
+  line.id.replace("%", "%25").replace("/", "%2F").replace("#", "%23")
+}
+
 // Only the lines that are open have children, since sauces that share sauces soon make a vast tree.
 pub fn unfold(kitchen: Kitchen, costs: Costs, lines: [Line], open: Set<Text>) -> List<Row> {
   claim result.size == lines.size
   claim if are_right(costs, kitchen) {
     every at, line in lines {
-      result[at].id == line.id
-        and is_row_for(kitchen, result[at], line, Fraction { top: 1, bottom: 1 }, open)
+      is_row_for(kitchen, result[at], line, Fraction { top: 1, bottom: 1 }, open)
     }
   }
 
-  lines.map(line => line_row(kitchen, costs, line, line.id, Ratio.whole(1), open))
+  lines.map(line => line_row(kitchen, costs, line, row_id(line), Ratio.whole(1), open))
 }
 
 // The lines to open in order to see everything, or as many of the upper ones as `limit` allows.
 pub fn all_branches(kitchen: Kitchen, lines: [Line], limit: Int = 300) -> List<Text> {
-  var found = lines.map(line => (line.id, line.item)), next = 0
+  var found = lines.map(line => (row_id(line), line.item)), next = 0
   while next < found.size and found.size < limit {
     (path, item) = copy found[next]
-    for line in kitchen.item(item).lines() { found.push(("{path}/{line.id}", line.item)) }
+    for line in kitchen.item(item).lines() { found.push(("{path}/{row_id(line)}", line.item)) }
     next += 1
   }
 
@@ -89,7 +93,7 @@ fn line_row(
       }
     }
 
-    children.push(line_row(kitchen, costs, inner, "{id}/{inner.id}", share, open))
+    children.push(line_row(kitchen, costs, inner, "{id}/{row_id(inner)}", share, open))
   }
 
   Row { ..row, children }

@@ -1,4 +1,6 @@
+import json
 import test_tabs { css, open_tab }
+import ../sample
 
 with test_tabs
 
@@ -77,4 +79,20 @@ test "a line's dot has the color of its helping on the plate" {
   expect tab.attribute(css(`.helping[stroke-dasharray="0 79.1 10.0 100"]`), "stroke") == "#e0a030"
   dot = tab.attribute(css(`[aria-posinset="2"] .swatch`), "style") else ""
   expect dot.replace("rgb(224, 160, 48)", "#e0a030").contains("#e0a030")
+}
+
+test "a line keeps its own figures, whatever id a backup gave it" {
+  tab = open_tab("/recipes/steak-frites")
+  id = json.encode(each("aioli/eggs", "aioli#0"))
+  tab.store(
+    :unsent,
+    "kitchen",
+    json.encode(sample.bistro()).replace(`"id":"hanger-steak"`, `"id":` + id),
+  )
+  tab.click(css(".what", text: "Aioli house-made"))
+  expect tab.texts(css(".entry"))[0] == "2 lb Hanger steak $33.90"
+  expect tab.count(css(".entry")) == 11
+
+  tab.click("Change Hanger steak")
+  expect tab.value("Amount") == "2"
 }

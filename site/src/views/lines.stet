@@ -3,7 +3,7 @@ import icons { Icon }
 import extra/tree_view
 import ../book
 import ../rules/items { Id, Line }
-import ../unfolding { Row }
+import ../unfolding { Row, row_id }
 import ../words
 import ./line_form { LineDraft, LineForm }
 import ./plate { line_color }
@@ -26,7 +26,7 @@ pub view Lines(recipe: Id, lines: [Line]) {
   var open = List<Text>()
   live rows = unfolding.unfold(book.kitchen, book.costs, lines, Set.of(@open))
   live rows_by_id = Map.of(flattened(@rows), row => (row.id, row))
-  live is_folded = lines.all(line => not @open.has(line.id))
+  live is_folded = lines.all(line => not @open.has(row_id(line)))
 
   <div class="legend screen-only">
     <p>"Press a line to see its working."</p>
@@ -57,7 +57,7 @@ pub view Lines(recipe: Id, lines: [Line]) {
       }
     }
     view buttons(drawn) {
-      if lines.first_where(line => line.id == drawn.id) is some(line) {
+      if lines.first_where(line => row_id(line) == drawn.id) is some(line) {
         <button
           class="ghost icon small screen-only"
           aria-label="Change {drawn.label}"
