@@ -14,6 +14,8 @@ pub fn price(dollars: Price) -> Text { money(pricing.exact(dollars)) }
 
 // An incomplete cost is never written as if it were the whole of it.
 pub fn cost(found: Cost) -> Text {
+  claim found.is_complete or result == "$?" or result.ends_with("+")
+
   if found.is_complete { return money(found.known) }
   if found.known.is_below(Ratio(1, 100)) { "$?" } else { "{money(found.known)}+" }
 }

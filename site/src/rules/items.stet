@@ -66,6 +66,8 @@ pub fn Item.title(self) -> Str {
 }
 
 pub fn Item.lines(self) -> [Line] {
+  claim if self is :recipe(recipe) { result == recipe.lines } else { result.size == 0 }
+
   match self {
     :ingredient(_) => []
     :recipe(recipe) => recipe.lines
@@ -78,6 +80,12 @@ pub fn Item.dish(self) -> Dish? {
 
 // How much there is in one pack, or in one batch.
 pub fn Item.whole(self) -> Measure {
+  claim if self is :ingredient(ingredient) { result == ingredient.contents }
+  claim if self is :recipe(recipe) and recipe.role is :sauce(sauce) { result == sauce.makes }
+  claim if self is :recipe(recipe) and recipe.role is :dish(dish) {
+    result.unit == :piece and result.amount.top == dish.portions * result.amount.bottom
+  }
+
   match self {
     :ingredient(ingredient) => ingredient.contents
     :recipe(recipe) => match recipe.role {
@@ -88,6 +96,12 @@ pub fn Item.whole(self) -> Measure {
 }
 
 pub fn Item.conversions(self) -> Conversions {
+  claim if self is :ingredient(ingredient) { result == ingredient.conversions }
+  claim if self is :recipe(recipe) and recipe.role is :sauce(sauce) { result == sauce.conversions }
+  claim if self is :recipe(recipe) and recipe.role is :dish(_) {
+    result.density is none and result.piece_weight is none
+  }
+
   match self {
     :ingredient(ingredient) => ingredient.conversions
     :recipe(recipe) => if recipe.role is :sauce(sauce) { sauce.conversions } else { Conversions {} }
