@@ -20,3 +20,16 @@ test "a price that's missing three sauces down is named on the dish" {
   expect tab.texts(css(".gap")) == ["Thyme has no price."]
   expect tab.texts(css(".entry"))[1] == "¾ cup Bordelaise house-made $4.22+"
 }
+
+test "a missing piece weight and a dish that's weighed each get their own reason" {
+  tab = open_tab("/recipes/frites")
+  for typed in ["2 pieces potatoes", "100 g onion soup"] {
+    tab.type("Add a line", typed)
+    tab.press("enter")
+  }
+
+  expect tab.texts(css(".gap")) == [
+    "Potatoes has no stated weight for one piece.",
+    "Onion soup is a dish, so its line has to count portions.",
+  ]
+}

@@ -45,3 +45,9 @@ test "a price is kept when the cook leaves without pressing Enter" {
   tab.click(css("nav a", text: "Recipes"))
   expect tab.is_visible("$12.22")
 }
+
+test "an ingredient counts the recipes that it reaches through sauces" {
+  tab = open_tab("/pantry")
+  tab.type("Search the pantry", "veal")
+  expect tab.texts(css("tbody tr")) == ["Veal bones case of 50 lb $ – $2.25 per lb 6"]
+}

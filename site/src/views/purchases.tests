@@ -31,3 +31,15 @@ test "a sauce is scaled by batches, and an amount that's partly known says so" {
   expect tab.texts(css("tbody tr"))
     == ["Potatoes at least 55.1 lb at least 2 sacks $34.17+", "Sunflower oil 96 fl oz 1 jug $13.20"]
 }
+
+test "an open order follows a new price, and a blank count means one batch" {
+  (tab, pantry) = (open_tab("/recipes/steak-frites"), open_tab("/pantry"))
+  tab.click("Raw purchases")
+  tab.type("Portions to cook", "40")
+  pantry.type("Price of Veal bones", "225")
+  pantry.press("enter")
+  expect tab.texts(css("tbody tr"))[1] == "Veal bones 7.91 lb 1 case $35.60"
+
+  tab.type("Portions to cook", "")
+  expect tab.texts(css("tbody tr"))[1] == "Veal bones 12.7 oz 1 case $3.56"
+}

@@ -1,0 +1,55 @@
+import json
+import test_tabs { BrowserTab, css, open_tab }
+import ./rules/examples { bought, dish, kitchen_of, line, measure }
+
+with test_tabs
+
+fn salt() -> Item { :ingredient(bought("salt", measure(1, :kg), 0.00)) }
+
+fn brine() -> Item { dish("brine", 1, [line(50, :g, "salt")]) }
+
+fn open_with(address: Str, all: [Item]) -> BrowserTab {
+  tab = open_tab(address)
+  tab.store(:unsent, "kitchen", json.encode(kitchen_of(all)))
+  tab
+}
+
+fn save_unheard(tab: BrowserTab, all: [Item]) {
+  tab.store(:unsent, "kitchen", json.encode(kitchen_of(all)), is_heard: false)
+}
+
+fn saved_by(tab: BrowserTab) -> Kitchen? {
+  json.try_decode<Kitchen>(try tab.stored(:unsent, "kitchen"))
+}
+
+test "a tab that's behind can't delete what a recipe has come to use" {
+  tab = open_with("/pantry", [salt()])
+  tab.click("salt")
+  save_unheard(tab, [salt(), brine()])
+  tab.click("Delete")
+  expect tab.texts(css(".toast")).size == 1
+  expect tab.has_text(css(".toast"), "It would leave a recipe without something that it uses.")
+  expect saved_by(tab) == kitchen_of([salt(), brine()])
+}
+
+test "a tab that's behind can't bring back a deleted recipe, or use a deleted ingredient" {
+  tab = open_with("/recipes/brine", [salt(), brine()])
+  left = each(salt(), dish("brine", 1, []))
+  tab.type("Add a line", "1 kg salt")
+  save_unheard(tab, [left])
+  tab.press("enter")
+  expect tab.has_text(css(".toast"), "That wasn't saved.")
+  expect saved_by(tab) == kitchen_of([left])
+}
+
+test "Undo goes back a hundred steps" {
+  set_time_limit(120s)
+  tab = open_with("/pantry", [salt()])
+  for price in 1..=101 {
+    tab.type("Price of salt", "{price}")
+    tab.press("enter")
+  }
+
+  for _ in 0..100 { tab.click("Undo") }
+  expect tab.value("Price of salt") == "1.00" and tab.is_disabled("Undo")
+}
