@@ -221,7 +221,6 @@ fn measuring_steps(item: Item, line: Line, used: Measure) -> List<Step> {
   unit = small_unit(item.whole().unit)
   amount = converted.over(unit.in_base_units())
   prove unit.kind == kinds[1]
-  prove amount.equals(true_conversion(item.conversions(), used, unit.kind).over(true_unit(unit)))
   stated = kinds.filter_map(kind => words.conversion(item.conversions(), kind)).join(" and ")
   [Step { amount, unit, label: "by {kinds[1].name}, as {stated}" }]
     + trimming_steps(item, line, amount, unit)

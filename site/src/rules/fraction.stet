@@ -168,7 +168,6 @@ pub proof fn total_grows_with_a_part(
   last = before.size - 1
   (was, now) = (total(before[..last]), total(after[..last]))
   if at == last {
-    prove after[..last] == before[..last]
     second_term_grows(was, before[last], after[last], more)
   } else {
     total_grows_with_a_part(before[..last], after[..last], at, more)
@@ -198,15 +197,11 @@ pub proof fn total_scales(parts: [Fraction], scaled: [Fraction], factor: Fractio
 proof fn first_term_grows(a: Fraction, new_a: Fraction, b: Fraction, more: Fraction) {
   require new_a.equals(a.plus(more))
   claim new_a.plus(b).equals(a.plus(b).plus(more))
-
-  equal_sums(new_a, b, a.plus(more), b)
 }
 
 proof fn second_term_grows(a: Fraction, b: Fraction, new_b: Fraction, more: Fraction) {
   require new_b.equals(b.plus(more))
   claim a.plus(new_b).equals(a.plus(b).plus(more))
-
-  equal_sums(a, new_b, a, b.plus(more))
 }
 
 // If x is r + az, and y is x + bz, then y is r + (a + b)z.
@@ -225,14 +220,10 @@ pub proof fn like_terms_gather(
   prove spread == r.plus(a.times(z)).plus(b.times(z))
   equal_sums(r, a.times(z).plus(b.times(z)), r, a.plus(b).times(z))
   same_sum(x, b.times(z), y, r.plus(a.times(z)), b.times(z))
-  both_equal(spread, y, r.plus(a.plus(b).times(z)))
 }
 
 // If x is a + bc, then zx is za + zbc.
 pub proof fn factor_spreads(x: Fraction, a: Fraction, b: Fraction, c: Fraction, z: Fraction) {
   require x.equals(a.plus(b.times(c)))
   claim z.times(x).equals(z.times(a).plus(z.times(b).times(c)))
-
-  equal_products(z, x, z, a.plus(b.times(c)))
-  both_equal(z.times(a.plus(b.times(c))), z.times(x), z.times(a).plus(z.times(b).times(c)))
 }

@@ -19,7 +19,6 @@ proof fn still_contains(before: Kitchen, after: Kitchen, user: Id, saved: Id) {
   line =
     item.lines().first_where(it => it.item == saved or before.contains(it.item, saved)) else return
   still_contains(before, after, line.item, saved)
-  prove has_line_for(after.items, user, line.item)
 }
 
 proof fn a_new_loop_needs_a_new_line(before: Kitchen, after: Items, saved: Id, chain: [Id]) {

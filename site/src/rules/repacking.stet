@@ -113,8 +113,6 @@ fn held_in(packs: Amount, bought: Ingredient) -> Quantity? {
   spec whole = true_amount(packs).times(true_amount(bought.contents.amount))
   spec left = whole.times(part_kept(bought, unit.kind))
   prove kept.equals(part_kept(bought, unit.kind))
-  prove total.equals(left)
-  proof fraction.both_equal(total.value(), true_amount(amount), left)
   proof fraction.equal_products(true_amount(amount), true_unit(unit), left, true_unit(unit))
   Quantity { amount, unit }
 }

@@ -187,6 +187,8 @@ fn all_needs(kitchen: Kitchen, recipe: Id, batches: Ratio) -> Map<Id, Need> {
     }
 
     invariant level >= 0 and every i, other in inside { (kitchen.rank(other) >= level) == (i < at) }
+
+    // What's bought and what's still to be made are together worth just the recipe.
     invariant accounts_for(kitchen, needs, level, recipe, batches.value())
 
     spec before = needs

@@ -34,7 +34,6 @@ proof fn gaps_match_what_is_lacking(kitchen: Kitchen, id: Id) {
       not lacks_conversion(kitchen.items[line.item], line.quantity)
     })
 
-  prove is_filled_in(item) or has_gap(kitchen, id, blank_in(id, item))
   prove every line in item.lines() {
     if lacks_conversion(kitchen.items[line.item], line.quantity) {
       has_gap(kitchen, id, Gap { item: line.item, lack: :density })
