@@ -42,22 +42,36 @@ If another tab changes the pack while you're writing a line or duplicating a rec
 
 ### Proved
 
-The claims are in site/src/rules. They're about calls that return.
+The files named here are in site/src/rules, apart from app.stet, unfolding.stet and words.stet in site/src. The claims are about calls that return, and about exact figures, before they're rounded to be shown.
 
-- **A recipe never contains itself,** through any chain of others, and never uses something that has been deleted. That holds for every kitchen, including one read from a file. When a change is refused for making a loop, the loop is real (kitchen.stet).
-- **Volume is converted to weight, or back, only by that item's own stated conversion.** Without one, the recipe and every recipe above it are incomplete. A cost is incomplete just when a conversion, a price or a recipe's lines are missing somewhere in it (units.stet, costing.stet, promises.stet).
+- **A recipe never contains itself,** through any chain of others, and never uses something that has been deleted. That holds for every kitchen, including one read from a file (kitchen.stet).
+- **The kitchen refuses a recipe just when a line would close a loop, or uses something that isn't there,** and the reason that it gives is true. It refuses a deletion just when a recipe uses the item. The items of a kitchen that was saved are accepted again, unless two lines of a recipe share an id (kitchen.stet). The check for shared ids is only tested.
+- **The recipes that an item ends up in are just those that have it at some depth,** and a change to that item alone moves no other recipe's cost. This is the list behind a price's ripple, the counts of recipes, and what Add a line won't let you pick (kitchen.stet, promises.stet).
+- **Volume is converted to weight, or back, only by that item's own stated conversion.** Without one, the recipe and every recipe above it are incomplete. A cost is incomplete just when a conversion, a price or a recipe's lines are missing somewhere in it, and is then written with a `+` or as `$?` (items.stet, units.stet, costing.stet, promises.stet, words.stet).
+- **There's a reason just when a cost is incomplete.** Each names something that's really missing in that recipe, and none is left out (tracing.stet).
 - **A changed price reaches every dish.** Each recipe's cost is exactly what you'd get by working down to today's prices from scratch, with trim and conversions and no rounding. If a price rises or falls, so does the cost of every complete recipe that has that ingredient at any depth, though perhaps by less than a cent (costing.stet, meaning.stet, promises.stet).
-- **The suggested price meets the target margin,** is rounded as you asked, and would miss the target if it were a step lower. It's never below the portion's cost. A dish is "On target" just when its menu price meets the target, and an incomplete dish gets no price or margin (pricing.stet, summary.stet).
-- **Saving an ingredient with another kind of pack never changes how much of it goes into any recipe.** Only lines that counted the old pack can change, and a save that's refused changes nothing. No other save of an item changes another item (kitchen.stet, repacking.stet).
+- **Each line costs its share of a pack or a batch, and the lines add up to the total.** A cost per pound, cup or other unit is that unit's share too (costing.stet, promises.stet, summary.stet).
+- **An unfolded sauce has a row for each of its lines, with the amount and cost for as much as is used,** at any depth, and those costs add up to the sauce's own row. The amounts in the working, after conversion, before trim and in packs, are right too. Under a line that can't be converted, no row has an amount or a known cost (unfolding.stet, promises.stet). The wording of a step, and the sizes and prices that it quotes, are only tested.
+- **The raw purchases are just the ingredients in the recipe, each with its packs by every route together,** and at today's prices they come to exactly the card's total for that many batches. An amount is incomplete just when some route to it can't be converted. The order is rounded up to the next whole pack and no further, up to 9 × 10¹⁸ packs. A row's untrimmed amount and its cost are those of the packs used (tracing.stet, ordering.stet).
+- **The suggested price meets the target margin,** is rounded as you asked, and would miss the target if it were a step lower. It's never below the portion's cost. An incomplete dish gets no price or margin (pricing.stet, summary.stet).
+- **A complete dish is "On target" just when its menu price meets the target,** "Under target" just when it misses, and "No menu price" just when there's none. Its margin is what's left of that price after one portion, rounded down to a tenth of a percent, and never contradicts the badge. It has one if the price is above $0 and a portion costs at most a trillion dollars (pricing.stet, summary.stet).
+- **Saving an ingredient with another kind of pack never changes how much of it goes into any recipe.** Lines that counted the old pack are rewritten just when the section above says, in the unit of its size. No other line changes, and no other save of an item changes another item. The kitchen refuses an ingredient just when one of those lines can't be rewritten, and then nothing changes (kitchen.stet, repacking.stet). Which amounts can be rewritten is only tested, against a model in whole numbers.
 - **Another kind of pack changes no recipe's cost,** or whether it's complete, if the price by weight, volume or piece is the same, and so are the trim and conversions (same_rate.stet).
+- **A backup, the sample or an empty kitchen replaces yours only after you've said yes.** That covers every call of `book.replace_all`, and rests on Stet's experimental model of a page (app.stet).
+
+### Checked at run time
+
+- Stet's greatest common divisor isn't proved, so on every call its answer is checked to divide both parts of a fraction. That fractions end up in their lowest terms is only tested.
+- Nothing is proved never to panic. A lookup of an id that isn't in the kitchen panics, and doesn't give a wrong figure.
 
 ### Only tested
 
-- What the proofs share with the code: the sizes of the units, and looking up an item's lines, size and conversions.
-- Reading typed amounts and lines, and rounding figures to show them, including the margin's percent.
-- For a new kind of pack: whether a line keeps its count or is rewritten, the unit that it gets, that it can be saved again unchanged, and that only amounts that can't be kept are refused.
-- The cost shown on each line, the unfolded working, costs per unit, the raw purchases, the reasons given for an incomplete cost, and the lists of recipes that a price reached or a new pack rewrote.
-- All that the page does: drawing, forms, saving, backups, Undo and two tabs at once. Printing is tested by its styles, and not on paper.
+- What the proofs share with the code: the sizes of the units, the steps that prices round to, and which unit suits a figure.
+- Reading typed amounts and lines, and rounding figures to show them.
+- That a rewritten line can be saved again unchanged.
+- That the page gives the rules the right values: today's kitchen with its own costs, and the portions to cook as a number of batches. "Food cost" is worked out there too, as 100% less the margin.
+- Which rows Unfold all opens, and the list of recipes that a new pack rewrote.
+- The rest of what the page does: drawing, forms, saving, backups, Undo, and two tabs at once, with the saves that it refuses because of them. Printing is tested by its styles, and not on paper.
 
 ## Where the brief is silent
 
