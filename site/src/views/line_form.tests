@@ -60,3 +60,15 @@ test "a tab that hasn't heard of the case can't add a bottle as one" {
   expect tab.count(css(".entry")) == 1
   expect tab.has_text(css(".toast"), "changed since you opened it")
 }
+
+test "a form left open can't put back an amount that another tab has changed" {
+  (slow, quick) = (open_tab("/recipes/steak-frites"), open_tab("/recipes/steak-frites"))
+  slow.click("Change Butter")
+  quick.click("Change Butter")
+  quick.type("Amount", "8")
+  quick.click("Save")
+
+  slow.click("Save")
+  expect quick.texts(css(".entry"))[4] == "8 tbsp Butter $1.10"
+  expect slow.has_text(css(".toast"), "changed since you opened it")
+}
