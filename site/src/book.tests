@@ -53,3 +53,31 @@ test "Undo goes back a hundred steps" {
   for _ in 0..100 { tab.click("Undo") }
   expect tab.value("Price of salt") == "1.00" and tab.is_disabled("Undo")
 }
+
+test "any form that's saved untouched leaves the kitchen as another tab has since made it" {
+  set_time_limit(120s)
+  cupful = line(1, :cup, "salt")
+  tab = open_with("/recipes/brine", [salt(), dish("brine", 1, [cupful])])
+  tab.click(each("Edit", "Weigh a cup", "Change salt"))
+  made = each(
+    [salt(), dish("brine", 1, [Line { ..cupful, id: "another" }])],
+    [salt(), dish("brine", 1, [line(2, :cup, "salt")])],
+    [salt(), dish("brine", 1, [line(1, :oz, "salt")])],
+    [salt(), dish("brine", 6, [cupful])],
+    [Item.ingredient(bought("salt", measure(2, :kg), 3.00)), dish("brine", 1, [cupful])],
+  )
+  save_unheard(tab, made)
+
+  tab.click("Save")
+  expect saved_by(tab) == kitchen_of(made)
+}
+
+test "a line is saved beside whatever else another tab has done to its recipe" {
+  tab = open_with("/recipes/brine", [salt(), brine()])
+  tab.click("Change salt")
+  tab.type("Amount", "60")
+  more = Line { ..line(1, :oz, "salt"), id: "more" }
+  save_unheard(tab, [salt(), dish("brine", 6, [more, line(50, :g, "salt")])])
+  tab.click("Save")
+  expect saved_by(tab) == kitchen_of([salt(), dish("brine", 6, [more, line(60, :g, "salt")])])
+}
