@@ -116,10 +116,27 @@ fn check_packs(lines: [Line], seen: Kitchen, newest: Kitchen) {
   }
 }
 
+fn find_line(within: Kitchen, id: Id, line_id: Str) -> Line? {
+  (try within.items.get(id)).lines().first_where(line => line.id == line_id)
+}
+
+// A line that was only rewritten for a new pack still has as much as the cook saw.
+fn is_line_as_seen(id: Id, line_id: Str, seen: Kitchen, newest: Kitchen) -> Bool {
+  (was, now) = (find_line(seen, id, line_id), find_line(newest, id, line_id))
+  if now == was { return true }
+
+  was is some(counted)
+    and counted.quantity.unit is none
+    and seen.item(counted.item) is :ingredient(bought)
+    and now is some(rewritten)
+    and repacking.held_in(counted.quantity.amount, bought) == rewritten.quantity
+}
+
 // Adds a line to a recipe, or replaces the one that has its id. `seen` is the kitchen as it was
 // when the cook began the line.
 pub fn put_line(id: Id, line: Line, seen: Kitchen) -> Bool {
   commit(newest => {
+    if not is_line_as_seen(id, line.id, seen, newest) { fail ChangedElsewhere {} }
     check_packs([line], seen, newest)
     var item = copy (newest.items.get(id) else fail ChangedElsewhere {})
     :recipe(recipe) = edit item else return

@@ -99,7 +99,7 @@ fn spell_out_in(item: Item, id: Id, was: Ingredient) -> Item {
 }
 
 // What that many packs put into a recipe. Returns none if no line could say it exactly.
-fn held_in(packs: Amount, bought: Ingredient) -> Quantity? {
+pub fn held_in(packs: Amount, bought: Ingredient) -> Quantity? {
   claim if result is some(held) { held.unit == bought.contents.unit }
   claim if result is some(held) {
     every now: Ingredient { is_as_much(packs, bought, held, now) }
