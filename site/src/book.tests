@@ -81,3 +81,14 @@ test "a line is saved beside whatever else another tab has done to its recipe" {
   tab.click("Save")
   expect saved_by(tab) == kitchen_of([salt(), dish("brine", 6, [more, line(60, :g, "salt")])])
 }
+
+test "a full browser isn't passed over in silence once its first notice is dismissed" {
+  tab = open_with("/pantry", [salt()])
+  tab.set_storage_full(true)
+  tab.type("Price of salt", "1")
+  tab.press("enter")
+  tab.click("Dismiss")
+  tab.type("Price of salt", "2")
+  tab.press("enter")
+  expect tab.has_text(css("body"), "couldn't be saved")
+}
