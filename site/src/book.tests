@@ -92,3 +92,30 @@ test "a full browser isn't passed over in silence once its first notice is dismi
   tab.press("enter")
   expect tab.has_text(css("body"), "couldn't be saved")
 }
+
+test "after any change, every screen warns just while there's something that a reload would lose" {
+  tab = open_with("/pantry", [salt()])
+  tab.type("Price of salt", "1")
+  tab.press("enter")
+  before = saved_by(tab)
+
+  tab.set_storage_full(each(false, true))
+  buttons = each("Undo", "salt,Delete", "Kitchen,Load the sample bistro,Replace")
+  for button in buttons.split(',') { tab.click(button) }
+  for screen in ["Recipes", "Pantry"] {
+    tab.click(css("nav a", text: screen))
+    is_warned = tab.count(css("main .alert"), showing: "couldn't be saved") == 1
+    expect is_warned == (saved_by(tab) == before)
+  }
+
+  // The next save that works has the earlier change too.
+  tab.set_storage_full(false)
+  tab.click("New ingredient")
+  tab.type("Name", "pepper")
+  tab.type("Pack size", "1")
+  tab.click("Save")
+  expect tab.count(css("main .alert")) == 0
+  shown = tab.texts(css("tbody tr"))
+  tab.reload()
+  expect tab.texts(css("tbody tr")) == shown
+}
