@@ -18,6 +18,7 @@ pub live kitchen = @store.value
 pub live costs = costing.cost_everything(@kitchen)
 pub live is_first_visit = @store.found is none and not @store.is_unreadable
 pub live is_unreadable = @store.is_unreadable
+pub live is_unsaved = @store.has_failed
 
 var history = undo.History<Kitchen>.new(max_steps: 100)
 

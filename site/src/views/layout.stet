@@ -61,6 +61,11 @@ pub view Layout(children: view()) {
           "The kitchen saved in this browser couldn't be read, so this is the sample. Restore a backup if you have one."
         </p>
       }
+      if book.is_unsaved {
+        <p class="alert danger screen-only">
+          "Your latest changes couldn't be saved in this browser, and will be lost when you close or reload the page. Download a backup to keep them."
+        </p>
+      }
       children()
     </main>
     <dialog.ConfirmDialog/>
