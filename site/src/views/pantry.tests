@@ -51,3 +51,12 @@ test "an ingredient counts the recipes that it reaches through sauces" {
   tab.type("Search the pantry", "veal")
   expect tab.texts(css("tbody tr")) == ["Veal bones case of 50 lb $ – $2.25 per lb 6"]
 }
+
+test "Back doesn't throw away a price that's been typed" {
+  tab = open_tab("/")
+  tab.click(css("nav a", text: "Pantry"))
+  tab.type("Price of Mussels", "77")
+  tab.back()
+  tab.click(css("nav a", text: "Recipes"))
+  expect tab.texts(css(".portion-cost"))[2] == "$12.22"
+}
