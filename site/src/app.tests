@@ -98,3 +98,42 @@ test "whatever saves a recipe in a tab that missed a new pack, it has as much wi
   tab.reload()
   expect tab.texts(css(".entry"))[1] == "750 ml Red wine $9.00"
 }
+
+test "leaving asks first just while a price or a form has something that isn't saved" {
+  set_time_limit(120s)
+  (address, opener, field) = each(
+    ("/pantry", "", "Price of Honey"),
+    ("/pantry", "Honey", "Percent trimmed"),
+    ("/recipes/onion-soup", "", "Menu price"),
+    ("/recipes/onion-soup", "Edit", "Portions"),
+    ("/recipes/onion-soup", "Change Butter", "Amount"),
+  )
+  tab = open_tab("/")
+  tab.click(css("a[href='{address}']"))
+  if opener != "" { tab.click(opener) }
+
+  stage = each("untouched", "typed", "saved")
+  if stage == "untouched" { tab.focus(field) } else { tab.type(field, "19") }
+  if stage == "saved" { tab.press("enter") }
+
+  // A test's tab says no when it's asked.
+  tab.back()
+  if stage == "typed" {
+    expect tab.address() == address and tab.value(field) == "19"
+    tab.reload()
+    expect tab.browser_messages().last() == "Leave site?"
+  } else {
+    expect tab.address() == "/" and tab.browser_messages().is_empty()
+  }
+}
+
+test "a stray click outside a form loses nothing" {
+  tab = open_tab("/recipes/onion-soup")
+  (opener, field) = each(("Edit", "Portions"), ("Change Butter", "Amount"))
+  tab.click(opener)
+  tab.type(field, "19")
+  tab.point_at(css("dialog"), -20.0, -20.0)
+  tab.pointer_down()
+  tab.pointer_up()
+  expect tab.count(css("dialog")) == 1 and tab.value(field) == "19"
+}
