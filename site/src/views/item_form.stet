@@ -6,6 +6,7 @@ import ../book
 import ../drafts { Field, ItemDraft, Mistake }
 import ../rules/items { Id, Item }
 import ./item_fields { ItemFields }
+import ./unsaved { AskBeforeLeaving }
 
 pub data Editing { id: Id, item: Item, is_new: Bool, focus: Field = :name }
 
@@ -90,6 +91,7 @@ view Form(editing: Editing, on.save, on.delete, on.close) {
       </footer>
     </form>
   </dialog.AlertDialog>
+  if @draft != editing.first_draft() { <AskBeforeLeaving/> }
 }
 
 fn noun(item: Item) -> Text {

@@ -7,6 +7,7 @@ import ../rules/costing
 import ../rules/items { Id, Item, Line, Quantity }
 import ../rules/units { Kind, Unit }
 import ../words
+import ./unsaved { AskBeforeLeaving }
 
 pub data LineDraft { id: Text, item: Id, amount: Text, unit: Unit? }
 
@@ -50,7 +51,7 @@ pub view LineForm(recipe: Id, start: LineDraft, on.save, on.close) {
   is_saved =
     book.kitchen.items.get(recipe) is some(user) and user.lines().any(line => line.id == start.id)
 
-  <dialog.Dialog aria-label="How much {item.title()}?" on.close={on.close()}>
+  <dialog.AlertDialog aria-label="How much {item.title()}?" on.close={on.close()}>
     <form on.submit={save()}>
       <h2>"How much {item.title()}?"</h2>
       <div class="columns">
@@ -75,7 +76,8 @@ pub view LineForm(recipe: Id, start: LineDraft, on.save, on.close) {
         <button class="primary">"Save"</button>
       </footer>
     </form>
-  </dialog.Dialog>
+  </dialog.AlertDialog>
+  if @draft != start { <AskBeforeLeaving/> }
 }
 
 fn preview(item: Item, line: Line) -> Text {

@@ -5,8 +5,8 @@
   gap: 1.75rem;
 }
 
-.input { display: inline-flex; width: 6.5rem }
-input { text-align: end }
+.shelves :global(td .input) { display: inline-flex; width: 6.5rem }
+.shelves :global(td input) { text-align: end }
 
 @media (width < 72rem) {
   .shelves { display: flex; flex-direction: column; align-items: stretch }

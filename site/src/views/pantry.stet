@@ -12,6 +12,7 @@ import ../words
 import ./item_form { Editing, ItemForm }
 import ./layout { Layout }
 import ./ripple { Ripple }
+import ./unsaved { PriceInput }
 
 data Stocked {
   id: Id,
@@ -80,7 +81,11 @@ pub view Pantry() at "/pantry" in Layout {
             "name" => <button class="link" on.click={@editing = Editing.open(row.id)}>
               {row.name}
             </button>
-            "price" => <PriceField row={row}/>
+            "price" => <PriceInput
+              label="Price of {row.name}"
+              price={row.price}
+              on.save={book.set_price(row.id, value)}
+            />
             "trim" => if row.trim == 0 { "–" } else { "{row.trim}%" }
             else => "{@table.cell_text(row, field)}"
           }
@@ -91,16 +96,4 @@ pub view Pantry() at "/pantry" in Layout {
     <Ripple/>
   </div>
   <ItemForm editing={edit @editing}/>
-}
-
-view PriceField(row: Stocked) {
-  <span class="input">
-    <span>"$"</span>
-    <input
-      aria-label="Price of {row.name}"
-      inputmode="decimal"
-      value={row.price}
-      on.change={book.set_price(row.id, value)}
-    />
-  </span>
 }

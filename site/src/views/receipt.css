@@ -16,7 +16,7 @@ p { margin: 0; text-align: center }
 .figure, label { display: flex; align-items: center; justify-content: space-between; gap: 0.75rem }
 dt, label { color: inherit; font: inherit }
 dd { margin: 0; font-weight: 700 }
-select, .input { flex: none; width: 10.25rem; font-size: 0.85rem }
+select, label :global(.input) { flex: none; width: 10.25rem; font-size: 0.85rem }
 [type="range"] { width: 100% }
 
 .verdict { justify-items: center; text-align: center }
@@ -32,5 +32,5 @@ output { color: var(--primary-text); font: 700 2.9rem / 1 var(--font-heading) }
   }
 
   button, [type="range"], label:has(select) { display: none }
-  .input { width: 6rem; border: 0; box-shadow: none }
+  label :global(.input) { width: 6rem; border: 0; box-shadow: none }
 }

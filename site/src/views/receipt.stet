@@ -7,6 +7,7 @@ import ../rules/summary { DishSummary }
 import ../words
 import ./plate { Plate }
 import ./standing { StandingBadge }
+import ./unsaved { PriceInput }
 
 pub view DishReceipt(id: Id, item: Item, dish: Dish) {
   live batch = whole_cost(book.costs, id)
@@ -64,15 +65,11 @@ view MenuPrice(id: Id, dish: Dish, figures: DishSummary) {
   <div>
     <label>
       "Menu price"
-      <span class="input">
-        <span>"$"</span>
-        <input
-          aria-label="Menu price"
-          inputmode="decimal"
-          value={dish.menu_price}
-          on.change={book.change_dish(id, it => it.menu_price = value)}
-        />
-      </span>
+      <PriceInput
+        label="Menu price"
+        price={dish.menu_price}
+        on.save={book.change_dish(id, it => it.menu_price = value)}
+      />
     </label>
     if figures.margin is some(margin) {
       <dl>
