@@ -56,3 +56,19 @@ test "two tabs can't make a loop between them" {
   aioli.click("Save")
   expect aioli.has_text(css(".toast"), "It would put a recipe inside itself.")
 }
+
+test "an ingredient is found by its own name, though it starts with a number or has a near twin" {
+  (name, typed, offered) = each(
+    ("1000 Island dressing", "1000 island dressing", "1000 Island dressing case of 115 pieces"),
+    ("2% milk", "2% mi", "2% milk case of 115 pieces"),
+    ("Frités", "2 frités", "Frités 2 pieces · $0.83"),
+  )
+  tab = open_tab("/pantry")
+  tab.click("Lemons")
+  tab.type("Name", name)
+  tab.click("Save")
+
+  tab.visit("/recipes/demi-glace")
+  tab.type("Add a line", typed)
+  expect tab.texts(role(:option))[0] == offered
+}
