@@ -1,3 +1,4 @@
+import ./rules/examples { bought, dish, kitchen_of, measure }
 import ./sample
 import ./words
 
@@ -33,3 +34,41 @@ test "nothing is guessed from a line that's unclear" {
 }
 
 test "no text makes the reader panic" (typed: Text) { _ = Jotting.parse(each(typed, "1 {typed}")) }
+
+table Word | text: Str {
+  whole    | "1000"
+  fraction | "1/4"
+  percent  | "2%"
+  hyphened | "5-spice"
+  glued    | "7UP"
+  unit     | "Pound"
+  pack     | "bottle"
+  filler   | "of"
+  plain    | "duck"
+}
+
+test "a name that's typed whole means that item, and only what's before it is the amount" (
+  start: List<Word>,
+  is_dish: Bool,
+) {
+  lead = start.map(word => "{word.text} ").join("")
+  names = ["pâte", "pâté", "pâté toast"].map(last => "{lead}{last}")
+  kitchen = kitchen_of(names.map(name => {
+    if is_dish { dish(name, 1, []) } else { :ingredient(bought(name, measure(6, :piece), none)) }
+  }))
+
+  three = Amount { top: 3 }
+  amounts: [(Str, Quantity?)] = [
+    ("", none),
+    ("3 ", Quantity { amount: three, unit: :piece }),
+    ("3 tbsp ", Quantity { amount: three, unit: :tbsp }),
+    ("3g of ", Quantity { amount: three, unit: :g }),
+  ]
+  for name in names {
+    for (typed, quantity) in amounts {
+      jotting = Jotting.parse("{typed}{name}")
+      expect jotting.matches(kitchen).first() == name
+      expect jotting.quantity_of(kitchen.item(name)) == quantity
+    }
+  }
+}
