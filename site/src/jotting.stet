@@ -1,5 +1,6 @@
 // Reads a line as a cook would jot it down, such as "1 1/2 tbsp butter" or "200g of flour".
 import text_search
+import ./drafts { find_name }
 import ./rules/amount { Amount }
 import ./rules/items { Id, Item, Pack, Quantity }
 import ./rules/kitchen { Kitchen }
@@ -16,7 +17,24 @@ const long_names: [(Str, Unit)] = [
   ("each", :piece), ("portion", :piece),
 ]
 
-pub fn Jotting.parse(typed: Str) -> Jotting {
+// A name may start with a number or a unit, as "1000 Island dressing" and "pound cake" do. If one
+// of the kitchen's is typed whole, none of it is taken for the amount.
+pub fn Jotting.parse(typed: Str, kitchen: Kitchen) -> Jotting {
+  plain = read_plainly(typed)
+  if find_name(kitchen, plain.name) is not none { return plain }
+
+  words = typed.words().list()
+  for start in 0..words.size {
+    (lead, name) = (read_plainly(words[..start].join(" ")), words[start..].join(" "))
+    if lead.name.is_empty() and find_name(kitchen, name) is not none {
+      return Jotting { ..lead, name }
+    }
+  }
+
+  plain
+}
+
+fn read_plainly(typed: Str) -> Jotting {
   (amount, rest) = leading_amount(typed.trim()) else return Jotting { name: typed.trim() }
 
   var words = rest.words().list(), counted: Counted? = none
@@ -39,7 +57,10 @@ fn leading_amount(text: Str) -> (Amount, Str)? {
     figures.push_char(char)
   }
 
-  (try Amount.parse(figures), text[figures.size..])
+  // These belong to a name, as in "2% milk" or "5-spice".
+  rest = text[figures.size..]
+  if rest.starts_with("%") or rest.starts_with("-") { return none }
+  (try Amount.parse(figures), rest)
 }
 
 fn read_counted(typed: Str) -> Counted? {
@@ -79,15 +100,16 @@ fn is_countable(item: Item) -> Bool {
 // The items that the name could mean, with the likeliest first. A dish is seldom the one.
 pub fn Jotting.matches(self, kitchen: Kitchen) -> List<Id> {
   wanted = text_search.fold(@name)
-  var found = List<(Bool, Size, Text, Id)>()
+  exact = find_name(kitchen, @name)
+  var found = List<(Bool, Bool, Size, Text, Id)>()
   for id, item in kitchen.items {
     name = text_search.fold(item.title())
 
     // Only the start of a word counts, or "salt" would find unsalted butter.
     if " {name}".find_bytes(" {wanted}") is some(at) {
-      found.push((item.dish() is not none and name != wanted, at, name, id))
+      found.push((exact != id, item.dish() is not none and name != wanted, at, name, id))
     }
   }
 
-  found.sorted().map(((_, _, _, id)) => id)
+  found.sorted().map(((_, _, _, _, id)) => id)
 }

@@ -4,7 +4,8 @@ import ./words
 
 // The line that Enter would add in the sample kitchen, or none if the cook would be asked.
 fn added(typed: Str) -> Text? {
-  (bistro, jotting) = (sample.bistro(), Jotting.parse(typed))
+  bistro = sample.bistro()
+  jotting = Jotting.parse(typed, bistro)
   item = bistro.item(try jotting.matches(bistro).first())
   "{words.quantity(item, try jotting.quantity_of(item))} {item.title()}"
 }
@@ -33,7 +34,9 @@ test "nothing is guessed from a line that's unclear" {
   }
 }
 
-test "no text makes the reader panic" (typed: Text) { _ = Jotting.parse(each(typed, "1 {typed}")) }
+test "no text makes the reader panic" (typed: Text) {
+  _ = Jotting.parse(each(typed, "1 {typed}"), sample.bistro())
+}
 
 table Word | text: Str {
   whole    | "1000"
@@ -66,7 +69,7 @@ test "a name that's typed whole means that item, and only what's before it is th
   ]
   for name in names {
     for (typed, quantity) in amounts {
-      jotting = Jotting.parse("{typed}{name}")
+      jotting = Jotting.parse("{typed}{name}", kitchen)
       expect jotting.matches(kitchen).first() == name
       expect jotting.quantity_of(kitchen.item(name)) == quantity
     }

@@ -27,7 +27,7 @@ pub view AddLine(recipe: Id) {
   var typed = ""
   var editing: Editing? = none
   var asking: LineDraft? = none
-  live jotted = Jotting.parse(@typed)
+  live jotted = Jotting.parse(@typed, book.kitchen)
   live choices = choices_for(@jotted)
   live users = book.kitchen.users_of(recipe)
   live looping =
