@@ -105,3 +105,11 @@ test "a backup from the first version reads as it was written" {
   ])
   expect json.try_decode<Kitchen>(first_backup) == written
 }
+
+test "a recipe whose lines can't be told apart doesn't cost the cook her whole kitchen" {
+  var kitchen = kitchen_of([using("b", [])])
+  twice = [line(1, none, "b"), line(2, none, "b")]
+  recipe = Recipe { name: "a", role: :dish(Dish { portions: 1 }), lines: twice }
+  kitchen.put("a", :recipe(recipe)) catch _ {}
+  expect json.try_decode<Kitchen>(json.encode(kitchen)) == kitchen
+}
