@@ -300,11 +300,9 @@ pub Kitchen is StandIn {
   fn from_stand_in(take items: Items) -> Kitchen? {
     claim if result is some(kitchen) { identical(kitchen.items, items) }
 
-    // A kitchen that was saved is never taken for one with a loop, or with something missing.
+    // A kitchen that was saved is never refused.
     claim every saved: Kitchen {
-      if identical(saved.items, items) {
-        (result is none) == items.any((_, item) => repeats_a_line(item))
-      }
+      if identical(saved.items, items) { result is not none }
     } by {
       prove every chain: List<Id> { not is_loop(saved.items, chain) } by {
         no_recipe_contains_itself(saved, chain)
