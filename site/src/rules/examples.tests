@@ -15,12 +15,20 @@ pub fn bought(name: Str, contents: Measure, price: Price?) -> Ingredient {
   Ingredient { name, pack: :case, contents, price }
 }
 
+// `line` names a line after its item, so a second one for that item needs another id.
+fn told_apart(lines: [Line]) -> List<Line> {
+  List.filled_by(lines.size, at => {
+    is_taken = lines[..at].any(earlier => earlier.id == lines[at].id)
+    if is_taken { Line { ..lines[at], id: "line {at}" } } else { lines[at] }
+  })
+}
+
 pub fn sauce(name: Str, makes: Measure, lines: List<Line>) -> Item {
-  :recipe(Recipe { name, role: :sauce(Sauce { makes }), lines })
+  :recipe(Recipe { name, role: :sauce(Sauce { makes }), lines: told_apart(lines) })
 }
 
 pub fn dish(name: Str, portions: Portions, lines: List<Line>) -> Item {
-  :recipe(Recipe { name, role: :dish(Dish { portions }), lines })
+  :recipe(Recipe { name, role: :dish(Dish { portions }), lines: told_apart(lines) })
 }
 
 // Each item's name is its id too.

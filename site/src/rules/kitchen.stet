@@ -8,12 +8,13 @@ part kitchen_changes
 pub type Items = Map<Id, Item>
 
 // A loop lists the recipes on the way from one back to itself, with that one at both ends.
-pub type Refusal = looped(List<Id>) | missing(Id)
+pub type Refusal = looped(List<Id>) | missing(Id) | repeated_line
 
 // Whatever a recipe uses exists, and ranks below it. Ranks can't fall for ever, so there's no loop.
 pub type Kitchen { pub readonly items: Items, ranks: Map<Id, Size> }
   claim every id, _ in @items { @ranks.has(id) }
   claim are_ranked(@items, @ranks) and are_in_order(@ranks)
+  claim every _, item in @items { has_distinct_lines(item) }
   // Buying something in another kind of pack never changes how much of it goes into any recipe.
   claim every method { keeps_amounts((old self).items, @items) }
 
@@ -28,6 +29,12 @@ spec fn are_ranked(items: Items, ranks: Map<Id, Size>) -> Bool {
 // So a loop over the ranks comes to a recipe after all that it uses.
 spec fn are_in_order(ranks: Map<Id, Size>) -> Bool {
   every at, id in ranks.keys() { ranks.get(id) == at }
+}
+
+spec fn has_distinct_lines(item: Item) -> Bool {
+  every later in 0..item.lines().size {
+    every earlier in 0..later { item.lines()[earlier].id != item.lines()[later].id }
+  }
 }
 
 pub spec fn Kitchen.rank(self, id: Id) -> Int { @ranks.get(id) else 0 }
@@ -82,6 +89,9 @@ pub fn Kitchen.from_items(take items: Items) -> Kitchen {
     not items.has(id) and any user: Id { has_line_for(items, user, id) }
   }
 
+  claim (fails :repeated_line) == any _, item in items { not has_distinct_lines(item) }
+
+  if items.any((_, item) => repeats_a_line(item)) { fail Refusal.repeated_line }
   var ranks = Map<Id, Size>()
   for id, item in items {
     if not ranks.has(id) { add_ranks(items, id, item, [id], edit ranks) }
@@ -100,6 +110,7 @@ fn add_ranks(items: Items, id: Id, item: Item, path: [Id], edit ranks: Map<Id, S
   claim every other, _ in old ranks { ranks.has(other) }
   claim every above in path { above == id or not ranks.has(above) }
   claim if succeeds { ranks.has(id) }
+  claim never fails :repeated_line
   claim if fails :looped(chain) { is_loop(items, chain) }
   claim if fails :missing(used) {
     not items.has(used) and any user: Id { has_line_for(items, user, used) }
@@ -127,8 +138,11 @@ pub fn Kitchen.put(edit self, id: Id, item: Item) {
   claim is_repacked((old @items).get(id), item)
     or every other: Id { other == id or @items.get(other) == (old @items).get(other) }
 
-  // A recipe is refused just when it can't use one of its lines, and the reason given is true.
-  claim (fails Refusal) == any line in item.lines() { not (old self).can_use(id, line.item) }
+  // A recipe is refused just when a line can't be used or told apart, and the reason is true.
+  claim (fails Refusal)
+    == (not has_distinct_lines(item)
+      or any line in item.lines() { not (old self).can_use(id, line.item) })
+  claim if fails :repeated_line { not has_distinct_lines(item) }
   claim if fails :looped(_) { leads_back(old self, item, id) }
   claim if fails :missing(used) {
     used != id and not (old @items).has(used) and any line in item.lines() { line.item == used }
@@ -309,11 +323,12 @@ pub Kitchen is StandIn {
       }
     }
 
-    if items.any((_, item) => repeats_a_line(item)) { return none }
     Kitchen.from_items(items) catch _ { none }
   }
 }
 
 fn repeats_a_line(item: Item) -> Bool {
+  claim result == not has_distinct_lines(item)
+
   Set.of(item.lines().map(line => line.id)).size < item.lines().size
 }

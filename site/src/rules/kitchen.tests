@@ -110,6 +110,6 @@ test "a recipe whose lines can't be told apart doesn't cost the cook her whole k
   var kitchen = kitchen_of([using("b", [])])
   twice = [line(1, none, "b"), line(2, none, "b")]
   recipe = Recipe { name: "a", role: :dish(Dish { portions: 1 }), lines: twice }
-  kitchen.put("a", :recipe(recipe)) catch _ {}
+  expect kitchen.put("a", :recipe(recipe)) fails :repeated_line
   expect json.try_decode<Kitchen>(json.encode(kitchen)) == kitchen
 }
