@@ -53,3 +53,17 @@ test "a saved kitchen that can't be read is reported" {
   tab.reload()
   expect tab.has_text(css("main .alert"), "couldn't be read")
 }
+
+test "a backup is refused if one of its cards couldn't be opened" {
+  (id, opens) = each(("", false), ("..", false), ("a/..", false), ("a/b?c#d", true), ("...", true))
+  tab = open_tab("/")
+  backup = json.encode(sample.bistro()).replace(`"onion-soup"`, json.encode(id))
+  choose_backup(tab, backup)
+  if opens {
+    tab.click("Replace")
+    tab.click(css("h2", text: "Onion soup"))
+    expect tab.texts(css("h1")) == ["Onion soup"]
+  } else {
+    expect tab.is_visible("That isn't a backup from this page, or it's damaged.")
+  }
+}
