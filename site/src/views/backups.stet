@@ -46,13 +46,24 @@ action offer(replacement: Kitchen, description: Text) {
   }
 }
 
+// A file that was edited by hand may give a recipe an id that no address can hold, such as "..".
+fn read_backup(text: Str) -> Kitchen? {
+  saved = try json.try_decode<Kitchen>(text)
+  for id, item in saved.items {
+    card: Href = "/recipes/{id}"
+    if item is :recipe(_) and not card.is_valid() { return none }
+  }
+
+  saved
+}
+
 view Restore(on.close) {
   var has_failed = false
 
   action read(file: File) {
     restart if running
 
-    if await Files.read_text(file) is some(text) and json.try_decode<Kitchen>(text) is some(saved) {
+    if await Files.read_text(file) is some(text) and read_backup(text) is some(saved) {
       offer(saved, "this backup of {saved.items.size.with_noun("item", "items")}")
       await on.close()
     } else {
