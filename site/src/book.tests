@@ -119,3 +119,24 @@ test "after any change, every screen warns just while there's something that a r
   tab.reload()
   expect tab.texts(css("tbody tr")) == shown
 }
+
+test "a backup has the newest work, even if this tab hadn't heard of it or couldn't save it" {
+  tab = open_with("/recipes/brine", [salt(), brine()])
+  if each(true, false) {
+    save_unheard(tab, [salt()])
+  } else {
+    tab.set_storage_full(true)
+    for button in ["Edit", "Delete"] { tab.click(button) }
+  }
+
+  for button in ["Kitchen", "Download a backup"] { tab.click(button) }
+  expect json.try_decode<Kitchen>(tab.downloads()[0].text()) == kitchen_of([salt()])
+}
+
+test "a price's ripple leaves out what another tab had already changed" {
+  tab = open_with("/pantry", [salt(), brine()])
+  save_unheard(tab, [:ingredient(bought("salt", measure(1, :kg), 10.00)), brine()])
+  tab.type("Price of salt", "20")
+  tab.press("enter")
+  expect tab.texts(css(".ripple li p")) == ["$0.50 → $1.00 per portion"]
+}
