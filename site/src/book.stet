@@ -41,15 +41,23 @@ fn forget_history() {
 }
 
 // A tab that was asleep may have missed a change, so these two read the store first.
-pub fn step_back() {
+pub fn newest_kitchen() -> Kitchen {
   @store.read_again()
-  var restored = copy @kitchen
+  @kitchen
+}
+
+fn newest_costs() -> Costs {
+  @store.read_again()
+  @costs
+}
+
+pub fn step_back() {
+  var restored = newest_kitchen()
   if @history.undo(edit restored) { restore(restored) }
 }
 
 pub fn step_forward() {
-  @store.read_again()
-  var restored = copy @kitchen
+  var restored = newest_kitchen()
   if @history.redo(edit restored) { restore(restored) }
 }
 
@@ -158,7 +166,7 @@ pub fn remove_line(id: Id, line_id: Text) {
 }
 
 pub fn set_price(id: Id, price: Price?) {
-  costs_before = copy @costs
+  costs_before = newest_costs()
   is_saved = change_item(id, item => {
     if edit item is :ingredient(ingredient) { ingredient.price = price }
   })
@@ -168,8 +176,8 @@ pub fn set_price(id: Id, price: Price?) {
 
 // `was` is the item as the form found it, or none for a new one.
 pub fn save(id: Id, was: Item?, item: Item) -> Bool {
-  costs_before = copy @costs
   seen = copy @kitchen
+  costs_before = newest_costs()
   before = commit(newest => {
     if newest.items.get(id) != was { fail ChangedElsewhere {} }
     check_packs(item.lines(), seen, newest)

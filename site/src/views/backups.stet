@@ -15,11 +15,7 @@ pub view KitchenMenu() {
 
   <menus.Menu class="ghost icon" aria-label="Kitchen">
     view label() { <Icon name={icons.ellipsis}/> }
-    <menus.MenuItem
-      on.click={Files.download(File([json.encode(book.kitchen)], "cost-of-a-plate.json"))}
-    >
-      "Download a backup"
-    </menus.MenuItem>
+    <menus.MenuItem on.click={download()}>"Download a backup"</menus.MenuItem>
     <menus.MenuItem on.click={@is_restoring = true}>"Restore a backup"</menus.MenuItem>
     <menus.MenuItem on.click={start_empty()}>"Start an empty kitchen"</menus.MenuItem>
     <menus.MenuItem on.click={offer(sample.bistro(), "the sample bistro")}>
@@ -27,6 +23,10 @@ pub view KitchenMenu() {
     </menus.MenuItem>
   </menus.Menu>
   if @is_restoring { <Restore on.close={@is_restoring = false}/> }
+}
+
+fn download() {
+  Files.download(File([json.encode(book.newest_kitchen())], "cost-of-a-plate.json"))
 }
 
 pub fn start_empty() { offer(Kitchen.empty(), "an empty kitchen") }
