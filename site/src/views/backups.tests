@@ -67,3 +67,16 @@ test "a backup is refused if one of its cards couldn't be opened" {
     expect tab.is_visible("That isn't a backup from this page, or it's damaged.")
   }
 }
+
+test "the question before a kitchen is replaced says that another tab can end Undo" {
+  (tab, other) = (open_tab("/"), open_tab("/"))
+  tab.click("Start your own kitchen")
+  question = tab.texts(css("dialog"))[0]
+  tab.click("Replace")
+
+  other.click("New dish")
+  other.type("Name", "Toast")
+  other.click("Save")
+  expect tab.is_disabled("Undo")
+  expect question.contains("another tab")
+}
