@@ -34,7 +34,7 @@ pub fn start_empty() { offer(Kitchen.empty(), "an empty kitchen") }
 action offer(replacement: Kitchen, description: Text) {
   skip if running
 
-  detail = "Undo can bring back what's here now, but only until you close or reload the page."
+  detail = "Undo can bring back what's here now, but only for 100 changes, and not once you close or reload the page or change something in another tab. To keep it, download a backup first."
   if await dialog.confirm(
     "Replace everything with {description}?",
     detail: detail,
