@@ -176,6 +176,7 @@ pub fn set_price(id: Id, price: Price?) {
 
 // `was` is the item as the form found it, or none for a new one.
 pub fn save(id: Id, was: Item?, item: Item) -> Bool {
+  // This comes before the store is read again, since it has to be what the cook saw.
   seen = copy @kitchen
   costs_before = newest_costs()
   before = commit(newest => {

@@ -18,7 +18,7 @@ const long_names: [(Str, Unit)] = [
 ]
 
 // A name may start with a number or a unit, as "1000 Island dressing" and "pound cake" do. If one
-// of the kitchen's is typed whole, none of it is taken for the amount.
+// of the kitchen's is typed whole, it keeps that start, unless what follows is a name by itself.
 pub fn Jotting.parse(typed: Str, kitchen: Kitchen) -> Jotting {
   plain = read_plainly(typed)
   if find_name(kitchen, plain.name) is not none { return plain }
