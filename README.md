@@ -11,6 +11,12 @@ It's written in Stet, whose pages are experimental. It has been tried only in Ch
 
 A host has to answer unknown paths, such as /pantry, with index.html.
 
+## Open questions for the owner
+
+1. **Should a new size ask about the lines that count that pack?** Save Red wine as a case but leave it at 750 ml, and then correct it to 9 L at $96. Each save follows the rules below, but Coq au vin ends up with "1 case", at $20.91 a portion. The page could ask "Keep 1 case, or keep 750 ml?", and the same when a batch changes size. Settle this before a release.
+2. **Should a count of the wrong pack start blank?** For "1 bottle red wine", when it comes by the case, the page asks how much, but starts at 1 in the unit of the case's size. A second Enter then adds 1 L or 1 ml. It could leave the amount empty.
+3. **Should a kitchen that can't be read be offered as a download?** The page says so and shows the sample. The next change moves the old text to "kitchen.unread" in the browser's storage, where no screen reaches it. Only damage, a hand edit or another version of the page should cause this.
+
 ## Using it
 
 It opens on a sample bistro. Try these:
@@ -21,6 +27,8 @@ It opens on a sample bistro. Try these:
 - **Honey madeleines** is incomplete until you say what a cup of honey weighs (about 340 g).
 
 The top bar has Undo and Redo, and a menu to download a backup, restore one or start an empty kitchen.
+
+Back, a link or a reload asks first if a price or a form has something unsaved. Cancel and Escape don't ask, and nor does text that's left in Add a line. If the browser can't save a change, every screen says so until it can.
 
 ## Changing how you buy something
 
@@ -36,7 +44,7 @@ If **the new kind of pack holds just as much,** in any unit or by a conversion t
 
 If **only the size changes,** the page can't tell a corrected mistake from a bigger bottle. So "1 bottle" stays "1 bottle", and follows the new size. Batches and portions stay as they are too.
 
-If another tab changes the pack while you're writing a line or duplicating a recipe, a count of the old pack is refused. Open it again.
+If another tab changes the pack while you're writing a line or duplicating a recipe, a count of the old pack is refused. So is the form for any line or item that another tab has since edited or removed. Open it again.
 
 ## The rules
 
@@ -45,19 +53,19 @@ If another tab changes the pack while you're writing a line or duplicating a rec
 The files named here are in site/src/rules, apart from app.stet, unfolding.stet and words.stet in site/src. The claims are about calls that return, and about exact figures, before they're rounded to be shown.
 
 - **A recipe never contains itself,** through any chain of others, and never uses something that has been deleted. That holds for every kitchen, including one read from a file (kitchen.stet).
-- **The kitchen refuses a recipe just when a line would close a loop, or uses something that isn't there,** and the reason that it gives is true. It refuses a deletion just when a recipe uses the item. The items of a kitchen that was saved are accepted again, unless two lines of a recipe share an id (kitchen.stet). The check for shared ids is only tested.
+- **The kitchen refuses a recipe just when a line would close a loop, uses something that isn't there, or shares another line's id,** and the reason that it gives is true. It refuses a deletion just when a recipe uses the item. The items of a kitchen that was saved are always accepted again (kitchen.stet). Writing and reading them as JSON is only tested.
 - **The recipes that an item ends up in are just those that have it at some depth,** and a change to that item alone moves no other recipe's cost. This is the list behind a price's ripple, the counts of recipes, and what Add a line won't let you pick (kitchen.stet, promises.stet).
 - **Volume is converted to weight, or back, only by that item's own stated conversion.** Without one, the recipe and every recipe above it are incomplete. A cost is incomplete just when a conversion, a price or a recipe's lines are missing somewhere in it, and is then written with a `+` or as `$?` (items.stet, units.stet, costing.stet, promises.stet, words.stet).
 - **There's a reason just when a cost is incomplete.** Each names something that's really missing in that recipe, and none is left out (tracing.stet).
 - **A changed price reaches every dish.** Each recipe's cost is exactly what you'd get by working down to today's prices from scratch, with trim and conversions and no rounding. If a price rises or falls, so does the cost of every complete recipe that has that ingredient at any depth, though perhaps by less than a cent (costing.stet, meaning.stet, promises.stet).
 - **Each line costs its share of a pack or a batch, and the lines add up to the total.** A cost per pound, cup or other unit is that unit's share too (costing.stet, promises.stet, summary.stet).
-- **An unfolded sauce has a row for each of its lines, with the amount and cost for as much as is used,** at any depth, and those costs add up to the sauce's own row. The amounts in the working, after conversion, before trim and in packs, are right too. Under a line that can't be converted, no row has an amount or a known cost (unfolding.stet, promises.stet). The wording of a step, and the sizes and prices that it quotes, are only tested.
+- **An unfolded sauce has a row for each of its lines, with the amount and cost for as much as is used,** at any depth, and those costs add up to the sauce's own row. The amounts in the working, after conversion, before trim and in packs, are right too. Under a line that can't be converted, no row has an amount or a known cost (unfolding.stet, promises.stet). The wording of a step, the sizes and prices that it quotes, and that each row has an id of its own to be drawn by, are only tested.
 - **The raw purchases are just the ingredients in the recipe, each with its packs by every route together,** and at today's prices they come to exactly the card's total for that many batches. An amount is incomplete just when some route to it can't be converted. The order is rounded up to the next whole pack and no further, up to 9 × 10¹⁸ packs. A row's untrimmed amount and its cost are those of the packs used (tracing.stet, ordering.stet).
 - **The suggested price meets the target margin,** is rounded as you asked, and would miss the target if it were a step lower. It's never below the portion's cost. An incomplete dish gets no price or margin (pricing.stet, summary.stet).
 - **A complete dish is "On target" just when its menu price meets the target,** "Under target" just when it misses, and "No menu price" just when there's none. Its margin is what's left of that price after one portion, rounded down to a tenth of a percent, and never contradicts the badge. It has one if the price is above $0 and a portion costs at most a trillion dollars (pricing.stet, summary.stet).
-- **Saving an ingredient with another kind of pack never changes how much of it goes into any recipe.** Lines that counted the old pack are rewritten just when the section above says, in the unit of its size. No other line changes, and no other save of an item changes another item. The kitchen refuses an ingredient just when one of those lines can't be rewritten, and then nothing changes (kitchen.stet, repacking.stet). Which amounts can be rewritten is only tested, against a model in whole numbers.
+- **Saving an ingredient with another kind of pack never changes how much of it goes into any recipe.** Lines that counted the old pack are rewritten just when the section above says, in the unit of its size. No other line changes, and no other save of an item changes another item. The kitchen refuses an ingredient just when one of those lines can't be rewritten, and then nothing changes (kitchen.stet, repacking.stet). Which amounts can be rewritten is only tested, against a model in whole numbers. This covers one save, and not a later change of size (question 1).
 - **Another kind of pack changes no recipe's cost,** or whether it's complete, if the price by weight, volume or piece is the same, and so are the trim and conversions (same_rate.stet).
-- **A backup, the sample or an empty kitchen replaces yours only after you've said yes.** That covers every call of `book.replace_all`, and rests on Stet's experimental model of a page (app.stet).
+- **A backup, the sample or an empty kitchen replaces yours only after you've said yes.** That covers every call of `book.replace_all`, and rests on Stet's experimental model of a page (app.stet). What you're asked is only tested.
 
 ### Checked at run time
 
@@ -67,11 +75,11 @@ The files named here are in site/src/rules, apart from app.stet, unfolding.stet 
 ### Only tested
 
 - What the proofs share with the code: the sizes of the units, the steps that prices round to, and which unit suits a figure.
-- Reading typed amounts and lines, and rounding figures to show them.
+- Reading typed amounts and lines, finding the item that a name means, and rounding figures to show them.
 - That a rewritten line can be saved again unchanged.
 - That the page gives the rules the right values: today's kitchen with its own costs, and the portions to cook as a number of batches. "Food cost" is worked out there too, as 100% less the margin.
 - Which rows Unfold all opens, and the list of recipes that a new pack rewrote.
-- The rest of what the page does: drawing, forms, saving, backups, Undo, and two tabs at once, with the saves that it refuses because of them. Printing is tested by its styles, and not on paper.
+- The rest of what the page does: drawing, forms, saving, the warnings about unsaved work, backups, Undo, and two tabs at once, with the saves that it refuses because of them. Printing is tested by its styles, and not on paper.
 
 ## Where the brief is silent
 
@@ -81,6 +89,9 @@ The files named here are in site/src/rules, apart from app.stet, unfolding.stet 
 - `$2.64+` means that only that much of a cost is known, and `$?` that less than a cent is. A price of $0 is a price, and a blank one isn't.
 - Each figure is rounded by itself, so lines as shown may not add up to the total's last cent.
 - Money is in dollars, and spoons, cups, pints and gallons are the US ones. "oz" is a weight.
+- In Add a line, a name that's typed whole keeps a number or a unit at its start. So "1 pound cake" is one Pound cake, unless you also have a Cake.
+- Unfold all stops at about 300 lines. The rest can be opened one at a time.
+- A backup is refused if a recipe's id can't be part of an address, such as `..`.
 - Undo goes back 100 steps. It forgets them at a reload, or when another tab makes a change.
 - Every change costs the whole kitchen again. With 300 ingredients and 150 recipes, a change took about 0.2 seconds.
 
