@@ -233,3 +233,12 @@ test "a count that another tab adds while the form is open is rewritten and name
   expect pantry.is_visible("Rewrote bottles of White wine as what they held, in Onion soup.")
   expect card.texts(css(".entry")).last() == "250 ml White wine $2.67"
 }
+
+test "a bigger bottle doesn't double the wine unasked" {
+  tab = open_tab("/pantry")
+  fill_in_pack(tab, "Red wine", "bottle", "1500", "ml", "16")
+  tab.press("enter")
+  tab.press("enter")
+  tab.visit("/recipes/coq-au-vin")
+  expect tab.texts(css(".entry"))[1] == "1 bottle Red wine $9.00"
+}
