@@ -15,7 +15,7 @@ pub type Kitchen { pub readonly items: Items, ranks: Map<Id, Size> }
   claim every id, _ in @items { @ranks.has(id) }
   claim are_ranked(@items, @ranks) and are_in_order(@ranks)
   claim every _, item in @items { has_distinct_lines(item) }
-  // Buying something in another kind of pack never changes how much of it goes into any recipe.
+  // Buying something in another pack or size never changes how much of it goes into any recipe.
   claim every method { keeps_amounts((old self).items, @items) }
 
 spec fn are_ranked(items: Items, ranks: Map<Id, Size>) -> Bool {

@@ -189,6 +189,22 @@ pub spec fn holds_the_same(was: Ingredient, now: Ingredient) -> Bool {
     and part_kept(now, kind) == part_kept(was, kind)
 }
 
+// It's another kind of pack, or another size.
+pub spec fn is_another_pack(was: Ingredient, now: Ingredient) -> Bool {
+  now.pack != was.pack or not has_same_size(was, now)
+}
+
+// As it comes, whatever the trim. The old conversions count only if the new ones can't tell.
+pub spec fn has_same_size(was: Ingredient, now: Ingredient) -> Bool {
+  opaque
+  claim if now.contents == was.contents { result }
+
+  (from, to) = (now.contents.unit.kind, was.contents.unit.kind)
+  stated = if can_measure(now, to) { now.conversions } else { was.conversions }
+  (from == to or (stated.can_weigh(from) and stated.can_weigh(to)))
+    and true_conversion(stated, now.contents, to).equals(true_size(was.contents))
+}
+
 // Apart from the item that was saved, that is.
 pub spec fn differ_only_in_lines(before: Items, after: Items, saved: Id) -> Bool {
   every id: Id {
@@ -207,12 +223,12 @@ pub spec fn is_same_but_for_lines(before: Item, after: Item) -> Bool {
   }
 }
 
-// If something has come to be bought in another kind of pack, every line has as much as it had.
+// If something has come to be bought in another pack or size, every line has as much as it had.
 pub spec fn keeps_amounts(before: Items, after: Items) -> Bool {
   every id, item in before {
     if item is :ingredient(was)
         and after.get(id) is some(:ingredient(now))
-        and now.pack != was.pack {
+        and is_another_pack(was, now) {
       every user, recipe in before {
         after.get(user) is some(changed)
           and have_as_much(recipe.lines(), changed.lines(), id, was, now)
