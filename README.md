@@ -13,9 +13,8 @@ A host has to answer unknown paths, such as /pantry, with index.html.
 
 ## Open questions for the owner
 
-1. **Should a new size ask about the lines that count that pack?** Save Red wine as a case but leave it at 750 ml, and then correct it to 9 L at $96. Each save follows the rules below, but Coq au vin ends up with "1 case", at $20.91 a portion. The page could ask "Keep 1 case, or keep 750 ml?", and the same when a batch changes size. Settle this before a release.
-2. **Should a count of the wrong pack start blank?** For "1 bottle red wine", when it comes by the case, the page asks how much, but starts at 1 in the unit of the case's size. A second Enter then adds 1 L or 1 ml. It could leave the amount empty.
-3. **Should a kitchen that can't be read be offered as a download?** The page says so and shows the sample. The next change moves the old text to "kitchen.unread" in the browser's storage, where no screen reaches it. Only damage, a hand edit or another version of the page should cause this.
+1. **Should a count of the wrong pack start blank?** For "1 bottle red wine", when it comes by the case, the page asks how much, but starts at 1 in the unit of the case's size. A second Enter then adds 1 L or 1 ml. It could leave the amount empty.
+2. **Should a kitchen that can't be read be offered as a download?** The page says so and shows the sample. The next change moves the old text to "kitchen.unread" in the browser's storage, where no screen reaches it. Only damage, a hand edit or another version of the page should cause this.
 
 ## Using it
 
@@ -42,9 +41,15 @@ When an ingredient is saved with **another kind of pack, which holds a different
 
 If **the new kind of pack holds just as much,** in any unit or by a conversion that you've stated, lines keep their count under the new name. But if the old pack was sized by weight or volume, and the same save changes the trim, they're rewritten as above. An ounce of picked leaves puts more in a recipe than an ounce on the stalk.
 
-If **only the size changes,** the page can't tell a corrected mistake from a bigger bottle. So "1 bottle" stays "1 bottle", and follows the new size. Batches and portions stay as they are too.
+If **the same kind of pack gets another size,** the page can't tell a corrected mistake from a bigger bottle. So if any line counts that pack, it asks, and lists each one with what it held after trimming.
 
-If another tab changes the pack while you're writing a line or duplicating a recipe, a count of the old pack is refused. So is the form for any line or item that another tab has since edited or removed. Open it again.
+- **Keep the amounts** rewrites them all as above. **Keep the counts** leaves "1 bottle" as "1 bottle", of the new size. Either is one step to undo.
+- Nothing is saved until you choose, and a second Enter or a double click on Save chooses neither. After a refusal the question stays open. Its Back button and Escape return to the form as you left it.
+- It doesn't ask if the size is the same, in any unit or by a stated conversion, whatever happens to the price, trim or conversions. To compare 750 g with 750 ml, it uses the conversion that you're saving, or the old one if you've just removed it.
+
+Batches and portions stay as they are, and never ask.
+
+If another tab changes the pack or its size while you're writing a line or duplicating a recipe, a count of the old pack is refused. So is the form for any line or item that another tab has since edited or removed. Open it again.
 
 ## The rules
 
@@ -63,7 +68,7 @@ The files named here are in site/src/rules, apart from app.stet, unfolding.stet 
 - **The raw purchases are just the ingredients in the recipe, each with its packs by every route together,** and at today's prices they come to exactly the card's total for that many batches. An amount is incomplete just when some route to it can't be converted. The order is rounded up to the next whole pack and no further, up to 9 × 10¹⁸ packs. A row's untrimmed amount and its cost are those of the packs used (tracing.stet, ordering.stet).
 - **The suggested price meets the target margin,** is rounded as you asked, and would miss the target if it were a step lower. It's never below the portion's cost. An incomplete dish gets no price or margin (pricing.stet, summary.stet).
 - **A complete dish is "On target" just when its menu price meets the target,** "Under target" just when it misses, and "No menu price" just when there's none. Its margin is what's left of that price after one portion, rounded down to a tenth of a percent, and never contradicts the badge. It has one if the price is above $0 and a portion costs at most a trillion dollars (pricing.stet, summary.stet).
-- **Saving an ingredient with another kind of pack never changes how much of it goes into any recipe.** Lines that counted the old pack are rewritten just when the section above says, in the unit of its size. No other line changes, and no other save of an item changes another item. The kitchen refuses an ingredient just when one of those lines can't be rewritten, and then nothing changes (kitchen.stet, repacking.stet). Which amounts can be rewritten is only tested, against a model in whole numbers. This covers one save, and not a later change of size (question 1).
+- **Saving an ingredient with another pack or size never changes how much of it goes into any recipe, unless the counts are kept.** Keeping them changes that ingredient alone, and an answer is needed just when the same pack has a new size and some line counts it. Otherwise, lines that counted the old pack are rewritten just when the section above says, in the unit of its size. No other line changes, and no other save of an item changes another item. The kitchen refuses an ingredient just when one of those lines can't be rewritten, and then nothing changes (kitchen.stet, repacking.stet). Which amounts can be rewritten is only tested, against a model in whole numbers. That the page then asks, and keeps the counts only when you've said so, is only tested too. The same pack at the same size isn't covered: ½ bunch stays ½ bunch, though a new trim changes what's left of it.
 - **Another kind of pack changes no recipe's cost,** or whether it's complete, if the price by weight, volume or piece is the same, and so are the trim and conversions (same_rate.stet).
 - **A backup, the sample or an empty kitchen replaces yours only after you've said yes.** That covers every call of `book.replace_all`, and rests on Stet's experimental model of a page (app.stet). What you're asked is only tested.
 
@@ -78,7 +83,7 @@ The files named here are in site/src/rules, apart from app.stet, unfolding.stet 
 - Reading typed amounts and lines, finding the item that a name means, and rounding figures to show them.
 - That a rewritten line can be saved again unchanged.
 - That the page gives the rules the right values: today's kitchen with its own costs, and the portions to cook as a number of batches. "Food cost" is worked out there too, as 100% less the margin.
-- Which rows Unfold all opens, and the list of recipes that a new pack rewrote.
+- Which rows Unfold all opens, the lines that a new size asks about, and the list of recipes that were rewritten.
 - The rest of what the page does: drawing, forms, saving, the warnings about unsaved work, backups, Undo, and two tabs at once, with the saves that it refuses because of them. Printing is tested by its styles, and not on paper.
 
 ## Where the brief is silent

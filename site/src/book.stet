@@ -114,7 +114,7 @@ pub fn change_dish(id: Id, change: pure fn(edit Dish), gesture: Text? = none) {
   }, gesture: gesture)
 }
 
-// "1 bottle" mustn't be saved as "1 case", if the pack has changed since the cook saw it.
+// "1 bottle" mustn't be saved as a case or a bigger bottle that the cook hasn't seen.
 fn check_packs(lines: [Line], seen: Kitchen, newest: Kitchen) {
   for line in lines {
     if line.quantity.unit is none
@@ -174,23 +174,41 @@ pub fn set_price(id: Id, price: Price?) {
   if is_saved { note_repricing(id, costs_before) }
 }
 
-// `was` is the item as the form found it, or none for a new one.
-pub fn save(id: Id, was: Item?, item: Item) -> Bool {
+// What the lines that count a pack keep, when it changes size.
+pub type Keep = amounts | counts
+
+pub type Outcome = saved | refused | needs_answer
+
+// `was` is the item as the form found it, or none for a new one. After :needs_answer nothing has
+// changed, so ask the cook what to keep, and call this again.
+pub fn save(id: Id, was: Item?, item: Item, keep: Keep? = none) -> Outcome {
   // This comes before the store is read again, since it has to be what the cook saw.
   seen = copy @kitchen
   costs_before = newest_costs()
+
+  // A form that's out of date is refused below, so there's no point in asking.
+  if keep is none
+      and @kitchen.items.get(id) == was
+      and repacking.needs_answer(@kitchen.items, id, item) {
+    return :needs_answer
+  }
+
   before = commit(newest => {
     if newest.items.get(id) != was { fail ChangedElsewhere {} }
     check_packs(item.lines(), seen, newest)
-    newest.put(id, item)
-  }) else return false
+    if keep == :counts and repacking.needs_answer(newest.items, id, item) {
+      newest.put_keeping_counts(id, item)
+    } else {
+      newest.put(id, item)
+    }
+  }) else return :refused
 
   if was is some(:ingredient(bought)) {
     note_repricing(id, costs_before)
     name_rewritten(before, id, bought.pack)
   }
 
-  true
+  :saved
 }
 
 fn name_rewritten(before: Kitchen, ingredient: Id, old_pack: Pack) {

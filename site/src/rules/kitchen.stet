@@ -15,8 +15,9 @@ pub type Kitchen { pub readonly items: Items, ranks: Map<Id, Size> }
   claim every id, _ in @items { @ranks.has(id) }
   claim are_ranked(@items, @ranks) and are_in_order(@ranks)
   claim every _, item in @items { has_distinct_lines(item) }
-  // Buying something in another pack or size never changes how much of it goes into any recipe.
-  claim every method { keeps_amounts((old self).items, @items) }
+  // Buying something in another pack or size never changes how much of it goes into any recipe,
+  // unless the cook has chosen to keep the counts.
+  claim every method except [put_keeping_counts] { keeps_amounts((old self).items, @items) }
 
 spec fn are_ranked(items: Items, ranks: Map<Id, Size>) -> Bool {
   every id, rank in ranks {
@@ -182,6 +183,15 @@ pub fn Kitchen.put(edit self, id: Id, item: Item) {
   prove every line in item.lines() { not before.contains(line.item, id) } by {
     still_contains(before, self, line.item, id)
   }
+}
+
+// Gives an ingredient's pack a new size, which the lines that count it then follow.
+pub fn Kitchen.put_keeping_counts(edit self, id: Id, item: Item) {
+  proved require repacking.needs_answer(@items, id, item)
+  claim @items.get(id) == item
+  claim every other: Id { other == id or @items.get(other) == (old @items).get(other) }
+
+  @items[id] = item
 }
 
 // A line for `used` would neither dangle nor close a loop.

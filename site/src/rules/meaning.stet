@@ -172,12 +172,13 @@ pub spec fn lacks_conversion(item: Item, quantity: Quantity) -> Bool {
 }
 
 pub spec fn is_repacked(before: Item?, after: Item) -> Bool {
-  before is some(:ingredient(was)) and after is :ingredient(now) and now.pack != was.pack
+  before is some(:ingredient(was)) and after is :ingredient(now) and is_another_pack(was, now)
 }
 
-// It's another kind of pack, and holds another amount, either as it comes or once it's trimmed.
+// It's another size of the same pack, or it's another kind of pack that holds another amount,
+// either as it comes or once it's trimmed.
 pub spec fn needs_rewriting(was: Ingredient, now: Ingredient) -> Bool {
-  now.pack != was.pack and not holds_the_same(was, now)
+  if now.pack == was.pack { not has_same_size(was, now) } else { not holds_the_same(was, now) }
 }
 
 pub spec fn holds_the_same(was: Ingredient, now: Ingredient) -> Bool {
@@ -197,6 +198,7 @@ pub spec fn is_another_pack(was: Ingredient, now: Ingredient) -> Bool {
 // As it comes, whatever the trim. The old conversions count only if the new ones can't tell.
 pub spec fn has_same_size(was: Ingredient, now: Ingredient) -> Bool {
   opaque
+
   claim if now.contents == was.contents { result }
 
   (from, to) = (now.contents.unit.kind, was.contents.unit.kind)

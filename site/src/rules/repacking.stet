@@ -1,24 +1,52 @@
-// What becomes of a line such as "1 bottle", once the wine is bought by the case.
+// What becomes of a line such as "1 bottle", once the wine is bought by the case or the magnum.
 import ./amount { Amount }
 import ./costing
 import ./fraction
 import ./items { Id, Ingredient, Item, Pack, Quantity, Recipe }
 import ./kitchen { Items }
 import ./meaning {
-  have_as_much, holds_the_same, is_as_much, is_same_but_for_lines, needs_rewriting, part_kept,
-  true_amount, true_conversion, true_size, true_unit,
+  has_same_size, have_as_much, holds_the_same, is_as_much, is_same_but_for_lines, needs_rewriting,
+  part_kept, true_amount, true_conversion, true_size, true_unit,
 }
 import ./ratio { Ratio }
 
 // The recipe counts these packs, and no line could say exactly what they held.
 pub data Inexact { recipe_name: Text, pack: Pack }
 
-// Whether a count of the old packs would be another amount if it counted the new ones. A new size
-// for the same kind of pack may only put a mistake right, so counts follow it.
+// Whether a count of the old packs would be another amount if it counted the new ones.
 pub fn outdates_counts(was: Ingredient, now: Ingredient) -> Bool {
   claim result == needs_rewriting(was, now)
 
-  now.pack != was.pack and not holds_as_much(was, now)
+  if now.pack == was.pack { not is_same_size(was, now) } else { not holds_as_much(was, now) }
+}
+
+// A new size of the same pack may be a bigger bottle, or may only put a mistake right. So the cook
+// has to say what becomes of the lines that count it.
+pub fn needs_answer(items: Items, id: Id, item: Item) -> Bool {
+  claim result
+    == (items.get(id) is some(:ingredient(was))
+      and item is :ingredient(now)
+      and now.pack == was.pack
+      and not has_same_size(was, now)
+      and any _, user in items {
+        any line in user.lines() { line.item == id and line.quantity.unit is none }
+      })
+
+  items.get(id) is some(:ingredient(was))
+    and item is :ingredient(now)
+    and now.pack == was.pack
+    and outdates_counts(was, now)
+    and items.any((_, user) => user.lines().any(line => line.counts_packs_of(id)))
+}
+
+fn is_same_size(was: Ingredient, now: Ingredient) -> Bool {
+  claim result == has_same_size(was, now)
+
+  kind = was.contents.unit.kind
+  held = now.conversions.convert(now.contents, kind)
+    else was.conversions.convert(now.contents, kind)
+    else return false
+  held.is_same_as(was.contents.in_base_units())
 }
 
 // Both as it comes, and once it's trimmed.
@@ -89,7 +117,7 @@ fn spell_out_in(item: Item, id: Id, was: Ingredient) -> Item {
   :recipe(recipe) = item else return item
   var lines = recipe.lines
   for at, line in recipe.lines {
-    if line.item == id and line.quantity.unit is none {
+    if line.counts_packs_of(id) {
       lines[at].quantity = held_in(line.quantity.amount, was)
         else fail Inexact { recipe_name: recipe.name, pack: was.pack }
     }
@@ -106,13 +134,21 @@ pub fn held_in(packs: Amount, bought: Ingredient) -> Quantity? {
   }
 
   unit = bought.contents.unit
-  kept = if unit.kind == :count { Ratio.whole(1) } else { costing.usable_part(bought) }
-  total = packs.ratio().times(bought.contents.amount.ratio()).times(kept)
-  amount = try Amount.exactly(total)
+  amount = try Amount.exactly(total_in(packs, bought))
 
   spec whole = true_amount(packs).times(true_amount(bought.contents.amount))
   spec left = whole.times(part_kept(bought, unit.kind))
-  prove kept.equals(part_kept(bought, unit.kind))
   proof fraction.equal_products(true_amount(amount), true_unit(unit), left, true_unit(unit))
   Quantity { amount, unit }
+}
+
+// It's in the unit of the pack's size, and after trimming.
+pub fn total_in(packs: Amount, bought: Ingredient) -> Ratio {
+  spec whole = true_amount(packs).times(true_amount(bought.contents.amount))
+  claim result.equals(whole.times(part_kept(bought, bought.contents.unit.kind)))
+
+  kind = bought.contents.unit.kind
+  kept = if kind == :count { Ratio.whole(1) } else { costing.usable_part(bought) }
+  prove kept.equals(part_kept(bought, kind))
+  packs.ratio().times(bought.contents.amount.ratio()).times(kept)
 }

@@ -88,9 +88,37 @@ test "an ounce of picked leaves isn't as much as an ounce on the stalk, but a pi
   expect written(bistro, "flan", "eggs") == ["½ box $26.10"]
 }
 
-test "a count follows a new size of the same kind of pack" {
-  bistro = bistro_buying("red-wine", repacked("red-wine", :bottle, "1500", :ml, 16.00))
+test "a count follows a new size of the same kind of pack only if the counts are kept" {
+  magnum = repacked("red-wine", :bottle, "1500", :ml, 16.00)
+  expect written(bistro_buying("red-wine", magnum), "coq-au-vin", "red-wine") == ["750 ml $8.00"]
+
+  var bistro = sample.bistro()
+  bistro.put_keeping_counts("red-wine", :ingredient(magnum))
   expect written(bistro, "coq-au-vin", "red-wine") == ["1 bottle $16.00"]
+}
+
+test "a size is the same by the conversion that's saved with it, or else by the one before" {
+  (before, after, asks): (Int?, Int?, Bool) = each(
+    (none, none, true),
+    (none, 1000, false),
+    (1000, 1000, false),
+    (1000, none, false),
+    (500, 1000, false),
+    (1000, 500, true),
+    (500, none, true),
+  )
+  bistro = bistro_buying("red-wine", wine_of_750(:ml, before))
+  expect needs_answer(bistro.items, "red-wine", :ingredient(wine_of_750(:g, after))) == asks
+  expect not needs_answer(bistro.items, "red-wine", :ingredient(wine_of_750(:ml, after)))
+}
+
+fn wine_of_750(unit: Unit, grams_in_a_liter: Int?) -> Ingredient {
+  var wine = repacked("red-wine", :bottle, "750", unit, 9.00)
+  if grams_in_a_liter is some(grams) {
+    wine.conversions.density = Density { volume: measure(1, :liter), weight: measure(grams, :g) }
+  }
+
+  wine
 }
 
 test "batches and portions stay as they're written" {

@@ -92,7 +92,7 @@ view Actions(id: Id, item: Item) {
   fn duplicate() {
     :recipe(recipe) = item else return
     twin = book.new_id()
-    if book.save(twin, none, drafts.duplicate(book.kitchen, recipe)) {
+    if book.save(twin, none, drafts.duplicate(book.kitchen, recipe)) == :saved {
       router.push("/recipes/{twin}")
     }
   }

@@ -2,10 +2,11 @@
 import locale
 import widgets/dialog
 import widgets/toasts
-import ../book
+import ../book { Keep }
 import ../drafts { Field, ItemDraft, Mistake }
 import ../rules/items { Id, Item }
 import ./item_fields { ItemFields }
+import ./new_size { NewSizeQuestion }
 import ./unsaved { AskBeforeLeaving }
 
 pub data Editing { id: Id, item: Item, is_new: Bool, focus: Field = :name }
@@ -40,20 +41,31 @@ pub view ItemForm(edit editing: Editing?, on.save: Id, on.delete: Id) {
 view Form(editing: Editing, on.save, on.delete, on.close) {
   var draft = editing.first_draft()
   var mistake: Mistake? = none
+  var resized: Item? = none
   live title = if editing.is_new { "New {noun(editing.item)}" } else { "Edit {noun(editing.item)}" }
   live users =
     book.kitchen.items.values().filter(item => item.lines().any(line => line.item == editing.id))
 
-  fn save() {
+  fn save(keep: Keep? = none) {
     item = @draft.finish(book.kitchen, editing.id, editing.item) catch found {
       Window.focus(found.field.name)
       @mistake = found
+      @resized = none
       return
     }
 
-    if book.save(editing.id, if editing.is_new { none } else { editing.item }, item) {
-      on.save()
-      on.close()
+    match book.save(
+      editing.id,
+      if editing.is_new { none } else { editing.item },
+      item,
+      keep: keep,
+    ) {
+      :saved => {
+        on.save()
+        on.close()
+      }
+      :needs_answer => @resized = item
+      :refused => {}
     }
   }
 
@@ -91,6 +103,15 @@ view Form(editing: Editing, on.save, on.delete, on.close) {
       </footer>
     </form>
   </dialog.AlertDialog>
+  if @resized is some(resized) {
+    <NewSizeQuestion
+      id={editing.id}
+      was={editing.item}
+      now={resized}
+      on.answer={save(keep: value)}
+      on.close={@resized = none}
+    />
+  }
   if @draft != editing.first_draft() { <AskBeforeLeaving/> }
 }
 

@@ -202,6 +202,7 @@ test "lines that keep their count follow the new pack, and no recipe is named" {
   tab = open_tab("/pantry")
   fill_in_pack(tab, "Red wine", pack, size, unit, price)
   tab.click("Save")
+  if pack == "bottle" { tab.click("Keep the counts") }
   expect tab.texts(css("tbody tr")).any(row => row.starts_with("Red wine {pack} of {size} {unit}"))
   expect tab.count(css(".toast")) == 0
 

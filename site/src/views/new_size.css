@@ -1,0 +1,2 @@
+.new-size h2 { outline: none }
+.new-size ul { margin: 0; max-height: 40dvh; overflow-y: auto }

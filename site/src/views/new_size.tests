@@ -1,0 +1,163 @@
+import test_tabs { BrowserTab, css, open_tab, role }
+
+with test_tabs
+
+// Fills in an ingredient's form from the pantry, and presses Enter.
+fn change(tab: BrowserTab, name: Str, typed: [(Str, Str)]) {
+  tab.click(role(:button, name))
+  for (field, text) in typed { tab.type(field, text) }
+  tab.press_in("Pack size", "enter")
+}
+
+fn add_line(tab: BrowserTab, typed: Str) {
+  tab.type("Add a line", typed)
+  tab.press("enter")
+}
+
+fn listed(tab: BrowserTab) -> List<Text> { tab.texts(css(".new-size li")) }
+
+test "a case that's corrected to 9 L asks, keeps the amounts, and is one step to undo" {
+  set_time_limit(120s)
+  (tab, card) = (open_tab("/pantry"), open_tab("/recipes/coq-au-vin"))
+  change(tab, "Red wine", [("Pack", "case")])
+  expect tab.count(css("dialog")) == 0
+
+  change(tab, "Red wine", [("Pack size", "9"), ("Pack size: unit", "L"), ("Pack price", "96")])
+  expect listed(tab) == ["Bordelaise (½ case, 375 ml)", "Coq au vin (1 case, 750 ml)"]
+  expect tab.has_text(css(".new-size"), "A case of Red wine held 750 ml, and will hold 9 L.")
+  tab.click("Keep the amounts")
+  expect tab.is_visible(
+    "Rewrote cases of Red wine as what they held, in Bordelaise and Coq au vin."
+  )
+  expect card.texts(css(".entry"))[1] == "750 ml Red wine $8.00"
+  expect card.texts(css(".figure"))[1] == "Portion cost $6.24"
+  expect open_tab("/recipes/bordelaise").texts(css(".total b")) == ["$10.80"]
+
+  tab.click("Undo")
+  expect tab.texts(css("tbody tr")).has("Red wine case of 750 ml $ – $12.00 per L 4")
+  expect card.texts(css(".entry"))[1] == "1 case Red wine $9.00"
+  expect card.texts(css(".figure"))[1] == "Portion cost $6.42"
+}
+
+test "nothing is saved or lost until the cook chooses, and kept counts follow the new size" {
+  set_time_limit(120s)
+  (tab, card) = (open_tab("/pantry"), open_tab("/recipes/coq-au-vin"))
+  change(tab, "Red wine", [("Pack size", "1500"), ("Pack price", "16")])
+  tab.press("enter")
+  if each(true, false) { tab.click("Back") } else { tab.press("escape") }
+  expect listed(tab) == [] and tab.stored(:unsent, "kitchen") is none
+  expect tab.value("Pack size") == "1500" and tab.value("Pack price").to_float() == 16.0
+
+  tab.click("Save")
+  tab.click("Keep the counts")
+  expect tab.count(css("dialog")) == 0 and tab.count(css(".toast")) == 0
+  expect card.texts(css(".entry"))[1] == "1 bottle Red wine $16.00"
+  expect card.texts(css(".figure"))[1] == "Portion cost $7.57"
+
+  tab.click("Undo")
+  expect card.texts(css(".figure"))[1] == "Portion cost $6.42" and tab.is_disabled("Undo")
+}
+
+test "a double click on Save doesn't press the answer that opens under it" {
+  tab = open_tab("/pantry")
+  tab.resize(1280, 380)
+  tab.click("Red wine")
+  tab.type("Pack size", "1500")
+  tab.hover("Save")
+  save = tab.bounding_box("Save")
+  tab.double_click("Save")
+  expect tab.stored(:unsent, "kitchen") is none
+  expect tab.bounding_box("Keep the counts").overlaps(save)
+}
+
+test "what a bunch held goes by the old trim" {
+  set_time_limit(120s)
+  (answer, line) =
+    each(("Keep the amounts", "0.325 oz Thyme $0.73"), ("Keep the counts", "½ bunch Thyme $2.25"))
+  tab = open_tab("/pantry")
+  change(tab, "Thyme", [("Pack size", "2"), ("Pack price", "4.50"), ("Percent trimmed", "0")])
+  expect listed(tab) == ["Veal stock (½ bunch, 0.325 oz)"]
+  tab.click(answer)
+  tab.visit("/recipes/veal-stock")
+  expect tab.texts(css(".entry"))[2] == line
+}
+
+test "nothing is asked if no line counts the pack, or its size is the same" {
+  set_time_limit(120s)
+  tab = open_tab("/pantry")
+  change(tab, "Butter", [("Pack size", "30")])
+  expect tab.texts(css("tbody tr")).any(row => row.starts_with("Butter case of 30 lb"))
+  change(tab, "Red wine", [("Pack size", "0.75"), ("Pack size: unit", "L"), ("Pack price", "10")])
+  change(tab, "Thyme", [("Percent trimmed", "20")])
+  expect tab.count(css("dialog")) == 0
+
+  tab.visit("/recipes/coq-au-vin")
+  expect tab.texts(css(".entry"))[1] == "1 bottle Red wine $10.00"
+  tab.visit("/recipes/veal-stock")
+  expect tab.texts(css(".entry"))[2] == "½ bunch Thyme $1.13"
+}
+
+test "a batch is whatever its recipe makes" {
+  set_time_limit(120s)
+  (card, aioli) = (open_tab("/recipes/coq-au-vin"), open_tab("/recipes/aioli"))
+  add_line(card, "1 batch aioli")
+  aioli.click("Edit")
+  aioli.type("Batch size", "5")
+  aioli.click("Save")
+  expect aioli.count(css("dialog")) == 0 and aioli.is_visible("House sauce · makes 5 cups")
+  expect card.texts(css(".entry")).last() == "1 batch Aioli house-made $3.64"
+}
+
+test "the counts can still be kept once the amounts have been refused" {
+  set_time_limit(120s)
+  (card, tab) = (open_tab("/recipes/onion-soup"), open_tab("/pantry"))
+  add_line(card, "2000 bottles white wine")
+  saved = card.stored(:unsent, "kitchen")
+  change(tab, "White wine", [("Pack size", "1"), ("Pack size: unit", "L"), ("Pack price", "11")])
+  expect listed(tab) == ["Onion soup (2000 bottles, 1,500,000 ml)"]
+
+  tab.click("Keep the amounts")
+  expect tab.has_text(css(".toast"), "That wasn't saved. Onion soup uses it by the bottle")
+  expect tab.stored(:unsent, "kitchen") == saved
+
+  tab.click("Keep the counts")
+  expect card.texts(css(".entry")).last() == "2000 bottles White wine $22,000.00"
+}
+
+test "a count that this tab hadn't heard of is asked about too" {
+  set_time_limit(120s)
+  tab = open_tab("/pantry")
+  change(tab, "Butter", [("Pack size", "30")])
+  saved = tab.stored(:unsent, "kitchen") else panic("the size was saved")
+  swapped = saved.replace(`"item":"thyme"`, `"item":"butter"`)
+  tab.store(:unsent, "kitchen", swapped, is_heard: false)
+  change(tab, "Butter", [("Pack size", "20")])
+  expect listed(tab) == ["Veal stock (½ case, 15 lb)"] and tab.stored(:unsent, "kitchen") == swapped
+}
+
+test "an open question follows another tab's lines, and its answer can't undo that tab's price" {
+  set_time_limit(120s)
+  (tab, other) = (open_tab("/pantry"), open_tab("/recipes/aioli"))
+  change(tab, "Thyme", [("Pack size", "2")])
+  add_line(other, "2 bunches thyme")
+  expect listed(tab) == ["Veal stock (½ bunch, 0.325 oz)", "Aioli (2 bunches, 1.3 oz)"]
+
+  other.visit("/pantry")
+  change(other, "Thyme", [("Pack price", "3")])
+  saved = other.stored(:unsent, "kitchen")
+  for answer in ["Keep the amounts", "Keep the counts", "Back"] { tab.click(answer) }
+  expect tab.has_text(css(".toast"), "changed since you opened it")
+  expect tab.stored(:unsent, "kitchen") == saved and tab.value("Pack size") == "2"
+}
+
+test "a form left open on 1 bottle can't save it as a bigger one" {
+  set_time_limit(120s)
+  (card, pantry) = (open_tab("/recipes/coq-au-vin"), open_tab("/pantry"))
+  card.click("Change Red wine")
+  change(pantry, "Red wine", [("Pack size", "1500"), ("Pack price", "16")])
+  pantry.click("Keep the amounts")
+
+  card.click("Save")
+  expect card.has_text(css(".toast"), "changed since you opened it")
+  expect card.texts(css(".entry"))[1] == "750 ml Red wine $8.00"
+}
