@@ -72,3 +72,19 @@ test "an ingredient is found by its own name, though it starts with a number or 
   tab.type("Add a line", typed)
   expect tab.texts(role(:option))[0] == offered
 }
+
+test "two shallots don't become two pounds" {
+  tab = open_tab("/recipes/coq-au-vin")
+  tab.type("Add a line", "2 shallots")
+  tab.press("enter")
+  tab.press("enter")
+  expect tab.texts(css(".entry"))[6..] == []
+  expect tab.value("Amount") == "" and tab.has_text(css("dialog"), "bag of 5 lb")
+
+  tab.type("Amount", "3")
+  tab.type("Unit", "oz")
+  tab.click("Save")
+  tab.type("Add a line", "2 onions")
+  tab.press("enter")
+  expect tab.texts(css(".entry"))[6..] == ["3 oz Shallots $0.63", "2 pieces Onions $0.86"]
+}
