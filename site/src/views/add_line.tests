@@ -88,3 +88,50 @@ test "two shallots don't become two pounds" {
   tab.press("enter")
   expect tab.texts(css(".entry"))[6..] == ["3 oz Shallots $0.63", "2 pieces Onions $0.86"]
 }
+
+test "a number is saved with what was typed after it, or else the cook is asked from blank" {
+  set_time_limit(120s)
+  (name, comes_in, understood): (Str, Str, List<Str>) = each(
+    ("Shallots", "bag of 5 lb", ["oz"]),
+    ("Red wine", "bottle of 750 ml", ["oz", "bottles"]),
+    ("Eggs", "case of 15 dozen", ["", "oz", "cases"]),
+    ("Aioli", "batch of 2½ cups", ["oz", "batches"]),
+    ("Onion soup", "batch of 8 portions", ["", "oz", "batches"]),
+  )
+  tab = open_tab("/recipes/coq-au-vin")
+  for word in ["", "oz", "bottles", "cases", "jars", "batches"] {
+    tab.type("Add a line", "2 {word} {name}")
+    tab.press("enter")
+    tab.press("enter")
+    added = tab.texts(css(".entry .quantity"))[6..]
+    if understood.has(word) {
+      counted = if word != "" { word } else if name == "Eggs" { "pieces" } else { "portions" }
+      expect added == ["2 {counted}"]
+      tab.click("Undo")
+    } else {
+      expect added == []
+      expect tab.value("Amount") == "" and tab.has_text(css("dialog"), comes_in)
+      tab.click("Cancel")
+    }
+  }
+}
+
+test "something that's just been made is asked about from blank, and is kept if that's canceled" {
+  set_time_limit(120s)
+  (kind, comes_in) = each(("ingredient", "case of 20 lb"), ("sauce", "batch of 20 qt"))
+  tab = open_tab("/recipes/coq-au-vin")
+  tab.type("Add a line", each("2 leeks", "2 bunches leeks"))
+  tab.click("New {kind} “leeks”…")
+  tab.type("Name", "Leeks")
+  tab.type(css("#whole"), "20")
+  if kind == "ingredient" { tab.type("Pack price", "30") }
+  tab.press("enter")
+  tab.press("enter")
+  expect tab.texts(css(".entry"))[6..] == []
+  expect tab.value("Amount") == "" and tab.has_text(css("dialog"), comes_in)
+
+  tab.click("Cancel")
+  expect tab.texts(css(".figure"))[1] == "Portion cost $6.42"
+  tab.visit(if kind == "ingredient" { "/pantry" } else { "/" })
+  expect tab.has_text(css("main"), "Leeks")
+}
