@@ -13,8 +13,7 @@ A host has to answer unknown paths, such as /pantry, with index.html.
 
 ## Open questions for the owner
 
-1. **Should a count of the wrong pack start blank?** For "1 bottle red wine", when it comes by the case, the page asks how much, but starts at 1 in the unit of the case's size. A second Enter then adds 1 L or 1 ml. It could leave the amount empty.
-2. **Should a kitchen that can't be read be offered as a download?** The page says so and shows the sample. The next change moves the old text to "kitchen.unread" in the browser's storage, where no screen reaches it. Only damage, a hand edit or another version of the page should cause this.
+1. **Should a kitchen that can't be read be offered as a download?** The page says so and shows the sample. The next change moves the old text to "kitchen.unread" in the browser's storage, where no screen reaches it. Only damage, a hand edit or another version of the page should cause this.
 
 ## Using it
 
@@ -22,7 +21,7 @@ It opens on a sample bistro. Try these:
 
 - Open **Steak frites** and press **Unfold all**, to follow the bordelaise down to a case of veal bones. **Raw purchases** turns the card into an order for any number of portions, and **Print** puts it on paper.
 - In the **Pantry**, double the price of veal bones, and see which dishes fall under their target.
-- On any card, type a line such as `1 1/2 tbsp butter` or `1/2 bottle red wine`. A new name can become an ingredient or a sauce on the spot.
+- On any card, type a line such as `1 1/2 tbsp butter` or `1/2 bottle red wine`. A new name can become an ingredient or a sauce on the spot. If it has to ask how much, as for `2 shallots` by the bag, the amount starts blank.
 - **Honey madeleines** is incomplete until you say what a cup of honey weighs (about 340 g).
 
 The top bar has Undo and Redo, and a menu to download a backup, restore one or start an empty kitchen.
@@ -81,6 +80,7 @@ The files named here are in site/src/rules, apart from app.stet, unfolding.stet 
 
 - What the proofs share with the code: the sizes of the units, the steps that prices round to, and which unit suits a figure.
 - Reading typed amounts and lines, finding the item that a name means, and rounding figures to show them.
+- That a number in Add a line is never saved with a weight, volume, pack or batch that you didn't name.
 - That a rewritten line can be saved again unchanged.
 - That the page gives the rules the right values: today's kitchen with its own costs, and the portions to cook as a number of batches. "Food cost" is worked out there too, as 100% less the margin.
 - Which rows Unfold all opens, the lines that a new size asks about, and the list of recipes that were rewritten.

@@ -60,6 +60,9 @@ pub fn whole(item: Item) -> Text {
   quantity(item, Quantity { amount: item.whole().amount, unit: item.whole().unit })
 }
 
+// As in "bag of 5 lb", or "batch of 2 cups".
+pub fn pack_or_batch(item: Item) -> Text { "{unit_of(item, none, false)} of {whole(item)}" }
+
 // What has been stated about the weight of a volume, or of a piece.
 pub fn conversion(stated: Conversions, kind: Kind) -> Text? {
   match kind {

@@ -47,12 +47,7 @@ pub view AddLine(recipe: Id) {
     if @jotted.quantity_of(used) is some(quantity) {
       if book.put_line(recipe, Line { id, item, quantity }, book.kitchen) { @typed = "" }
     } else {
-      @asking = LineDraft {
-        id,
-        item,
-        amount: @jotted.amount?.text() else "",
-        unit: used.whole().unit,
-      }
+      @asking = LineDraft.blank(id, item, used.whole().unit)
     }
   }
 
@@ -107,7 +102,7 @@ view Offer(id: Id, recipe: Id, jotted: Jotting, would_loop: Bool) {
       cost = costing.line_cost(book.kitchen, book.costs, Line { id, item: id, quantity })
       "{words.quantity(item, quantity)} · {words.cost(cost)}"
     } else {
-      "{words.unit_of(item, none, false)} of {words.whole(item)}"
+      {words.pack_or_batch(item)}
     }
   </small>
 }

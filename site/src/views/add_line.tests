@@ -51,6 +51,7 @@ test "two tabs can't make a loop between them" {
   (aioli, frites) = (open_tab("/recipes/aioli"), open_tab("/recipes/frites"))
   aioli.type("Add a line", "1 frites")
   aioli.press("enter")
+  aioli.type("Amount", "1")
   frites.type("Add a line", "1 cup aioli")
   frites.press("enter")
   aioli.click("Save")

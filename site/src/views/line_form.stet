@@ -9,7 +9,13 @@ import ../rules/units { Kind, Unit }
 import ../words
 import ./unsaved { AskBeforeLeaving }
 
-pub data LineDraft { id: Text, item: Id, amount: Text, unit: Unit? }
+// It starts blank or from a saved line, so no screen can put a number beside a unit that it
+// guessed.
+pub type LineDraft { pub readonly id: Text, item: Id, amount: Text, unit: Unit? }
+
+pub fn LineDraft.blank(id: Text, item: Id, unit: Unit) -> LineDraft {
+  LineDraft { id, item, amount: "", unit }
+}
 
 pub fn LineDraft.from(line: Line) -> LineDraft {
   LineDraft {
@@ -54,6 +60,7 @@ pub view LineForm(recipe: Id, start: LineDraft, on.save, on.close) {
   <dialog.AlertDialog aria-label="How much {item.title()}?" on.close={on.close()}>
     <form on.submit={save()}>
       <h2>"How much {item.title()}?"</h2>
+      <p class="muted">"It comes in a {words.pack_or_batch(item)}."</p>
       <div class="columns">
         <label>"Amount" <input autofocus autocomplete="off" value={edit @draft.amount}/></label>
         <label>"Unit" <UnitSelect item={item} unit={edit @draft.unit}/></label>

@@ -34,7 +34,7 @@ fn stocked() -> List<Stocked> {
     rows.push(Stocked {
       id,
       name: ingredient.name,
-      pack: "{ingredient.pack.name} of {words.whole(item)}",
+      pack: words.pack_or_batch(item),
       price: ingredient.price,
       trim: ingredient.trim,
       usable: "{words.cost(cost)} {words.per(item, unit)}",
