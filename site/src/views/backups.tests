@@ -1,4 +1,4 @@
-import test_tabs { BrowserTab, css, open_tab }
+import test_tabs { BrowserTab, css, open_tab, role }
 
 with test_tabs
 
@@ -79,4 +79,54 @@ test "the question before a kitchen is replaced says that another tab can end Un
   other.click("Save")
   expect tab.is_disabled("Undo")
   expect question.contains("another tab")
+}
+
+const offer_in_menu = "Download the damaged kitchen"
+
+fn download_from_menu(tab: BrowserTab, choice: Str) -> Text {
+  before = tab.downloads().size
+  tab.click("Kitchen")
+  tab.click(role(:menuitem, choice))
+  tab.downloads()[before].text()
+}
+
+fn reprice_butter(tab: BrowserTab) {
+  tab.type("Price of Butter", "199")
+  tab.press("enter")
+}
+
+test "a kitchen that can't be read can be downloaded, and isn't mixed up with a backup" {
+  set_time_limit(120s)
+  broken = `{"Gruyère": broken`
+  tab = open_tab("/pantry")
+  tab.click("Kitchen")
+  expect tab.is_visible("Download a backup") and not tab.is_visible(offer_in_menu)
+
+  tab.store(:unsent, "kitchen", broken)
+  tab.reload()
+  tab.click(css("main .alert button"))
+  expect tab.downloads()[0].text() == broken
+  expect tab.stored(:unsent, "kitchen") == broken and tab.is_disabled("Undo")
+
+  for step in ["reprice", "reload", "empty"] {
+    match step {
+      "reprice" => reprice_butter(tab)
+      "reload" => tab.reload()
+      else => {
+        for button in ["Kitchen", "Start an empty kitchen", "Replace"] { tab.click(button) }
+      }
+    }
+
+    shown = if step == "empty" {
+      `{}`
+    } else {
+      json.encode(sample.bistro()).replace("158.40", "199.00")
+    }
+
+    expect download_from_menu(tab, offer_in_menu) == broken
+    expect download_from_menu(tab, "Download a backup") == shown
+  }
+
+  expect tab.downloads()[1..3].map(file => file.name)
+    == ["cost-of-a-plate-damaged.json", "cost-of-a-plate.json"]
 }
