@@ -1,4 +1,4 @@
-import test_tabs { BrowserTab, css, open_tab, role }
+import test_tabs { BrowserTab, css, open_tab, role, wait }
 
 with test_tabs
 
@@ -129,4 +129,50 @@ test "a kitchen that can't be read can be downloaded, and isn't mixed up with a 
 
   expect tab.downloads()[1..3].map(file => file.name)
     == ["cost-of-a-plate-damaged.json", "cost-of-a-plate.json"]
+}
+
+test "the latest damaged kitchen is downloaded unaltered, whatever came before it or since" {
+  set_time_limit(120s)
+  tab = open_tab("/pantry")
+  next = each("reprice", "restore", "reprice in another tab", "reprice with no room")
+  texts: List<Text> = each(
+    [" é\r\n\t🧀 \n"],
+    [json.encode(sample.bistro()).replace(`"item":"veal-bones"`, `"item":"gone"`)],
+    ["first", ""],
+    ["first", "second", "third", "first", "fourth"],
+  )
+  for text in texts {
+    tab.set_storage_full(false)
+    tab.store(:unsent, "kitchen", text)
+    tab.visit("/pantry")
+    expect download_from_menu(tab, offer_in_menu) == text
+
+    tab.set_storage_full(next == "reprice with no room")
+    match next {
+      "restore" => {
+        choose_backup(tab, `{}`)
+        tab.click("Replace")
+      }
+      "reprice in another tab" => reprice_butter(open_tab("/pantry"))
+      else => reprice_butter(tab)
+    }
+
+    expect download_from_menu(tab, offer_in_menu) == text
+    tab.reload()
+    expect download_from_menu(tab, offer_in_menu) == text
+  }
+}
+
+test "damage that a tab saves over without hearing of it is offered too, however often it comes" {
+  set_time_limit(120s)
+  tab = open_tab("/pantry")
+  for round in 1..=11 {
+    tab.store(:unsent, "kitchen", "damage {round}", is_heard: false)
+    tab.type("Price of Butter", "{round}")
+    tab.press("enter")
+    expect download_from_menu(tab, offer_in_menu) == "damage {round}"
+
+    // A browser starts only ten downloads a second.
+    wait(1s)
+  }
 }
