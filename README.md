@@ -11,10 +11,6 @@ It's written in Stet, whose pages are experimental. It has been tried only in Ch
 
 A host has to answer unknown paths, such as /pantry, with index.html.
 
-## Open questions for the owner
-
-1. **Should a kitchen that can't be read be offered as a download?** The page says so and shows the sample. The next change moves the old text to "kitchen.unread" in the browser's storage, where no screen reaches it. Only damage, a hand edit or another version of the page should cause this.
-
 ## Using it
 
 It opens on a sample bistro. Try these:
@@ -27,6 +23,8 @@ It opens on a sample bistro. Try these:
 The top bar has Undo and Redo, and a menu to download a backup, restore one or start an empty kitchen.
 
 Back, a link or a reload asks first if a price or a form has something unsaved. Cancel and Escape don't ask, and nor does text that's left in Add a line. If the browser can't save a change, every screen says so until it can.
+
+If the saved kitchen can't be read, the page shows the sample, with a warning that offers the damaged text as cost-of-a-plate-damaged.json, exactly as it was saved. The menu offers it too, for as long as the browser holds it. Once it's repaired, restore it as you would a backup. If this happens more than once, only the latest text is offered.
 
 ## Changing how you buy something
 
@@ -84,7 +82,7 @@ The files named here are in site/src/rules, apart from app.stet, unfolding.stet 
 - That a rewritten line can be saved again unchanged.
 - That the page gives the rules the right values: today's kitchen with its own costs, and the portions to cook as a number of batches. "Food cost" is worked out there too, as 100% less the margin.
 - Which rows Unfold all opens, the lines that a new size asks about, and the list of recipes that were rewritten.
-- The rest of what the page does: drawing, forms, saving, the warnings about unsaved work, backups, Undo, and two tabs at once, with the saves that it refuses because of them. Printing is tested by its styles, and not on paper.
+- The rest of what the page does: drawing, forms, saving, the warnings about unsaved work, backups, downloading a damaged kitchen, Undo, and two tabs at once, with the saves that it refuses because of them. Printing is tested by its styles, and not on paper.
 
 ## Where the brief is silent
 
@@ -102,6 +100,6 @@ The files named here are in site/src/rules, apart from app.stet, unfolding.stet 
 
 ## The code
 
-In site/src, rules/ has the arithmetic and its proofs, book.stet has the saved state, and views/ has the screens. The other files turn typing into values, and values into words.
+In site/src, rules/ has the arithmetic and its proofs, book.stet has the saved state, damaged.stet finds a kitchen that couldn't be read, and views/ has the screens. The other files turn typing into values, and values into words.
 
 The page uses Stet's look, icons, data table, tree view, combobox, tabs, menus, dialogs, toasts, shortcuts, uploads and undo. It leaves out extra/sortable, since a card's lines are rows of the tree, and stay in the order they were added. The plates are plain SVG, as this copy of Stet has no charts.

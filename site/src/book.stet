@@ -4,6 +4,7 @@ import locale
 import storage
 import extra/undo
 import widgets/toasts
+import ./damaged
 import ./rules/costing { Costs }
 import ./rules/items { Dish, Id, Item, Line, Pack }
 import ./rules/kitchen { Kitchen, Refusal }
@@ -62,6 +63,7 @@ pub fn step_forward() {
 }
 
 fn restore(restored: Kitchen) {
+  damaged.prepare_for_save()
   @store.set(restored)
   @last_gesture = none
   @repricing = none
@@ -75,6 +77,7 @@ fn commit(
   change: pure fn(edit Kitchen) fails Refusal | Inexact | ChangedElsewhere,
   gesture: Text? = none,
 ) -> ignorable Kitchen? {
+  damaged.prepare_for_save()
   before = @store.change(newest => {
     was = copy newest
     change(edit newest)

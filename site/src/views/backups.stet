@@ -6,7 +6,9 @@ import router
 import uploads
 import widgets/dialog
 import widgets/menus
+import widgets/toasts
 import ../book
+import ../damaged
 import ../rules/kitchen { Kitchen }
 import ../sample
 
@@ -16,6 +18,9 @@ pub view KitchenMenu() {
   <menus.Menu class="ghost icon" aria-label="Kitchen">
     view label() { <Icon name={icons.ellipsis}/> }
     <menus.MenuItem on.click={download()}>"Download a backup"</menus.MenuItem>
+    if book.is_unreadable or damaged.has_copy {
+      <menus.MenuItem on.click={download_damaged()}>"Download the damaged kitchen"</menus.MenuItem>
+    }
     <menus.MenuItem on.click={@is_restoring = true}>"Restore a backup"</menus.MenuItem>
     <menus.MenuItem on.click={start_empty()}>"Start an empty kitchen"</menus.MenuItem>
     <menus.MenuItem on.click={offer(sample.bistro(), "the sample bistro")}>
@@ -27,6 +32,13 @@ pub view KitchenMenu() {
 
 fn download() {
   Files.download(File([json.encode(book.newest_kitchen())], "cost-of-a-plate.json"))
+}
+
+pub fn download_damaged() {
+  match damaged.latest_text() {
+    some(text) => Files.download(File([text], "cost-of-a-plate-damaged.json"))
+    none => toasts.show("This browser no longer holds a damaged kitchen.", kind: :error)
+  }
 }
 
 pub fn start_empty() { offer(Kitchen.empty(), "an empty kitchen") }

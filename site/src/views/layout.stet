@@ -5,7 +5,7 @@ import widgets/dialog
 import widgets/shortcuts { Command }
 import widgets/toasts
 import ../book
-import ./backups { KitchenMenu }
+import ./backups { KitchenMenu, download_damaged }
 
 type Shortcut = undo | redo
 
@@ -58,7 +58,10 @@ pub view Layout(children: view()) {
     <main class="flow">
       if book.is_unreadable {
         <p class="alert danger" role="alert">
-          "The kitchen saved in this browser couldn't be read, so this is the sample. Restore a backup if you have one."
+          <span>
+            "The kitchen saved in this browser couldn't be read, so this is the sample. Restore a backup if you have one. "
+            <button class="link" on.click={download_damaged()}>"Download the damaged text"</button>
+          </span>
         </p>
       }
       if book.is_unsaved {
