@@ -13,7 +13,9 @@ fn as_it_is(text: Str) -> Text? { Text(text) }
 
 // The oldest comes first.
 fn keys_of_copies() -> List<Text> {
-  Storage.keys(:unsent).filter(name => name.starts_with("kitchen.unread")).sorted_by(name => (name.size, name[..]))
+  Storage.keys(:unsent)
+    .filter(name => name.starts_with("kitchen.unread"))
+    .sorted_by(name => (name.size, name[..]))
 }
 
 pub fn latest_text() -> Text? {
@@ -28,6 +30,7 @@ pub fn latest_text() -> Text? {
 // go, or one of them would be taken for the latest.
 pub fn prepare_for_save() {
   keys = keys_of_copies()
-  at = keys.find_where(name => Storage.get(:unsent, name) == Storage.get(:unsent, "kitchen")) else return
+  at = keys.find_where(name => Storage.get(:unsent, name) == Storage.get(:unsent, "kitchen"))
+    else return
   for later in keys[at + 1..] { _ = Storage.set(:unsent, later, none) }
 }
