@@ -48,6 +48,34 @@ Batches and portions stay as they are, and never ask.
 
 If another tab changes the pack or its size while you're writing a line or duplicating a recipe, a count of the old pack is refused. So is the form for any line or item that another tab has since edited or removed. Open it again.
 
+## Cloves, sprigs and ladles
+
+An ingredient or a sauce can have any number of **measures** of its own, which you state in its form. A dish has none. They go into backups and a duplicated sauce.
+
+- Each has a one-word name, a one-word plural (the name and "s", unless you give one), and a size in one of the usual units. An ingredient's is "trimmed", unless you mark it "as bought".
+- Whatever its capitals, a name or plural can't be a word that Add a line reads as a unit or a batch, that item's own pack, or another of its measures. Other packs' names are fine.
+- A count costs what that many times the size would cost as a line, but an as-bought measure has no trim added. One sized in pieces loses nothing either way. A measure is never a conversion.
+- A line reads "6 cloves", and its working starts with what that comes to. Raw purchases keep the usual units.
+
+**In Add a line,** `6 cloves garlic`, `6 cloves of garlic` and `6 garlic cloves` are added at once, if Garlic has that measure. An item's name that's typed whole wins, and so does a line that would be added at once without measures.
+
+An amount, an unknown word and the whole name of an ingredient or sauce, as in `4 sprigs thyme`, also offer to make the word a measure. The form opens with the word as its name, less a final "s" if the amount is above one, and a blank size. Saving adds the line if the word is then one of its measures, and otherwise asks how much, from blank.
+
+**When a measure changes:**
+
+- A new name or plural changes only the wording.
+- A new size, or a switch between trimmed and as bought, asks **Keep the amounts** or **Keep the counts** if any line counts it. The same size in another unit of the same kind doesn't ask.
+- Removing it rewrites its lines without a question.
+- A line is rewritten as what it held, in the unit of the old size. An as-bought weight or volume is what was left after the old trim. The notice, and the refusal of an amount that can't be kept exactly, are as for packs.
+- A save asks once at most, about packs and measures together, and the answer covers just the lines that it lists. It's one step to undo, and shows the recipes that it reached.
+- A count of a measure that another tab has since resized, switched or removed is refused.
+
+These must always hold:
+
+- A count of a measure costs exactly what the amount it holds would cost, in every recipe above it.
+- No line counts a measure that its item doesn't have, even in a restored backup.
+- Renaming, resizing, switching or removing a measure never changes how much goes into a recipe, unless you've chosen Keep the counts for that line.
+
 ## The rules
 
 ### Proved
