@@ -86,6 +86,7 @@ fn commit(
     reason: Text = match failure {
       Refusal(:looped(_)) => "It would put a recipe inside itself."
       Refusal(:missing(_)) => "It would leave a recipe without something that it uses."
+      Refusal(:missing_measure) => "A line would count a measure that isn't there."
       Refusal(:repeated_line) => "Two of its lines couldn't be told apart."
       Inexact(use) => "{use.recipe_name} uses it by the {use.pack.name}, and what that comes to has too many digits to keep exactly. Change that line first."
       ChangedElsewhere(_) => "This has changed since you opened it, perhaps in another tab."

@@ -100,7 +100,8 @@ pub fn ItemDraft.finish(self, kitchen: Kitchen, id: Id, item: Item) -> Item fail
   }
 
   match item {
-    :ingredient(_) => :ingredient(Ingredient {
+    :ingredient(bought) => :ingredient(Ingredient {
+      ..bought,
       name,
       pack: @pack,
       contents: @whole.measure(:whole),
@@ -119,7 +120,8 @@ fn ItemDraft.role(self, was: items.Role) -> items.Role {
         else fail Mistake { field: :portions, message: "Say how many portions it makes." }
       :dish(Dish { ..dish, portions })
     }
-    :sauce(_) => :sauce(Sauce { makes: @whole.measure(:whole), conversions: @conversions() })
+    :sauce(sauce) =>
+      :sauce(Sauce { ..sauce, makes: @whole.measure(:whole), conversions: @conversions() })
   }
 }
 

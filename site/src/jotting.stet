@@ -82,13 +82,13 @@ fn read_counted(typed: Str) -> Counted? {
 pub fn Jotting.quantity_of(self, item: Item) -> Quantity? {
   amount = try @amount
   match @counted {
-    some(:unit(unit)) => Quantity { amount, unit }
+    some(:unit(unit)) => Quantity { amount, unit: :standard(unit) }
     some(:pack(named)) if item is :ingredient(bought) and bought.pack == named => Quantity {
       amount,
       unit: none,
     }
     some(:batch) if item is :recipe(_) => Quantity { amount, unit: none }
-    none if is_countable(item) => Quantity { amount, unit: :piece }
+    none if is_countable(item) => Quantity { amount, unit: :standard(:piece) }
     else => none
   }
 }

@@ -63,9 +63,9 @@ test "a name that's typed whole means that item, and only what's before it is th
   three = Amount { top: 3 }
   amounts: [(Str, Quantity?)] = [
     ("", none),
-    ("3 ", Quantity { amount: three, unit: :piece }),
-    ("3 tbsp ", Quantity { amount: three, unit: :tbsp }),
-    ("3g of ", Quantity { amount: three, unit: :g }),
+    ("3 ", Quantity { amount: three, unit: :standard(:piece) }),
+    ("3 tbsp ", Quantity { amount: three, unit: :standard(:tbsp) }),
+    ("3g of ", Quantity { amount: three, unit: :standard(:g) }),
   ]
   for name in names {
     for (typed, quantity) in amounts {

@@ -2,7 +2,9 @@
 // low, so that there's something to put right.
 import text_search
 import ./rules/amount { Amount }
-import ./rules/items { Dish, Ingredient, Item, Line, Pack, Portions, Quantity, Recipe, Sauce, Trim }
+import ./rules/items {
+  Dish, Ingredient, Item, Line, LineUnit, Pack, Portions, Quantity, Recipe, Sauce, Trim,
+}
 import ./rules/kitchen { Kitchen }
 import ./rules/pricing { Margin, Price }
 import ./rules/units { Conversions, Density, Measure, Unit }
@@ -134,7 +136,8 @@ fn dish(
 }
 
 fn line(typed: Str, unit: Unit?, name: Str) -> Line {
-  Line { id: id_of(name), item: id_of(name), quantity: Quantity { amount: amount_of(typed), unit } }
+  quantity = Quantity { amount: amount_of(typed), unit: unit.map(it => LineUnit.standard(it)) }
+  Line { id: id_of(name), item: id_of(name), quantity }
 }
 
 fn measure(typed: Str, unit: Unit) -> Measure { Measure { amount: amount_of(typed), unit } }

@@ -1,14 +1,15 @@
 // Unfolds a recipe's lines into the working behind each cost, down to what's bought.
+import ./rules/amount { Amount }
 import ./rules/costing { Cost, Costs, are_right, whole_cost }
 import ./rules/fraction { Fraction }
-import ./rules/items { Item, Line, Quantity }
+import ./rules/items { Item, Line, LineUnit, Quantity }
 import ./rules/kitchen { Kitchen }
 import ./rules/meaning {
-  converts, is_line_known, lacks_conversion, true_amount, true_conversion, true_line_cost,
-  true_share, true_unit,
+  converts, has_trim_added, is_line_known, lacks_conversion, true_amount, true_converted,
+  true_line_cost, true_share, true_unit,
 }
 import ./rules/ratio { Ratio }
-import ./rules/units { Measure, Unit, small_unit }
+import ./rules/units { Unit, small_unit }
 import ./words
 
 part unfolding_meaning
@@ -157,7 +158,7 @@ fn step_row(item: Item, step: Step, id: Str, batches: Ratio?) -> Row {
 
 fn scaled(amount: Ratio?, scale: Ratio?) -> Ratio? { (try amount).times(try scale) }
 
-fn scaled_text(item: Item, amount: Ratio?, scale: Ratio?, unit: Unit?) -> Text {
+fn scaled_text(item: Item, amount: Ratio?, scale: Ratio?, unit: LineUnit?) -> Text {
   claim every a: Fraction? {
     every b: Fraction? {
       if is_exactly(amount, a) and is_exactly(scale, b) {
@@ -170,14 +171,15 @@ fn scaled_text(item: Item, amount: Ratio?, scale: Ratio?, unit: Unit?) -> Text {
   words.amount_of(item, known, unit)
 }
 
-data Step { sort: Sort = :step, amount: Ratio?, unit: Unit?, label: Text }
+data Step { sort: Sort = :step, amount: Ratio?, unit: LineUnit?, label: Text }
 
 fn steps(item: Item, line: Line, whole: Cost) -> List<Step> {
   claim are_figures(result, true_working(item, line.quantity))
 
   var found = List<Step>()
   if line.quantity.unit is some(unit) {
-    found = measuring_steps(item, line, Measure { amount: line.quantity.amount, unit })
+    found = counting_steps(item, line.quantity.amount, unit)
+      + measuring_steps(item, line.quantity.amount, unit)
   }
 
   size = "of {words.whole(item)}"
@@ -196,24 +198,49 @@ fn steps(item: Item, line: Line, whole: Cost) -> List<Step> {
   found
 }
 
+// What a count of one of the item's own measures comes to.
+fn counting_steps(item: Item, count: Amount, written: LineUnit) -> List<Step> {
+  claim are_figures(result, true_counting(item, count, written))
+
+  :own(id) = written else return []
+  own = item.measure(id)
+  (amount, unit) = in_standard_unit(item, count, written)
+  label = "as 1 {own.name} = {words.own_size(item, own)}"
+  [Step { amount, unit: :standard(unit), label }]
+}
+
+fn in_standard_unit(item: Item, amount: Amount, written: LineUnit) -> (Ratio, Unit) {
+  claim item.has_unit(written)
+  claim result.0.equals(true_standard(item, amount, written).0)
+  claim result.1 == true_standard(item, amount, written).1
+
+  match written {
+    :standard(unit) => (amount.ratio(), unit)
+    :own(id) => {
+      size = item.measure(id).size
+      (amount.ratio().times(size.amount.ratio()), size.unit)
+    }
+  }
+}
+
 // The conversion and the trim, for a line that needs them.
-fn measuring_steps(item: Item, line: Line, used: Measure) -> List<Step> {
-  proved require line.quantity == Quantity { amount: used.amount, unit: used.unit }
+fn measuring_steps(item: Item, used: Amount, written: LineUnit) -> List<Step> {
   claim are_figures(
     result,
-    if lacks_conversion(item, line.quantity) {
+    if lacks_conversion(item, Quantity { amount: used, unit: written }) {
       [Figure { amount: none, unit: none }]
     } else {
-      true_measuring(item, used)
+      true_measuring(item, used, written)
     },
   )
 
-  kinds = [used.unit.kind, item.whole().unit.kind]
+  kinds = [item.kind_of(written), item.whole().unit.kind]
   if kinds[0] == kinds[1] {
-    return trimming_steps(item, line, used.amount.ratio(), used.unit)
+    (amount, unit) = in_standard_unit(item, used, written)
+    return trimming_steps(item, written, amount, unit)
   }
 
-  converted = item.conversions().convert(used, kinds[1]) else {
+  converted = costing.converted(item, used, written) else {
     label = "by {kinds[1].name}, as no conversion from {kinds[0].name} is stated"
     return [Step { sort: :gap, amount: none, unit: none, label }]
   }
@@ -222,19 +249,17 @@ fn measuring_steps(item: Item, line: Line, used: Measure) -> List<Step> {
   amount = converted.over(unit.in_base_units())
   prove unit.kind == kinds[1]
   stated = kinds.filter_map(kind => words.conversion(item.conversions(), kind)).join(" and ")
-  [Step { amount, unit, label: "by {kinds[1].name}, as {stated}" }]
-    + trimming_steps(item, line, amount, unit)
+  [Step { amount, unit: :standard(unit), label: "by {kinds[1].name}, as {stated}" }]
+    + trimming_steps(item, written, amount, unit)
 }
 
-fn trimming_steps(item: Item, line: Line, amount: Ratio, unit: Unit) -> List<Step> {
+fn trimming_steps(item: Item, written: LineUnit, amount: Ratio, unit: Unit) -> List<Step> {
   claim every meant: Fraction {
-    if amount.equals(meant) {
-      are_figures(result, before_trim(item, line.quantity.unit, meant, unit))
-    }
+    if amount.equals(meant) { are_figures(result, before_trim(item, written, meant, unit)) }
   }
 
   :ingredient(bought) = item else return []
-  if bought.trim == 0 or not costing.is_measured_after_trim(line.quantity) { return [] }
+  if bought.trim == 0 or not costing.is_measured_after_trim(item, written) { return [] }
   label = "before {bought.trim}% is trimmed away"
-  [Step { amount: amount.over(costing.usable_part(bought)), unit, label }]
+  [Step { amount: amount.over(costing.usable_part(bought)), unit: :standard(unit), label }]
 }

@@ -1,4 +1,4 @@
-import ./rules/examples { bought, dish, kitchen_of, line, measure }
+import ./rules/examples { bought, count, dish, garlic, kitchen_of, line, measure }
 import ./sample
 
 fn unfolded(kitchen: Kitchen, id: Str) -> List<Row> {
@@ -33,4 +33,18 @@ test "Unfold all stops short of a vast tree, and what stays folded still has its
   }
 
   expect total == Ratio.whole(Int(2).pow(30))
+}
+
+test "a count's working starts with what it comes to, and is scaled in its own measure" {
+  paste = dish("paste", 4, [count(6, "clove", "garlic"), count(2, "head", "garlic")])
+  kitchen = kitchen_of([:ingredient(garlic()), paste, dish("soup", 1, [line(1, :piece, "paste")])])
+  expect every_row(unfolded(kitchen, "soup"))[2..].map(row => "{row.quantity} {row.label}") == [
+    "1.5 cloves garlic",
+    "6 g as 1 clove = 4 g",
+    "7.5 g before 20% is trimmed away",
+    "0.0075 bag of 1 kg, at $10.00 a bag",
+    "0.5 head garlic",
+    "25 g as 1 head = 50 g, as bought",
+    "0.025 bag of 1 kg, at $10.00 a bag",
+  ]
 }

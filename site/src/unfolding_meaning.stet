@@ -60,7 +60,7 @@ spec fn shows_figure(item: Item, row: Row, figure: Figure, batches: Fraction?) -
   row.cost is none and spells(item, row.quantity, product(figure.amount, batches), figure.unit)
 }
 
-spec fn spells(item: Item, text: Str, meant: Fraction?, unit: Unit?) -> Bool {
+spec fn spells(item: Item, text: Str, meant: Fraction?, unit: LineUnit?) -> Bool {
   opaque
 
   value = meant else return text == "?"
@@ -69,33 +69,54 @@ spec fn spells(item: Item, text: Str, meant: Fraction?, unit: Unit?) -> Bool {
   }
 }
 
-spec data Figure { amount: Fraction?, unit: Unit? }
+spec data Figure { amount: Fraction?, unit: LineUnit? }
 
-// The amount once it's converted, then before it's trimmed, and last as packs or batches.
+// What a count of a measure comes to, the amount once it's converted, then before it's trimmed, and
+// last as packs or batches.
 spec fn true_working(item: Item, written: Quantity) -> [Figure] {
+  unit = written.unit else return [Figure { amount: true_share(item, written), unit: none }]
+  counted = true_counting(item, written.amount, unit)
   unknown = Figure { amount: none, unit: none }
-  if lacks_conversion(item, written) { return [unknown, unknown] }
+  if lacks_conversion(item, written) { return counted + [unknown, unknown] }
   share = Figure { amount: true_share(item, written), unit: none }
-  unit = written.unit else return [share]
-  true_measuring(item, Measure { amount: written.amount, unit }) + [share]
+  counted + true_measuring(item, written.amount, unit) + [share]
 }
 
-spec fn true_measuring(item: Item, used: Measure) -> [Figure] {
-  require not lacks_conversion(item, Quantity { amount: used.amount, unit: used.unit })
+spec fn true_counting(item: Item, count: Amount, written: LineUnit) -> [Figure] {
+  if written is :standard(_) or not item.has_unit(written) { return [] }
+  (amount, unit) = true_standard(item, count, written)
+  [Figure { amount, unit: :standard(unit) }]
+}
+
+spec fn true_standard(item: Item, amount: Amount, written: LineUnit) -> (Fraction, Unit) {
+  require item.has_unit(written)
+
+  match written {
+    :standard(unit) => (true_amount(amount), unit)
+    :own(id) => {
+      size = item.measures()[id].size
+      (true_amount(amount).times(true_amount(size.amount)), size.unit)
+    }
+  }
+}
+
+spec fn true_measuring(item: Item, used: Amount, written: LineUnit) -> [Figure] {
+  require not lacks_conversion(item, Quantity { amount: used, unit: written })
 
   small = small_unit(item.whole().unit)
-  if used.unit.kind == small.kind {
-    return before_trim(item, used.unit, true_amount(used.amount), used.unit)
-  }
+  (amount, unit) = true_standard(item, used, written)
+  if unit.kind == small.kind { return before_trim(item, written, amount, unit) }
 
-  converted = true_conversion(item.conversions(), used, small.kind).over(true_unit(small))
-  [Figure { amount: converted, unit: small }] + before_trim(item, used.unit, converted, small)
+  converted = true_converted(item, used, written).over(true_unit(small))
+  [Figure { amount: converted, unit: :standard(small) }]
+    + before_trim(item, written, converted, small)
 }
 
-spec fn before_trim(item: Item, written: Unit?, amount: Fraction, unit: Unit) -> [Figure] {
+spec fn before_trim(item: Item, written: LineUnit, amount: Fraction, unit: Unit) -> [Figure] {
   :ingredient(bought) = item else return []
-  if bought.trim == 0 or written?.kind is none | some(:count) { return [] }
-  [Figure { amount: amount.over(Fraction { top: 100 - bought.trim, bottom: 100 }), unit }]
+  if bought.trim == 0 or not has_trim_added(item, written) { return [] }
+  untrimmed = amount.over(Fraction { top: 100 - bought.trim, bottom: 100 })
+  [Figure { amount: untrimmed, unit: :standard(unit) }]
 }
 
 spec fn product(amount: Fraction?, scale: Fraction?) -> Fraction? { (try amount).times(try scale) }

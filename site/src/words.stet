@@ -1,6 +1,6 @@
 // How money, amounts and units are written on the page.
 import ./rules/costing { Cost }
-import ./rules/items { Item, Quantity }
+import ./rules/items { Item, LineUnit, OwnMeasure, Quantity }
 import ./rules/pricing { Price }
 import ./rules/ratio { Ratio }
 import ./rules/units { Conversions, Kind, Measure, Unit }
@@ -57,11 +57,20 @@ pub fn quantity(item: Item, written: Quantity) -> Text {
 
 // What's in one pack or batch.
 pub fn whole(item: Item) -> Text {
-  quantity(item, Quantity { amount: item.whole().amount, unit: item.whole().unit })
+  quantity(item, Quantity { amount: item.whole().amount, unit: :standard(item.whole().unit) })
 }
 
 // As in "bag of 5 lb", or "batch of 2 cups".
 pub fn pack_or_batch(item: Item) -> Text { "{unit_of(item, none, false)} of {whole(item)}" }
+
+// As in "4 g", or "50 g, as bought".
+pub fn own_size(item: Item, own: OwnMeasure) -> Text {
+  if item is :ingredient(_) and own.is_as_bought {
+    "{measure(own.size)}, as bought"
+  } else {
+    measure(own.size)
+  }
+}
 
 // What has been stated about the weight of a volume, or of a piece.
 pub fn conversion(stated: Conversions, kind: Kind) -> Text? {
@@ -73,12 +82,17 @@ pub fn conversion(stated: Conversions, kind: Kind) -> Text? {
 }
 
 // An amount that was worked out, and not typed.
-pub fn amount_of(item: Item, amount: Ratio, unit: Unit?) -> Text {
+pub fn amount_of(item: Item, amount: Ratio, unit: LineUnit?) -> Text {
   "{number(amount)} {unit_of(item, unit, is_plural(amount))}"
 }
 
-pub fn unit_of(item: Item, unit: Unit?, plural: Bool) -> Text {
-  if unit is some(named) {
+pub fn unit_of(item: Item, unit: LineUnit?, plural: Bool) -> Text {
+  if unit is some(:own(id)) {
+    own = item.measure(id)
+    return if plural { own.plural_name() } else { own.name }
+  }
+
+  if unit is some(:standard(named)) {
     if named == :piece and item.dish() is not none {
       return if plural { "portions" } else { "portion" }
     }
@@ -92,7 +106,7 @@ pub fn unit_of(item: Item, unit: Unit?, plural: Bool) -> Text {
   }
 }
 
-pub fn per(item: Item, unit: Unit) -> Text { "per {unit_of(item, unit, false)}" }
+pub fn per(item: Item, unit: Unit) -> Text { "per {unit_of(item, :standard(unit), false)}" }
 
 fn unit_name(unit: Unit, plural: Bool) -> Text {
   if unit is :cup | :piece and plural { "{unit.label}s" } else { unit.label }

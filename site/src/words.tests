@@ -23,8 +23,8 @@ test "a unit is named for what it counts" {
   leeks = Item.ingredient(examples.bought("leeks", examples.measure(1, :kg), none))
   pie = examples.dish("pie", 6, [])
   expect amount_of(leeks, Ratio.whole(2), none) == "2 cases"
-  expect amount_of(leeks, Ratio.whole(2), :piece) == "2 pieces"
-  expect amount_of(leeks, Ratio(3, 2), :cup) == "1.5 cups"
+  expect amount_of(leeks, Ratio.whole(2), :standard(:piece)) == "2 pieces"
+  expect amount_of(leeks, Ratio(3, 2), :standard(:cup)) == "1.5 cups"
   expect amount_of(pie, Ratio(1, 2), none) == "0.5 batch"
-  expect amount_of(pie, Ratio.whole(2), :piece) == "2 portions"
+  expect amount_of(pie, Ratio.whole(2), :standard(:piece)) == "2 portions"
 }

@@ -1,11 +1,12 @@
 // What a pack, a line and a batch cost.
-import ./items { Id, Ingredient, Item, Line, Quantity }
+import ./amount { Amount }
+import ./items { Id, Ingredient, Item, Line, LineUnit, Quantity }
 import ./kitchen { Kitchen }
 import ./pricing
 import ./ratio { Ratio }
 import ./meaning {
   are_first_lines_known, cost_of_first_lines, is_fully_known, is_line_known, lacks_conversion,
-  true_cost, true_line_cost, true_share,
+  true_converted, true_cost, true_line_cost, true_share,
 }
 import ./units { Measure }
 
@@ -26,8 +27,9 @@ pub fn Cost.times(self, share: Ratio) -> Cost {
 }
 
 // A cook weighs or spoons what's left after trimming, but counts onions and bunches as they come.
-pub fn is_measured_after_trim(quantity: Quantity) -> Bool {
-  quantity.unit is some(unit) and unit.kind != :count
+pub fn is_measured_after_trim(item: Item, unit: LineUnit) -> Bool {
+  if unit is :own(id) and item.measure(id).is_as_bought { return false }
+  item.kind_of(unit) != :count
 }
 
 pub fn usable_part(ingredient: Ingredient) -> Ratio {
@@ -43,13 +45,24 @@ pub fn share_of(item: Item, quantity: Quantity) -> Ratio? {
 
   unit = quantity.unit else return quantity.amount.ratio()
   whole = item.whole()
-  needed =
-    try item.conversions().convert(Measure { amount: quantity.amount, unit }, whole.unit.kind)
+  needed = try converted(item, quantity.amount, unit)
   share = needed.over(whole.in_base_units())
-  if item is :ingredient(ingredient) and is_measured_after_trim(quantity) {
+  if item is :ingredient(ingredient) and is_measured_after_trim(item, unit) {
     share.over(usable_part(ingredient))
   } else {
     share
+  }
+}
+
+// In grams, milliliters or pieces, whichever the item is bought or made by.
+pub fn converted(item: Item, amount: Amount, unit: LineUnit) -> Ratio? {
+  claim (result is none) == lacks_conversion(item, Quantity { amount, unit })
+  claim if result is some(needed) { needed.equals(true_converted(item, amount, unit)) }
+
+  (stated, to) = (item.conversions(), item.whole().unit.kind)
+  match unit {
+    :standard(standard) => stated.convert(Measure { amount, unit: standard }, to)
+    :own(id) => amount.ratio().times(try stated.convert(item.measure(id).size, to))
   }
 }
 

@@ -1,5 +1,5 @@
-import ./examples { bought, dish, kitchen_of, line, measure, sauce }
-import ./items { Line }
+import ./examples { bought, count, dish, garlic, kitchen_of, line, measure, measures, sauce }
+import ./items { Line, OwnMeasure }
 import ./units { Conversions, Density }
 
 fn cents(count: Int) -> Cost { Cost { known: Ratio(count, 100), is_complete: true } }
@@ -68,4 +68,32 @@ test "sauces that share sauces aren't costed over and over" {
   }
 
   expect cost_of([line(1, none, "40")], all) == cents(2000 * Int(2).pow(40))
+}
+
+test "a trimmed measure has the trim added, and one that's as bought doesn't" {
+  expect cost_of([count(6, "clove", "garlic")], [:ingredient(garlic())]) == cents(30)
+  expect cost_of([count(2, "head", "garlic")], [:ingredient(garlic())]) == cents(100)
+}
+
+test "a measure in pieces loses nothing either way, and one in cups is converted" {
+  :ingredient(plain) = onions() else panic("they're bought")
+  is_as_bought = each(false, true)
+  measured = Item.ingredient(Ingredient {
+    ..plain,
+    measures: measures([
+      OwnMeasure { name: "net", size: measure(3, :piece), is_as_bought },
+      OwnMeasure { name: "scoop", size: measure(2, :cup), is_as_bought },
+    ]),
+  })
+
+  expect cost_of([count(2, "net", "onions")], [measured]) == cents(300)
+  expect cost_of([count(2, "scoop", "onions")], [measured])
+    == cents(if is_as_bought { 128 } else { 160 })
+}
+
+test "a measure is never a conversion" {
+  spoon = OwnMeasure { name: "spoon", size: measure(1, :tsp) }
+  minced = Item.ingredient(Ingredient { ..garlic(), measures: measures([spoon]) })
+  expect cost_of([count(1, "spoon", "garlic")], [minced]) == at_least(0)
+  expect cost_of([line(1, :piece, "garlic")], [:ingredient(garlic())]) == at_least(0)
 }

@@ -1,6 +1,9 @@
 // Short ways for tests to write ingredients and recipes.
 import ./amount { Amount }
-import ./items { Dish, Ingredient, Item, Line, Portions, Quantity, Recipe, Sauce }
+import ./items {
+  Dish, Ingredient, Item, Line, LineUnit, OwnMeasure, OwnMeasures, Portions, Quantity, Recipe,
+  Sauce,
+}
 import ./kitchen { Kitchen }
 import ./pricing { Price }
 import ./units { Measure, Unit }
@@ -8,7 +11,32 @@ import ./units { Measure, Unit }
 pub fn measure(top: Int, unit: Unit) -> Measure { Measure { amount: Amount { top }, unit } }
 
 pub fn line(top: Int, unit: Unit?, item: Str) -> Line {
-  Line { id: item, item, quantity: Quantity { amount: Amount { top }, unit } }
+  quantity = Quantity { amount: Amount { top }, unit: unit.map(it => LineUnit.standard(it)) }
+  Line { id: item, item, quantity }
+}
+
+// A line that counts one of the item's own measures.
+pub fn count(top: Int, own: Str, item: Str) -> Line {
+  Line { id: own, item, quantity: Quantity { amount: Amount { top }, unit: :own(own) } }
+}
+
+// Each measure's name is its id too.
+pub fn measures(all: [OwnMeasure]) -> OwnMeasures { Map.of(all, own => (own.name, own)) }
+
+// A bag of 1 kg at $10, with 20% trim, that has a trimmed clove of 4 g and a head of 50 g as
+// bought.
+pub fn garlic() -> Ingredient {
+  Ingredient {
+    name: "garlic",
+    pack: :bag,
+    contents: measure(1, :kg),
+    price: 10.00,
+    trim: 20,
+    measures: measures([
+      OwnMeasure { name: "clove", size: measure(4, :g) },
+      OwnMeasure { name: "head", size: measure(50, :g), is_as_bought: true },
+    ]),
+  }
 }
 
 pub fn bought(name: Str, contents: Measure, price: Price?) -> Ingredient {

@@ -2,7 +2,7 @@
 import json { Json }
 import ./amount { Amount }
 import ./pricing { Margin, Price, Rounding }
-import ./units { Conversions, Measure, Unit }
+import ./units { Conversions, Kind, Measure, Unit }
 
 pub type Id = Text
 
@@ -24,6 +24,15 @@ pub table Pack | plural: Str {
 // The percent of a purchase that's thrown away, as peel, bone or stalk.
 pub type Trim = Int where 0 <= it <= 99
 
+// A cook's own word for an amount of one item, such as a clove or a ladle. Its size is taken after
+// trimming, unless it's as bought.
+pub data OwnMeasure { name: Text, plural: Text? = none, size: Measure, is_as_bought: Bool = false }
+
+// Each has an id, so that a new name changes no line.
+pub type OwnMeasures = Map<Id, OwnMeasure>
+
+pub fn OwnMeasure.plural_name(self) -> Text { @plural else "{@name}s" }
+
 pub data Ingredient {
   name: Text,
   pack: Pack,
@@ -31,10 +40,31 @@ pub data Ingredient {
   price: Price?,
   trim: Trim = 0,
   conversions: Conversions = Conversions {},
+  measures: OwnMeasures = Map(),
+}
+
+pub type LineUnit = standard(Unit) | own(Id)
+
+// A standard unit is saved as it was before there were measures. A page from those days refuses
+// the other case, and so can't take 6 cloves for 6 bags.
+pub LineUnit is Shown {
+  fn text(self) -> Text {
+    match self {
+      :standard(unit) => unit.name
+      :own(id) => "measure:{id}"
+    }
+  }
+}
+
+pub LineUnit is FromText {
+  fn read(text: Str) -> LineUnit? {
+    if text.strip_prefix("measure:") is some(id) { return :own(id) }
+    :standard(try Unit.from_name(text))
+  }
 }
 
 // With no unit, it counts whole packs of an ingredient, or whole batches of a recipe.
-pub data Quantity { amount: Amount, unit: Unit? }
+pub data Quantity { amount: Amount, unit: LineUnit? }
 
 pub data Line { key id: Text, item: Id, quantity: Quantity }
 
@@ -52,7 +82,11 @@ pub data Dish {
 }
 
 // Anything that's made in house to go into other recipes, so a stock or a dough is one too.
-pub data Sauce { makes: Measure, conversions: Conversions = Conversions {} }
+pub data Sauce {
+  makes: Measure,
+  conversions: Conversions = Conversions {},
+  measures: OwnMeasures = Map(),
+}
 
 pub type Role = dish(Dish) | sauce(Sauce)
 pub Role is Json { tag = :member("type") }
@@ -109,5 +143,40 @@ pub fn Item.conversions(self) -> Conversions {
   match self {
     :ingredient(ingredient) => ingredient.conversions
     :recipe(recipe) => if recipe.role is :sauce(sauce) { sauce.conversions } else { Conversions {} }
+  }
+}
+
+const no_measures: OwnMeasures = Map()
+
+pub fn Item.measures(self) -> read OwnMeasures {
+  claim if self is :ingredient(ingredient) { identical(result, ingredient.measures) }
+  claim if self is :recipe(recipe) and recipe.role is :sauce(sauce) {
+    identical(result, sauce.measures)
+  }
+
+  claim if self is :recipe(recipe) and recipe.role is :dish(_) { result.size == 0 }
+
+  match self {
+    :ingredient(ingredient) => ingredient.measures
+    :recipe(recipe) => if recipe.role is :sauce(sauce) { sauce.measures } else { no_measures }
+  }
+}
+
+// A line for this item could be in that unit.
+pub fn Item.has_unit(self, unit: LineUnit?) -> Bool {
+  if unit is some(:own(id)) { @measures().has(id) } else { true }
+}
+
+// For an id that's one of this item's measures, as a line's is.
+pub fn Item.measure(self, id: Str) -> read OwnMeasure {
+  claim @measures().get(id) == result
+
+  @measures().get(id) else panic("the item has no such measure")
+}
+
+pub fn Item.kind_of(self, unit: LineUnit) -> Kind {
+  match unit {
+    :standard(standard) => standard.kind
+    :own(id) => @measure(id).size.unit.kind
   }
 }

@@ -8,13 +8,15 @@ part kitchen_changes
 pub type Items = Map<Id, Item>
 
 // A loop lists the recipes on the way from one back to itself, with that one at both ends.
-pub type Refusal = looped(List<Id>) | missing(Id) | repeated_line
+pub type Refusal = looped(List<Id>) | missing(Id) | repeated_line | missing_measure
 
 // Whatever a recipe uses exists, and ranks below it. Ranks can't fall for ever, so there's no loop.
 pub type Kitchen { pub readonly items: Items, ranks: Map<Id, Size> }
   claim every id, _ in @items { @ranks.has(id) }
   claim are_ranked(@items, @ranks) and are_in_order(@ranks)
   claim every _, item in @items { has_distinct_lines(item) }
+  // No line counts a measure that its item doesn't have.
+  claim every _, item in @items { has_its_measures(@items, item) }
   // Buying something in another pack or size never changes how much of it goes into any recipe,
   // unless the cook has chosen to keep the counts.
   claim every method except [put_keeping_counts] { keeps_amounts((old self).items, @items) }
@@ -35,6 +37,14 @@ spec fn are_in_order(ranks: Map<Id, Size>) -> Bool {
 spec fn has_distinct_lines(item: Item) -> Bool {
   every later in 0..item.lines().size {
     every earlier in 0..later { item.lines()[earlier].id != item.lines()[later].id }
+  }
+}
+
+spec fn has_its_measures(items: Items, recipe: Item) -> Bool {
+  every line in recipe.lines() {
+    if line.quantity.unit is some(:own(id)) and items.get(line.item) is some(used) {
+      used.measures().has(id)
+    }
   }
 }
 
@@ -91,6 +101,9 @@ pub fn Kitchen.from_items(take items: Items) -> Kitchen {
   }
 
   claim (fails :repeated_line) == any _, item in items { not has_distinct_lines(item) }
+  claim if fails :missing_measure {
+    any _, item in items { not has_its_measures(items, item) }
+  }
 
   if items.any((_, item) => repeats_a_line(item)) { fail Refusal.repeated_line }
   var ranks = Map<Id, Size>()
@@ -98,6 +111,7 @@ pub fn Kitchen.from_items(take items: Items) -> Kitchen {
     if not ranks.has(id) { add_ranks(items, id, item, [id], edit ranks) }
   }
 
+  if items.any((_, item) => counts_a_missing_measure(items, item)) { fail Refusal.missing_measure }
   Kitchen { items, ranks }
 }
 
@@ -112,6 +126,7 @@ fn add_ranks(items: Items, id: Id, item: Item, path: [Id], edit ranks: Map<Id, S
   claim every above in path { above == id or not ranks.has(above) }
   claim if succeeds { ranks.has(id) }
   claim never fails :repeated_line
+  claim never fails :missing_measure
   claim if fails :looped(chain) { is_loop(items, chain) }
   claim if fails :missing(used) {
     not items.has(used) and any user: Id { has_line_for(items, user, used) }
@@ -341,4 +356,12 @@ fn repeats_a_line(item: Item) -> Bool {
   claim result == not has_distinct_lines(item)
 
   Set.of(item.lines().map(line => line.id)).size < item.lines().size
+}
+
+fn counts_a_missing_measure(items: Items, recipe: Item) -> Bool {
+  claim result == not has_its_measures(items, recipe)
+
+  recipe.lines().any(line => {
+    items.get(line.item) is some(used) and not used.has_unit(line.quantity.unit)
+  })
 }

@@ -1,8 +1,8 @@
 import json
 import ./amount { Amount }
-import ./examples { bought, dish, kitchen_of, line, measure, sauce }
+import ./examples { bought, count, dish, garlic, kitchen_of, line, measure, sauce }
 import ./items { Dish, Ingredient, Line, Quantity, Recipe }
-import ./units { Conversions, Density }
+import ./units { Conversions, Density, Unit }
 
 fn using(name: Str, used: [Text]) -> Item { dish(name, 1, used.map(id => line(1, none, id))) }
 
@@ -112,4 +112,24 @@ test "a recipe whose lines can't be told apart doesn't cost the cook her whole k
   recipe = Recipe { name: "a", role: :dish(Dish { portions: 1 }), lines: twice }
   expect kitchen.put("a", :recipe(recipe)) fails :repeated_line
   expect json.try_decode<Kitchen>(json.encode(kitchen)) == kitchen
+}
+
+test "a line that was saved before there were measures keeps its unit, and is saved the same way" {
+  names = "g kg oz lb tsp tbsp fl_oz cup pint quart gallon ml liter piece dozen".words().list()
+  for at, unit in Unit.all {
+    saved = `{"amount":{"top":3,"bottom":1},"unit":"?"}`.replace("?", names[at])
+    kitchen = kitchen_of([using("b", []), dish("a", 1, [line(3, unit, "b")])])
+    expect json.encode(kitchen).contains(saved)
+    expect json.try_decode<Kitchen>(json.encode(kitchen)) == kitchen
+  }
+}
+
+test "no line can count a measure that its item doesn't have, even in a file" {
+  var kitchen = kitchen_of([:ingredient(garlic()), dish("soup", 1, [count(6, "clove", "garlic")])])
+  expect kitchen.put("a", dish("a", 1, [count(1, "sprig", "garlic")])) fails :missing_measure
+  expect kitchen.put("a", dish("a", 1, [count(1, "clove", "soup")])) fails :missing_measure
+
+  saved = json.encode(kitchen)
+  expect json.try_decode<Kitchen>(saved) == kitchen
+  expect json.try_decode<Kitchen>(saved.replace(`"clove":`, `"other":`)) is none
 }

@@ -2,7 +2,7 @@
 // remembers nothing on the way. None of this runs, and costing.stet is proved to agree with it.
 import ./amount { Amount }
 import ./fraction { Fraction }
-import ./items { Id, Ingredient, Item, Line, Quantity }
+import ./items { Id, Ingredient, Item, Line, LineUnit, Quantity }
 import ./kitchen { Items, Kitchen }
 import ./units { Conversions, Kind, Measure, Unit }
 
@@ -87,13 +87,36 @@ pub spec fn true_share(item: Item, quantity: Quantity) -> Fraction {
   claim result.top > 0
 
   unit = quantity.unit else return true_amount(quantity.amount)
-  measure = Measure { amount: quantity.amount, unit }
-  untrimmed = true_conversion(item.conversions(), measure, item.whole().unit.kind)
-    .over(true_size(item.whole()))
-  if item is :ingredient(ingredient) and unit.kind is :weight | :volume {
+  untrimmed = true_converted(item, quantity.amount, unit).over(true_size(item.whole()))
+  if item is :ingredient(ingredient) and has_trim_added(item, unit) {
     untrimmed.over(Fraction { top: 100 - ingredient.trim, bottom: 100 })
   } else {
     untrimmed
+  }
+}
+
+pub spec fn has_trim_added(item: Item, unit: LineUnit) -> Bool {
+  true_kind(item, unit) is some(:weight | :volume)
+    and not (unit is :own(id) and item.measures()[id].is_as_bought)
+}
+
+// It's none for a measure that the item doesn't have, which no line in a kitchen counts.
+pub spec fn true_kind(item: Item, unit: LineUnit) -> Kind? {
+  match unit {
+    :standard(standard) => standard.kind
+    :own(id) => (try item.measures().get(id)).size.unit.kind
+  }
+}
+
+// A count of a measure is that many times its size, which is converted as any line would be.
+pub spec fn true_converted(item: Item, amount: Amount, unit: LineUnit) -> Fraction {
+  require not lacks_conversion(item, Quantity { amount, unit })
+  claim result.top > 0
+
+  (stated, to) = (item.conversions(), item.whole().unit.kind)
+  match unit {
+    :standard(standard) => true_conversion(stated, Measure { amount, unit: standard }, to)
+    :own(id) => true_amount(amount).times(true_conversion(stated, item.measures()[id].size, to))
   }
 }
 
@@ -166,9 +189,9 @@ pub spec fn is_filled_in(item: Item) -> Bool {
 pub spec fn lacks_conversion(item: Item, quantity: Quantity) -> Bool {
   bought_by = item.whole().unit.kind
   stated = item.conversions()
-  quantity.unit is some(unit)
-    and unit.kind != bought_by
-    and not (stated.can_weigh(unit.kind) and stated.can_weigh(bought_by))
+  unit = quantity.unit else return false
+  kind = true_kind(item, unit) else return true
+  kind != bought_by and not (stated.can_weigh(kind) and stated.can_weigh(bought_by))
 }
 
 pub spec fn is_repacked(before: Item?, after: Item) -> Bool {
@@ -267,7 +290,8 @@ pub spec fn is_as_much(
   kind = was.contents.unit.kind
   went_in = true_amount(packs).times(true_yield(was, kind))
   match quantity.unit {
-    some(unit) =>
+    some(:own(_)) => false
+    some(:standard(unit)) =>
       unit.kind == kind and true_size(Measure { amount: quantity.amount, unit }).equals(went_in)
     none => can_measure(now, kind)
       and true_amount(quantity.amount).times(true_yield(now, kind)).equals(went_in)

@@ -5,7 +5,7 @@ import ./items { Id, Ingredient, Line }
 import ./kitchen { Kitchen, has_line_for, is_chain }
 import ./meaning {
   are_first_lines_known, cents_paid, converts, cost_of_first_lines, is_filled_in, is_fully_known,
-  is_line_known, true_line_cost, lacks_conversion, true_cost, true_share,
+  is_line_known, true_line_cost, lacks_conversion, true_cost, true_kind, true_share,
 }
 
 // No dish keeps its old cost after a price in it has gone up. Swap the kitchens for a price cut.
@@ -86,7 +86,8 @@ spec fn needs_a_guess(kitchen: Kitchen, id: Id) -> Bool {
     used = kitchen.items[line.item]
     line.quantity.unit is some(unit)
       and used.conversions().density is none
-      and (unit.kind, used.whole().unit.kind) is (:volume, :weight) | (:weight, :volume)
+      and true_kind(used, unit) is some(kind)
+      and (kind, used.whole().unit.kind) is (:volume, :weight) | (:weight, :volume)
   }
 }
 

@@ -105,7 +105,7 @@ pub spec fn is_spelled_out(before: Item, after: Item, id: Id, was: Ingredient) -
     and after.lines().size == before.lines().size
     and every at, line in before.lines() {
       if line.item == id and line.quantity.unit is none {
-        after.lines()[at].quantity.unit == was.contents.unit
+        after.lines()[at].quantity.unit == :standard(was.contents.unit)
       }
     }
 }
@@ -128,7 +128,7 @@ fn spell_out_in(item: Item, id: Id, was: Ingredient) -> Item {
 
 // What that many packs put into a recipe. Returns none if no line could say it exactly.
 pub fn held_in(packs: Amount, bought: Ingredient) -> Quantity? {
-  claim if result is some(held) { held.unit == bought.contents.unit }
+  claim if result is some(held) { held.unit == :standard(bought.contents.unit) }
   claim if result is some(held) {
     every now: Ingredient { is_as_much(packs, bought, held, now) }
   }
@@ -139,7 +139,7 @@ pub fn held_in(packs: Amount, bought: Ingredient) -> Quantity? {
   spec whole = true_amount(packs).times(true_amount(bought.contents.amount))
   spec left = whole.times(part_kept(bought, unit.kind))
   proof fraction.equal_products(true_amount(amount), true_unit(unit), left, true_unit(unit))
-  Quantity { amount, unit }
+  Quantity { amount, unit: :standard(unit) }
 }
 
 // It's in the unit of the pack's size, and after trimming.

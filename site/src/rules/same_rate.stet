@@ -142,7 +142,7 @@ proof fn a_measure_buys_as_much(was: Ingredient, now: Ingredient, quantity: Quan
     .times(new_size(was, now))
     .equals(true_share(:ingredient(was), quantity).times(true_size(was.contents)))
 
-  unit = quantity.unit else return
+  some(:standard(unit)) = quantity.unit else return
   measure = Measure { amount: quantity.amount, unit }
   packs =
     true_conversion(now.conversions, measure, now.contents.unit.kind).over(true_size(now.contents))

@@ -89,12 +89,14 @@ pub fn unit_cost(item: Item, whole: Cost) -> (Cost, Unit) {
   }
 
   unit = handy_unit(item.whole().unit)
-  share = costing.share_of(item, Quantity { amount: Amount { top: 1 }, unit })
+  share = costing.share_of(item, Quantity { amount: Amount { top: 1 }, unit: :standard(unit) })
     else panic("units of one kind always convert")
   (whole.times(share), unit)
 }
 
-spec fn one_of(unit: Unit) -> Quantity { Quantity { amount: Amount { top: 1 }, unit } }
+spec fn one_of(unit: Unit) -> Quantity {
+  Quantity { amount: Amount { top: 1 }, unit: :standard(unit) }
+}
 
 table handy_unit(unit: Unit) -> Unit {
   :g or :kg        => :kg

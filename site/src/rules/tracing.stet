@@ -7,7 +7,7 @@ import ./kitchen {
 }
 import ./meaning {
   cents_paid, converts, cost_of_first_lines, is_bought, is_in_doubt, packs_in_first_lines,
-  true_cost, true_packs, true_share, is_filled_in, is_fully_known, lacks_conversion,
+  true_cost, true_kind, true_packs, true_share, is_filled_in, is_fully_known, lacks_conversion,
 }
 import ./promises
 import ./ratio { Ratio }
@@ -80,7 +80,7 @@ fn missing_conversions(used: Item, line: Line) -> List<Lack> {
   }
 
   unit = line.quantity.unit else return []
-  kinds = [unit.kind, used.whole().unit.kind]
+  kinds = [used.kind_of(unit), used.whole().unit.kind]
   if kinds[0] == kinds[1] { return [] }
   if used.dish() is not none { return [:not_by_portion] }
 
@@ -109,7 +109,8 @@ spec fn line_has_gap(kitchen: Kitchen, line: Line, gap: Gap) -> Bool {
 
 spec fn stops_conversion(lack: Lack, used: Item, quantity: Quantity) -> Bool {
   unit = quantity.unit else return false
-  (from, to) = (unit.kind, used.whole().unit.kind)
+  from = true_kind(used, unit) else return false
+  to = used.whole().unit.kind
   is_dish = used is :recipe(recipe) and recipe.role is :dish(_)
   from != to and match lack {
     :not_by_portion => is_dish

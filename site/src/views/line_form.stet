@@ -4,17 +4,17 @@ import ../book
 import ../drafts
 import ../rules/amount { Amount }
 import ../rules/costing
-import ../rules/items { Id, Item, Line, Quantity }
+import ../rules/items { Id, Item, Line, LineUnit, Quantity }
 import ../rules/units { Kind, Unit }
 import ../words
 import ./unsaved { AskBeforeLeaving }
 
 // It starts blank or from a saved line, so no screen can put a number beside a unit that it
 // guessed.
-pub type LineDraft { pub readonly id: Text, item: Id, amount: Text, unit: Unit? }
+pub type LineDraft { pub readonly id: Text, item: Id, amount: Text, unit: LineUnit? }
 
 pub fn LineDraft.blank(id: Text, item: Id, unit: Unit) -> LineDraft {
-  LineDraft { id, item, amount: "", unit }
+  LineDraft { id, item, amount: "", unit: :standard(unit) }
 }
 
 pub fn LineDraft.from(line: Line) -> LineDraft {
@@ -95,13 +95,13 @@ fn preview(item: Item, line: Line) -> Text {
   "That comes to {words.cost(costing.line_cost(book.kitchen, book.costs, line))}"
 }
 
-view UnitSelect(item: Item, edit unit: Unit?) {
+view UnitSelect(item: Item, edit unit: LineUnit?) {
   <select value={edit @unit}>
     <option value="">{words.unit_of(item, none, false)}</option>
     for kind in Kind.all {
       <optgroup label="By {kind.name}">
         for choice in Unit.all if choice.kind == kind {
-          <option value={choice.name}>{words.unit_of(item, choice, false)}</option>
+          <option value={choice.name}>{words.unit_of(item, :standard(choice), false)}</option>
         }
       </optgroup>
     }

@@ -41,6 +41,10 @@ fn held(packs: Quantity, bought: Ingredient) -> Text {
   item = Item.ingredient(bought)
   match repacking.held_in(packs.amount, bought) {
     some(exact) => words.quantity(item, exact)
-    none => words.amount_of(item, repacking.total_in(packs.amount, bought), bought.contents.unit)
+    none => words.amount_of(
+      item,
+      repacking.total_in(packs.amount, bought),
+      :standard(bought.contents.unit),
+    )
   }
 }

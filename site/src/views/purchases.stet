@@ -21,7 +21,7 @@ fn purchase(id: Id, need: Need) -> Purchase {
   Purchase {
     id,
     name: item.title(),
-    amount: hedged(words.amount_of(item, order.untrimmed, order.unit), need),
+    amount: hedged(words.amount_of(item, order.untrimmed, :standard(order.unit)), need),
     order: hedged(words.amount_of(item, order.packs, none), need),
     cost: words.cost(order.cost),
     dollars: order.cost.known.to_float(),
