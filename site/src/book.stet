@@ -6,11 +6,12 @@ import extra/undo
 import widgets/toasts
 import ./damaged
 import ./rules/costing { Costs }
-import ./rules/items { Dish, Id, Item, Line, Pack }
+import ./rules/items { Dish, Id, Item, Line }
 import ./rules/kitchen { Kitchen, Refusal }
 import ./rules/pricing { Price }
-import ./rules/repacking { Inexact }
+import ./rules/repacking { Inexact, Use }
 import ./sample
+import ./words
 
 live store =
   storage.slot("kitchen", sample.bistro(), area: :unsent, on.outside_change: forget_history())
@@ -88,7 +89,7 @@ fn commit(
       Refusal(:missing(_)) => "It would leave a recipe without something that it uses."
       Refusal(:missing_measure) => "A line would count a measure that isn't there."
       Refusal(:repeated_line) => "Two of its lines couldn't be told apart."
-      Inexact(use) => "{use.recipe_name} uses it by the {use.pack.name}, and what that comes to has too many digits to keep exactly. Change that line first."
+      Inexact(use) => "{use.recipe_name} uses it by the {use.counted}, and what that comes to has too many digits to keep exactly. Change that line first."
       ChangedElsewhere(_) => "This has changed since you opened it, perhaps in another tab."
     }
 
@@ -118,32 +119,30 @@ pub fn change_dish(id: Id, change: pure fn(edit Dish), gesture: Text? = none) {
   }, gesture: gesture)
 }
 
+// Another tab has changed the pack or the measure that the line counts.
+fn is_outdated(line: Line, seen: Kitchen, newest: Kitchen) -> Bool {
+  seen.items.get(line.item) is some(was)
+    and newest.items.get(line.item) is some(now)
+    and repacking.fate_of(was, now, line.quantity.unit) != :stays
+}
+
 // "1 bottle" mustn't be saved as a case or a bigger bottle that the cook hasn't seen.
-fn check_packs(lines: [Line], seen: Kitchen, newest: Kitchen) {
-  for line in lines {
-    if line.quantity.unit is none
-        and seen.items.get(line.item) is some(:ingredient(was))
-        and newest.items.get(line.item) is some(:ingredient(now))
-        and repacking.outdates_counts(was, now) {
-      fail ChangedElsewhere {}
-    }
-  }
+fn check_counts(lines: [Line], seen: Kitchen, newest: Kitchen) {
+  if lines.any(line => is_outdated(line, seen, newest)) { fail ChangedElsewhere {} }
 }
 
 fn find_line(within: Kitchen, id: Id, line_id: Str) -> Line? {
   (try within.items.get(id)).lines().first_where(line => line.id == line_id)
 }
 
-// A line that was only rewritten for a new pack still has as much as the cook saw.
+// A line that was only rewritten for a new pack or measure still has as much as the cook saw.
 fn is_line_as_seen(id: Id, line_id: Str, seen: Kitchen, newest: Kitchen) -> Bool {
   (was, now) = (find_line(seen, id, line_id), find_line(newest, id, line_id))
   if now == was { return true }
 
   was is some(counted)
-    and counted.quantity.unit is none
-    and seen.item(counted.item) is :ingredient(bought)
     and now is some(rewritten)
-    and repacking.held_in(counted.quantity.amount, bought) == rewritten.quantity
+    and repacking.spelled_out(counted.quantity, seen.item(counted.item)) == rewritten.quantity
 }
 
 // Adds a line to a recipe, or replaces the one that has its id. `seen` is the kitchen as it was
@@ -151,7 +150,7 @@ fn is_line_as_seen(id: Id, line_id: Str, seen: Kitchen, newest: Kitchen) -> Bool
 pub fn put_line(id: Id, line: Line, seen: Kitchen) -> Bool {
   commit(newest => {
     if not is_line_as_seen(id, line.id, seen, newest) { fail ChangedElsewhere {} }
-    check_packs([line], seen, newest)
+    check_counts([line], seen, newest)
     var item = copy (newest.items.get(id) else fail ChangedElsewhere {})
     :recipe(recipe) = edit item else return
     match recipe.lines.find_where(other => other.id == line.id) {
@@ -178,51 +177,49 @@ pub fn set_price(id: Id, price: Price?) {
   if is_saved { note_repricing(id, costs_before) }
 }
 
-// What the lines that count a pack keep, when it changes size.
-pub type Keep = amounts | counts
-
 pub type Outcome = saved | refused | needs_answer
 
 // `was` is the item as the form found it, or none for a new one. After :needs_answer nothing has
-// changed, so ask the cook what to keep, and call this again.
-pub fn save(id: Id, was: Item?, item: Item, keep: Keep? = none) -> Outcome {
+// changed, so ask the cook, and call this again with the lines whose counts are to be kept.
+pub fn save(id: Id, was: Item?, item: Item, kept: Set<Use>? = none) -> Outcome {
   // This comes before the store is read again, since it has to be what the cook saw.
   seen = copy @kitchen
   costs_before = newest_costs()
 
   // A form that's out of date is refused below, so there's no point in asking.
-  if keep is none
-      and @kitchen.items.get(id) == was
-      and repacking.needs_answer(@kitchen.items, id, item) {
+  if kept is none
+      and was is some(found)
+      and @kitchen.items.get(id) == found
+      and not repacking.questioned(@kitchen.items, id, found, item).is_empty() {
     return :needs_answer
   }
 
   before = commit(newest => {
     if newest.items.get(id) != was { fail ChangedElsewhere {} }
-    check_packs(item.lines(), seen, newest)
-    if keep == :counts and repacking.needs_answer(newest.items, id, item) {
-      newest.put_keeping_counts(id, item)
-    } else {
-      newest.put(id, item)
-    }
+    check_counts(item.lines(), seen, newest)
+    newest.put_keeping_counts(id, item, kept else Set())
   }) else return :refused
 
-  if was is some(:ingredient(bought)) {
-    note_repricing(id, costs_before)
-    name_rewritten(before, id, bought.pack)
-  }
-
+  if was is some(:ingredient(_)) { note_repricing(id, costs_before) }
+  if was is not none { name_rewritten(before, id) }
   :saved
 }
 
-fn name_rewritten(before: Kitchen, ingredient: Id, old_pack: Pack) {
-  var names = List<Text>()
+fn name_rewritten(before: Kitchen, saved: Id) {
+  var names = List<Text>(), units = List<Text>()
   for id, item in before.items {
-    if @kitchen.item(id).lines() != item.lines() { names.push(item.title()) }
+    lines = @kitchen.item(id).lines()
+    if id == saved or lines == item.lines() { continue }
+    names.push(item.title())
+    for at, line in item.lines() {
+      if line == lines[at] { continue }
+      unit = words.unit_of(before.item(saved), line.quantity.unit, true)
+      if not units.has(unit) { units.push(unit) }
+    }
   }
 
   if names.is_empty() { return }
-  counted = "{old_pack.plural} of {@kitchen.item(ingredient).title()}"
+  counted = "{locale.list(units)} of {@kitchen.item(saved).title()}"
   toasts.show("Rewrote {counted} as what they held, in {locale.list(names)}.", duration: 15s)
 }
 

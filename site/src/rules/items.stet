@@ -68,10 +68,6 @@ pub data Quantity { amount: Amount, unit: LineUnit? }
 
 pub data Line { key id: Text, item: Id, quantity: Quantity }
 
-pub fn Line.counts_packs_of(self, ingredient: Id) -> Bool {
-  @item == ingredient and @quantity.unit is none
-}
-
 pub type Portions = Int where 1 <= it <= 999_999, "Enter a whole number of portions."
 
 pub data Dish {

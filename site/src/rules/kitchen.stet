@@ -1,7 +1,7 @@
 // All of a cook's ingredients and recipes, kept so that no recipe can contain itself.
 import ./items { Id, Item }
-import ./meaning { differ_only_in_lines, is_repacked, keeps_amounts, needs_rewriting }
-import ./repacking { Inexact, can_spell_out, is_spelled_out }
+import ./meaning { differ_only_in_lines, is_recounted, keeps_amounts }
+import ./repacking { Inexact, Use, can_spell_out, is_spelled_out }
 
 part kitchen_changes
 
@@ -17,9 +17,9 @@ pub type Kitchen { pub readonly items: Items, ranks: Map<Id, Size> }
   claim every _, item in @items { has_distinct_lines(item) }
   // No line counts a measure that its item doesn't have.
   claim every _, item in @items { has_its_measures(@items, item) }
-  // Buying something in another pack or size never changes how much of it goes into any recipe,
-  // unless the cook has chosen to keep the counts.
-  claim every method except [put_keeping_counts] { keeps_amounts((old self).items, @items) }
+  // Buying something in another pack or size, or changing one of its measures, never changes how
+  // much of it goes into any recipe, unless the cook has chosen to keep the counts.
+  claim every method except [put_keeping_counts] { keeps_amounts((old self).items, @items, Set()) }
 
 spec fn are_ranked(items: Items, ranks: Map<Id, Size>) -> Bool {
   every id, rank in ranks {
@@ -146,43 +146,48 @@ fn add_ranks(items: Items, id: Id, item: Item, path: [Id], edit ranks: Map<Id, S
   ranks[id] = ranks.size
 }
 
-// Adds an item, or replaces the one that has this id. If an ingredient's new pack would change what
-// a count of packs means, the lines that counted the old one are rewritten as what it held.
-pub fn Kitchen.put(edit self, id: Id, item: Item) {
+// Adds an item, or replaces the one that has this id. If that would change what a count of its pack
+// or of a measure means, the lines that count it are rewritten as what they held.
+pub fn Kitchen.put(edit self, id: Id, item: Item) { @put_keeping_counts(id, item, Set()) }
+
+// The same, except that the lines in `kept` follow the new size of what they count.
+pub fn Kitchen.put_keeping_counts(edit self, id: Id, item: Item, kept: Set<Use>) {
   claim if fails { identical(self, old self) } else { @items.get(id) == item }
   claim differ_only_in_lines(old @items, @items, id)
-  claim is_repacked((old @items).get(id), item)
+  claim keeps_amounts(old @items, @items, kept)
+  claim ((old @items).get(id) is some(was) and is_recounted(was, item))
     or every other: Id { other == id or @items.get(other) == (old @items).get(other) }
 
   // A recipe is refused just when a line can't be used or told apart, and the reason is true.
-  claim (fails Refusal)
-    == (not has_distinct_lines(item)
-      or any line in item.lines() { not (old self).can_use(id, line.item) })
+  claim fails Inexact
+    or (fails Refusal)
+      == (not has_distinct_lines(item)
+        or not has_its_measures(old @items, item)
+        or any line in item.lines() { not (old self).can_use(id, line.item) })
   claim if fails :repeated_line { not has_distinct_lines(item) }
   claim if fails :looped(_) { leads_back(old self, item, id) }
   claim if fails :missing(used) {
     used != id and not (old @items).has(used) and any line in item.lines() { line.item == used }
   }
 
-  // Lines are rewritten just when they have to be, and only one that can't be refuses a new pack.
-  claim if (old @items).get(id) is some(:ingredient(was))
-      and item is :ingredient(now)
-      and needs_rewriting(was, now) {
-    succeeds == (every _, user in old @items { can_spell_out(user, id, was) })
+  claim if fails :missing_measure { not has_its_measures(old @items, item) }
+
+  // Lines are rewritten just when they have to be, and only one that can't be refuses the change.
+  claim if (old @items).get(id) is some(was) {
+    (fails Inexact)
+        == (any other, user in old @items { not can_spell_out(other, user, id, was, item, kept) })
       and (fails or every other, user in old @items {
         other == id
-          or (@items.get(other) is some(rewritten) and is_spelled_out(user, rewritten, id, was))
+          or (@items.get(other) is some(rewritten)
+            and is_spelled_out(other, user, rewritten, id, was, item, kept))
       })
   } else {
-    not fails Inexact
-      and every other: Id { other == id or @items.get(other) == (old @items).get(other) }
+    never fails Inexact
   }
 
   var changed = @items
-  if @items.get(id) is some(:ingredient(was))
-      and item is :ingredient(now)
-      and repacking.outdates_counts(was, now) {
-    changed = repacking.spell_out(@items, id, was)
+  if @items.get(id) is some(was) and repacking.outdates_any(was, item) {
+    changed = repacking.spell_out(@items, id, was, item, kept)
   }
 
   changed[id] = item
@@ -198,15 +203,6 @@ pub fn Kitchen.put(edit self, id: Id, item: Item) {
   prove every line in item.lines() { not before.contains(line.item, id) } by {
     still_contains(before, self, line.item, id)
   }
-}
-
-// Gives an ingredient's pack a new size, which the lines that count it then follow.
-pub fn Kitchen.put_keeping_counts(edit self, id: Id, item: Item) {
-  proved require repacking.needs_answer(@items, id, item)
-  claim @items.get(id) == item
-  claim every other: Id { other == id or @items.get(other) == (old @items).get(other) }
-
-  @items[id] = item
 }
 
 // A line for `used` would neither dangle nor close a loop.

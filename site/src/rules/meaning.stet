@@ -2,8 +2,9 @@
 // remembers nothing on the way. None of this runs, and costing.stet is proved to agree with it.
 import ./amount { Amount }
 import ./fraction { Fraction }
-import ./items { Id, Ingredient, Item, Line, LineUnit, Quantity }
+import ./items { Id, Ingredient, Item, Line, LineUnit, OwnMeasure, Quantity, Trim }
 import ./kitchen { Items, Kitchen }
+import ./repacking { Fate, Use }
 import ./units { Conversions, Kind, Measure, Unit }
 
 pub spec fn true_cost(kitchen: Kitchen, id: Id) -> Fraction {
@@ -194,8 +195,8 @@ pub spec fn lacks_conversion(item: Item, quantity: Quantity) -> Bool {
   kind != bought_by and not (stated.can_weigh(kind) and stated.can_weigh(bought_by))
 }
 
-pub spec fn is_repacked(before: Item?, after: Item) -> Bool {
-  before is some(:ingredient(was)) and after is :ingredient(now) and is_another_pack(was, now)
+pub spec fn is_repacked(before: Item, after: Item) -> Bool {
+  before is :ingredient(was) and after is :ingredient(now) and is_another_pack(was, now)
 }
 
 // It's another size of the same pack, or it's another kind of pack that holds another amount,
@@ -248,36 +249,111 @@ pub spec fn is_same_but_for_lines(before: Item, after: Item) -> Bool {
   }
 }
 
-// If something has come to be bought in another pack or size, every line has as much as it had.
-pub spec fn keeps_amounts(before: Items, after: Items) -> Bool {
-  every id, item in before {
-    if item is :ingredient(was)
-        and after.get(id) is some(:ingredient(now))
-        and is_another_pack(was, now) {
+pub spec fn true_fate(was: Item, now: Item, unit: LineUnit?) -> Fate {
+  match unit {
+    some(:standard(_)) => :stays
+    some(:own(id)) => match (was.measures().get(id), now.measures().get(id)) {
+      (some(_), none) => :rewritten
+      (some(before), some(after)) if not is_same_measure(before, after) => :asked
+      else => :stays
+    }
+    none => match (was, now) {
+      (:ingredient(before), :ingredient(after)) if needs_rewriting(before, after) => if after.pack
+          == before.pack {
+        :asked
+      } else {
+        :rewritten
+      }
+      else => :stays
+    }
+  }
+}
+
+// Whatever it's called, and in any unit of the same kind.
+pub spec fn is_same_measure(was: OwnMeasure, now: OwnMeasure) -> Bool {
+  now.is_as_bought == was.is_as_bought
+    and now.size.unit.kind == was.size.unit.kind
+    and true_size(now.size).equals(true_size(was.size))
+}
+
+// It comes in another pack or size, or one of its measures has gone or has changed in any way.
+pub spec fn is_recounted(was: Item, now: Item) -> Bool {
+  is_repacked(was, now) or any id, own in was.measures() { now.measures().get(id) != own }
+}
+
+// If something has come to be counted in another way, every line has as much as it had, unless its
+// count was kept.
+pub spec fn keeps_amounts(before: Items, after: Items, kept: Set<Use>) -> Bool {
+  every id, was in before {
+    if after.get(id) is some(now) and is_recounted(was, now) {
       every user, recipe in before {
-        after.get(user) is some(changed)
-          and have_as_much(recipe.lines(), changed.lines(), id, was, now)
+        user == id
+          or (after.get(user) is some(changed)
+            and have_as_much(user, recipe.lines(), changed.lines(), id, was, now, kept))
       }
     }
   }
 }
 
 pub spec fn have_as_much(
+  recipe: Id,
   before: [Line],
   after: [Line],
   id: Id,
-  was: Ingredient,
-  now: Ingredient,
+  was: Item,
+  now: Item,
+  kept: Set<Use>,
 ) -> Bool {
-  after.size == before.size and every at in 0..before.size {
-    if before[at].item == id and before[at].quantity.unit is none {
-      after[at].id == before[at].id
-        and after[at].item == id
-        and is_as_much(before[at].quantity.amount, was, after[at].quantity, now)
+  after.size == before.size and every at, line in before {
+    if line.item != id {
+      after[at] == line
     } else {
-      after[at] == before[at]
+      after[at].id == line.id
+        and after[at].item == id
+        and (has_as_much(line.quantity, was, after[at].quantity, now)
+          or (after[at] == line and kept.has(Use { recipe, line })))
     }
   }
+}
+
+pub spec fn has_as_much(before: Quantity, was: Item, after: Quantity, now: Item) -> Bool {
+  if before.unit is some(:own(id)) {
+    was.measures().get(id) is some(own)
+      and is_as_much_as_measured(before.amount, own, was, after, now)
+  } else if before.unit is none
+      and was is :ingredient(bought)
+      and now is :ingredient(rebought)
+      and is_another_pack(bought, rebought) {
+    is_as_much(before.amount, bought, after, rebought)
+  } else {
+    after == before
+  }
+}
+
+// A quantity puts in just what that many of the old measure did. A new trim changes what's left of
+// an as-bought measure whether or not the measure changes, so both sides go by the old one.
+pub spec fn is_as_much_as_measured(
+  count: Amount,
+  own: OwnMeasure,
+  was: Item,
+  quantity: Quantity,
+  now: Item,
+) -> Bool {
+  went_in = true_amount(count).times(true_holding(was, own))
+  match quantity.unit {
+    some(:standard(unit)) => unit.kind == own.size.unit.kind
+      and true_size(Measure { amount: quantity.amount, unit }).equals(went_in)
+    some(:own(id)) => now.measures().get(id) is some(changed)
+      and changed.size.unit.kind == own.size.unit.kind
+      and true_amount(quantity.amount).times(true_holding(was, changed)).equals(went_in)
+    none => false
+  }
+}
+
+// The grams, milliliters or pieces that one of a measure puts into a recipe.
+pub spec fn true_holding(item: Item, own: OwnMeasure) -> Fraction {
+  trim = if item is :ingredient(bought) and own.is_as_bought { bought.trim } else { 0 }
+  true_size(own.size).times(left_after(trim, own.size.unit.kind))
 }
 
 // A quantity of the ingredient as it's now bought puts in just what that many old packs did.
@@ -305,8 +381,10 @@ pub spec fn true_yield(bought: Ingredient, kind: Kind) -> Fraction {
   true_conversion(bought.conversions, bought.contents, kind).times(part_kept(bought, kind))
 }
 
-pub spec fn part_kept(bought: Ingredient, kind: Kind) -> Fraction {
-  Fraction { top: if kind == :count { 100 } else { 100 - bought.trim }, bottom: 100 }
+pub spec fn part_kept(bought: Ingredient, kind: Kind) -> Fraction { left_after(bought.trim, kind) }
+
+pub spec fn left_after(trim: Trim, kind: Kind) -> Fraction {
+  Fraction { top: if kind == :count { 100 } else { 100 - trim }, bottom: 100 }
 }
 
 pub spec fn can_measure(bought: Ingredient, kind: Kind) -> Bool {

@@ -1,42 +1,87 @@
-// What becomes of a line such as "1 bottle", once the wine is bought by the case or the magnum.
+// What becomes of a line such as "1 bottle" or "6 cloves", once the wine is bought by the case or
+// the clove has another size.
 import ./amount { Amount }
-import ./costing
 import ./fraction
-import ./items { Id, Ingredient, Item, Pack, Quantity, Recipe }
+import ./items { Id, Ingredient, Item, Line, LineUnit, OwnMeasure, Quantity, Recipe, Trim }
 import ./kitchen { Items }
 import ./meaning {
-  has_same_size, have_as_much, holds_the_same, is_as_much, is_same_but_for_lines, needs_rewriting,
-  part_kept, true_amount, true_conversion, true_size, true_unit,
+  has_as_much, has_same_size, holds_the_same, is_as_much, is_same_but_for_lines, is_same_measure,
+  left_after, needs_rewriting, part_kept, true_amount, true_conversion, true_fate, true_size,
+  true_unit,
 }
 import ./ratio { Ratio }
+import ./units { Measure }
 
-// The recipe counts these packs, and no line could say exactly what they held.
-pub data Inexact { recipe_name: Text, pack: Pack }
+// The recipe counts this pack or measure, and no line could say exactly what they held.
+pub data Inexact { recipe_name: Text, counted: Text }
+
+// One line of one recipe, as the cook saw it.
+pub data Use { recipe: Id, line: Line }
+
+// A new size may be a bigger bottle, or may only put a mistake right, so the cook has to be asked.
+pub type Fate = stays | asked | rewritten
+
+// What saving an item does to the lines that have it in this unit.
+pub fn fate_of(was: Item, now: Item, unit: LineUnit?) -> Fate {
+  claim result == true_fate(was, now, unit)
+
+  if unit is some(:own(id)) and was.measures().get(id) is some(before) {
+    after = now.measures().get(id) else return :rewritten
+    if not measures_as_much(before, after) { return :asked }
+  }
+
+  if unit is none
+      and was is :ingredient(before)
+      and now is :ingredient(after)
+      and outdates_counts(before, after) {
+    return if after.pack == before.pack { :asked } else { :rewritten }
+  }
+
+  :stays
+}
+
+pub fn outdates_any(was: Item, now: Item) -> Bool {
+  claim result == any unit: LineUnit? { true_fate(was, now, unit) != :stays }
+
+  fate_of(was, now, none) != :stays
+    or was.measures().any((id, _) => fate_of(was, now, :own(id)) != :stays)
+}
+
+// The lines that the cook has to be asked about, before an item is saved.
+pub fn questioned(items: Items, id: Id, was: Item, now: Item) -> List<Use> {
+  claim every use: Use {
+    result.has(use)
+      == (items.get(use.recipe) is some(recipe)
+        and recipe.lines().has(use.line)
+        and use.line.item == id
+        and true_fate(was, now, use.line.quantity.unit) == :asked)
+  }
+
+  var found = List<Use>()
+  for recipe, user in items {
+    for line in user.lines() {
+      if line.item == id and fate_of(was, now, line.quantity.unit) == :asked {
+        found.push(Use { recipe, line })
+      }
+    }
+  }
+
+  found
+}
+
+fn measures_as_much(was: OwnMeasure, now: OwnMeasure) -> Bool {
+  claim result == is_same_measure(was, now)
+
+  now.is_as_bought == was.is_as_bought
+    and now.size.unit.kind == was.size.unit.kind
+    and now.size.in_base_units().is_same_as(was.size.in_base_units())
+}
 
 // Whether a count of the old packs would be another amount if it counted the new ones.
-pub fn outdates_counts(was: Ingredient, now: Ingredient) -> Bool {
+fn outdates_counts(was: Ingredient, now: Ingredient) -> Bool {
   claim result == needs_rewriting(was, now)
 
   if now.pack == was.pack { not is_same_size(was, now) } else { not holds_as_much(was, now) }
-}
-
-// A new size of the same pack may be a bigger bottle, or may only put a mistake right. So the cook
-// has to say what becomes of the lines that count it.
-pub fn needs_answer(items: Items, id: Id, item: Item) -> Bool {
-  claim result
-    == (items.get(id) is some(:ingredient(was))
-      and item is :ingredient(now)
-      and now.pack == was.pack
-      and not has_same_size(was, now)
-      and any _, user in items {
-        any line in user.lines() { line.item == id and line.quantity.unit is none }
-      })
-
-  items.get(id) is some(:ingredient(was))
-    and item is :ingredient(now)
-    and now.pack == was.pack
-    and outdates_counts(was, now)
-    and items.any((_, user) => user.lines().any(line => line.counts_packs_of(id)))
 }
 
 fn is_same_size(was: Ingredient, now: Ingredient) -> Bool {
@@ -74,81 +119,152 @@ fn holds_as_much(was: Ingredient, now: Ingredient) -> Bool {
   true
 }
 
-// Rewrites each line that counts packs of this ingredient as what those packs held.
-pub fn spell_out(items: Items, id: Id, was: Ingredient) -> Items {
-  claim succeeds == every _, item in items { can_spell_out(item, id, was) }
+// Rewrites each line whose count would become another amount, as what it held. The cook has chosen
+// to keep the counts of those in `kept`.
+pub fn spell_out(items: Items, id: Id, was: Item, now: Item, kept: Set<Use>) -> Items {
+  claim succeeds == every user, item in items { can_spell_out(user, item, id, was, now, kept) }
   claim if succeeds {
     every user: Id { result.has(user) == items.has(user) }
   }
 
   claim if succeeds {
-    every user, item in items { is_spelled_out(item, result[user], id, was) }
+    every user, item in items { is_spelled_out(user, item, result[user], id, was, now, kept) }
   }
 
   var changed = items
-  for user, item in items { changed[user] = spell_out_in(item, id, was) }
+  for user, item in items { changed[user] = spell_out_in(user, item, id, was, now, kept) }
   changed
 }
 
-pub spec fn can_spell_out(item: Item, id: Id, was: Ingredient) -> Bool {
+// An answer counts only for a line that it was asked about.
+pub spec fn is_rewritten(use: Use, id: Id, was: Item, now: Item, kept: Set<Use>) -> Bool {
+  use.line.item == id and match true_fate(was, now, use.line.quantity.unit) {
+    :stays => false
+    :asked => not kept.has(use)
+    :rewritten => true
+  }
+}
+
+pub spec fn can_spell_out(
+  user: Id,
+  item: Item,
+  id: Id,
+  was: Item,
+  now: Item,
+  kept: Set<Use>,
+) -> Bool {
   every line in item.lines() {
-    if line.item == id and line.quantity.unit is none {
-      held_in(line.quantity.amount, was) is not none
+    if is_rewritten(Use { recipe: user, line }, id, was, now, kept) {
+      spelled_out(line.quantity, was) is not none
     }
   }
 }
 
-// Its lines no longer depend on how the ingredient is bought.
-pub spec fn is_spelled_out(before: Item, after: Item, id: Id, was: Ingredient) -> Bool {
+pub spec fn is_spelled_out(
+  user: Id,
+  before: Item,
+  after: Item,
+  id: Id,
+  was: Item,
+  now: Item,
+  kept: Set<Use>,
+) -> Bool {
   is_same_but_for_lines(before, after)
-    and every now: Ingredient { have_as_much(before.lines(), after.lines(), id, was, now) }
     and after.lines().size == before.lines().size
     and every at, line in before.lines() {
-      if line.item == id and line.quantity.unit is none {
-        after.lines()[at].quantity.unit == :standard(was.contents.unit)
+      written = after.lines()[at]
+      if is_rewritten(Use { recipe: user, line }, id, was, now, kept) {
+        written.id == line.id
+          and written.item == id
+          and says_what_it_held(line.quantity, was, written.quantity)
+      } else {
+        written == line
       }
     }
 }
 
-fn spell_out_in(item: Item, id: Id, was: Ingredient) -> Item {
-  claim succeeds == can_spell_out(item, id, was)
-  claim if succeeds { is_spelled_out(item, result, id, was) }
+// It's in the unit of the old size, and is as much however the item changes.
+spec fn says_what_it_held(count: Quantity, was: Item, held: Quantity) -> Bool {
+  match count.unit {
+    some(:standard(_)) => false
+    some(:own(id)) => was.measures().get(id) is some(own)
+      and held.unit == :standard(own.size.unit)
+      and every now: Item { has_as_much(count, was, held, now) }
+    none => was is :ingredient(bought)
+      and held.unit == :standard(bought.contents.unit)
+      and every now: Ingredient { is_as_much(count.amount, bought, held, now) }
+  }
+}
+
+fn spell_out_in(user: Id, item: Item, id: Id, was: Item, now: Item, kept: Set<Use>) -> Item {
+  claim succeeds == can_spell_out(user, item, id, was, now, kept)
+  claim if succeeds { is_spelled_out(user, item, result, id, was, now, kept) }
 
   :recipe(recipe) = item else return item
   var lines = recipe.lines
   for at, line in recipe.lines {
-    if line.counts_packs_of(id) {
-      lines[at].quantity = held_in(line.quantity.amount, was)
-        else fail Inexact { recipe_name: recipe.name, pack: was.pack }
+    if line.item != id { continue }
+    fate = fate_of(was, now, line.quantity.unit)
+    if fate == :stays or (fate == :asked and kept.has(Use { recipe: user, line })) { continue }
+    lines[at].quantity = spelled_out(line.quantity, was) else {
+      one = holding_of(was, line.quantity.unit) else panic("only a pack or a measure is outdated")
+      fail Inexact { recipe_name: recipe.name, counted: one.name }
     }
   }
 
   :recipe(Recipe { ..recipe, lines })
 }
 
-// What that many packs put into a recipe. Returns none if no line could say it exactly.
-pub fn held_in(packs: Amount, bought: Ingredient) -> Quantity? {
-  claim if result is some(held) { held.unit == :standard(bought.contents.unit) }
-  claim if result is some(held) {
-    every now: Ingredient { is_as_much(packs, bought, held, now) }
+// What's in one pack or measure, and how much of that is thrown away.
+pub data Holding { name: Text, size: Measure, trim: Trim }
+
+// Returns none for a batch or a standard unit, which are never rewritten.
+pub fn holding_of(item: Item, unit: LineUnit?) -> Holding? {
+  if unit is some(:own(id)) {
+    own = item.measure(id)
+    trim = if item is :ingredient(bought) and own.is_as_bought { bought.trim } else { 0 }
+    return Holding { name: own.name, size: own.size, trim }
   }
 
-  unit = bought.contents.unit
-  amount = try Amount.exactly(total_in(packs, bought))
+  if unit is none and item is :ingredient(bought) {
+    return Holding { name: bought.pack.name, size: bought.contents, trim: bought.trim }
+  }
 
-  spec whole = true_amount(packs).times(true_amount(bought.contents.amount))
-  spec left = whole.times(part_kept(bought, unit.kind))
+  none
+}
+
+// What a count of packs or measures puts into a recipe. Returns none if no line could say it
+// exactly.
+pub fn spelled_out(count: Quantity, item: Item) -> Quantity? {
+  claim if result is some(held) { says_what_it_held(count, item, held) }
+
+  held_in(count.amount, try holding_of(item, count.unit))
+}
+
+fn held_in(count: Amount, one: Holding) -> Quantity? {
+  spec went_in =
+    true_amount(count).times(true_size(one.size).times(left_after(one.trim, one.size.unit.kind)))
+  claim if result is some(held) {
+    held.unit == :standard(one.size.unit)
+      and true_size(Measure { amount: held.amount, unit: one.size.unit }).equals(went_in)
+  }
+
+  unit = one.size.unit
+  amount = try Amount.exactly(total_in(count, one))
+
+  spec whole = true_amount(count).times(true_amount(one.size.amount))
+  spec left = whole.times(left_after(one.trim, unit.kind))
   proof fraction.equal_products(true_amount(amount), true_unit(unit), left, true_unit(unit))
   Quantity { amount, unit: :standard(unit) }
 }
 
-// It's in the unit of the pack's size, and after trimming.
-pub fn total_in(packs: Amount, bought: Ingredient) -> Ratio {
-  spec whole = true_amount(packs).times(true_amount(bought.contents.amount))
-  claim result.equals(whole.times(part_kept(bought, bought.contents.unit.kind)))
+// It's in the unit of the size, and after trimming.
+pub fn total_in(count: Amount, one: Holding) -> Ratio {
+  spec whole = true_amount(count).times(true_amount(one.size.amount))
+  claim result.equals(whole.times(left_after(one.trim, one.size.unit.kind)))
 
-  kind = bought.contents.unit.kind
-  kept = if kind == :count { Ratio.whole(1) } else { costing.usable_part(bought) }
-  prove kept.equals(part_kept(bought, kind))
-  packs.ratio().times(bought.contents.amount.ratio()).times(kept)
+  kind = one.size.unit.kind
+  kept = if kind == :count { Ratio.whole(1) } else { Ratio(100 - one.trim, 100) }
+  prove kept.equals(left_after(one.trim, kind))
+  count.ratio().times(one.size.amount.ratio()).times(kept)
 }

@@ -1,11 +1,11 @@
 import ../sample
 import ../words
 import ./costing { cost_everything, line_cost, whole_cost }
-import ./examples { dish, kitchen_of, line, measure }
-import ./items { Line, Trim }
+import ./examples { count, dish, garlic, kitchen_of, line, measure, measures }
+import ./items { Pack, Sauce }
 import ./kitchen { Kitchen }
 import ./pricing { Price }
-import ./units { Conversions, Density, Measure, Unit }
+import ./units { Conversions, Density, Unit }
 
 fn amount(typed: Str) -> Amount {
   Amount.parse(typed) else panic("a test's amounts can be read")
@@ -24,8 +24,12 @@ fn bistro_buying(id: Id, now: Ingredient) -> Kitchen {
   bistro
 }
 
-fn packs_of(id: Id, count: Str) -> Line {
-  Line { id: count, item: id, quantity: Quantity { amount: amount(count), unit: none } }
+fn asked_about(kitchen: Kitchen, id: Id, now: Item) -> List<Use> {
+  questioned(kitchen.items, id, kitchen.item(id), now)
+}
+
+fn packs_of(id: Id, typed: Str) -> Line {
+  Line { id: typed, item: id, quantity: Quantity { amount: amount(typed), unit: none } }
 }
 
 // A recipe's lines for one ingredient, with their costs.
@@ -93,7 +97,8 @@ test "a count follows a new size of the same kind of pack only if the counts are
   expect written(bistro_buying("red-wine", magnum), "coq-au-vin", "red-wine") == ["750 ml $8.00"]
 
   var bistro = sample.bistro()
-  bistro.put_keeping_counts("red-wine", :ingredient(magnum))
+  listed = asked_about(bistro, "red-wine", :ingredient(magnum))
+  bistro.put_keeping_counts("red-wine", :ingredient(magnum), Set.of(listed))
   expect written(bistro, "coq-au-vin", "red-wine") == ["1 bottle $16.00"]
 }
 
@@ -108,8 +113,8 @@ test "a size is the same by the conversion that's saved with it, or else by the 
     (500, none, true),
   )
   bistro = bistro_buying("red-wine", wine_of_750(:ml, before))
-  expect needs_answer(bistro.items, "red-wine", :ingredient(wine_of_750(:g, after))) == asks
-  expect not needs_answer(bistro.items, "red-wine", :ingredient(wine_of_750(:ml, after)))
+  expect asked_about(bistro, "red-wine", :ingredient(wine_of_750(:g, after))).is_empty() != asks
+  expect asked_about(bistro, "red-wine", :ingredient(wine_of_750(:ml, after))).is_empty()
 }
 
 fn wine_of_750(unit: Unit, grams_in_a_liter: Int?) -> Ingredient {
@@ -147,8 +152,8 @@ test "an amount that can't be kept exactly refuses the whole change" {
 
   thyme = Item.ingredient(repacked("thyme", :bag, "1", :lb, 36.00))
   wine = Item.ingredient(repacked("red-wine", :case, "9", :liter, 96.00))
-  expect bistro.put("thyme", thyme) fails Inexact { recipe_name: "Tea", pack: :bunch }
-  expect bistro.put("red-wine", wine) fails Inexact { recipe_name: "Tea", pack: :bottle }
+  expect bistro.put("thyme", thyme) fails Inexact { recipe_name: "Tea", counted: "bunch" }
+  expect bistro.put("red-wine", wine) fails Inexact { recipe_name: "Tea", counted: "bottle" }
   expect bistro == before
 }
 
@@ -192,8 +197,80 @@ test "a count is refused just when what it held couldn't be typed" {
         was = Ingredient { name: "a", pack: :bag, contents: measure(size, :oz), price: none, trim }
         (above, below) = (top * size * (100 - trim), bottom * 100)
         expected = if could_be_typed(above, below) { some(Ratio(above, below)) } else { none }
-        expect held_in(Amount { top, bottom }, was)?.amount.ratio() == expected
+        packs = Quantity { amount: Amount { top, bottom }, unit: none }
+        expect spelled_out(packs, :ingredient(was))?.amount.ratio() == expected
       }
     }
   }
+}
+
+fn soup_with_garlic() -> Kitchen {
+  lines = [count(6, "clove", "garlic"), count(2, "head", "garlic"), line(1, none, "garlic")]
+  kitchen_of([:ingredient(garlic()), dish("soup", 1, lines)])
+}
+
+test "a measure is asked about just when it's switched, or isn't the same size in the same kind" {
+  clove = garlic().measures["clove"]
+  (changed, asks) = each(
+    (OwnMeasure { ..clove, name: "tooth", plural: "teeth" }, false),
+    (OwnMeasure { ..clove, size: Measure { amount: amount("0.004"), unit: :kg } }, false),
+    (OwnMeasure { ..clove, size: measure(5, :g) }, true),
+    (OwnMeasure { ..clove, size: measure(4, :ml) }, true),
+    (OwnMeasure { ..clove, is_as_bought: true }, true),
+  )
+  var now = garlic(), kitchen = soup_with_garlic()
+  now.measures["clove"] = changed
+  now.conversions.density = Density { volume: measure(1, :ml), weight: measure(1, :g) }
+  expect asked_about(kitchen, "garlic", :ingredient(now)).map(use => use.line.id)
+    == if asks { ["clove"] } else { [] }
+
+  kitchen.put("garlic", :ingredient(now))
+  expected = if asks { line(24, :g, "garlic") } else { count(6, "clove", "garlic") }
+  expect kitchen.item("soup").lines()[0].quantity == expected.quantity
+}
+
+test "an answer keeps only the counts that it lists, and never one of something that has gone" {
+  var now = Ingredient { ..garlic(), pack: :case, contents: measure(2, :kg), price: 20.00 }
+  now.measures["clove"].size = measure(5, :g)
+  if each(true, false) {
+    now.measures["head"].size = measure(60, :g)
+  } else {
+    _ = now.measures.swap_remove("head")
+  }
+
+  var kitchen = soup_with_garlic()
+  lines = copy kitchen.item("soup").lines()
+  head = if now.measures.has("head") { count(3, "head", "garlic") } else { lines[1] }
+  kept = [lines[0], head, lines[2]].map(it => Use { recipe: "soup", line: it })
+  kitchen.put_keeping_counts("garlic", :ingredient(now), Set.of(kept))
+  expect written(kitchen, "soup", "garlic") == ["6 cloves $0.38", "80 g $1.00", "0.8 kg $10.00"]
+}
+
+test "removing a measure moves no cost, and leaves what the old trim did" (
+  number: Small,
+  size: Small,
+  unit: Unit,
+  trim: Trim,
+  is_as_bought: Bool,
+  is_sauce: Bool,
+) {
+  own = measures([OwnMeasure { name: "scoop", size: measure(size, unit), is_as_bought }])
+  bought = Ingredient { name: "a", pack: :bag, contents: measure(7, unit), price: 3.00, trim }
+  sauce = Sauce { makes: measure(7, unit) }
+  (was, now): (Item, Item) = if is_sauce {
+    made = Recipe { name: "a", role: :sauce(sauce), lines: [line(1, none, "garlic")] }
+    (:recipe(Recipe { ..made, role: :sauce(Sauce { ..sauce, measures: own }) }), :recipe(made))
+  } else {
+    (:ingredient(Ingredient { ..bought, measures: own }), :ingredient(bought))
+  }
+
+  above = [dish("b", 3, [count(number, "scoop", "a")]), dish("c", 1, [line(2, :piece, "b")])]
+  var kitchen = kitchen_of([Item.ingredient(garlic()), was] + above)
+  before = cost_everything(kitchen)
+  kitchen.put("a", now)
+  expect cost_everything(kitchen) == before
+
+  left = if is_as_bought and not is_sauce and unit.kind != :count { 100 - trim } else { 100 }
+  held = kitchen.item("b").lines()[0].quantity
+  expect held.unit == :standard(unit) and held.amount.ratio() == Ratio(number * size * left, 100)
 }

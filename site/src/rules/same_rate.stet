@@ -27,7 +27,7 @@ spec fn is_new_pack_at_same_rate(before: Kitchen, after: Kitchen, saved: Id) -> 
     and now.pack != was.pack
     and is_same_rate(was, now)
     and differ_only_in_lines(before.items, after.items, saved)
-    and keeps_amounts(before.items, after.items)
+    and keeps_amounts(before.items, after.items, Set())
 }
 
 spec fn is_same_rate(was: Ingredient, now: Ingredient) -> Bool {
@@ -59,7 +59,15 @@ proof fn lines_cost_the_same(before: Kitchen, after: Kitchen, saved: Id, id: Id,
   if count == 0 { return }
   :ingredient(was) = before.items[saved] else return
   :ingredient(now) = after.items[saved] else return
-  prove have_as_much(before.items[id].lines(), after.items[id].lines(), saved, was, now)
+  prove have_as_much(
+    id,
+    before.items[id].lines(),
+    after.items[id].lines(),
+    saved,
+    :ingredient(was),
+    :ingredient(now),
+    Set(),
+  )
   line = before.items[id].lines()[count - 1]
   new_line = after.items[id].lines()[count - 1]
   lines_cost_the_same(before, after, saved, id, count - 1)

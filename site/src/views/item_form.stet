@@ -2,9 +2,10 @@
 import locale
 import widgets/dialog
 import widgets/toasts
-import ../book { Keep }
+import ../book
 import ../drafts { Field, ItemDraft, Mistake }
 import ../rules/items { Id, Item }
+import ../rules/repacking { Use }
 import ./item_fields { ItemFields }
 import ./new_size { NewSizeQuestion }
 import ./unsaved { AskBeforeLeaving }
@@ -46,7 +47,7 @@ view Form(editing: Editing, on.save, on.delete, on.close) {
   live users =
     book.kitchen.items.values().filter(item => item.lines().any(line => line.item == editing.id))
 
-  fn save(keep: Keep? = none) {
+  fn save(kept: Set<Use>? = none) {
     item = @draft.finish(book.kitchen, editing.id, editing.item) catch found {
       Window.focus(found.field.name)
       @mistake = found
@@ -58,7 +59,7 @@ view Form(editing: Editing, on.save, on.delete, on.close) {
       editing.id,
       if editing.is_new { none } else { editing.item },
       item,
-      keep: keep,
+      kept: kept,
     ) {
       :saved => {
         on.save()
@@ -108,7 +109,7 @@ view Form(editing: Editing, on.save, on.delete, on.close) {
       id={editing.id}
       was={editing.item}
       now={resized}
-      on.answer={save(keep: value)}
+      on.answer={save(kept: value)}
       on.close={@resized = none}
     />
   }
