@@ -1,12 +1,23 @@
 // What's been typed into the form for an ingredient or a recipe, and how it becomes one.
 import unicode
+import ./jotting
 import ./rules/amount { Amount }
-import ./rules/items { Dish, Id, Ingredient, Item, Pack, Portions, Recipe, Sauce, Trim }
+import ./rules/items {
+  Dish, Id, Ingredient, Item, OwnMeasure, OwnMeasures, Pack, Portions, Recipe, Sauce, Trim,
+}
 import ./rules/kitchen { Kitchen }
 import ./rules/pricing { Price }
-import ./rules/units { Conversions, Density, Measure, Unit }
+import ./rules/units { Conversions, Density, Measure, Unit, small_unit }
 
 pub data MeasureDraft { amount: Text = "", unit: Unit }
+
+pub data OwnMeasureDraft {
+  key id: Id,
+  name: Text,
+  plural: Text = "",
+  size: MeasureDraft,
+  is_as_bought: Bool = false,
+}
 
 pub data ItemDraft {
   name: Text,
@@ -18,12 +29,13 @@ pub data ItemDraft {
   volume: MeasureDraft = MeasureDraft { amount: "1", unit: :cup },
   weight: MeasureDraft = MeasureDraft { unit: :g },
   piece_weight: MeasureDraft = MeasureDraft { unit: :g },
+  measures: List<OwnMeasureDraft> = [],
 }
 
-// Each name is also the id of the field on the page.
-pub type Field = name | whole | price | portions | volume | weight | piece_weight
+// Each name is also the id of the field on the page. In a measure's row, its position follows.
+pub type Field = name | whole | price | portions | volume | weight | piece_weight | plural | size
 
-pub data Mistake { field: Field, message: Text }
+pub data Mistake { field: Field, row: Int? = none, message: Text }
 
 pub const amount_advice = "Enter an amount above zero, such as 2, 0.75 or 1 1/2."
 
@@ -65,8 +77,8 @@ fn MeasureDraft.from(measure: Measure) -> MeasureDraft {
   MeasureDraft { amount: measure.amount.text(), unit: measure.unit }
 }
 
-fn MeasureDraft.measure(self, field: Field) -> Measure {
-  amount = Amount.parse(@amount) else fail Mistake { field, message: amount_advice }
+fn MeasureDraft.measure(self, field: Field, row: Int? = none) -> Measure {
+  amount = Amount.parse(@amount) else fail Mistake { field, row, message: amount_advice }
   Measure { amount, unit: @unit }
 }
 
@@ -88,7 +100,21 @@ pub fn ItemDraft.from(item: Item) -> ItemDraft {
   }
 
   if stated.piece_weight is some(weight) { draft.piece_weight = MeasureDraft.from(weight) }
+  draft.measures = item.measures().map((id, own) => OwnMeasureDraft {
+    id,
+    name: own.name,
+    plural: own.plural else "",
+    size: MeasureDraft.from(own.size),
+    is_as_bought: own.is_as_bought,
+  })
+
   draft
+}
+
+// Its size starts blank, in a unit that needs no conversion.
+pub fn ItemDraft.add_measure(edit self, id: Id, name: Str) {
+  unit = if @whole.unit.kind == :weight { Unit.g } else { small_unit(@whole.unit) }
+  @measures.push(OwnMeasureDraft { id, name, size: MeasureDraft { unit } })
 }
 
 // Returns the item as the form would leave it, or fails with the first mistake.
@@ -99,18 +125,21 @@ pub fn ItemDraft.finish(self, kitchen: Kitchen, id: Id, item: Item) -> Item fail
     fail Mistake { field: :name, message: "You already have something called {name}." }
   }
 
-  match item {
-    :ingredient(bought) => :ingredient(Ingredient {
-      ..bought,
+  finished: Item = match item {
+    :ingredient(_) => :ingredient(Ingredient {
       name,
       pack: @pack,
       contents: @whole.measure(:whole),
       price: @price,
       trim: @trim else 0,
       conversions: @conversions(),
+      measures: @own_measures(),
     })
     :recipe(recipe) => :recipe(Recipe { ..recipe, name, role: @role(recipe.role) })
   }
+
+  check_measure_names(finished)
+  finished
 }
 
 fn ItemDraft.role(self, was: items.Role) -> items.Role {
@@ -120,8 +149,11 @@ fn ItemDraft.role(self, was: items.Role) -> items.Role {
         else fail Mistake { field: :portions, message: "Say how many portions it makes." }
       :dish(Dish { ..dish, portions })
     }
-    :sauce(sauce) =>
-      :sauce(Sauce { ..sauce, makes: @whole.measure(:whole), conversions: @conversions() })
+    :sauce(_) => :sauce(Sauce {
+      makes: @whole.measure(:whole),
+      conversions: @conversions(),
+      measures: @own_measures(),
+    })
   }
 }
 
@@ -137,4 +169,49 @@ fn ItemDraft.conversions(self) -> Conversions {
   }
 
   stated
+}
+
+fn ItemDraft.own_measures(self) -> OwnMeasures {
+  var stated = OwnMeasures()
+  for row, draft in @measures {
+    plural = unicode.trim(draft.plural)
+    stated[draft.id] = OwnMeasure {
+      name: unicode.trim(draft.name),
+      plural: if plural.is_empty() { none } else { Text(plural) },
+      size: draft.size.measure(:size, row: row),
+      is_as_bought: draft.is_as_bought,
+    }
+  }
+
+  stated
+}
+
+// Each name and plural has to be one word, which means nothing else beside this item.
+pub fn check_measure_names(item: Item) fails Mistake {
+  var taken = Map<Text, Text>()
+  for row, own in item.measures().values() {
+    spellings = [(Field.name, own.name), (Field.plural, own.plural_name())]
+    for (field, word) in spellings {
+      if objection_to(word, item, taken) is some(message) { fail Mistake { field, row, message } }
+    }
+
+    for (_, word) in spellings { taken[unicode.name_key(word)] = own.name }
+  }
+}
+
+// `taken` has the name of the measure that each word already stands for.
+fn objection_to(word: Str, item: Item, taken: Map<Text, Text>) -> Text? {
+  if word.words().list() != [word] { return "A measure's name and its plural are one word each." }
+  wanted = unicode.name_key(word)
+  if taken.get(wanted) is some(other) {
+    return "“{word}” already means another measure, the {other}."
+  }
+
+  match try jotting.read_counted(wanted) {
+    :unit(_) => "“{word}” is already a unit, so it can't be a measure."
+    :batch => "“{word}” already means a batch, so it can't be a measure."
+    :pack(named) if item is :ingredient(bought) and bought.pack == named =>
+      "“{word}” can't be both a measure and the pack that it comes in."
+    :pack(_) => none
+  }
 }

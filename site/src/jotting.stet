@@ -63,7 +63,7 @@ fn leading_amount(text: Str) -> (Amount, Str)? {
   (try Amount.parse(figures), rest)
 }
 
-fn read_counted(typed: Str) -> Counted? {
+pub fn read_counted(typed: Str) -> Counted? {
   word = typed.lower_ascii().replace(".", "")
   singular = word.strip_suffix("s") else word
   for unit in Unit.all {

@@ -9,6 +9,7 @@ import widgets/menus
 import widgets/toasts
 import ../book
 import ../damaged
+import ../drafts
 import ../rules/kitchen { Kitchen }
 import ../sample
 
@@ -58,12 +59,14 @@ action offer(replacement: Kitchen, description: Text) {
   }
 }
 
-// A file that was edited by hand may give a recipe an id that no address can hold, such as "..".
+// A file that was edited by hand may give a recipe an id that no address can hold, such as "..", or
+// call a measure "cup".
 fn read_backup(text: Str) -> Kitchen? {
   saved = try json.try_decode<Kitchen>(text)
   for id, item in saved.items {
     card: Href = "/recipes/{id}"
     if item is :recipe(_) and not card.is_valid() { return none }
+    drafts.check_measure_names(item) catch _ { return none }
   }
 
   saved

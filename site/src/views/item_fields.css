@@ -6,3 +6,8 @@ legend { margin-bottom: 0.4rem; color: var(--primary-text); font: 700 1.1rem var
 .sentence .input { width: 6.5rem }
 .measure { display: flex; gap: 0.25rem }
 .measure input { width: 4.5rem }
+
+.own-measure { display: grid; gap: 0.35rem; padding-bottom: 0.5rem; border-bottom: 1px solid var(--rule) }
+.own-measure .sentence > span:first-child { width: 2.6rem }
+.own-measure .word { width: 6.5rem }
+.own-measure button { margin-inline-start: auto }

@@ -1,9 +1,11 @@
 // The fields of the form in item_form.stet.
-import ../drafts { Field, ItemDraft, MeasureDraft }
+import icons { Icon }
+import ../book
+import ../drafts { Field, ItemDraft, MeasureDraft, Mistake, OwnMeasureDraft }
 import ../rules/items { Item, Pack }
 import ../rules/units { Kind, Unit }
 
-pub view ItemFields(item: Item, edit draft: ItemDraft, focus: Field) {
+pub view ItemFields(item: Item, edit draft: ItemDraft, focus: Field, edit mistake: Mistake?) {
   <label>
     "Name" <input id="name" autocomplete="off" autofocus={focus == :name} value={edit @draft.name}/>
   </label>
@@ -23,6 +25,9 @@ pub view ItemFields(item: Item, edit draft: ItemDraft, focus: Field) {
       <input id="portions" aria-label="Portions" inputmode="numeric" value={edit @draft.portions}/>
       <small>"How many plates the recipe fills, as it's written."</small>
     </label>
+  }
+  if item.dish() is none {
+    <Measures is_bought={item is :ingredient(_)} draft={edit @draft} mistake={edit @mistake}/>
   }
 }
 
@@ -94,6 +99,90 @@ view Conversions(edit draft: ItemDraft, focus: Field) {
       "Leave a weight blank if you don't know it. It will never be guessed."
     </small>
   </fieldset>
+}
+
+view Measures(is_bought: Bool, edit draft: ItemDraft, edit mistake: Mistake?) {
+  fn add() {
+    @draft.add_measure(book.new_id(), "")
+    Window.focus("name-{@draft.measures.size - 1}")
+  }
+
+  fn remove(row: Int) {
+    _ = @draft.measures.remove(row)
+    @mistake = none
+    Window.focus("add-measure")
+  }
+
+  <fieldset>
+    <legend>"Its own measures, such as a {if is_bought { "clove" } else { "ladle" }}"</legend>
+    for row, _own in @draft.measures {
+      <MeasureRow
+        row={row}
+        is_bought={is_bought}
+        own={edit @draft.measures[row]}
+        on.remove={remove(row)}
+      />
+      if @mistake is some(mistake) and mistake.row == row {
+        <p class="alert danger" role="alert">{mistake.message}</p>
+      }
+    }
+    <div>
+      <button id="add-measure" type="button" class="small" on.click={add()}>
+        <Icon name={icons.plus}/>"Add a measure"
+      </button>
+    </div>
+    if is_bought and not @draft.measures.is_empty() {
+      <small class="muted">
+        "A measure is taken after trimming, unless you mark it as bought."
+      </small>
+    }
+  </fieldset>
+}
+
+view MeasureRow(row: Int, is_bought: Bool, edit own: OwnMeasureDraft, on.remove) {
+  which = "measure {row + 1}"
+
+  <div class="own-measure">
+    <div class="sentence">
+      <span>"One"</span>
+      <input
+        id="name-{row}"
+        class="word"
+        aria-label="Name of {which}"
+        autocomplete="off"
+        autocapitalize="off"
+        value={edit @own.name}
+      />
+      <span>"holds"</span>
+      <MeasureField id="size-{row}" label="Size of {which}" measure={edit @own.size}/>
+    </div>
+    <div class="sentence">
+      <span>"Plural"</span>
+      <input
+        id="plural-{row}"
+        class="word"
+        aria-label="Plural of {which}"
+        autocomplete="off"
+        autocapitalize="off"
+        placeholder={if not @own.name.is_blank() { "{@own.name.trim()}s" }}
+        value={edit @own.plural}
+      />
+      if is_bought {
+        <label>
+          <input type="checkbox" aria-label="As bought: {which}" checked={edit @own.is_as_bought}/>
+          "as bought"
+        </label>
+      }
+      <button
+        type="button"
+        class="ghost icon small end"
+        aria-label="Remove {which}"
+        on.click={on.remove()}
+      >
+        <Icon name={icons.trash_2}/>
+      </button>
+    </div>
+  </div>
 }
 
 view MeasureField(label: Str, kind: Kind? = none, edit measure: MeasureDraft, ...input) {

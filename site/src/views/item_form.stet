@@ -49,7 +49,12 @@ view Form(editing: Editing, on.save, on.delete, on.close) {
 
   fn save(kept: Set<Use>? = none) {
     item = @draft.finish(book.kitchen, editing.id, editing.item) catch found {
-      Window.focus(found.field.name)
+      if found.row is some(row) {
+        Window.focus("{found.field.name}-{row}")
+      } else {
+        Window.focus(found.field.name)
+      }
+
       @mistake = found
       @resized = none
       return
@@ -81,8 +86,15 @@ view Form(editing: Editing, on.save, on.delete, on.close) {
   <dialog.AlertDialog aria-label={@title} on.close={on.close()}>
     <form on.submit={save()} on.input={@mistake = none}>
       <h2>{@title}</h2>
-      <ItemFields item={editing.item} draft={edit @draft} focus={editing.focus}/>
-      if @mistake is some(mistake) { <p class="alert danger" role="alert">{mistake.message}</p> }
+      <ItemFields
+        item={editing.item}
+        draft={edit @draft}
+        focus={editing.focus}
+        mistake={edit @mistake}
+      />
+      if @mistake is some(mistake) and mistake.row is none {
+        <p class="alert danger" role="alert">{mistake.message}</p>
+      }
       if not @users.is_empty() {
         <small class="muted">
           "It can't be deleted while it's in {locale.list(@users.map(user => Text(user.title())))}."

@@ -1,4 +1,5 @@
 import test_tabs { BrowserTab, css, open_tab, role }
+import ./measuring { add_measure, give_measure }
 
 with test_tabs
 
@@ -242,4 +243,43 @@ test "a bigger bottle doesn't double the wine unasked" {
   tab.press("enter")
   tab.visit("/recipes/coq-au-vin")
   expect tab.texts(css(".entry"))[1] == "1 bottle Red wine $9.00"
+}
+
+test "a measure is kept once its mistakes are put right, and one that's taken out isn't" {
+  set_time_limit(120s)
+  tab = open_tab("/pantry")
+  tab.click("Garlic")
+  add_measure(tab, 1, "oz", "1", "g")
+  tab.click("Add a measure")
+  expect tab.is_focused("Name of measure 2")
+  tab.type("Name of measure 2", "clove")
+  tab.click("Save")
+  expect tab.is_visible(drafts.amount_advice) and tab.is_focused("Size of measure 2")
+
+  tab.type("Size of measure 2", "4")
+  tab.click("Save")
+  expect tab.is_visible("“oz” is already a unit, so it can't be a measure.")
+  expect tab.is_focused("Name of measure 1")
+
+  tab.click("Remove measure 1")
+  expect tab.count(css("dialog .alert")) == 0
+  tab.click("Save")
+  tab.reload()
+  tab.click("Garlic")
+  expect tab.count(css(".own-measure")) == 1 and not tab.is_checked("As bought: measure 1")
+  expect tab.value("Name of measure 1") == "clove" and tab.value("Size of measure 1") == "4"
+}
+
+test "a sauce has measures, which its duplicate keeps, and a dish has none" {
+  set_time_limit(120s)
+  tab = open_tab("/recipes/veal-stock")
+  tab.click("Edit")
+  add_measure(tab, 1, "ladle", "6", "fl oz")
+  expect not tab.is_visible("As bought: measure 1")
+  for button in ["Save", "Duplicate", "Edit"] { tab.click(button) }
+  expect tab.value("Name") == "Veal stock 2" and tab.value("Name of measure 1") == "ladle"
+
+  tab.visit("/recipes/coq-au-vin")
+  tab.click("Edit")
+  expect not tab.is_visible("Add a measure")
 }

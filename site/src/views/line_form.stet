@@ -4,7 +4,7 @@ import ../book
 import ../drafts
 import ../rules/amount { Amount }
 import ../rules/costing
-import ../rules/items { Id, Item, Line, LineUnit, Quantity }
+import ../rules/items { Id, Item, Line, LineUnit, OwnMeasures, Quantity }
 import ../rules/units { Kind, Unit }
 import ../words
 import ./unsaved { AskBeforeLeaving }
@@ -57,13 +57,16 @@ pub view LineForm(recipe: Id, start: LineDraft, on.save, on.close) {
   is_saved =
     book.kitchen.items.get(recipe) is some(user) and user.lines().any(line => line.id == start.id)
 
+  // A measure that's newer than this form couldn't be checked against what the cook saw.
+  offered = (@seen.items.get(start.item) else return).measures()
+
   <dialog.AlertDialog aria-label="How much {item.title()}?" on.close={on.close()}>
     <form on.submit={save()}>
       <h2>"How much {item.title()}?"</h2>
       <p class="muted">"It comes in a {words.pack_or_batch(item)}."</p>
       <div class="columns">
         <label>"Amount" <input autofocus autocomplete="off" value={edit @draft.amount}/></label>
-        <label>"Unit" <UnitSelect item={item} unit={edit @draft.unit}/></label>
+        <label>"Unit" <UnitSelect item={item} measures={offered} unit={edit @draft.unit}/></label>
       </div>
       if @draft.line() is some(line) {
         <p role="status">{preview(item, line)}</p>
@@ -88,6 +91,10 @@ pub view LineForm(recipe: Id, start: LineDraft, on.save, on.close) {
 }
 
 fn preview(item: Item, line: Line) -> Text {
+  if not item.has_unit(line.quantity.unit) {
+    return "That measure has been removed in another tab."
+  }
+
   if costing.share_of(item, line.quantity) is none {
     return "It comes by {item.whole().unit.kind.name}, so this unit will need a conversion."
   }
@@ -95,9 +102,12 @@ fn preview(item: Item, line: Line) -> Text {
   "That comes to {words.cost(costing.line_cost(book.kitchen, book.costs, line))}"
 }
 
-view UnitSelect(item: Item, edit unit: LineUnit?) {
+view UnitSelect(item: Item, measures: OwnMeasures, edit unit: LineUnit?) {
   <select value={edit @unit}>
     <option value="">{words.unit_of(item, none, false)}</option>
+    for id, own in measures {
+      <option value="{LineUnit.own(id)}">{item.measures().get(id)?.name else own.name}</option>
+    }
     for kind in Kind.all {
       <optgroup label="By {kind.name}">
         for choice in Unit.all if choice.kind == kind {

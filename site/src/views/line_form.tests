@@ -1,4 +1,5 @@
 import test_tabs { css, open_tab }
+import ./measuring { measure_garlic }
 
 with test_tabs
 
@@ -71,4 +72,48 @@ test "a form left open can't put back an amount that another tab has changed" {
   slow.click("Save")
   expect quick.texts(css(".entry"))[4] == "8 tbsp Butter $1.10"
   expect slow.has_text(css(".toast"), "changed since you opened it")
+}
+
+test "the form offers the item's own measures, and opens again on the one that was saved" {
+  set_time_limit(120s)
+  tab = open_tab("/pantry")
+  measure_garlic(tab)
+  tab.visit("/recipes/aioli")
+  tab.click("Change Garlic")
+  expect tab.texts(css("option"))[..4] == ["bag", "clove", "head", "g"]
+  tab.type("Amount", "6")
+  tab.type("Unit", "clove")
+  expect tab.is_visible("That comes to $0.33")
+  tab.click("Save")
+
+  tab.click("Change Garlic")
+  tab.type("Amount", "1")
+  tab.click("Save")
+  expect tab.texts(css(".entry"))[2] == "1 clove Garlic $0.05"
+}
+
+test "a count is refused if another tab has resized, switched or removed its measure" {
+  set_time_limit(120s)
+  (card, pantry) = (open_tab("/recipes/aioli"), open_tab("/pantry"))
+  measure_garlic(pantry)
+  card.click("Change Garlic")
+  card.type("Unit", "clove")
+
+  pantry.click("Garlic")
+  change =
+    each("Size of measure 1", "As bought: measure 1", "Remove measure 1", "Name of measure 1")
+  match change {
+    "Size of measure 1" => pantry.type(change, "5")
+    "Name of measure 1" => pantry.type(change, "toe")
+    else => pantry.click(change)
+  }
+
+  pantry.click("Save")
+  card.click("Save")
+  if change == "Name of measure 1" {
+    expect card.texts(css(".entry"))[2] == "4 toes Garlic $0.22"
+  } else {
+    expect card.has_text(css(".toast"), "changed since you opened it")
+    expect card.texts(css(".entry"))[2] == "4 tsp Garlic $0.16"
+  }
 }
