@@ -1,5 +1,6 @@
 // Reads a line as a cook would jot it down, such as "1 1/2 tbsp butter" or "200g of flour".
 import text_search
+import unicode
 import ./drafts { find_name }
 import ./rules/amount { Amount }
 import ./rules/items { Id, Item, Pack, Quantity }
@@ -8,7 +9,15 @@ import ./rules/units { Unit }
 
 pub type Counted = unit(Unit) | pack(Pack) | batch
 
-pub data Jotting { amount: Amount? = none, counted: Counted? = none, name: Text }
+// A way to read the line as a count of an item's own measure, as in "6 cloves garlic".
+pub data Reading { amount: Amount, word: Text, name: Text }
+
+pub data Jotting {
+  amount: Amount? = none,
+  counted: Counted? = none,
+  name: Text,
+  readings: List<Reading> = [],
+}
 
 const long_names: [(Str, Unit)] = [
   ("gram", :g), ("kilo", :kg), ("kilogram", :kg), ("ounce", :oz), ("pound", :lb),
@@ -17,9 +26,20 @@ const long_names: [(Str, Unit)] = [
   ("each", :piece), ("portion", :piece),
 ]
 
+pub fn Jotting.parse(typed: Str, kitchen: Kitchen) -> Jotting {
+  jotting = read_without_measures(typed, kitchen)
+
+  // A name that's typed whole wins. But another pack's name before it may be one of its measures.
+  if find_name(kitchen, jotting.name) is not none and jotting.counted is not some(:pack(_)) {
+    return jotting
+  }
+
+  Jotting { ..jotting, readings: readings_of(typed, kitchen) }
+}
+
 // A name may start with a number or a unit, as "1000 Island dressing" and "pound cake" do. If one
 // of the kitchen's is typed whole, it keeps that start, unless what follows is a name by itself.
-pub fn Jotting.parse(typed: Str, kitchen: Kitchen) -> Jotting {
+fn read_without_measures(typed: Str, kitchen: Kitchen) -> Jotting {
   plain = read_plainly(typed)
   if find_name(kitchen, plain.name) is not none { return plain }
 
@@ -34,6 +54,44 @@ pub fn Jotting.parse(typed: Str, kitchen: Kitchen) -> Jotting {
   plain
 }
 
+// The measure may be the first word after the amount, or the last.
+fn readings_of(typed: Str, kitchen: Kitchen) -> List<Reading> {
+  var found = List<Reading>()
+  for (amount, rest) in amounts_in(typed) {
+    words = rest.words().list()
+    if find_name(kitchen, name_in(words)) is not none { return [] }
+    if words.size < 2 { continue }
+    last = words.size - 1
+    found.push(Reading { amount, word: words[0], name: name_in(words[1..]) })
+    found.push(Reading { amount, word: words[last], name: name_in(words[..last]) })
+  }
+
+  found.filter(reading => not reading.name.is_empty())
+}
+
+// Each amount that the line could start with, and what follows it. That may start with a number
+// too.
+fn amounts_in(typed: Str) -> List<(Amount, Text)> {
+  var found = List<(Amount, Text)>()
+  if leading_amount(typed.trim()) is some((amount, rest)) {
+    found.push((amount, rest.words().list().join(" ")))
+  }
+
+  words = typed.words().list()
+  for length in [2, 1] {
+    if words.size > length and Amount.parse(words[..length].join(" ")) is some(amount) {
+      split = (amount, words[length..].join(" "))
+      if not found.has(split) { found.push(split) }
+    }
+  }
+
+  found
+}
+
+fn name_in(words: [Str]) -> Text {
+  words[if words.first() == "of" { 1 } else { 0 }..].join(" ")
+}
+
 fn read_plainly(typed: Str) -> Jotting {
   (amount, rest) = leading_amount(typed.trim()) else return Jotting { name: typed.trim() }
 
@@ -46,8 +104,7 @@ fn read_plainly(typed: Str) -> Jotting {
     }
   }
 
-  if words.first() == "of" { words.remove_range(0, 1) }
-  Jotting { amount, counted, name: words.join(" ") }
+  Jotting { amount, counted, name: name_in(words) }
 }
 
 fn leading_amount(text: Str) -> (Amount, Str)? {
@@ -80,6 +137,27 @@ pub fn read_counted(typed: Str) -> Counted? {
 
 // Returns none if the cook has to be asked, as for "1 bottle" of a wine that comes by the case.
 pub fn Jotting.quantity_of(self, item: Item) -> Quantity? {
+  plain = @plain_quantity_of(item)
+  if plain is not none and is_found_by(@name, item) { return plain }
+  for reading in @readings {
+    if is_found_by(reading.name, item) and reading.quantity_of(item) is some(count) { return count }
+  }
+
+  plain
+}
+
+// Returns none unless the word is the name or the plural of one of the item's measures.
+pub fn Reading.quantity_of(self, item: Item) -> Quantity? {
+  for id, own in item.measures() {
+    if [own.name, own.plural_name()].any(it => unicode.name_key(it) == unicode.name_key(@word)) {
+      return Quantity { amount: @amount, unit: :own(id) }
+    }
+  }
+
+  none
+}
+
+fn Jotting.plain_quantity_of(self, item: Item) -> Quantity? {
   amount = try @amount
   match @counted {
     some(:unit(unit)) => Quantity { amount, unit: :standard(unit) }
@@ -97,19 +175,56 @@ fn is_countable(item: Item) -> Bool {
   item.whole().unit.kind == :count or item.conversions().piece_weight is not none
 }
 
-// The items that the name could mean, with the likeliest first. A dish is seldom the one.
-pub fn Jotting.matches(self, kitchen: Kitchen) -> List<Id> {
-  wanted = text_search.fold(@name)
-  exact = find_name(kitchen, @name)
+// The items that the line could mean, with the likeliest first. Those in `barred` can't be picked.
+pub fn Jotting.matches(self, kitchen: Kitchen, barred: Set<Id> = Set()) -> List<Id> {
+  plain = items_called(@name, kitchen)
+  is_added_plainly = plain.first_where(id => not barred.has(id)) is some(first)
+    and @plain_quantity_of(kitchen.item(first)) is not none
+
+  var named = List<Id>(), begun = List<Id>()
+  for reading in @readings {
+    // "2 cloves garlic" isn't Garlic confit, even if that alone has cloves.
+    if find_name(kitchen, reading.name) is some(id) {
+      if reading.quantity_of(kitchen.item(id)) is not none { named.push(id) }
+    } else {
+      called = items_called(reading.name, kitchen)
+      begun.extend(called.filter(id => reading.quantity_of(kitchen.item(id)) is not none))
+    }
+  }
+
+  // A measure never takes a line that would be added at once without it.
+  ranked = if is_added_plainly { plain + named + begun } else { named + plain + begun }
+  var seen = Set<Id>()
+  ranked.filter(id => seen.add(id))
+}
+
+// Whether the line has the whole name of an item, with or without one of its measures.
+pub fn Jotting.names_an_item(self, kitchen: Kitchen) -> Bool {
+  find_name(kitchen, @name) is not none or @readings.any(reading => {
+    find_name(kitchen, reading.name) is some(id)
+      and reading.quantity_of(kitchen.item(id)) is not none
+  })
+}
+
+// The likeliest comes first. A dish is seldom the one.
+fn items_called(typed: Str, kitchen: Kitchen) -> List<Id> {
+  wanted = text_search.fold(typed)
+  exact = find_name(kitchen, typed)
   var found = List<(Bool, Bool, Size, Text, Id)>()
   for id, item in kitchen.items {
     name = text_search.fold(item.title())
-
-    // Only the start of a word counts, or "salt" would find unsalted butter.
-    if " {name}".find_bytes(" {wanted}") is some(at) {
+    if find_word(name, wanted) is some(at) {
       found.push((exact != id, item.dish() is not none and name != wanted, at, name, id))
     }
   }
 
   found.sorted().map(((_, _, _, _, id)) => id)
 }
+
+fn is_found_by(typed: Str, item: Item) -> Bool {
+  find_word(text_search.fold(item.title()), text_search.fold(typed)) is not none
+    or unicode.name_key(item.title()) == unicode.name_key(typed)
+}
+
+// Only the start of a word counts, or "salt" would find unsalted butter.
+fn find_word(name: Str, wanted: Str) -> Size? { " {name}".find_bytes(" {wanted}") }

@@ -1,12 +1,14 @@
-import ./rules/examples { bought, dish, kitchen_of, measure }
+import ./rules/examples { bought, dish, kitchen_of, measure, measures }
+import ./rules/items { Ingredient, OwnMeasure }
 import ./sample
 import ./words
 
 // The line that Enter would add in the sample kitchen, or none if the cook would be asked.
-fn added(typed: Str) -> Text? {
-  bistro = sample.bistro()
-  jotting = Jotting.parse(typed, bistro)
-  item = bistro.item(try jotting.matches(bistro).first())
+fn added(typed: Str) -> Text? { added_in(sample.bistro(), typed) }
+
+fn added_in(kitchen: Kitchen, typed: Str) -> Text? {
+  jotting = Jotting.parse(typed, kitchen)
+  item = kitchen.item(try jotting.matches(kitchen).first())
   "{words.quantity(item, try jotting.quantity_of(item))} {item.title()}"
 }
 
@@ -74,4 +76,92 @@ test "a name that's typed whole means that item, and only what's before it is th
       expect jotting.quantity_of(kitchen.item(name)) == quantity
     }
   }
+}
+
+// A case of 6 pieces or 6 kg, with measures of these names.
+fn stocked(name: Str, unit: Unit, own: [Str] = []) -> Item {
+  all = own.map(word => OwnMeasure { name: word, size: measure(1, unit) })
+  :ingredient(Ingredient { ..bought(name, measure(6, unit), none), measures: measures(all) })
+}
+
+test "a measure is read before or after the name, by its name or its plural" {
+  var garlic = examples.garlic()
+  garlic.measures["head"] = OwnMeasure { name: "Œil", plural: "yeux", size: measure(1, :g) }
+  kitchen = kitchen_of([:ingredient(garlic), stocked("leeks", :kg)])
+  for typed in [
+    "6 cloves garlic", "6 cloves of garlic", "6 garlic cloves", " 6  CLOVE Garlic ", "6cloves gar",
+  ] {
+    expect added_in(kitchen, typed) == "6 cloves garlic"
+  }
+
+  expect added_in(kitchen, "1 1/2 œil garlic") == "1½ yeux garlic"
+  expect added_in(kitchen, "½ garlic yeux") == "½ Œil garlic"
+  for typed in [
+    "cloves garlic", "6 cloves", "6 cloves of", "6 cloves leeks", "2 œils garlic",
+    "2 g garlic cloves",
+  ] {
+    expect added_in(kitchen, typed) is none
+  }
+}
+
+test "a measure can have another pack's name, or be of something whose name starts oddly" {
+  kitchen = kitchen_of([
+    stocked("wine", :kg, own: ["bottle"]),
+    stocked("1000 Island", :kg, own: ["ladle"]),
+    stocked("pound cake", :piece, own: ["slice"]),
+    stocked("cake", :kg),
+  ])
+  expect added_in(kitchen, "1/2 bottle wine") == "½ bottle wine"
+  expect added_in(kitchen, "2 wine bottles") == "2 bottles wine"
+  expect added_in(kitchen, "1 jug wine") is none
+  expect added_in(kitchen, "2 1000 island ladles") == "2 ladles 1000 Island"
+  expect added_in(kitchen, "2 pound cake slices") == "2 slices pound cake"
+  expect added_in(kitchen, "2 slices pound cake") == "2 slices pound cake"
+}
+
+test "a name that's typed whole wins over a measure, and so does a line that needs none" {
+  garlic = stocked("garlic", :kg, own: ["clove", "bottle"])
+  (rival, unit, typed, expected): (Str, Unit, Str, Text?) = each(
+    ("garlic cloves", :piece, "6 garlic cloves", "6 pieces garlic cloves"),
+    ("garlic cloves", :kg, "6 garlic cloves", none),
+    ("bottle garlic", :kg, "1 bottle garlic", none),
+    ("6 clove garlic", :kg, "6 clove garlic", none),
+    ("garlic cloves, peeled", :piece, "6 garlic cloves", "6 pieces garlic cloves, peeled"),
+    ("garlic cloves, peeled", :kg, "6 garlic cloves", "6 cloves garlic"),
+  )
+  expect added_in(kitchen_of([garlic, stocked(rival, unit)]), typed) == expected
+
+  confit = stocked("garlic confit", :kg, own: ["clove"])
+  expect added_in(kitchen_of([stocked("garlic", :kg), confit]), "6 cloves garlic") is none
+}
+
+type Token = garlic | clove | cloves | bottle | case | lb | of | gar
+
+test "measures change no line that's added at once without them" (
+  names: List<(Token, Token?, Bool)>,
+  line: (Token, Token?, Token?),
+) {
+  var plain = List<Item>(), measured = List<Item>()
+  for (first, second, is_counted) in names {
+    name = [some(first), second].filter_map(it => it?.name).join(" ")
+    unit = if is_counted { Unit.piece } else { Unit.kg }
+    plain.push(stocked(name, unit))
+    measured.push(stocked(name, unit, own: ["clove", "bottle", "garlic", "gar", "of"]))
+  }
+
+  typed = "2 " + [some(line.0), line.1, line.2].filter_map(it => it?.name).join(" ")
+  if added_in(kitchen_of(plain), typed) is some(before) {
+    expect added_in(kitchen_of(measured), typed) == before
+  }
+}
+
+test "what can't be picked doesn't let a measure take a line from what's next" {
+  kitchen = kitchen_of([
+    stocked("garlic", :kg, own: ["clove"]),
+    stocked("garlic cloves, candied", :kg),
+    stocked("garlic cloves, peeled", :piece),
+  ])
+  jotting = Jotting.parse("6 garlic cloves", kitchen)
+  expect jotting.matches(kitchen).first() == "garlic"
+  expect jotting.matches(kitchen, barred: Set.of(["garlic cloves, candied"])).last() == "garlic"
 }

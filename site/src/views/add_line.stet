@@ -13,14 +13,21 @@ const max_offered = 50
 
 type Choice = existing(Id) | new_ingredient | new_sauce
 
-fn choices_for(jotted: Jotting) -> List<Choice> {
-  var choices = jotted.matches(book.kitchen).map(id => Choice.existing(id))
+fn choices_for(jotted: Jotting, barred: Set<Id>) -> List<Choice> {
+  var choices = jotted.matches(book.kitchen, barred: barred).map(id => Choice.existing(id))
   choices.truncate(max_offered)
-  if not jotted.name.is_empty() and drafts.find_name(book.kitchen, jotted.name) is none {
+  if not jotted.name.is_empty() and not jotted.names_an_item(book.kitchen) {
     choices.extend([:new_ingredient, :new_sauce])
   }
 
   choices
+}
+
+// What would put the recipe inside itself.
+fn barred_from(recipe: Id) -> Set<Id> {
+  var barred = book.kitchen.users_of(recipe)
+  barred.add(recipe)
+  barred
 }
 
 pub view AddLine(recipe: Id) {
@@ -28,10 +35,9 @@ pub view AddLine(recipe: Id) {
   var editing: Editing? = none
   var asking: LineDraft? = none
   live jotted = Jotting.parse(@typed, book.kitchen)
-  live choices = choices_for(@jotted)
-  live users = book.kitchen.users_of(recipe)
-  live looping =
-    @choices.filter(choice => choice is :existing(id) and (id == recipe or @users.has(id)))
+  live barred = barred_from(recipe)
+  live choices = choices_for(@jotted, @barred)
+  live looping = @choices.filter(choice => choice is :existing(id) and @barred.has(id))
 
   fn pick(choice: Choice) {
     match choice {

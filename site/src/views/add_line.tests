@@ -1,4 +1,5 @@
 import test_tabs { css, open_tab, role }
+import ./measuring { add_line, add_measure, give_measure, measure_garlic }
 
 with test_tabs
 
@@ -135,4 +136,119 @@ test "something that's just been made is asked about from blank, and is kept if 
   expect tab.texts(css(".figure"))[1] == "Portion cost $6.42"
   tab.visit(if kind == "ingredient" { "/pantry" } else { "/" })
   expect tab.has_text(css("main"), "Leeks")
+}
+
+test "cloves and heads of garlic are added at once, printed, and ordered by the bag" {
+  set_time_limit(120s)
+  tab = open_tab("/pantry")
+  measure_garlic(tab)
+  tab.visit("/recipes/coq-au-vin")
+  tab.type("Add a line", "6 cloves garlic")
+  expect tab.texts(css("[role=option]")) == ["Garlic 6 cloves · $0.33"]
+  tab.press("enter")
+  add_line(tab, "2 garlic heads")
+  tab.set_printing(true)
+  expect tab.texts(css(".entry"))[6..] == ["6 cloves Garlic $0.33", "2 heads Garlic $1.19"]
+  expect tab.texts(css(".figure"))[1] == "Portion cost $6.67"
+
+  tab.set_printing(false)
+  tab.click(css(".quantity", text: "6 cloves"))
+  expect tab.texts(css(".entry-step")) == [
+    "24 g as 1 clove = 4 g",
+    "27.6 g before 13% is trimmed away",
+    "0.0608 bag of 1 lb, at $5.40 a bag",
+  ]
+
+  tab.click("Raw purchases")
+  tab.type("Portions to cook", "60")
+  expect tab.texts(css("tbody tr")).has("Garlic 2.81 lb 3 bags $15.19")
+}
+
+test "wine that comes by the case can be counted by the bottle" {
+  set_time_limit(120s)
+  (tab, card) = (open_tab("/pantry"), open_tab("/recipes/onion-soup"))
+  tab.click("Red wine")
+  for (field, text) in [
+    ("Pack", "case"), ("Pack size", "9"), ("Pack size: unit", "L"), ("Pack price", "96"),
+  ] {
+    tab.type(field, text)
+  }
+
+  add_measure(tab, 1, "bottle", "750", "ml")
+  tab.click("Save")
+  expect open_tab("/recipes/coq-au-vin").texts(css(".entry"))[1] == "750 ml Red wine $8.00"
+  add_line(card, "1/2 bottle red wine")
+  add_line(card, "1 jug red wine")
+  expect card.texts(css(".entry"))[5..] == ["½ bottle Red wine $4.00"]
+  expect card.value("Amount") == ""
+
+  tab.click("Red wine")
+  add_measure(tab, 2, "", "1", "L")
+  for (name, reason) in [("Cups", "a unit"), ("case", "the pack"), ("bottles", "another measure")] {
+    tab.type("Name of measure 2", name)
+    tab.click("Save")
+    expect tab.has_text(css("dialog .alert"), reason)
+  }
+
+  tab.click("Remove measure 2")
+  tab.type("Pack", "bottle")
+  tab.click("Save")
+  expect tab.is_visible("“bottle” can't be both a measure and the pack that it comes in.")
+}
+
+test "a ladle of stock is scaled in ladles, follows a new price, and can't go in the stock" {
+  set_time_limit(120s)
+  (stock, tab) = (open_tab("/recipes/veal-stock"), open_tab("/recipes/bordelaise"))
+  stock.click("Edit")
+  add_measure(stock, 1, "ladle", "6", "fl oz")
+  stock.click("Save")
+  stock.type("Add a line", "1 ladle veal stock")
+  expect stock.texts(role(:option)) == ["Veal stock A recipe can't contain itself"]
+  stock.press("enter")
+  expect stock.count(css(".entry")) == 3
+
+  add_line(tab, "2 ladles of veal stock")
+  add_line(tab, "1 ladle demi-glace")
+  expect tab.texts(css(".entry"))[4..] == ["2 ladles Veal stock house-made $1.72"]
+
+  stock.visit("/recipes/steak-frites")
+  stock.click(css(".what", text: "Bordelaise house-made"))
+  expect stock.texts(css(".entry")).has("0.75 ladle Veal stock house-made $0.64")
+  expect stock.texts(css(".figure"))[1] == "Portion cost $10.88"
+
+  stock.visit("/pantry")
+  stock.type("Price of Veal bones", "225")
+  stock.press("enter")
+  expect tab.texts(css(".entry"))[4] == "2 ladles Veal stock house-made $3.30"
+}
+
+test "a drizzle needs the weight of a spoon, and a flat of eggs loses nothing" {
+  set_time_limit(120s)
+  tab = open_tab("/pantry")
+  give_measure(tab, "Honey", "drizzle", "1", "tsp")
+  give_measure(tab, "Eggs", "flat", "30", "piece")
+  tab.visit("/recipes/coq-au-vin")
+  add_line(tab, "3 drizzles honey")
+  expect tab.texts(css(".entry"))[6..] == ["3 drizzles Honey $?"]
+  expect tab.texts(css(".figure"))[1] == "Portion cost $6.42+"
+  expect tab.texts(css(".gap")) == ["Honey has no stated weight for a spoon or a cup of it."]
+
+  tab.click("Weigh a cup")
+  tab.type("Weight of that volume", "340")
+  tab.click("Save")
+  add_line(tab, "1 flat eggs")
+  expect tab.texts(css(".entry"))[6..] == ["3 drizzles Honey $0.26", "1 flat Eggs $8.70"]
+}
+
+test "a tab that hasn't heard of a clove's new size can't add cloves" {
+  set_time_limit(120s)
+  tab = open_tab("/pantry")
+  give_measure(tab, "Garlic", "clove", "4321", "g")
+  saved = tab.stored(:unsent, "kitchen") else panic("the clove was saved")
+  tab.visit("/recipes/coq-au-vin")
+  tab.type("Add a line", "6 cloves garlic")
+  tab.store(:unsent, "kitchen", saved.replace(`"top":4321`, `"top":5`), is_heard: false)
+  tab.press("enter")
+  expect tab.count(css(".entry")) == 6
+    and tab.has_text(css(".toast"), "changed since you opened it")
 }
