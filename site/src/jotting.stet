@@ -206,6 +206,23 @@ pub fn Jotting.names_an_item(self, kitchen: Kitchen) -> Bool {
   })
 }
 
+// The unknown words that could become measures, each with the item whose whole name is beside it.
+pub fn Jotting.new_measures(self, kitchen: Kitchen) -> List<(Id, Reading)> {
+  if @names_an_item(kitchen) { return [] }
+  @readings.filter_map(reading => {
+    id = try find_name(kitchen, reading.name)
+    word = unicode.name_key(reading.word)
+    is_known = word == "of" or read_counted(word) is not none or Amount.parse(word) is not none
+    if is_known or kitchen.item(id).dish() is not none { none } else { (id, reading) }
+  })
+}
+
+// What a new measure would be called.
+pub fn Reading.singular(self) -> Text {
+  is_plural = @amount.top > @amount.bottom and @word.size > 1 and @word.lower_ascii().ends_with("s")
+  if is_plural { @word[..@word.size - 1] } else { @word }
+}
+
 // The likeliest comes first. A dish is seldom the one.
 fn items_called(typed: Str, kitchen: Kitchen) -> List<Id> {
   wanted = text_search.fold(typed)

@@ -165,3 +165,31 @@ test "what can't be picked doesn't let a measure take a line from what's next" {
   expect jotting.matches(kitchen).first() == "garlic"
   expect jotting.matches(kitchen, barred: Set.of(["garlic cloves, candied"])).last() == "garlic"
 }
+
+test "an unknown word beside the whole name of an ingredient or a sauce could be its measure" {
+  bistro = sample.bistro()
+  cases: [(Str, Text)] = [
+    ("4 sprigs thyme", "thyme sprig"),
+    ("1 1/2 SPRIGS of Thyme", "thyme SPRIG"),
+    ("4 thyme sprigs", "thyme sprig"),
+    ("1 glass red wine", "red-wine glass"),
+    ("1/2 glass red wine", "red-wine glass"),
+    ("2 ladle veal stock", "veal-stock ladle"),
+    ("2 s thyme", "thyme s"),
+    ("sprigs thyme", ""),
+    ("4 sprigs thy", ""),
+    ("4 big sprigs thyme", ""),
+    ("2 bowls onion soup", ""),
+    ("1 jug red wine", ""),
+    ("2 thyme cups", ""),
+    ("2 thyme of", ""),
+    ("2 3 thyme", ""),
+  ]
+  for (typed, expected) in cases {
+    offers = Jotting.parse(typed, bistro).new_measures(bistro)
+    expect offers.map(((id, reading)) => "{id} {reading.singular()}").join(", ") == expected
+  }
+
+  wines = kitchen_of([stocked("wine", :kg, own: ["glug"]), stocked("red wine", :kg)])
+  expect Jotting.parse(each("2 red wine", "2 glugs wine"), wines).new_measures(wines).is_empty()
+}

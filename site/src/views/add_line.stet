@@ -2,7 +2,7 @@
 import widgets/combobox
 import ../book
 import ../drafts
-import ../jotting { Jotting }
+import ../jotting { Jotting, Reading }
 import ../rules/costing
 import ../rules/items { Id, Line }
 import ../words
@@ -11,7 +11,7 @@ import ./line_form { LineDraft, LineForm }
 
 const max_offered = 50
 
-type Choice = existing(Id) | new_ingredient | new_sauce
+type Choice = existing(Id) | new_ingredient | new_sauce | new_measure(Id, Reading)
 
 fn choices_for(jotted: Jotting, barred: Set<Id>) -> List<Choice> {
   var choices = jotted.matches(book.kitchen, barred: barred).map(id => Choice.existing(id))
@@ -21,6 +21,7 @@ fn choices_for(jotted: Jotting, barred: Set<Id>) -> List<Choice> {
   }
 
   choices
+    + jotted.new_measures(book.kitchen).map(((id, reading)) => Choice.new_measure(id, reading))
 }
 
 // What would put the recipe inside itself.
@@ -33,24 +34,39 @@ fn barred_from(recipe: Id) -> Set<Id> {
 pub view AddLine(recipe: Id) {
   var typed = ""
   var editing: Editing? = none
+  var measuring: Reading? = none
   var asking: LineDraft? = none
   live jotted = Jotting.parse(@typed, book.kitchen)
   live barred = barred_from(recipe)
   live choices = choices_for(@jotted, @barred)
-  live looping = @choices.filter(choice => choice is :existing(id) and @barred.has(id))
+  live looping =
+    @choices.filter(choice => choice is :existing(id) | :new_measure(id, _) and @barred.has(id))
 
   fn pick(choice: Choice) {
+    @measuring = none
     match choice {
       :existing(id) => add(id)
       :new_ingredient => @editing = Editing.start(drafts.new_ingredient(@jotted.name))
       :new_sauce => @editing = Editing.start(drafts.new_sauce(@jotted.name))
+      :new_measure(id, reading) => {
+        @measuring = reading
+        @editing = Editing.with_measure(id, reading.singular())
+      }
     }
   }
 
   fn add(item: Id) {
     id = book.new_id()
     used = book.kitchen.item(item)
-    if @jotted.quantity_of(used) is some(quantity) {
+
+    // If the word didn't become a measure, "2 slices onions" mustn't become 2 pieces.
+    typed_quantity = if @measuring is some(reading) {
+      reading.quantity_of(used)
+    } else {
+      @jotted.quantity_of(used)
+    }
+
+    if typed_quantity is some(quantity) {
       if book.put_line(recipe, Line { id, item, quantity }, book.kitchen) { @typed = "" }
     } else {
       @asking = LineDraft.blank(id, item, used.whole().unit)
@@ -79,6 +95,12 @@ pub view AddLine(recipe: Id) {
           />
           :new_ingredient => "New ingredient “{@jotted.name}”…"
           :new_sauce => "New sauce “{@jotted.name}”…"
+          :new_measure(id, reading) => <MeasureOffer
+            id={id}
+            recipe={recipe}
+            reading={reading}
+            would_loop={@looping.has(choice)}
+          />
         }
       }
     </combobox.Combobox>
@@ -100,10 +122,8 @@ view Offer(id: Id, recipe: Id, jotted: Jotting, would_loop: Bool) {
 
   <span>"{item.title()} "</span>
   <small>
-    if id == recipe {
-      "A recipe can't contain itself"
-    } else if would_loop {
-      "It already contains this recipe"
+    if would_loop {
+      {why_barred(id, recipe)}
     } else if jotted.quantity_of(item) is some(quantity) {
       cost = costing.line_cost(book.kitchen, book.costs, Line { id, item: id, quantity })
       "{words.quantity(item, quantity)} · {words.cost(cost)}"
@@ -111,4 +131,15 @@ view Offer(id: Id, recipe: Id, jotted: Jotting, would_loop: Bool) {
       {words.pack_or_batch(item)}
     }
   </small>
+}
+
+view MeasureOffer(id: Id, recipe: Id, reading: Reading, would_loop: Bool) {
+  item = book.kitchen.items.get(id) else return
+
+  <span>"New measure “{reading.singular()}” of {item.title()}… "</span>
+  if would_loop { <small>{why_barred(id, recipe)}</small> }
+}
+
+fn why_barred(id: Id, recipe: Id) -> Text {
+  if id == recipe { "A recipe can't contain itself" } else { "It already contains this recipe" }
 }

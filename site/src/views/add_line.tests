@@ -252,3 +252,51 @@ test "a tab that hasn't heard of a clove's new size can't add cloves" {
   expect tab.count(css(".entry")) == 6
     and tab.has_text(css(".toast"), "changed since you opened it")
 }
+
+test "an unknown word is made a measure on the way, and the line is added" {
+  set_time_limit(120s)
+  tab = open_tab("/recipes/coq-au-vin")
+  tab.type("Add a line", "4 sprigs thyme")
+  expect tab.texts(css("[role=option]")) == [
+    "New ingredient “sprigs thyme”…",
+    "New sauce “sprigs thyme”…",
+    "New measure “sprig” of Thyme…",
+  ]
+
+  tab.click("New measure “sprig” of Thyme…")
+  expect tab.value("Name") == "Thyme" and tab.value("Name of measure 1") == "sprig"
+  expect tab.value("Size of measure 1") == "" and tab.is_focused("Size of measure 1")
+  tab.press("enter")
+  expect tab.is_visible(drafts.amount_advice)
+
+  tab.type("Size of measure 1", "0.5")
+  tab.press("enter")
+  expect tab.texts(css(".entry"))[6..] == ["4 sprigs Thyme $0.24"] and tab.value("Add a line") == ""
+}
+
+test "if the word doesn't become a measure, two slices don't become two onions" {
+  set_time_limit(120s)
+  tab = open_tab("/recipes/coq-au-vin")
+  tab.type("Add a line", "2 slices onions")
+  tab.click("New measure “slice” of Onions…")
+  tab.type("Size of measure 1", "20")
+  if each(true, false) {
+    tab.type("Name of measure 1", "ring")
+  } else {
+    tab.click("Remove measure 1")
+  }
+
+  tab.click("Save")
+  expect tab.count(css(".entry")) == 6 and tab.value("Amount") == ""
+
+  tab.click("Cancel")
+  add_line(tab, "2 onions")
+  expect tab.texts(css(".entry"))[6..] == ["2 pieces Onions $0.86"]
+}
+
+test "a new measure isn't a way to put a recipe inside itself" {
+  tab = open_tab("/recipes/veal-stock")
+  tab.type("Add a line", "1 ladle demi-glace")
+  expect tab.texts(css("[role=option][aria-disabled=true]"))
+    == ["New measure “ladle” of Demi-glace… It already contains this recipe"]
+}

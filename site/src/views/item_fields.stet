@@ -2,10 +2,16 @@
 import icons { Icon }
 import ../book
 import ../drafts { Field, ItemDraft, MeasureDraft, Mistake, OwnMeasureDraft }
-import ../rules/items { Item, Pack }
+import ../rules/items { Id, Item, Pack }
 import ../rules/units { Kind, Unit }
 
-pub view ItemFields(item: Item, edit draft: ItemDraft, focus: Field, edit mistake: Mistake?) {
+pub view ItemFields(
+  item: Item,
+  edit draft: ItemDraft,
+  focus: Field,
+  new_measure: Id?,
+  edit mistake: Mistake?,
+) {
   <label>
     "Name" <input id="name" autocomplete="off" autofocus={focus == :name} value={edit @draft.name}/>
   </label>
@@ -27,7 +33,12 @@ pub view ItemFields(item: Item, edit draft: ItemDraft, focus: Field, edit mistak
     </label>
   }
   if item.dish() is none {
-    <Measures is_bought={item is :ingredient(_)} draft={edit @draft} mistake={edit @mistake}/>
+    <Measures
+      is_bought={item is :ingredient(_)}
+      focused={new_measure}
+      draft={edit @draft}
+      mistake={edit @mistake}
+    />
   }
 }
 
@@ -101,7 +112,7 @@ view Conversions(edit draft: ItemDraft, focus: Field) {
   </fieldset>
 }
 
-view Measures(is_bought: Bool, edit draft: ItemDraft, edit mistake: Mistake?) {
+view Measures(is_bought: Bool, focused: Id?, edit draft: ItemDraft, edit mistake: Mistake?) {
   fn add() {
     @draft.add_measure(book.new_id(), "")
     Window.focus("name-{@draft.measures.size - 1}")
@@ -115,10 +126,11 @@ view Measures(is_bought: Bool, edit draft: ItemDraft, edit mistake: Mistake?) {
 
   <fieldset>
     <legend>"Its own measures, such as a {if is_bought { "clove" } else { "ladle" }}"</legend>
-    for row, _own in @draft.measures {
+    for row, own in @draft.measures {
       <MeasureRow
         row={row}
         is_bought={is_bought}
+        autofocus={own.id == focused}
         own={edit @draft.measures[row]}
         on.remove={remove(row)}
       />
@@ -139,7 +151,7 @@ view Measures(is_bought: Bool, edit draft: ItemDraft, edit mistake: Mistake?) {
   </fieldset>
 }
 
-view MeasureRow(row: Int, is_bought: Bool, edit own: OwnMeasureDraft, on.remove) {
+view MeasureRow(row: Int, is_bought: Bool, autofocus: Bool, edit own: OwnMeasureDraft, on.remove) {
   which = "measure {row + 1}"
 
   <div class="own-measure">
@@ -154,7 +166,12 @@ view MeasureRow(row: Int, is_bought: Bool, edit own: OwnMeasureDraft, on.remove)
         value={edit @own.name}
       />
       <span>"holds"</span>
-      <MeasureField id="size-{row}" label="Size of {which}" measure={edit @own.size}/>
+      <MeasureField
+        id="size-{row}"
+        label="Size of {which}"
+        autofocus={autofocus}
+        measure={edit @own.size}
+      />
     </div>
     <div class="sentence">
       <span>"Plural"</span>

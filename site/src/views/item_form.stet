@@ -10,7 +10,13 @@ import ./item_fields { ItemFields }
 import ./new_size { NewSizeQuestion }
 import ./unsaved { AskBeforeLeaving }
 
-pub data Editing { id: Id, item: Item, is_new: Bool, focus: Field = :name }
+pub data Editing {
+  id: Id,
+  item: Item,
+  is_new: Bool,
+  focus: Field = :name,
+  new_measure: (Id, Text)? = none,
+}
 
 pub fn Editing.start(item: Item) -> Editing { Editing { id: book.new_id(), item, is_new: true } }
 
@@ -18,11 +24,17 @@ pub fn Editing.open(id: Id, focus: Field = :name) -> Editing {
   Editing { id, item: book.kitchen.item(id), is_new: false, focus }
 }
 
+// The form opens with one more measure, which has this name and a blank size.
+pub fn Editing.with_measure(id: Id, name: Str) -> Editing {
+  Editing { ..Editing.open(id, focus: :size), new_measure: (book.new_id(), Text(name)) }
+}
+
 fn Editing.first_draft(self) -> ItemDraft {
   var draft = ItemDraft.from(@item)
 
   // A size that's already filled in is easily overlooked, and every cost is divided by it.
   if @is_new { draft.whole.amount = "" }
+  if @new_measure is some((id, name)) { draft.add_measure(id, name) }
   draft
 }
 
@@ -90,6 +102,7 @@ view Form(editing: Editing, on.save, on.delete, on.close) {
         item={editing.item}
         draft={edit @draft}
         focus={editing.focus}
+        new_measure={editing.new_measure?.0}
         mistake={edit @mistake}
       />
       if @mistake is some(mistake) and mistake.row is none {
