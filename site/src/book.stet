@@ -27,9 +27,9 @@ var history = undo.History<Kitchen>.new(max_steps: 100)
 // Changes in a row that name the same gesture, such as the drag of a slider, are one step to undo.
 var last_gesture: Text? = none
 
-pub data Repricing { ingredient: Id, costs_before: Costs }
+pub data Repricing { item: Id, costs_before: Costs }
 
-// This is none unless the latest change was to what an ingredient costs.
+// This is none unless the latest change was to what an ingredient costs, or a measure of a sauce.
 pub var repricing: Repricing? = none
 
 pub live can_undo = @history.can_undo()
@@ -200,8 +200,14 @@ pub fn save(id: Id, was: Item?, item: Item, kept: Set<Use>? = none) -> Outcome {
     newest.put_keeping_counts(id, item, kept else Set())
   }) else return :refused
 
-  if was is some(:ingredient(_)) { note_repricing(id, costs_before) }
-  if was is not none { name_rewritten(before, id) }
+  if was is some(found) {
+    if found is :ingredient(_) or found.measures() != item.measures() {
+      note_repricing(id, costs_before)
+    }
+
+    name_rewritten(before, id)
+  }
+
   :saved
 }
 
@@ -223,10 +229,10 @@ fn name_rewritten(before: Kitchen, saved: Id) {
   toasts.show("Rewrote {counted} as what they held, in {locale.list(names)}.", duration: 15s)
 }
 
-fn note_repricing(ingredient: Id, costs_before: Costs) {
+fn note_repricing(item: Id, costs_before: Costs) {
   // The items can differ if another tab saved at the same moment.
   if @costs != costs_before and @costs.all((id, _) => costs_before.has(id)) {
-    @repricing = Repricing { ingredient, costs_before }
+    @repricing = Repricing { item, costs_before }
   }
 }
 

@@ -1,4 +1,6 @@
 import test_tabs { BrowserTab, css, open_tab, role, wait }
+import ../rules/kitchen { Items }
+import ./measuring { add_line, give_measure }
 
 with test_tabs
 
@@ -174,5 +176,31 @@ test "damage that a tab saves over without hearing of it is offered too, however
 
     // A browser starts only ten downloads a second.
     wait(1s)
+  }
+}
+
+test "9000 sticks can't be rewritten, go into a backup, and aren't restored without their stick" {
+  set_time_limit(120s)
+  (tab, card) = (open_tab("/pantry"), open_tab("/recipes/aioli"))
+  give_measure(tab, "Butter", "stick", "113", "g")
+  add_line(card, "9000 sticks butter")
+  saved = tab.stored(:unsent, "kitchen")
+  for button in ["Butter", "Remove measure 1", "Save"] { tab.click(button) }
+  expect tab.has_text(css(".toast"), "That wasn't saved. Aioli uses it by the stick")
+  expect tab.has_text(css(".toast"), "too many digits") and tab.stored(:unsent, "kitchen") == saved
+  tab.click("Cancel")
+
+  backup = download_from_menu(tab, "Download a backup")
+  for button in ["Kitchen", "Start an empty kitchen", "Replace"] { tab.click(button) }
+  choose_backup(tab, backup)
+  tab.click("Replace")
+  expect card.texts(css(".entry"))[4] == "9000 sticks Butter $9,865.25"
+
+  var edited = json.decode<Items>(backup)
+  if edit edited["butter"] is :ingredient(butter) { butter.measures.clear() }
+  for text in [json.encode(edited), backup.replace(`"stick"`, `"cup"`)] {
+    choose_backup(tab, text)
+    expect tab.is_visible("That isn't a backup from this page, or it's damaged.")
+    tab.click("Cancel")
   }
 }

@@ -29,6 +29,8 @@ header {
   border-bottom: 3px double var(--primary-text);
 }
 
+.reached :global(.ripple) { max-height: 33dvh }
+
 .actions { --gap: 0 }
 
 .side { display: grid; grid-template-columns: minmax(0, 1fr); gap: 0.75rem; margin: 0; padding: 0 }

@@ -14,10 +14,16 @@ import ./layout { Layout }
 import ./lines { Lines }
 import ./purchases { Purchases }
 import ./receipt { DishReceipt, SauceReceipt }
+import ./ripple { Ripple }
 
 pub view Card(id: Id) at "/recipes/{id}" in Layout {
   if book.kitchen.items.get(id) is some(item) and item is :recipe(_) {
     <title>"{item.title()} · Cost of a Plate"</title>
+
+    // A sauce is edited from a card, and not in the pantry.
+    if book.repricing is some(latest) and book.kitchen.items.get(latest.item) is some(:recipe(_)) {
+      <div class="reached screen-only"><Ripple/></div>
+    }
     <div class="desk">
       <Sheet id={id} item={item}/>
       <aside aria-label="Cost and price">

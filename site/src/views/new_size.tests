@@ -1,4 +1,5 @@
 import test_tabs { BrowserTab, css, open_tab, role }
+import ./measuring { add_line, add_measure, give_measure, measure_garlic }
 
 with test_tabs
 
@@ -7,11 +8,6 @@ fn change(tab: BrowserTab, name: Str, typed: [(Str, Str)]) {
   tab.click(role(:button, name))
   for (field, text) in typed { tab.type(field, text) }
   tab.press_in("Pack size", "enter")
-}
-
-fn add_line(tab: BrowserTab, typed: Str) {
-  tab.type("Add a line", typed)
-  tab.press("enter")
 }
 
 fn listed(tab: BrowserTab) -> List<Text> { tab.texts(css(".new-size li")) }
@@ -160,4 +156,142 @@ test "a form left open on 1 bottle can't save it as a bigger one" {
   card.click("Save")
   expect card.has_text(css(".toast"), "changed since you opened it")
   expect card.texts(css(".entry"))[1] == "750 ml Red wine $8.00"
+}
+
+// The pantry, and the card for Coq au vin with 6 cloves and 2 heads of garlic.
+fn open_with_garlic() -> (BrowserTab, BrowserTab) {
+  (tab, card) = (open_tab("/pantry"), open_tab("/recipes/coq-au-vin"))
+  measure_garlic(tab)
+  add_line(card, "6 cloves garlic")
+  add_line(card, "2 garlic heads")
+  (tab, card)
+}
+
+fn added(card: BrowserTab) -> List<Text> { card.texts(css(".entry"))[6..] }
+
+const garlic_lines: List<Text> = ["6 cloves Garlic $0.33", "2 heads Garlic $1.19"]
+
+test "two measures that change size are one question, and either answer is one step to undo" {
+  set_time_limit(120s)
+  (tab, card) = open_with_garlic()
+  sizes: [(Str, Str)] = [("Size of measure 1", "5"), ("Size of measure 2", "60")]
+  change(tab, "Garlic", sizes)
+  expect listed(tab) == ["Coq au vin (6 cloves, 24 g)", "Coq au vin (2 heads, 87 g)"]
+  expect tab.texts(css(".new-size p")) == [
+    "One clove of Garlic held 4 g, and will hold 5 g. One head of Garlic held 50 g, and will hold 60 g. It's counted by the clove and the head in:",
+  ]
+
+  tab.click("Keep the amounts")
+  expect tab.is_visible("Rewrote cloves and heads of Garlic as what they held, in Coq au vin.")
+  expect added(card) == ["24 g Garlic $0.33", "87 g Garlic $1.19"]
+  tab.click("Undo")
+  expect added(card) == garlic_lines and tab.is_disabled("Undo")
+
+  change(tab, "Garlic", sizes)
+  tab.click("Keep the counts")
+  expect added(card) == ["6 cloves Garlic $0.41", "2 heads Garlic $1.43"]
+  expect card.texts(css(".figure"))[1] == "Portion cost $6.73"
+  expect tab.texts(css(".ripple li")).has("Coq au vin On target $6.67 → $6.73 per portion")
+  tab.click("Undo")
+  expect added(card) == garlic_lines
+}
+
+test "a new name, the same size, a new trim and a removal don't ask" {
+  set_time_limit(120s)
+  (tab, card) = open_with_garlic()
+  change(tab, "Garlic", [("Name of measure 1", "tooth"), ("Plural of measure 1", "teeth")])
+  expect added(card) == ["6 teeth Garlic $0.33", "2 heads Garlic $1.19"]
+  tab.click("Undo")
+
+  change(tab, "Garlic", [("Size of measure 1", "0.004"), ("Size of measure 1: unit", "kg")])
+  expect added(card) == garlic_lines and tab.count(css("dialog")) == 0
+  tab.click("Undo")
+
+  change(tab, "Garlic", [("Percent trimmed", "50")])
+  expect added(card) == ["6 cloves Garlic $0.57", "2 heads Garlic $1.19"]
+  expect tab.count(css(".toast")) == 0
+  tab.click("Undo")
+
+  tab.click(role(:button, "Garlic"))
+  tab.type("Percent trimmed", "50")
+  for button in ["Remove measure 2", "Save"] { tab.click(button) }
+  expect added(card) == ["6 cloves Garlic $0.57", "87 g Garlic $2.07"]
+  expect tab.is_visible("Rewrote heads of Garlic as what they held, in Coq au vin.")
+}
+
+test "a switch to trimmed asks, and two measures that swap names keep their lines" {
+  set_time_limit(120s)
+  (tab, card) = open_with_garlic()
+  tab.click(role(:button, "Garlic"))
+  tab.type("Name of measure 1", "head")
+  tab.type("Name of measure 2", "clove")
+  for button in ["As bought: measure 2", "Save"] { tab.click(button) }
+  expect listed(tab) == ["Coq au vin (2 heads, 87 g)"]
+  expect tab.has_text(css(".new-size"), "held 50 g as bought, and will hold 50 g trimmed.")
+  tab.click("Keep the counts")
+  expect added(card) == ["6 heads Garlic $0.33", "2 cloves Garlic $1.37"]
+}
+
+test "keeping the count of sprigs doesn't turn half a bunch into half a bag" {
+  set_time_limit(120s)
+  (tab, card) = (open_tab("/pantry"), open_tab("/recipes/coq-au-vin"))
+  give_measure(tab, "Thyme", "sprig", "0.5", "g")
+  add_line(card, "4 sprigs thyme")
+  change(tab, "Thyme", [
+    ("Pack", "bag"), ("Pack size: unit", "lb"), ("Pack price", "32"), ("Size of measure 1", "1"),
+  ])
+
+  expect listed(tab) == ["Coq au vin (4 sprigs, 2 g)"]
+  tab.click("Keep the counts")
+  expect tab.is_visible("Rewrote bunches of Thyme as what they held, in Veal stock.")
+  expect added(card) == ["4 sprigs Thyme $0.43"]
+  card.visit("/recipes/veal-stock")
+  expect card.texts(css(".entry"))[2] == "0.325 oz Thyme $1.00"
+}
+
+test "a pack and a measure share a question, whose answer misses a line that it didn't list" {
+  set_time_limit(120s)
+  (tab, card) = (open_tab("/pantry"), open_tab("/recipes/coq-au-vin"))
+  give_measure(tab, "Thyme", "sprig", "0.5", "g")
+  add_line(card, "4 sprigs thyme")
+  change(tab, "Thyme", [("Pack size", "2"), ("Size of measure 1", "1")])
+  expect listed(tab) == ["Veal stock (½ bunch, 0.325 oz)", "Coq au vin (4 sprigs, 2 g)"]
+
+  // Another tab makes Aioli's lemon 1 bunch of thyme.
+  saved = tab.stored(:unsent, "kitchen") else panic("the line was saved")
+  lemon = `"item":"lemons","quantity":{"amount":{"top":1,"bottom":1},"unit":"piece"}`
+  (before, some(after)) = saved.cut_text(lemon) else panic("Aioli has a lemon")
+  bunch = `"item":"thyme","quantity":{"amount":{"top":1,"bottom":1}}`
+  tab.store(:unsent, "kitchen", "{before}{bunch}{after}", is_heard: false)
+
+  tab.click("Keep the counts")
+  expect tab.is_visible("Rewrote bunches of Thyme as what they held, in Aioli.")
+  expect added(card) == ["4 sprigs Thyme $0.24"]
+  card.visit("/recipes/aioli")
+  expect card.texts(css(".entry"))[3] == "0.65 oz Thyme $1.13"
+  card.visit("/recipes/veal-stock")
+  expect card.texts(css(".entry"))[2] == "½ bunch Thyme $1.13"
+}
+
+test "a sauce's new ladle asks, and its card shows the recipes that were reached" {
+  set_time_limit(120s)
+  (tab, card) = (open_tab("/recipes/veal-stock"), open_tab("/recipes/bordelaise"))
+  tab.click("Edit")
+  add_measure(tab, 1, "ladle", "6", "fl oz")
+  tab.click("Save")
+  add_line(card, "2 ladles veal stock")
+
+  tab.click("Edit")
+  tab.type("Size of measure 1", "12")
+  tab.click("Save")
+  expect listed(tab) == ["Bordelaise (2 ladles, 12 fl oz)"]
+  if each(true, false) {
+    tab.click("Keep the counts")
+    expect card.texts(css(".entry"))[4] == "2 ladles Veal stock house-made $3.43"
+    expect tab.texts(css(".ripple li")).has("Steak frites Under target $10.88 → $11.04 per portion")
+  } else {
+    tab.click("Keep the amounts")
+    expect card.texts(css(".entry"))[4] == "12 fl oz Veal stock house-made $1.72"
+    expect tab.is_visible("Rewrote ladles of Veal stock as what they held, in Bordelaise.")
+  }
 }
