@@ -30,6 +30,7 @@ header {
 }
 
 .reached :global(.ripple) { max-height: 33dvh }
+.reached :global(li a) { margin-inline-end: auto }
 
 .actions { --gap: 0 }
 

@@ -32,6 +32,7 @@ pub view ItemFields(
       <small>"How many plates the recipe fills, as it's written."</small>
     </label>
   }
+  <Objection mistake={@mistake} row={none}/>
   if item.dish() is none {
     <Measures
       is_bought={item is :ingredient(_)}
@@ -39,6 +40,13 @@ pub view ItemFields(
       draft={edit @draft}
       mistake={edit @mistake}
     />
+  }
+}
+
+// Measures can make the form long, so a mistake is shown near its field and not at the end.
+view Objection(mistake: Mistake?, row: Int?) {
+  if mistake is some(found) and found.row == row {
+    <p class="alert danger" role="alert">{found.message}</p>
   }
 }
 
@@ -126,6 +134,9 @@ view Measures(is_bought: Bool, focused: Id?, edit draft: ItemDraft, edit mistake
 
   <fieldset>
     <legend>"Its own measures, such as a {if is_bought { "clove" } else { "ladle" }}"</legend>
+    if is_bought and not @draft.measures.is_empty() {
+      <small class="muted">"Each is trimmed, unless you mark it as bought."</small>
+    }
     for row, own in @draft.measures {
       <MeasureRow
         row={row}
@@ -134,20 +145,13 @@ view Measures(is_bought: Bool, focused: Id?, edit draft: ItemDraft, edit mistake
         own={edit @draft.measures[row]}
         on.remove={remove(row)}
       />
-      if @mistake is some(mistake) and mistake.row == row {
-        <p class="alert danger" role="alert">{mistake.message}</p>
-      }
+      <Objection mistake={@mistake} row={row}/>
     }
     <div>
       <button id="add-measure" type="button" class="small" on.click={add()}>
         <Icon name={icons.plus}/>"Add a measure"
       </button>
     </div>
-    if is_bought and not @draft.measures.is_empty() {
-      <small class="muted">
-        "A measure is taken after trimming, unless you mark it as bought."
-      </small>
-    }
   </fieldset>
 }
 

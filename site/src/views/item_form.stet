@@ -105,9 +105,6 @@ view Form(editing: Editing, on.save, on.delete, on.close) {
         new_measure={editing.new_measure?.0}
         mistake={edit @mistake}
       />
-      if @mistake is some(mistake) and mistake.row is none {
-        <p class="alert danger" role="alert">{mistake.message}</p>
-      }
       if not @users.is_empty() {
         <small class="muted">
           "It can't be deleted while it's in {locale.list(@users.map(user => Text(user.title())))}."
