@@ -1,6 +1,8 @@
 // All of a cook's ingredients and recipes, kept so that no recipe can contain itself.
-import ./items { Id, Item }
-import ./meaning { differ_only_in_lines, is_recounted, keeps_amounts }
+import ./items { Id, Item, LineUnit, Quantity }
+import ./meaning {
+  differ_only_in_lines, has_as_much, have_as_much, is_recounted, keeps_amounts, true_fate,
+}
 import ./repacking { Inexact, Use, can_spell_out, is_spelled_out }
 
 part kitchen_changes
@@ -102,13 +104,19 @@ pub fn Kitchen.from_items(take items: Items) -> Kitchen {
 
   claim (fails :repeated_line) == any _, item in items { not has_distinct_lines(item) }
   claim if fails :missing_measure {
-    any _, item in items { not has_its_measures(items, item) }
+    (any _, item in items { not has_its_measures(items, item) })
+      and every id: Id { not has_line_for(items, id, id) }
   }
 
   if items.any((_, item) => repeats_a_line(item)) { fail Refusal.repeated_line }
   var ranks = Map<Id, Size>()
   for id, item in items {
     if not ranks.has(id) { add_ranks(items, id, item, [id], edit ranks) }
+  }
+
+  prove every id, _ in items { ranks.has(id) }
+  prove every id, item in items {
+    every line in item.lines() { line.item != id }
   }
 
   if items.any((_, item) => counts_a_missing_measure(items, item)) { fail Refusal.missing_measure }
@@ -192,14 +200,23 @@ pub fn Kitchen.put_keeping_counts(edit self, id: Id, item: Item, kept: Set<Use>)
 
   changed[id] = item
   spec before = self
-  prove has_same_links(before.items, changed, id)
+  prove is_saved_in(before.items, changed, id, item, kept)
+  proof a_save_keeps_the_other_lines_sound(before, changed, id, item, kept)
+  proof a_save_keeps_amounts(before, changed, id, item, kept)
   prove every chain: List<Id> {
     if is_loop(changed, chain) { leads_back(before, item, id) }
   } by {
     a_new_loop_needs_a_new_line(before, changed, id, chain)
   }
 
+  prove every user: Id {
+    every used: Id {
+      user == id or not has_line_for(changed, user, used) or changed.has(used)
+    }
+  }
+
   self = Kitchen.from_items(changed)
+  prove has_its_measures(@items, item) and every line in item.lines() { line.item != id }
   prove every line in item.lines() { not before.contains(line.item, id) } by {
     still_contains(before, self, line.item, id)
   }

@@ -1,5 +1,89 @@
-// Why Kitchen.put finds a loop just when a new line leads back to its recipe. None of this runs.
+// Why saving an item keeps the amounts in other recipes, and finds a loop just when a new line
+// leads back to it. None of this runs.
 part of kitchen
+
+// The item has been put in, and the lines that had to be rewritten have been.
+spec fn is_saved_in(before: Items, after: Items, id: Id, item: Item, kept: Set<Use>) -> Bool {
+  identical(after.get(id), some(item))
+    and (every other: Id { other == id or after.has(other) == before.has(other) })
+    and every other, user in before {
+      other == id or match before.get(id) {
+        some(was) => is_spelled_out(other, user, after[other], id, was, item, kept)
+        none => identical(after[other], user)
+      }
+    }
+}
+
+proof fn a_save_keeps_the_other_lines_sound(
+  before: Kitchen,
+  after: Items,
+  id: Id,
+  item: Item,
+  kept: Set<Use>,
+) {
+  require is_saved_in(before.items, after, id, item, kept)
+  claim has_same_links(before.items, after, id)
+  claim every other, user in after { other == id or has_distinct_lines(user) }
+  claim every other, user in after { other == id or has_its_measures(after, user) }
+  claim (any line in item.lines() { line.item == id })
+    or has_its_measures(after, item) == has_its_measures(before.items, item)
+
+  prove every other, user in before.items {
+    other == id or identical(after[other].measures(), user.measures())
+  }
+
+  prove every other, user in before.items {
+    other == id or has_its_measures(after, after[other])
+  } by {
+    prove has_its_measures(before.items, user)
+    if other != id {
+      prove every at, line in user.lines() {
+        after[after[other].lines()[at].item].has_unit(after[other].lines()[at].quantity.unit)
+      }
+    }
+  }
+}
+
+proof fn a_save_keeps_amounts(before: Kitchen, after: Items, id: Id, item: Item, kept: Set<Use>) {
+  require is_saved_in(before.items, after, id, item, kept)
+  claim differ_only_in_lines(before.items, after, id)
+  claim keeps_amounts(before.items, after, kept)
+  claim (before.items.get(id) is some(was) and is_recounted(was, item))
+    or every other: Id { other == id or after.get(other) == before.items.get(other) }
+
+  prove every other, user in before.items { other == id or not is_recounted(user, after[other]) }
+
+  was = before.items.get(id) else return
+  prove every other, user in before.items {
+    other == id or have_as_much(other, user.lines(), after[other].lines(), id, was, item, kept)
+  } by {
+    if other != id {
+      lines_have_as_much(other, user, after[other], id, was, item, kept)
+    }
+  }
+}
+
+proof fn lines_have_as_much(
+  user: Id,
+  before: Item,
+  after: Item,
+  id: Id,
+  was: Item,
+  now: Item,
+  kept: Set<Use>,
+) {
+  require is_spelled_out(user, before, after, id, was, now, kept)
+  require every line in before.lines() { line.item != id or was.has_unit(line.quantity.unit) }
+  claim have_as_much(user, before.lines(), after.lines(), id, was, now, kept)
+
+  prove every line in before.lines() {
+    if line.item == id and true_fate(was, now, line.quantity.unit) == :stays {
+      has_as_much(line.quantity, was, line.quantity, now)
+    }
+  } by {
+    repacking.a_count_that_stays_is_as_much(line.quantity, was, now)
+  }
+}
 
 // Each item uses what it did, apart from the one that was saved.
 spec fn has_same_links(before: Items, after: Items, saved: Id) -> Bool {

@@ -244,8 +244,8 @@ pub spec fn differ_only_in_lines(before: Items, after: Items, saved: Id) -> Bool
 
 pub spec fn is_same_but_for_lines(before: Item, after: Item) -> Bool {
   match (before, after) {
-    (:recipe(was), :recipe(now)) => now.name == was.name and now.role == was.role
-    else => after == before
+    (:recipe(was), :recipe(now)) => now.name == was.name and identical(now.role, was.role)
+    else => identical(after, before)
   }
 }
 
@@ -317,9 +317,10 @@ pub spec fn have_as_much(
 }
 
 pub spec fn has_as_much(before: Quantity, was: Item, after: Quantity, now: Item) -> Bool {
-  if before.unit is some(:own(id)) {
-    was.measures().get(id) is some(own)
-      and is_as_much_as_measured(before.amount, own, was, after, now)
+  if before.unit is some(:own(id))
+      and was.measures().get(id) is some(own)
+      and now.measures().get(id) != own {
+    is_as_much_as_measured(before.amount, own, was, after, now)
   } else if before.unit is none
       and was is :ingredient(bought)
       and now is :ingredient(rebought)

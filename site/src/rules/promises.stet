@@ -128,6 +128,8 @@ proof fn lines_pass_on_a_rise(cheap: Kitchen, dear: Kitchen, raised: Id, id: Id,
   lines_pass_on_a_rise(cheap, dear, raised, id, count - 1)
   lines_pass_on_a_rise(cheap, dear, raised, line.item, cheap.items[line.item].lines().size)
   used = cheap.items[line.item]
+  prove lacks_conversion(used, line.quantity)
+    == lacks_conversion(dear.items[line.item], line.quantity)
   if not lacks_conversion(used, line.quantity) {
     prove true_share(used, line.quantity) == true_share(dear.items[line.item], line.quantity)
     fraction.sum_rises(

@@ -5,9 +5,9 @@ import ./fraction
 import ./items { Id, Ingredient, Item, Line, LineUnit, OwnMeasure, Quantity, Recipe, Trim }
 import ./kitchen { Items }
 import ./meaning {
-  has_as_much, has_same_size, holds_the_same, is_as_much, is_same_but_for_lines, is_same_measure,
-  left_after, needs_rewriting, part_kept, true_amount, true_conversion, true_fate, true_size,
-  true_unit,
+  has_as_much, has_same_size, holds_the_same, is_as_much, is_as_much_as_measured,
+  is_same_but_for_lines, is_same_measure, left_after, needs_rewriting, part_kept, true_amount,
+  true_conversion, true_fate, true_holding, true_size, true_unit,
 }
 import ./ratio { Ratio }
 import ./units { Measure }
@@ -49,17 +49,24 @@ pub fn outdates_any(was: Item, now: Item) -> Bool {
 
 // The lines that the cook has to be asked about, before an item is saved.
 pub fn questioned(items: Items, id: Id, was: Item, now: Item) -> List<Use> {
-  claim every use: Use {
-    result.has(use)
-      == (items.get(use.recipe) is some(recipe)
-        and recipe.lines().has(use.line)
-        and use.line.item == id
-        and true_fate(was, now, use.line.quantity.unit) == :asked)
-  }
+  claim every use: Use { result.has(use) == is_questioned(items, use, id, was, now) }
 
   var found = List<Use>()
   for recipe, user in items {
-    for line in user.lines() {
+    invariant every use: Use {
+      found.has(use) == (not _rest.has(use.recipe) and is_questioned(items, use, id, was, now))
+    }
+
+    spec before = found
+    for at, line in user.lines() {
+      invariant every use: Use {
+        found.has(use)
+          == (before.has(use)
+            or (use.recipe == recipe
+              and user.lines()[..at].has(use.line)
+              and is_questioned(items, use, id, was, now)))
+      }
+
       if line.item == id and fate_of(was, now, line.quantity.unit) == :asked {
         found.push(Use { recipe, line })
       }
@@ -67,6 +74,42 @@ pub fn questioned(items: Items, id: Id, was: Item, now: Item) -> List<Use> {
   }
 
   found
+}
+
+spec fn is_questioned(items: Items, use: Use, id: Id, was: Item, now: Item) -> Bool {
+  items.get(use.recipe) is some(recipe)
+    and recipe.lines().has(use.line)
+    and use.line.item == id
+    and true_fate(was, now, use.line.quantity.unit) == :asked
+}
+
+pub proof fn a_count_that_stays_is_as_much(count: Quantity, was: Item, now: Item) {
+  require was.has_unit(count.unit) and true_fate(was, now, count.unit) == :stays
+  claim has_as_much(count, was, count, now)
+
+  if count.unit is some(:own(id)) {
+    (before, after) = (was.measures()[id], now.measures()[id])
+    fraction.equal_products(
+      true_amount(count.amount),
+      true_holding(was, after),
+      true_amount(count.amount),
+      true_holding(was, before),
+    )
+  }
+
+  if count.unit is none
+      and was is :ingredient(before)
+      and now is :ingredient(after)
+      and after.pack != before.pack {
+    kind = before.contents.unit.kind
+    holds = true_conversion(after.conversions, after.contents, kind)
+    fraction.equal_products(
+      holds,
+      part_kept(after, kind),
+      true_size(before.contents),
+      part_kept(before, kind),
+    )
+  }
 }
 
 fn measures_as_much(was: OwnMeasure, now: OwnMeasure) -> Bool {
@@ -189,7 +232,7 @@ spec fn says_what_it_held(count: Quantity, was: Item, held: Quantity) -> Bool {
     some(:standard(_)) => false
     some(:own(id)) => was.measures().get(id) is some(own)
       and held.unit == :standard(own.size.unit)
-      and every now: Item { has_as_much(count, was, held, now) }
+      and every now: Item { is_as_much_as_measured(count.amount, own, was, held, now) }
     none => was is :ingredient(bought)
       and held.unit == :standard(bought.contents.unit)
       and every now: Ingredient { is_as_much(count.amount, bought, held, now) }

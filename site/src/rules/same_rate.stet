@@ -1,13 +1,14 @@
 // The theorem that another kind of pack, at the same price by weight, volume or piece, changes no
 // cost. None of this runs.
 import ./amount { Amount }
+import ./counting
 import ./fraction { Fraction }
 import ./items { Id, Ingredient, Quantity }
 import ./kitchen { Kitchen }
 import ./meaning {
   are_first_lines_known, can_measure, cents_paid, cost_of_first_lines, differ_only_in_lines,
   is_as_much, is_fully_known, keeps_amounts, lacks_conversion, part_kept, true_amount,
-  true_conversion, true_cost, true_grams, true_share, true_size, have_as_much,
+  true_conversion, true_converted, true_cost, true_grams, true_share, true_size, have_as_much,
 }
 import ./units { Conversions, Kind, Measure }
 
@@ -33,6 +34,7 @@ spec fn is_new_pack_at_same_rate(before: Kitchen, after: Kitchen, saved: Id) -> 
 spec fn is_same_rate(was: Ingredient, now: Ingredient) -> Bool {
   now.trim == was.trim
     and now.conversions == was.conversions
+    and identical(now.measures, was.measures)
     and (now.price is none) == (was.price is none)
     and can_measure(now, was.contents.unit.kind)
     and paid(now).over(new_size(was, now)).equals(paid(was).over(true_size(was.contents)))
@@ -87,6 +89,7 @@ proof fn lines_cost_the_same(before: Kitchen, after: Kitchen, saved: Id, id: Id,
   share = true_share(before.items[line.item], line.quantity)
   new_share = true_share(after.items[line.item], new_line.quantity)
   if line.item != saved {
+    counting.a_share_ignores_lines(before.items[line.item], after.items[line.item], line.quantity)
     prove new_share == share
     fraction.equal_products(new_whole, new_share, whole, share)
   }
@@ -144,25 +147,50 @@ proof fn a_line_costs_the_same(
 proof fn a_measure_buys_as_much(was: Ingredient, now: Ingredient, quantity: Quantity) {
   require now.trim == was.trim
     and now.conversions == was.conversions
+    and identical(now.measures, was.measures)
     and can_measure(now, was.contents.unit.kind)
   require quantity.unit is not none and not lacks_conversion(:ingredient(was), quantity)
   claim true_share(:ingredient(now), quantity)
     .times(new_size(was, now))
     .equals(true_share(:ingredient(was), quantity).times(true_size(was.contents)))
 
-  some(:standard(unit)) = quantity.unit else return
-  measure = Measure { amount: quantity.amount, unit }
-  packs =
-    true_conversion(now.conversions, measure, now.contents.unit.kind).over(true_size(now.contents))
-  needed = true_conversion(was.conversions, measure, was.contents.unit.kind)
+  unit = quantity.unit else return
+  measure = match unit {
+    :standard(standard) => Measure { amount: quantity.amount, unit: standard }
+    :own(id) => was.measures[id].size
+  }
+
   conversions_agree(now.conversions, measure, now.contents, was.contents.unit.kind)
+  if unit is :own(_) {
+    a_count_scales_both_sides(
+      true_amount(quantity.amount),
+      true_conversion(now.conversions, measure, now.contents.unit.kind),
+      true_size(now.contents),
+      new_size(was, now),
+      true_conversion(was.conversions, measure, was.contents.unit.kind),
+    )
+  }
+
   fraction.equal_shares(
-    packs,
+    true_converted(:ingredient(now), quantity.amount, unit).over(true_size(now.contents)),
     new_size(was, now),
-    needed,
+    true_converted(:ingredient(was), quantity.amount, unit),
     true_size(was.contents),
-    part_kept(was, unit.kind),
+    part_kept(was, measure.unit.kind),
   )
+}
+
+proof fn a_count_scales_both_sides(
+  count: Fraction,
+  one: Fraction,
+  pack: Fraction,
+  size: Fraction,
+  needed: Fraction,
+) {
+  require pack.top > 0 and one.over(pack).times(size).equals(needed)
+  claim count.times(one).over(pack).times(size).equals(count.times(needed))
+
+  fraction.equal_products(count, one.over(pack).times(size), count, needed)
 }
 
 // It comes to the same to convert a measure by way of a number of packs.
