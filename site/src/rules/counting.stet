@@ -61,7 +61,6 @@ proof fn lines_cost_the_same(counted: Kitchen, written: Kitchen, id: Id, count: 
     a_count_is_the_same_share(used, line.quantity, other.quantity)
   }
 
-  prove lacks_conversion(twin, other.quantity) == lacks_conversion(used, line.quantity)
   if lacks_conversion(used, line.quantity) { return }
   (whole, new_whole) = (true_cost(counted, line.item), true_cost(written, line.item))
   (share, new_share) = (true_share(used, line.quantity), true_share(twin, other.quantity))
@@ -142,7 +141,6 @@ proof fn a_rate_moves_inside(
 
   rate = grams.over(divisor)
   fraction.equal_products(held, rate, count.times(size.times(left)), rate)
-  prove held.times(grams).over(divisor) == held.times(rate)
   prove count.times(size.times(grams).over(divisor)).times(left)
     == count.times(size.times(left)).times(rate)
 }

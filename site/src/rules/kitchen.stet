@@ -200,7 +200,6 @@ pub fn Kitchen.put_keeping_counts(edit self, id: Id, item: Item, kept: Set<Use>)
 
   changed[id] = item
   spec before = self
-  prove is_saved_in(before.items, changed, id, item, kept)
   proof a_save_keeps_the_other_lines_sound(before, changed, id, item, kept)
   proof a_save_keeps_amounts(before, changed, id, item, kept)
   prove every chain: List<Id> {

@@ -36,11 +36,6 @@ proof fn a_save_keeps_the_other_lines_sound(
     other == id or has_its_measures(after, after[other])
   } by {
     prove has_its_measures(before.items, user)
-    if other != id {
-      prove every at, line in user.lines() {
-        after[after[other].lines()[at].item].has_unit(after[other].lines()[at].quantity.unit)
-      }
-    }
   }
 }
 
@@ -50,8 +45,6 @@ proof fn a_save_keeps_amounts(before: Kitchen, after: Items, id: Id, item: Item,
   claim keeps_amounts(before.items, after, kept)
   claim (before.items.get(id) is some(was) and is_recounted(was, item))
     or every other: Id { other == id or after.get(other) == before.items.get(other) }
-
-  prove every other, user in before.items { other == id or not is_recounted(user, after[other]) }
 
   was = before.items.get(id) else return
   prove every other, user in before.items {

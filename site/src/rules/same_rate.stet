@@ -189,8 +189,6 @@ proof fn a_count_scales_both_sides(
 ) {
   require pack.top > 0 and one.over(pack).times(size).equals(needed)
   claim count.times(one).over(pack).times(size).equals(count.times(needed))
-
-  fraction.equal_products(count, one.over(pack).times(size), count, needed)
 }
 
 // It comes to the same to convert a measure by way of a number of packs.
