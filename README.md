@@ -18,6 +18,7 @@ It opens on a sample bistro. Try these:
 - Open **Steak frites** and press **Unfold all**, to follow the bordelaise down to a case of veal bones. **Raw purchases** turns the card into an order for any number of portions, and **Print** puts it on paper.
 - In the **Pantry**, double the price of veal bones, and see which dishes fall under their target.
 - On any card, type a line such as `1 1/2 tbsp butter` or `1/2 bottle red wine`. A new name can become an ingredient or a sauce on the spot. If it has to ask how much, as for `2 shallots` by the bag, the amount starts blank.
+- Type `4 sprigs thyme`, and take the offer to make a sprig one of Thyme's own measures.
 - **Honey madeleines** is incomplete until you say what a cup of honey weighs (about 340 g).
 
 The top bar has Undo and Redo, and a menu to download a backup, restore one or start an empty kitchen.
@@ -53,28 +54,23 @@ If another tab changes the pack or its size while you're writing a line or dupli
 An ingredient or a sauce can have any number of **measures** of its own, which you state in its form. A dish has none. They go into backups and a duplicated sauce.
 
 - Each has a one-word name, a one-word plural (the name and "s", unless you give one), and a size in one of the usual units. An ingredient's is "trimmed", unless you mark it "as bought".
-- Whatever its capitals, a name or plural can't be a word that Add a line reads as a unit or a batch, that item's own pack, or another of its measures. Other packs' names are fine.
+- Whatever its capitals, a name or plural can't be a word that Add a line reads as a unit or a batch, that item's own pack, or another of its measures. Other packs' names are fine. A backup that breaks this rule is refused.
 - A count costs what that many times the size would cost as a line, but an as-bought measure has no trim added. One sized in pieces loses nothing either way. A measure is never a conversion.
 - A line reads "6 cloves", and its working starts with what that comes to. Raw purchases keep the usual units.
 
 **In Add a line,** `6 cloves garlic`, `6 cloves of garlic` and `6 garlic cloves` are added at once, if Garlic has that measure. An item's name that's typed whole wins, and so does a line that would be added at once without measures.
 
-An amount, an unknown word and the whole name of an ingredient or sauce, as in `4 sprigs thyme`, also offer to make the word a measure. The form opens with the word as its name, less a final "s" if the amount is above one, and a blank size. Saving adds the line if the word is then one of its measures, and otherwise asks how much, from blank.
+An amount, an unknown word and the whole name of an ingredient or sauce, as in `4 sprigs thyme`, also offer to make the word a measure. The word may come last too, and can't be a unit or any pack's name. The offer is the last in the list, so Enter doesn't take it. The form opens with the word as its name, less a final "s" if the amount is above one, and a blank size. Saving adds the line if the word is then one of its measures, and otherwise asks how much, from blank. As with a new ingredient, the form and the line are a step each to undo.
 
 **When a measure changes:**
 
 - A new name or plural changes only the wording.
-- A new size, or a switch between trimmed and as bought, asks **Keep the amounts** or **Keep the counts** if any line counts it. The same size in another unit of the same kind doesn't ask.
+- A new size, or a switch between trimmed and as bought, asks **Keep the amounts** or **Keep the counts** if any line counts it. The same size in another unit of the same kind doesn't ask. A size of another kind does, even if a conversion makes it equal.
 - Removing it rewrites its lines without a question.
 - A line is rewritten as what it held, in the unit of the old size. An as-bought weight or volume is what was left after the old trim. The notice, and the refusal of an amount that can't be kept exactly, are as for packs.
-- A save asks once at most, about packs and measures together, and the answer covers just the lines that it lists. It's one step to undo, and shows the recipes that it reached.
+- A save asks once at most, about packs and measures together, and the answer covers just the lines that it lists. If another tab slips in a line that wasn't listed, that keeps its amount.
+- A save is one step to undo. If it moves a cost, the recipes that use the item are shown before and after: in the Pantry for an ingredient, and above the card for a sauce.
 - A count of a measure that another tab has since resized, switched or removed is refused.
-
-These must always hold:
-
-- A count of a measure costs exactly what the amount it holds would cost, in every recipe above it.
-- No line counts a measure that its item doesn't have, even in a restored backup.
-- Renaming, resizing, switching or removing a measure never changes how much goes into a recipe, unless you've chosen Keep the counts for that line.
 
 ## The rules
 
@@ -83,33 +79,35 @@ These must always hold:
 The files named here are in site/src/rules, apart from app.stet, unfolding.stet and words.stet in site/src. The claims are about calls that return, and about exact figures, before they're rounded to be shown.
 
 - **A recipe never contains itself,** through any chain of others, and never uses something that has been deleted. That holds for every kitchen, including one read from a file (kitchen.stet).
-- **The kitchen refuses a recipe just when a line would close a loop, uses something that isn't there, or shares another line's id,** and the reason that it gives is true. It refuses a deletion just when a recipe uses the item. The items of a kitchen that was saved are always accepted again (kitchen.stet). Writing and reading them as JSON is only tested.
+- **No line ever counts a measure that its item doesn't have.** That too holds for every kitchen, including one read from a file (kitchen.stet).
+- **The kitchen refuses a recipe just when a line would close a loop, uses an item or a measure that isn't there, or shares another line's id,** or when a count of a sauce's changed measure can't be rewritten, and the reason that it gives is true. It refuses a deletion just when a recipe uses the item. The items of a kitchen that was saved are always accepted again (kitchen.stet). Writing and reading them as JSON is only tested.
 - **The recipes that an item ends up in are just those that have it at some depth,** and a change to that item alone moves no other recipe's cost. This is the list behind a price's ripple, the counts of recipes, and what Add a line won't let you pick (kitchen.stet, promises.stet).
 - **Volume is converted to weight, or back, only by that item's own stated conversion.** Without one, the recipe and every recipe above it are incomplete. A cost is incomplete just when a conversion, a price or a recipe's lines are missing somewhere in it, and is then written with a `+` or as `$?` (items.stet, units.stet, costing.stet, promises.stet, words.stet).
 - **There's a reason just when a cost is incomplete.** Each names something that's really missing in that recipe, and none is left out (tracing.stet).
 - **A changed price reaches every dish.** Each recipe's cost is exactly what you'd get by working down to today's prices from scratch, with trim and conversions and no rounding. If a price rises or falls, so does the cost of every complete recipe that has that ingredient at any depth, though perhaps by less than a cent (costing.stet, meaning.stet, promises.stet).
 - **Each line costs its share of a pack or a batch, and the lines add up to the total.** A cost per pound, cup or other unit is that unit's share too (costing.stet, promises.stet, summary.stet).
-- **An unfolded sauce has a row for each of its lines, with the amount and cost for as much as is used,** at any depth, and those costs add up to the sauce's own row. The amounts in the working, after conversion, before trim and in packs, are right too. Under a line that can't be converted, no row has an amount or a known cost (unfolding.stet, promises.stet). The wording of a step, the sizes and prices that it quotes, and that each row has an id of its own to be drawn by, are only tested.
+- **A count of a measure costs exactly what the amount that it holds would cost, in every recipe above it,** and is incomplete just when that would be. For an as-bought weight or volume, that amount is what's left after trimming (costing.stet, counting.stet).
+- **An unfolded sauce has a row for each of its lines, with the amount and cost for as much as is used,** at any depth, and those costs add up to the sauce's own row. The amounts in the working, for what a count comes to, after conversion, before trim and in packs, are right too. Under a line that can't be converted, no row has an amount or a known cost (unfolding.stet, promises.stet). The wording of a step, the sizes and prices that it quotes, and that each row has an id of its own to be drawn by, are only tested.
 - **The raw purchases are just the ingredients in the recipe, each with its packs by every route together,** and at today's prices they come to exactly the card's total for that many batches. An amount is incomplete just when some route to it can't be converted. The order is rounded up to the next whole pack and no further, up to 9 × 10¹⁸ packs. A row's untrimmed amount and its cost are those of the packs used (tracing.stet, ordering.stet).
 - **The suggested price meets the target margin,** is rounded as you asked, and would miss the target if it were a step lower. It's never below the portion's cost. An incomplete dish gets no price or margin (pricing.stet, summary.stet).
 - **A complete dish is "On target" just when its menu price meets the target,** "Under target" just when it misses, and "No menu price" just when there's none. Its margin is what's left of that price after one portion, rounded down to a tenth of a percent, and never contradicts the badge. It has one if the price is above $0 and a portion costs at most a trillion dollars (pricing.stet, summary.stet).
-- **Saving an ingredient with another pack or size never changes how much of it goes into any recipe, unless the counts are kept.** Keeping them changes that ingredient alone, and an answer is needed just when the same pack has a new size and some line counts it. Otherwise, lines that counted the old pack are rewritten just when the section above says, in the unit of its size. No other line changes, and no other save of an item changes another item. The kitchen refuses an ingredient just when one of those lines can't be rewritten, and then nothing changes (kitchen.stet, repacking.stet). Which amounts can be rewritten is only tested, against a model in whole numbers. That the page then asks, and keeps the counts only when you've said so, is only tested too. The same pack at the same size isn't covered: ½ bunch stays ½ bunch, though a new trim changes what's left of it.
-- **Another kind of pack changes no recipe's cost,** or whether it's complete, if the price by weight, volume or piece is the same, and so are the trim and conversions (same_rate.stet).
+- **Saving an ingredient with another pack or size never changes how much of it goes into any recipe, unless the counts are kept. Nor does renaming, resizing, switching or removing a measure.** The lines to ask about are just those that count a resized pack, or a resized or switched measure, and an answer keeps the count of only those of them that it names. Otherwise, lines are rewritten just when the sections above say, in the unit of the old size. No other line changes, and no other save of an item changes another item. The kitchen refuses an ingredient just when one of those lines can't be rewritten, and then nothing changes (kitchen.stet, repacking.stet). Which amounts can be rewritten is only tested, against a model in whole numbers. That the page then asks, and names the listed lines only when you've chosen their counts, is only tested too. A new trim isn't covered: ½ bunch stays ½ bunch, and 2 as-bought heads stay 2 heads, though it changes what's left of them.
+- **Another kind of pack changes no recipe's cost,** or whether it's complete, if the price by weight, volume or piece is the same, and so are the trim, conversions and measures (same_rate.stet).
 - **A backup, the sample or an empty kitchen replaces yours only after you've said yes.** That covers every call of `book.replace_all`, and rests on Stet's experimental model of a page (app.stet). What you're asked is only tested.
 
 ### Checked at run time
 
 - Stet's greatest common divisor isn't proved, so on every call its answer is checked to divide both parts of a fraction. That fractions end up in their lowest terms is only tested.
-- Nothing is proved never to panic. A lookup of an id that isn't in the kitchen panics, and doesn't give a wrong figure.
+- Nothing is proved never to panic. A lookup of an item or a measure that isn't in the kitchen panics, and doesn't give a wrong figure.
 
 ### Only tested
 
 - What the proofs share with the code: the sizes of the units, the steps that prices round to, and which unit suits a figure.
-- Reading typed amounts and lines, finding the item that a name means, and rounding figures to show them.
-- That a number in Add a line is never saved with a weight, volume, pack or batch that you didn't name.
+- Reading typed amounts and lines, finding the item or the measure that a word means, which names a measure may have, and rounding figures to show them.
+- That a number in Add a line is never saved with a weight, volume, pack, batch or measure that you didn't name, and that measures change no line that's added at once without them.
 - That a rewritten line can be saved again unchanged.
 - That the page gives the rules the right values: today's kitchen with its own costs, and the portions to cook as a number of batches. "Food cost" is worked out there too, as 100% less the margin.
-- Which rows Unfold all opens, the lines that a new size asks about, and the list of recipes that were rewritten.
+- Which rows Unfold all opens, and the list of recipes that were rewritten.
 - The rest of what the page does: drawing, forms, saving, the warnings about unsaved work, backups, downloading a damaged kitchen, Undo, and two tabs at once, with the saves that it refuses because of them. Printing is tested by its styles, and not on paper.
 
 ## Where the brief is silent
