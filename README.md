@@ -72,6 +72,28 @@ An amount, an unknown word and the whole name of an ingredient or sauce, as in `
 - A save is one step to undo. If it moves a cost, the recipes that use the item are shown before and after: in the Pantry for an ingredient, and above the card for a sauce.
 - A count of a measure that another tab has since resized, switched or removed is refused.
 
+## Using something else
+
+The form of an ingredient or a sauce that's in use has **Use something else**. It's disabled while the form has unsaved changes, which include a measure that Add a line has just offered. Pick another ingredient or sauce, by typing its name or from the list, untick any recipe that should keep the old one, and press **Swap**. Cancel and Escape go back to the form, though if the list is open, Escape closes that first.
+
+In each ticked recipe, every line for the old item becomes a line for the new one, in the same place:
+
+- A weight, a volume or a number of pieces stays as written.
+- A count of packs, batches or one of the old item's own measures becomes what it held, in the unit of its size, as in the sections above. That's so even if the new item has the same pack, or a measure of the same name.
+- The line is costed by the new item's own price, trim and conversions, so it may be incomplete. If the recipe already has the new item, both lines stay.
+
+The swap is one step to undo, and the old item stays in the kitchen. The ticked recipes, and all that they end up in, are shown before and after, even if no cost moved: in the Pantry, and above any card.
+
+A swap is made whole or not at all. If it's refused, your pick and ticks stay, and the notice names the first recipe in the way:
+
+- one with an amount that can't be kept exactly
+- one that would end up inside itself, because it's the sauce that you picked or is in that sauce
+- one that another tab has deleted, or taken the old item out of, unseen
+
+It's refused too if another tab has edited the old item since its form was opened, or has removed the new one. A line that another tab adds to a ticked recipe is swapped with the rest.
+
+An item's form, and the swap's, keep their buttons in view while the rest scrolls.
+
 ## The rules
 
 ### Proved
