@@ -36,6 +36,19 @@ h2 { font-size: 1.4rem }
 dialog form p { margin: 0 }
 dialog footer .aside { margin-inline-end: auto }
 
+/* A long form's buttons stay in view, and the rest of it scrolls. */
+.scrolling { display: flex; flex-direction: column; gap: 1.25rem }
+.scrolling h2 { margin: 0 0 -0.5rem }
+
+@media screen {
+  dialog.long[open], dialog.long form { display: flex; flex-direction: column; gap: 0; min-height: 0; padding: 0 }
+  dialog.long footer { margin: 0; padding: 0.9rem 1.5rem; border-top: 1px solid var(--rule) }
+  .scrolling { padding: 1.5rem 1.5rem 1rem; overflow-y: auto; scroll-padding-bottom: 5rem }
+
+  /* Save can be pressed from anywhere in the form, so its objection has to be in view too. */
+  .scrolling .alert { position: sticky; bottom: 0 }
+}
+
 /* A notice can name every recipe in the kitchen. */
 .toast { align-items: safe center; max-height: 50dvh; overflow-y: auto }
 

@@ -1,4 +1,4 @@
-fieldset { display: grid; gap: 0.5rem; margin: 0 }
+fieldset { display: flex; flex-direction: column; gap: 0.5rem; margin: 0 }
 legend { margin-bottom: 0.4rem; color: var(--primary-text); font: 700 1.1rem var(--font-heading) }
 
 .sentence { display: flex; flex-wrap: wrap; align-items: center; gap: 0.5rem }

@@ -95,21 +95,23 @@ view Form(editing: Editing, on.save, on.delete, on.close) {
   }
 
   // A stray click outside an AlertDialog doesn't lose what's been typed.
-  <dialog.AlertDialog aria-label={@title} on.close={on.close()}>
+  <dialog.AlertDialog class="long" aria-label={@title} on.close={on.close()}>
     <form on.submit={save()} on.input={@mistake = none}>
-      <h2>{@title}</h2>
-      <ItemFields
-        item={editing.item}
-        draft={edit @draft}
-        focus={editing.focus}
-        new_measure={editing.new_measure?.0}
-        mistake={edit @mistake}
-      />
-      if not @users.is_empty() {
-        <small class="muted">
-          "It can't be deleted while it's in {locale.list(@users.map(user => Text(user.title())))}."
-        </small>
-      }
+      <div class="scrolling">
+        <h2>{@title}</h2>
+        <ItemFields
+          item={editing.item}
+          draft={edit @draft}
+          focus={editing.focus}
+          new_measure={editing.new_measure?.0}
+          mistake={edit @mistake}
+        />
+        if not @users.is_empty() {
+          <small class="muted">
+            "It can't be deleted while it's in {locale.list(@users.map(user => Text(user.title())))}."
+          </small>
+        }
+      </div>
       <footer>
         if not editing.is_new {
           <button

@@ -283,3 +283,41 @@ test "a sauce has measures, which its duplicate keeps, and a dish has none" {
   tab.click("Edit")
   expect not tab.is_visible("Add a measure")
 }
+
+test "a form's buttons stay in view while the rest scrolls, on a laptop and a phone" {
+  set_time_limit(120s)
+  (width, height) = each((1280, 720), (390, 800))
+  tab = open_tab("/pantry")
+  tab.resize(width, height)
+  tab.click("Red wine")
+  buttons = ["Delete", "Cancel", "Save"]
+  boxes = buttons.map(button => tab.bounding_box(button))
+  form = tab.bounding_box(css("dialog"))
+  expect form.y >= 0.0 and form.y + form.height <= F64(height)
+  for box in boxes {
+    expect box.y >= form.y and box.y + box.height <= form.y + form.height
+    expect box.x >= 0.0 and box.x + box.width <= F64(width)
+  }
+
+  // The field that has the focus isn't hidden behind them.
+  for _ in 0..3 { tab.click("Add a measure") }
+  field = tab.bounding_box("Name of measure 3")
+  expect field.y >= form.y and field.y + field.height <= tab.bounding_box(css("dialog footer")).y
+  expect buttons.map(button => tab.bounding_box(button)) == boxes
+}
+
+test "a mistake and its field are in view, wherever the form was when Save was pressed" {
+  set_time_limit(120s)
+  tab = open_tab("/pantry")
+  tab.resize(390, 800)
+  tab.click("Red wine")
+  for number in 1..=3 { add_measure(tab, number, "glass{number}", "150", "ml") }
+  field = each("Name", "Size of measure 1")
+  tab.type(field, "")
+  tab.focus(each("Name", "Plural of measure 3"))
+  tab.click("Save")
+
+  (box, objection) = (tab.bounding_box(field), tab.bounding_box(css("dialog .alert")))
+  expect box.y >= tab.bounding_box(css("dialog")).y and objection.y >= box.y + box.height
+  expect objection.y + objection.height <= tab.bounding_box(css("dialog footer")).y
+}
