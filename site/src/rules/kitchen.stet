@@ -1,9 +1,10 @@
 // All of a cook's ingredients and recipes, kept so that no recipe can contain itself.
 import ./items { Id, Item, LineUnit, Quantity }
 import ./meaning {
-  differ_only_in_lines, has_as_much, have_as_much, is_recounted, keeps_amounts, true_fate,
+  differ_only_in_lines, has_as_much, have_as_much, is_recounted, keeps_amounts, puts_in_as_much, true_fate,
 }
 import ./repacking { Inexact, Use, can_spell_out, is_spelled_out }
+import ./swapping { Swap, WouldLoop, can_swap, is_swapped }
 
 part kitchen_changes
 
@@ -228,6 +229,54 @@ spec fn Kitchen.can_use(self, user: Id, used: Id) -> Bool {
 
 spec fn leads_back(kitchen: Kitchen, item: Item, id: Id) -> Bool {
   any line in item.lines() { line.item == id or kitchen.contains(line.item, id) }
+}
+
+// Uses one item in place of another, in some recipes.
+pub fn Kitchen.swap(edit self, swap: Swap) {
+  require @items.has(swap.from) and @items.has(swap.to)
+  spec was = (old @items)[swap.from]
+
+  // It changes all of the old item's lines in those recipes and nothing else, or it changes nothing.
+  claim if fails { identical(self, old self) }
+  claim every id: Id { @items.has(id) == (old @items).has(id) }
+  claim fails or every id, item in old @items { is_swapped(swap, was, id, item, @items[id]) }
+
+  // No line of any recipe puts in more or less than it did.
+  claim every id, item in old @items {
+    every at, line in item.lines() {
+      now = @items[id].lines()[at]
+      puts_in_as_much(line.quantity, (old @items)[line.item], now.quantity, @items[now.item])
+    }
+  }
+
+  // It's refused just when a recipe is in the way, and it names one that is.
+  claim never fails Refusal
+  claim fails == any id, item in old @items {
+    (old self).would_loop(swap, id) or not can_swap(swap, was, id, item)
+  }
+
+  claim if fails WouldLoop { recipe_name, .. } {
+    any id, item in old @items { item.title() == recipe_name and (old self).would_loop(swap, id) }
+  }
+
+  claim if fails Inexact { recipe_name, .. } {
+    any id, item in old @items { item.title() == recipe_name and not can_swap(swap, was, id, item) }
+  }
+
+  for id in @top_down(swap.to) {
+    if swap.recipes.has(id) and @item(id).lines().any(line => line.item == swap.from) {
+      fail WouldLoop { recipe_name: @item(id).title(), sauce_name: @item(swap.to).title() }
+    }
+  }
+
+  changed = swapping.swap_lines(@items, swap, @item(swap.from))
+  self = Kitchen.from_items(changed)
+}
+
+spec fn Kitchen.would_loop(self, swap: Swap, recipe: Id) -> Bool {
+  swap.recipes.has(recipe)
+    and has_line_for(@items, recipe, swap.from)
+    and @is_or_contains(swap.to, recipe)
 }
 
 // Fails while any recipe uses the item.

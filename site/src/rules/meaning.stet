@@ -351,6 +351,35 @@ pub spec fn is_as_much_as_measured(
   }
 }
 
+// The two are the same weight, the same volume or the same number of pieces, each of its own item.
+pub spec fn puts_in_as_much(before: Quantity, was: Item, after: Quantity, now: Item) -> Bool {
+  sized_in(now, after.unit).kind == sized_in(was, before.unit).kind
+    and true_input(now, after).equals(true_input(was, before))
+}
+
+// The grams, milliliters or pieces that a line puts into its recipe.
+spec fn true_input(item: Item, quantity: Quantity) -> Fraction {
+  one = match quantity.unit {
+    some(:standard(unit)) => true_unit(unit)
+    some(:own(id)) => true_holding(item, item.measures()[id])
+    none => match item {
+      :ingredient(bought) => true_yield(bought, bought.contents.unit.kind)
+      :recipe(_) => true_size(item.whole())
+    }
+  }
+
+  true_amount(quantity.amount).times(one)
+}
+
+// A line's own unit, or that of the size of the measure, the pack or the batch that it counts.
+pub spec fn sized_in(item: Item, unit: LineUnit?) -> Unit {
+  match unit {
+    some(:standard(standard)) => standard
+    some(:own(id)) => item.measures()[id].size.unit
+    none => item.whole().unit
+  }
+}
+
 // The grams, milliliters or pieces that one of a measure puts into a recipe.
 pub spec fn true_holding(item: Item, own: OwnMeasure) -> Fraction {
   trim = if item is :ingredient(bought) and own.is_as_bought { bought.trim } else { 0 }

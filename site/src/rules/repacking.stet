@@ -284,7 +284,7 @@ pub fn spelled_out(count: Quantity, item: Item) -> Quantity? {
   held_in(count.amount, try holding_of(item, count.unit))
 }
 
-fn held_in(count: Amount, one: Holding) -> Quantity? {
+pub fn held_in(count: Amount, one: Holding) -> Quantity? {
   spec went_in =
     true_amount(count).times(true_size(one.size).times(left_after(one.trim, one.size.unit.kind)))
   claim if result is some(held) {
