@@ -42,6 +42,7 @@ dialog footer .aside { margin-inline-end: auto }
 
 @media screen {
   dialog.long[open], dialog.long form { display: flex; flex-direction: column; gap: 0; min-height: 0; padding: 0 }
+  dialog.long { width: 30rem }
   dialog.long footer { margin: 0; padding: 0.9rem 1.5rem; border-top: 1px solid var(--rule) }
   .scrolling { padding: 1.5rem 1.5rem 1rem; overflow-y: auto; scroll-padding-bottom: 5rem }
 

@@ -10,6 +10,7 @@ import ./rules/items { Dish, Id, Item, Line }
 import ./rules/kitchen { Kitchen, Refusal }
 import ./rules/pricing { Price }
 import ./rules/repacking { Inexact, Use }
+import ./rules/swapping { Swap, WouldLoop }
 import ./sample
 import ./words
 
@@ -75,7 +76,7 @@ data ChangedElsewhere {}
 // Returns the kitchen as it was. If the change is refused, this tells the cook why and returns
 // none.
 fn commit(
-  change: pure fn(edit Kitchen) fails Refusal | Inexact | ChangedElsewhere,
+  change: pure fn(edit Kitchen) fails Refusal | Inexact | WouldLoop | ChangedElsewhere,
   gesture: Text? = none,
 ) -> ignorable Kitchen? {
   damaged.prepare_for_save()
@@ -90,6 +91,7 @@ fn commit(
       Refusal(:missing_measure) => "A line would count a measure that isn't there."
       Refusal(:repeated_line) => "Two of its lines couldn't be told apart."
       Inexact(use) => "{use.recipe_name} uses it by the {use.counted}, and what that comes to has too many digits to keep exactly. Change that line first."
+      WouldLoop(it) => "Using {it.sauce_name} would put {it.recipe_name} inside itself."
       ChangedElsewhere(_) => "This has changed since you opened it, perhaps in another tab."
     }
 
@@ -227,6 +229,15 @@ fn name_rewritten(before: Kitchen, saved: Id) {
   if names.is_empty() { return }
   counted = "{locale.list(units)} of {@kitchen.item(saved).title()}"
   toasts.show("Rewrote {counted} as what they held, in {locale.list(names)}.", duration: 15s)
+}
+
+// `was` is the old item, as its form found it.
+pub fn swap(wanted: Swap, was: Item) -> Bool {
+  commit(newest => {
+    is_offered = newest.items.get(wanted.to) is some(item) and item.dish() is none
+    if newest.items.get(wanted.from) != was or not is_offered { fail ChangedElsewhere {} }
+    newest.swap(wanted)
+  }) is not none
 }
 
 fn note_repricing(item: Id, costs_before: Costs) {

@@ -224,7 +224,7 @@ pub fn Reading.singular(self) -> Text {
 }
 
 // The likeliest comes first. A dish is seldom the one.
-fn items_called(typed: Str, kitchen: Kitchen) -> List<Id> {
+pub fn items_called(typed: Str, kitchen: Kitchen) -> List<Id> {
   wanted = text_search.fold(typed)
   exact = find_name(kitchen, typed)
   var found = List<(Bool, Bool, Size, Text, Id)>()

@@ -1,7 +1,8 @@
 // All of a cook's ingredients and recipes, kept so that no recipe can contain itself.
 import ./items { Id, Item, LineUnit, Quantity }
 import ./meaning {
-  differ_only_in_lines, has_as_much, have_as_much, is_recounted, keeps_amounts, puts_in_as_much, true_fate,
+  differ_only_in_lines, has_as_much, have_as_much, is_recounted, keeps_amounts, puts_in_as_much,
+  true_fate,
 }
 import ./repacking { Inexact, Use, can_spell_out, is_spelled_out }
 import ./swapping { Swap, WouldLoop, can_swap, is_swapped }
@@ -236,7 +237,8 @@ pub fn Kitchen.swap(edit self, swap: Swap) {
   require @items.has(swap.from) and @items.has(swap.to)
   spec was = (old @items)[swap.from]
 
-  // It changes all of the old item's lines in those recipes and nothing else, or it changes nothing.
+  // It changes all of the old item's lines in those recipes and nothing else, or it changes
+  // nothing.
   claim if fails { identical(self, old self) }
   claim every id: Id { @items.has(id) == (old @items).has(id) }
   claim fails or every id, item in old @items { is_swapped(swap, was, id, item, @items[id]) }
@@ -256,11 +258,15 @@ pub fn Kitchen.swap(edit self, swap: Swap) {
   }
 
   claim if fails WouldLoop { recipe_name, .. } {
-    any id, item in old @items { item.title() == recipe_name and (old self).would_loop(swap, id) }
+    any id, item in old @items {
+      item.title() == recipe_name and (old self).would_loop(swap, id)
+    }
   }
 
   claim if fails Inexact { recipe_name, .. } {
-    any id, item in old @items { item.title() == recipe_name and not can_swap(swap, was, id, item) }
+    any id, item in old @items {
+      item.title() == recipe_name and not can_swap(swap, was, id, item)
+    }
   }
 
   for id in @top_down(swap.to) {

@@ -8,6 +8,7 @@ import ../rules/items { Id, Item }
 import ../rules/repacking { Use }
 import ./item_fields { ItemFields }
 import ./new_size { NewSizeQuestion }
+import ./swap_form { SwapForm }
 import ./unsaved { AskBeforeLeaving }
 
 pub data Editing {
@@ -55,6 +56,7 @@ view Form(editing: Editing, on.save, on.delete, on.close) {
   var draft = editing.first_draft()
   var mistake: Mistake? = none
   var resized: Item? = none
+  var is_swapping = false
   live title = if editing.is_new { "New {noun(editing.item)}" } else { "Edit {noun(editing.item)}" }
   live users =
     book.kitchen.items.values().filter(item => item.lines().any(line => line.item == editing.id))
@@ -113,6 +115,16 @@ view Form(editing: Editing, on.save, on.delete, on.close) {
         }
       </div>
       <footer>
+        if not @users.is_empty() and editing.item.dish() is none {
+          // A measure that the form opened with isn't saved either.
+          <button
+            type="button"
+            disabled={@draft != ItemDraft.from(editing.item)}
+            on.click={@is_swapping = true}
+          >
+            "Use something else"
+          </button>
+        }
         if not editing.is_new {
           <button
             type="button"
@@ -135,6 +147,14 @@ view Form(editing: Editing, on.save, on.delete, on.close) {
       now={resized}
       on.answer={save(kept: value)}
       on.close={@resized = none}
+    />
+  }
+  if @is_swapping {
+    <SwapForm
+      id={editing.id}
+      was={editing.item}
+      on.swap={on.close()}
+      on.close={@is_swapping = false}
     />
   }
   if @draft != editing.first_draft() { <AskBeforeLeaving/> }

@@ -290,7 +290,7 @@ test "a form's buttons stay in view while the rest scrolls, on a laptop and a ph
   tab = open_tab("/pantry")
   tab.resize(width, height)
   tab.click("Red wine")
-  buttons = ["Delete", "Cancel", "Save"]
+  buttons = ["Use something else", "Delete", "Cancel", "Save"]
   boxes = buttons.map(button => tab.bounding_box(button))
   form = tab.bounding_box(css("dialog"))
   expect form.y >= 0.0 and form.y + form.height <= F64(height)
