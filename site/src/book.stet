@@ -28,9 +28,11 @@ var history = undo.History<Kitchen>.new(max_steps: 100)
 // Changes in a row that name the same gesture, such as the drag of a slider, are one step to undo.
 var last_gesture: Text? = none
 
-pub data Repricing { item: Id, costs_before: Costs }
+pub type Cause = saved(Id) | swapped(Swap)
+pub data Repricing { cause: Cause, costs_before: Costs }
 
-// This is none unless the latest change was to what an ingredient costs, or a measure of a sauce.
+// This is none unless the latest change was a swap, or was to what an ingredient costs or to a
+// measure of a sauce.
 pub var repricing: Repricing? = none
 
 pub live can_undo = @history.can_undo()
@@ -176,7 +178,7 @@ pub fn set_price(id: Id, price: Price?) {
     if edit item is :ingredient(ingredient) { ingredient.price = price }
   })
 
-  if is_saved { note_repricing(id, costs_before) }
+  if is_saved { note_repricing(:saved(id), costs_before) }
 }
 
 pub type Outcome = saved | refused | needs_answer
@@ -204,7 +206,7 @@ pub fn save(id: Id, was: Item?, item: Item, kept: Set<Use>? = none) -> Outcome {
 
   if was is some(found) {
     if found is :ingredient(_) or found.measures() != item.measures() {
-      note_repricing(id, costs_before)
+      note_repricing(:saved(id), costs_before)
     }
 
     name_rewritten(before, id)
@@ -233,17 +235,23 @@ fn name_rewritten(before: Kitchen, saved: Id) {
 
 // `was` is the old item, as its form found it.
 pub fn swap(wanted: Swap, was: Item) -> Bool {
-  commit(newest => {
+  costs_before = newest_costs()
+  _ = commit(newest => {
     is_offered = newest.items.get(wanted.to) is some(item) and item.dish() is none
     if newest.items.get(wanted.from) != was or not is_offered { fail ChangedElsewhere {} }
     newest.swap(wanted)
-  }) is not none
+  }) else return false
+
+  note_repricing(:swapped(wanted), costs_before)
+  true
 }
 
-fn note_repricing(item: Id, costs_before: Costs) {
+fn note_repricing(cause: Cause, costs_before: Costs) {
+  if cause is :saved(_) and @costs == costs_before { return }
+
   // The items can differ if another tab saved at the same moment.
-  if @costs != costs_before and @costs.all((id, _) => costs_before.has(id)) {
-    @repricing = Repricing { item, costs_before }
+  if @costs.all((id, _) => costs_before.has(id)) {
+    @repricing = Repricing { cause, costs_before }
   }
 }
 

@@ -322,6 +322,24 @@ pub fn Kitchen.users_of(self, id: Str) -> Set<Id> {
   users
 }
 
+// These recipes, and every one that they end up in.
+pub fn Kitchen.reached_from(self, recipes: Set<Id>) -> Set<Id> {
+  claim every user: Id { result.has(user) == any id in recipes { @is_or_contains(user, id) } }
+
+  var reached = Set<Id>()
+  for candidate, _ in @ranks {
+    invariant every user: Id {
+      reached.has(user) == (not _rest.has(user) and any id in recipes { @is_or_contains(user, id) })
+    }
+
+    if recipes.has(candidate) or @item(candidate).lines().any(line => reached.has(line.item)) {
+      reached.add(candidate)
+    }
+  }
+
+  reached
+}
+
 // The item and everything that ends up in it. Each comes after all the recipes that use it.
 pub fn Kitchen.top_down(self, id: Str) -> List<Id> {
   claim every used: Id { result.has(used) == @is_or_contains(id, used) }

@@ -20,8 +20,7 @@ pub view Card(id: Id) at "/recipes/{id}" in Layout {
   if book.kitchen.items.get(id) is some(item) and item is :recipe(_) {
     <title>"{item.title()} · Cost of a Plate"</title>
 
-    // A sauce is edited from a card, and not in the pantry.
-    if book.repricing is some(latest) and book.kitchen.items.get(latest.item) is some(:recipe(_)) {
+    if book.repricing is some(latest) and is_shown_on_cards(latest.cause) {
       <div class="reached screen-only"><Ripple/></div>
     }
     <div class="desk">
@@ -38,6 +37,14 @@ pub view Card(id: Id) at "/recipes/{id}" in Layout {
     <title>"Cost of a Plate"</title>
     <h1>"There's no such recipe"</h1>
     <p>"It may have been deleted. " <a href="/">"Back to the recipes"</a></p>
+  }
+}
+
+// A sauce is edited from a card, and not in the pantry. A swap can be made from either.
+fn is_shown_on_cards(cause: book.Cause) -> Bool {
+  match cause {
+    :saved(id) => book.kitchen.items.get(id) is some(:recipe(_))
+    :swapped(_) => true
   }
 }
 

@@ -1,4 +1,4 @@
-// Shows each recipe that the latest change to a price or a measure has reached.
+// Shows each recipe that the latest swap, or change to a price or a measure, has reached.
 import icons { Icon }
 import ../book { Repricing }
 import ../rules/costing { Costs, whole_cost }
@@ -21,12 +21,18 @@ pub view Ripple() {
 }
 
 view Reached(repricing: Repricing) {
-  users = book.kitchen.users_of(repricing.item)
+  (title, users): (Text, Set<Id>) = match repricing.cause {
+    :saved(id) => (book.kitchen.item(id).title(), book.kitchen.users_of(id))
+    :swapped(swap) => (
+      "{book.kitchen.item(swap.to).title()} instead of {book.kitchen.item(swap.from).title()}",
+      book.kitchen.reached_from(swap.recipes),
+    )
+  }
 
   <button class="ghost icon small" aria-label="Close" on.click={book.dismiss_repricing()}>
     <Icon name={icons.x}/>
   </button>
-  <h2>{book.kitchen.item(repricing.item).title()}</h2>
+  <h2>{title}</h2>
   <p>
     if users.is_empty() {
       "No recipe uses it yet."

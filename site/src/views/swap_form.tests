@@ -22,6 +22,8 @@ fn swap_for(tab: BrowserTab, name: Str, unticked: [Str] = []) {
 
 fn listed(tab: BrowserTab) -> List<Text> { tab.texts(css(".swap-form fieldset label")) }
 
+fn reached(tab: BrowserTab) -> List<Text> { tab.texts(css(".ripple li a")) }
+
 fn lines_of(recipe: Str) -> List<Text> { open_tab("/recipes/{recipe}").texts(css(".entry")) }
 
 fn portion_of(recipe: Str) -> Text { open_tab("/recipes/{recipe}").texts(css(".figure"))[1] }
@@ -44,6 +46,15 @@ test "red wine becomes white in three recipes, and one Undo brings it back" {
   expect listed(tab).all(recipe => tab.is_checked(role(:checkbox, recipe)))
   swap_for(tab, "White wine")
   expect tab.count(css("dialog")) == 0 and wine_lines() == white_wine_lines
+  expect tab.texts(css(".ripple h2")) == ["White wine instead of Red wine"]
+
+  // Moules marinières had white wine all along.
+  expect tab.texts(css(".ripple li")) == [
+    "Demi-glace $4.14 → $4.08 per cup",
+    "Bordelaise $5.71 → $5.48 per cup",
+    "Steak frites On target $10.72 → $10.67 per portion",
+    "Coq au vin On target $6.42 → $6.28 per portion",
+  ]
 
   tab.click(role(:button, "Red wine"))
   expect tab.is_enabled("Delete") and not tab.is_visible("Use something else")
@@ -51,7 +62,7 @@ test "red wine becomes white in three recipes, and one Undo brings it back" {
   tab.click("Undo")
   expect wine_lines()
     == ["1 cup Red wine $2.84", "½ bottle Red wine $4.50", "1 bottle Red wine $9.00"]
-  expect tab.is_disabled("Undo")
+  expect tab.is_disabled("Undo") and reached(tab) == []
 }
 
 test "half a bunch of thyme becomes what was left of it, in parsley" {
@@ -68,6 +79,7 @@ test "only the ticked recipes lose their butter, and oil has its own conversions
   tab = open_tab("/pantry")
   start_swap(tab, "Butter")
   swap_for(tab, "Sunflower oil", unticked: ["Bordelaise", "Steak frites", "Honey madeleines"])
+  expect reached(tab) == ["Trout meunière", "Onion soup"]
   expect lines_of("trout-meuniere")[1] == "6 tbsp Sunflower oil $0.41"
   expect portion_of("trout-meuniere") == "Portion cost $7.64"
   expect lines_of("onion-soup")[4] == "100 g Sunflower oil $?"
@@ -108,6 +120,7 @@ test "a stock that was made is bought, and a quarter of a batch is 2 qt" {
   expect lines_of("onion-soup")[1] == "2½ qt Boxed stock $11.25"
   expect lines_of("coq-au-vin")[6] == "2 qt Boxed stock $9.00"
   expect own_lines.size == 3 and tab.texts(css(".entry")) == own_lines
+  expect reached(tab) == ["Demi-glace", "Bordelaise", "Steak frites", "Coq au vin", "Onion soup"]
 }
 
 test "an amount with too many digits refuses the swap, until its recipe is unticked" {
@@ -241,4 +254,21 @@ test "leaving asks first once something has been picked" {
   if is_picked { choose(tab, "White wine") }
   tab.back()
   expect tab.address() == if is_picked { "/pantry" } else { "/" }
+}
+
+test "an ingredient that's swapped from a card shows what it reached there" {
+  tab = open_tab("/recipes/honey-madeleines")
+  for button in ["Weigh a cup", "Use something else"] { tab.click(button) }
+  swap_for(tab, "Butter")
+  expect tab.texts(css(".ripple li"))
+    == ["Honey madeleines No menu price $0.66+ → $0.87 per portion"]
+}
+
+test "a swap shows what it reached even if no cost moves" {
+  tab = open_tab("/pantry")
+  tab.type("Price of White wine", "9")
+  tab.press("enter")
+  start_swap(tab, "White wine")
+  swap_for(tab, "Red wine")
+  expect reached(tab) == ["Moules marinières"]
 }
