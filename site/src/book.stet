@@ -74,11 +74,14 @@ fn restore(restored: Kitchen) {
 }
 
 data ChangedElsewhere {}
+data NoLongerUsed { recipe_name: Text, item_name: Text }
 
 // Returns the kitchen as it was. If the change is refused, this tells the cook why and returns
 // none.
 fn commit(
-  change: pure fn(edit Kitchen) fails Refusal | Inexact | WouldLoop | ChangedElsewhere,
+  change: pure fn(
+    edit Kitchen,
+  ) fails Refusal | Inexact | WouldLoop | ChangedElsewhere | NoLongerUsed,
   gesture: Text? = none,
 ) -> ignorable Kitchen? {
   damaged.prepare_for_save()
@@ -95,6 +98,8 @@ fn commit(
       Inexact(use) => "{use.recipe_name} uses it by the {use.counted}, and what that comes to has too many digits to keep exactly. Change that line first."
       WouldLoop(it) => "Using {it.sauce_name} would put {it.recipe_name} inside itself."
       ChangedElsewhere(_) => "This has changed since you opened it, perhaps in another tab."
+      NoLongerUsed(it) =>
+        "{it.recipe_name} no longer has {it.item_name}. It may have been changed in another tab."
     }
 
     toasts.show("That wasn't saved. {reason}", kind: :error)
@@ -146,6 +151,7 @@ fn is_line_as_seen(id: Id, line_id: Str, seen: Kitchen, newest: Kitchen) -> Bool
 
   was is some(counted)
     and now is some(rewritten)
+    and rewritten.item == counted.item
     and repacking.spelled_out(counted.quantity, seen.item(counted.item)) == rewritten.quantity
 }
 
@@ -235,10 +241,16 @@ fn name_rewritten(before: Kitchen, saved: Id) {
 
 // `was` is the old item, as its form found it.
 pub fn swap(wanted: Swap, was: Item) -> Bool {
+  seen = copy @kitchen
   costs_before = newest_costs()
   _ = commit(newest => {
     is_offered = newest.items.get(wanted.to) is some(item) and item.dish() is none
     if newest.items.get(wanted.from) != was or not is_offered { fail ChangedElsewhere {} }
+    for id in wanted.recipes {
+      if newest.items.get(id) is some(recipe) and recipe.calls_for(wanted.from) { continue }
+      fail NoLongerUsed { recipe_name: seen.item(id).title(), item_name: was.title() }
+    }
+
     newest.swap(wanted)
   }) else return false
 
@@ -250,9 +262,7 @@ fn note_repricing(cause: Cause, costs_before: Costs) {
   if cause is :saved(_) and @costs == costs_before { return }
 
   // The items can differ if another tab saved at the same moment.
-  if @costs.all((id, _) => costs_before.has(id)) {
-    @repricing = Repricing { cause, costs_before }
-  }
+  if @costs.all((id, _) => costs_before.has(id)) { @repricing = Repricing { cause, costs_before } }
 }
 
 pub fn dismiss_repricing() { @repricing = none }

@@ -1,6 +1,7 @@
 import json
 import test_tabs { BrowserTab, css, open_tab }
 import ./rules/examples { bought, dish, kitchen_of, line, measure }
+import ./rules/units { Unit }
 
 with test_tabs
 
@@ -139,4 +140,84 @@ test "a price's ripple leaves out what another tab had already changed" {
   tab.type("Price of salt", "20")
   tab.press("enter")
   expect tab.texts(css(".ripple li p")) == ["$0.50 → $1.00 per portion"]
+}
+
+fn flakes() -> Item { :ingredient(bought("flakes", measure(1, :lb), 9.00)) }
+
+fn cure() -> Item { dish("cure", 1, [line(2, none, "salt")]) }
+
+// The line keeps its id.
+fn swapped(top: Int, unit: Unit) -> Line { Line { ..line(top, unit, "flakes"), id: "salt" } }
+
+fn pick_flakes_for_salt() -> BrowserTab {
+  tab = open_with("/pantry", [salt(), flakes(), brine(), cure()])
+  for button in ["salt", "Use something else"] { tab.click(button) }
+  tab.type("Use", "flakes")
+  tab.press("enter")
+  tab
+}
+
+test "a line's form can't put back what another tab has swapped out" {
+  set_time_limit(120s)
+  pantry = pick_flakes_for_salt()
+  card = open_tab(each("/recipes/cure", "/recipes/brine"))
+  card.click("Change salt")
+  pantry.click("Swap")
+  made = saved_by(pantry)
+  card.click("Save")
+  expect card.has_text(css(".toast"), "changed since you opened it") and saved_by(card) == made
+}
+
+test "a swap is refused if another tab has changed the old item, or taken away the new one" {
+  tab = pick_flakes_for_salt()
+  made: List<Item> = each(
+    [Item.ingredient(bought("salt", measure(5, :kg), 0.00)), flakes(), brine(), cure()],
+    [flakes()],
+    [salt(), brine(), cure()],
+    [salt(), dish("flakes", 1, []), brine(), cure()],
+  )
+  save_unheard(tab, made)
+  tab.click("Swap")
+  expect tab.has_text(css(".toast"), "changed since you opened it")
+  expect saved_by(tab) == kitchen_of(made)
+}
+
+test "a swap names a ticked recipe that has lost the old item, and can then be made without it" {
+  tab = pick_flakes_for_salt()
+  others: List<Item> = if each(true, false) { [dish("cure", 1, [])] } else { [] }
+  save_unheard(tab, [salt(), flakes(), brine()] + others)
+  tab.click("Swap")
+  expect tab.has_text(css(".toast"), "cure no longer has salt")
+  expect saved_by(tab) == kitchen_of([salt(), flakes(), brine()] + others)
+
+  tab.click("Swap")
+  expect saved_by(tab)
+    == kitchen_of([salt(), flakes(), dish("brine", 1, [swapped(50, :g)])] + others)
+}
+
+test "a swap takes a ticked recipe as another tab has left it, and no recipe that wasn't listed" {
+  tab = pick_flakes_for_salt()
+  more = Line { ..line(3, none, "salt"), id: "more" }
+  unseen = dish("pickle", 1, [line(1, :oz, "salt")])
+  save_unheard(tab, [
+    salt(),
+    flakes(),
+    dish("brine", 6, [line(60, :g, "salt"), more]),
+    cure(),
+    unseen,
+  ])
+  tab.click("Swap")
+  expect saved_by(tab) == kitchen_of([
+    salt(),
+    flakes(),
+    dish("brine", 6, [swapped(60, :g), Line { ..swapped(3, :kg), id: "more" }]),
+    dish("cure", 1, [swapped(2, :kg)]),
+    unseen,
+  ])
+}
+
+test "two tabs can't make the same swap twice" {
+  (slow, quick) = (pick_flakes_for_salt(), pick_flakes_for_salt())
+  quick.click("Swap")
+  expect slow.is_visible("No recipe uses it any more.") and slow.is_disabled("Swap")
 }

@@ -108,6 +108,8 @@ pub fn Item.lines(self) -> [Line] {
   }
 }
 
+pub fn Item.calls_for(self, used: Id) -> Bool { @lines().any(line => line.item == used) }
+
 pub fn Item.dish(self) -> Dish? {
   if self is :recipe(recipe) and recipe.role is :dish(dish) { dish } else { none }
 }

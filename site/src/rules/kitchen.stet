@@ -270,7 +270,7 @@ pub fn Kitchen.swap(edit self, swap: Swap) {
   }
 
   for id in @top_down(swap.to) {
-    if swap.recipes.has(id) and @item(id).lines().any(line => line.item == swap.from) {
+    if swap.recipes.has(id) and @item(id).calls_for(swap.from) {
       fail WouldLoop { recipe_name: @item(id).title(), sauce_name: @item(swap.to).title() }
     }
   }
@@ -324,7 +324,9 @@ pub fn Kitchen.users_of(self, id: Str) -> Set<Id> {
 
 // These recipes, and every one that they end up in.
 pub fn Kitchen.reached_from(self, recipes: Set<Id>) -> Set<Id> {
-  claim every user: Id { result.has(user) == any id in recipes { @is_or_contains(user, id) } }
+  claim every user: Id {
+    result.has(user) == any id in recipes { @is_or_contains(user, id) }
+  }
 
   var reached = Set<Id>()
   for candidate, _ in @ranks {

@@ -58,8 +58,7 @@ view Form(editing: Editing, on.save, on.delete, on.close) {
   var resized: Item? = none
   var is_swapping = false
   live title = if editing.is_new { "New {noun(editing.item)}" } else { "Edit {noun(editing.item)}" }
-  live users =
-    book.kitchen.items.values().filter(item => item.lines().any(line => line.item == editing.id))
+  live users = book.kitchen.items.values().filter(item => item.calls_for(editing.id))
 
   fn save(kept: Set<Use>? = none) {
     item = @draft.finish(book.kitchen, editing.id, editing.item) catch found {

@@ -16,7 +16,7 @@ pub view SwapForm(id: Id, was: Item, on.swap, on.close) {
   var unticked = Set<Id>()
   live offered = jotting.items_called(@typed.trim(), book.kitchen)
     .filter(other => other != id and book.kitchen.item(other).dish() is none)
-  live listed = recipes_with_a_line_for(id)
+  live listed = book.kitchen.items.keys().filter(recipe => book.kitchen.item(recipe).calls_for(id))
   live ticked = @listed.filter(recipe => not @unticked.has(recipe))
   live chosen: Swap? = if @picked is some(to) and @offered.has(to) and not @ticked.is_empty() {
     Swap { from: id, to, recipes: Set.of(@ticked) }
@@ -93,9 +93,4 @@ view Offer(id: Id) {
 
   <span>"{item.title()} "</span>
   <small class="muted size">{words.pack_or_batch(item)}</small>
-}
-
-fn recipes_with_a_line_for(used: Id) -> List<Id> {
-  book.kitchen.items.keys()
-    .filter(id => book.kitchen.item(id).lines().any(line => line.item == used))
 }
