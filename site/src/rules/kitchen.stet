@@ -1,13 +1,14 @@
 // All of a cook's ingredients and recipes, kept so that no recipe can contain itself.
 import ./items { Id, Item, LineUnit, Quantity }
 import ./meaning {
-  differ_only_in_lines, has_as_much, have_as_much, is_recounted, keeps_amounts, puts_in_as_much,
-  true_fate,
+  all_put_in_as_much, differ_only_in_lines, has_as_much, have_as_much, is_recounted, keeps_amounts,
+  puts_in_as_much, true_fate,
 }
 import ./repacking { Inexact, Use, can_spell_out, is_spelled_out }
 import ./swapping { Swap, WouldLoop, can_swap, is_swapped }
 
 part kitchen_changes
+part kitchen_swaps
 
 pub type Items = Map<Id, Item>
 
@@ -244,12 +245,7 @@ pub fn Kitchen.swap(edit self, swap: Swap) {
   claim fails or every id, item in old @items { is_swapped(swap, was, id, item, @items[id]) }
 
   // No line of any recipe puts in more or less than it did.
-  claim every id, item in old @items {
-    every at, line in item.lines() {
-      now = @items[id].lines()[at]
-      puts_in_as_much(line.quantity, (old @items)[line.item], now.quantity, @items[now.item])
-    }
-  }
+  claim all_put_in_as_much(old @items, @items)
 
   // It's refused just when a recipe is in the way, and it names one that is.
   claim never fails Refusal
@@ -275,7 +271,14 @@ pub fn Kitchen.swap(edit self, swap: Swap) {
     }
   }
 
+  prove every id: Id { not @would_loop(swap, id) }
   changed = swapping.swap_lines(@items, swap, @item(swap.from))
+  proof a_swap_keeps_amounts(self, changed, swap)
+  proof a_swap_keeps_lines_sound(self, changed, swap)
+  prove every chain: List<Id> { not is_loop(changed, chain) } by {
+    a_swap_makes_no_loop(self, changed, swap, chain)
+  }
+
   self = Kitchen.from_items(changed)
 }
 

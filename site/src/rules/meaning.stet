@@ -351,6 +351,20 @@ pub spec fn is_as_much_as_measured(
   }
 }
 
+// Every line of every recipe puts in as much as it did, whatever it's now a line for.
+pub spec fn all_put_in_as_much(before: Items, after: Items) -> Bool {
+  every id, recipe in before {
+    after.get(id) is some(changed)
+      and changed.lines().size == recipe.lines().size
+      and every at, line in recipe.lines() {
+        written = changed.lines()[at]
+        before.get(line.item) is some(was)
+          and after.get(written.item) is some(now)
+          and puts_in_as_much(line.quantity, was, written.quantity, now)
+      }
+  }
+}
+
 // The two are the same weight, the same volume or the same number of pieces, each of its own item.
 pub spec fn puts_in_as_much(before: Quantity, was: Item, after: Quantity, now: Item) -> Bool {
   sized_in(now, after.unit).kind == sized_in(was, before.unit).kind
