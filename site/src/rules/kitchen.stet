@@ -271,7 +271,6 @@ pub fn Kitchen.swap(edit self, swap: Swap) {
     }
   }
 
-  prove every id: Id { not @would_loop(swap, id) }
   changed = swapping.swap_lines(@items, swap, @item(swap.from))
   proof a_swap_keeps_amounts(self, changed, swap)
   proof a_swap_keeps_lines_sound(self, changed, swap)

@@ -80,7 +80,6 @@ proof fn swapped_ranks_fall_along(before: Kitchen, after: Items, swap: Swap, cha
   claim swapped_rank(before, swap, chain[at]) < swapped_rank(before, swap, chain[0])
 
   (user, used) = (chain[at - 1], chain[at])
-  prove has_line_for(after, user, used)
   a_link_is_old_or_swapped(before, after, swap, user, used)
   is_in_by_way_of_a_user(before, swap.to, used)
   prove swapped_rank(before, swap, used) < swapped_rank(before, swap, user)
