@@ -19,6 +19,7 @@ It opens on a sample bistro. Try these:
 - In the **Pantry**, double the price of veal bones, and see which dishes fall under their target.
 - On any card, type a line such as `1 1/2 tbsp butter` or `1/2 bottle red wine`. A new name can become an ingredient or a sauce on the spot. If it has to ask how much, as for `2 shallots` by the bag, the amount starts blank.
 - Type `4 sprigs thyme`, and take the offer to make a sprig one of Thyme's own measures.
+- Open **Red wine** in the Pantry, press **Use something else**, and cook with White wine.
 - **Honey madeleines** is incomplete until you say what a cup of honey weighs (about 340 g).
 
 The top bar has Undo and Redo, and a menu to download a backup, restore one or start an empty kitchen.
@@ -84,13 +85,13 @@ In each ticked recipe, every line for the old item becomes a line for the new on
 
 The swap is one step to undo, and the old item stays in the kitchen. The ticked recipes, and all that they end up in, are shown before and after, even if no cost moved: in the Pantry, and above any card.
 
-A swap is made whole or not at all. If it's refused, your pick and ticks stay, and the notice names the first recipe in the way:
+A swap is made whole or not at all. If it's refused, your pick and ticks stay, and the notice names one recipe that's in the way:
 
 - one with an amount that can't be kept exactly
 - one that would end up inside itself, because it's the sauce that you picked or is in that sauce
 - one that another tab has deleted, or taken the old item out of, unseen
 
-It's refused too if another tab has edited the old item since its form was opened, or has removed the new one. A line that another tab adds to a ticked recipe is swapped with the rest.
+It's refused too if another tab has edited the old item since its form was opened, or has removed the new one. A line that another tab adds to a ticked recipe is swapped with the rest. A form that another tab has open on a swapped line can't be saved.
 
 An item's form, and the swap's, keep their buttons in view while the rest scrolls.
 
@@ -115,6 +116,8 @@ The files named here are in site/src/rules, apart from app.stet, unfolding.stet 
 - **A complete dish is "On target" just when its menu price meets the target,** "Under target" just when it misses, and "No menu price" just when there's none. Its margin is what's left of that price after one portion, rounded down to a tenth of a percent, and never contradicts the badge. It has one if the price is above $0 and a portion costs at most a trillion dollars (pricing.stet, summary.stet).
 - **Saving an ingredient with another pack or size never changes how much of it goes into any recipe, unless the counts are kept. Nor does renaming, resizing, switching or removing a measure.** The lines to ask about are just those that count a resized pack, or a resized or switched measure, and an answer keeps the count of only those of them that it names. Otherwise, lines are rewritten just when the sections above say, in the unit of the old size. No other line changes, and no other save of an item changes another item. The kitchen refuses an ingredient just when one of those lines can't be rewritten, and then nothing changes (kitchen.stet, repacking.stet). Which amounts can be rewritten is only tested, against a model in whole numbers. That the page then asks, and names the listed lines only when you've chosen their counts, is only tested too. A new trim isn't covered: ½ bunch stays ½ bunch, and 2 as-bought heads stay 2 heads, though it changes what's left of them.
 - **Another kind of pack changes no recipe's cost,** or whether it's complete, if the price by weight, volume or piece is the same, and so are the trim, conversions and measures (same_rate.stet).
+- **A swap changes what a line is for, and never how much goes in.** Every line of every recipe has the same weight after trimming, the same volume or the same number of pieces as before. One in a usual unit stays as written, and a count is put in the unit of its old size (kitchen.stet, swapping.stet).
+- **A swap changes all the old item's lines in the ticked recipes and nothing else, or it changes nothing.** Each line keeps its place. The kitchen refuses it just when a ticked recipe would end up inside itself, or has a count that can't be rewritten, and names such a recipe. The recipes that it reached are just the ticked ones and those that have one at some depth (kitchen.stet, swapping.stet). Which amounts can be rewritten is only tested, as for packs. So are what you can pick, and that the page passes on your pick and ticks.
 - **A backup, the sample or an empty kitchen replaces yours only after you've said yes.** That covers every call of `book.replace_all`, and rests on Stet's experimental model of a page (app.stet). What you're asked is only tested.
 
 ### Checked at run time
@@ -150,4 +153,4 @@ The files named here are in site/src/rules, apart from app.stet, unfolding.stet 
 
 In site/src, rules/ has the arithmetic and its proofs, book.stet has the saved state, damaged.stet finds a kitchen that couldn't be read, and views/ has the screens. The other files turn typing into values, and values into words.
 
-The page uses Stet's look, icons, data table, tree view, combobox, tabs, menus, dialogs, toasts, shortcuts, uploads and undo. It leaves out extra/sortable, since a card's lines are rows of the tree, and stay in the order they were added. The plates are plain SVG, as this copy of Stet has no charts.
+The page uses Stet's look, icons, data table, tree view, combobox, tabs, menus, dialogs, toasts, shortcuts, uploads and undo. It leaves out extra/sortable, since a card's lines are rows of the tree, and stay in the order they were added. A swap's recipes are plain checkboxes and not a MultiSelect, so that one that's unticked stays in sight. The plates are plain SVG, as this copy of Stet has no charts.
