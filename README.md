@@ -99,26 +99,61 @@ An item's form, and the swap's, keep their buttons in view while the rest scroll
 
 ### Proved
 
-The files named here are in site/src/rules, apart from app.stet, unfolding.stet and words.stet in site/src. The claims are about calls that return, and about exact figures, before they're rounded to be shown.
+These rules are about exact figures, before they're rounded to be shown, and about work that finishes without a panic. They have three gaps in common, which are only tested:
 
-- **A recipe never contains itself,** through any chain of others, and never uses something that has been deleted. That holds for every kitchen, including one read from a file (kitchen.stet).
-- **No line ever counts a measure that its item doesn't have.** That too holds for every kitchen, including one read from a file (kitchen.stet).
-- **The kitchen refuses a recipe just when a line would close a loop, uses an item or a measure that isn't there, or shares another line's id,** or when a count of a sauce's changed measure can't be rewritten, and the reason that it gives is true. It refuses a deletion just when a recipe uses the item. The items of a kitchen that was saved are always accepted again (kitchen.stet). Writing and reading them as JSON is only tested.
-- **The recipes that an item ends up in are just those that have it at some depth,** and a change to that item alone moves no other recipe's cost. This is the list behind a price's ripple, the counts of recipes, and what Add a line won't let you pick (kitchen.stet, promises.stet).
-- **Volume is converted to weight, or back, only by that item's own stated conversion.** Without one, the recipe and every recipe above it are incomplete. A cost is incomplete just when a conversion, a price or a recipe's lines are missing somewhere in it, and is then written with a `+` or as `$?` (items.stet, units.stet, costing.stet, promises.stet, words.stet).
-- **There's a reason just when a cost is incomplete.** Each names something that's really missing in that recipe, and none is left out (tracing.stet).
-- **A changed price reaches every dish.** Each recipe's cost is exactly what you'd get by working down to today's prices from scratch, with trim and conversions and no rounding. If a price rises or falls, so does the cost of every complete recipe that has that ingredient at any depth, though perhaps by less than a cent (costing.stet, meaning.stet, promises.stet).
-- **Each line costs its share of a pack or a batch, and the lines add up to the total.** A cost per pound, cup or other unit is that unit's share too (costing.stet, promises.stet, summary.stet).
-- **A count of a measure costs exactly what the amount that it holds would cost, in every recipe above it,** and is incomplete just when that would be. For an as-bought weight or volume, that amount is what's left after trimming (costing.stet, counting.stet).
-- **An unfolded sauce has a row for each of its lines, with the amount and cost for as much as is used,** at any depth, and those costs add up to the sauce's own row. The amounts in the working, for what a count comes to, after conversion, before trim and in packs, are right too. Under a line that can't be converted, no row has an amount or a known cost (unfolding.stet, promises.stet). The wording of a step, the sizes and prices that it quotes, and that each row has an id of its own to be drawn by, are only tested.
-- **The raw purchases are just the ingredients in the recipe, each with its packs by every route together,** and at today's prices they come to exactly the card's total for that many batches. An amount is incomplete just when some route to it can't be converted. The order is rounded up to the next whole pack and no further, up to 9 × 10¹⁸ packs. A row's untrimmed amount and its cost are those of the packs used (tracing.stet, ordering.stet).
-- **The suggested price meets the target margin,** is rounded as you asked, and would miss the target if it were a step lower. It's never below the portion's cost. An incomplete dish gets no price or margin (pricing.stet, summary.stet).
-- **A complete dish is "On target" just when its menu price meets the target,** "Under target" just when it misses, and "No menu price" just when there's none. Its margin is what's left of that price after one portion, rounded down to a tenth of a percent, and never contradicts the badge. It has one if the price is above $0 and a portion costs at most a trillion dollars (pricing.stet, summary.stet).
-- **Saving an ingredient with another pack or size never changes how much of it goes into any recipe, unless the counts are kept. Nor does renaming, resizing, switching or removing a measure.** The lines to ask about are just those that count a resized pack, or a resized or switched measure, and an answer keeps the count of only those of them that it names. Otherwise, lines are rewritten just when the sections above say, in the unit of the old size. No other line changes, and no other save of an item changes another item. The kitchen refuses an ingredient just when one of those lines can't be rewritten, and then nothing changes (kitchen.stet, repacking.stet). Which amounts can be rewritten is only tested, against a model in whole numbers. That the page then asks, and names the listed lines only when you've chosen their counts, is only tested too. A new trim isn't covered: ½ bunch stays ½ bunch, and 2 as-bought heads stay 2 heads, though it changes what's left of them.
+- **The page around them:** that it reads what you type, passes on your picks, ticks and answers, and shows the results and the reasons in the right words. It also refuses some saves of its own accord, as for a name that's taken or a change in another tab.
+- **Which amounts have too many digits.** A pack, a measure or a swap is refused if a rewritten line would have too many. It's proved that nothing then changes, but not where that limit lies.
+- **Saving and backups:** writing a kitchen out as text, and reading it back.
+
+The files named here are in site/src/rules, apart from app.stet, unfolding.stet and words.stet in site/src.
+
+**Recipes** (kitchen.stet)
+
+- **A recipe never contains itself,** through any chain of others. It never uses something that has been deleted, or counts a measure that its item doesn't have. That holds for a kitchen from a file too.
+- **A recipe is refused just when it would break that rule,** when two of its lines share an id, or when a sauce's changed measure would leave a line with too many digits. The reason given is true, though which recipe is blamed for the digits is only tested. A kitchen that passed these checks always passes them again.
+- **A deletion is refused just when a recipe uses the item.**
+- **The recipes that an item "ends up in" are just those that have it at some depth.** Changing that item alone moves no other recipe's cost (also promises.stet).
+
+**Costs** (costing.stet, meaning.stet, promises.stet)
+
+- **A changed price reaches every dish.** Each recipe costs exactly what you'd get by working down to today's prices, with trim and conversions. If a price rises or falls, so does the cost of every complete recipe that has that ingredient at any depth, though perhaps by less than a cent.
+- **Each line costs its share of a pack or a batch, and the lines add up to the total.** A cost per pound, cup or other unit is that unit's share too (summary.stet).
+- **Volume is converted to weight, or back, only by that item's own stated conversion.** Without one, the recipe and every recipe above it are incomplete (items.stet, units.stet).
+- **A cost is incomplete just when a conversion, a price or a recipe's lines are missing somewhere in it.** It's then written with a `+` or as `$?`. The reasons listed are all real, and none is left out (words.stet, tracing.stet).
+- **A count of a measure costs exactly what the amount that it holds would cost, in every recipe above it,** and is incomplete just when that would be. An as-bought weight or volume holds what's left after trimming (counting.stet).
+
+**Unfolding and ordering** (unfolding.stet, promises.stet, tracing.stet, ordering.stet)
+
+- **An unfolded sauce has a row for each of its lines, scaled to as much as is used,** at any depth. Their costs add up to the sauce's own row. Under a line that can't be converted, no row has an amount or a known cost.
+- **The amount at the start of each step of the working is right.** The rest of the step, with the sizes and prices that it quotes, is only tested.
+- **The raw purchases are just the ingredients in the recipe, with every use of each added together.** What's used comes to exactly the card's total for that many batches. An amount is incomplete just when some line on the way to it can't be converted.
+- **An order is rounded up to the next whole pack and no further,** up to 9 × 10¹⁸ packs. The untrimmed amount and the cost beside it are for what's used, and not for the whole packs.
+
+**Menu prices** (pricing.stet, summary.stet)
+
+- **The suggested price is the lowest that meets the target margin and is rounded as you asked.** It's never below the portion's cost. An incomplete dish gets no price or margin.
+- **A complete dish is "On target" just when its menu price meets the target,** "Under target" just when it misses, and "No menu price" just when there's none.
+- **The margin is what's left of the menu price after one portion,** rounded down to a tenth of a percent. It never contradicts the badge.
+- **A complete dish always has a suggested price,** and a margin if its menu price is above $0, so long as a portion costs at most a trillion dollars.
+
+**Packs and measures** (kitchen.stet, repacking.stet)
+
+- **Another pack or pack size never changes how much goes into a recipe, unless you keep the counts.** Nor does renaming, resizing, switching or removing a measure. A new trim or batch size isn't covered: ½ bunch, 2 as-bought heads and ¼ batch stay as written, though they then put in more or less.
+- **The lines to ask about are just those that count a resized pack, or a resized or switched measure.** Keeping the counts affects no others.
+- **Lines are rewritten just when the sections above say,** in the unit of the old size. Saving an item changes nothing else in any other item.
+- **An ingredient is refused just when a rewritten line would have too many digits.** Which recipe is blamed is only tested.
 - **Another kind of pack changes no recipe's cost,** or whether it's complete, if the price by weight, volume or piece is the same, and so are the trim, conversions and measures (same_rate.stet).
-- **A swap changes what a line is for, and never how much goes in.** Every line of every recipe has the same weight after trimming, the same volume or the same number of pieces as before. One in a usual unit stays as written, and a count is put in the unit of its old size (kitchen.stet, swapping.stet).
-- **A swap changes all the old item's lines in the ticked recipes and nothing else, or it changes nothing.** Each line keeps its place. The kitchen refuses it just when a ticked recipe would end up inside itself, or has a count that can't be rewritten, and names such a recipe. The recipes that it reached are just the ticked ones and those that have one at some depth (kitchen.stet, swapping.stet). Which amounts can be rewritten is only tested, as for packs. So are what you can pick, and that the page passes on your pick and ticks.
-- **A backup, the sample or an empty kitchen replaces yours only after you've said yes.** That covers every call of `book.replace_all`, and rests on Stet's experimental model of a page (app.stet). What you're asked is only tested.
+
+**Swaps** (kitchen.stet, swapping.stet)
+
+- **A swap changes what a line is for, and never how much goes in.** Each line has the same trimmed weight, the same volume or the same number of pieces as before. One in a usual unit stays as written, and a count is put in the unit of its old size.
+- **A swap changes all the old item's lines in the ticked recipes and nothing else, or it changes nothing.** Each line keeps its place.
+- **A swap is refused just when a ticked recipe would end up inside itself, or would have a line with too many digits.** It names such a recipe.
+- **The recipes that a swap reached are just the ticked ones and all that they end up in.**
+
+**Replacing the kitchen** (app.stet)
+
+- **Restoring a backup, loading the sample or starting empty happens only after you've said yes.** The proof is about `book.replace_all`, which all three use, and rests on Stet's experimental model of a page. It doesn't rule out other ways to lose a kitchen. Undo and Redo don't ask, and if the saved kitchen can't be read, the sample takes its place unasked, as "Using it" describes.
 
 ### Checked at run time
 
@@ -130,9 +165,10 @@ The files named here are in site/src/rules, apart from app.stet, unfolding.stet 
 - What the proofs share with the code: the sizes of the units, the steps that prices round to, and which unit suits a figure.
 - Reading typed amounts and lines, finding the item or the measure that a word means, which names a measure may have, and rounding figures to show them.
 - That a number in Add a line is never saved with a weight, volume, pack, batch or measure that you didn't name, and that measures change no line that's added at once without them.
-- That a rewritten line can be saved again unchanged.
+- That a rewritten line can be saved again unchanged. Which amounts can be rewritten is compared with a model in whole numbers.
 - That the page gives the rules the right values: today's kitchen with its own costs, and the portions to cook as a number of batches. "Food cost" is worked out there too, as 100% less the margin.
-- Which rows Unfold all opens, and the list of recipes that were rewritten.
+- Which rows Unfold all opens, that no two rows are mistaken for each other, and the list of recipes that were rewritten.
+- What you can pick in Add a line and in a swap, and that the page asks before it keeps a count.
 - The rest of what the page does: drawing, forms, saving, the warnings about unsaved work, backups, downloading a damaged kitchen, Undo, and two tabs at once, with the saves that it refuses because of them. Printing is tested by its styles, and not on paper.
 
 ## Where the brief is silent
