@@ -36,3 +36,56 @@ Two bugs, both in Add a line. None was found in costing or in swaps. Everything 
 - **Size:** with 600 ingredients, 100 sauces and 200 dishes, opening the page, changing a price and unfolding a card each took about a second or less.
 
 Printing on paper and other browsers weren't tried.
+
+## 2027-01-08, second review, of d2aaf01
+
+Four more bugs: one loses saved work, one saves a wrong amount, and two are small faults in printing. The code hasn't changed since the review above, so its two bugs are still open. Everything below was seen in Chromium, on the released build, and starts from the sample bistro.
+
+### Bugs
+
+**1. After a save has failed, Undo erases what another tab has saved.**
+
+- **Input:** Change the price of Eggs to 53, so that a kitchen is saved, and open Coq au vin. Fill the site's storage, as by this in the console:
+
+      for (let s = 1 << 22, i = 0; s >= 1;) try { localStorage.setItem("f" + i++, "x".repeat(s)) } catch { s >>= 1 }
+
+  Add `2 tbsp butter`, and the page rightly warns that it couldn't be saved. In a second tab, change the price of Chicken legs from 118 to 190. That fits, and is still there after a reload. Then press Undo in the first tab.
+- **Right answer:** Chicken legs stays at $190. README.md says that Undo forgets its steps when another tab makes a change, and with room in the storage it does.
+- **What it did:** Chicken legs went back to $118, in both tabs and after a reload. The warning went away, neither tab gave a notice, and the second tab's Undo was disabled. A dish that the second tab had deleted came back in the same way.
+- **Also:** Before the Undo, the first tab still costs Coq au vin's chicken at the old price, $16.39 and not $26.39. And once the second tab has saved, lines that are added in the first stay unsaved, with the warning, even after the storage has been freed.
+
+**2. A pound and four ounces of a new ingredient is saved as a pound.**
+
+- **Input:** On Coq au vin, type `1 lb 4 oz lardons` and press Enter. The form for a new ingredient opens with the name "4 oz lardons". Correct that to "Lardons", make it a case of 10 lb at $80, and save.
+- **Right answer:** The line is 1¼ lb at $10.00, or the page asks how much. The cook typed 20 oz, and the form never shows the amount that it's about to add.
+- **What it did:** It added "1 lb Lardons" at $8.00 and cleared the typed text, with no question or notice. The dish's margin reads 72.3%, which meets its target of 72%. With the whole 20 oz it would be 71.1%, which misses.
+- **Also:** `1 kg 500 g lardons` added 1 kg, and `1 cup plus 2 tbsp milk` added 1 cup. The steps are like those of the first review's bug 1, but here a unit is typed and no pieces are involved, so check this one separately.
+
+**3. An order of 16 ingredients prints an empty first sheet.**
+
+- **Input:** On Steak frites, add `2 tbsp flour`, `1 cup white wine` and `1 cup heavy cream`. Open Raw purchases, and print on Letter paper.
+- **Right answer:** The order starts on the first sheet, as one of 13 ingredients or of 150 does.
+- **What it did:** The first sheet had only the heading "Cost of a Plate", and the whole card was on the second.
+
+**4. A large incomplete order prints over the slip beside it.**
+
+- **Input:** On Steak frites, add `100 g red wine`. Open Raw purchases, type 300 portions, and print on A4.
+- **Right answer:** Both the order and the slip can be read.
+- **What it did:** The Cost column covered the slip's left edge, and cut into "Portion cost", "Target margin" and "Menu price". Wider rows hide more. No figure was hidden.
+
+### For the owner to decide
+
+- **Should `1 egg` mean Eggs before Eggplant?** Add Eggplant, a case of 24 pieces at $30. Then `1 egg` and Enter add "1 piece Eggplant" at $1.25. Likewise `1 lemon` offers Lemongrass first, and `1 kg potato` Potato starch. The list does show it, but the singular is how a cook writes one of something.
+- **Should "portions" of an ingredient ask how much?** `4 portions baguette` is added at once as four whole baguettes, at $10.00.
+- **Should a backup with a misspelled field be refused?** README.md invites repairing a file by hand. With Hanger steak's `"trim"` spelled `"trm"`, it's restored with no trim and no warning, and Steak frites falls from $10.72 to $9.19 a portion.
+
+### Tried, and found right
+
+- **Printing, to PDF:** an unfolded card of six sheets and an order of 150 ingredients, which print rows that the screen hasn't drawn.
+- **Prices:** 13 spellings such as `1,250.00`, `$170` and `170.555`, by Enter and by Tab, and commas in German, French and Arabic browsers. Bad prices, trims and portions in forms. Changing prices while the Pantry is sorted by price.
+- **Moving about:** Back with a menu price half typed, both accepted and declined. Leaving a card by Duplicate or from a line's form, deleting from a form with unsaved changes, and changing a line by keyboard.
+- **Backups:** with a byte order mark, Windows line ends, a repeated id, the same text twice, and odd ids such as `__proto__`. A browser that blocks storage gets the warning.
+- **Two tabs:** about 1,700 random clicks, entries, Undos and Redos across two tabs. Nothing panicked, and after each run both tabs showed the same figures as a fresh one.
+- **Size:** with 1,500 ingredients and 700 dishes, no step took more than 1.5 seconds.
+
+A real printer, a real phone and other browsers weren't tried.
