@@ -221,3 +221,39 @@ test "two tabs can't make the same swap twice" {
   quick.click("Swap")
   expect slow.is_visible("No recipe uses it any more.") and slow.is_disabled("Swap")
 }
+
+fn reprice(tab: BrowserTab, ingredient: Str, price: Int) {
+  tab.type("Price of {ingredient}", "{price}")
+  tab.press("enter")
+}
+
+fn is_out_of_date_in(tab: BrowserTab) -> Bool {
+  tab.count(css("main .alert"), showing: "This tab is out of date") == 1
+}
+
+test "after a failed save, Undo doesn't erase the price that another tab has saved" {
+  set_time_limit(120s)
+  tab = open_tab("/pantry")
+  reprice(tab, "Eggs", 53)
+  tab.visit("/recipes/coq-au-vin")
+  tab.set_storage_full(true)
+  tab.type("Add a line", "2 tbsp butter")
+  tab.press("enter")
+  expect tab.has_text(css("main .alert"), "couldn't be saved") and not is_out_of_date_in(tab)
+
+  // A real browser that's full still has room for a price of the same length.
+  tab.set_storage_full(false)
+  other = open_tab("/pantry")
+  reprice(other, "Chicken legs", 190)
+  tab.press_in("Print", "ctrl+z")
+  expect saved_by(tab)?.item("chicken-legs") is some(:ingredient(legs)) and legs.price == 190.00
+  expect tab.is_disabled("Undo") and tab.is_disabled("Redo") and is_out_of_date_in(tab)
+  expect tab.texts(css(".entry"))[6..] == ["2 tbsp Butter $0.28"]
+
+  for button in ["Kitchen", "Download a backup"] { tab.click(button) }
+  expect json.decode<Kitchen>(tab.downloads()[0].text()).item("coq-au-vin").calls_for("butter")
+
+  tab.reload()
+  expect tab.texts(css(".entry"))[0] == "5 lb Chicken legs $26.39"
+  expect tab.count(css(".entry")) == 6 and tab.count(css("main .alert")) == 0
+}
