@@ -257,3 +257,128 @@ test "after a failed save, Undo doesn't erase the price that another tab has sav
   expect tab.texts(css(".entry"))[0] == "5 lb Chicken legs $26.39"
   expect tab.count(css(".entry")) == 6 and tab.count(css("main .alert")) == 0
 }
+
+// What one tab should have, in a kitchen where only one dish's menu price changes.
+data TabModel {
+  price: Int = 1,
+  undos: List<Int> = [],
+  redos: List<Int> = [],
+  is_out_of_date: Bool = false,
+}
+
+data BrowserModel { tabs: List<TabModel>, saved: Int = 1, is_full: Bool = false }
+
+type Move = new_price | undo | redo | reload
+data Turn { is_second_tab: Bool, move: Move, is_full: Bool }
+type Turns = List<Turn> where it.size <= 8
+
+fn BrowserModel.play(edit self, at: Size, move: Move, new_price: Int) {
+  edit tab = @tabs[at]
+  was = tab.price
+  match move {
+    :new_price => (tab.price, tab.undos, tab.redos) = (new_price, tab.undos + [was], [])
+    :undo => {
+      tab.price = tab.undos.pop() else return
+      tab.redos.push(was)
+    }
+    :redo => {
+      tab.price = tab.redos.pop() else return
+      tab.undos.push(was)
+    }
+    :reload => tab = TabModel { price: @saved }
+  }
+
+  if @is_full or tab.is_out_of_date or tab.price == @saved { return }
+  (price, other) = (tab.price, copy @tabs[1 - at])
+  is_out_of_date = other.is_out_of_date or other.price != @saved
+  @tabs[1 - at] = TabModel {
+    price: if is_out_of_date { other.price } else { price },
+    is_out_of_date,
+  }
+
+  @saved = price
+}
+
+fn toast_at(price: Int) -> Item {
+  menu_price = json.decode<Price>("{price}")
+  :recipe(items.Recipe { name: "toast", role: :dish(Dish { portions: 1, menu_price }) })
+}
+
+fn play_in_two_tabs(turns: [Turn]) {
+  tabs = [open_with("/recipes/toast", [toast_at(1)]), open_tab("/recipes/toast")]
+  var model = BrowserModel { tabs: [TabModel {}, TabModel {}] }
+  for number, turn in turns {
+    at = if turn.is_second_tab { 1 } else { 0 }
+    tabs[at].set_storage_full(turn.is_full)
+    match turn.move {
+      :new_price => {
+        tabs[at].type("Menu price", "{number + 2}.00")
+        tabs[at].press("enter")
+      }
+      :undo => tabs[at].press_in("Print", "ctrl+z")
+      :redo => tabs[at].press_in("Print", "ctrl+shift+z")
+      :reload => tabs[at].reload()
+    }
+
+    model.is_full = turn.is_full
+    model.play(at, turn.move, number + 2)
+    expect saved_by(tabs[0]) == kitchen_of([toast_at(model.saved)])
+    for which, expected in model.tabs {
+      tab = tabs[which]
+      expect tab.value("Menu price") == "{expected.price}.00"
+      expect tab.is_disabled("Undo") == expected.undos.is_empty()
+      expect tab.is_disabled("Redo") == expected.redos.is_empty()
+      expect is_out_of_date_in(tab) == expected.is_out_of_date
+      expect (tab.count(css("main .alert")) == 1)
+        == (expected.is_out_of_date or expected.price != model.saved)
+    }
+  }
+}
+
+test "two tabs keep each other's work, whenever the browser is full" (turns: Turns) {
+  set_time_limit(120s)
+  play_in_two_tabs(turns)
+}
+
+test "whichever save failed, a tab that's out of date saves nothing, and undoes only what's new" {
+  set_time_limit(120s)
+  first = [Move.new_price, :new_price, :undo].map(move => Turn {
+    is_second_tab: false,
+    move,
+    is_full: false,
+  })
+
+  failed = Turn { is_second_tab: false, move: each(Move.new_price, :undo, :redo), is_full: true }
+
+  // The second tab may leave the saved kitchen just as it found it.
+  seconds: List<Move> = each([Move.new_price], [Move.new_price, :undo])
+  lasts = [Move.undo, :redo, :new_price, :undo, :undo, :redo, :reload, :new_price]
+  play_in_two_tabs(
+    first
+      + [failed]
+      + seconds.map(move => Turn { is_second_tab: true, move, is_full: false })
+      + lasts.map(move => Turn { is_second_tab: false, move, is_full: false })
+  )
+}
+
+test "a tab with unsaved changes that slept through another's save finds out before it acts" {
+  set_time_limit(120s)
+  tab = open_with("/recipes/toast", [toast_at(1)])
+  tab.set_storage_full(true)
+  for price in ["2", "3"] {
+    tab.type("Menu price", price)
+    tab.press("enter")
+  }
+
+  tab.click("Undo")
+  tab.set_storage_full(false)
+  save_unheard(tab, [toast_at(9)])
+  buttons = each("Undo", "Redo", "Duplicate", "Edit,Delete", "Kitchen,Download a backup")
+  for button in buttons.split(',') { tab.click(button) }
+  expect saved_by(tab) == kitchen_of([toast_at(9)]) and is_out_of_date_in(tab)
+
+  tab.press_in("Kitchen", "ctrl+z")
+  for button in ["Kitchen", "Download a backup"] { tab.click(button) }
+  expect tab.downloads().last()?.text() == json.encode(kitchen_of([toast_at(2)]))
+  expect saved_by(tab) == kitchen_of([toast_at(9)])
+}
