@@ -17,11 +17,20 @@ import ./words
 live store =
   storage.slot("kitchen", sample.bistro(), area: :unsent, on.outside_change: forget_history())
 
-pub live kitchen = @store.value
+// While the store holds changes that it couldn't save, it doesn't report another tab's.
+live other_tabs = storage.watch("kitchen", on.outside_change: catch_up())
+var last_read_text: Text? = none
+
+// If another tab saves while this one has unsaved changes, this one goes on alone with its own
+// kitchen, and saves nothing more until it's reloaded.
+var outdated_kitchen: Kitchen? = none
+
+pub live kitchen = @outdated_kitchen else @store.value
 pub live costs = costing.cost_everything(@kitchen)
 pub live is_first_visit = @store.found is none and not @store.is_unreadable
 pub live is_unreadable = @store.is_unreadable
 pub live is_unsaved = @store.has_failed
+pub live is_out_of_date = @outdated_kitchen is not none
 
 var history = undo.History<Kitchen>.new(max_steps: 100)
 
@@ -45,14 +54,25 @@ fn forget_history() {
   @repricing = none
 }
 
-// A tab that was asleep may have missed a change, so these two read the store first.
-pub fn newest_kitchen() -> Kitchen {
+// A tab that was asleep may have missed a change, so this also comes before each save.
+fn catch_up() {
+  saved_text = Storage.get(:unsent, "kitchen")
+  if (@is_unsaved or @is_out_of_date) and saved_text != @last_read_text {
+    @outdated_kitchen = @kitchen
+    forget_history()
+  }
+
+  @last_read_text = saved_text
   @store.read_again()
+}
+
+pub fn newest_kitchen() -> Kitchen {
+  catch_up()
   @kitchen
 }
 
 fn newest_costs() -> Costs {
-  @store.read_again()
+  catch_up()
   @costs
 }
 
@@ -67,10 +87,34 @@ pub fn step_forward() {
 }
 
 fn restore(restored: Kitchen) {
-  damaged.prepare_for_save()
-  @store.set(restored)
+  if @is_out_of_date {
+    @outdated_kitchen = restored
+  } else {
+    damaged.prepare_for_save()
+    @store.set(restored)
+  }
+
   @last_gesture = none
   @repricing = none
+}
+
+// Returns the kitchen as it was.
+fn change_kitchen<E>(change: pure fn(edit Kitchen) fails E) -> Kitchen fails E {
+  catch_up()
+  if @is_out_of_date {
+    var changed = copy @kitchen
+    change(edit changed)
+    was = copy @kitchen
+    @outdated_kitchen = changed
+    return was
+  }
+
+  damaged.prepare_for_save()
+  @store.change(newest => {
+    was = copy newest
+    change(edit newest)
+    was
+  })
 }
 
 data ChangedElsewhere {}
@@ -84,12 +128,7 @@ fn commit(
   ) fails Refusal | Inexact | WouldLoop | ChangedElsewhere | NoLongerUsed,
   gesture: Text? = none,
 ) -> ignorable Kitchen? {
-  damaged.prepare_for_save()
-  before = @store.change(newest => {
-    was = copy newest
-    change(edit newest)
-    was
-  }) catch failure {
+  before = change_kitchen(change) catch failure {
     reason: Text = match failure {
       Refusal(:looped(_)) => "It would put a recipe inside itself."
       Refusal(:missing(_)) => "It would leave a recipe without something that it uses."

@@ -290,10 +290,10 @@ fn BrowserModel.play(edit self, at: Size, move: Move, new_price: Int) {
 
   if @is_full or tab.is_out_of_date or tab.price == @saved { return }
   (price, other) = (tab.price, copy @tabs[1 - at])
-  is_out_of_date = other.is_out_of_date or other.price != @saved
-  @tabs[1 - at] = TabModel {
-    price: if is_out_of_date { other.price } else { price },
-    is_out_of_date,
+  @tabs[1 - at] = if other.is_out_of_date or other.price != @saved {
+    TabModel { price: other.price, is_out_of_date: true }
+  } else {
+    TabModel { price }
   }
 
   @saved = price

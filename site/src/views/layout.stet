@@ -64,7 +64,11 @@ pub view Layout(children: view()) {
           </span>
         </p>
       }
-      if book.is_unsaved {
+      if book.is_out_of_date {
+        <p class="alert danger screen-only" role="alert">
+          "This tab is out of date. Another tab has saved the kitchen, while this one had changes that couldn't be saved. Nothing here will be saved until you reload the page. Download a backup first to keep those changes."
+        </p>
+      } else if book.is_unsaved {
         <p class="alert danger screen-only">
           "Your latest changes couldn't be saved in this browser, and will be lost when you close or reload the page. Download a backup to keep them."
         </p>
