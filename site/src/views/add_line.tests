@@ -1,4 +1,4 @@
-import test_tabs { css, open_tab, role }
+import test_tabs { BrowserTab, css, open_tab, role }
 import ./measuring { add_line, add_measure, give_measure, measure_garlic }
 
 with test_tabs
@@ -299,4 +299,45 @@ test "a new measure isn't a way to put a recipe inside itself" {
   tab.type("Add a line", "1 ladle demi-glace")
   expect tab.texts(css("[role=option][aria-disabled=true]"))
     == ["New measure “ladle” of Demi-glace… It already contains this recipe"]
+}
+
+// Fills in the form for a new ingredient, which comes by the case.
+fn save_ingredient(tab: BrowserTab, name: Str, size: Str, unit: Str, price: Str) {
+  tab.type("Name", name)
+  tab.type("Pack size", size)
+  tab.type("Pack size: unit", unit)
+  tab.type("Pack price", price)
+  tab.click("Save")
+}
+
+test "eight slices don't become eight loaves when the name is corrected" {
+  tab = open_tab("/recipes/onion-soup")
+  add_line(tab, "8 slices sourdough")
+  save_ingredient(tab, "Sourdough", "6", "piece", "30")
+  expect tab.texts(css(".entry"))[5..] == [] and tab.value("Amount") == ""
+  expect tab.texts(css(".figure"))[1] == "Portion cost $3.73"
+
+  tab.type("Amount", "½")
+  tab.click("Save")
+  expect tab.texts(css(".entry"))[5..] == ["½ piece Sourdough $2.50"]
+}
+
+test "a pound and four ounces don't become a pound when the name is corrected" {
+  tab = open_tab("/recipes/coq-au-vin")
+  add_line(tab, "1 lb 4 oz lardons")
+  save_ingredient(tab, "Lardons", "10", "lb", "80")
+  expect tab.texts(css(".entry"))[6..] == [] and tab.value("Amount") == ""
+
+  tab.type("Amount", "20")
+  tab.type("Unit", "oz")
+  tab.click("Save")
+  expect tab.texts(css(".entry"))[6..] == ["20 oz Lardons $10.00"]
+  expect tab.texts(css(".figure")).has("Margin 71.1%") and tab.is_visible("Under target")
+}
+
+test "a new ingredient that's only given a capital is added at once" {
+  tab = open_tab("/recipes/coq-au-vin")
+  add_line(tab, "8 oz lardons")
+  save_ingredient(tab, "Lardons", "10", "lb", "80")
+  expect tab.texts(css(".entry"))[6..] == ["8 oz Lardons $4.00"] and tab.count(css("dialog")) == 0
 }
