@@ -1,4 +1,5 @@
 import test_tabs { BrowserTab, css, open_tab, role }
+import unicode
 import ./measuring { add_line, add_measure, give_measure, measure_garlic }
 
 with test_tabs
@@ -340,4 +341,38 @@ test "a new ingredient that's only given a capital is added at once" {
   add_line(tab, "8 oz lardons")
   save_ingredient(tab, "Lardons", "10", "lb", "80")
   expect tab.texts(css(".entry"))[6..] == ["8 oz Lardons $4.00"] and tab.count(css("dialog")) == 0
+}
+
+test "something new is added at once under the name that was offered, and under no other" {
+  set_time_limit(120s)
+  (kind, unit) = each(("ingredient", "piece"), ("sauce", "lb"))
+  (typed, offered, amount) = each(
+    ("8 slices pâté", "slices pâté", if unit == "piece" { some("8 pieces") } else { none }),
+    ("1 cup plus 2 tbsp pâté", "plus 2 tbsp pâté", some("1 cup")),
+    ("1 pound pâté", "pâté", some("1 lb")),
+  )
+  same = [offered, unicode.upper(offered), " {offered} "]
+  others: List<Text> = ["Pâté", "pound pâté", typed, "{offered}s", offered.replace("â", "a"), "Ham"]
+
+  tab = open_tab("/recipes/demi-glace")
+  for name in same + others.filter(other => unicode.lower(other) != offered) {
+    tab.type("Add a line", typed)
+    tab.click("New {kind} “{offered}”…")
+    tab.type("Name", name)
+    size = if kind == "sauce" { "Batch size" } else { "Pack size" }
+    tab.type(size, "6")
+    tab.type("{size}: unit", unit)
+    tab.click("Save")
+
+    added = tab.texts(css(".entry .quantity"))[2..]
+    if same.has(name) and amount is some(expected) {
+      expect added == [expected]
+      tab.click("Undo")
+    } else {
+      expect added == [] and tab.value("Amount") == ""
+      tab.click("Cancel")
+    }
+
+    tab.click("Undo")
+  }
 }
