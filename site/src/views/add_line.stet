@@ -1,10 +1,11 @@
 // The field under a card, where a new line is typed in one go.
+import unicode
 import widgets/combobox
 import ../book
 import ../drafts
 import ../jotting { Jotting, Reading }
 import ../rules/costing
-import ../rules/items { Id, Line }
+import ../rules/items { Id, Line, Quantity }
 import ../words
 import ./item_form { Editing, ItemForm }
 import ./line_form { LineDraft, LineForm }
@@ -45,7 +46,7 @@ pub view AddLine(recipe: Id) {
   fn pick(choice: Choice) {
     @measuring = none
     match choice {
-      :existing(id) => add(id)
+      :existing(id) => add(id, @jotted.quantity_of(book.kitchen.item(id)))
       :new_ingredient => @editing = Editing.start(drafts.new_ingredient(@jotted.name))
       :new_sauce => @editing = Editing.start(drafts.new_sauce(@jotted.name))
       :new_measure(id, reading) => {
@@ -55,21 +56,25 @@ pub view AddLine(recipe: Id) {
     }
   }
 
-  fn add(item: Id) {
-    id = book.new_id()
-    used = book.kitchen.item(item)
+  // Returns none if the form has changed what the typed amount stood for.
+  fn quantity_after_form(item: Id) -> Quantity? {
+    saved = book.kitchen.item(item)
 
     // If the word didn't become a measure, "2 slices onions" mustn't become 2 pieces.
-    typed_quantity = if @measuring is some(reading) {
-      reading.quantity_of(used)
-    } else {
-      @jotted.quantity_of(used)
-    }
+    if @measuring is some(reading) { return reading.quantity_of(saved) }
 
+    // The offered name may hold part of the amount, as in "slices sourdough" or "4 oz lardons".
+    offered = try @editing
+    if unicode.name_key(saved.title()) != unicode.name_key(offered.item.title()) { return none }
+    @jotted.quantity_of(saved)
+  }
+
+  fn add(item: Id, typed_quantity: Quantity?) {
+    id = book.new_id()
     if typed_quantity is some(quantity) {
       if book.put_line(recipe, Line { id, item, quantity }, book.kitchen) { @typed = "" }
     } else {
-      @asking = LineDraft.blank(id, item, used.whole().unit)
+      @asking = LineDraft.blank(id, item, book.kitchen.item(item).whole().unit)
     }
   }
 
@@ -105,7 +110,7 @@ pub view AddLine(recipe: Id) {
       }
     </combobox.Combobox>
   </label>
-  <ItemForm editing={edit @editing} on.save={add(value)}/>
+  <ItemForm editing={edit @editing} on.save={add(value, quantity_after_form(value))}/>
   if @asking is some(asking) {
     <LineForm
       key={asking.id}
