@@ -376,3 +376,17 @@ test "something new is added at once under the name that was offered, and under 
     tab.click("Undo")
   }
 }
+
+test "five grams of cloves aren't five cloves of garlic" {
+  set_time_limit(120s)
+  tab = open_tab("/pantry")
+  give_measure(tab, "Garlic", "clove", "4", "g")
+  tab.visit("/recipes/coq-au-vin")
+  for typed in ["5 g cloves", "5g cloves"] {
+    tab.type("Add a line", typed)
+    expect tab.texts(css("[role=option]")) == ["New ingredient “cloves”…", "New sauce “cloves”…"]
+  }
+
+  add_line(tab, "6 cloves gar")
+  expect tab.texts(css(".entry"))[6..] == ["6 cloves Garlic $0.33"]
+}
