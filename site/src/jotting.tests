@@ -193,3 +193,44 @@ test "an unknown word beside the whole name of an ingredient or a sauce could be
   wines = kitchen_of([stocked("wine", :kg, own: ["glug"]), stocked("red wine", :kg)])
   expect Jotting.parse(each("2 red wine", "2 glugs wine"), wines).new_measures(wines).is_empty()
 }
+
+// Every way to write each unit, as a cook might.
+fn unit_words() -> List<(Text, Unit)> {
+  var spellings = long_names.map(((name, unit)) => (Text(name), unit))
+  for unit in Unit.all {
+    spellings.extend([(Text(unit.name), unit), (Text(unit.label), unit)])
+  }
+
+  spellings.flat_map(((word, unit)) => ["", "s", "."].map(end => ("{word}{end}", unit)))
+}
+
+test "whatever is picked, an amount with a unit after it stays in that unit" {
+  (lead, amount) = each(
+    ("5 ", Amount { top: 5 }),
+    ("5", Amount { top: 5 }),
+    ("1 1/2 ", Amount { top: 3, bottom: 2 }),
+  )
+  for (word, unit) in unit_words() {
+    names = ["{word}arlic", "wild {word} of the sea", "{word} ham hock", "1/2 {word} tub"]
+    kitchen = kitchen_of(names.map(name => stocked(name, :piece, own: ["clove"])))
+    for rest in ["cloves", "of cloves", "ham cloves", "cloves ham", "clove wild"] {
+      jotting = Jotting.parse("{lead}{word} {rest}", kitchen)
+      expect jotting.new_measures(kitchen).is_empty() and not jotting.names_an_item(kitchen)
+      expect jotting.matches(kitchen).is_empty()
+      for _, item in kitchen.items {
+        expect jotting.quantity_of(item) == Quantity { amount, unit: :standard(unit) }
+      }
+    }
+  }
+}
+
+test "a unit's word that begins a whole name leaves its measures to be counted" {
+  for (word, _) in unit_words() {
+    kitchen = kitchen_of([stocked("{word} ham", :kg, own: ["slice"])])
+    for typed in ["2 {word} ham slices", "2 slices {word} ham", "2 slices {word} h"] {
+      expect added_in(kitchen, typed) == "2 slices {word} ham"
+    }
+
+    expect Jotting.parse("2 {word} ham cubes", kitchen).new_measures(kitchen).size == 1
+  }
+}
