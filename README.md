@@ -61,7 +61,7 @@ An ingredient or a sauce can have any number of **measures** of its own, which y
 - A count costs what that many times the size would cost as a line, but an as-bought measure has no trim added. One sized in pieces loses nothing either way. A measure is never a conversion.
 - A line reads "6 cloves", and its working starts with what that comes to. Raw purchases keep the usual units.
 
-**In Add a line,** `6 cloves garlic`, `6 cloves of garlic` and `6 garlic cloves` are added at once, if Garlic has that measure. An item's name that's typed whole wins, and so does a line that would be added at once without measures.
+**In Add a line,** `6 cloves garlic`, `6 cloves of garlic` and `6 garlic cloves` are added at once, if Garlic has that measure. An item's name that's typed whole wins, and so does a line that would be added at once without measures. A line with a unit after its amount never counts a measure, so `5 g cloves` isn't Garlic. The exception is a unit's word that begins a name that's typed whole, as in `2 pound cake slices`.
 
 An amount, an unknown word and the whole name of an ingredient or sauce, as in `4 sprigs thyme`, also offer to make the word a measure. The word may come last too, and can't be a unit or any pack's name. The offer is the last in the list, so Enter doesn't take it. The form opens with the word as its name, less a final "s" if the amount is above one, and a blank size. Saving adds the line if the word is then one of its measures, and otherwise asks how much, from blank. As with a new ingredient, the form and the line are a step each to undo.
 

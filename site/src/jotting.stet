@@ -54,16 +54,24 @@ fn read_without_measures(typed: Str, kitchen: Kitchen) -> Jotting {
   plain
 }
 
-// The measure may be the first word after the amount, or the last.
+// The measure may be the first word after the amount, or the last. But a unit there stays a unit,
+// unless it begins a whole name: "2 pound cake slices" counts slices, and "5 g cloves" isn't
+// garlic.
 fn readings_of(typed: Str, kitchen: Kitchen) -> List<Reading> {
+  has_unit = read_plainly(typed).counted is some(:unit(_))
   var found = List<Reading>()
   for (amount, rest) in amounts_in(typed) {
     words = rest.words().list()
     if find_name(kitchen, name_in(words)) is not none { return [] }
     if words.size < 2 { continue }
     last = words.size - 1
-    found.push(Reading { amount, word: words[0], name: name_in(words[1..]) })
-    found.push(Reading { amount, word: words[last], name: name_in(words[..last]) })
+    word_first = Reading { amount, word: words[0], name: name_in(words[1..]) }
+    word_last = Reading { amount, word: words[last], name: name_in(words[..last]) }
+    if not has_unit {
+      found.extend([word_first, word_last])
+    } else if find_name(kitchen, word_last.name) is not none {
+      found.push(word_last)
+    }
   }
 
   found.filter(reading => not reading.name.is_empty())
