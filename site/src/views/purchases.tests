@@ -43,3 +43,15 @@ test "an open order follows a new price, and a blank count means one batch" {
   tab.type("Portions to cook", "")
   expect tab.texts(css("tbody tr"))[1] == "Veal bones 12.7 oz 1 case $3.56"
 }
+
+test "an order can be for part of a batch" {
+  tab = open_tab("/recipes/veal-stock")
+  tab.click("Raw purchases")
+  tab.type("Batches to make", "3.5")
+  expect tab.texts(css("tbody tr"))[0] == "Veal bones 52.5 lb 2 cases $118.13"
+  expect tab.texts(css(".total b")) == ["$128.08"]
+
+  tab.type("Batches to make", "1/2")
+  expect tab.texts(css("tbody tr"))[0] == "Veal bones 7.5 lb 1 case $16.88"
+  expect tab.texts(css(".total b")) == ["$18.30"]
+}
