@@ -55,3 +55,50 @@ test "an order can be for part of a batch" {
   expect tab.texts(css("tbody tr"))[0] == "Veal bones 7.5 lb 1 case $16.88"
   expect tab.texts(css(".total b")) == ["$18.30"]
 }
+
+// `cases` has what's typed, and the untrimmed amount of the dearest purchase if there's an order.
+fn check_orders(recipe: Str, field: Str, advice: Str, cases: [(Str, Str?)]) {
+  tab = open_tab("/recipes/{recipe}")
+  tab.click("Raw purchases")
+  for (typed, amount) in cases {
+    tab.type(field, typed)
+    for stage in ["typing", "left", "printing"] {
+      if stage == "left" {
+        tab.press("enter")
+        tab.focus("Print")
+      }
+
+      tab.set_printing(stage == "printing")
+      expect tab.value(field) == typed
+      expect tab.is_visible(advice) == (amount is none)
+      if amount is some(expected) {
+        expect tab.texts(css("tbody td"))[1] == expected and tab.count(css(".total")) == 1
+      } else {
+        expect tab.count(css("table, .total")) == 0
+      }
+    }
+
+    tab.set_printing(false)
+  }
+}
+
+test "a sauce's order is for the batches that stand above it, or there's none" {
+  set_time_limit(120s)
+  advice = "Enter an amount above zero, such as 2, 0.75 or 1 1/2."
+  check_orders("veal-stock", "Batches to make", advice, [
+    ("2", "30 lb"), ("0", none), ("2 1/2", "37.5 lb"), ("lots", none), ("", "15 lb"),
+    ("1⅓", "20 lb"), ("-2", none), (" .2 ", "3 lb"), ("1/0", none), ("2,5", "37.5 lb"),
+    ("1,500", none), ("3.", none), (" ", "15 lb"), ("2 batches", none),
+    ("999999", "14,999,985 lb"), ("1000000", none),
+  ])
+}
+
+// Four portions take 2 lb of steak, which is 2.44 lb before it's trimmed.
+test "a dish's order is for the whole portions that stand above it, or there's none" {
+  set_time_limit(120s)
+  check_orders("steak-frites", "Portions to cook", "Enter a whole number, from 1 up.", [
+    ("41", "25 lb"), ("20.5", none), ("", "2.44 lb"), ("0", none), (" +82 ", "50 lb"),
+    ("1/2", none), ("4,100", "2,500 lb"), ("4,1", none), ("4.100", none), ("٤١", "25 lb"),
+    ("-4", none), ("lots", none), ("4100000", "2,500,000 lb"), ("99999999999999999999", none),
+  ])
+}
