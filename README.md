@@ -184,6 +184,7 @@ The files named here are in site/src/rules, apart from app.stet, unfolding.stet 
 - A line takes only one amount. In `1 lb 4 oz lardons`, the "4 oz" is read as part of the name, so type `20 oz lardons`.
 - If you save a new ingredient or sauce from Add a line under any name but the one that was offered, capitals apart, the page asks how much, from blank.
 - In Add a line, a name that's typed whole keeps a number or a unit at its start. So "1 pound cake" is one Pound cake, unless you also have a Cake.
+- In Raw purchases, "Batches to make" takes any amount that a line does, and "Portions to cook" a whole number. A blank means one batch. While the field holds anything else, there's no order or total, on screen or on paper, and the page says what to type.
 - Unfold all stops at about 300 lines. The rest can be opened one at a time.
 - A backup is refused if a recipe's id can't be part of an address, such as `..`.
 - Undo goes back 100 steps. It forgets them at a reload, or when another tab makes a change.

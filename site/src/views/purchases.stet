@@ -1,15 +1,16 @@
 // A recipe as nothing but what's bought, scaled to how much is to be cooked.
 import fields
+import unicode
 import extra/data_table
 import ../book
+import ../drafts
+import ../rules/amount { Amount }
 import ../rules/costing { whole_cost }
 import ../rules/items { Id, Item }
 import ../rules/ordering
 import ../rules/ratio { Ratio }
 import ../rules/tracing { Need }
 import ../words
-
-type Count = Int where it >= 1, "Enter a whole number, from 1 up."
 
 // `dollars` is only for sorting by.
 data Purchase { id: Id, name: Text, amount: Text, order: Text, cost: Text, dollars: F64 }
@@ -33,11 +34,38 @@ fn hedged(text: Str, need: Need) -> Text {
   if need.count.is_zero() { "?" } else { "at least {text}" }
 }
 
+// Returns none unless it's an amount of a sauce, whole portions of a dish, or a blank.
+fn read_batches(typed: Str, item: Item) -> Ratio? {
+  if typed.is_blank() { return Ratio.whole(1) }
+  dish = item.dish() else return (try Amount.parse(typed)).ratio()
+  Ratio(try read_portions(typed), dish.portions)
+}
+
+// The digits may be of any script, and may have commas between the thousands.
+fn read_portions(typed: Str) -> Int? {
+  var plain = ""
+  for char in unicode.trim(typed).chars {
+    plain.add(if unicode.digit_value(char) is some(digit) { "{digit}" } else { "{char}" })
+  }
+
+  portions = try plain.replace(",", "").to_int()
+  if portions < 1 or (plain.has(',') and plain != portions.with_commas()) { return none }
+  portions
+}
+
 pub view Purchases(id: Id, item: Item) {
+  live is_dish = item.dish() is not none
   live per_batch = item.dish()?.portions else 1
-  var count: Count? = item.dish()?.portions else 1
-  live batches = Ratio(@count else @per_batch, @per_batch)
-  live rows = tracing.purchases(book.kitchen, id, @batches).map((raw, need) => purchase(raw, need))
+
+  // A field that's tied to a number can't tell a blank from a mistake.
+  var typed = "{item.dish()?.portions else 1}"
+  live batches = read_batches(@typed, item)
+  live rows: List<Purchase> = if @batches is some(batches) {
+    tracing.purchases(book.kitchen, id, batches).map((raw, need) => purchase(raw, need))
+  } else {
+    []
+  }
+
   live columns = [
     data_table.column("name", "Ingredient", cell_class: "wrap"),
     data_table.column("amount", "Untrimmed", sortable: false, numeric: true),
@@ -48,16 +76,28 @@ pub view Purchases(id: Id, item: Item) {
     data_table.table(@rows, row => row.id, @columns, default_sort: "-dollars", is_paged: false)
 
   <label>
-    if item.dish() is none { "Batches to make" } else { "Portions to cook" }
-    <input inputmode="numeric" placeholder="{@per_batch}" value={edit @count}/>
+    if @is_dish { "Portions to cook" } else { "Batches to make" }
+    <input
+      inputmode={if @is_dish { "numeric" }}
+      autocomplete="off"
+      aria-invalid={@batches is none}
+      placeholder="{@per_batch}"
+      value={edit @typed}
+    />
   </label>
-  <data_table.Table table={@table} label="What to buy" empty="There's nothing to buy yet.">
-    view cell(row, field) {
-      if field == "dollars" { {row.cost} } else { "{@table.cell_text(row, field)}" }
-    }
-  </data_table.Table>
-  <p class="total">
-    <span>"Cost of what's used"</span>
-    <b>{words.cost(whole_cost(book.costs, id).times(@batches))}</b>
-  </p>
+  if @batches is some(batches) {
+    <data_table.Table table={@table} label="What to buy" empty="There's nothing to buy yet.">
+      view cell(row, field) {
+        if field == "dollars" { {row.cost} } else { "{@table.cell_text(row, field)}" }
+      }
+    </data_table.Table>
+    <p class="total">
+      <span>"Cost of what's used"</span>
+      <b>{words.cost(whole_cost(book.costs, id).times(batches))}</b>
+    </p>
+  } else {
+    <p class="alert danger" role="alert">
+      if @is_dish { "Enter a whole number, from 1 up." } else { {drafts.amount_advice} }
+    </p>
+  }
 }

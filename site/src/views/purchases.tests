@@ -102,3 +102,11 @@ test "a dish's order is for the whole portions that stand above it, or there's n
     ("-4", none), ("lots", none), ("4100000", "2,500,000 lb"), ("99999999999999999999", none),
   ])
 }
+
+test "a long number isn't cut off above its order" {
+  tab = open_tab("/recipes/veal-stock")
+  tab.click("Raw purchases")
+  tab.type("Batches to make", "1200 15/16")
+  tab.set_printing(each(false, true))
+  expect not tab.overflows_horizontally("Batches to make")
+}
