@@ -390,3 +390,27 @@ test "five grams of cloves aren't five cloves of garlic" {
   add_line(tab, "6 cloves gar")
   expect tab.texts(css(".entry"))[6..] == ["6 cloves Garlic $0.33"]
 }
+
+test "one egg isn't an eggplant, and a kilo of potato isn't starch" {
+  set_time_limit(120s)
+  tab = open_tab("/pantry")
+  tab.click("New ingredient")
+  save_ingredient(tab, "Eggplant", "24", "piece", "30")
+  tab.click("New ingredient")
+  save_ingredient(tab, "Potato starch", "5", "lb", "20")
+
+  tab.visit("/recipes/coq-au-vin")
+  for typed in ["1 egg", "1 eggp", "1 kg potato", "1 kg potato starch"] { add_line(tab, typed) }
+  expect tab.texts(css(".entry"))[6..] == [
+    "1 piece Eggs $0.29",
+    "1 piece Eggplant $1.25",
+    "1 kg Potatoes $1.71",
+    "1 kg Potato starch $8.82",
+  ]
+
+  tab.visit("/pantry")
+  for button in ["Butter", "Use something else"] { tab.click(button) }
+  tab.type("Use", "egg")
+  tab.press("enter")
+  expect tab.value("Use") == "Eggs"
+}
