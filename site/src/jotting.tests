@@ -234,3 +234,48 @@ test "a unit's word that begins a whole name leaves its measures to be counted" 
     expect Jotting.parse("2 {word} ham cubes", kitchen).new_measures(kitchen).size == 1
   }
 }
+
+// What a name could have around the typed word, from the likeliest to the least.
+table Likeness | before: Str | after: Str | rank: Int {
+  whole        | ""          | ""         | 0
+  with_s       | ""          | "S"        | 1
+  with_es      | ""          | "es"       | 1
+  two_words    | ""          | " paste"   | 2
+  possessive   | ""          | "'s"       | 2
+  longer       | ""          | "a"        | 2
+  past_s       | ""          | "s, dried" | 2
+  later        | "Baby "     | ""         | 3
+  later_s      | "Baby "     | "s"        | 3
+}
+
+test "a whole name is offered first, then one with s or es added, and then the rest" (
+  stock: Map<Likeness, Bool>,
+) {
+  (stem, typed) = each(("Tomate", "tomate"), ("Pâté", "PÂTÉ"), ("Pâté", "pate"))
+  var all = List<Item>(), ranks = Map<Text, Int>()
+  for likeness, is_dish in stock {
+    name = "{likeness.before}{stem}{likeness.after}"
+    all.push(if is_dish { dish(name, 1, []) } else { stocked(name, :piece, own: ["slice"]) })
+
+    // Among the rest, dishes come last.
+    ranks[name] = likeness.rank + if is_dish and likeness.rank >= 2 { 2 } else { 0 }
+  }
+
+  kitchen = kitchen_of(all)
+  for line in [typed, "1 {typed}", "1 kg {typed}"] {
+    offered = Jotting.parse(line, kitchen).matches(kitchen)
+    expect offered.map(id => ranks[id]) == ranks.values().sorted()
+  }
+
+  counted = Jotting.parse("2 slices {typed}", kitchen).matches(kitchen).map(id => ranks[id])
+  expect counted == counted.sorted()
+}
+
+test "accents decide between plurals, and no other plural is known" {
+  (typed, names, first): (Str, List<Str>, Str) = each(
+    ("pâté", ["Pâte", "Pâtes", "Pâtés"], "Pâtés"),
+    ("pate", ["Pâté", "Pâtés"], "Pâté"),
+    ("berry", ["Berries", "Berry jam"], "Berry jam"),
+  )
+  expect items_called(typed, kitchen_of(names.map(name => stocked(name, :kg)))).first() == first
+}
