@@ -181,6 +181,7 @@ The files named here are in site/src/rules, apart from app.stet, unfolding.stet 
 - `$2.64+` means that only that much of a cost is known, and `$?` that less than a cent is. A price of $0 is a price, and a blank one isn't.
 - Each figure is rounded by itself, so lines as shown may not add up to the total's last cent.
 - Money is in dollars, and spoons, cups, pints and gallons are the US ones. "oz" is a weight.
+- In Add a line and in a swap, a name that's typed whole is offered first, and then one that's what you typed with "s" or "es" added. So `1 egg` is Eggs, and not Eggplant. No other plural is known: `berry` doesn't find Berries.
 - A line takes only one amount. In `1 lb 4 oz lardons`, the "4 oz" is read as part of the name, so type `20 oz lardons`.
 - If you save a new ingredient or sauce from Add a line under any name but the one that was offered, capitals apart, the page asks how much, from blank.
 - In Add a line, a name that's typed whole keeps a number or a unit at its start. So "1 pound cake" is one Pound cake, unless you also have a Cake.

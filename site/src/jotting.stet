@@ -231,19 +231,42 @@ pub fn Reading.singular(self) -> Text {
   if is_plural { @word[..@word.size - 1] } else { @word }
 }
 
-// The likeliest comes first. A dish is seldom the one.
+// How an item's name fits what was typed, from the likeliest to the least. A loose fit ignores
+// accents. A dish is seldom the one.
+type Fit = whole | plural | loosely_whole | loosely_plural | part | part_of_a_dish
+
+// The likeliest comes first.
 pub fn items_called(typed: Str, kitchen: Kitchen) -> List<Id> {
-  wanted = text_search.fold(typed)
+  (wanted, typed_key) = (text_search.fold(typed), unicode.name_key(typed))
   exact = find_name(kitchen, typed)
-  var found = List<(Bool, Bool, Size, Text, Id)>()
+  var found = List<(Int, Size, Text, Id)>()
   for id, item in kitchen.items {
     name = text_search.fold(item.title())
-    if find_word(name, wanted) is some(at) {
-      found.push((exact != id, item.dish() is not none and name != wanted, at, name, id))
+    at = find_word(name, wanted) else continue
+    fit: Fit = if exact == id {
+      :whole
+    } else if is_plural_of(name, wanted) {
+      if is_plural_of(unicode.name_key(item.title()), typed_key) {
+        :plural
+      } else {
+        :loosely_plural
+      }
+    } else if name == wanted {
+      :loosely_whole
+    } else if item.dish() is none {
+      :part
+    } else {
+      :part_of_a_dish
     }
+
+    found.push((Int(fit), at, name, id))
   }
 
-  found.sorted().map(((_, _, _, _, id)) => id)
+  found.sorted().map(((_, _, _, id)) => id)
+}
+
+fn is_plural_of(name: Str, singular: Str) -> Bool {
+  name.strip_prefix(singular) is some("s" | "es")
 }
 
 fn is_found_by(typed: Str, item: Item) -> Bool {
