@@ -166,11 +166,14 @@ The files named here are in site/src/rules, apart from app.stet, unfolding.stet 
 
 - What the proofs share with the code: the sizes of the units, the steps that prices round to, and which unit suits a figure.
 - Reading typed amounts and lines, finding the item or the measure that a word means, which names a measure may have, and rounding figures to show them.
-- That a number in Add a line is never saved with a weight, volume, pack, batch or measure that you didn't name, and that measures change no line that's added at once without them.
+- That a number in Add a line is never saved with a weight, volume, pack, batch or measure that you didn't name, that a typed weight or volume is never saved as a count, unless its word begins a whole name, and that measures change no line that's added at once without them.
+- That a new item that you've renamed is never added without asking how much.
+- That an order is for the number that stands above it.
+- That Undo and Redo never erase what another tab has saved, even after a save has failed. Two tabs are compared with a model. A browser has no lock on its storage, so of two saves within a few milliseconds, one may still be lost.
 - That a rewritten line can be saved again unchanged. Which amounts can be rewritten is compared with a model in whole numbers.
 - That the page gives the rules the right values: today's kitchen with its own costs, and the portions to cook as a number of batches. "Food cost" is worked out there too, as 100% less the margin.
 - Which rows Unfold all opens, that no two rows are mistaken for each other, and the list of recipes that were rewritten.
-- What you can pick in Add a line and in a swap, and that the page asks before it keeps a count.
+- What you can pick in Add a line and in a swap, in what order, and that the page asks before it keeps a count.
 - The rest of what the page does: drawing, forms, saving, the warnings about unsaved work, backups, downloading a damaged kitchen, Undo, and two tabs at once, with the saves that it refuses because of them. Printing is tested by its styles, and not on paper.
 
 ## Where the brief is silent
@@ -190,6 +193,14 @@ The files named here are in site/src/rules, apart from app.stet, unfolding.stet 
 - A backup is refused if a recipe's id can't be part of an address, such as `..`.
 - Undo goes back 100 steps. It forgets them at a reload, or when another tab makes a change.
 - Every change costs the whole kitchen again. With 300 ingredients and 150 recipes, a change took about 0.2 seconds.
+
+## Limits
+
+- "Remove line" works in a form that another tab has outdated. It removes the line as it now is, even if that's been swapped for something else.
+- "Portions" of anything but a dish are read as pieces, so `4 portions baguette` is four whole baguettes.
+- A misspelled field in a backup may be ignored. With `"trim"` spelled `"trm"`, an ingredient is restored with no trim and no warning.
+- An order that's a little too long for the first sheet, such as one of 16 ingredients on Letter paper, prints on the second, and leaves the first with only the heading.
+- A large incomplete order can print over the labels of the slip beside it, as on A4.
 
 ## The code
 
