@@ -26,7 +26,7 @@ The top bar has Undo and Redo, and a menu to download a backup, restore one or s
 
 Back, a link or a reload asks first if a price or a form has something unsaved. Cancel and Escape don't ask, and nor does text that's left in Add a line. If the browser can't save a change, every screen says so until it can.
 
-If another tab saves while this one has changes that couldn't be saved, this one forgets its Undo and Redo, and warns that it's **out of date** until you reload it. It goes on showing its own kitchen, and its backup has the unsaved changes. You can still make changes there, and undo those, but none is saved.
+If another tab saves while this one has changes that couldn't be saved, this one forgets its Undo and Redo, and warns that it's **out of date** until you reload it. It goes on showing its own kitchen, and its backup has the unsaved changes. You can still make changes there, and undo those, but none is saved. The two kitchens aren't merged, so restoring that backup replaces what the other tab saved.
 
 If the saved kitchen can't be read, the page shows the sample, with a warning that offers the damaged text as cost-of-a-plate-damaged.json, exactly as it was saved. The menu offers it too, for as long as the browser holds it. Once it's repaired, restore it as you would a backup. If this happens more than once, only the latest text is offered.
 

@@ -66,7 +66,7 @@ pub view Layout(children: view()) {
       }
       if book.is_out_of_date {
         <p class="alert danger screen-only" role="alert">
-          "This tab is out of date. Another tab has saved the kitchen, while this one had changes that couldn't be saved. Nothing here will be saved until you reload the page. Download a backup first to keep those changes."
+          "This tab is out of date. Another tab has saved the kitchen, while this one had changes that couldn't be saved. Those, and any more that you make here, will be lost. Download a backup to keep them, and then reload the page."
         </p>
       } else if book.is_unsaved {
         <p class="alert danger screen-only">
