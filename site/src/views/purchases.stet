@@ -12,6 +12,8 @@ import ../rules/ratio { Ratio }
 import ../rules/tracing { Need }
 import ../words
 
+type Count = Int where it >= 1
+
 // `dollars` is only for sorting by.
 data Purchase { id: Id, name: Text, amount: Text, order: Text, cost: Text, dollars: F64 }
 Purchase is fields.Fields
@@ -42,15 +44,15 @@ fn read_batches(typed: Str, item: Item) -> Ratio? {
 }
 
 // The digits may be of any script, and may have commas between the thousands.
-fn read_portions(typed: Str) -> Int? {
+fn read_portions(typed: Str) -> Count? {
   var plain = ""
   for char in unicode.trim(typed).chars {
     plain.add(if unicode.digit_value(char) is some(digit) { "{digit}" } else { "{char}" })
   }
 
   portions = try plain.replace(",", "").to_int()
-  if portions < 1 or (plain.has(',') and plain != portions.with_commas()) { return none }
-  portions
+  if plain.has(',') and plain != portions.with_commas() { return none }
+  Count.of(portions)
 }
 
 pub view Purchases(id: Id, item: Item) {
