@@ -2,6 +2,7 @@ import json
 import test_tabs { css, open_tab }
 import ./rules/examples
 import ./rules/kitchen { Kitchen }
+import ./steps { add_line, reprice }
 
 with test_tabs
 
@@ -33,8 +34,7 @@ test "the other screens fit a phone, where the list of changed costs can be put 
   tab.resize(360, 740)
   expect not tab.overflows_horizontally(css("html"))
   tab.click(css("nav a", text: "Pantry"))
-  tab.type("Price of Butter", "199")
-  tab.press("enter")
+  reprice(tab, "Butter", "199")
   expect tab.count(css(".ripple li")) == 5 and not tab.overflows_horizontally(css("html"))
   tab.click("Close")
   expect tab.count(css(".ripple li")) == 0
@@ -42,8 +42,7 @@ test "the other screens fit a phone, where the list of changed costs can be put 
 
 test "Undo doesn't erase a change that this tab hasn't yet heard of" {
   tab = open_tab("/pantry")
-  tab.type("Price of Butter", "199")
-  tab.press("enter")
+  reprice(tab, "Butter", "199")
   saved = tab.stored(:unsent, "kitchen") else panic("the price was saved")
   tab.store(:unsent, "kitchen", saved.replace("38.50", "44.00"), is_heard: false)
   tab.click("Undo")
@@ -69,8 +68,7 @@ test "a cook costs a dish from an empty kitchen, writing its sauce on the way" {
   expect tab.texts(css(".gap")) == ["Jam has nothing in it yet."]
 
   tab.click("Write it")
-  tab.type("Add a line", "4 lb Plums")
-  tab.press("enter")
+  add_line(tab, "4 lb Plums")
   tab.type("Pack size", "20")
   tab.type("Pack price", "64")
   tab.type("Percent trimmed", "20")

@@ -2,6 +2,7 @@ import json
 import test_tabs { BrowserTab, css, open_tab }
 import ./rules/examples { bought, dish, kitchen_of, line, measure }
 import ./rules/units { Unit }
+import ./steps { add_line, reprice, set_menu_price }
 
 with test_tabs
 
@@ -46,10 +47,7 @@ test "a tab that's behind can't bring back a deleted recipe, or use a deleted in
 test "Undo goes back a hundred steps" {
   set_time_limit(120s)
   tab = open_with("/pantry", [salt()])
-  for price in 1..=101 {
-    tab.type("Price of salt", "{price}")
-    tab.press("enter")
-  }
+  for price in 1..=101 { reprice(tab, "salt", "{price}") }
 
   for _ in 0..100 { tab.click("Undo") }
   expect tab.value("Price of salt") == "1.00" and tab.is_disabled("Undo")
@@ -86,18 +84,15 @@ test "a line is saved beside whatever else another tab has done to its recipe" {
 test "a full browser isn't passed over in silence once its first notice is dismissed" {
   tab = open_with("/pantry", [salt()])
   tab.set_storage_full(true)
-  tab.type("Price of salt", "1")
-  tab.press("enter")
+  reprice(tab, "salt", "1")
   tab.click("Dismiss")
-  tab.type("Price of salt", "2")
-  tab.press("enter")
+  reprice(tab, "salt", "2")
   expect tab.has_text(css("body"), "couldn't be saved")
 }
 
 test "after any change, every screen warns just while there's something that a reload would lose" {
   tab = open_with("/pantry", [salt()])
-  tab.type("Price of salt", "1")
-  tab.press("enter")
+  reprice(tab, "salt", "1")
   before = saved_by(tab)
 
   tab.set_storage_full(each(false, true))
@@ -137,8 +132,7 @@ test "a backup has the newest work, even if this tab hadn't heard of it or could
 test "a price's ripple leaves out what another tab had already changed" {
   tab = open_with("/pantry", [salt(), brine()])
   save_unheard(tab, [:ingredient(bought("salt", measure(1, :kg), 10.00)), brine()])
-  tab.type("Price of salt", "20")
-  tab.press("enter")
+  reprice(tab, "salt", "20")
   expect tab.texts(css(".ripple li p")) == ["$0.50 → $1.00 per portion"]
 }
 
@@ -222,11 +216,6 @@ test "two tabs can't make the same swap twice" {
   expect slow.is_visible("No recipe uses it any more.") and slow.is_disabled("Swap")
 }
 
-fn reprice(tab: BrowserTab, ingredient: Str, price: Int) {
-  tab.type("Price of {ingredient}", "{price}")
-  tab.press("enter")
-}
-
 fn is_out_of_date_in(tab: BrowserTab) -> Bool {
   tab.count(css("main .alert"), showing: "This tab is out of date") == 1
 }
@@ -234,17 +223,16 @@ fn is_out_of_date_in(tab: BrowserTab) -> Bool {
 test "after a failed save, Undo doesn't erase the price that another tab has saved" {
   set_time_limit(120s)
   tab = open_tab("/pantry")
-  reprice(tab, "Eggs", 53)
+  reprice(tab, "Eggs", "53")
   tab.visit("/recipes/coq-au-vin")
   tab.set_storage_full(true)
-  tab.type("Add a line", "2 tbsp butter")
-  tab.press("enter")
+  add_line(tab, "2 tbsp butter")
   expect tab.has_text(css("main .alert"), "couldn't be saved") and not is_out_of_date_in(tab)
 
   // A real browser that's full still has room for a price of the same length.
   tab.set_storage_full(false)
   other = open_tab("/pantry")
-  reprice(other, "Chicken legs", 190)
+  reprice(other, "Chicken legs", "190")
   tab.press_in("Print", "ctrl+z")
   expect saved_by(tab)?.item("chicken-legs") is some(:ingredient(legs)) and legs.price == 190.00
   expect tab.is_disabled("Undo") and tab.is_disabled("Redo") and is_out_of_date_in(tab)
@@ -311,10 +299,7 @@ fn play_in_two_tabs(turns: [Turn]) {
     at = if turn.is_second_tab { 1 } else { 0 }
     tabs[at].set_storage_full(turn.is_full)
     match turn.move {
-      :new_price => {
-        tabs[at].type("Menu price", "{number + 2}.00")
-        tabs[at].press("enter")
-      }
+      :new_price => { set_menu_price(tabs[at], "{number + 2}.00") }
       :undo => tabs[at].press_in("Print", "ctrl+z")
       :redo => tabs[at].press_in("Print", "ctrl+shift+z")
       :reload => tabs[at].reload()
@@ -365,10 +350,7 @@ test "a tab with unsaved changes that slept through another's save finds out bef
   set_time_limit(120s)
   tab = open_with("/recipes/toast", [toast_at(1)])
   tab.set_storage_full(true)
-  for price in ["2", "3"] {
-    tab.type("Menu price", price)
-    tab.press("enter")
-  }
+  for price in ["2", "3"] { set_menu_price(tab, price) }
 
   tab.click("Undo")
   tab.set_storage_full(false)

@@ -1,6 +1,7 @@
 import test_tabs { BrowserTab, css, open_tab, role }
 import unicode
-import ./measuring { add_line, add_measure, give_measure, measure_garlic }
+import ../steps { add_line, portion_cost, reprice }
+import ./measuring { add_measure, give_measure, measure_garlic }
 
 with test_tabs
 
@@ -16,8 +17,7 @@ test "a line is typed in one go, and a second Enter adds nothing" {
 
 test "a line with no amount asks for one" {
   tab = open_tab("/recipes/demi-glace")
-  tab.type("Add a line", "butter")
-  tab.press("enter")
+  add_line(tab, "butter")
   tab.type("Amount", "1/4")
   tab.press("enter")
   expect tab.texts(css(".entry"))[2..] == ["¼ lb Butter $1.10"]
@@ -25,13 +25,11 @@ test "a line with no amount asks for one" {
 
 test "something new is entered on the way, and canceling keeps what was typed" {
   tab = open_tab("/recipes/demi-glace")
-  tab.type("Add a line", "4 oz Bacon")
-  tab.press("enter")
+  add_line(tab, "4 oz Bacon")
   tab.click("Cancel")
   expect tab.value("Add a line") == "4 oz Bacon" and tab.is_disabled("Undo")
 
-  tab.type("Add a line", "8 oz Bacon")
-  tab.press("enter")
+  add_line(tab, "8 oz Bacon")
   tab.type("Pack size", "15")
   tab.type("Pack price", "90")
   tab.click("Save")
@@ -51,11 +49,9 @@ test "a recipe can't be put in itself, or in anything that it's made from" {
 
 test "two tabs can't make a loop between them" {
   (aioli, frites) = (open_tab("/recipes/aioli"), open_tab("/recipes/frites"))
-  aioli.type("Add a line", "1 frites")
-  aioli.press("enter")
+  add_line(aioli, "1 frites")
   aioli.type("Amount", "1")
-  frites.type("Add a line", "1 cup aioli")
-  frites.press("enter")
+  add_line(frites, "1 cup aioli")
   aioli.click("Save")
   expect aioli.has_text(css(".toast"), "It would put a recipe inside itself.")
 }
@@ -78,8 +74,7 @@ test "an ingredient is found by its own name, though it starts with a number or 
 
 test "two shallots don't become two pounds" {
   tab = open_tab("/recipes/coq-au-vin")
-  tab.type("Add a line", "2 shallots")
-  tab.press("enter")
+  add_line(tab, "2 shallots")
   tab.press("enter")
   expect tab.texts(css(".entry"))[6..] == []
   expect tab.value("Amount") == "" and tab.has_text(css("dialog"), "bag of 5 lb")
@@ -87,8 +82,7 @@ test "two shallots don't become two pounds" {
   tab.type("Amount", "3")
   tab.type("Unit", "oz")
   tab.click("Save")
-  tab.type("Add a line", "2 onions")
-  tab.press("enter")
+  add_line(tab, "2 onions")
   expect tab.texts(css(".entry"))[6..] == ["3 oz Shallots $0.63", "2 pieces Onions $0.86"]
 }
 
@@ -103,8 +97,7 @@ test "a number is saved with what was typed after it, or else the cook is asked 
   )
   tab = open_tab("/recipes/coq-au-vin")
   for word in ["", "oz", "bottles", "cases", "jars", "batches"] {
-    tab.type("Add a line", "2 {word} {name}")
-    tab.press("enter")
+    add_line(tab, "2 {word} {name}")
     tab.press("enter")
     added = tab.texts(css(".entry .quantity"))[6..]
     if understood.has(word) {
@@ -134,7 +127,7 @@ test "something that's just been made is asked about from blank, and is kept if 
   expect tab.value("Amount") == "" and tab.has_text(css("dialog"), comes_in)
 
   tab.click("Cancel")
-  expect tab.texts(css(".figure"))[1] == "Portion cost $6.42"
+  expect portion_cost(tab) == "$6.42"
   tab.visit(if kind == "ingredient" { "/pantry" } else { "/" })
   expect tab.has_text(css("main"), "Leeks")
 }
@@ -150,7 +143,7 @@ test "cloves and heads of garlic are added at once, printed, and ordered by the 
   add_line(tab, "2 garlic heads")
   tab.set_printing(true)
   expect tab.texts(css(".entry"))[6..] == ["6 cloves Garlic $0.33", "2 heads Garlic $1.19"]
-  expect tab.texts(css(".figure"))[1] == "Portion cost $6.67"
+  expect portion_cost(tab) == "$6.67"
 
   tab.set_printing(false)
   tab.click(css(".quantity", text: "6 cloves"))
@@ -215,11 +208,10 @@ test "a ladle of stock is scaled in ladles, follows a new price, and can't go in
   stock.visit("/recipes/steak-frites")
   stock.click(css(".what", text: "Bordelaise house-made"))
   expect stock.texts(css(".entry")).has("0.75 ladle Veal stock house-made $0.64")
-  expect stock.texts(css(".figure"))[1] == "Portion cost $10.88"
+  expect portion_cost(stock) == "$10.88"
 
   stock.visit("/pantry")
-  stock.type("Price of Veal bones", "225")
-  stock.press("enter")
+  reprice(stock, "Veal bones", "225")
   expect tab.texts(css(".entry"))[4] == "2 ladles Veal stock house-made $3.30"
 }
 
@@ -231,7 +223,7 @@ test "a drizzle needs the weight of a spoon, and a flat of eggs loses nothing" {
   tab.visit("/recipes/coq-au-vin")
   add_line(tab, "3 drizzles honey")
   expect tab.texts(css(".entry"))[6..] == ["3 drizzles Honey $?"]
-  expect tab.texts(css(".figure"))[1] == "Portion cost $6.42+"
+  expect portion_cost(tab) == "$6.42+"
   expect tab.texts(css(".gap")) == ["Honey has no stated weight for a spoon or a cup of it."]
 
   tab.click("Weigh a cup")
@@ -316,7 +308,7 @@ test "eight slices don't become eight loaves when the name is corrected" {
   add_line(tab, "8 slices sourdough")
   save_ingredient(tab, "Sourdough", "6", "piece", "30")
   expect tab.texts(css(".entry"))[5..] == [] and tab.value("Amount") == ""
-  expect tab.texts(css(".figure"))[1] == "Portion cost $3.73"
+  expect portion_cost(tab) == "$3.73"
 
   tab.type("Amount", "½")
   tab.click("Save")

@@ -1,6 +1,7 @@
 import test_tabs { BrowserTab, css, open_tab, role, wait }
 import ../rules/kitchen { Items }
-import ./measuring { add_line, give_measure }
+import ../steps { add_line, reprice }
+import ./measuring { give_measure }
 
 with test_tabs
 
@@ -92,11 +93,6 @@ fn download_from_menu(tab: BrowserTab, choice: Str) -> Text {
   tab.downloads()[before].text()
 }
 
-fn reprice_butter(tab: BrowserTab) {
-  tab.type("Price of Butter", "199")
-  tab.press("enter")
-}
-
 test "a kitchen that can't be read can be downloaded, and isn't mixed up with a backup" {
   set_time_limit(120s)
   broken = `{"Gruyère": broken`
@@ -112,7 +108,7 @@ test "a kitchen that can't be read can be downloaded, and isn't mixed up with a 
 
   for step in ["reprice", "reload", "empty"] {
     match step {
-      "reprice" => reprice_butter(tab)
+      "reprice" => reprice(tab, "Butter", "199")
       "reload" => tab.reload()
       else => {
         for button in ["Kitchen", "Start an empty kitchen", "Replace"] { tab.click(button) }
@@ -155,8 +151,8 @@ test "the latest damaged kitchen is downloaded unaltered, whatever came before i
         choose_backup(tab, `{}`)
         tab.click("Replace")
       }
-      "reprice in another tab" => reprice_butter(open_tab("/pantry"))
-      else => reprice_butter(tab)
+      "reprice in another tab" => reprice(open_tab("/pantry"), "Butter", "199")
+      else => reprice(tab, "Butter", "199")
     }
 
     expect download_from_menu(tab, offer_in_menu) == text
@@ -170,8 +166,7 @@ test "damage that a tab saves over without hearing of it is offered too, however
   tab = open_tab("/pantry")
   for round in 1..=11 {
     tab.store(:unsent, "kitchen", "damage {round}", is_heard: false)
-    tab.type("Price of Butter", "{round}")
-    tab.press("enter")
+    reprice(tab, "Butter", "{round}")
     expect download_from_menu(tab, offer_in_menu) == "damage {round}"
 
     // A browser starts only ten downloads a second.

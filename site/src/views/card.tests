@@ -1,6 +1,7 @@
 import json
 import test_tabs { css, open_tab }
 import ../sample
+import ../steps { add_line }
 
 with test_tabs
 
@@ -68,8 +69,7 @@ test "only a recipe has a card" {
 
 test "a sauce that can't be converted still unfolds, but gives no amounts" {
   tab = open_tab("/recipes/frites")
-  tab.type("Add a line", "50 g demi")
-  tab.press("enter")
+  add_line(tab, "50 g demi")
   tab.click(css(".what", text: "Demi-glace house-made"))
   expect tab.texts(css(".entry"))[5..] == ["? Veal stock house-made $?", "? Red wine $?"]
 }

@@ -1,4 +1,5 @@
 import test_tabs { css, open_tab }
+import ../steps { add_line, reprice }
 
 with test_tabs
 
@@ -14,8 +15,7 @@ test "a missing conversion is explained, and filled in from the card" {
 
 test "a price that's missing three sauces down is named on the dish" {
   tab = open_tab("/pantry")
-  tab.type("Price of Thyme", "")
-  tab.press("enter")
+  reprice(tab, "Thyme", "")
   tab.visit("/recipes/steak-frites")
   expect tab.texts(css(".gap")) == ["Thyme has no price."]
   expect tab.texts(css(".entry"))[1] == "¾ cup Bordelaise house-made $4.22+"
@@ -23,10 +23,7 @@ test "a price that's missing three sauces down is named on the dish" {
 
 test "a missing piece weight and a dish that's weighed each get their own reason" {
   tab = open_tab("/recipes/frites")
-  for typed in ["2 pieces potatoes", "100 g onion soup"] {
-    tab.type("Add a line", typed)
-    tab.press("enter")
-  }
+  for typed in ["2 pieces potatoes", "100 g onion soup"] { add_line(tab, typed) }
 
   expect tab.texts(css(".gap")) == [
     "Potatoes has no stated weight for one piece.",

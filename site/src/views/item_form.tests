@@ -1,5 +1,6 @@
 import test_tabs { BrowserTab, css, open_tab, role }
-import ./measuring { add_measure, give_measure }
+import ../steps { add_line, portion_cost, reprice }
+import ./measuring { add_measure }
 
 with test_tabs
 
@@ -64,8 +65,7 @@ test "only what no recipe uses can be deleted" {
 test "a form left open can't put back a price that another tab has changed" {
   (slow, quick) = (open_tab("/pantry"), open_tab("/pantry"))
   slow.click("Honey")
-  quick.type("Price of Honey", "40")
-  quick.press("enter")
+  reprice(quick, "Honey", "40")
   slow.click("Save")
   expect slow.has_text(css(".toast"), "changed since you opened it")
   slow.click("Cancel")
@@ -129,7 +129,7 @@ test "wine that's now bought by the case is still a bottle's worth in the coq au
   tab.visit("/recipes/coq-au-vin")
   for _ in 0..2 {
     expect tab.texts(css(".entry"))[1] == "750 ml Red wine $8.00"
-    expect tab.texts(css(".figure"))[1] == "Portion cost $6.24"
+    expect portion_cost(tab) == "$6.24"
     expect tab.texts(css("output")) == ["$22.50"]
     tab.reload()
   }
@@ -140,7 +140,7 @@ test "wine that's now bought by the case is still a bottle's worth in the coq au
   tab.visit("/recipes/demi-glace")
   expect tab.texts(css(".entry"))[1] == "1 cup Red wine $2.52"
   tab.visit("/recipes/steak-frites")
-  expect tab.texts(css(".figure"))[1] == "Portion cost $10.66" and tab.is_visible("On target")
+  expect portion_cost(tab) == "$10.66" and tab.is_visible("On target")
 }
 
 test "one Undo brings back the old pack and its lines together" {
@@ -154,11 +154,11 @@ test "one Undo brings back the old pack and its lines together" {
   tab.click(css("nav a", text: "Recipes"))
   tab.click(css(`a[href="/recipes/coq-au-vin"]`))
   expect tab.texts(css(".entry"))[1] == "1 bottle Red wine $9.00"
-  expect tab.texts(css(".figure"))[1] == "Portion cost $6.42"
+  expect portion_cost(tab) == "$6.42"
 
   tab.click("Redo")
   expect tab.texts(css(".entry"))[1] == "750 ml Red wine $8.00"
-  expect tab.texts(css(".figure"))[1] == "Portion cost $6.24"
+  expect portion_cost(tab) == "$6.24"
   expect tab.texts(css("output")) == ["$22.50"]
   tab.visit("/recipes/bordelaise")
   expect tab.texts(css(".entry"))[1] == "375 ml Red wine $4.00"
@@ -184,7 +184,7 @@ test "a rewritten line is incomplete until its conversion is stated" {
   tab.click("Save")
   tab.visit("/recipes/coq-au-vin")
   expect tab.texts(css(".entry"))[1] == "750 ml Red wine $?"
-  expect tab.texts(css(".figure"))[1] == "Portion cost $4.80+"
+  expect portion_cost(tab) == "$4.80+"
   expect tab.is_visible("Incomplete") and tab.count(css("output")) == 0
 
   tab.click("Weigh a cup")
@@ -193,7 +193,7 @@ test "a rewritten line is incomplete until its conversion is stated" {
   tab.type("Weight of that volume: unit", "kg")
   tab.click("Save")
   expect tab.texts(css(".entry"))[1] == "750 ml Red wine $7.50"
-  expect tab.texts(css(".figure"))[1] == "Portion cost $6.15"
+  expect portion_cost(tab) == "$6.15"
 }
 
 test "lines that keep their count follow the new pack, and no recipe is named" {
@@ -209,13 +209,12 @@ test "lines that keep their count follow the new pack, and no recipe is named" {
 
   tab.visit("/recipes/coq-au-vin")
   expect tab.texts(css(".entry"))[1] == "1 {pack} Red wine ${price}.00"
-  expect tab.texts(css(".figure"))[1] == "Portion cost {portion}"
+  expect portion_cost(tab) == "{portion}"
 }
 
 test "a new pack is refused, with the reason, if a line's amount can't be kept" {
   tab = open_tab("/recipes/veal-stock")
-  tab.type("Add a line", "0.33333 bunch thyme")
-  tab.press("enter")
+  add_line(tab, "0.33333 bunch thyme")
   tab.visit("/pantry")
   saved = tab.stored(:unsent, "kitchen")
 
@@ -229,8 +228,7 @@ test "a new pack is refused, with the reason, if a line's amount can't be kept" 
 test "a count that another tab adds while the form is open is rewritten and named too" {
   (pantry, card) = (open_tab("/pantry"), open_tab("/recipes/onion-soup"))
   fill_in_pack(pantry, "White wine", "case", "9", "L", "96")
-  card.type("Add a line", "1/3 bottle white wine")
-  card.press("enter")
+  add_line(card, "1/3 bottle white wine")
   pantry.click("Save")
   expect pantry.is_visible("Rewrote bottles of White wine as what they held, in Onion soup.")
   expect card.texts(css(".entry")).last() == "250 ml White wine $2.67"

@@ -24,8 +24,3 @@ pub fn measure_garlic(pantry: BrowserTab) {
   pantry.click("As bought: measure 2")
   pantry.click("Save")
 }
-
-pub fn add_line(card: BrowserTab, typed: Str) {
-  card.type("Add a line", typed)
-  card.press("enter")
-}

@@ -1,5 +1,6 @@
 import test_tabs { BrowserTab, css, open_tab, role }
-import ./measuring { add_line, add_measure, give_measure, measure_garlic }
+import ../steps { add_line, portion_cost }
+import ./measuring { add_measure, give_measure, measure_garlic }
 
 with test_tabs
 
@@ -26,13 +27,13 @@ test "a case that's corrected to 9 L asks, keeps the amounts, and is one step to
     "Rewrote cases of Red wine as what they held, in Bordelaise and Coq au vin."
   )
   expect card.texts(css(".entry"))[1] == "750 ml Red wine $8.00"
-  expect card.texts(css(".figure"))[1] == "Portion cost $6.24"
+  expect portion_cost(card) == "$6.24"
   expect open_tab("/recipes/bordelaise").texts(css(".total b")) == ["$10.80"]
 
   tab.click("Undo")
   expect tab.texts(css("tbody tr")).has("Red wine case of 750 ml $ – $12.00 per L 4")
   expect card.texts(css(".entry"))[1] == "1 case Red wine $9.00"
-  expect card.texts(css(".figure"))[1] == "Portion cost $6.42"
+  expect portion_cost(card) == "$6.42"
 }
 
 test "nothing is saved or lost until the cook chooses, and kept counts follow the new size" {
@@ -48,10 +49,10 @@ test "nothing is saved or lost until the cook chooses, and kept counts follow th
   tab.click("Keep the counts")
   expect tab.count(css("dialog")) == 0 and tab.count(css(".toast")) == 0
   expect card.texts(css(".entry"))[1] == "1 bottle Red wine $16.00"
-  expect card.texts(css(".figure"))[1] == "Portion cost $7.57"
+  expect portion_cost(card) == "$7.57"
 
   tab.click("Undo")
-  expect card.texts(css(".figure"))[1] == "Portion cost $6.42" and tab.is_disabled("Undo")
+  expect portion_cost(card) == "$6.42" and tab.is_disabled("Undo")
 }
 
 test "a double click on Save doesn't press the answer that opens under it" {
@@ -190,7 +191,7 @@ test "two measures that change size are one question, and either answer is one s
   change(tab, "Garlic", sizes)
   tab.click("Keep the counts")
   expect added(card) == ["6 cloves Garlic $0.41", "2 heads Garlic $1.43"]
-  expect card.texts(css(".figure"))[1] == "Portion cost $6.73"
+  expect portion_cost(card) == "$6.73"
   expect tab.texts(css(".ripple li")).has("Coq au vin On target $6.67 → $6.73 per portion")
   tab.click("Undo")
   expect added(card) == garlic_lines

@@ -1,4 +1,5 @@
 import test_tabs { css, open_tab }
+import ../steps { reprice }
 
 with test_tabs
 
@@ -11,8 +12,7 @@ test "an ingredient shows what it costs once it's trimmed" {
 
 test "a new price reaches every dish, through three sauces and in another tab" {
   (tab, menu) = (open_tab("/pantry"), open_tab("/"))
-  tab.type("Price of Veal bones", "225")
-  tab.press("enter")
+  reprice(tab, "Veal bones", "225")
   expect tab.texts(css(".ripple li")) == [
     "Veal stock $1.14 → $2.20 per cup",
     "Demi-glace $4.14 → $7.30 per cup",
@@ -30,12 +30,10 @@ test "a new price reaches every dish, through three sauces and in another tab" {
 
 test "a price that's cleared makes its dishes incomplete, and a bad one changes nothing" {
   tab = open_tab("/pantry")
-  tab.type("Price of Mussels", "-4")
-  tab.press("enter")
+  reprice(tab, "Mussels", "-4")
   expect tab.is_disabled("Undo")
 
-  tab.type("Price of Mussels", "")
-  tab.press("enter")
+  reprice(tab, "Mussels", "")
   expect tab.texts(css(".ripple li")) == ["Moules marinières Incomplete $7.61 → $2.99+ per portion"]
 }
 

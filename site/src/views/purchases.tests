@@ -1,4 +1,5 @@
 import test_tabs { css, open_tab }
+import ../steps { add_line, reprice }
 
 with test_tabs
 
@@ -24,8 +25,7 @@ test "an amount that can't be converted is listed as unknown" {
 
 test "a sauce is scaled by batches, and an amount that's partly known says so" {
   tab = open_tab("/recipes/frites")
-  tab.type("Add a line", "1 cup potatoes")
-  tab.press("enter")
+  add_line(tab, "1 cup potatoes")
   tab.click("Raw purchases")
   tab.type("Batches to make", "4")
   expect tab.texts(css("tbody tr"))
@@ -36,8 +36,7 @@ test "an open order follows a new price, and a blank count means one batch" {
   (tab, pantry) = (open_tab("/recipes/steak-frites"), open_tab("/pantry"))
   tab.click("Raw purchases")
   tab.type("Portions to cook", "40")
-  pantry.type("Price of Veal bones", "225")
-  pantry.press("enter")
+  reprice(pantry, "Veal bones", "225")
   expect tab.texts(css("tbody tr"))[1] == "Veal bones 7.91 lb 1 case $35.60"
 
   tab.type("Portions to cook", "")

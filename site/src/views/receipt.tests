@@ -1,4 +1,5 @@
 import test_tabs { css, open_tab }
+import ../steps { set_menu_price }
 
 with test_tabs
 
@@ -27,20 +28,17 @@ test "the suggested price follows the target and the rounding" {
 test "a menu price can be typed or cleared, but nonsense leaves it alone" {
   tab = open_tab("/recipes/trout-meuniere")
   for typed in ["5", "-3", "cheap"] {
-    tab.type("Menu price", typed)
-    tab.press("enter")
+    set_menu_price(tab, typed)
     expect tab.is_visible("-57.1%")
   }
 
-  tab.type("Menu price", "")
-  tab.press("enter")
+  set_menu_price(tab, "")
   expect tab.is_visible("No menu price")
 }
 
 test "an incomplete dish gets neither a price nor a margin" {
   tab = open_tab("/recipes/honey-madeleines")
-  tab.type("Menu price", "9")
-  tab.press("enter")
+  set_menu_price(tab, "9")
   expect tab.texts(css(".figure"))
     == ["4 portions $2.64+", "Portion cost $0.66+", "Target margin 85%"]
   expect tab.count(css("output")) == 0 and tab.is_visible("Incomplete")

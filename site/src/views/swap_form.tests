@@ -1,5 +1,6 @@
 import test_tabs { BrowserTab, css, open_tab, role }
-import ./measuring { add_line, measure_garlic }
+import ../steps { add_line, portion_cost, reprice }
+import ./measuring { measure_garlic }
 
 with test_tabs
 
@@ -26,7 +27,7 @@ fn reached(tab: BrowserTab) -> List<Text> { tab.texts(css(".ripple li a")) }
 
 fn lines_of(recipe: Str) -> List<Text> { open_tab("/recipes/{recipe}").texts(css(".entry")) }
 
-fn portion_of(recipe: Str) -> Text { open_tab("/recipes/{recipe}").texts(css(".figure"))[1] }
+fn portion_of(recipe: Str) -> Text { portion_cost(open_tab("/recipes/{recipe}")) }
 
 fn wine_lines() -> List<Text> {
   ["demi-glace", "bordelaise", "coq-au-vin"].map(recipe => lines_of(recipe)[1])
@@ -71,7 +72,7 @@ test "half a bunch of thyme becomes what was left of it, in parsley" {
   start_swap(tab, "Thyme")
   swap_for(tab, "Parsley")
   expect lines_of("veal-stock")[2] == "0.325 oz Parsley $0.31"
-  expect portion_of("onion-soup") == "Portion cost $3.70"
+  expect portion_of("onion-soup") == "$3.70"
 }
 
 test "only the ticked recipes lose their butter, and oil has its own conversions" {
@@ -81,11 +82,11 @@ test "only the ticked recipes lose their butter, and oil has its own conversions
   swap_for(tab, "Sunflower oil", unticked: ["Bordelaise", "Steak frites", "Honey madeleines"])
   expect reached(tab) == ["Trout meunière", "Onion soup"]
   expect lines_of("trout-meuniere")[1] == "6 tbsp Sunflower oil $0.41"
-  expect portion_of("trout-meuniere") == "Portion cost $7.64"
+  expect portion_of("trout-meuniere") == "$7.64"
   expect lines_of("onion-soup")[4] == "100 g Sunflower oil $?"
-  expect portion_of("onion-soup") == "Portion cost $3.61+"
+  expect portion_of("onion-soup") == "$3.61+"
   expect lines_of("steak-frites")[4] == "4 tbsp Butter $0.55"
-  expect portion_of("steak-frites") == "Portion cost $10.72"
+  expect portion_of("steak-frites") == "$10.72"
 }
 
 test "a recipe that already has the new item keeps both lines" {
@@ -95,7 +96,7 @@ test "a recipe that already has the new item keeps both lines" {
   swap_for(tab, "Aioli")
   lines = lines_of("moules-marinieres")
   expect lines[2] == "½ cup Aioli house-made $0.73" and lines[5] == "4 tbsp Aioli house-made $0.36"
-  expect portion_of("moules-marinieres") == "Portion cost $7.55"
+  expect portion_of("moules-marinieres") == "$7.55"
 }
 
 test "a stock that was made is bought, and a quarter of a batch is 2 qt" {
@@ -266,8 +267,7 @@ test "an ingredient that's swapped from a card shows what it reached there" {
 
 test "a swap shows what it reached even if no cost moves" {
   tab = open_tab("/pantry")
-  tab.type("Price of White wine", "9")
-  tab.press("enter")
+  reprice(tab, "White wine", "9")
   start_swap(tab, "White wine")
   swap_for(tab, "Red wine")
   expect reached(tab) == ["Moules marinières"]
