@@ -1,6 +1,6 @@
 import test_tabs { BrowserTab, css, open_tab, role }
 import unicode
-import ../steps { add_line, portion_cost, reprice }
+import ../steps { add_line, edit_ingredient, pack_of, portion_cost, reprice, save_new_ingredient }
 import ./measuring { add_measure, give_measure, measure_garlic }
 
 with test_tabs
@@ -161,13 +161,7 @@ test "cloves and heads of garlic are added at once, printed, and ordered by the 
 test "wine that comes by the case can be counted by the bottle" {
   set_time_limit(120s)
   (tab, card) = (open_tab("/pantry"), open_tab("/recipes/onion-soup"))
-  tab.click("Red wine")
-  for (field, text) in [
-    ("Pack", "case"), ("Pack size", "9"), ("Pack size: unit", "L"), ("Pack price", "96"),
-  ] {
-    tab.type(field, text)
-  }
-
+  edit_ingredient(tab, "Red wine", pack_of("case", "9", "L", "96"))
   add_measure(tab, 1, "bottle", "750", "ml")
   tab.click("Save")
   expect open_tab("/recipes/coq-au-vin").texts(css(".entry"))[1] == "750 ml Red wine $8.00"
@@ -294,19 +288,10 @@ test "a new measure isn't a way to put a recipe inside itself" {
     == ["New measure “ladle” of Demi-glace… It already contains this recipe"]
 }
 
-// Fills in the form for a new ingredient, which comes by the case.
-fn save_ingredient(tab: BrowserTab, name: Str, size: Str, unit: Str, price: Str) {
-  tab.type("Name", name)
-  tab.type("Pack size", size)
-  tab.type("Pack size: unit", unit)
-  tab.type("Pack price", price)
-  tab.click("Save")
-}
-
 test "eight slices don't become eight loaves when the name is corrected" {
   tab = open_tab("/recipes/onion-soup")
   add_line(tab, "8 slices sourdough")
-  save_ingredient(tab, "Sourdough", "6", "piece", "30")
+  save_new_ingredient(tab, "Sourdough", pack_of("case", "6", "piece", "30"))
   expect tab.texts(css(".entry"))[5..] == [] and tab.value("Amount") == ""
   expect portion_cost(tab) == "$3.73"
 
@@ -318,7 +303,7 @@ test "eight slices don't become eight loaves when the name is corrected" {
 test "a pound and four ounces don't become a pound when the name is corrected" {
   tab = open_tab("/recipes/coq-au-vin")
   add_line(tab, "1 lb 4 oz lardons")
-  save_ingredient(tab, "Lardons", "10", "lb", "80")
+  save_new_ingredient(tab, "Lardons", pack_of("case", "10", "lb", "80"))
   expect tab.texts(css(".entry"))[6..] == [] and tab.value("Amount") == ""
 
   tab.type("Amount", "20")
@@ -331,7 +316,7 @@ test "a pound and four ounces don't become a pound when the name is corrected" {
 test "a new ingredient that's only given a capital is added at once" {
   tab = open_tab("/recipes/coq-au-vin")
   add_line(tab, "8 oz lardons")
-  save_ingredient(tab, "Lardons", "10", "lb", "80")
+  save_new_ingredient(tab, "Lardons", pack_of("case", "10", "lb", "80"))
   expect tab.texts(css(".entry"))[6..] == ["8 oz Lardons $4.00"] and tab.count(css("dialog")) == 0
 }
 
@@ -387,9 +372,9 @@ test "one egg isn't an eggplant, and a kilo of potato isn't starch" {
   set_time_limit(120s)
   tab = open_tab("/pantry")
   tab.click("New ingredient")
-  save_ingredient(tab, "Eggplant", "24", "piece", "30")
+  save_new_ingredient(tab, "Eggplant", pack_of("case", "24", "piece", "30"))
   tab.click("New ingredient")
-  save_ingredient(tab, "Potato starch", "5", "lb", "20")
+  save_new_ingredient(tab, "Potato starch", pack_of("case", "5", "lb", "20"))
 
   tab.visit("/recipes/coq-au-vin")
   for typed in ["1 egg", "1 eggp", "1 kg potato", "1 kg potato starch"] { add_line(tab, typed) }

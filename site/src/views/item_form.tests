@@ -1,5 +1,5 @@
 import test_tabs { BrowserTab, css, open_tab, role }
-import ../steps { add_line, portion_cost, reprice }
+import ../steps { add_line, edit_ingredient, pack_of, portion_cost, reprice }
 import ./measuring { add_measure }
 
 with test_tabs
@@ -108,19 +108,10 @@ test "a duplicate is changed without touching the original" {
   expect tab.texts(css(".portion-cost"))[..2] == ["$6.42", "$3.85"]
 }
 
-// Fills in an ingredient's form from the pantry, and leaves it open.
-fn fill_in_pack(tab: BrowserTab, name: Str, pack: Str, size: Str, unit: Str, price: Str) {
-  tab.click(role(:button, name))
-  tab.type("Pack", pack)
-  tab.type("Pack size", size)
-  tab.type("Pack size: unit", unit)
-  tab.type("Pack price", price)
-}
-
 test "wine that's now bought by the case is still a bottle's worth in the coq au vin" {
   set_time_limit(120s)
   tab = open_tab("/pantry")
-  fill_in_pack(tab, "Red wine", "case", "9", "L", "96")
+  edit_ingredient(tab, "Red wine", pack_of("case", "9", "L", "96"))
   tab.click("Save")
   expect tab.is_visible(
     "Rewrote bottles of Red wine as what they held, in Bordelaise and Coq au vin."
@@ -145,7 +136,7 @@ test "wine that's now bought by the case is still a bottle's worth in the coq au
 
 test "one Undo brings back the old pack and its lines together" {
   tab = open_tab("/pantry")
-  fill_in_pack(tab, "Red wine", "case", "9", "L", "96")
+  edit_ingredient(tab, "Red wine", pack_of("case", "9", "L", "96"))
   tab.click("Save")
   tab.click("Undo")
   expect tab.texts(css("tbody tr")).has("Red wine bottle of 750 ml $ – $12.00 per L 4")
@@ -166,7 +157,7 @@ test "one Undo brings back the old pack and its lines together" {
 
 test "a rewritten line is named though no cost moves, and can be opened and saved unchanged" {
   tab = open_tab("/pantry")
-  fill_in_pack(tab, "Thyme", "bag", "1", "lb", "36")
+  edit_ingredient(tab, "Thyme", pack_of("bag", "1", "lb", "36"))
   tab.click("Save")
   expect tab.is_visible("Rewrote bunches of Thyme as what they held, in Veal stock.")
 
@@ -180,7 +171,7 @@ test "a rewritten line is named though no cost moves, and can be opened and save
 
 test "a rewritten line is incomplete until its conversion is stated" {
   tab = open_tab("/pantry")
-  fill_in_pack(tab, "Red wine", "box", "10", "kg", "100")
+  edit_ingredient(tab, "Red wine", pack_of("box", "10", "kg", "100"))
   tab.click("Save")
   tab.visit("/recipes/coq-au-vin")
   expect tab.texts(css(".entry"))[1] == "750 ml Red wine $?"
@@ -201,7 +192,7 @@ test "lines that keep their count follow the new pack, and no recipe is named" {
   (pack, size, unit, price, portion) =
     each(("jug", "0.75", "L", "9", "$6.42"), ("bottle", "1500", "ml", "16", "$7.57"))
   tab = open_tab("/pantry")
-  fill_in_pack(tab, "Red wine", pack, size, unit, price)
+  edit_ingredient(tab, "Red wine", pack_of(pack, size, unit, price))
   tab.click("Save")
   if pack == "bottle" { tab.click("Keep the counts") }
   expect tab.texts(css("tbody tr")).any(row => row.starts_with("Red wine {pack} of {size} {unit}"))
@@ -218,7 +209,7 @@ test "a new pack is refused, with the reason, if a line's amount can't be kept" 
   tab.visit("/pantry")
   saved = tab.stored(:unsent, "kitchen")
 
-  fill_in_pack(tab, "Thyme", "bag", "1", "lb", "36")
+  edit_ingredient(tab, "Thyme", pack_of("bag", "1", "lb", "36"))
   tab.click("Save")
   expect tab.has_text(css(".toast"), "That wasn't saved. Veal stock uses it by the bunch")
   expect tab.has_text(css(".toast"), "too many digits to keep exactly")
@@ -227,7 +218,7 @@ test "a new pack is refused, with the reason, if a line's amount can't be kept" 
 
 test "a count that another tab adds while the form is open is rewritten and named too" {
   (pantry, card) = (open_tab("/pantry"), open_tab("/recipes/onion-soup"))
-  fill_in_pack(pantry, "White wine", "case", "9", "L", "96")
+  edit_ingredient(pantry, "White wine", pack_of("case", "9", "L", "96"))
   add_line(card, "1/3 bottle white wine")
   pantry.click("Save")
   expect pantry.is_visible("Rewrote bottles of White wine as what they held, in Onion soup.")
@@ -236,7 +227,7 @@ test "a count that another tab adds while the form is open is rewritten and name
 
 test "a bigger bottle doesn't double the wine unasked" {
   tab = open_tab("/pantry")
-  fill_in_pack(tab, "Red wine", "bottle", "1500", "ml", "16")
+  edit_ingredient(tab, "Red wine", pack_of("bottle", "1500", "ml", "16"))
   tab.press("enter")
   tab.press("enter")
   tab.visit("/recipes/coq-au-vin")

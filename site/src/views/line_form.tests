@@ -1,4 +1,5 @@
 import test_tabs { css, open_tab }
+import ../steps { edit_ingredient, pack_of }
 import ./measuring { measure_garlic }
 
 with test_tabs
@@ -33,10 +34,7 @@ test "a form left open on 1 bottle can't save it as 1 case" {
   set_time_limit(120s)
   (card, pantry) = (open_tab("/recipes/coq-au-vin"), open_tab("/pantry"))
   card.click("Change Red wine")
-  pantry.click("Red wine")
-  pantry.type("Pack", "case")
-  pantry.type("Pack size", "9000")
-  pantry.type("Pack price", "96")
+  edit_ingredient(pantry, "Red wine", pack_of("case", "9000", "ml", "96"))
   pantry.click("Save")
 
   card.click("Save")

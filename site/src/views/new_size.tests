@@ -1,25 +1,20 @@
 import test_tabs { BrowserTab, css, open_tab, role }
-import ../steps { add_line, portion_cost }
+import ../steps { add_line, change_ingredient, portion_cost }
 import ./measuring { add_measure, give_measure, measure_garlic }
 
 with test_tabs
-
-// Fills in an ingredient's form from the pantry, and presses Enter.
-fn change(tab: BrowserTab, name: Str, typed: [(Str, Str)]) {
-  tab.click(role(:button, name))
-  for (field, text) in typed { tab.type(field, text) }
-  tab.press_in("Pack size", "enter")
-}
 
 fn listed(tab: BrowserTab) -> List<Text> { tab.texts(css(".new-size li")) }
 
 test "a case that's corrected to 9 L asks, keeps the amounts, and is one step to undo" {
   set_time_limit(120s)
   (tab, card) = (open_tab("/pantry"), open_tab("/recipes/coq-au-vin"))
-  change(tab, "Red wine", [("Pack", "case")])
+  change_ingredient(tab, "Red wine", [("Pack", "case")])
   expect tab.count(css("dialog")) == 0
 
-  change(tab, "Red wine", [("Pack size", "9"), ("Pack size: unit", "L"), ("Pack price", "96")])
+  change_ingredient(tab, "Red wine", [
+    ("Pack size", "9"), ("Pack size: unit", "L"), ("Pack price", "96"),
+  ])
   expect listed(tab) == ["Bordelaise (½ case, 375 ml)", "Coq au vin (1 case, 750 ml)"]
   expect tab.has_text(css(".new-size"), "A case of Red wine held 750 ml, and will hold 9 L.")
   tab.click("Keep the amounts")
@@ -39,7 +34,7 @@ test "a case that's corrected to 9 L asks, keeps the amounts, and is one step to
 test "nothing is saved or lost until the cook chooses, and kept counts follow the new size" {
   set_time_limit(120s)
   (tab, card) = (open_tab("/pantry"), open_tab("/recipes/coq-au-vin"))
-  change(tab, "Red wine", [("Pack size", "1500"), ("Pack price", "16")])
+  change_ingredient(tab, "Red wine", [("Pack size", "1500"), ("Pack price", "16")])
   tab.press("enter")
   if each(true, false) { tab.click("Back") } else { tab.press("escape") }
   expect listed(tab) == [] and tab.stored(:unsent, "kitchen") is none
@@ -72,7 +67,9 @@ test "what a bunch held goes by the old trim" {
   (answer, line) =
     each(("Keep the amounts", "0.325 oz Thyme $0.73"), ("Keep the counts", "½ bunch Thyme $2.25"))
   tab = open_tab("/pantry")
-  change(tab, "Thyme", [("Pack size", "2"), ("Pack price", "4.50"), ("Percent trimmed", "0")])
+  change_ingredient(tab, "Thyme", [
+    ("Pack size", "2"), ("Pack price", "4.50"), ("Percent trimmed", "0"),
+  ])
   expect listed(tab) == ["Veal stock (½ bunch, 0.325 oz)"]
   tab.click(answer)
   tab.visit("/recipes/veal-stock")
@@ -82,10 +79,12 @@ test "what a bunch held goes by the old trim" {
 test "nothing is asked if no line counts the pack, or its size is the same" {
   set_time_limit(120s)
   tab = open_tab("/pantry")
-  change(tab, "Butter", [("Pack size", "30")])
+  change_ingredient(tab, "Butter", [("Pack size", "30")])
   expect tab.texts(css("tbody tr")).any(row => row.starts_with("Butter case of 30 lb"))
-  change(tab, "Red wine", [("Pack size", "0.75"), ("Pack size: unit", "L"), ("Pack price", "10")])
-  change(tab, "Thyme", [("Percent trimmed", "20")])
+  change_ingredient(tab, "Red wine", [
+    ("Pack size", "0.75"), ("Pack size: unit", "L"), ("Pack price", "10"),
+  ])
+  change_ingredient(tab, "Thyme", [("Percent trimmed", "20")])
   expect tab.count(css("dialog")) == 0
 
   tab.visit("/recipes/coq-au-vin")
@@ -110,7 +109,9 @@ test "the counts can still be kept once the amounts have been refused" {
   (card, tab) = (open_tab("/recipes/onion-soup"), open_tab("/pantry"))
   add_line(card, "2000 bottles white wine")
   saved = card.stored(:unsent, "kitchen")
-  change(tab, "White wine", [("Pack size", "1"), ("Pack size: unit", "L"), ("Pack price", "11")])
+  change_ingredient(tab, "White wine", [
+    ("Pack size", "1"), ("Pack size: unit", "L"), ("Pack price", "11"),
+  ])
   expect listed(tab) == ["Onion soup (2000 bottles, 1,500,000 ml)"]
 
   tab.click("Keep the amounts")
@@ -124,23 +125,23 @@ test "the counts can still be kept once the amounts have been refused" {
 test "a count that this tab hadn't heard of is asked about too" {
   set_time_limit(120s)
   tab = open_tab("/pantry")
-  change(tab, "Butter", [("Pack size", "30")])
+  change_ingredient(tab, "Butter", [("Pack size", "30")])
   saved = tab.stored(:unsent, "kitchen") else panic("the size was saved")
   swapped = saved.replace(`"item":"thyme"`, `"item":"butter"`)
   tab.store(:unsent, "kitchen", swapped, is_heard: false)
-  change(tab, "Butter", [("Pack size", "20")])
+  change_ingredient(tab, "Butter", [("Pack size", "20")])
   expect listed(tab) == ["Veal stock (½ case, 15 lb)"] and tab.stored(:unsent, "kitchen") == swapped
 }
 
 test "an open question follows another tab's lines, and its answer can't undo that tab's price" {
   set_time_limit(120s)
   (tab, other) = (open_tab("/pantry"), open_tab("/recipes/aioli"))
-  change(tab, "Thyme", [("Pack size", "2")])
+  change_ingredient(tab, "Thyme", [("Pack size", "2")])
   add_line(other, "2 bunches thyme")
   expect listed(tab) == ["Veal stock (½ bunch, 0.325 oz)", "Aioli (2 bunches, 1.3 oz)"]
 
   other.visit("/pantry")
-  change(other, "Thyme", [("Pack price", "3")])
+  change_ingredient(other, "Thyme", [("Pack price", "3")])
   saved = other.stored(:unsent, "kitchen")
   for answer in ["Keep the amounts", "Keep the counts", "Back"] { tab.click(answer) }
   expect tab.has_text(css(".toast"), "changed since you opened it")
@@ -151,7 +152,7 @@ test "a form left open on 1 bottle can't save it as a bigger one" {
   set_time_limit(120s)
   (card, pantry) = (open_tab("/recipes/coq-au-vin"), open_tab("/pantry"))
   card.click("Change Red wine")
-  change(pantry, "Red wine", [("Pack size", "1500"), ("Pack price", "16")])
+  change_ingredient(pantry, "Red wine", [("Pack size", "1500"), ("Pack price", "16")])
   pantry.click("Keep the amounts")
 
   card.click("Save")
@@ -176,7 +177,7 @@ test "two measures that change size are one question, and either answer is one s
   set_time_limit(120s)
   (tab, card) = open_with_garlic()
   sizes: [(Str, Str)] = [("Size of measure 1", "5"), ("Size of measure 2", "60")]
-  change(tab, "Garlic", sizes)
+  change_ingredient(tab, "Garlic", sizes)
   expect listed(tab) == ["Coq au vin (6 cloves, 24 g)", "Coq au vin (2 heads, 87 g)"]
   expect tab.texts(css(".new-size p")) == [
     "One clove of Garlic held 4 g, and will hold 5 g. One head of Garlic held 50 g, and will hold 60 g. It's counted by the clove and the head in:",
@@ -188,7 +189,7 @@ test "two measures that change size are one question, and either answer is one s
   tab.click("Undo")
   expect added(card) == garlic_lines and tab.is_disabled("Undo")
 
-  change(tab, "Garlic", sizes)
+  change_ingredient(tab, "Garlic", sizes)
   tab.click("Keep the counts")
   expect added(card) == ["6 cloves Garlic $0.41", "2 heads Garlic $1.43"]
   expect portion_cost(card) == "$6.73"
@@ -200,15 +201,21 @@ test "two measures that change size are one question, and either answer is one s
 test "a new name, the same size, a new trim and a removal don't ask" {
   set_time_limit(120s)
   (tab, card) = open_with_garlic()
-  change(tab, "Garlic", [("Name of measure 1", "tooth"), ("Plural of measure 1", "teeth")])
+  change_ingredient(tab, "Garlic", [
+    ("Name of measure 1", "tooth"),
+    ("Plural of measure 1", "teeth"),
+  ])
   expect added(card) == ["6 teeth Garlic $0.33", "2 heads Garlic $1.19"]
   tab.click("Undo")
 
-  change(tab, "Garlic", [("Size of measure 1", "0.004"), ("Size of measure 1: unit", "kg")])
+  change_ingredient(tab, "Garlic", [
+    ("Size of measure 1", "0.004"),
+    ("Size of measure 1: unit", "kg"),
+  ])
   expect added(card) == garlic_lines and tab.count(css("dialog")) == 0
   tab.click("Undo")
 
-  change(tab, "Garlic", [("Percent trimmed", "50")])
+  change_ingredient(tab, "Garlic", [("Percent trimmed", "50")])
   expect added(card) == ["6 cloves Garlic $0.57", "2 heads Garlic $1.19"]
   expect tab.count(css(".toast")) == 0
   tab.click("Undo")
@@ -238,7 +245,7 @@ test "keeping the count of sprigs doesn't turn half a bunch into half a bag" {
   (tab, card) = (open_tab("/pantry"), open_tab("/recipes/coq-au-vin"))
   give_measure(tab, "Thyme", "sprig", "0.5", "g")
   add_line(card, "4 sprigs thyme")
-  change(tab, "Thyme", [
+  change_ingredient(tab, "Thyme", [
     ("Pack", "bag"), ("Pack size: unit", "lb"), ("Pack price", "32"), ("Size of measure 1", "1"),
   ])
 
@@ -255,7 +262,7 @@ test "a pack and a measure share a question, whose answer misses a line that it 
   (tab, card) = (open_tab("/pantry"), open_tab("/recipes/coq-au-vin"))
   give_measure(tab, "Thyme", "sprig", "0.5", "g")
   add_line(card, "4 sprigs thyme")
-  change(tab, "Thyme", [("Pack size", "2"), ("Size of measure 1", "1")])
+  change_ingredient(tab, "Thyme", [("Pack size", "2"), ("Size of measure 1", "1")])
   expect listed(tab) == ["Veal stock (½ bunch, 0.325 oz)", "Coq au vin (4 sprigs, 2 g)"]
 
   // Another tab makes Aioli's lemon 1 bunch of thyme.

@@ -1,5 +1,5 @@
 import test_tabs { BrowserTab, css, open_tab, role }
-import ../steps { add_line, portion_cost, reprice }
+import ../steps { add_line, pack_of, portion_cost, reprice, save_new_ingredient }
 import ./measuring { measure_garlic }
 
 with test_tabs
@@ -103,14 +103,7 @@ test "a stock that was made is bought, and a quarter of a batch is 2 qt" {
   set_time_limit(120s)
   tab = open_tab("/pantry")
   tab.click("New ingredient")
-  for (field, text) in [
-    ("Name", "Boxed stock"), ("Pack", "carton"), ("Pack size", "1"), ("Pack size: unit", "qt"),
-    ("Pack price", "4.50"),
-  ] {
-    tab.type(field, text)
-  }
-
-  tab.click("Save")
+  save_new_ingredient(tab, "Boxed stock", pack_of("carton", "1", "qt", "4.50"))
   add_line(open_tab("/recipes/coq-au-vin"), "1/4 batch veal stock")
   tab.visit("/recipes/veal-stock")
   own_lines = tab.texts(css(".entry"))
