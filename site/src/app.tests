@@ -1,7 +1,6 @@
-import json
 import test_tabs { css, open_tab }
+import ./other_tab { change_ingredient_unheard }
 import ./rules/examples
-import ./rules/kitchen { Kitchen }
 import ./steps { add_line, reprice }
 
 with test_tabs
@@ -43,8 +42,7 @@ test "the other screens fit a phone, where the list of changed costs can be put 
 test "Undo doesn't erase a change that this tab hasn't yet heard of" {
   tab = open_tab("/pantry")
   reprice(tab, "Butter", "199")
-  saved = tab.stored(:unsent, "kitchen") else panic("the price was saved")
-  tab.store(:unsent, "kitchen", saved.replace("38.50", "44.00"), is_heard: false)
+  change_ingredient_unheard(tab, "mussels", mussels => mussels.price = 44.00)
   tab.click("Undo")
   expect tab.value("Price of Mussels") == "44.00"
 }
@@ -84,11 +82,9 @@ test "whatever saves a recipe in a tab that missed a new pack, it has as much wi
   set_time_limit(120s)
   tab = open_tab("/recipes/coq-au-vin")
   tab.type("Target margin", "75")
-  saved = tab.stored(:unsent, "kitchen") else panic("the target was saved")
-  var kitchen = json.decode<Kitchen>(saved)
-  by_the_case = examples.bought("Red wine", examples.measure(9, :liter), 108.00)
-  kitchen.put("red-wine", :ingredient(by_the_case))
-  tab.store(:unsent, "kitchen", json.encode(kitchen), is_heard: false)
+  change_ingredient_unheard(tab, "red-wine", wine => {
+    wine = examples.bought("Red wine", examples.measure(9, :liter), 108.00)
+  })
 
   buttons =
     each("Duplicate", "Change Red wine,Save", "Change Shallots,Save", "Edit,Save", "Use this price")

@@ -1,5 +1,6 @@
 import json
 import test_tabs { BrowserTab, css, open_tab }
+import ./other_tab { save_text, save_unheard, saved_by }
 import ./rules/examples { bought, dish, kitchen_of, line, measure }
 import ./rules/units { Unit }
 import ./steps { add_line, reprice, set_menu_price }
@@ -12,22 +13,14 @@ fn brine() -> Item { dish("brine", 1, [line(50, :g, "salt")]) }
 
 fn open_with(address: Str, all: [Item]) -> BrowserTab {
   tab = open_tab(address)
-  tab.store(:unsent, "kitchen", json.encode(kitchen_of(all)))
+  save_text(tab, json.encode(kitchen_of(all)))
   tab
-}
-
-fn save_unheard(tab: BrowserTab, all: [Item]) {
-  tab.store(:unsent, "kitchen", json.encode(kitchen_of(all)), is_heard: false)
-}
-
-fn saved_by(tab: BrowserTab) -> Kitchen? {
-  json.try_decode<Kitchen>(try tab.stored(:unsent, "kitchen"))
 }
 
 test "a tab that's behind can't delete what a recipe has come to use" {
   tab = open_with("/pantry", [salt()])
   tab.click("salt")
-  save_unheard(tab, [salt(), brine()])
+  save_unheard(tab, kitchen_of([salt(), brine()]))
   tab.click("Delete")
   expect tab.texts(css(".toast")).size == 1
   expect tab.has_text(css(".toast"), "It would leave a recipe without something that it uses.")
@@ -38,7 +31,7 @@ test "a tab that's behind can't bring back a deleted recipe, or use a deleted in
   tab = open_with("/recipes/brine", [salt(), brine()])
   left = each(salt(), dish("brine", 1, []))
   tab.type("Add a line", "1 kg salt")
-  save_unheard(tab, [left])
+  save_unheard(tab, kitchen_of([left]))
   tab.press("enter")
   expect tab.has_text(css(".toast"), "That wasn't saved.")
   expect saved_by(tab) == kitchen_of([left])
@@ -65,7 +58,7 @@ test "any form that's saved untouched leaves the kitchen as another tab has sinc
     [salt(), dish("brine", 6, [cupful])],
     [Item.ingredient(bought("salt", measure(2, :kg), 3.00)), dish("brine", 1, [cupful])],
   )
-  save_unheard(tab, made)
+  save_unheard(tab, kitchen_of(made))
 
   tab.click("Save")
   expect saved_by(tab) == kitchen_of(made)
@@ -76,7 +69,7 @@ test "a line is saved beside whatever else another tab has done to its recipe" {
   tab.click("Change salt")
   tab.type("Amount", "60")
   more = Line { ..line(1, :oz, "salt"), id: "more" }
-  save_unheard(tab, [salt(), dish("brine", 6, [more, line(50, :g, "salt")])])
+  save_unheard(tab, kitchen_of([salt(), dish("brine", 6, [more, line(50, :g, "salt")])]))
   tab.click("Save")
   expect saved_by(tab) == kitchen_of([salt(), dish("brine", 6, [more, line(60, :g, "salt")])])
 }
@@ -119,7 +112,7 @@ test "after any change, every screen warns just while there's something that a r
 test "a backup has the newest work, even if this tab hadn't heard of it or couldn't save it" {
   tab = open_with("/recipes/brine", [salt(), brine()])
   if each(true, false) {
-    save_unheard(tab, [salt()])
+    save_unheard(tab, kitchen_of([salt()]))
   } else {
     tab.set_storage_full(true)
     for button in ["Edit", "Delete"] { tab.click(button) }
@@ -131,7 +124,7 @@ test "a backup has the newest work, even if this tab hadn't heard of it or could
 
 test "a price's ripple leaves out what another tab had already changed" {
   tab = open_with("/pantry", [salt(), brine()])
-  save_unheard(tab, [:ingredient(bought("salt", measure(1, :kg), 10.00)), brine()])
+  save_unheard(tab, kitchen_of([:ingredient(bought("salt", measure(1, :kg), 10.00)), brine()]))
   reprice(tab, "salt", "20")
   expect tab.texts(css(".ripple li p")) == ["$0.50 → $1.00 per portion"]
 }
@@ -170,7 +163,7 @@ test "a swap is refused if another tab has changed the old item, or taken away t
     [salt(), brine(), cure()],
     [salt(), dish("flakes", 1, []), brine(), cure()],
   )
-  save_unheard(tab, made)
+  save_unheard(tab, kitchen_of(made))
   tab.click("Swap")
   expect tab.has_text(css(".toast"), "changed since you opened it")
   expect saved_by(tab) == kitchen_of(made)
@@ -179,7 +172,7 @@ test "a swap is refused if another tab has changed the old item, or taken away t
 test "a swap names a ticked recipe that has lost the old item, and can then be made without it" {
   tab = pick_flakes_for_salt()
   others: List<Item> = if each(true, false) { [dish("cure", 1, [])] } else { [] }
-  save_unheard(tab, [salt(), flakes(), brine()] + others)
+  save_unheard(tab, kitchen_of([salt(), flakes(), brine()] + others))
   tab.click("Swap")
   expect tab.has_text(css(".toast"), "cure no longer has salt")
   expect saved_by(tab) == kitchen_of([salt(), flakes(), brine()] + others)
@@ -193,13 +186,13 @@ test "a swap takes a ticked recipe as another tab has left it, and no recipe tha
   tab = pick_flakes_for_salt()
   more = Line { ..line(3, none, "salt"), id: "more" }
   unseen = dish("pickle", 1, [line(1, :oz, "salt")])
-  save_unheard(tab, [
+  save_unheard(tab, kitchen_of([
     salt(),
     flakes(),
     dish("brine", 6, [line(60, :g, "salt"), more]),
     cure(),
     unseen,
-  ])
+  ]))
   tab.click("Swap")
   expect saved_by(tab) == kitchen_of([
     salt(),
@@ -354,7 +347,7 @@ test "a tab with unsaved changes that slept through another's save finds out bef
 
   tab.click("Undo")
   tab.set_storage_full(false)
-  save_unheard(tab, [toast_at(9)])
+  save_unheard(tab, kitchen_of([toast_at(9)]))
   buttons = each("Undo", "Redo", "Duplicate", "Edit,Delete", "Kitchen,Download a backup")
   for button in buttons.split(',') { tab.click(button) }
   expect saved_by(tab) == kitchen_of([toast_at(9)]) and is_out_of_date_in(tab)

@@ -1,5 +1,7 @@
 import test_tabs { BrowserTab, css, open_tab, role }
 import unicode
+import ../other_tab { change_ingredient_unheard }
+import ../rules/examples
 import ../steps { add_line, edit_ingredient, pack_of, portion_cost, reprice, save_new_ingredient }
 import ./measuring { add_measure, give_measure, measure_garlic }
 
@@ -230,11 +232,13 @@ test "a drizzle needs the weight of a spoon, and a flat of eggs loses nothing" {
 test "a tab that hasn't heard of a clove's new size can't add cloves" {
   set_time_limit(120s)
   tab = open_tab("/pantry")
-  give_measure(tab, "Garlic", "clove", "4321", "g")
-  saved = tab.stored(:unsent, "kitchen") else panic("the clove was saved")
+  give_measure(tab, "Garlic", "clove", "4", "g")
   tab.visit("/recipes/coq-au-vin")
   tab.type("Add a line", "6 cloves garlic")
-  tab.store(:unsent, "kitchen", saved.replace(`"top":4321`, `"top":5`), is_heard: false)
+  change_ingredient_unheard(tab, "garlic", garlic => {
+    for _, edit clove in garlic.measures { clove.size = examples.measure(5, :g) }
+  })
+
   tab.press("enter")
   expect tab.count(css(".entry")) == 6
     and tab.has_text(css(".toast"), "changed since you opened it")

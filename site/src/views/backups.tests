@@ -1,4 +1,5 @@
 import test_tabs { BrowserTab, css, open_tab, role, wait }
+import ../other_tab { save_text, saved_text }
 import ../rules/kitchen { Items }
 import ../steps { add_line, reprice }
 import ./measuring { give_measure }
@@ -52,7 +53,7 @@ test "clearing the sample can be declined, or undone" {
 
 test "a saved kitchen that can't be read is reported" {
   tab = open_tab("/")
-  tab.store(:unsent, "kitchen", "scrambled")
+  save_text(tab, "scrambled")
   tab.reload()
   expect tab.has_text(css("main .alert"), "couldn't be read")
 }
@@ -100,11 +101,11 @@ test "a kitchen that can't be read can be downloaded, and isn't mixed up with a 
   tab.click("Kitchen")
   expect tab.is_visible("Download a backup") and not tab.is_visible(offer_in_menu)
 
-  tab.store(:unsent, "kitchen", broken)
+  save_text(tab, broken)
   tab.reload()
   tab.click(css("main .alert button"))
   expect tab.downloads()[0].text() == broken
-  expect tab.stored(:unsent, "kitchen") == broken and tab.is_disabled("Undo")
+  expect saved_text(tab) == broken and tab.is_disabled("Undo")
 
   for step in ["reprice", "reload", "empty"] {
     match step {
@@ -141,7 +142,7 @@ test "the latest damaged kitchen is downloaded unaltered, whatever came before i
   )
   for text in texts {
     tab.set_storage_full(false)
-    tab.store(:unsent, "kitchen", text)
+    save_text(tab, text)
     tab.visit("/pantry")
     expect download_from_menu(tab, offer_in_menu) == text
 
@@ -165,7 +166,7 @@ test "damage that a tab saves over without hearing of it is offered too, however
   set_time_limit(120s)
   tab = open_tab("/pantry")
   for round in 1..=11 {
-    tab.store(:unsent, "kitchen", "damage {round}", is_heard: false)
+    save_text(tab, "damage {round}", is_heard: false)
     reprice(tab, "Butter", "{round}")
     expect download_from_menu(tab, offer_in_menu) == "damage {round}"
 
@@ -179,10 +180,10 @@ test "9000 sticks can't be rewritten, go into a backup, and aren't restored with
   (tab, card) = (open_tab("/pantry"), open_tab("/recipes/aioli"))
   give_measure(tab, "Butter", "stick", "113", "g")
   add_line(card, "9000 sticks butter")
-  saved = tab.stored(:unsent, "kitchen")
+  saved = saved_text(tab)
   for button in ["Butter", "Remove measure 1", "Save"] { tab.click(button) }
   expect tab.has_text(css(".toast"), "That wasn't saved. Aioli uses it by the stick")
-  expect tab.has_text(css(".toast"), "too many digits") and tab.stored(:unsent, "kitchen") == saved
+  expect tab.has_text(css(".toast"), "too many digits") and saved_text(tab) == saved
   tab.click("Cancel")
 
   backup = download_from_menu(tab, "Download a backup")

@@ -1,5 +1,6 @@
 import json
 import test_tabs { css, open_tab }
+import ../other_tab { save_text }
 import ../sample
 import ../steps { add_line }
 
@@ -84,11 +85,7 @@ test "a line's dot has the color of its helping on the plate" {
 test "a line keeps its own figures, whatever id a backup gave it" {
   tab = open_tab("/recipes/steak-frites")
   id = json.encode(each("aioli/eggs", "aioli#0"))
-  tab.store(
-    :unsent,
-    "kitchen",
-    json.encode(sample.bistro()).replace(`"id":"hanger-steak"`, `"id":` + id),
-  )
+  save_text(tab, json.encode(sample.bistro()).replace(`"id":"hanger-steak"`, `"id":` + id))
   tab.click(css(".what", text: "Aioli house-made"))
   expect tab.texts(css(".entry"))[0] == "2 lb Hanger steak $33.90"
   expect tab.count(css(".entry")) == 11

@@ -1,4 +1,5 @@
 import test_tabs { BrowserTab, css, open_tab, role }
+import ../other_tab { saved_text }
 import ../steps { add_line, edit_ingredient, pack_of, portion_cost, reprice }
 import ./measuring { add_measure }
 
@@ -207,13 +208,13 @@ test "a new pack is refused, with the reason, if a line's amount can't be kept" 
   tab = open_tab("/recipes/veal-stock")
   add_line(tab, "0.33333 bunch thyme")
   tab.visit("/pantry")
-  saved = tab.stored(:unsent, "kitchen")
+  saved = saved_text(tab)
 
   edit_ingredient(tab, "Thyme", pack_of("bag", "1", "lb", "36"))
   tab.click("Save")
   expect tab.has_text(css(".toast"), "That wasn't saved. Veal stock uses it by the bunch")
   expect tab.has_text(css(".toast"), "too many digits to keep exactly")
-  expect tab.value("Pack") == "bag" and tab.stored(:unsent, "kitchen") == saved
+  expect tab.value("Pack") == "bag" and saved_text(tab) == saved
 }
 
 test "a count that another tab adds while the form is open is rewritten and named too" {

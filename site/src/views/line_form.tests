@@ -1,4 +1,6 @@
 import test_tabs { css, open_tab }
+import ../other_tab { change_ingredient_unheard }
+import ../rules/examples
 import ../steps { edit_ingredient, pack_of }
 import ./measuring { measure_garlic }
 
@@ -50,11 +52,11 @@ test "a tab that hasn't heard of the case can't add a bottle as one" {
   tab = open_tab("/recipes/demi-glace")
   tab.click("Change Red wine")
   tab.click("Remove line")
-  saved = tab.stored(:unsent, "kitchen") else panic("the change was saved")
-  by_the_case = saved.replace(`"bottle"`, `"case"`).replace(`"top":750`, `"top":9000`)
-
   tab.type("Add a line", "1 bottle red wine")
-  tab.store(:unsent, "kitchen", by_the_case, is_heard: false)
+  change_ingredient_unheard(tab, "red-wine", wine => {
+    (wine.pack, wine.contents) = (:case, examples.measure(9000, :ml))
+  })
+
   tab.press("enter")
   expect tab.count(css(".entry")) == 1
   expect tab.has_text(css(".toast"), "changed since you opened it")

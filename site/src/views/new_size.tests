@@ -1,4 +1,6 @@
 import test_tabs { BrowserTab, css, open_tab, role }
+import ../other_tab { replace_line_unheard, saved_text }
+import ../rules/amount { Amount }
 import ../steps { add_line, change_ingredient, portion_cost }
 import ./measuring { add_measure, give_measure, measure_garlic }
 
@@ -37,7 +39,7 @@ test "nothing is saved or lost until the cook chooses, and kept counts follow th
   change_ingredient(tab, "Red wine", [("Pack size", "1500"), ("Pack price", "16")])
   tab.press("enter")
   if each(true, false) { tab.click("Back") } else { tab.press("escape") }
-  expect listed(tab) == [] and tab.stored(:unsent, "kitchen") is none
+  expect listed(tab) == [] and saved_text(tab) is none
   expect tab.value("Pack size") == "1500" and tab.value("Pack price").to_float() == 16.0
 
   tab.click("Save")
@@ -58,7 +60,7 @@ test "a double click on Save doesn't press the answer that opens under it" {
   tab.hover("Save")
   save = tab.bounding_box("Save")
   tab.double_click("Save")
-  expect tab.stored(:unsent, "kitchen") is none
+  expect saved_text(tab) is none
   expect tab.bounding_box("Keep the counts").overlaps(save)
 }
 
@@ -108,7 +110,7 @@ test "the counts can still be kept once the amounts have been refused" {
   set_time_limit(120s)
   (card, tab) = (open_tab("/recipes/onion-soup"), open_tab("/pantry"))
   add_line(card, "2000 bottles white wine")
-  saved = card.stored(:unsent, "kitchen")
+  saved = saved_text(card)
   change_ingredient(tab, "White wine", [
     ("Pack size", "1"), ("Pack size: unit", "L"), ("Pack price", "11"),
   ])
@@ -116,7 +118,7 @@ test "the counts can still be kept once the amounts have been refused" {
 
   tab.click("Keep the amounts")
   expect tab.has_text(css(".toast"), "That wasn't saved. Onion soup uses it by the bottle")
-  expect tab.stored(:unsent, "kitchen") == saved
+  expect saved_text(tab) == saved
 
   tab.click("Keep the counts")
   expect card.texts(css(".entry")).last() == "2000 bottles White wine $22,000.00"
@@ -126,11 +128,11 @@ test "a count that this tab hadn't heard of is asked about too" {
   set_time_limit(120s)
   tab = open_tab("/pantry")
   change_ingredient(tab, "Butter", [("Pack size", "30")])
-  saved = tab.stored(:unsent, "kitchen") else panic("the size was saved")
-  swapped = saved.replace(`"item":"thyme"`, `"item":"butter"`)
-  tab.store(:unsent, "kitchen", swapped, is_heard: false)
+  half_a_case = Quantity { amount: Amount { top: 1, bottom: 2 }, unit: none }
+  replace_line_unheard(tab, "veal-stock", 2, "butter", half_a_case)
+  saved = saved_text(tab)
   change_ingredient(tab, "Butter", [("Pack size", "20")])
-  expect listed(tab) == ["Veal stock (½ case, 15 lb)"] and tab.stored(:unsent, "kitchen") == swapped
+  expect listed(tab) == ["Veal stock (½ case, 15 lb)"] and saved_text(tab) == saved
 }
 
 test "an open question follows another tab's lines, and its answer can't undo that tab's price" {
@@ -142,10 +144,10 @@ test "an open question follows another tab's lines, and its answer can't undo th
 
   other.visit("/pantry")
   change_ingredient(other, "Thyme", [("Pack price", "3")])
-  saved = other.stored(:unsent, "kitchen")
+  saved = saved_text(other)
   for answer in ["Keep the amounts", "Keep the counts", "Back"] { tab.click(answer) }
   expect tab.has_text(css(".toast"), "changed since you opened it")
-  expect tab.stored(:unsent, "kitchen") == saved and tab.value("Pack size") == "2"
+  expect saved_text(tab) == saved and tab.value("Pack size") == "2"
 }
 
 test "a form left open on 1 bottle can't save it as a bigger one" {
@@ -266,11 +268,7 @@ test "a pack and a measure share a question, whose answer misses a line that it 
   expect listed(tab) == ["Veal stock (½ bunch, 0.325 oz)", "Coq au vin (4 sprigs, 2 g)"]
 
   // Another tab makes Aioli's lemon 1 bunch of thyme.
-  saved = tab.stored(:unsent, "kitchen") else panic("the line was saved")
-  lemon = `"item":"lemons","quantity":{"amount":{"top":1,"bottom":1},"unit":"piece"}`
-  (before, some(after)) = saved.cut_text(lemon) else panic("Aioli has a lemon")
-  bunch = `"item":"thyme","quantity":{"amount":{"top":1,"bottom":1}}`
-  tab.store(:unsent, "kitchen", "{before}{bunch}{after}", is_heard: false)
+  replace_line_unheard(tab, "aioli", 3, "thyme", Quantity { amount: Amount { top: 1 }, unit: none })
 
   tab.click("Keep the counts")
   expect tab.is_visible("Rewrote bunches of Thyme as what they held, in Aioli.")

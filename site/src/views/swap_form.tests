@@ -1,4 +1,5 @@
 import test_tabs { BrowserTab, css, open_tab, role }
+import ../other_tab { saved_text }
 import ../steps { add_line, pack_of, portion_cost, reprice, save_new_ingredient }
 import ./measuring { measure_garlic }
 
@@ -121,12 +122,12 @@ test "an amount with too many digits refuses the swap, until its recipe is untic
   set_time_limit(120s)
   add_line(open_tab("/recipes/aioli"), "2000 bottles red wine")
   tab = open_tab("/pantry")
-  saved = tab.stored(:unsent, "kitchen")
+  saved = saved_text(tab)
   start_swap(tab, "Red wine")
   swap_for(tab, "White wine")
   expect tab.has_text(css(".toast"), "That wasn't saved. Aioli uses it by the bottle")
   expect tab.has_text(css(".toast"), "too many digits")
-  expect tab.stored(:unsent, "kitchen") == saved and tab.value("Use") == "White wine"
+  expect saved_text(tab) == saved and tab.value("Use") == "White wine"
   expect lines_of("coq-au-vin")[1] == "1 bottle Red wine $9.00"
 
   tab.click(role(:checkbox, "Aioli"))
@@ -142,7 +143,7 @@ test "a sauce can't be swapped into what it's made of, and the ticks stay" {
   swap_for(tab, "Bordelaise", unticked: ["Bordelaise"])
   expect tab.has_text(css(".toast"), "Using Bordelaise would put Demi-glace inside itself.")
   expect listed(tab).map(recipe => tab.is_checked(role(:checkbox, recipe))) == [true, false, true]
-  expect tab.stored(:unsent, "kitchen") is none
+  expect saved_text(tab) is none
 
   tab.click(role(:checkbox, "Demi-glace"))
   tab.click("Swap")
@@ -209,7 +210,7 @@ test "Swap needs a tick, and a pick that's neither the old item nor a dish" {
   expect tab.value("Use") == "White wine" and tab.is_enabled("Swap")
   for recipe in listed(tab) { tab.click(role(:checkbox, recipe)) }
   tab.press_in("Use", "enter")
-  expect tab.is_disabled("Swap") and tab.stored(:unsent, "kitchen") is none
+  expect tab.is_disabled("Swap") and saved_text(tab) is none
   tab.click(role(:checkbox, "Bordelaise"))
   expect tab.is_enabled("Swap")
 
@@ -234,7 +235,7 @@ test "Cancel and Escape go back to the form, and leave nothing behind" {
   }
 
   expect listed(tab) == [] and tab.is_focused("Use something else")
-  expect tab.value("Name") == "Red wine" and tab.stored(:unsent, "kitchen") is none
+  expect tab.value("Name") == "Red wine" and saved_text(tab) is none
 
   tab.press("enter")
   expect tab.value("Use") == "" and tab.is_checked(role(:checkbox, "Bordelaise"))
