@@ -1,11 +1,14 @@
-// Short ways for tests to write ingredients and recipes.
+// Short ways for tests to write ingredients, recipes and costs, and to read a recipe back.
+import ../words
 import ./amount { Amount }
+import ./costing { Cost, cost_everything, line_cost }
 import ./items {
   Dish, Ingredient, Item, Line, LineUnit, OwnMeasure, OwnMeasures, Portions, Quantity, Recipe,
   Sauce,
 }
 import ./kitchen { Kitchen }
 import ./pricing { Price }
+import ./ratio { Ratio }
 import ./units { Measure, Unit }
 
 pub fn measure(top: Int, unit: Unit) -> Measure { Measure { amount: Amount { top }, unit } }
@@ -62,4 +65,15 @@ pub fn dish(name: Str, portions: Portions, lines: List<Line>) -> Item {
 // Each item's name is its id too.
 pub fn kitchen_of(all: [Item]) -> Kitchen {
   Kitchen.from_items(Map.of(all, item => (Text(item.title()), item)))
+}
+
+pub fn dollars(whole: Int) -> Cost { Cost { known: Ratio.whole(whole), is_complete: true } }
+
+// A recipe's lines with their costs, or `only` those for one item.
+pub fn written(kitchen: Kitchen, recipe: Str, only: Str? = none) -> List<Text> {
+  costs = cost_everything(kitchen)
+  kitchen.item(recipe).lines().filter(it => only is none or only == it.item).map(it => {
+    item = kitchen.item(it.item)
+    "{words.quantity(item, it.quantity)} {item.title()} {words.cost(line_cost(kitchen, costs, it))}"
+  })
 }

@@ -1,6 +1,4 @@
-import ./examples { bought, measure }
-
-fn dollars(count: Int) -> Cost { Cost { known: Ratio.whole(count), is_complete: true } }
+import ./examples { bought, dollars, measure }
 
 fn flour_order(cases: Ratio) -> Order {
   flour = Item.ingredient(bought("flour", measure(10, :kg), 100.00))

@@ -1,7 +1,7 @@
 import ../sample
 import ../words
-import ./costing { cost_everything, line_cost, whole_cost }
-import ./examples { count, dish, garlic, kitchen_of, line, measure, measures }
+import ./costing { cost_everything, whole_cost }
+import ./examples { count, dish, garlic, kitchen_of, line, measure, measures, written }
 import ./items { Pack, Sauce }
 import ./kitchen { Kitchen }
 import ./pricing { Price }
@@ -32,17 +32,9 @@ fn packs_of(id: Id, typed: Str) -> Line {
   Line { id: typed, item: id, quantity: Quantity { amount: amount(typed), unit: none } }
 }
 
-// A recipe's lines for one ingredient, with their costs.
-fn written(kitchen: Kitchen, recipe: Id, id: Id) -> List<Text> {
-  costs = cost_everything(kitchen)
-  kitchen.item(recipe).lines().filter(it => it.item == id).map(it => {
-    "{words.quantity(kitchen.item(id), it.quantity)} {words.cost(line_cost(kitchen, costs, it))}"
-  })
-}
-
 test "a line gets what was left after trimming, so no cost moves" {
   bistro = bistro_buying("thyme", repacked("thyme", :bag, "1", :lb, 36.00))
-  expect written(bistro, "veal-stock", "thyme") == ["0.325 oz $1.13"]
+  expect written(bistro, "veal-stock", only: "thyme") == ["0.325 oz Thyme $1.13"]
   expect words.cost(whole_cost(cost_everything(bistro), "veal-stock")) == "$36.59"
 
   before = cost_everything(sample.bistro())
@@ -51,36 +43,40 @@ test "a line gets what was left after trimming, so no cost moves" {
 
 test "it's the old trim that counts" {
   picked = Ingredient { ..repacked("thyme", :bag, "1", :lb, 36.00), trim: 0 }
-  expect written(bistro_buying("thyme", picked), "veal-stock", "thyme") == ["0.325 oz $0.73"]
+  expect written(bistro_buying("thyme", picked), "veal-stock", only: "thyme")
+    == ["0.325 oz Thyme $0.73"]
 }
 
 test "pieces lose nothing to trimming" {
   var bistro = sample.bistro()
   lines = bistro.item("coq-au-vin").lines() + [packs_of("eggs", "1/2")]
   bistro.put("coq-au-vin", dish("Coq au vin", 6, lines))
-  expect written(bistro, "coq-au-vin", "eggs") == ["½ case $26.10"]
+  expect written(bistro, "coq-au-vin", only: "eggs") == ["½ case Eggs $26.10"]
 
   bistro.put("eggs", :ingredient(repacked("eggs", :carton, "30", :piece, 8.70)))
-  expect written(bistro, "coq-au-vin", "eggs") == ["7.5 dozen $26.10"]
-  expect written(bistro, "aioli", "eggs") == ["3 pieces $0.87"]
+  expect written(bistro, "coq-au-vin", only: "eggs") == ["7.5 dozen Eggs $26.10"]
+  expect written(bistro, "aioli", only: "eggs") == ["3 pieces Eggs $0.87"]
 }
 
 test "a pack that holds just as much keeps the count" {
   bistro = bistro_buying("red-wine", repacked("red-wine", :jug, "0.75", :liter, 9.00))
-  expect written(bistro, "coq-au-vin", "red-wine") == ["1 jug $9.00"]
+  expect written(bistro, "coq-au-vin", only: "red-wine") == ["1 jug Red wine $9.00"]
 }
 
 test "750 g is as much as 750 ml only by a stated conversion" {
   var boxed = repacked("red-wine", :box, "750", :g, 9.00)
-  expect written(bistro_buying("red-wine", boxed), "coq-au-vin", "red-wine") == ["750 ml $?"]
+  expect written(bistro_buying("red-wine", boxed), "coq-au-vin", only: "red-wine")
+    == ["750 ml Red wine $?"]
 
   boxed.conversions.density = Density { volume: measure(1, :liter), weight: measure(1, :kg) }
-  expect written(bistro_buying("red-wine", boxed), "coq-au-vin", "red-wine") == ["1 box $9.00"]
+  expect written(bistro_buying("red-wine", boxed), "coq-au-vin", only: "red-wine")
+    == ["1 box Red wine $9.00"]
 }
 
 test "an ounce of picked leaves isn't as much as an ounce on the stalk, but a piece is a piece" {
   picked = Ingredient { ..repacked("thyme", :tub, "1", :oz, 4.00), trim: 0 }
-  expect written(bistro_buying("thyme", picked), "veal-stock", "thyme") == ["0.325 oz $1.30"]
+  expect written(bistro_buying("thyme", picked), "veal-stock", only: "thyme")
+    == ["0.325 oz Thyme $1.30"]
 
   var bistro = sample.bistro()
   bistro.put("flan", dish("Flan", 1, [packs_of("eggs", "1/2")]))
@@ -89,17 +85,18 @@ test "an ounce of picked leaves isn't as much as an ounce on the stalk, but a pi
     trim: 0,
   }))
 
-  expect written(bistro, "flan", "eggs") == ["½ box $26.10"]
+  expect written(bistro, "flan", only: "eggs") == ["½ box Eggs $26.10"]
 }
 
 test "a count follows a new size of the same kind of pack only if the counts are kept" {
   magnum = repacked("red-wine", :bottle, "1500", :ml, 16.00)
-  expect written(bistro_buying("red-wine", magnum), "coq-au-vin", "red-wine") == ["750 ml $8.00"]
+  expect written(bistro_buying("red-wine", magnum), "coq-au-vin", only: "red-wine")
+    == ["750 ml Red wine $8.00"]
 
   var bistro = sample.bistro()
   listed = asked_about(bistro, "red-wine", :ingredient(magnum))
   bistro.put_keeping_counts("red-wine", :ingredient(magnum), Set.of(listed))
-  expect written(bistro, "coq-au-vin", "red-wine") == ["1 bottle $16.00"]
+  expect written(bistro, "coq-au-vin", only: "red-wine") == ["1 bottle Red wine $16.00"]
 }
 
 test "a size is the same by the conversion that's saved with it, or else by the one before" {
@@ -141,8 +138,9 @@ test "every count of the old pack is rewritten, once, and no other ingredient's"
   bistro.put("punch", dish("Punch", 1, lines))
   bistro.put("red-wine", :ingredient(repacked("red-wine", :case, "9", :liter, 96.00)))
   bistro.put("red-wine", :ingredient(repacked("red-wine", :box, "3", :liter, 42.00)))
-  expect written(bistro, "punch", "red-wine") == ["107 1/7 ml $1.50", "1500 ml $21.00"]
-  expect written(bistro, "punch", "white-wine") == ["1 bottle $8.25"]
+  expect written(bistro, "punch", only: "red-wine")
+    == ["107 1/7 ml Red wine $1.50", "1500 ml Red wine $21.00"]
+  expect written(bistro, "punch", only: "white-wine") == ["1 bottle White wine $8.25"]
 }
 
 test "an amount that can't be kept exactly refuses the whole change" {
@@ -243,7 +241,8 @@ test "an answer keeps only the counts that it lists, and never one of something 
   head = if now.measures.has("head") { count(3, "head", "garlic") } else { lines[1] }
   kept = [lines[0], head, lines[2]].map(it => Use { recipe: "soup", line: it })
   kitchen.put_keeping_counts("garlic", :ingredient(now), Set.of(kept))
-  expect written(kitchen, "soup", "garlic") == ["6 cloves $0.38", "80 g $1.00", "0.8 kg $10.00"]
+  expect written(kitchen, "soup", only: "garlic")
+    == ["6 cloves garlic $0.38", "80 g garlic $1.00", "0.8 kg garlic $10.00"]
 }
 
 test "removing a measure moves no cost, and leaves what the old trim did" (

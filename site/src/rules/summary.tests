@@ -1,7 +1,5 @@
-import ./examples { bought, measure }
+import ./examples { bought, dollars, measure }
 import ./items { Ingredient }
-
-fn dollars(count: Int) -> Cost { Cost { known: Ratio.whole(count), is_complete: true } }
 
 test "a dish is priced by the portion, and its menu price is held to the target" {
   dish = Dish { portions: 4, target_margin: 75 }

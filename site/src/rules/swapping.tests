@@ -1,22 +1,12 @@
 import ../sample
-import ../words
 import ./amount { Amount }
-import ./costing { cost_everything, line_cost }
-import ./examples { count, dish, garlic, kitchen_of, line, measure, measures, sauce }
+import ./examples { count, dish, garlic, kitchen_of, line, measure, measures, sauce, written }
 import ./items { Ingredient, LineUnit, OwnMeasure, Sauce, Trim }
 import ./kitchen { Kitchen }
 import ./ratio { Ratio }
 import ./units { Unit }
 
 fn swap_of(from: Id, to: Id, recipes: [Id]) -> Swap { Swap { from, to, recipes: Set.of(recipes) } }
-
-fn written(kitchen: Kitchen, recipe: Id) -> List<Text> {
-  costs = cost_everything(kitchen)
-  kitchen.item(recipe).lines().map(it => {
-    item = kitchen.item(it.item)
-    "{words.quantity(item, it.quantity)} {item.title()} {words.cost(line_cost(kitchen, costs, it))}"
-  })
-}
 
 test "a count becomes what it held, even if the new item has the same pack and measures" {
   peeled = Ingredient { ..garlic(), name: "peeled", trim: 0, price: 20.00 }
@@ -69,7 +59,7 @@ test "an amount that can't be kept exactly refuses the whole swap, if its recipe
 type Small = Int where 1 <= it <= 99
 type Counting = standard | whole | trimmed | as_bought
 
-test "a swapped line has what the ticket's words give, in whole numbers" (
+test "a swapped line has what its count held after trimming, by a model in whole numbers" (
   top: Small,
   bottom: Small,
   size: Small,
