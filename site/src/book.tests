@@ -1,9 +1,9 @@
 import json
 import test_tabs { BrowserTab, css, open_tab }
-import ./other_tab { save_text, save_unheard, saved_by }
+import ./other_tab { save_text, save_unheard, saved_by, saved_text }
 import ./rules/examples { bought, dish, kitchen_of, line, measure }
 import ./rules/units { Unit }
-import ./steps { add_line, reprice, set_menu_price }
+import ./steps { add_line, portion_cost, reprice, set_menu_price }
 
 with test_tabs
 
@@ -356,4 +356,31 @@ test "a tab with unsaved changes that slept through another's save finds out bef
   for button in ["Kitchen", "Download a backup"] { tab.click(button) }
   expect tab.downloads().last()?.text() == json.encode(kitchen_of([toast_at(2)]))
   expect saved_by(tab) == kitchen_of([toast_at(9)])
+}
+
+test "a tab that's out of date can swap and undo it, and the saved kitchen doesn't change" {
+  set_time_limit(120s)
+  tab = open_tab("/pantry")
+  tab.set_storage_full(true)
+  reprice(tab, "Eggs", "53")
+  tab.set_storage_full(false)
+  other = open_tab("/pantry")
+  reprice(other, "Chicken legs", "190")
+  saved = saved_text(other)
+  expect is_out_of_date_in(tab)
+
+  for button in ["Red wine", "Use something else"] { tab.click(button) }
+  tab.type("Use", "White wine")
+  tab.press("enter")
+  tab.click("Swap")
+  expect tab.is_visible("The change reached 4 recipes.") and saved_text(tab) == saved
+  expect tab.texts(css(".ripple li")).has("Coq au vin On target $6.42 → $6.28 per portion")
+
+  tab.click("Undo")
+  expect tab.texts(css("tbody tr")).has("Red wine bottle of 750 ml $ – $12.00 per L 4")
+  expect tab.is_disabled("Undo") and saved_text(tab) == saved
+
+  other.visit("/recipes/coq-au-vin")
+  expect other.texts(css(".entry"))[1] == "1 bottle Red wine $9.00"
+  expect portion_cost(other) == "$8.09"
 }

@@ -395,3 +395,12 @@ test "one egg isn't an eggplant, and a kilo of potato isn't starch" {
   tab.press("enter")
   expect tab.value("Use") == "Eggs"
 }
+
+test "a pack's word may begin a name before a measure, and portions of bread are pieces" {
+  set_time_limit(120s)
+  tab = open_tab("/pantry")
+  give_measure(tab, "Baguette", "slice", "1/12", "piece")
+  tab.visit("/recipes/coq-au-vin")
+  for typed in ["2 bag slices", "4 portions baguette"] { add_line(tab, typed) }
+  expect tab.texts(css(".entry"))[6..] == ["2 slices Baguette $0.42", "4 pieces Baguette $10.00"]
+}

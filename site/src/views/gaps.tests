@@ -30,3 +30,16 @@ test "a missing piece weight and a dish that's weighed each get their own reason
     "Onion soup is a dish, so its line has to count portions.",
   ]
 }
+
+test "a piece is weighed from the card, and has no trim added" {
+  tab = open_tab("/recipes/frites")
+  add_line(tab, "2 pieces potatoes")
+  expect tab.texts(css(".entry"))[2..] == ["2 pieces Potatoes $?"]
+
+  tab.click("Weigh a piece")
+  expect tab.is_focused("Weight of one piece")
+  tab.type("Weight of one piece", "200")
+  tab.click("Save")
+  expect tab.texts(css(".entry"))[2..] == ["2 pieces Potatoes $0.55"]
+  expect tab.texts(css(".figure")).has("Cost per kg $4.13")
+}

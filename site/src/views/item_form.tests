@@ -1,6 +1,6 @@
 import test_tabs { BrowserTab, css, open_tab, role }
 import ../other_tab { saved_text }
-import ../steps { add_line, edit_ingredient, pack_of, portion_cost, reprice }
+import ../steps { add_line, edit_ingredient, fill_in, pack_of, portion_cost, reprice }
 import ./measuring { add_measure }
 
 with test_tabs
@@ -310,4 +310,32 @@ test "a mistake and its field are in view, wherever the form was when Save was p
   (box, objection) = (tab.bounding_box(field), tab.bounding_box(css("dialog .alert")))
   expect box.y >= tab.bounding_box(css("dialog")).y and objection.y >= box.y + box.height
   expect objection.y + objection.height <= tab.bounding_box(css("dialog footer")).y
+}
+
+test "each duplicate takes the next number, and can't take another item's name" {
+  tab = open_tab("/recipes/coq-au-vin")
+  tab.click("Duplicate")
+  expect tab.texts(css("h1")) == ["Coq au vin 2"]
+  tab.back()
+  tab.click("Duplicate")
+  expect tab.texts(css("h1")) == ["Coq au vin 3"]
+
+  tab.click("Edit")
+  tab.type("Name", "BUTTER")
+  tab.click("Save")
+  expect tab.is_visible("You already have something called BUTTER.") and tab.is_focused("Name")
+}
+
+test "a new sauce is incomplete, has nothing to buy, and can be deleted" {
+  tab = open_tab("/")
+  tab.click("New sauce")
+  fill_in(tab, [("Name", "Jus"), ("Batch size", "1"), ("Batch size: unit", "qt")])
+  tab.click("Save")
+  expect tab.is_visible("Incomplete") and tab.is_visible("No recipe uses it yet.")
+
+  tab.click("Raw purchases")
+  expect tab.is_visible("There's nothing to buy yet.") and tab.texts(css(".total b")) == ["$?"]
+
+  for button in ["Edit", "Delete"] { tab.click(button) }
+  expect tab.is_visible("Deleted Jus. Undo brings it back.")
 }

@@ -1,8 +1,8 @@
 import test_tabs { css, open_tab }
 import ../other_tab { change_ingredient_unheard }
 import ../rules/examples
-import ../steps { edit_ingredient, pack_of }
-import ./measuring { measure_garlic }
+import ../steps { add_line, edit_ingredient, fill_in, pack_of }
+import ./measuring { give_measure, measure_garlic }
 
 with test_tabs
 
@@ -116,4 +116,33 @@ test "a count is refused if another tab has resized, switched or removed its mea
     expect card.has_text(css(".toast"), "changed since you opened it")
     expect card.texts(css(".entry"))[2] == "4 tsp Garlic $0.16"
   }
+}
+
+test "a form says that its measure has been removed, and can then be saved in grams" {
+  set_time_limit(120s)
+  (pantry, card) = (open_tab("/pantry"), open_tab("/recipes/aioli"))
+  give_measure(pantry, "Garlic", "clove", "4", "g")
+  card.click("Change Garlic")
+  card.type("Unit", "clove")
+  expect card.is_visible("That comes to $0.22")
+
+  for button in ["Garlic", "Remove measure 1", "Save"] { pantry.click(button) }
+  expect card.is_visible("That measure has been removed in another tab.")
+
+  fill_in(card, [("Amount", "20"), ("Unit", "g")])
+  card.click("Save")
+  expect card.texts(css(".entry"))[2] == "20 g Garlic $0.27"
+}
+
+test "a form left open on 1 batch is refused once another tab has written out what that holds" {
+  set_time_limit(120s)
+  (slow, quick) = (open_tab("/recipes/coq-au-vin"), open_tab("/recipes/coq-au-vin"))
+  add_line(slow, "1 batch frites")
+  for tab in [slow, quick] { tab.click("Change Frites") }
+  fill_in(quick, [("Amount", "3"), ("Unit", "kg")])
+  quick.click("Save")
+
+  slow.click("Save")
+  expect slow.has_text(css(".toast"), "changed since you opened it")
+  expect quick.texts(css(".entry .quantity"))[6..] == ["3 kg"]
 }

@@ -301,3 +301,17 @@ test "a sauce's new ladle asks, and its card shows the recipes that were reached
     expect tab.is_visible("Rewrote ladles of Veal stock as what they held, in Bordelaise.")
   }
 }
+
+test "a question whose last line another tab removes says so, and rewrites nothing" {
+  set_time_limit(120s)
+  (tab, card) = (open_tab("/pantry"), open_tab("/recipes/veal-stock"))
+  change_ingredient(tab, "Thyme", [("Pack size", "2")])
+  expect listed(tab) == ["Veal stock (½ bunch, 0.325 oz)"]
+
+  for button in ["Change Thyme", "Remove line"] { card.click(button) }
+  expect listed(tab) == [] and tab.is_visible("No line counts it any more.")
+
+  tab.click("Keep the amounts")
+  expect tab.texts(css("tbody tr")).has("Thyme bunch of 2 oz $ 35% $27.69 per lb 0")
+  expect tab.count(css("dialog")) == 0 and tab.count(css(".toast")) == 0
+}

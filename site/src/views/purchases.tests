@@ -1,5 +1,5 @@
 import test_tabs { css, open_tab }
-import ../steps { add_line, reprice }
+import ../steps { add_line, portion_cost, reprice }
 
 with test_tabs
 
@@ -108,4 +108,17 @@ test "a long number isn't cut off above its order" {
   tab.type("Batches to make", "1200 15/16")
   tab.set_printing(each(false, true))
   expect not tab.overflows_horizontally("Batches to make")
+}
+
+test "portions of another dish are costed, and ordered down to what's bought" {
+  tab = open_tab("/recipes/coq-au-vin")
+  add_line(tab, "2 portions onion soup")
+  expect tab.texts(css(".entry"))[6..] == ["2 portions Onion soup house-made $7.46"]
+  expect portion_cost(tab) == "$7.66"
+
+  tab.click("Raw purchases")
+  tab.type("Portions to cook", "60")
+  rows = tab.texts(css("tbody tr"))
+  expect rows.has("Veal bones 25.8 lb 1 case $58.01") and rows.has("Gruyère 1.88 lb 1 pack $30.65")
+  expect tab.texts(css(".total b")) == ["$459.71"]
 }
