@@ -1,6 +1,7 @@
 // What's been typed into the form for an ingredient or a recipe, and how it becomes one.
 import unicode
 import ./jotting
+import ./names { find_name }
 import ./rules/amount { Amount }
 import ./rules/items {
   Dish, Id, Ingredient, Item, OwnMeasure, OwnMeasures, Pack, Portions, Recipe, Sauce, Trim,
@@ -62,15 +63,6 @@ pub fn duplicate(kitchen: Kitchen, recipe: Recipe) -> Item {
   var number = 2
   while find_name(kitchen, "{recipe.name} {number}") is not none { number += 1 }
   :recipe(Recipe { ..recipe, name: "{recipe.name} {number}" })
-}
-
-pub fn find_name(kitchen: Kitchen, name: Str) -> Id? {
-  wanted = unicode.name_key(name)
-  for id, item in kitchen.items {
-    if unicode.name_key(item.title()) == wanted { return id }
-  }
-
-  none
 }
 
 fn MeasureDraft.from(measure: Measure) -> MeasureDraft {

@@ -270,12 +270,3 @@ test "a whole name is offered first, then one with s or es added, and then the r
   counted = Jotting.parse("2 slices {typed}", kitchen).matches(kitchen).map(id => ranks[id])
   expect counted == counted.sorted()
 }
-
-test "accents decide between plurals, and no other plural is known" {
-  (typed, names, first): (Str, List<Str>, Str) = each(
-    ("pâté", ["Pâte", "Pâtes", "Pâtés"], "Pâtés"),
-    ("pate", ["Pâté", "Pâtés"], "Pâté"),
-    ("berry", ["Berries", "Berry jam"], "Berry jam"),
-  )
-  expect items_called(typed, kitchen_of(names.map(name => stocked(name, :kg)))).first() == first
-}

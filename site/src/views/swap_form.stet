@@ -2,8 +2,7 @@
 import widgets/combobox
 import widgets/dialog
 import ../book
-import ../drafts
-import ../jotting
+import ../names
 import ../rules/items { Id, Item }
 import ../rules/swapping { Swap }
 import ../words
@@ -14,7 +13,7 @@ pub view SwapForm(id: Id, was: Item, on.swap, on.close) {
   var typed = ""
   var picked: Id? = none
   var unticked = Set<Id>()
-  live offered = jotting.items_called(@typed.trim(), book.kitchen)
+  live offered = names.items_called(@typed.trim(), book.kitchen)
     .filter(other => other != id and book.kitchen.item(other).dish() is none)
   live listed = book.kitchen.items.keys().filter(recipe => book.kitchen.item(recipe).calls_for(id))
   live ticked = @listed.filter(recipe => not @unticked.has(recipe))
@@ -26,7 +25,7 @@ pub view SwapForm(id: Id, was: Item, on.swap, on.close) {
 
   // A name that's typed whole is as good as a pick.
   fn search(text: Text) {
-    @picked = drafts.find_name(book.kitchen, text)
+    @picked = names.find_name(book.kitchen, text)
     @typed = text
   }
 
