@@ -1,7 +1,7 @@
 // What's been typed into the form for an ingredient or a recipe, and how it becomes one.
 import unicode
-import ./jotting
 import ./names { find_name }
+import ./readings
 import ./rules/amount { Amount }
 import ./rules/items {
   Dish, Id, Ingredient, Item, OwnMeasure, OwnMeasures, Pack, Portions, Recipe, Sauce, Trim,
@@ -199,11 +199,11 @@ fn objection_to(word: Str, item: Item, taken: Map<Text, Text>) -> Text? {
     return "“{word}” already means another measure, the {other}."
   }
 
-  match try jotting.read_counted(wanted) {
+  match try readings.read_counted(wanted) {
     :unit(_) => "“{word}” is already a unit, so it can't be a measure."
     :batch => "“{word}” already means a batch, so it can't be a measure."
     :pack(named) if item is :ingredient(bought) and bought.pack == named =>
       "“{word}” can't be both a measure and the pack that it comes in."
-    :pack(_) => none
+    :pack(_) | :measure(_) => none
   }
 }

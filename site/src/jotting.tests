@@ -1,5 +1,7 @@
+import ./rules/amount { Amount }
 import ./rules/examples { bought, dish, kitchen_of, measure, measures }
 import ./rules/items { Ingredient, OwnMeasure }
+import ./rules/units { Unit }
 import ./sample
 import ./words
 
@@ -9,7 +11,7 @@ fn added(typed: Str) -> Text? { added_in(sample.bistro(), typed) }
 fn added_in(kitchen: Kitchen, typed: Str) -> Text? {
   jotting = Jotting.parse(typed, kitchen)
   item = kitchen.item(try jotting.matches(kitchen).first())
-  "{words.quantity(item, try jotting.quantity_of(item))} {item.title()}"
+  "{words.quantity(item, try jotting.quantity_for(item))} {item.title()}"
 }
 
 test "a line is read in the ways that cooks write it" {
@@ -73,7 +75,7 @@ test "a name that's typed whole means that item, and only what's before it is th
     for (typed, quantity) in amounts {
       jotting = Jotting.parse("{typed}{name}", kitchen)
       expect jotting.matches(kitchen).first() == name
-      expect jotting.quantity_of(kitchen.item(name)) == quantity
+      expect jotting.quantity_for(kitchen.item(name)) == quantity
     }
   }
 }
@@ -186,17 +188,17 @@ test "an unknown word beside the whole name of an ingredient or a sauce could be
     ("2 3 thyme", ""),
   ]
   for (typed, expected) in cases {
-    offers = Jotting.parse(typed, bistro).new_measures(bistro)
-    expect offers.map(((id, reading)) => "{id} {reading.singular()}").join(", ") == expected
+    offers = Jotting.parse(typed, bistro).new_measures
+    expect offers.map(offer => "{offer.item} {offer.name}").join(", ") == expected
   }
 
   wines = kitchen_of([stocked("wine", :kg, own: ["glug"]), stocked("red wine", :kg)])
-  expect Jotting.parse(each("2 red wine", "2 glugs wine"), wines).new_measures(wines).is_empty()
+  expect Jotting.parse(each("2 red wine", "2 glugs wine"), wines).new_measures.is_empty()
 }
 
 // Every way to write each unit, as a cook might.
 fn unit_words() -> List<(Text, Unit)> {
-  var spellings = long_names.map(((name, unit)) => (Text(name), unit))
+  var spellings = readings.long_names.map(((name, unit)) => (Text(name), unit))
   for unit in Unit.all {
     spellings.extend([(Text(unit.name), unit), (Text(unit.label), unit)])
   }
@@ -215,10 +217,10 @@ test "whatever is picked, an amount with a unit after it stays in that unit" {
     kitchen = kitchen_of(names.map(name => stocked(name, :piece, own: ["clove"])))
     for rest in ["cloves", "of cloves", "ham cloves", "cloves ham", "clove wild"] {
       jotting = Jotting.parse("{lead}{word} {rest}", kitchen)
-      expect jotting.new_measures(kitchen).is_empty() and not jotting.names_an_item(kitchen)
+      expect jotting.new_measures.is_empty() and not jotting.names_an_item
       expect jotting.matches(kitchen).is_empty()
       for _, item in kitchen.items {
-        expect jotting.quantity_of(item) == Quantity { amount, unit: :standard(unit) }
+        expect jotting.quantity_for(item) == Quantity { amount, unit: :standard(unit) }
       }
     }
   }
@@ -231,7 +233,7 @@ test "a unit's word that begins a whole name leaves its measures to be counted" 
       expect added_in(kitchen, typed) == "2 slices {word} ham"
     }
 
-    expect Jotting.parse("2 {word} ham cubes", kitchen).new_measures(kitchen).size == 1
+    expect Jotting.parse("2 {word} ham cubes", kitchen).new_measures.size == 1
   }
 }
 

@@ -3,7 +3,8 @@ import unicode
 import widgets/combobox
 import ../book
 import ../drafts
-import ../jotting { Jotting, Reading }
+import ../jotting { Jotting, NewMeasure }
+import ../readings { Reading }
 import ../rules/costing
 import ../rules/items { Id, Line, Quantity }
 import ../words
@@ -12,17 +13,25 @@ import ./line_form { LineDraft, LineForm }
 
 const max_offered = 50
 
-type Choice = existing(Id) | new_ingredient | new_sauce | new_measure(Id, Reading)
+type Choice = existing(Id) | new_ingredient | new_sauce | new_measure(NewMeasure)
+
+// Returns none for an item that isn't in the kitchen yet.
+fn Choice.item(self) -> Id? {
+  match self {
+    :existing(id) => id
+    :new_measure(offer) => offer.item
+    :new_ingredient | :new_sauce => none
+  }
+}
 
 fn choices_for(jotted: Jotting, barred: Set<Id>) -> List<Choice> {
   var choices = jotted.matches(book.kitchen, barred: barred).map(id => Choice.existing(id))
   choices.truncate(max_offered)
-  if not jotted.name.is_empty() and not jotted.names_an_item(book.kitchen) {
+  if not jotted.plain.name.is_empty() and not jotted.names_an_item {
     choices.extend([:new_ingredient, :new_sauce])
   }
 
-  choices
-    + jotted.new_measures(book.kitchen).map(((id, reading)) => Choice.new_measure(id, reading))
+  choices + jotted.new_measures.map(offer => Choice.new_measure(offer))
 }
 
 // What would put the recipe inside itself.
@@ -40,18 +49,17 @@ pub view AddLine(recipe: Id) {
   live jotted = Jotting.parse(@typed, book.kitchen)
   live barred = barred_from(recipe)
   live choices = choices_for(@jotted, @barred)
-  live looping =
-    @choices.filter(choice => choice is :existing(id) | :new_measure(id, _) and @barred.has(id))
+  live looping = @choices.filter(choice => choice.item() is some(id) and @barred.has(id))
 
   fn pick(choice: Choice) {
     @measuring = none
     match choice {
-      :existing(id) => add(id, @jotted.quantity_of(book.kitchen.item(id)))
-      :new_ingredient => @editing = Editing.start(drafts.new_ingredient(@jotted.name))
-      :new_sauce => @editing = Editing.start(drafts.new_sauce(@jotted.name))
-      :new_measure(id, reading) => {
-        @measuring = reading
-        @editing = Editing.with_measure(id, reading.singular())
+      :existing(id) => add(id, @jotted.quantity_for(book.kitchen.item(id)))
+      :new_ingredient => @editing = Editing.start(drafts.new_ingredient(@jotted.plain.name))
+      :new_sauce => @editing = Editing.start(drafts.new_sauce(@jotted.plain.name))
+      :new_measure(offer) => {
+        @measuring = offer.reading
+        @editing = Editing.with_measure(offer.item, offer.name)
       }
     }
   }
@@ -66,7 +74,7 @@ pub view AddLine(recipe: Id) {
     // The offered name may hold part of the amount, as in "slices sourdough" or "4 oz lardons".
     offered = try @editing
     if unicode.name_key(saved.title()) != unicode.name_key(offered.item.title()) { return none }
-    @jotted.quantity_of(saved)
+    @jotted.quantity_for(saved)
   }
 
   fn add(item: Id, typed_quantity: Quantity?) {
@@ -86,7 +94,7 @@ pub view AddLine(recipe: Id) {
       text={@typed}
       options={@choices}
       disabled={@looping}
-      mode={if @jotted.name.is_empty() { :suggest } else { :auto_highlight }}
+      mode={if @jotted.plain.name.is_empty() { :suggest } else { :auto_highlight }}
       on.input={@typed = value}
       on.pick={pick(value)}
     >
@@ -98,12 +106,11 @@ pub view AddLine(recipe: Id) {
             jotted={@jotted}
             would_loop={@looping.has(choice)}
           />
-          :new_ingredient => "New ingredient “{@jotted.name}”…"
-          :new_sauce => "New sauce “{@jotted.name}”…"
-          :new_measure(id, reading) => <MeasureOffer
-            id={id}
+          :new_ingredient => "New ingredient “{@jotted.plain.name}”…"
+          :new_sauce => "New sauce “{@jotted.plain.name}”…"
+          :new_measure(offer) => <MeasureOffer
+            offer={offer}
             recipe={recipe}
-            reading={reading}
             would_loop={@looping.has(choice)}
           />
         }
@@ -129,7 +136,7 @@ view Offer(id: Id, recipe: Id, jotted: Jotting, would_loop: Bool) {
   <small>
     if would_loop {
       {why_barred(id, recipe)}
-    } else if jotted.quantity_of(item) is some(quantity) {
+    } else if jotted.quantity_for(item) is some(quantity) {
       cost = costing.line_cost(book.kitchen, book.costs, Line { id, item: id, quantity })
       "{words.quantity(item, quantity)} · {words.cost(cost)}"
     } else {
@@ -138,11 +145,11 @@ view Offer(id: Id, recipe: Id, jotted: Jotting, would_loop: Bool) {
   </small>
 }
 
-view MeasureOffer(id: Id, recipe: Id, reading: Reading, would_loop: Bool) {
-  item = book.kitchen.items.get(id) else return
+view MeasureOffer(offer: NewMeasure, recipe: Id, would_loop: Bool) {
+  item = book.kitchen.items.get(offer.item) else return
 
-  <span>"New measure “{reading.singular()}” of {item.title()}… "</span>
-  if would_loop { <small>{why_barred(id, recipe)}</small> }
+  <span>"New measure “{offer.name}” of {item.title()}… "</span>
+  if would_loop { <small>{why_barred(offer.item, recipe)}</small> }
 }
 
 fn why_barred(id: Id, recipe: Id) -> Text {
