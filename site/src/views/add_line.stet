@@ -6,9 +6,9 @@ import ../drafts
 import ../jotting { Jotting, NewMeasure }
 import ../readings { Reading }
 import ../rules/costing
-import ../rules/items { Id, Line, Quantity }
+import ../rules/items { Id, Item, Line, Quantity }
 import ../words
-import ./item_form { Editing, ItemForm }
+import ./item_form { Editing, ItemDialog }
 import ./line_form { LineDraft, LineForm }
 
 const max_offered = 50
@@ -41,10 +41,23 @@ fn barred_from(recipe: Id) -> Set<Id> {
   barred
 }
 
+// What the cook has to make in a form before the line can be added. For a new measure, it has the
+// reading that counts it.
+data Detour { editing: Editing, counting: Reading? = none }
+
+// Returns none if the form has changed what the typed amount stood for.
+fn Detour.quantity_for(self, saved: Item, jotted: Jotting) -> Quantity? {
+  // If the word didn't become a measure, "2 slices onions" mustn't become 2 pieces.
+  if @counting is some(reading) { return reading.quantity_of(saved) }
+
+  // The offered name may hold part of the amount, as in "slices sourdough" or "4 oz lardons".
+  if unicode.name_key(saved.title()) != unicode.name_key(@editing.item.title()) { return none }
+  jotted.quantity_for(saved)
+}
+
 pub view AddLine(recipe: Id) {
   var typed = ""
-  var editing: Editing? = none
-  var measuring: Reading? = none
+  var detour: Detour? = none
   var asking: LineDraft? = none
   live jotted = Jotting.parse(@typed, book.kitchen)
   live barred = barred_from(recipe)
@@ -52,29 +65,21 @@ pub view AddLine(recipe: Id) {
   live looping = @choices.filter(choice => choice.item() is some(id) and @barred.has(id))
 
   fn pick(choice: Choice) {
-    @measuring = none
+    name = copy @jotted.plain.name
     match choice {
       :existing(id) => add(id, @jotted.quantity_for(book.kitchen.item(id)))
-      :new_ingredient => @editing = Editing.start(drafts.new_ingredient(@jotted.plain.name))
-      :new_sauce => @editing = Editing.start(drafts.new_sauce(@jotted.plain.name))
+      :new_ingredient => @detour = Detour { editing: Editing.start(drafts.new_ingredient(name)) }
+      :new_sauce => @detour = Detour { editing: Editing.start(drafts.new_sauce(name)) }
       :new_measure(offer) => {
-        @measuring = offer.reading
-        @editing = Editing.with_measure(offer.item, offer.name)
+        editing = Editing.with_measure(offer.item, offer.name)
+        @detour = Detour { editing, counting: offer.reading }
       }
     }
   }
 
-  // Returns none if the form has changed what the typed amount stood for.
-  fn quantity_after_form(item: Id) -> Quantity? {
-    saved = book.kitchen.item(item)
-
-    // If the word didn't become a measure, "2 slices onions" mustn't become 2 pieces.
-    if @measuring is some(reading) { return reading.quantity_of(saved) }
-
-    // The offered name may hold part of the amount, as in "slices sourdough" or "4 oz lardons".
-    offered = try @editing
-    if unicode.name_key(saved.title()) != unicode.name_key(offered.item.title()) { return none }
-    @jotted.quantity_for(saved)
+  fn add_after(finished: Detour) {
+    id = finished.editing.id
+    add(id, finished.quantity_for(book.kitchen.item(id), @jotted))
   }
 
   fn add(item: Id, typed_quantity: Quantity?) {
@@ -117,7 +122,14 @@ pub view AddLine(recipe: Id) {
       }
     </combobox.Combobox>
   </label>
-  <ItemForm editing={edit @editing} on.save={add(value, quantity_after_form(value))}/>
+  if @detour is some(detour) {
+    <ItemDialog
+      key={detour.editing.id}
+      editing={detour.editing}
+      on.save={add_after(detour)}
+      on.close={@detour = none}
+    />
+  }
   if @asking is some(asking) {
     <LineForm
       key={asking.id}

@@ -42,7 +42,7 @@ fn Editing.first_draft(self) -> ItemDraft {
 // It's open while `editing` has a value.
 pub view ItemForm(edit editing: Editing?, on.save: Id, on.delete: Id) {
   if @editing is some(editing) {
-    <Form
+    <ItemDialog
       key={editing.id}
       editing={editing}
       on.save={on.save(editing.id)}
@@ -52,7 +52,8 @@ pub view ItemForm(edit editing: Editing?, on.save: Id, on.delete: Id) {
   }
 }
 
-view Form(editing: Editing, on.save, on.delete, on.close) {
+// The same form, for a caller that keeps more than an Editing while it's open.
+pub view ItemDialog(editing: Editing, on.save, on.delete, on.close) {
   var draft = editing.first_draft()
   var mistake: Mistake? = none
   var resized: Item? = none
