@@ -1,10 +1,10 @@
 // The cook's book: the kitchen that's saved in this browser, and every way to change it. No cost is
 // ever saved, so none can go stale.
-import locale
 import storage
 import extra/undo
-import widgets/toasts
+import ./conflicts { Conflict }
 import ./damaged
+import ./notices
 import ./rules/costing { Costs }
 import ./rules/items { Dish, Id, Item, Line }
 import ./rules/kitchen { Kitchen, Refusal }
@@ -12,7 +12,6 @@ import ./rules/pricing { Price }
 import ./rules/repacking { Inexact, Use }
 import ./rules/swapping { Swap, WouldLoop }
 import ./sample
-import ./words
 
 live store =
   storage.slot("kitchen", sample.bistro(), area: :unsent, on.outside_change: forget_history())
@@ -117,34 +116,13 @@ fn change_kitchen<E>(change: pure fn(edit Kitchen) fails E) -> Kitchen fails E {
   })
 }
 
-data ChangedElsewhere {}
-data NoLongerUsed { recipe_name: Text, item_name: Text }
-
 // Returns the kitchen as it was. If the change is refused, this tells the cook why and returns
 // none.
 fn commit(
-  change: pure fn(
-    edit Kitchen,
-  ) fails Refusal | Inexact | WouldLoop | ChangedElsewhere | NoLongerUsed,
+  change: pure fn(edit Kitchen) fails Refusal | Inexact | WouldLoop | Conflict,
   gesture: Text? = none,
 ) -> ignorable Kitchen? {
-  before = change_kitchen(change) catch failure {
-    reason: Text = match failure {
-      Refusal(:looped(_)) => "It would put a recipe inside itself."
-      Refusal(:missing(_)) => "It would leave a recipe without something that it uses."
-      Refusal(:missing_measure) => "A line would count a measure that isn't there."
-      Refusal(:repeated_line) => "Two of its lines couldn't be told apart."
-      Inexact(use) => "{use.recipe_name} uses it by the {use.counted}, and what that comes to has too many digits to keep exactly. Change that line first."
-      WouldLoop(it) => "Using {it.sauce_name} would put {it.recipe_name} inside itself."
-      ChangedElsewhere(_) => "This has changed since you opened it, perhaps in another tab."
-      NoLongerUsed(it) =>
-        "{it.recipe_name} no longer has {it.item_name}. It may have been changed in another tab."
-    }
-
-    toasts.show("That wasn't saved. {reason}", kind: :error)
-    return none
-  }
-
+  before = try notices.unless_refused(() => change_kitchen(change))
   if before == @kitchen { return before }
   if gesture is none or gesture != @last_gesture { @history.record(before) }
   @last_gesture = gesture
@@ -155,7 +133,7 @@ fn commit(
 // The change is made to the newest copy of the item, so it keeps what another tab has done.
 fn change_item(id: Id, change: pure fn(edit Item), gesture: Text? = none) -> ignorable Bool {
   commit(newest => {
-    var item = copy (newest.items.get(id) else fail ChangedElsewhere {})
+    var item = copy (newest.items.get(id) else fail Conflict.changed)
     change(edit item)
     newest.put(id, item)
   }, gesture: gesture) is not none
@@ -167,40 +145,12 @@ pub fn change_dish(id: Id, change: pure fn(edit Dish), gesture: Text? = none) {
   }, gesture: gesture)
 }
 
-// Another tab has changed the pack or the measure that the line counts.
-fn is_outdated(line: Line, seen: Kitchen, newest: Kitchen) -> Bool {
-  seen.items.get(line.item) is some(was)
-    and newest.items.get(line.item) is some(now)
-    and repacking.fate_of(was, now, line.quantity.unit) != :stays
-}
-
-// "1 bottle" mustn't be saved as a case or a bigger bottle that the cook hasn't seen.
-fn check_counts(lines: [Line], seen: Kitchen, newest: Kitchen) {
-  if lines.any(line => is_outdated(line, seen, newest)) { fail ChangedElsewhere {} }
-}
-
-fn find_line(within: Kitchen, id: Id, line_id: Str) -> Line? {
-  (try within.items.get(id)).lines().first_where(line => line.id == line_id)
-}
-
-// A line that was only rewritten for a new pack or measure still has as much as the cook saw.
-fn is_line_as_seen(id: Id, line_id: Str, seen: Kitchen, newest: Kitchen) -> Bool {
-  (was, now) = (find_line(seen, id, line_id), find_line(newest, id, line_id))
-  if now == was { return true }
-
-  was is some(counted)
-    and now is some(rewritten)
-    and rewritten.item == counted.item
-    and repacking.spelled_out(counted.quantity, seen.item(counted.item)) == rewritten.quantity
-}
-
 // Adds a line to a recipe, or replaces the one that has its id. `seen` is the kitchen as it was
 // when the cook began the line.
 pub fn put_line(id: Id, line: Line, seen: Kitchen) -> Bool {
   commit(newest => {
-    if not is_line_as_seen(id, line.id, seen, newest) { fail ChangedElsewhere {} }
-    check_counts([line], seen, newest)
-    var item = copy (newest.items.get(id) else fail ChangedElsewhere {})
+    conflicts.check_line(id, line, seen, newest)
+    var item = copy (newest.items.get(id) else fail Conflict.changed)
     :recipe(recipe) = edit item else return
     match recipe.lines.find_where(other => other.id == line.id) {
       some(at) => recipe.lines[at] = copy line
@@ -244,8 +194,7 @@ pub fn save(id: Id, was: Item?, item: Item, kept: Set<Use>? = none) -> Outcome {
   }
 
   before = commit(newest => {
-    if newest.items.get(id) != was { fail ChangedElsewhere {} }
-    check_counts(item.lines(), seen, newest)
+    conflicts.check_item(id, was, item, seen, newest)
     newest.put_keeping_counts(id, item, kept else Set())
   }) else return :refused
 
@@ -254,28 +203,10 @@ pub fn save(id: Id, was: Item?, item: Item, kept: Set<Use>? = none) -> Outcome {
       note_repricing(:saved(id), costs_before)
     }
 
-    name_rewritten(before, id)
+    notices.name_rewritten(before, @kitchen, id)
   }
 
   :saved
-}
-
-fn name_rewritten(before: Kitchen, saved: Id) {
-  var names = List<Text>(), units = List<Text>()
-  for id, item in before.items {
-    lines = @kitchen.item(id).lines()
-    if id == saved or lines == item.lines() { continue }
-    names.push(item.title())
-    for at, line in item.lines() {
-      if line == lines[at] { continue }
-      unit = words.unit_of(before.item(saved), line.quantity.unit, true)
-      if not units.has(unit) { units.push(unit) }
-    }
-  }
-
-  if names.is_empty() { return }
-  counted = "{locale.list(units)} of {@kitchen.item(saved).title()}"
-  toasts.show("Rewrote {counted} as what they held, in {locale.list(names)}.", duration: 15s)
 }
 
 // `was` is the old item, as its form found it.
@@ -283,13 +214,7 @@ pub fn swap(wanted: Swap, was: Item) -> Bool {
   seen = copy @kitchen
   costs_before = newest_costs()
   _ = commit(newest => {
-    is_offered = newest.items.get(wanted.to) is some(item) and item.dish() is none
-    if newest.items.get(wanted.from) != was or not is_offered { fail ChangedElsewhere {} }
-    for id in wanted.recipes {
-      if newest.items.get(id) is some(recipe) and recipe.calls_for(wanted.from) { continue }
-      fail NoLongerUsed { recipe_name: seen.item(id).title(), item_name: was.title() }
-    }
-
+    conflicts.check_swap(wanted, was, seen, newest)
     newest.swap(wanted)
   }) else return false
 
