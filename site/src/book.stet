@@ -1,9 +1,7 @@
 // The cook's book: the kitchen that's saved in this browser, and every way to change it. No cost is
 // ever saved, so none can go stale.
-import storage
-import extra/undo
 import ./conflicts { Conflict }
-import ./damaged
+import ./history
 import ./notices
 import ./rules/costing { Costs }
 import ./rules/items { Dish, Id, Item, Line }
@@ -11,30 +9,11 @@ import ./rules/kitchen { Kitchen, Refusal }
 import ./rules/pricing { Price }
 import ./rules/repacking { Inexact, Use }
 import ./rules/swapping { Swap, WouldLoop }
-import ./sample
+import ./saving
 
-live store =
-  storage.slot("kitchen", sample.bistro(), area: :unsent, on.outside_change: forget_history())
-
-// While the store holds changes that it couldn't save, it doesn't report another tab's.
-live other_tabs = storage.watch("kitchen", on.outside_change: catch_up())
-var last_read_text: Text? = none
-
-// If another tab saves while this one has unsaved changes, this one goes on alone with its own
-// kitchen, and saves nothing more until it's reloaded.
-var outdated_kitchen: Kitchen? = none
-
-pub live kitchen = @outdated_kitchen else @store.value
+pub live store = saving.store(on.outside_change: forget_history())
+pub live kitchen = @store.kitchen
 pub live costs = costing.cost_everything(@kitchen)
-pub live is_first_visit = @store.found is none and not @store.is_unreadable
-pub live is_unreadable = @store.is_unreadable
-pub live is_unsaved = @store.has_failed
-pub live is_out_of_date = @outdated_kitchen is not none
-
-var history = undo.History<Kitchen>.new(max_steps: 100)
-
-// Changes in a row that name the same gesture, such as the drag of a slider, are one step to undo.
-var last_gesture: Text? = none
 
 pub type Cause = saved(Id) | swapped(Swap)
 pub data Repricing { cause: Cause, costs_before: Costs }
@@ -43,77 +22,35 @@ pub data Repricing { cause: Cause, costs_before: Costs }
 // measure of a sauce.
 pub var repricing: Repricing? = none
 
-pub live can_undo = @history.can_undo()
-pub live can_redo = @history.can_redo()
-
 // Undoing past another tab's change would erase it.
 fn forget_history() {
-  @history.clear()
-  @last_gesture = none
+  history.forget()
   @repricing = none
 }
 
-// A tab that was asleep may have missed a change, so this also comes before each save.
-fn catch_up() {
-  saved_text = Storage.get(:unsent, "kitchen")
-  if (@is_unsaved or @is_out_of_date) and saved_text != @last_read_text {
-    @outdated_kitchen = @kitchen
-    forget_history()
-  }
-
-  @last_read_text = saved_text
-  @store.read_again()
-}
-
 pub fn newest_kitchen() -> Kitchen {
-  catch_up()
+  @store.catch_up()
   @kitchen
 }
 
 fn newest_costs() -> Costs {
-  catch_up()
+  @store.catch_up()
   @costs
 }
 
 pub fn step_back() {
   var restored = newest_kitchen()
-  if @history.undo(edit restored) { restore(restored) }
+  if history.step_back(edit restored) { restore(restored) }
 }
 
 pub fn step_forward() {
   var restored = newest_kitchen()
-  if @history.redo(edit restored) { restore(restored) }
+  if history.step_forward(edit restored) { restore(restored) }
 }
 
 fn restore(restored: Kitchen) {
-  if @is_out_of_date {
-    @outdated_kitchen = restored
-  } else {
-    damaged.prepare_for_save()
-    @store.set(restored)
-  }
-
-  @last_gesture = none
+  @store.change(newest => newest = copy restored)
   @repricing = none
-}
-
-// Returns the kitchen as it was.
-fn change_kitchen<E>(change: pure fn(edit Kitchen) fails E) -> Kitchen fails E {
-  catch_up()
-  if @is_out_of_date {
-    var changed = copy @kitchen
-    change(edit changed)
-    was = copy @kitchen
-    @outdated_kitchen = changed
-    return was
-  }
-
-  damaged.prepare_for_save()
-  @store.change(newest => {
-    was = copy newest
-    change(edit newest)
-    was
-  })
 }
 
 // Returns the kitchen as it was. If the change is refused, this tells the cook why and returns
@@ -122,10 +59,14 @@ fn commit(
   change: pure fn(edit Kitchen) fails Refusal | Inexact | WouldLoop | Conflict,
   gesture: Text? = none,
 ) -> ignorable Kitchen? {
-  before = try notices.unless_refused(() => change_kitchen(change))
+  before = try notices.unless_refused(() => @store.change(newest => {
+    was = copy newest
+    change(edit newest)
+    was
+  }))
+
   if before == @kitchen { return before }
-  if gesture is none or gesture != @last_gesture { @history.record(before) }
-  @last_gesture = gesture
+  history.record(before, gesture)
   @repricing = none
   before
 }

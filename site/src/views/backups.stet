@@ -19,7 +19,7 @@ pub view KitchenMenu() {
   <menus.Menu class="ghost icon" aria-label="Kitchen">
     view label() { <Icon name={icons.ellipsis}/> }
     <menus.MenuItem on.click={download()}>"Download a backup"</menus.MenuItem>
-    if book.is_unreadable or damaged.has_copy {
+    if book.store.is_unreadable or damaged.has_copy {
       <menus.MenuItem on.click={download_damaged()}>"Download the damaged kitchen"</menus.MenuItem>
     }
     <menus.MenuItem on.click={@is_restoring = true}>"Restore a backup"</menus.MenuItem>

@@ -5,6 +5,7 @@ import widgets/dialog
 import widgets/shortcuts { Command }
 import widgets/toasts
 import ../book
+import ../history
 import ./backups { KitchenMenu, download_damaged }
 
 type Shortcut = undo | redo
@@ -39,7 +40,7 @@ pub view Layout(children: view()) {
         <button
           class="ghost icon"
           aria-label="Undo"
-          disabled={not book.can_undo}
+          disabled={not history.can_undo}
           on.click={book.step_back()}
         >
           <Icon name={icons.undo_2}/>
@@ -47,7 +48,7 @@ pub view Layout(children: view()) {
         <button
           class="ghost icon"
           aria-label="Redo"
-          disabled={not book.can_redo}
+          disabled={not history.can_redo}
           on.click={book.step_forward()}
         >
           <Icon name={icons.redo_2}/>
@@ -56,7 +57,7 @@ pub view Layout(children: view()) {
       </div>
     </header>
     <main class="flow">
-      if book.is_unreadable {
+      if book.store.is_unreadable {
         <p class="alert danger" role="alert">
           <span>
             "The kitchen saved in this browser couldn't be read, so this is the sample. Restore a backup if you have one. "
@@ -64,11 +65,11 @@ pub view Layout(children: view()) {
           </span>
         </p>
       }
-      if book.is_out_of_date {
+      if book.store.is_out_of_date {
         <p class="alert danger screen-only" role="alert">
           "This tab is out of date. Another tab has saved the kitchen, while this one had changes that couldn't be saved. Those, and any more that you make here, will be lost. Download a backup to keep them, and then reload the page."
         </p>
-      } else if book.is_unsaved {
+      } else if book.store.is_unsaved {
         <p class="alert danger screen-only">
           "Your latest changes couldn't be saved in this browser, and will be lost when you close or reload the page. Download a backup to keep them."
         </p>

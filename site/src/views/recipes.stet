@@ -36,7 +36,7 @@ pub view Recipes() at "/" in Layout {
     <hgroup>
       <h1>"What does each plate cost?"</h1>
       <p>"Open a dish to follow it through its sauces and trimmings, down to what you buy."</p>
-      if book.is_first_visit {
+      if book.store.is_first_visit {
         <p>
           "This is a sample bistro to play in. "
           <button class="link" on.click={backups.start_empty()}>"Start your own kitchen"</button>
