@@ -15,27 +15,25 @@ pub live store = saving.store(on.outside_change: forget_history())
 pub live kitchen = @store.kitchen
 pub live costs = costing.cost_everything(@kitchen)
 
+// A change that's shown with the recipes that it reached, before and after.
 pub type Cause = saved(Id) | swapped(Swap)
-pub data Repricing { cause: Cause, costs_before: Costs }
+pub data Ripple { cause: Cause, costs_before: Costs }
 
 // This is none unless the latest change was a swap, or was to what an ingredient costs or to a
 // measure of a sauce.
-pub var repricing: Repricing? = none
+pub var ripple: Ripple? = none
+
+pub fn dismiss_ripple() { @ripple = none }
 
 // Undoing past another tab's change would erase it.
 fn forget_history() {
   history.forget()
-  @repricing = none
+  @ripple = none
 }
 
 pub fn newest_kitchen() -> Kitchen {
   @store.catch_up()
   @kitchen
-}
-
-fn newest_costs() -> Costs {
-  @store.catch_up()
-  @costs
 }
 
 pub fn step_back() {
@@ -50,34 +48,52 @@ pub fn step_forward() {
 
 fn restore(restored: Kitchen) {
   @store.change(newest => newest = copy restored)
-  @repricing = none
+  @ripple = none
 }
 
-// Returns the kitchen as it was. If the change is refused, this tells the cook why and returns
-// none.
+// Makes a change as one step to undo, and returns the kitchen as it was. If the change is refused,
+// this tells the cook why and returns none. Pass a `cause` to have its ripple shown.
 fn commit(
   change: pure fn(edit Kitchen) fails Refusal | Inexact | WouldLoop | Conflict,
   gesture: Text? = none,
+  cause: Cause? = none,
 ) -> ignorable Kitchen? {
+  coming = cause.map(it => start_ripple(it))
   before = try notices.unless_refused(() => @store.change(newest => {
     was = copy newest
     change(edit newest)
     was
   }))
 
-  if before == @kitchen { return before }
-  history.record(before, gesture)
-  @repricing = none
+  if before != @kitchen {
+    history.record(before, gesture)
+    @ripple = none
+  }
+
+  if coming is some(made) and is_worth_showing(made) { @ripple = made }
   before
 }
 
+// What another tab has already changed is no part of it.
+fn start_ripple(cause: Cause) -> Ripple {
+  @store.catch_up()
+  Ripple { cause, costs_before: @costs }
+}
+
+fn is_worth_showing(made: Ripple) -> Bool {
+  if made.cause is :saved(_) and @costs == made.costs_before { return false }
+
+  // The items can differ if another tab saved at the same moment.
+  @costs.all((id, _) => made.costs_before.has(id))
+}
+
 // The change is made to the newest copy of the item, so it keeps what another tab has done.
-fn change_item(id: Id, change: pure fn(edit Item), gesture: Text? = none) -> ignorable Bool {
+fn change_item(id: Id, change: pure fn(edit Item), gesture: Text? = none, cause: Cause? = none) {
   commit(newest => {
     var item = copy (newest.items.get(id) else fail Conflict.changed)
     change(edit item)
     newest.put(id, item)
-  }, gesture: gesture) is not none
+  }, gesture: gesture, cause: cause)
 }
 
 pub fn change_dish(id: Id, change: pure fn(edit Dish), gesture: Text? = none) {
@@ -109,12 +125,9 @@ pub fn remove_line(id: Id, line_id: Text) {
 }
 
 pub fn set_price(id: Id, price: Price?) {
-  costs_before = newest_costs()
-  is_saved = change_item(id, item => {
+  change_item(id, item => {
     if edit item is :ingredient(ingredient) { ingredient.price = price }
-  })
-
-  if is_saved { note_repricing(:saved(id), costs_before) }
+  }, cause: :saved(id))
 }
 
 pub type Outcome = saved | refused | needs_answer
@@ -124,7 +137,7 @@ pub type Outcome = saved | refused | needs_answer
 pub fn save(id: Id, was: Item?, item: Item, kept: Set<Use>? = none) -> Outcome {
   // This comes before the store is read again, since it has to be what the cook saw.
   seen = copy @kitchen
-  costs_before = newest_costs()
+  @store.catch_up()
 
   // A form that's out of date is refused below, so there's no point in asking.
   if kept is none
@@ -134,43 +147,28 @@ pub fn save(id: Id, was: Item?, item: Item, kept: Set<Use>? = none) -> Outcome {
     return :needs_answer
   }
 
-  before = commit(newest => {
-    conflicts.check_item(id, was, item, seen, newest)
-    newest.put_keeping_counts(id, item, kept else Set())
-  }) else return :refused
+  has_ripple =
+    was is some(found) and (found is :ingredient(_) or found.measures() != item.measures())
+  before = commit(
+    newest => {
+      conflicts.check_item(id, was, item, seen, newest)
+      newest.put_keeping_counts(id, item, kept else Set())
+    },
+    cause: if has_ripple { :saved(id) } else { none },
+  ) else return :refused
 
-  if was is some(found) {
-    if found is :ingredient(_) or found.measures() != item.measures() {
-      note_repricing(:saved(id), costs_before)
-    }
-
-    notices.name_rewritten(before, @kitchen, id)
-  }
-
+  if was is not none { notices.name_rewritten(before, @kitchen, id) }
   :saved
 }
 
 // `was` is the old item, as its form found it.
 pub fn swap(wanted: Swap, was: Item) -> Bool {
   seen = copy @kitchen
-  costs_before = newest_costs()
-  _ = commit(newest => {
+  commit(newest => {
     conflicts.check_swap(wanted, was, seen, newest)
     newest.swap(wanted)
-  }) else return false
-
-  note_repricing(:swapped(wanted), costs_before)
-  true
+  }, cause: :swapped(wanted)) is not none
 }
-
-fn note_repricing(cause: Cause, costs_before: Costs) {
-  if cause is :saved(_) and @costs == costs_before { return }
-
-  // The items can differ if another tab saved at the same moment.
-  if @costs.all((id, _) => costs_before.has(id)) { @repricing = Repricing { cause, costs_before } }
-}
-
-pub fn dismiss_repricing() { @repricing = none }
 
 pub fn remove(id: Id) -> Bool { commit(newest => newest.remove(id)) is not none }
 

@@ -29,8 +29,8 @@ header {
   border-bottom: 3px double var(--primary-text);
 }
 
-.reached :global(.ripple) { max-height: 33dvh }
-.reached :global(li a) { margin-inline-end: auto }
+.ripple-above :global(.ripple) { max-height: 33dvh }
+.ripple-above :global(li a) { margin-inline-end: auto }
 
 .actions { --gap: 0 }
 

@@ -14,14 +14,14 @@ import ./layout { Layout }
 import ./lines { Lines }
 import ./purchases { Purchases }
 import ./receipt { DishReceipt, SauceReceipt }
-import ./ripple { Ripple }
+import ./ripple { RipplePanel }
 
 pub view Card(id: Id) at "/recipes/{id}" in Layout {
   if book.kitchen.items.get(id) is some(item) and item is :recipe(_) {
     <title>"{item.title()} · Cost of a Plate"</title>
 
-    if book.repricing is some(latest) and is_shown_on_cards(latest.cause) {
-      <div class="reached screen-only"><Ripple/></div>
+    if book.ripple is some(latest) and is_shown_on_cards(latest.cause) {
+      <div class="ripple-above screen-only"><RipplePanel/></div>
     }
     <div class="desk">
       <Sheet id={id} item={item}/>

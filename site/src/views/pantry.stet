@@ -11,7 +11,7 @@ import ../rules/summary
 import ../words
 import ./item_form { Editing, ItemForm }
 import ./layout { Layout }
-import ./ripple { Ripple }
+import ./ripple { RipplePanel }
 import ./unsaved { PriceInput }
 
 data Stocked {
@@ -93,7 +93,7 @@ pub view Pantry() at "/pantry" in Layout {
       </data_table.Table>
       <data_table.Footer table={@table}/>
     </div>
-    <Ripple/>
+    <RipplePanel/>
   </div>
   <ItemForm editing={edit @editing}/>
 }

@@ -1,16 +1,16 @@
 // Shows each recipe that the latest swap, or change to a price or a measure, has reached.
 import icons { Icon }
-import ../book { Repricing }
+import ../book { Ripple }
 import ../rules/costing { Costs, whole_cost }
 import ../rules/items { Id }
 import ../rules/summary
 import ../words
 import ./standing { StandingBadge }
 
-pub view Ripple() {
-  <aside class="ripple" class.paper={book.repricing is not none} aria-live="polite">
-    if book.repricing is some(repricing) {
-      <Reached repricing={repricing}/>
+pub view RipplePanel() {
+  <aside class="ripple" class.paper={book.ripple is not none} aria-live="polite">
+    if book.ripple is some(ripple) {
+      <RippleList ripple={ripple}/>
     } else {
       <h2>"New invoice?"</h2>
       <p>
@@ -20,8 +20,8 @@ pub view Ripple() {
   </aside>
 }
 
-view Reached(repricing: Repricing) {
-  (title, users): (Text, Set<Id>) = match repricing.cause {
+view RippleList(ripple: Ripple) {
+  (title, users): (Text, Set<Id>) = match ripple.cause {
     :saved(id) => (book.kitchen.item(id).title(), book.kitchen.users_of(id))
     :swapped(swap) => (
       "{book.kitchen.item(swap.to).title()} instead of {book.kitchen.item(swap.from).title()}",
@@ -29,7 +29,7 @@ view Reached(repricing: Repricing) {
     )
   }
 
-  <button class="ghost icon small" aria-label="Close" on.click={book.dismiss_repricing()}>
+  <button class="ghost icon small" aria-label="Close" on.click={book.dismiss_ripple()}>
     <Icon name={icons.x}/>
   </button>
   <h2>{title}</h2>
@@ -41,7 +41,7 @@ view Reached(repricing: Repricing) {
     }
   </p>
   <ul>
-    for id in users { <Change id={id} costs_before={repricing.costs_before}/> }
+    for id in users { <Change id={id} costs_before={ripple.costs_before}/> }
   </ul>
 }
 
