@@ -2,12 +2,12 @@
 // above it. None of this runs.
 import ./amount { Amount }
 import ./fraction { Fraction }
+import ./holding_meaning { is_as_much_as_measured, is_same_but_for_lines, left_after }
 import ./items { Id, Item, Line, Quantity }
 import ./kitchen { Kitchen }
 import ./meaning {
-  are_first_lines_known, cost_of_first_lines, is_as_much_as_measured, is_fully_known,
-  is_same_but_for_lines, lacks_conversion, left_after, true_amount, true_conversion, true_converted,
-  true_cost, true_grams, true_share, true_size,
+  are_first_lines_known, cost_of_first_lines, is_fully_known, lacks_conversion, true_amount,
+  true_conversion, true_converted, true_cost, true_grams, true_share, true_size,
 }
 import ./units { Conversions, Kind, Measure }
 

@@ -1,11 +1,13 @@
 // All of a cook's ingredients and recipes, kept so that no recipe can contain itself.
+import ./holding_meaning { puts_in_as_much }
 import ./items { Id, Item, LineUnit, Quantity }
-import ./meaning {
-  all_put_in_as_much, differ_only_in_lines, has_as_much, have_as_much, is_recounted, keeps_amounts,
-  puts_in_as_much, true_fate,
+import ./repacking { Inexact, Use }
+import ./repacking_meaning {
+  can_spell_out, differ_only_in_lines, has_as_much, have_as_much, is_recounted, is_spelled_out,
+  keeps_amounts, true_fate,
 }
-import ./repacking { Inexact, Use, can_spell_out, is_spelled_out }
-import ./swapping { Swap, WouldLoop, can_swap, is_swapped }
+import ./swapping { Swap, WouldLoop }
+import ./swapping_meaning { all_put_in_as_much, can_swap, is_swapped }
 
 part kitchen_changes
 part kitchen_swaps

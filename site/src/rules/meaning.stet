@@ -2,9 +2,8 @@
 // remembers nothing on the way. None of this runs, and costing.stet is proved to agree with it.
 import ./amount { Amount }
 import ./fraction { Fraction }
-import ./items { Id, Ingredient, Item, Line, LineUnit, OwnMeasure, Quantity, Trim }
-import ./kitchen { Items, Kitchen }
-import ./repacking { Fate, Use }
+import ./items { Id, Item, Line, LineUnit, Quantity }
+import ./kitchen { Kitchen }
 import ./units { Conversions, Kind, Measure, Unit }
 
 pub spec fn true_cost(kitchen: Kitchen, id: Id) -> Fraction {
@@ -193,246 +192,4 @@ pub spec fn lacks_conversion(item: Item, quantity: Quantity) -> Bool {
   unit = quantity.unit else return false
   kind = true_kind(item, unit) else return true
   kind != bought_by and not (stated.can_weigh(kind) and stated.can_weigh(bought_by))
-}
-
-pub spec fn is_repacked(before: Item, after: Item) -> Bool {
-  before is :ingredient(was) and after is :ingredient(now) and is_another_pack(was, now)
-}
-
-// It's another size of the same pack, or it's another kind of pack that holds another amount,
-// either as it comes or once it's trimmed.
-pub spec fn needs_rewriting(was: Ingredient, now: Ingredient) -> Bool {
-  if now.pack == was.pack { not has_same_size(was, now) } else { not holds_the_same(was, now) }
-}
-
-pub spec fn holds_the_same(was: Ingredient, now: Ingredient) -> Bool {
-  opaque
-
-  kind = was.contents.unit.kind
-  can_measure(now, kind)
-    and true_conversion(now.conversions, now.contents, kind).equals(true_size(was.contents))
-    and part_kept(now, kind) == part_kept(was, kind)
-}
-
-// It's another kind of pack, or another size.
-pub spec fn is_another_pack(was: Ingredient, now: Ingredient) -> Bool {
-  now.pack != was.pack or not has_same_size(was, now)
-}
-
-// As it comes, whatever the trim. The old conversions count only if the new ones can't tell.
-pub spec fn has_same_size(was: Ingredient, now: Ingredient) -> Bool {
-  opaque
-
-  claim if now.contents == was.contents { result }
-
-  (from, to) = (now.contents.unit.kind, was.contents.unit.kind)
-  stated = if can_measure(now, to) { now.conversions } else { was.conversions }
-  (from == to or (stated.can_weigh(from) and stated.can_weigh(to)))
-    and true_conversion(stated, now.contents, to).equals(true_size(was.contents))
-}
-
-// Apart from the item that was saved, that is.
-pub spec fn differ_only_in_lines(before: Items, after: Items, saved: Id) -> Bool {
-  every id: Id {
-    id == saved or match (before.get(id), after.get(id)) {
-      (some(was), some(now)) => is_same_but_for_lines(was, now)
-      (none, none) => true
-      else => false
-    }
-  }
-}
-
-pub spec fn is_same_but_for_lines(before: Item, after: Item) -> Bool {
-  match (before, after) {
-    (:recipe(was), :recipe(now)) => now.name == was.name and identical(now.role, was.role)
-    else => identical(after, before)
-  }
-}
-
-pub spec fn true_fate(was: Item, now: Item, unit: LineUnit?) -> Fate {
-  match unit {
-    some(:standard(_)) => :stays
-    some(:own(id)) => match (was.measures().get(id), now.measures().get(id)) {
-      (some(_), none) => :rewritten
-      (some(before), some(after)) if not is_same_measure(before, after) => :asked
-      else => :stays
-    }
-    none => match (was, now) {
-      (:ingredient(before), :ingredient(after)) if needs_rewriting(before, after) => if after.pack
-          == before.pack {
-        :asked
-      } else {
-        :rewritten
-      }
-      else => :stays
-    }
-  }
-}
-
-// Whatever it's called, and in any unit of the same kind.
-pub spec fn is_same_measure(was: OwnMeasure, now: OwnMeasure) -> Bool {
-  now.is_as_bought == was.is_as_bought
-    and now.size.unit.kind == was.size.unit.kind
-    and true_size(now.size).equals(true_size(was.size))
-}
-
-// It comes in another pack or size, or one of its measures has gone or has changed in any way.
-pub spec fn is_recounted(was: Item, now: Item) -> Bool {
-  is_repacked(was, now) or any id, own in was.measures() { now.measures().get(id) != own }
-}
-
-// If something has come to be counted in another way, every line has as much as it had, unless its
-// count was kept.
-pub spec fn keeps_amounts(before: Items, after: Items, kept: Set<Use>) -> Bool {
-  every id, was in before {
-    if after.get(id) is some(now) and is_recounted(was, now) {
-      every user, recipe in before {
-        user == id
-          or (after.get(user) is some(changed)
-            and have_as_much(user, recipe.lines(), changed.lines(), id, was, now, kept))
-      }
-    }
-  }
-}
-
-pub spec fn have_as_much(
-  recipe: Id,
-  before: [Line],
-  after: [Line],
-  id: Id,
-  was: Item,
-  now: Item,
-  kept: Set<Use>,
-) -> Bool {
-  after.size == before.size and every at, line in before {
-    if line.item != id {
-      after[at] == line
-    } else {
-      after[at].id == line.id
-        and after[at].item == id
-        and (has_as_much(line.quantity, was, after[at].quantity, now)
-          or (after[at] == line and kept.has(Use { recipe, line })))
-    }
-  }
-}
-
-pub spec fn has_as_much(before: Quantity, was: Item, after: Quantity, now: Item) -> Bool {
-  if before.unit is some(:own(id))
-      and was.measures().get(id) is some(own)
-      and now.measures().get(id) != own {
-    is_as_much_as_measured(before.amount, own, was, after, now)
-  } else if before.unit is none
-      and was is :ingredient(bought)
-      and now is :ingredient(rebought)
-      and is_another_pack(bought, rebought) {
-    is_as_much(before.amount, bought, after, rebought)
-  } else {
-    after == before
-  }
-}
-
-// A quantity puts in just what that many of the old measure did. A new trim changes what's left of
-// an as-bought measure whether or not the measure changes, so both sides go by the old one.
-pub spec fn is_as_much_as_measured(
-  count: Amount,
-  own: OwnMeasure,
-  was: Item,
-  quantity: Quantity,
-  now: Item,
-) -> Bool {
-  went_in = true_amount(count).times(true_holding(was, own))
-  match quantity.unit {
-    some(:standard(unit)) => unit.kind == own.size.unit.kind
-      and true_size(Measure { amount: quantity.amount, unit }).equals(went_in)
-    some(:own(id)) => now.measures().get(id) is some(changed)
-      and changed.size.unit.kind == own.size.unit.kind
-      and true_amount(quantity.amount).times(true_holding(was, changed)).equals(went_in)
-    none => false
-  }
-}
-
-// Every line of every recipe puts in as much as it did, whatever it's now a line for.
-pub spec fn all_put_in_as_much(before: Items, after: Items) -> Bool {
-  every id, recipe in before {
-    after.get(id) is some(changed)
-      and changed.lines().size == recipe.lines().size
-      and every at, line in recipe.lines() {
-        written = changed.lines()[at]
-        before.get(line.item) is some(was)
-          and after.get(written.item) is some(now)
-          and puts_in_as_much(line.quantity, was, written.quantity, now)
-      }
-  }
-}
-
-// The two are the same weight, the same volume or the same number of pieces, each of its own item.
-pub spec fn puts_in_as_much(before: Quantity, was: Item, after: Quantity, now: Item) -> Bool {
-  sized_in(now, after.unit).kind == sized_in(was, before.unit).kind
-    and true_input(now, after).equals(true_input(was, before))
-}
-
-// The grams, milliliters or pieces that a line puts into its recipe.
-spec fn true_input(item: Item, quantity: Quantity) -> Fraction {
-  one = match quantity.unit {
-    some(:standard(unit)) => true_unit(unit)
-    some(:own(id)) => true_holding(item, item.measures()[id])
-    none => match item {
-      :ingredient(bought) => true_yield(bought, bought.contents.unit.kind)
-      :recipe(_) => true_size(item.whole())
-    }
-  }
-
-  true_amount(quantity.amount).times(one)
-}
-
-// A line's own unit, or that of the size of the measure, the pack or the batch that it counts.
-pub spec fn sized_in(item: Item, unit: LineUnit?) -> Unit {
-  match unit {
-    some(:standard(standard)) => standard
-    some(:own(id)) => item.measures()[id].size.unit
-    none => item.whole().unit
-  }
-}
-
-// The grams, milliliters or pieces that one of a measure puts into a recipe.
-pub spec fn true_holding(item: Item, own: OwnMeasure) -> Fraction {
-  trim = if item is :ingredient(bought) and own.is_as_bought { bought.trim } else { 0 }
-  true_size(own.size).times(left_after(trim, own.size.unit.kind))
-}
-
-// A quantity of the ingredient as it's now bought puts in just what that many old packs did.
-pub spec fn is_as_much(
-  packs: Amount,
-  was: Ingredient,
-  quantity: Quantity,
-  now: Ingredient,
-) -> Bool {
-  kind = was.contents.unit.kind
-  went_in = true_amount(packs).times(true_yield(was, kind))
-  match quantity.unit {
-    some(:own(_)) => false
-    some(:standard(unit)) =>
-      unit.kind == kind and true_size(Measure { amount: quantity.amount, unit }).equals(went_in)
-    none => can_measure(now, kind)
-      and true_amount(quantity.amount).times(true_yield(now, kind)).equals(went_in)
-  }
-}
-
-// The grams, milliliters or pieces that one pack puts into a recipe.
-pub spec fn true_yield(bought: Ingredient, kind: Kind) -> Fraction {
-  require can_measure(bought, kind)
-
-  true_conversion(bought.conversions, bought.contents, kind).times(part_kept(bought, kind))
-}
-
-pub spec fn part_kept(bought: Ingredient, kind: Kind) -> Fraction { left_after(bought.trim, kind) }
-
-pub spec fn left_after(trim: Trim, kind: Kind) -> Fraction {
-  Fraction { top: if kind == :count { 100 } else { 100 - trim }, bottom: 100 }
-}
-
-pub spec fn can_measure(bought: Ingredient, kind: Kind) -> Bool {
-  bought_by = bought.contents.unit.kind
-  kind == bought_by
-    or (bought.conversions.can_weigh(kind) and bought.conversions.can_weigh(bought_by))
 }

@@ -2,14 +2,15 @@
 // the clove has another size.
 import ./amount { Amount }
 import ./fraction
+import ./holding_meaning { is_as_much, left_after, part_kept, says_what_it_held, true_holding }
 import ./items { Id, Ingredient, Item, Line, LineUnit, OwnMeasure, Quantity, Recipe, Trim }
 import ./kitchen { Items }
-import ./meaning {
-  has_as_much, has_same_size, holds_the_same, is_as_much, is_as_much_as_measured,
-  is_same_but_for_lines, is_same_measure, left_after, needs_rewriting, part_kept, true_amount,
-  true_conversion, true_fate, true_holding, true_size, true_unit,
-}
+import ./meaning { true_amount, true_conversion, true_size, true_unit }
 import ./ratio { Ratio }
+import ./repacking_meaning {
+  can_spell_out, has_as_much, has_same_size, holds_the_same, is_questioned, is_same_measure,
+  is_spelled_out, needs_rewriting, true_fate,
+}
 import ./units { Measure }
 
 // The recipe counts this pack or measure, and no line could say exactly what they held.
@@ -74,13 +75,6 @@ pub fn questioned(items: Items, id: Id, was: Item, now: Item) -> List<Use> {
   }
 
   found
-}
-
-spec fn is_questioned(items: Items, use: Use, id: Id, was: Item, now: Item) -> Bool {
-  items.get(use.recipe) is some(recipe)
-    and recipe.lines().has(use.line)
-    and use.line.item == id
-    and true_fate(was, now, use.line.quantity.unit) == :asked
 }
 
 pub proof fn a_count_that_stays_is_as_much(count: Quantity, was: Item, now: Item) {
@@ -177,66 +171,6 @@ pub fn spell_out(items: Items, id: Id, was: Item, now: Item, kept: Set<Use>) -> 
   var changed = items
   for user, item in items { changed[user] = spell_out_in(user, item, id, was, now, kept) }
   changed
-}
-
-// An answer counts only for a line that it was asked about.
-pub spec fn is_rewritten(use: Use, id: Id, was: Item, now: Item, kept: Set<Use>) -> Bool {
-  use.line.item == id and match true_fate(was, now, use.line.quantity.unit) {
-    :stays => false
-    :asked => not kept.has(use)
-    :rewritten => true
-  }
-}
-
-pub spec fn can_spell_out(
-  user: Id,
-  item: Item,
-  id: Id,
-  was: Item,
-  now: Item,
-  kept: Set<Use>,
-) -> Bool {
-  every line in item.lines() {
-    if is_rewritten(Use { recipe: user, line }, id, was, now, kept) {
-      spelled_out(line.quantity, was) is not none
-    }
-  }
-}
-
-pub spec fn is_spelled_out(
-  user: Id,
-  before: Item,
-  after: Item,
-  id: Id,
-  was: Item,
-  now: Item,
-  kept: Set<Use>,
-) -> Bool {
-  is_same_but_for_lines(before, after)
-    and after.lines().size == before.lines().size
-    and every at, line in before.lines() {
-      written = after.lines()[at]
-      if is_rewritten(Use { recipe: user, line }, id, was, now, kept) {
-        written.id == line.id
-          and written.item == id
-          and says_what_it_held(line.quantity, was, written.quantity)
-      } else {
-        written == line
-      }
-    }
-}
-
-// It's in the unit of the old size, and is as much however the item changes.
-spec fn says_what_it_held(count: Quantity, was: Item, held: Quantity) -> Bool {
-  match count.unit {
-    some(:standard(_)) => false
-    some(:own(id)) => was.measures().get(id) is some(own)
-      and held.unit == :standard(own.size.unit)
-      and every now: Item { is_as_much_as_measured(count.amount, own, was, held, now) }
-    none => was is :ingredient(bought)
-      and held.unit == :standard(bought.contents.unit)
-      and every now: Ingredient { is_as_much(count.amount, bought, held, now) }
-  }
 }
 
 fn spell_out_in(user: Id, item: Item, id: Id, was: Item, now: Item, kept: Set<Use>) -> Item {

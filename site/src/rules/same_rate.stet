@@ -3,13 +3,14 @@
 import ./amount { Amount }
 import ./counting
 import ./fraction { Fraction }
+import ./holding_meaning { can_measure, is_as_much, part_kept }
 import ./items { Id, Ingredient, Quantity }
 import ./kitchen { Kitchen }
 import ./meaning {
-  are_first_lines_known, can_measure, cents_paid, cost_of_first_lines, differ_only_in_lines,
-  is_as_much, is_fully_known, keeps_amounts, lacks_conversion, part_kept, true_amount,
-  true_conversion, true_converted, true_cost, true_grams, true_share, true_size, have_as_much,
+  are_first_lines_known, cents_paid, cost_of_first_lines, is_fully_known, lacks_conversion,
+  true_amount, true_conversion, true_converted, true_cost, true_grams, true_share, true_size,
 }
+import ./repacking_meaning { differ_only_in_lines, have_as_much, keeps_amounts }
 import ./units { Conversions, Kind, Measure }
 
 pub proof fn a_new_pack_changes_no_cost(before: Kitchen, after: Kitchen, saved: Id, recipe: Id) {
