@@ -2,7 +2,7 @@
 // above it. None of this runs.
 import ./amount { Amount }
 import ./fraction { Fraction }
-import ./holding_meaning { is_as_much_as_measured, is_same_but_for_lines, left_after }
+import ./holding_meaning { equals_old_measures, is_same_but_for_lines, left_after }
 import ./items { Id, Item, Line, Quantity }
 import ./kitchen { Kitchen }
 import ./meaning {
@@ -40,7 +40,7 @@ spec fn holds(item: Item, count: Quantity, held: Quantity) -> Bool {
   count.unit is some(:own(id))
     and item.measures().get(id) is some(own)
     and held.unit is some(:standard(_))
-    and is_as_much_as_measured(count.amount, own, item, held, item)
+    and equals_old_measures(count.amount, own, item, held, item)
 }
 
 proof fn lines_cost_the_same(counted: Kitchen, written: Kitchen, id: Id, count: Int) {

@@ -54,13 +54,13 @@ pub spec fn sized_in(item: Item, unit: LineUnit?) -> Unit {
 }
 
 // The two are the same weight, the same volume or the same number of pieces, each of its own item.
-pub spec fn puts_in_as_much(before: Quantity, was: Item, after: Quantity, now: Item) -> Bool {
+pub spec fn is_same_input(before: Quantity, was: Item, after: Quantity, now: Item) -> Bool {
   sized_in(now, after.unit).kind == sized_in(was, before.unit).kind
     and true_input(now, after).equals(true_input(was, before))
 }
 
 // A quantity of the ingredient as it's now bought puts in just what that many old packs did.
-pub spec fn is_as_much(
+pub spec fn equals_old_packs(
   packs: Amount,
   was: Ingredient,
   quantity: Quantity,
@@ -79,7 +79,7 @@ pub spec fn is_as_much(
 
 // A quantity puts in just what that many of the old measure did. A new trim changes what's left of
 // an as-bought measure whether or not the measure changes, so both sides go by the old one.
-pub spec fn is_as_much_as_measured(
+pub spec fn equals_old_measures(
   count: Amount,
   own: OwnMeasure,
   was: Item,
@@ -103,18 +103,18 @@ pub spec fn says_what_it_held(count: Quantity, was: Item, held: Quantity) -> Boo
     some(:standard(_)) => false
     some(:own(id)) => was.measures().get(id) is some(own)
       and held.unit == :standard(own.size.unit)
-      and every now: Item { is_as_much_as_measured(count.amount, own, was, held, now) }
+      and every now: Item { equals_old_measures(count.amount, own, was, held, now) }
     none => was is :ingredient(bought)
       and held.unit == :standard(bought.contents.unit)
-      and every now: Ingredient { is_as_much(count.amount, bought, held, now) }
+      and every now: Ingredient { equals_old_packs(count.amount, bought, held, now) }
   }
 }
 
 // It's as written, or else in the unit of the size of what it counted.
-pub spec fn says_as_much(before: Quantity, was: Item, after: Quantity) -> Bool {
+pub spec fn restates_in_standard_unit(before: Quantity, was: Item, after: Quantity) -> Bool {
   after.unit == :standard(sized_in(was, before.unit))
     and (before.unit is not some(:standard(_)) or after == before)
-    and puts_in_as_much(before, was, after, was)
+    and is_same_input(before, was, after, was)
 }
 
 pub spec fn is_same_but_for_lines(before: Item, after: Item) -> Bool {

@@ -1,13 +1,13 @@
 // All of a cook's ingredients and recipes, kept so that no recipe can contain itself.
-import ./holding_meaning { puts_in_as_much }
+import ./holding_meaning { is_same_input }
 import ./items { Id, Item, LineUnit, Quantity }
 import ./repacking { Inexact, Use }
 import ./repacking_meaning {
-  can_spell_out, differ_only_in_lines, has_as_much, have_as_much, is_recounted, is_spelled_out,
-  keeps_amounts, true_fate,
+  can_spell_out, differ_only_in_lines, is_recounted, is_spelled_out, keeps_amounts,
+  line_keeps_amount, recipe_keeps_amounts, true_fate,
 }
 import ./swapping { Swap, WouldLoop }
-import ./swapping_meaning { all_put_in_as_much, can_swap, is_swapped }
+import ./swapping_meaning { can_swap, is_swapped, keeps_every_input }
 
 part kitchen_changes
 part kitchen_swaps
@@ -247,7 +247,7 @@ pub fn Kitchen.swap(edit self, swap: Swap) {
   claim fails or every id, item in old @items { is_swapped(swap, was, id, item, @items[id]) }
 
   // No line of any recipe puts in more or less than it did.
-  claim all_put_in_as_much(old @items, @items)
+  claim keeps_every_input(old @items, @items)
 
   // It's refused just when a recipe is in the way, and it names one that is.
   claim never fails Refusal

@@ -48,15 +48,16 @@ proof fn a_save_keeps_amounts(before: Kitchen, after: Items, id: Id, item: Item,
 
   was = before.items.get(id) else return
   prove every other, user in before.items {
-    other == id or have_as_much(other, user.lines(), after[other].lines(), id, was, item, kept)
+    other == id
+      or recipe_keeps_amounts(other, user.lines(), after[other].lines(), id, was, item, kept)
   } by {
     if other != id {
-      lines_have_as_much(other, user, after[other], id, was, item, kept)
+      a_save_keeps_amounts_in(other, user, after[other], id, was, item, kept)
     }
   }
 }
 
-proof fn lines_have_as_much(
+proof fn a_save_keeps_amounts_in(
   user: Id,
   before: Item,
   after: Item,
@@ -67,14 +68,14 @@ proof fn lines_have_as_much(
 ) {
   require is_spelled_out(user, before, after, id, was, now, kept)
   require every line in before.lines() { line.item != id or was.has_unit(line.quantity.unit) }
-  claim have_as_much(user, before.lines(), after.lines(), id, was, now, kept)
+  claim recipe_keeps_amounts(user, before.lines(), after.lines(), id, was, now, kept)
 
   prove every line in before.lines() {
     if line.item == id and true_fate(was, now, line.quantity.unit) == :stays {
-      has_as_much(line.quantity, was, line.quantity, now)
+      line_keeps_amount(line.quantity, was, line.quantity, now)
     }
   } by {
-    repacking.a_count_that_stays_is_as_much(line.quantity, was, now)
+    repacking.a_count_that_stays_keeps_its_amount(line.quantity, was, now)
   }
 }
 

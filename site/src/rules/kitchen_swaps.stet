@@ -11,7 +11,7 @@ spec fn is_swapped_in(before: Items, after: Items, swap: Swap) -> Bool {
 
 proof fn a_swap_keeps_amounts(before: Kitchen, after: Items, swap: Swap) {
   require is_swapped_in(before.items, after, swap)
-  claim all_put_in_as_much(before.items, after)
+  claim keeps_every_input(before.items, after)
   claim keeps_amounts(before.items, after, Set())
 
   prove every id, item in before.items { not is_recounted(item, after[id]) }
@@ -20,7 +20,7 @@ proof fn a_swap_keeps_amounts(before: Kitchen, after: Items, swap: Swap) {
       written = after[id].lines()[at]
       before.items.has(line.item)
         and after.has(written.item)
-        and puts_in_as_much(
+        and is_same_input(
           line.quantity,
           before.items[line.item],
           written.quantity,

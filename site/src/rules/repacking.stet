@@ -2,14 +2,16 @@
 // the clove has another size.
 import ./amount { Amount }
 import ./fraction
-import ./holding_meaning { is_as_much, left_after, part_kept, says_what_it_held, true_holding }
+import ./holding_meaning {
+  equals_old_packs, left_after, part_kept, says_what_it_held, true_holding,
+}
 import ./items { Id, Ingredient, Item, Line, LineUnit, OwnMeasure, Quantity, Recipe, Trim }
 import ./kitchen { Items }
 import ./meaning { true_amount, true_conversion, true_size, true_unit }
 import ./ratio { Ratio }
 import ./repacking_meaning {
-  can_spell_out, has_as_much, has_same_size, holds_the_same, is_questioned, is_same_measure,
-  is_spelled_out, needs_rewriting, true_fate,
+  can_spell_out, has_same_size, holds_the_same, is_questioned, is_same_measure, is_spelled_out,
+  line_keeps_amount, pack_holds_another_amount, true_fate,
 }
 import ./units { Measure }
 
@@ -77,9 +79,9 @@ pub fn questioned(items: Items, id: Id, was: Item, now: Item) -> List<Use> {
   found
 }
 
-pub proof fn a_count_that_stays_is_as_much(count: Quantity, was: Item, now: Item) {
+pub proof fn a_count_that_stays_keeps_its_amount(count: Quantity, was: Item, now: Item) {
   require was.has_unit(count.unit) and true_fate(was, now, count.unit) == :stays
-  claim has_as_much(count, was, count, now)
+  claim line_keeps_amount(count, was, count, now)
 
   if count.unit is some(:own(id)) {
     (before, after) = (was.measures()[id], now.measures()[id])
@@ -116,7 +118,7 @@ fn measures_as_much(was: OwnMeasure, now: OwnMeasure) -> Bool {
 
 // Whether a count of the old packs would be another amount if it counted the new ones.
 fn outdates_counts(was: Ingredient, now: Ingredient) -> Bool {
-  claim result == needs_rewriting(was, now)
+  claim result == pack_holds_another_amount(was, now)
 
   if now.pack == was.pack { not is_same_size(was, now) } else { not holds_as_much(was, now) }
 }
@@ -136,7 +138,7 @@ fn holds_as_much(was: Ingredient, now: Ingredient) -> Bool {
   claim result == holds_the_same(was, now)
   claim if result {
     every amount: Amount {
-      is_as_much(amount, was, Quantity { amount, unit: none }, now)
+      equals_old_packs(amount, was, Quantity { amount, unit: none }, now)
     }
   }
 

@@ -1,7 +1,7 @@
 // What has to become of the lines for an item, when its pack or one of its measures changes. None
 // of this runs, and repacking.stet and Kitchen.put are proved to agree with it.
 import ./holding_meaning {
-  can_measure, is_as_much, is_as_much_as_measured, is_same_but_for_lines, part_kept,
+  can_measure, equals_old_measures, equals_old_packs, is_same_but_for_lines, part_kept,
   says_what_it_held,
 }
 import ./items { Id, Ingredient, Item, Line, LineUnit, OwnMeasure, Quantity }
@@ -9,6 +9,7 @@ import ./kitchen { Items }
 import ./meaning { true_conversion, true_size }
 import ./repacking { Fate, Use, spelled_out }
 
+// What saving an item does to the lines that have it in this unit.
 pub spec fn true_fate(was: Item, now: Item, unit: LineUnit?) -> Fate {
   match unit {
     some(:standard(_)) => :stays
@@ -17,24 +18,22 @@ pub spec fn true_fate(was: Item, now: Item, unit: LineUnit?) -> Fate {
       (some(before), some(after)) if not is_same_measure(before, after) => :asked
       else => :stays
     }
-    none => match (was, now) {
-      (:ingredient(before), :ingredient(after)) if needs_rewriting(before, after) => if after.pack
-          == before.pack {
-        :asked
-      } else {
-        :rewritten
-      }
-      else => :stays
+    none => {
+      (:ingredient(before), :ingredient(after)) = (was, now) else return :stays
+      if not pack_holds_another_amount(before, after) { return :stays }
+      if after.pack == before.pack { :asked } else { :rewritten }
     }
   }
 }
 
 // It's another size of the same pack, or it's another kind of pack that holds another amount,
-// either as it comes or once it's trimmed.
-pub spec fn needs_rewriting(was: Ingredient, now: Ingredient) -> Bool {
+// either as it comes or once it's trimmed. Whether its counts are then rewritten is `true_fate`'s
+// to say.
+pub spec fn pack_holds_another_amount(was: Ingredient, now: Ingredient) -> Bool {
   if now.pack == was.pack { not has_same_size(was, now) } else { not holds_the_same(was, now) }
 }
 
+// Both as it comes, and once it's trimmed.
 pub spec fn holds_the_same(was: Ingredient, now: Ingredient) -> Bool {
   opaque
 
@@ -136,13 +135,14 @@ pub spec fn keeps_amounts(before: Items, after: Items, kept: Set<Use>) -> Bool {
       every user, recipe in before {
         user == id
           or (after.get(user) is some(changed)
-            and have_as_much(user, recipe.lines(), changed.lines(), id, was, now, kept))
+            and recipe_keeps_amounts(user, recipe.lines(), changed.lines(), id, was, now, kept))
       }
     }
   }
 }
 
-pub spec fn have_as_much(
+// The same, for one recipe's lines and one item.
+pub spec fn recipe_keeps_amounts(
   recipe: Id,
   before: [Line],
   after: [Line],
@@ -157,22 +157,24 @@ pub spec fn have_as_much(
     } else {
       after[at].id == line.id
         and after[at].item == id
-        and (has_as_much(line.quantity, was, after[at].quantity, now)
+        and (line_keeps_amount(line.quantity, was, after[at].quantity, now)
           or (after[at] == line and kept.has(Use { recipe, line })))
     }
   }
 }
 
-pub spec fn has_as_much(before: Quantity, was: Item, after: Quantity, now: Item) -> Bool {
+// A count of a pack or a measure that has changed puts in as much as it did. Any other line is as
+// it was written.
+pub spec fn line_keeps_amount(before: Quantity, was: Item, after: Quantity, now: Item) -> Bool {
   if before.unit is some(:own(id))
       and was.measures().get(id) is some(own)
       and now.measures().get(id) != own {
-    is_as_much_as_measured(before.amount, own, was, after, now)
+    equals_old_measures(before.amount, own, was, after, now)
   } else if before.unit is none
       and was is :ingredient(bought)
       and now is :ingredient(rebought)
       and is_another_pack(bought, rebought) {
-    is_as_much(before.amount, bought, after, rebought)
+    equals_old_packs(before.amount, bought, after, rebought)
   } else {
     after == before
   }
@@ -183,11 +185,11 @@ pub spec fn is_recounted(was: Item, now: Item) -> Bool {
   is_repacked(was, now) or any id, own in was.measures() { now.measures().get(id) != own }
 }
 
-pub spec fn is_repacked(before: Item, after: Item) -> Bool {
+spec fn is_repacked(before: Item, after: Item) -> Bool {
   before is :ingredient(was) and after is :ingredient(now) and is_another_pack(was, now)
 }
 
 // It's another kind of pack, or another size.
-pub spec fn is_another_pack(was: Ingredient, now: Ingredient) -> Bool {
+spec fn is_another_pack(was: Ingredient, now: Ingredient) -> Bool {
   now.pack != was.pack or not has_same_size(was, now)
 }

@@ -3,14 +3,14 @@
 import ./amount { Amount }
 import ./counting
 import ./fraction { Fraction }
-import ./holding_meaning { can_measure, is_as_much, part_kept }
+import ./holding_meaning { can_measure, equals_old_packs, part_kept }
 import ./items { Id, Ingredient, Quantity }
 import ./kitchen { Kitchen }
 import ./meaning {
   are_first_lines_known, cents_paid, cost_of_first_lines, is_fully_known, lacks_conversion,
   true_amount, true_conversion, true_converted, true_cost, true_grams, true_share, true_size,
 }
-import ./repacking_meaning { differ_only_in_lines, have_as_much, keeps_amounts }
+import ./repacking_meaning { differ_only_in_lines, keeps_amounts, recipe_keeps_amounts }
 import ./units { Conversions, Kind, Measure }
 
 pub proof fn a_new_pack_changes_no_cost(before: Kitchen, after: Kitchen, saved: Id, recipe: Id) {
@@ -62,7 +62,7 @@ proof fn lines_cost_the_same(before: Kitchen, after: Kitchen, saved: Id, id: Id,
   if count == 0 { return }
   :ingredient(was) = before.items[saved] else return
   :ingredient(now) = after.items[saved] else return
-  prove have_as_much(
+  prove recipe_keeps_amounts(
     id,
     before.items[id].lines(),
     after.items[id].lines(),
@@ -111,7 +111,7 @@ proof fn a_line_costs_the_same(
 ) {
   require is_same_rate(was, now)
   require if before.unit is none {
-    is_as_much(before.amount, was, after, now)
+    equals_old_packs(before.amount, was, after, now)
   } else {
     after == before
   }
@@ -217,6 +217,6 @@ proof fn conversions_agree(stated: Conversions, measure: Measure, pack: Measure,
 }
 
 proof fn a_rewritten_line_is_as_many_packs(packs: Amount, was: Ingredient, quantity: Quantity) {
-  require quantity.unit is not none and is_as_much(packs, was, quantity, was)
+  require quantity.unit is not none and equals_old_packs(packs, was, quantity, was)
   claim true_share(:ingredient(was), quantity).equals(true_amount(packs))
 }

@@ -1,5 +1,5 @@
 // What becomes of a recipe's lines, when something else is used in place of one of its items.
-import ./holding_meaning { says_as_much }
+import ./holding_meaning { restates_in_standard_unit }
 import ./items { Id, Item, Line, Quantity, Recipe }
 import ./kitchen { Items }
 import ./repacking { Holding, Inexact }
@@ -51,7 +51,7 @@ fn swap_lines_in(id: Id, item: Item, swap: Swap, was: Item) -> Item {
 // A pack, a batch or a measure belongs to one item, so a count of it can't pass to another. Returns
 // none if no line could say exactly what it held.
 pub fn in_standard_unit(quantity: Quantity, item: Item) -> Quantity? {
-  claim if result is some(standard) { says_as_much(quantity, item, standard) }
+  claim if result is some(standard) { restates_in_standard_unit(quantity, item, standard) }
 
   if quantity.unit is some(:standard(_)) { return quantity }
   repacking.held_in(quantity.amount, counted_by(quantity, item))

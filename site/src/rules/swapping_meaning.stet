@@ -1,6 +1,6 @@
 // What a swap has to do to each line. None of this runs, and swapping.stet and Kitchen.swap are
 // proved to agree with it.
-import ./holding_meaning { is_same_but_for_lines, puts_in_as_much, says_as_much }
+import ./holding_meaning { is_same_but_for_lines, is_same_input, restates_in_standard_unit }
 import ./items { Id, Item, Line }
 import ./kitchen { Items }
 import ./swapping { Swap, in_standard_unit }
@@ -24,7 +24,7 @@ pub spec fn is_swapped(swap: Swap, was: Item, id: Id, before: Item, after: Item)
       if is_to_swap(swap, id, line) {
         written.id == line.id
           and written.item == swap.to
-          and says_as_much(line.quantity, was, written.quantity)
+          and restates_in_standard_unit(line.quantity, was, written.quantity)
       } else {
         written == line
       }
@@ -32,7 +32,7 @@ pub spec fn is_swapped(swap: Swap, was: Item, id: Id, before: Item, after: Item)
 }
 
 // Every line of every recipe puts in as much as it did, whatever it's now a line for.
-pub spec fn all_put_in_as_much(before: Items, after: Items) -> Bool {
+pub spec fn keeps_every_input(before: Items, after: Items) -> Bool {
   every id, recipe in before {
     after.get(id) is some(changed)
       and changed.lines().size == recipe.lines().size
@@ -40,7 +40,7 @@ pub spec fn all_put_in_as_much(before: Items, after: Items) -> Bool {
         written = changed.lines()[at]
         before.get(line.item) is some(was)
           and after.get(written.item) is some(now)
-          and puts_in_as_much(line.quantity, was, written.quantity, now)
+          and is_same_input(line.quantity, was, written.quantity, now)
       }
   }
 }
