@@ -4,10 +4,11 @@ import ./conflicts { Conflict }
 import ./history
 import ./notices
 import ./rules/costing { Costs }
+import ./rules/holding { Inexact, Use }
 import ./rules/items { Dish, Id, Item, Line }
 import ./rules/kitchen { Kitchen, Refusal }
 import ./rules/pricing { Price }
-import ./rules/repacking { Inexact, Use }
+import ./rules/repacking
 import ./rules/swapping { Swap, WouldLoop }
 import ./saving
 

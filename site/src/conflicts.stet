@@ -1,6 +1,7 @@
 // Checks that a change still means what the cook meant, though another tab may have saved since she
 // began it. `seen` is the kitchen as she saw it, and `newest` is the one that's about to be
 // changed.
+import ./rules/holding
 import ./rules/items { Id, Item, Line }
 import ./rules/kitchen { Kitchen }
 import ./rules/repacking
@@ -43,10 +44,13 @@ fn is_line_as_seen(recipe: Id, line_id: Str, seen: Kitchen, newest: Kitchen) -> 
   (was, now) = (find_line(seen, recipe, line_id), find_line(newest, recipe, line_id))
   if now == was { return true }
 
-  was is some(counted)
-    and now is some(rewritten)
-    and rewritten.item == counted.item
-    and repacking.spelled_out(counted.quantity, seen.item(counted.item)) == rewritten.quantity
+  (some(counted), some(rewritten)) = (was, now) else return false
+  item = seen.item(counted.item)
+
+  // Saving an item never rewrites a count of its batches, so someone has edited this one.
+  if counted.quantity.unit is none and item is :recipe(_) { return false }
+  rewritten.item == counted.item
+    and holding.spelled_out(counted.quantity, item) == rewritten.quantity
 }
 
 fn find_line(within: Kitchen, recipe: Id, line_id: Str) -> Line? {

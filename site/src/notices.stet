@@ -2,9 +2,9 @@
 import locale
 import widgets/toasts
 import ./conflicts { Conflict }
+import ./rules/holding { Inexact }
 import ./rules/items { Id }
 import ./rules/kitchen { Kitchen, Refusal }
-import ./rules/repacking { Inexact }
 import ./rules/swapping { WouldLoop }
 import ./words
 

@@ -204,15 +204,16 @@ fn counting_steps(item: Item, count: Amount, written: LineUnit) -> List<Step> {
 
   :own(id) = written else return []
   own = item.measure(id)
-  (amount, unit) = in_standard_unit(item, count, written)
+  (amount, unit) = as_stated(item, count, written)
   label = "as 1 {own.name} = {words.own_size(item, own)}"
   [Step { amount, unit: :standard(unit), label }]
 }
 
-fn in_standard_unit(item: Item, amount: Amount, written: LineUnit) -> (Ratio, Unit) {
+// A count of a measure is that many times its size. No trim is taken off, even if it's as bought.
+fn as_stated(item: Item, amount: Amount, written: LineUnit) -> (Ratio, Unit) {
   claim item.has_unit(written)
-  claim result.0.equals(true_standard(item, amount, written).0)
-  claim result.1 == true_standard(item, amount, written).1
+  claim result.0.equals(true_as_stated(item, amount, written).0)
+  claim result.1 == true_as_stated(item, amount, written).1
 
   match written {
     :standard(unit) => (amount.ratio(), unit)
@@ -236,7 +237,7 @@ fn measuring_steps(item: Item, used: Amount, written: LineUnit) -> List<Step> {
 
   kinds = [item.kind_of(written), item.whole().unit.kind]
   if kinds[0] == kinds[1] {
-    (amount, unit) = in_standard_unit(item, used, written)
+    (amount, unit) = as_stated(item, used, written)
     return trimming_steps(item, written, amount, unit)
   }
 

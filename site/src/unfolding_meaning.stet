@@ -84,11 +84,11 @@ spec fn true_working(item: Item, written: Quantity) -> [Figure] {
 
 spec fn true_counting(item: Item, count: Amount, written: LineUnit) -> [Figure] {
   if written is :standard(_) or not item.has_unit(written) { return [] }
-  (amount, unit) = true_standard(item, count, written)
+  (amount, unit) = true_as_stated(item, count, written)
   [Figure { amount, unit: :standard(unit) }]
 }
 
-spec fn true_standard(item: Item, amount: Amount, written: LineUnit) -> (Fraction, Unit) {
+spec fn true_as_stated(item: Item, amount: Amount, written: LineUnit) -> (Fraction, Unit) {
   require item.has_unit(written)
 
   match written {
@@ -104,7 +104,7 @@ spec fn true_measuring(item: Item, used: Amount, written: LineUnit) -> [Figure] 
   require not lacks_conversion(item, Quantity { amount: used, unit: written })
 
   small = small_unit(item.whole().unit)
-  (amount, unit) = true_standard(item, used, written)
+  (amount, unit) = true_as_stated(item, used, written)
   if unit.kind == small.kind { return before_trim(item, written, amount, unit) }
 
   converted = true_converted(item, used, written).over(true_unit(small))

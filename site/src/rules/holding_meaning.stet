@@ -1,7 +1,9 @@
 // How much a line puts into its recipe, whatever it counts, for the proofs. None of this runs.
 import ./amount { Amount }
 import ./fraction { Fraction }
-import ./items { Ingredient, Item, LineUnit, OwnMeasure, Quantity, Trim }
+import ./holding { Use, spelled_out }
+import ./items { Id, Ingredient, Item, LineUnit, OwnMeasure, Quantity, Trim }
+import ./kitchen { Items }
 import ./meaning { true_amount, true_conversion, true_size, true_unit }
 import ./units { Kind, Measure, Unit }
 
@@ -122,4 +124,41 @@ pub spec fn is_same_but_for_lines(before: Item, after: Item) -> Bool {
     (:recipe(was), :recipe(now)) => now.name == was.name and identical(now.role, was.role)
     else => identical(after, before)
   }
+}
+
+pub spec fn counts_a_pack_or_measure(item: Item, unit: LineUnit?) -> Bool {
+  unit is some(:own(_)) or (unit is none and item is :ingredient(_))
+}
+
+pub spec fn is_use_of(items: Items, use: Use, id: Id) -> Bool {
+  items.get(use.recipe) is some(recipe) and recipe.lines().has(use.line) and use.line.item == id
+}
+
+pub spec fn can_spell_out_chosen(id: Id, item: Item, chosen: Set<Use>, was: Item) -> Bool {
+  every line in item.lines() {
+    if chosen.has(Use { recipe: id, line }) { spelled_out(line.quantity, was) is not none }
+  }
+}
+
+// Just the chosen lines have changed, and each has kept its place.
+pub spec fn has_chosen_spelled_out(
+  id: Id,
+  before: Item,
+  after: Item,
+  chosen: Set<Use>,
+  was: Item,
+  to: Id,
+) -> Bool {
+  is_same_but_for_lines(before, after)
+    and after.lines().size == before.lines().size
+    and every at, line in before.lines() {
+      written = after.lines()[at]
+      if chosen.has(Use { recipe: id, line }) {
+        written.id == line.id
+          and written.item == to
+          and spelled_out(line.quantity, was) == written.quantity
+      } else {
+        written == line
+      }
+    }
 }

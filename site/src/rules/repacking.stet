@@ -2,24 +2,15 @@
 // the clove has another size.
 import ./amount { Amount }
 import ./fraction
-import ./holding_meaning {
-  equals_old_packs, left_after, part_kept, says_what_it_held, true_holding,
-}
-import ./items { Id, Ingredient, Item, Line, LineUnit, OwnMeasure, Quantity, Recipe, Trim }
+import ./holding { Use }
+import ./holding_meaning { equals_old_packs, part_kept, true_holding }
+import ./items { Id, Ingredient, Item, LineUnit, OwnMeasure, Quantity }
 import ./kitchen { Items }
-import ./meaning { true_amount, true_conversion, true_size, true_unit }
-import ./ratio { Ratio }
+import ./meaning { true_amount, true_conversion, true_size }
 import ./repacking_meaning {
   can_spell_out, has_same_size, holds_the_same, is_questioned, is_same_measure, is_spelled_out,
   line_keeps_amount, pack_holds_another_amount, true_fate,
 }
-import ./units { Measure }
-
-// The recipe counts this pack or measure, and no line could say exactly what they held.
-pub data Inexact { recipe_name: Text, counted: Text }
-
-// One line of one recipe, as the cook saw it.
-pub data Use { recipe: Id, line: Line }
 
 // A new size may be a bigger bottle, or may only put a mistake right, so the cook has to be asked.
 pub type Fate = stays | asked | rewritten
@@ -54,29 +45,7 @@ pub fn outdates_any(was: Item, now: Item) -> Bool {
 pub fn questioned(items: Items, id: Id, was: Item, now: Item) -> List<Use> {
   claim every use: Use { result.has(use) == is_questioned(items, use, id, was, now) }
 
-  var found = List<Use>()
-  for recipe, user in items {
-    invariant every use: Use {
-      found.has(use) == (not _rest.has(use.recipe) and is_questioned(items, use, id, was, now))
-    }
-
-    spec before = found
-    for at, line in user.lines() {
-      invariant every use: Use {
-        found.has(use)
-          == (before.has(use)
-            or (use.recipe == recipe
-              and user.lines()[..at].has(use.line)
-              and is_questioned(items, use, id, was, now)))
-      }
-
-      if line.item == id and fate_of(was, now, line.quantity.unit) == :asked {
-        found.push(Use { recipe, line })
-      }
-    }
-  }
-
-  found
+  holding.uses_of(items, id).filter(use => fate_of(was, now, use.line.quantity.unit) == :asked)
 }
 
 pub proof fn a_count_that_stays_keeps_its_amount(count: Quantity, was: Item, now: Item) {
@@ -170,80 +139,10 @@ pub fn spell_out(items: Items, id: Id, was: Item, now: Item, kept: Set<Use>) -> 
     every user, item in items { is_spelled_out(user, item, result[user], id, was, now, kept) }
   }
 
-  var changed = items
-  for user, item in items { changed[user] = spell_out_in(user, item, id, was, now, kept) }
-  changed
-}
+  chosen = holding.uses_of(items, id).filter(use => {
+    fate = fate_of(was, now, use.line.quantity.unit)
+    fate == :rewritten or (fate == :asked and not kept.has(use))
+  })
 
-fn spell_out_in(user: Id, item: Item, id: Id, was: Item, now: Item, kept: Set<Use>) -> Item {
-  claim succeeds == can_spell_out(user, item, id, was, now, kept)
-  claim if succeeds { is_spelled_out(user, item, result, id, was, now, kept) }
-
-  :recipe(recipe) = item else return item
-  var lines = recipe.lines
-  for at, line in recipe.lines {
-    if line.item != id { continue }
-    fate = fate_of(was, now, line.quantity.unit)
-    if fate == :stays or (fate == :asked and kept.has(Use { recipe: user, line })) { continue }
-    lines[at].quantity = spelled_out(line.quantity, was) else {
-      one = holding_of(was, line.quantity.unit) else panic("only a pack or a measure is outdated")
-      fail Inexact { recipe_name: recipe.name, counted: one.name }
-    }
-  }
-
-  :recipe(Recipe { ..recipe, lines })
-}
-
-// What's in one pack or measure, and how much of that is thrown away.
-pub data Holding { name: Text, size: Measure, trim: Trim }
-
-// Returns none for a batch or a standard unit, which are never rewritten.
-pub fn holding_of(item: Item, unit: LineUnit?) -> Holding? {
-  if unit is some(:own(id)) {
-    own = item.measure(id)
-    trim = if item is :ingredient(bought) and own.is_as_bought { bought.trim } else { 0 }
-    return Holding { name: own.name, size: own.size, trim }
-  }
-
-  if unit is none and item is :ingredient(bought) {
-    return Holding { name: bought.pack.name, size: bought.contents, trim: bought.trim }
-  }
-
-  none
-}
-
-// What a count of packs or measures puts into a recipe. Returns none if no line could say it
-// exactly.
-pub fn spelled_out(count: Quantity, item: Item) -> Quantity? {
-  claim if result is some(held) { says_what_it_held(count, item, held) }
-
-  held_in(count.amount, try holding_of(item, count.unit))
-}
-
-pub fn held_in(count: Amount, one: Holding) -> Quantity? {
-  spec went_in =
-    true_amount(count).times(true_size(one.size).times(left_after(one.trim, one.size.unit.kind)))
-  claim if result is some(held) {
-    held.unit == :standard(one.size.unit)
-      and true_size(Measure { amount: held.amount, unit: one.size.unit }).equals(went_in)
-  }
-
-  unit = one.size.unit
-  amount = try Amount.exactly(total_in(count, one))
-
-  spec whole = true_amount(count).times(true_amount(one.size.amount))
-  spec left = whole.times(left_after(one.trim, unit.kind))
-  proof fraction.equal_products(true_amount(amount), true_unit(unit), left, true_unit(unit))
-  Quantity { amount, unit: :standard(unit) }
-}
-
-// It's in the unit of the size, and after trimming.
-pub fn total_in(count: Amount, one: Holding) -> Ratio {
-  spec whole = true_amount(count).times(true_amount(one.size.amount))
-  claim result.equals(whole.times(left_after(one.trim, one.size.unit.kind)))
-
-  kind = one.size.unit.kind
-  kept = if kind == :count { Ratio.whole(1) } else { Ratio(100 - one.trim, 100) }
-  prove kept.equals(left_after(one.trim, kind))
-  count.ratio().times(one.size.amount.ratio()).times(kept)
+  holding.spell_out_lines(items, Set.of(chosen), was, id)
 }

@@ -1,11 +1,14 @@
 import ../sample
 import ../words
+import ./amount { Amount }
 import ./costing { cost_everything, whole_cost }
 import ./examples { count, dish, garlic, kitchen_of, line, measure, measures, written }
-import ./items { Pack, Sauce }
+import ./holding { Inexact }
+import ./items { Line, Pack, Quantity, Recipe, Sauce, Trim }
 import ./kitchen { Kitchen }
 import ./pricing { Price }
-import ./units { Conversions, Density, Unit }
+import ./ratio { Ratio }
+import ./units { Density, Measure, Unit }
 
 fn amount(typed: Str) -> Amount {
   Amount.parse(typed) else panic("a test's amounts can be read")
@@ -178,28 +181,6 @@ test "an everyday count is never refused, and costs the same from a larger pack 
     kitchen_of([:ingredient(was), dish("b", 1, [Line { id: "a", item: "a", quantity }])])
   kitchen.put("a", :ingredient(now))
   expect whole_cost(cost_everything(kitchen), "b").known == quantity.amount.ratio()
-}
-
-// Worked out in whole numbers, apart from Ratio and from how an amount is written.
-fn could_be_typed(top: Int, bottom: Int) -> Bool {
-  var common = top, rest = bottom
-  while rest > 0 { (common, rest) = (rest, common % rest) }
-  top / bottom <= 999_999 and bottom / common <= 1_000_000
-}
-
-test "a count is refused just when what it held couldn't be typed" {
-  numbers = [1, 3, 7, 64, 750, 9999, 10_000, 10_001, 999_999]
-  for top in numbers {
-    for bottom in numbers[..] + [1_000_000] {
-      for (size, trim) in [(1, 0), (1, 35), (1, 99), (100, 1), (750, 0), (999_999, 50)] {
-        was = Ingredient { name: "a", pack: :bag, contents: measure(size, :oz), price: none, trim }
-        (above, below) = (top * size * (100 - trim), bottom * 100)
-        expected = if could_be_typed(above, below) { some(Ratio(above, below)) } else { none }
-        packs = Quantity { amount: Amount { top, bottom }, unit: none }
-        expect spelled_out(packs, :ingredient(was))?.amount.ratio() == expected
-      }
-    }
-  }
 }
 
 fn soup_with_garlic() -> Kitchen {

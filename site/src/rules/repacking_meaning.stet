@@ -1,5 +1,6 @@
 // What has to become of the lines for an item, when its pack or one of its measures changes. None
 // of this runs, and repacking.stet and Kitchen.put are proved to agree with it.
+import ./holding { Use, spelled_out }
 import ./holding_meaning {
   can_measure, equals_old_measures, equals_old_packs, is_same_but_for_lines, part_kept,
   says_what_it_held,
@@ -7,7 +8,7 @@ import ./holding_meaning {
 import ./items { Id, Ingredient, Item, Line, LineUnit, OwnMeasure, Quantity }
 import ./kitchen { Items }
 import ./meaning { true_conversion, true_size }
-import ./repacking { Fate, Use, spelled_out }
+import ./repacking { Fate }
 
 // What saving an item does to the lines that have it in this unit.
 pub spec fn true_fate(was: Item, now: Item, unit: LineUnit?) -> Fate {

@@ -1,7 +1,7 @@
 import ../sample
 import ./amount { Amount }
 import ./examples { count, dish, garlic, kitchen_of, line, measure, measures, sauce, written }
-import ./items { Ingredient, LineUnit, OwnMeasure, Sauce, Trim }
+import ./items { Ingredient, Line, LineUnit, OwnMeasure, Quantity, Recipe, Sauce, Trim }
 import ./kitchen { Kitchen }
 import ./ratio { Ratio }
 import ./units { Unit }

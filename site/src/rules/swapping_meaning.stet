@@ -1,9 +1,10 @@
 // What a swap has to do to each line. None of this runs, and swapping.stet and Kitchen.swap are
 // proved to agree with it.
+import ./holding { spelled_out }
 import ./holding_meaning { is_same_but_for_lines, is_same_input, restates_in_standard_unit }
 import ./items { Id, Item, Line }
 import ./kitchen { Items }
-import ./swapping { Swap, in_standard_unit }
+import ./swapping { Swap }
 
 pub spec fn is_to_swap(swap: Swap, recipe: Id, line: Line) -> Bool {
   swap.recipes.has(recipe) and line.item == swap.from
@@ -11,7 +12,7 @@ pub spec fn is_to_swap(swap: Swap, recipe: Id, line: Line) -> Bool {
 
 pub spec fn can_swap(swap: Swap, was: Item, id: Id, item: Item) -> Bool {
   every line in item.lines() {
-    if is_to_swap(swap, id, line) { in_standard_unit(line.quantity, was) is not none }
+    if is_to_swap(swap, id, line) { spelled_out(line.quantity, was) is not none }
   }
 }
 

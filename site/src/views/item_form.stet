@@ -4,8 +4,8 @@ import widgets/dialog
 import widgets/toasts
 import ../book
 import ../drafts { Field, ItemDraft, Mistake }
+import ../rules/holding { Use }
 import ../rules/items { Id, Item }
-import ../rules/repacking { Use }
 import ./item_fields { ItemFields }
 import ./new_size { NewSizeQuestion }
 import ./swap_form { SwapForm }

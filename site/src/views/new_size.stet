@@ -2,8 +2,9 @@
 import locale
 import widgets/dialog
 import ../book
+import ../rules/holding { Use }
 import ../rules/items { Id, Item, LineUnit, OwnMeasure, Quantity }
-import ../rules/repacking { Use }
+import ../rules/repacking
 import ../words
 
 // The answer is the lines whose counts are kept, so it can't cover one that wasn't listed.
@@ -62,7 +63,7 @@ fn size(own: OwnMeasure, other: OwnMeasure) -> Text {
 
 // It's just what the line would become, or is rounded if no line could say it.
 fn held(count: Quantity, item: Item) -> Text {
-  if repacking.spelled_out(count, item) is some(exact) { return words.quantity(item, exact) }
-  one = repacking.holding_of(item, count.unit) else panic("only a pack or a measure is asked about")
-  words.amount_of(item, repacking.total_in(count.amount, one), :standard(one.size.unit))
+  if holding.spelled_out(count, item) is some(exact) { return words.quantity(item, exact) }
+  one = holding.holding_of(item, count.unit)
+  words.amount_of(item, holding.total_in(count.amount, one), :standard(one.size.unit))
 }
