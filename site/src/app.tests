@@ -83,7 +83,7 @@ test "whatever saves a recipe in a tab that missed a new pack, it has as much wi
   tab = open_tab("/recipes/coq-au-vin")
   tab.type("Target margin", "75")
   change_ingredient_unheard(tab, "red-wine", wine => {
-    wine = examples.bought("Red wine", examples.measure(9, :liter), 108.00)
+    wine = examples.bought("Red wine", examples.unit_amount(9, :liter), 108.00)
   })
 
   buttons =

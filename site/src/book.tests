@@ -1,13 +1,13 @@
 import json
 import test_tabs { BrowserTab, css, open_tab }
 import ./other_tab { save_text, save_unheard, saved_by, saved_text }
-import ./rules/examples { bought, dish, kitchen_of, line, measure }
+import ./rules/examples { bought, dish, kitchen_of, line, unit_amount }
 import ./rules/units { Unit }
 import ./steps { add_line, portion_cost, reprice, set_menu_price }
 
 with test_tabs
 
-fn salt() -> Item { :ingredient(bought("salt", measure(1, :kg), 0.00)) }
+fn salt() -> Item { :ingredient(bought("salt", unit_amount(1, :kg), 0.00)) }
 
 fn brine() -> Item { dish("brine", 1, [line(50, :g, "salt")]) }
 
@@ -56,7 +56,7 @@ test "any form that's saved untouched leaves the kitchen as another tab has sinc
     [salt(), dish("brine", 1, [line(2, :cup, "salt")])],
     [salt(), dish("brine", 1, [line(1, :oz, "salt")])],
     [salt(), dish("brine", 6, [cupful])],
-    [Item.ingredient(bought("salt", measure(2, :kg), 3.00)), dish("brine", 1, [cupful])],
+    [Item.ingredient(bought("salt", unit_amount(2, :kg), 3.00)), dish("brine", 1, [cupful])],
   )
   save_unheard(tab, kitchen_of(made))
 
@@ -124,12 +124,12 @@ test "a backup has the newest work, even if this tab hadn't heard of it or could
 
 test "a price's ripple leaves out what another tab had already changed" {
   tab = open_with("/pantry", [salt(), brine()])
-  save_unheard(tab, kitchen_of([:ingredient(bought("salt", measure(1, :kg), 10.00)), brine()]))
+  save_unheard(tab, kitchen_of([:ingredient(bought("salt", unit_amount(1, :kg), 10.00)), brine()]))
   reprice(tab, "salt", "20")
   expect tab.texts(css(".ripple li p")) == ["$0.50 → $1.00 per portion"]
 }
 
-fn flakes() -> Item { :ingredient(bought("flakes", measure(1, :lb), 9.00)) }
+fn flakes() -> Item { :ingredient(bought("flakes", unit_amount(1, :lb), 9.00)) }
 
 fn cure() -> Item { dish("cure", 1, [line(2, none, "salt")]) }
 
@@ -158,7 +158,7 @@ test "a line's form can't put back what another tab has swapped out" {
 test "a swap is refused if another tab has changed the old item, or taken away the new one" {
   tab = pick_flakes_for_salt()
   made: List<Item> = each(
-    [Item.ingredient(bought("salt", measure(5, :kg), 0.00)), flakes(), brine(), cure()],
+    [Item.ingredient(bought("salt", unit_amount(5, :kg), 0.00)), flakes(), brine(), cure()],
     [flakes()],
     [salt(), brine(), cure()],
     [salt(), dish("flakes", 1, []), brine(), cure()],

@@ -8,28 +8,28 @@ import ./rules/items {
 }
 import ./rules/kitchen { Kitchen }
 import ./rules/pricing { Price }
-import ./rules/units { Conversions, Density, Measure, Unit, small_unit }
+import ./rules/units { Conversions, Density, UnitAmount, Unit, small_unit }
 
-pub data MeasureDraft { amount: Text = "", unit: Unit }
+pub data UnitAmountDraft { amount: Text = "", unit: Unit }
 
 pub data OwnMeasureDraft {
   key id: Id,
   name: Text,
   plural: Text = "",
-  size: MeasureDraft,
+  size: UnitAmountDraft,
   is_as_bought: Bool = false,
 }
 
 pub data ItemDraft {
   name: Text,
   pack: Pack = :case,
-  whole: MeasureDraft,
+  whole: UnitAmountDraft,
   price: Price? = none,
   trim: Trim? = none,
   portions: Portions? = none,
-  volume: MeasureDraft = MeasureDraft { amount: "1", unit: :cup },
-  weight: MeasureDraft = MeasureDraft { unit: :g },
-  piece_weight: MeasureDraft = MeasureDraft { unit: :g },
+  volume: UnitAmountDraft = UnitAmountDraft { amount: "1", unit: :cup },
+  weight: UnitAmountDraft = UnitAmountDraft { unit: :g },
+  piece_weight: UnitAmountDraft = UnitAmountDraft { unit: :g },
   measures: List<OwnMeasureDraft> = [],
 }
 
@@ -46,13 +46,13 @@ pub fn new_ingredient(name: Str) -> Item {
   :ingredient(Ingredient {
     name,
     pack: :case,
-    contents: Measure { amount: one, unit: :lb },
+    contents: UnitAmount { amount: one, unit: :lb },
     price: none,
   })
 }
 
 pub fn new_sauce(name: Str) -> Item {
-  :recipe(Recipe { name, role: :sauce(Sauce { makes: Measure { amount: one, unit: :quart } }) })
+  :recipe(Recipe { name, role: :sauce(Sauce { makes: UnitAmount { amount: one, unit: :quart } }) })
 }
 
 pub fn new_dish() -> Item {
@@ -65,19 +65,19 @@ pub fn duplicate(kitchen: Kitchen, recipe: Recipe) -> Item {
   :recipe(Recipe { ..recipe, name: "{recipe.name} {number}" })
 }
 
-fn MeasureDraft.from(measure: Measure) -> MeasureDraft {
-  MeasureDraft { amount: measure.amount.text(), unit: measure.unit }
+fn UnitAmountDraft.from(saved: UnitAmount) -> UnitAmountDraft {
+  UnitAmountDraft { amount: saved.amount.text(), unit: saved.unit }
 }
 
-fn MeasureDraft.measure(self, field: Field, row: Int? = none) -> Measure {
+fn UnitAmountDraft.finish(self, field: Field, row: Int? = none) -> UnitAmount {
   amount = Amount.parse(@amount) else fail Mistake { field, row, message: amount_advice }
-  Measure { amount, unit: @unit }
+  UnitAmount { amount, unit: @unit }
 }
 
 pub fn ItemDraft.from(item: Item) -> ItemDraft {
   var draft = ItemDraft {
     name: item.title(),
-    whole: MeasureDraft.from(item.whole()),
+    whole: UnitAmountDraft.from(item.whole()),
     portions: item.dish()?.portions,
   }
 
@@ -87,16 +87,16 @@ pub fn ItemDraft.from(item: Item) -> ItemDraft {
 
   stated = item.conversions()
   if stated.density is some(density) {
-    draft.volume = MeasureDraft.from(density.volume)
-    draft.weight = MeasureDraft.from(density.weight)
+    draft.volume = UnitAmountDraft.from(density.volume)
+    draft.weight = UnitAmountDraft.from(density.weight)
   }
 
-  if stated.piece_weight is some(weight) { draft.piece_weight = MeasureDraft.from(weight) }
+  if stated.piece_weight is some(weight) { draft.piece_weight = UnitAmountDraft.from(weight) }
   draft.measures = item.measures().map((id, own) => OwnMeasureDraft {
     id,
     name: own.name,
     plural: own.plural else "",
-    size: MeasureDraft.from(own.size),
+    size: UnitAmountDraft.from(own.size),
     is_as_bought: own.is_as_bought,
   })
 
@@ -106,7 +106,7 @@ pub fn ItemDraft.from(item: Item) -> ItemDraft {
 // Its size starts blank, in a unit that needs no conversion.
 pub fn ItemDraft.add_measure(edit self, id: Id, name: Str) {
   unit = if @whole.unit.kind == :weight { Unit.g } else { small_unit(@whole.unit) }
-  @measures.push(OwnMeasureDraft { id, name, size: MeasureDraft { unit } })
+  @measures.push(OwnMeasureDraft { id, name, size: UnitAmountDraft { unit } })
 }
 
 // Returns the item as the form would leave it, or fails with the first mistake.
@@ -121,7 +121,7 @@ pub fn ItemDraft.finish(self, kitchen: Kitchen, id: Id, item: Item) -> Item fail
     :ingredient(_) => :ingredient(Ingredient {
       name,
       pack: @pack,
-      contents: @whole.measure(:whole),
+      contents: @whole.finish(:whole),
       price: @price,
       trim: @trim else 0,
       conversions: @conversions(),
@@ -142,7 +142,7 @@ fn ItemDraft.role(self, was: items.Role) -> items.Role {
       :dish(Dish { ..dish, portions })
     }
     :sauce(_) => :sauce(Sauce {
-      makes: @whole.measure(:whole),
+      makes: @whole.finish(:whole),
       conversions: @conversions(),
       measures: @own_measures(),
     })
@@ -153,11 +153,11 @@ fn ItemDraft.role(self, was: items.Role) -> items.Role {
 fn ItemDraft.conversions(self) -> Conversions {
   var stated = Conversions {}
   if not @weight.amount.is_blank() {
-    stated.density = Density { volume: @volume.measure(:volume), weight: @weight.measure(:weight) }
+    stated.density = Density { volume: @volume.finish(:volume), weight: @weight.finish(:weight) }
   }
 
   if not @piece_weight.amount.is_blank() {
-    stated.piece_weight = @piece_weight.measure(:piece_weight)
+    stated.piece_weight = @piece_weight.finish(:piece_weight)
   }
 
   stated
@@ -170,7 +170,7 @@ fn ItemDraft.own_measures(self) -> OwnMeasures {
     stated[draft.id] = OwnMeasure {
       name: unicode.trim(draft.name),
       plural: if plural.is_empty() { none } else { Text(plural) },
-      size: draft.size.measure(:size, row: row),
+      size: draft.size.finish(:size, row: row),
       is_as_bought: draft.is_as_bought,
     }
   }

@@ -1,5 +1,5 @@
 import ./rules/amount { Amount }
-import ./rules/examples { bought, dish, kitchen_of, measure, measures }
+import ./rules/examples { bought, dish, kitchen_of, measures, unit_amount }
 import ./rules/items { Ingredient, OwnMeasure }
 import ./rules/units { Unit }
 import ./sample
@@ -61,7 +61,11 @@ test "a name that's typed whole means that item, and only what's before it is th
   lead = start.map(word => "{word.text} ").join("")
   names = ["pâte", "pâté", "pâté toast"].map(last => "{lead}{last}")
   kitchen = kitchen_of(names.map(name => {
-    if is_dish { dish(name, 1, []) } else { :ingredient(bought(name, measure(6, :piece), none)) }
+    if is_dish {
+      dish(name, 1, [])
+    } else {
+      :ingredient(bought(name, unit_amount(6, :piece), none))
+    }
   }))
 
   three = Amount { top: 3 }
@@ -82,13 +86,13 @@ test "a name that's typed whole means that item, and only what's before it is th
 
 // A case of 6 pieces or 6 kg, with measures of these names.
 fn stocked(name: Str, unit: Unit, own: [Str] = []) -> Item {
-  all = own.map(word => OwnMeasure { name: word, size: measure(1, unit) })
-  :ingredient(Ingredient { ..bought(name, measure(6, unit), none), measures: measures(all) })
+  all = own.map(word => OwnMeasure { name: word, size: unit_amount(1, unit) })
+  :ingredient(Ingredient { ..bought(name, unit_amount(6, unit), none), measures: measures(all) })
 }
 
 test "a measure is read before or after the name, by its name or its plural" {
   var garlic = examples.garlic()
-  garlic.measures["head"] = OwnMeasure { name: "Œil", plural: "yeux", size: measure(1, :g) }
+  garlic.measures["head"] = OwnMeasure { name: "Œil", plural: "yeux", size: unit_amount(1, :g) }
   kitchen = kitchen_of([:ingredient(garlic), stocked("leeks", :kg)])
   for typed in [
     "6 cloves garlic", "6 cloves of garlic", "6 garlic cloves", " 6  CLOVE Garlic ", "6cloves gar",

@@ -7,7 +7,7 @@ import ./rules/items {
 }
 import ./rules/kitchen { Kitchen }
 import ./rules/pricing { Margin, Price }
-import ./rules/units { Conversions, Density, Measure, Unit }
+import ./rules/units { Conversions, Density, UnitAmount, Unit }
 
 pub fn bistro() -> Kitchen {
   all = ingredients() + sauces() + dishes()
@@ -18,57 +18,57 @@ pub fn bistro() -> Kitchen {
 
 fn ingredients() -> List<Item> {
   [
-    bought("Hanger steak", :case, measure("10", :lb), 139.00, trim: 18),
-    bought("Whole trout", :case, measure("10", :lb), 84.00, trim: 45),
-    bought("Chicken legs", :case, measure("40", :lb), 118.00, trim: 10),
-    bought("Mussels", :bag, measure("10", :lb), 38.50, trim: 8),
-    bought("Veal bones", :case, measure("50", :lb), 112.50),
-    bought("Potatoes", :sack, measure("50", :lb), 31.00, trim: 20),
+    bought("Hanger steak", :case, unit_amount("10", :lb), 139.00, trim: 18),
+    bought("Whole trout", :case, unit_amount("10", :lb), 84.00, trim: 45),
+    bought("Chicken legs", :case, unit_amount("40", :lb), 118.00, trim: 10),
+    bought("Mussels", :bag, unit_amount("10", :lb), 38.50, trim: 8),
+    bought("Veal bones", :case, unit_amount("50", :lb), 112.50),
+    bought("Potatoes", :sack, unit_amount("50", :lb), 31.00, trim: 20),
     bought(
       "Onions",
       :sack,
-      measure("25", :lb),
+      unit_amount("25", :lb),
       19.50,
       trim: 12,
       cup_grams: "160",
       piece_grams: "250",
     ),
-    bought("Shallots", :bag, measure("5", :lb), 14.25, trim: 15, cup_grams: "160"),
-    bought("Garlic", :bag, measure("1", :lb), 5.40, trim: 13, cup_grams: "136"),
-    bought("Mushrooms", :box, measure("5", :lb), 21.00, trim: 5),
-    bought("Lemons", :case, measure("115", :piece), 48.00),
-    bought("Parsley", :bunch, measure("60", :g), 1.20, trim: 40, cup_grams: "60"),
-    bought("Thyme", :bunch, measure("1", :oz), 2.25, trim: 35),
-    bought("Butter", :case, measure("36", :lb), 158.40, cup_grams: "227"),
-    bought("Heavy cream", :carton, measure("1", :quart), 6.80),
-    bought("Gruyère", :pack, measure("6", :lb), 98.00, trim: 6),
-    bought("Eggs", :case, measure("15", :dozen), 52.20, trim: 12, piece_grams: "57"),
-    bought("Baguette", :bag, measure("6", :piece), 15.00),
-    bought("Flour", :sack, measure("25", :kg), 28.00, cup_grams: "125"),
-    bought("Honey", :jar, measure("5", :lb), 27.50),
-    bought("Sunflower oil", :jug, measure("1", :gallon), 17.60),
-    bought("Red wine", :bottle, measure("750", :ml), 9.00),
-    bought("White wine", :bottle, measure("750", :ml), 8.25),
+    bought("Shallots", :bag, unit_amount("5", :lb), 14.25, trim: 15, cup_grams: "160"),
+    bought("Garlic", :bag, unit_amount("1", :lb), 5.40, trim: 13, cup_grams: "136"),
+    bought("Mushrooms", :box, unit_amount("5", :lb), 21.00, trim: 5),
+    bought("Lemons", :case, unit_amount("115", :piece), 48.00),
+    bought("Parsley", :bunch, unit_amount("60", :g), 1.20, trim: 40, cup_grams: "60"),
+    bought("Thyme", :bunch, unit_amount("1", :oz), 2.25, trim: 35),
+    bought("Butter", :case, unit_amount("36", :lb), 158.40, cup_grams: "227"),
+    bought("Heavy cream", :carton, unit_amount("1", :quart), 6.80),
+    bought("Gruyère", :pack, unit_amount("6", :lb), 98.00, trim: 6),
+    bought("Eggs", :case, unit_amount("15", :dozen), 52.20, trim: 12, piece_grams: "57"),
+    bought("Baguette", :bag, unit_amount("6", :piece), 15.00),
+    bought("Flour", :sack, unit_amount("25", :kg), 28.00, cup_grams: "125"),
+    bought("Honey", :jar, unit_amount("5", :lb), 27.50),
+    bought("Sunflower oil", :jug, unit_amount("1", :gallon), 17.60),
+    bought("Red wine", :bottle, unit_amount("750", :ml), 9.00),
+    bought("White wine", :bottle, unit_amount("750", :ml), 8.25),
   ]
 }
 
 fn sauces() -> List<Item> {
   [
-    sauce("Veal stock", measure("8", :quart), [
+    sauce("Veal stock", unit_amount("8", :quart), [
       line("15", :lb, "Veal bones"), line("4", :piece, "Onions"), line("1/2", none, "Thyme"),
     ]),
-    sauce("Demi-glace", measure("1", :quart), [
+    sauce("Demi-glace", unit_amount("1", :quart), [
       line("3", :quart, "Veal stock"), line("1", :cup, "Red wine"),
     ]),
-    sauce("Bordelaise", measure("2", :cup), [
+    sauce("Bordelaise", unit_amount("2", :cup), [
       line("1 1/2", :cup, "Demi-glace"), line("1/2", none, "Red wine"),
       line("1/4", :cup, "Shallots"), line("3", :tbsp, "Butter"),
     ]),
-    sauce("Aioli", measure("2 1/2", :cup), [
+    sauce("Aioli", unit_amount("2 1/2", :cup), [
       line("2", :cup, "Sunflower oil"), line("3", :piece, "Eggs"),
       line("4", :tsp, "Garlic"), line("1", :piece, "Lemons"),
     ]),
-    sauce("Frites", measure("3", :kg), [
+    sauce("Frites", unit_amount("3", :kg), [
       line("5", :kg, "Potatoes"), line("3", :cup, "Sunflower oil"),
     ]),
   ]
@@ -106,7 +106,7 @@ fn dishes() -> List<Item> {
 fn bought(
   name: Str,
   pack: Pack,
-  contents: Measure,
+  contents: UnitAmount,
   price: Price,
   trim: Trim = 0,
   cup_grams: Str? = none,
@@ -114,14 +114,14 @@ fn bought(
 ) -> Item {
   var conversions = Conversions {}
   if cup_grams is some(grams) {
-    conversions.density = Density { volume: measure("1", :cup), weight: measure(grams, :g) }
+    conversions.density = Density { volume: unit_amount("1", :cup), weight: unit_amount(grams, :g) }
   }
 
-  if piece_grams is some(grams) { conversions.piece_weight = measure(grams, :g) }
+  if piece_grams is some(grams) { conversions.piece_weight = unit_amount(grams, :g) }
   :ingredient(Ingredient { name, pack, contents, price, trim, conversions })
 }
 
-fn sauce(name: Str, makes: Measure, lines: List<Line>) -> Item {
+fn sauce(name: Str, makes: UnitAmount, lines: List<Line>) -> Item {
   :recipe(Recipe { name, role: :sauce(Sauce { makes }), lines })
 }
 
@@ -140,7 +140,9 @@ fn line(typed: Str, unit: Unit?, name: Str) -> Line {
   Line { id: id_of(name), item: id_of(name), quantity }
 }
 
-fn measure(typed: Str, unit: Unit) -> Measure { Measure { amount: amount_of(typed), unit } }
+fn unit_amount(typed: Str, unit: Unit) -> UnitAmount {
+  UnitAmount { amount: amount_of(typed), unit }
+}
 
 fn amount_of(typed: Str) -> Amount {
   Amount.parse(typed) else panic("the sample's amounts can be read")

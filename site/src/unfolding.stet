@@ -179,7 +179,7 @@ fn steps(item: Item, line: Line, whole: Cost) -> List<Step> {
   var found = List<Step>()
   if line.quantity.unit is some(unit) {
     found = counting_steps(item, line.quantity.amount, unit)
-      + measuring_steps(item, line.quantity.amount, unit)
+      + conversion_and_trim_steps(item, line.quantity.amount, unit)
   }
 
   size = "of {words.whole(item)}"
@@ -225,13 +225,13 @@ fn as_stated(item: Item, amount: Amount, written: LineUnit) -> (Ratio, Unit) {
 }
 
 // The conversion and the trim, for a line that needs them.
-fn measuring_steps(item: Item, used: Amount, written: LineUnit) -> List<Step> {
+fn conversion_and_trim_steps(item: Item, used: Amount, written: LineUnit) -> List<Step> {
   claim are_figures(
     result,
     if lacks_conversion(item, Quantity { amount: used, unit: written }) {
       [Figure { amount: none, unit: none }]
     } else {
-      true_measuring(item, used, written)
+      true_conversion_and_trim(item, used, written)
     },
   )
 

@@ -1,4 +1,4 @@
-import ./rules/examples { bought, count, dish, garlic, kitchen_of, line, measure }
+import ./rules/examples { bought, count, dish, garlic, kitchen_of, line, unit_amount }
 import ./sample
 
 fn unfolded(kitchen: Kitchen, id: Str) -> List<Row> {
@@ -18,7 +18,7 @@ test "Unfold all opens every line of every recipe, and each row has an id of its
 }
 
 test "Unfold all stops short of a vast tree, and what stays folded still has its cost" {
-  var all: List<Item> = [:ingredient(bought("0", measure(1, :kg), 1.00))]
+  var all: List<Item> = [:ingredient(bought("0", unit_amount(1, :kg), 1.00))]
   for level in 1..=30 {
     below = line(1, none, "{level - 1}")
     all.push(dish("{level}", 1, [below, Line { ..below, id: "again" }]))

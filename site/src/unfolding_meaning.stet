@@ -79,7 +79,7 @@ spec fn true_working(item: Item, written: Quantity) -> [Figure] {
   unknown = Figure { amount: none, unit: none }
   if lacks_conversion(item, written) { return counted + [unknown, unknown] }
   share = Figure { amount: true_share(item, written), unit: none }
-  counted + true_measuring(item, written.amount, unit) + [share]
+  counted + true_conversion_and_trim(item, written.amount, unit) + [share]
 }
 
 spec fn true_counting(item: Item, count: Amount, written: LineUnit) -> [Figure] {
@@ -100,7 +100,7 @@ spec fn true_as_stated(item: Item, amount: Amount, written: LineUnit) -> (Fracti
   }
 }
 
-spec fn true_measuring(item: Item, used: Amount, written: LineUnit) -> [Figure] {
+spec fn true_conversion_and_trim(item: Item, used: Amount, written: LineUnit) -> [Figure] {
   require not lacks_conversion(item, Quantity { amount: used, unit: written })
 
   small = small_unit(item.whole().unit)

@@ -3,7 +3,7 @@ import ./rules/costing { Cost }
 import ./rules/items { Item, LineUnit, OwnMeasure, Quantity }
 import ./rules/pricing { Price }
 import ./rules/ratio { Ratio }
-import ./rules/units { Conversions, Kind, Measure, Unit }
+import ./rules/units { Conversions, Kind, UnitAmount, Unit }
 
 pub fn money(dollars: Ratio) -> Text {
   plain = dollars.to_fixed(2)
@@ -47,7 +47,7 @@ fn with_commas(plain: Str) -> Text {
   text
 }
 
-pub fn measure(written: Measure) -> Text {
+pub fn unit_amount(written: UnitAmount) -> Text {
   "{written.amount.text()} {unit_name(written.unit, is_plural(written.amount.ratio()))}"
 }
 
@@ -66,9 +66,9 @@ pub fn pack_or_batch(item: Item) -> Text { "{unit_of(item, none, false)} of {who
 // As in "4 g", or "50 g, as bought".
 pub fn own_size(item: Item, own: OwnMeasure) -> Text {
   if item is :ingredient(_) and own.is_as_bought {
-    "{measure(own.size)}, as bought"
+    "{unit_amount(own.size)}, as bought"
   } else {
-    measure(own.size)
+    unit_amount(own.size)
   }
 }
 
@@ -76,8 +76,8 @@ pub fn own_size(item: Item, own: OwnMeasure) -> Text {
 pub fn conversion(stated: Conversions, kind: Kind) -> Text? {
   match kind {
     :weight => none
-    :volume => stated.density.map(it => "{measure(it.volume)} = {measure(it.weight)}")
-    :count => stated.piece_weight.map(weight => "1 piece = {measure(weight)}")
+    :volume => stated.density.map(it => "{unit_amount(it.volume)} = {unit_amount(it.weight)}")
+    :count => stated.piece_weight.map(weight => "1 piece = {unit_amount(weight)}")
   }
 }
 

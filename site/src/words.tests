@@ -20,7 +20,7 @@ test "numbers have three figures, and no idle zeros" {
 }
 
 test "a unit is named for what it counts" {
-  leeks = Item.ingredient(examples.bought("leeks", examples.measure(1, :kg), none))
+  leeks = Item.ingredient(examples.bought("leeks", examples.unit_amount(1, :kg), none))
   pie = examples.dish("pie", 6, [])
   expect amount_of(leeks, Ratio.whole(2), none) == "2 cases"
   expect amount_of(leeks, Ratio.whole(2), :standard(:piece)) == "2 pieces"

@@ -8,7 +8,7 @@ import ./meaning {
   are_first_lines_known, cost_of_first_lines, is_fully_known, is_line_known, lacks_conversion,
   true_converted, true_cost, true_line_cost, true_share,
 }
-import ./units { Measure }
+import ./units { UnitAmount }
 
 // An incomplete cost has only the part that's known, so the real one is at least that much.
 pub data Cost { known: Ratio, is_complete: Bool }
@@ -61,7 +61,7 @@ pub fn converted(item: Item, amount: Amount, unit: LineUnit) -> Ratio? {
 
   (stated, to) = (item.conversions(), item.whole().unit.kind)
   match unit {
-    :standard(standard) => stated.convert(Measure { amount, unit: standard }, to)
+    :standard(standard) => stated.convert(UnitAmount { amount, unit: standard }, to)
     :own(id) => amount.ratio().times(try stated.convert(item.measure(id).size, to))
   }
 }

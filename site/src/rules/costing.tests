@@ -1,4 +1,4 @@
-import ./examples { bought, count, dish, garlic, kitchen_of, line, measure, measures, sauce }
+import ./examples { bought, count, dish, garlic, kitchen_of, line, measures, sauce, unit_amount }
 import ./items { Line, OwnMeasure }
 import ./units { Conversions, Density }
 
@@ -12,11 +12,11 @@ fn cost_of(lines: List<Line>, others: List<Item>) -> Cost {
 
 fn onions() -> Item {
   :ingredient(Ingredient {
-    ..bought("onions", measure(10, :kg), 20.00),
+    ..bought("onions", unit_amount(10, :kg), 20.00),
     trim: 20,
     conversions: Conversions {
-      density: Density { volume: measure(1, :cup), weight: measure(160, :g) },
-      piece_weight: measure(250, :g),
+      density: Density { volume: unit_amount(1, :cup), weight: unit_amount(160, :g) },
+      piece_weight: unit_amount(250, :g),
     },
   })
 }
@@ -32,32 +32,32 @@ test "whole pieces and packs already have their peel" {
 }
 
 test "a sauce costs its share of a batch, at every level" {
-  stock = sauce("stock", measure(4, :liter), [line(8, :kg, "onions")])  // $20.00
-  gravy = sauce("gravy", measure(1, :cup), [line(800, :ml, "stock")])   // $4.00
-  side = dish("side", 4, [line(2, none, "gravy")])                      // $8.00
+  stock = sauce("stock", unit_amount(4, :liter), [line(8, :kg, "onions")])  // $20.00
+  gravy = sauce("gravy", unit_amount(1, :cup), [line(800, :ml, "stock")])   // $4.00
+  side = dish("side", 4, [line(2, none, "gravy")])                          // $8.00
   lines = [line(2, :tbsp, "gravy"), line(200, :ml, "stock"), line(3, :piece, "side")]
   expect cost_of(lines, [side, gravy, stock, onions()]) == cents(50 + 100 + 600)
 }
 
 test "a spoonful with no stated weight makes every recipe above it incomplete" {
-  flour = Item.ingredient(bought("flour", measure(1, :kg), 2.00))
-  roux = sauce("roux", measure(100, :g), [line(1, :tbsp, "flour"), line(1, :piece, "onions")])
+  flour = Item.ingredient(bought("flour", unit_amount(1, :kg), 2.00))
+  roux = sauce("roux", unit_amount(100, :g), [line(1, :tbsp, "flour"), line(1, :piece, "onions")])
   expect cost_of([line(50, :g, "roux")], [roux, flour, onions()]) == at_least(25)
 }
 
 test "a sauce needs its own conversion, and doesn't borrow its ingredients'" {
-  jam = sauce("jam", measure(1, :cup), [line(1, :cup, "onions")])
+  jam = sauce("jam", unit_amount(1, :cup), [line(1, :cup, "onions")])
   expect cost_of([line(50, :g, "jam")], [jam, onions()]) == at_least(0)
 }
 
 test "a missing price or an unwritten sauce is incomplete, but a price of nothing is a price" {
   cases: [(pricing.Price?, Cost)] = [(none, at_least(0)), (0.00, cents(0))]
   for (price, expected) in cases {
-    water = Item.ingredient(bought("water", measure(1, :liter), price))
+    water = Item.ingredient(bought("water", unit_amount(1, :liter), price))
     expect cost_of([line(1, :cup, "water")], [water]) == expected
   }
 
-  expect cost_of([line(1, :g, "rub")], [sauce("rub", measure(1, :kg), [])]) == at_least(0)
+  expect cost_of([line(1, :g, "rub")], [sauce("rub", unit_amount(1, :kg), [])]) == at_least(0)
 }
 
 test "sauces that share sauces aren't costed over and over" {
@@ -81,8 +81,8 @@ test "a measure in pieces loses nothing either way, and one in cups is converted
   measured = Item.ingredient(Ingredient {
     ..plain,
     measures: measures([
-      OwnMeasure { name: "net", size: measure(3, :piece), is_as_bought },
-      OwnMeasure { name: "scoop", size: measure(2, :cup), is_as_bought },
+      OwnMeasure { name: "net", size: unit_amount(3, :piece), is_as_bought },
+      OwnMeasure { name: "scoop", size: unit_amount(2, :cup), is_as_bought },
     ]),
   })
 
@@ -92,7 +92,7 @@ test "a measure in pieces loses nothing either way, and one in cups is converted
 }
 
 test "a measure is never a conversion" {
-  spoon = OwnMeasure { name: "spoon", size: measure(1, :tsp) }
+  spoon = OwnMeasure { name: "spoon", size: unit_amount(1, :tsp) }
   minced = Item.ingredient(Ingredient { ..garlic(), measures: measures([spoon]) })
   expect cost_of([count(1, "spoon", "garlic")], [minced]) == at_least(0)
   expect cost_of([line(1, :piece, "garlic")], [:ingredient(garlic())]) == at_least(0)

@@ -9,7 +9,7 @@ import ./meaning {
   are_first_lines_known, cost_of_first_lines, is_fully_known, lacks_conversion, true_amount,
   true_conversion, true_converted, true_cost, true_grams, true_share, true_size,
 }
-import ./units { Conversions, Kind, Measure }
+import ./units { Conversions, Kind, UnitAmount }
 
 pub proof fn a_count_costs_what_it_holds(counted: Kitchen, written: Kitchen, recipe: Id) {
   require is_written_out(counted, written) and counted.items.has(recipe)
@@ -91,10 +91,10 @@ proof fn a_count_is_the_same_share(item: Item, count: Quantity, held: Quantity) 
   trim = if item is :ingredient(bought) { bought.trim } else { 0 }
   usable = left_after(trim, unit.kind)
   left = left_after(if own.is_as_bought { trim } else { 0 }, unit.kind)
-  measure = Measure { amount: held.amount, unit }
+  given = UnitAmount { amount: held.amount, unit }
   conversion_scales(
     item.conversions(),
-    measure,
+    given,
     own.size,
     item.whole().unit.kind,
     true_amount(count.amount),
@@ -109,8 +109,8 @@ proof fn a_count_is_the_same_share(item: Item, count: Quantity, held: Quantity) 
 
 proof fn conversion_scales(
   stated: Conversions,
-  held: Measure,
-  size: Measure,
+  held: UnitAmount,
+  size: UnitAmount,
   to: Kind,
   count: Fraction,
   left: Fraction,

@@ -9,9 +9,11 @@ import ./items {
 import ./kitchen { Kitchen }
 import ./pricing { Price }
 import ./ratio { Ratio }
-import ./units { Measure, Unit }
+import ./units { UnitAmount, Unit }
 
-pub fn measure(top: Int, unit: Unit) -> Measure { Measure { amount: Amount { top }, unit } }
+pub fn unit_amount(top: Int, unit: Unit) -> UnitAmount {
+  UnitAmount { amount: Amount { top }, unit }
+}
 
 pub fn line(top: Int, unit: Unit?, item: Str) -> Line {
   quantity = Quantity { amount: Amount { top }, unit: unit.map(it => LineUnit.standard(it)) }
@@ -32,17 +34,17 @@ pub fn garlic() -> Ingredient {
   Ingredient {
     name: "garlic",
     pack: :bag,
-    contents: measure(1, :kg),
+    contents: unit_amount(1, :kg),
     price: 10.00,
     trim: 20,
     measures: measures([
-      OwnMeasure { name: "clove", size: measure(4, :g) },
-      OwnMeasure { name: "head", size: measure(50, :g), is_as_bought: true },
+      OwnMeasure { name: "clove", size: unit_amount(4, :g) },
+      OwnMeasure { name: "head", size: unit_amount(50, :g), is_as_bought: true },
     ]),
   }
 }
 
-pub fn bought(name: Str, contents: Measure, price: Price?) -> Ingredient {
+pub fn bought(name: Str, contents: UnitAmount, price: Price?) -> Ingredient {
   Ingredient { name, pack: :case, contents, price }
 }
 
@@ -54,7 +56,7 @@ fn told_apart(lines: [Line]) -> List<Line> {
   })
 }
 
-pub fn sauce(name: Str, makes: Measure, lines: List<Line>) -> Item {
+pub fn sauce(name: Str, makes: UnitAmount, lines: List<Line>) -> Item {
   :recipe(Recipe { name, role: :sauce(Sauce { makes }), lines: told_apart(lines) })
 }
 

@@ -9,7 +9,7 @@ import ./items { Id, Item, Line, LineUnit, Quantity, Recipe, Trim }
 import ./kitchen { Items }
 import ./meaning { true_amount, true_size, true_unit }
 import ./ratio { Ratio }
-import ./units { Measure }
+import ./units { UnitAmount }
 
 // One line of one recipe.
 pub data Use { recipe: Id, line: Line }
@@ -18,13 +18,13 @@ pub data Use { recipe: Id, line: Line }
 pub data Inexact { recipe_name: Text, counted: Text }
 
 // What's in one of whatever a line counts, and how much of that is thrown away.
-pub data Holding { name: Text, size: Measure, trim: Trim = 0 }
+pub data Holding { name: Text, size: UnitAmount, trim: Trim = 0 }
 
 pub fn holding_of(item: Item, unit: LineUnit?) -> Holding {
   match unit {
     some(:standard(standard)) => Holding {
       name: standard.label,
-      size: Measure { amount: Amount { top: 1 }, unit: standard },
+      size: UnitAmount { amount: Amount { top: 1 }, unit: standard },
     }
     some(:own(id)) => {
       own = item.measure(id)
@@ -59,7 +59,7 @@ fn held_in(count: Amount, one: Holding) -> Quantity? {
     true_amount(count).times(true_size(one.size).times(left_after(one.trim, one.size.unit.kind)))
   claim if result is some(held) {
     held.unit == :standard(one.size.unit)
-      and true_size(Measure { amount: held.amount, unit: one.size.unit }).equals(went_in)
+      and true_size(UnitAmount { amount: held.amount, unit: one.size.unit }).equals(went_in)
   }
 
   unit = one.size.unit

@@ -1,4 +1,4 @@
-import ./examples { measure }
+import ./examples { unit_amount }
 import ./items { Ingredient }
 
 // Worked out in whole numbers, apart from Ratio and from how an amount is written.
@@ -13,7 +13,14 @@ test "a count is refused just when what it held couldn't be typed" {
   for top in numbers {
     for bottom in numbers[..] + [1_000_000] {
       for (size, trim) in [(1, 0), (1, 35), (1, 99), (100, 1), (750, 0), (999_999, 50)] {
-        was = Ingredient { name: "a", pack: :bag, contents: measure(size, :oz), price: none, trim }
+        was = Ingredient {
+          name: "a",
+          pack: :bag,
+          contents: unit_amount(size, :oz),
+          price: none,
+          trim,
+        }
+
         (above, below) = (top * size * (100 - trim), bottom * 100)
         expected = if could_be_typed(above, below) { some(Ratio(above, below)) } else { none }
         packs = Quantity { amount: Amount { top, bottom }, unit: none }

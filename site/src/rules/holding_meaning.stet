@@ -5,7 +5,7 @@ import ./holding { Use, spelled_out }
 import ./items { Id, Ingredient, Item, LineUnit, OwnMeasure, Quantity, Trim }
 import ./kitchen { Items }
 import ./meaning { true_amount, true_conversion, true_size, true_unit }
-import ./units { Kind, Measure, Unit }
+import ./units { Kind, UnitAmount, Unit }
 
 // The grams, milliliters or pieces that a line puts into its recipe.
 spec fn true_input(item: Item, quantity: Quantity) -> Fraction {
@@ -29,7 +29,7 @@ pub spec fn true_holding(item: Item, own: OwnMeasure) -> Fraction {
 
 // The grams, milliliters or pieces that one pack puts into a recipe.
 pub spec fn true_yield(bought: Ingredient, kind: Kind) -> Fraction {
-  require can_measure(bought, kind)
+  require can_convert(bought, kind)
 
   true_conversion(bought.conversions, bought.contents, kind).times(part_kept(bought, kind))
 }
@@ -40,7 +40,7 @@ pub spec fn left_after(trim: Trim, kind: Kind) -> Fraction {
   Fraction { top: if kind == :count { 100 } else { 100 - trim }, bottom: 100 }
 }
 
-pub spec fn can_measure(bought: Ingredient, kind: Kind) -> Bool {
+pub spec fn can_convert(bought: Ingredient, kind: Kind) -> Bool {
   bought_by = bought.contents.unit.kind
   kind == bought_by
     or (bought.conversions.can_weigh(kind) and bought.conversions.can_weigh(bought_by))
@@ -73,8 +73,8 @@ pub spec fn equals_old_packs(
   match quantity.unit {
     some(:own(_)) => false
     some(:standard(unit)) =>
-      unit.kind == kind and true_size(Measure { amount: quantity.amount, unit }).equals(went_in)
-    none => can_measure(now, kind)
+      unit.kind == kind and true_size(UnitAmount { amount: quantity.amount, unit }).equals(went_in)
+    none => can_convert(now, kind)
       and true_amount(quantity.amount).times(true_yield(now, kind)).equals(went_in)
   }
 }
@@ -91,7 +91,7 @@ pub spec fn equals_old_measures(
   went_in = true_amount(count).times(true_holding(was, own))
   match quantity.unit {
     some(:standard(unit)) => unit.kind == own.size.unit.kind
-      and true_size(Measure { amount: quantity.amount, unit }).equals(went_in)
+      and true_size(UnitAmount { amount: quantity.amount, unit }).equals(went_in)
     some(:own(id)) => now.measures().get(id) is some(changed)
       and changed.size.unit.kind == own.size.unit.kind
       and true_amount(quantity.amount).times(true_holding(was, changed)).equals(went_in)

@@ -2,7 +2,7 @@
 import json { Json }
 import ./amount { Amount }
 import ./pricing { Margin, Price, Rounding }
-import ./units { Conversions, Kind, Measure, Unit }
+import ./units { Conversions, Kind, UnitAmount, Unit }
 
 pub type Id = Text
 
@@ -26,7 +26,12 @@ pub type Trim = Int where 0 <= it <= 99
 
 // A cook's own word for an amount of one item, such as a clove or a ladle. Its size is taken after
 // trimming, unless it's as bought.
-pub data OwnMeasure { name: Text, plural: Text? = none, size: Measure, is_as_bought: Bool = false }
+pub data OwnMeasure {
+  name: Text,
+  plural: Text? = none,
+  size: UnitAmount,
+  is_as_bought: Bool = false,
+}
 
 // Each has an id, so that a new name changes no line.
 pub type OwnMeasures = Map<Id, OwnMeasure>
@@ -36,7 +41,7 @@ pub fn OwnMeasure.plural_name(self) -> Text { @plural else "{@name}s" }
 pub data Ingredient {
   name: Text,
   pack: Pack,
-  contents: Measure,
+  contents: UnitAmount,
   price: Price?,
   trim: Trim = 0,
   conversions: Conversions = Conversions {},
@@ -79,7 +84,7 @@ pub data Dish {
 
 // Anything that's made in house to go into other recipes, so a stock or a dough is one too.
 pub data Sauce {
-  makes: Measure,
+  makes: UnitAmount,
   conversions: Conversions = Conversions {},
   measures: OwnMeasures = Map(),
 }
@@ -115,7 +120,7 @@ pub fn Item.dish(self) -> Dish? {
 }
 
 // How much there is in one pack, or in one batch.
-pub fn Item.whole(self) -> Measure {
+pub fn Item.whole(self) -> UnitAmount {
   claim if self is :ingredient(ingredient) { result == ingredient.contents }
   claim if self is :recipe(recipe) and recipe.role is :sauce(sauce) { result == sauce.makes }
   claim if self is :recipe(recipe) and recipe.role is :dish(dish) {
@@ -125,7 +130,7 @@ pub fn Item.whole(self) -> Measure {
   match self {
     :ingredient(ingredient) => ingredient.contents
     :recipe(recipe) => match recipe.role {
-      :dish(dish) => Measure { amount: Amount { top: dish.portions }, unit: :piece }
+      :dish(dish) => UnitAmount { amount: Amount { top: dish.portions }, unit: :piece }
       :sauce(sauce) => sauce.makes
     }
   }

@@ -1,6 +1,6 @@
 import json
 import ./amount { Amount }
-import ./examples { bought, count, dish, garlic, kitchen_of, line, measure, sauce }
+import ./examples { bought, count, dish, garlic, kitchen_of, line, sauce, unit_amount }
 import ./items { Dish, Ingredient, Line, Quantity, Recipe }
 import ./units { Conversions, Density, Unit }
 
@@ -89,8 +89,8 @@ test "a saved recipe whose lines can't be told apart isn't read" {
 const first_backup: Str = embed "first_backup.json"
 
 test "a backup from the first version reads as it was written" {
-  density = Density { volume: measure(1, :cup), weight: measure(160, :g) }
-  conversions = Conversions { density, piece_weight: measure(250, :g) }
+  density = Density { volume: unit_amount(1, :cup), weight: unit_amount(160, :g) }
+  conversions = Conversions { density, piece_weight: unit_amount(250, :g) }
   half = Quantity { amount: Amount { top: 5, bottom: 10 }, unit: none }
   soup = Dish { portions: 8, target_margin: 75, rounding: :ninety_five, menu_price: 14.95 }
   written = kitchen_of([
@@ -99,9 +99,13 @@ test "a backup from the first version reads as it was written" {
       role: :dish(soup),
       lines: [Line { id: "1", item: "stock", quantity: half }],
     }),
-    sauce("stock", measure(8, :quart), [line(4, :piece, "onions"), line(2, :gallon, "water")]),
-    :ingredient(Ingredient { ..bought("onions", measure(25, :lb), 19.50), trim: 12, conversions }),
-    :ingredient(bought("water", measure(1, :liter), none)),
+    sauce("stock", unit_amount(8, :quart), [line(4, :piece, "onions"), line(2, :gallon, "water")]),
+    :ingredient(Ingredient {
+      ..bought("onions", unit_amount(25, :lb), 19.50),
+      trim: 12,
+      conversions,
+    }),
+    :ingredient(bought("water", unit_amount(1, :liter), none)),
   ])
   expect json.try_decode<Kitchen>(first_backup) == written
 }

@@ -4,7 +4,7 @@ import ./amount { Amount }
 import ./fraction { Fraction }
 import ./items { Id, Item, Line, LineUnit, Quantity }
 import ./kitchen { Kitchen }
-import ./units { Conversions, Kind, Measure, Unit }
+import ./units { Conversions, Kind, UnitAmount, Unit }
 
 pub spec fn true_cost(kitchen: Kitchen, id: Id) -> Fraction {
   require kitchen.items.has(id)
@@ -115,17 +115,17 @@ pub spec fn true_converted(item: Item, amount: Amount, unit: LineUnit) -> Fracti
 
   (stated, to) = (item.conversions(), item.whole().unit.kind)
   match unit {
-    :standard(standard) => true_conversion(stated, Measure { amount, unit: standard }, to)
+    :standard(standard) => true_conversion(stated, UnitAmount { amount, unit: standard }, to)
     :own(id) => true_amount(amount).times(true_conversion(stated, item.measures()[id].size, to))
   }
 }
 
-pub spec fn true_conversion(stated: Conversions, measure: Measure, to: Kind) -> Fraction {
-  require measure.unit.kind == to or (stated.can_weigh(measure.unit.kind) and stated.can_weigh(to))
+pub spec fn true_conversion(stated: Conversions, given: UnitAmount, to: Kind) -> Fraction {
+  require given.unit.kind == to or (stated.can_weigh(given.unit.kind) and stated.can_weigh(to))
   claim result.top > 0
 
-  if measure.unit.kind == to { return true_size(measure) }
-  true_size(measure).times(true_grams(stated, measure.unit.kind)).over(true_grams(stated, to))
+  if given.unit.kind == to { return true_size(given) }
+  true_size(given).times(true_grams(stated, given.unit.kind)).over(true_grams(stated, to))
 }
 
 pub spec fn true_grams(stated: Conversions, kind: Kind) -> Fraction {
@@ -141,10 +141,10 @@ pub spec fn true_grams(stated: Conversions, kind: Kind) -> Fraction {
   }
 }
 
-pub spec fn true_size(measure: Measure) -> Fraction {
+pub spec fn true_size(given: UnitAmount) -> Fraction {
   claim result.top > 0
 
-  true_amount(measure.amount).times(true_unit(measure.unit))
+  true_amount(given.amount).times(true_unit(given.unit))
 }
 
 pub spec fn true_unit(unit: Unit) -> Fraction {
@@ -185,7 +185,7 @@ pub spec fn is_filled_in(item: Item) -> Bool {
   }
 }
 
-// The item is used by one kind of measure and bought or made by another, and nothing links them.
+// The item is used by one kind of unit and bought or made by another, and nothing links them.
 pub spec fn lacks_conversion(item: Item, quantity: Quantity) -> Bool {
   bought_by = item.whole().unit.kind
   stated = item.conversions()

@@ -1,7 +1,7 @@
-import ./examples { bought, dollars, measure }
+import ./examples { bought, dollars, unit_amount }
 
 fn flour_order(cases: Ratio) -> Order {
-  flour = Item.ingredient(bought("flour", measure(10, :kg), 100.00))
+  flour = Item.ingredient(bought("flour", unit_amount(10, :kg), 100.00))
   order_for(flour, dollars(100), Need { count: cases })
 }
 

@@ -2,13 +2,13 @@ import ../sample
 import ../words
 import ./amount { Amount }
 import ./costing { cost_everything, whole_cost }
-import ./examples { count, dish, garlic, kitchen_of, line, measure, measures, written }
+import ./examples { count, dish, garlic, kitchen_of, line, measures, unit_amount, written }
 import ./holding { Inexact }
 import ./items { Line, Pack, Quantity, Recipe, Sauce, Trim }
 import ./kitchen { Kitchen }
 import ./pricing { Price }
 import ./ratio { Ratio }
-import ./units { Density, Measure, Unit }
+import ./units { Density, UnitAmount, Unit }
 
 fn amount(typed: Str) -> Amount {
   Amount.parse(typed) else panic("a test's amounts can be read")
@@ -18,7 +18,7 @@ fn amount(typed: Str) -> Amount {
 fn repacked(id: Id, pack: Pack, size: Str, unit: Unit, price: Price) -> Ingredient {
   bistro = sample.bistro()
   :ingredient(was) = bistro.item(id) else panic("it's an ingredient")
-  Ingredient { ..was, pack, contents: Measure { amount: amount(size), unit }, price }
+  Ingredient { ..was, pack, contents: UnitAmount { amount: amount(size), unit }, price }
 }
 
 fn bistro_buying(id: Id, now: Ingredient) -> Kitchen {
@@ -71,7 +71,11 @@ test "750 g is as much as 750 ml only by a stated conversion" {
   expect written(bistro_buying("red-wine", boxed), "coq-au-vin", only: "red-wine")
     == ["750 ml Red wine $?"]
 
-  boxed.conversions.density = Density { volume: measure(1, :liter), weight: measure(1, :kg) }
+  boxed.conversions.density = Density {
+    volume: unit_amount(1, :liter),
+    weight: unit_amount(1, :kg),
+  }
+
   expect written(bistro_buying("red-wine", boxed), "coq-au-vin", only: "red-wine")
     == ["1 box Red wine $9.00"]
 }
@@ -120,7 +124,10 @@ test "a size is the same by the conversion that's saved with it, or else by the 
 fn wine_of_750(unit: Unit, grams_in_a_liter: Int?) -> Ingredient {
   var wine = repacked("red-wine", :bottle, "750", unit, 9.00)
   if grams_in_a_liter is some(grams) {
-    wine.conversions.density = Density { volume: measure(1, :liter), weight: measure(grams, :g) }
+    wine.conversions.density = Density {
+      volume: unit_amount(1, :liter),
+      weight: unit_amount(grams, :g),
+    }
   }
 
   wine
@@ -168,11 +175,11 @@ test "an everyday count is never refused, and costs the same from a larger pack 
   trim: Trim,
   times: Small,
 ) {
-  was = Ingredient { name: "a", pack: :bag, contents: measure(size, unit), price: 1.00, trim }
+  was = Ingredient { name: "a", pack: :bag, contents: unit_amount(size, unit), price: 1.00, trim }
   now = Ingredient {
     ..was,
     pack: :sack,
-    contents: measure(size * times, unit),
+    contents: unit_amount(size * times, unit),
     price: Price.units(100 * times),
   }
 
@@ -192,14 +199,14 @@ test "a measure is asked about just when it's switched, or isn't the same size i
   clove = garlic().measures["clove"]
   (changed, asks) = each(
     (OwnMeasure { ..clove, name: "tooth", plural: "teeth" }, false),
-    (OwnMeasure { ..clove, size: Measure { amount: amount("0.004"), unit: :kg } }, false),
-    (OwnMeasure { ..clove, size: measure(5, :g) }, true),
-    (OwnMeasure { ..clove, size: measure(4, :ml) }, true),
+    (OwnMeasure { ..clove, size: UnitAmount { amount: amount("0.004"), unit: :kg } }, false),
+    (OwnMeasure { ..clove, size: unit_amount(5, :g) }, true),
+    (OwnMeasure { ..clove, size: unit_amount(4, :ml) }, true),
     (OwnMeasure { ..clove, is_as_bought: true }, true),
   )
   var now = garlic(), kitchen = soup_with_garlic()
   now.measures["clove"] = changed
-  now.conversions.density = Density { volume: measure(1, :ml), weight: measure(1, :g) }
+  now.conversions.density = Density { volume: unit_amount(1, :ml), weight: unit_amount(1, :g) }
   expect asked_about(kitchen, "garlic", :ingredient(now)).map(use => use.line.id)
     == if asks { ["clove"] } else { [] }
 
@@ -209,10 +216,10 @@ test "a measure is asked about just when it's switched, or isn't the same size i
 }
 
 test "an answer keeps only the counts that it lists, and never one of something that has gone" {
-  var now = Ingredient { ..garlic(), pack: :case, contents: measure(2, :kg), price: 20.00 }
-  now.measures["clove"].size = measure(5, :g)
+  var now = Ingredient { ..garlic(), pack: :case, contents: unit_amount(2, :kg), price: 20.00 }
+  now.measures["clove"].size = unit_amount(5, :g)
   if each(true, false) {
-    now.measures["head"].size = measure(60, :g)
+    now.measures["head"].size = unit_amount(60, :g)
   } else {
     _ = now.measures.swap_remove("head")
   }
@@ -234,9 +241,9 @@ test "removing a measure moves no cost, and leaves what the old trim did" (
   is_as_bought: Bool,
   is_sauce: Bool,
 ) {
-  own = measures([OwnMeasure { name: "scoop", size: measure(size, unit), is_as_bought }])
-  bought = Ingredient { name: "a", pack: :bag, contents: measure(7, unit), price: 3.00, trim }
-  sauce = Sauce { makes: measure(7, unit) }
+  own = measures([OwnMeasure { name: "scoop", size: unit_amount(size, unit), is_as_bought }])
+  bought = Ingredient { name: "a", pack: :bag, contents: unit_amount(7, unit), price: 3.00, trim }
+  sauce = Sauce { makes: unit_amount(7, unit) }
   (was, now): (Item, Item) = if is_sauce {
     made = Recipe { name: "a", role: :sauce(sauce), lines: [line(1, none, "garlic")] }
     (:recipe(Recipe { ..made, role: :sauce(Sauce { ..sauce, measures: own }) }), :recipe(made))

@@ -2,7 +2,7 @@
 // of this runs, and repacking.stet and Kitchen.put are proved to agree with it.
 import ./holding { Use, spelled_out }
 import ./holding_meaning {
-  can_measure, equals_old_measures, equals_old_packs, is_same_but_for_lines, part_kept,
+  can_convert, equals_old_measures, equals_old_packs, is_same_but_for_lines, part_kept,
   says_what_it_held,
 }
 import ./items { Id, Ingredient, Item, Line, LineUnit, OwnMeasure, Quantity }
@@ -39,7 +39,7 @@ pub spec fn holds_the_same(was: Ingredient, now: Ingredient) -> Bool {
   opaque
 
   kind = was.contents.unit.kind
-  can_measure(now, kind)
+  can_convert(now, kind)
     and true_conversion(now.conversions, now.contents, kind).equals(true_size(was.contents))
     and part_kept(now, kind) == part_kept(was, kind)
 }
@@ -51,7 +51,7 @@ pub spec fn has_same_size(was: Ingredient, now: Ingredient) -> Bool {
   claim if now.contents == was.contents { result }
 
   (from, to) = (now.contents.unit.kind, was.contents.unit.kind)
-  stated = if can_measure(now, to) { now.conversions } else { was.conversions }
+  stated = if can_convert(now, to) { now.conversions } else { was.conversions }
   (from == to or (stated.can_weigh(from) and stated.can_weigh(to)))
     and true_conversion(stated, now.contents, to).equals(true_size(was.contents))
 }

@@ -3,7 +3,7 @@
 import ./amount { Amount }
 import ./counting
 import ./fraction { Fraction }
-import ./holding_meaning { can_measure, equals_old_packs, part_kept }
+import ./holding_meaning { can_convert, equals_old_packs, part_kept }
 import ./items { Id, Ingredient, Quantity }
 import ./kitchen { Kitchen }
 import ./meaning {
@@ -11,7 +11,7 @@ import ./meaning {
   true_amount, true_conversion, true_converted, true_cost, true_grams, true_share, true_size,
 }
 import ./repacking_meaning { differ_only_in_lines, keeps_amounts, recipe_keeps_amounts }
-import ./units { Conversions, Kind, Measure }
+import ./units { Conversions, Kind, UnitAmount }
 
 pub proof fn a_new_pack_changes_no_cost(before: Kitchen, after: Kitchen, saved: Id, recipe: Id) {
   require is_new_pack_at_same_rate(before, after, saved)
@@ -37,7 +37,7 @@ spec fn is_same_rate(was: Ingredient, now: Ingredient) -> Bool {
     and now.conversions == was.conversions
     and identical(now.measures, was.measures)
     and (now.price is none) == (was.price is none)
-    and can_measure(now, was.contents.unit.kind)
+    and can_convert(now, was.contents.unit.kind)
     and paid(now).over(new_size(was, now)).equals(paid(was).over(true_size(was.contents)))
 }
 
@@ -45,9 +45,9 @@ spec fn paid(bought: Ingredient) -> Fraction {
   Fraction { top: cents_paid(:ingredient(bought)), bottom: 100 }
 }
 
-// What the new pack holds, measured as the old one was.
+// What the new pack holds, in the old one's kind of unit.
 spec fn new_size(was: Ingredient, now: Ingredient) -> Fraction {
-  require can_measure(now, was.contents.unit.kind)
+  require can_convert(now, was.contents.unit.kind)
 
   true_conversion(now.conversions, now.contents, was.contents.unit.kind)
 }
@@ -128,7 +128,7 @@ proof fn a_line_costs_the_same(
   share = true_share(:ingredient(was), before)
   new_share = true_share(:ingredient(now), after)
   if after.unit is not none {
-    a_measure_buys_as_much(was, now, after)
+    a_quantity_buys_as_much(was, now, after)
     if before.unit is none {
       a_rewritten_line_is_as_many_packs(before.amount, was, after)
       fraction.equal_products(true_share(:ingredient(was), after), size, share, size)
@@ -145,30 +145,30 @@ proof fn a_line_costs_the_same(
   fraction.divisors_cancel(paid(now), new_size(was, now), new_share, paid(was), size, share)
 }
 
-proof fn a_measure_buys_as_much(was: Ingredient, now: Ingredient, quantity: Quantity) {
+proof fn a_quantity_buys_as_much(was: Ingredient, now: Ingredient, quantity: Quantity) {
   require now.trim == was.trim
     and now.conversions == was.conversions
     and identical(now.measures, was.measures)
-    and can_measure(now, was.contents.unit.kind)
+    and can_convert(now, was.contents.unit.kind)
   require quantity.unit is not none and not lacks_conversion(:ingredient(was), quantity)
   claim true_share(:ingredient(now), quantity)
     .times(new_size(was, now))
     .equals(true_share(:ingredient(was), quantity).times(true_size(was.contents)))
 
   unit = quantity.unit else return
-  measure = match unit {
-    :standard(standard) => Measure { amount: quantity.amount, unit: standard }
+  given = match unit {
+    :standard(standard) => UnitAmount { amount: quantity.amount, unit: standard }
     :own(id) => was.measures[id].size
   }
 
-  conversions_agree(now.conversions, measure, now.contents, was.contents.unit.kind)
+  conversions_agree(now.conversions, given, now.contents, was.contents.unit.kind)
   if unit is :own(_) {
     a_count_scales_both_sides(
       true_amount(quantity.amount),
-      true_conversion(now.conversions, measure, now.contents.unit.kind),
+      true_conversion(now.conversions, given, now.contents.unit.kind),
       true_size(now.contents),
       new_size(was, now),
-      true_conversion(was.conversions, measure, was.contents.unit.kind),
+      true_conversion(was.conversions, given, was.contents.unit.kind),
     )
   }
 
@@ -177,7 +177,7 @@ proof fn a_measure_buys_as_much(was: Ingredient, now: Ingredient, quantity: Quan
     new_size(was, now),
     true_converted(:ingredient(was), quantity.amount, unit),
     true_size(was.contents),
-    part_kept(was, measure.unit.kind),
+    part_kept(was, given.unit.kind),
   )
 }
 
@@ -192,20 +192,20 @@ proof fn a_count_scales_both_sides(
   claim count.times(one).over(pack).times(size).equals(count.times(needed))
 }
 
-// It comes to the same to convert a measure by way of a number of packs.
-proof fn conversions_agree(stated: Conversions, measure: Measure, pack: Measure, to: Kind) {
+// It comes to the same to convert an amount by way of a number of packs.
+proof fn conversions_agree(stated: Conversions, given: UnitAmount, pack: UnitAmount, to: Kind) {
   require pack.unit.kind == to or (stated.can_weigh(pack.unit.kind) and stated.can_weigh(to))
-  require measure.unit.kind == to or (stated.can_weigh(measure.unit.kind) and stated.can_weigh(to))
+  require given.unit.kind == to or (stated.can_weigh(given.unit.kind) and stated.can_weigh(to))
 
-  spec packs = true_conversion(stated, measure, pack.unit.kind).over(true_size(pack))
-  claim packs.times(true_conversion(stated, pack, to)).equals(true_conversion(stated, measure, to))
+  spec packs = true_conversion(stated, given, pack.unit.kind).over(true_size(pack))
+  claim packs.times(true_conversion(stated, pack, to)).equals(true_conversion(stated, given, to))
 
   if pack.unit.kind == to { return }
   (via, target) = (true_grams(stated, pack.unit.kind), true_grams(stated, to))
-  halfway = true_conversion(stated, measure, pack.unit.kind)
-  direct = true_conversion(stated, measure, to)
-  if measure.unit.kind != pack.unit.kind {
-    grams = true_size(measure).times(true_grams(stated, measure.unit.kind))
+  halfway = true_conversion(stated, given, pack.unit.kind)
+  direct = true_conversion(stated, given, to)
+  if given.unit.kind != pack.unit.kind {
+    grams = true_size(given).times(true_grams(stated, given.unit.kind))
     fraction.middle_cancels(grams, via, Fraction { top: target.bottom, bottom: target.top }, direct)
   }
 

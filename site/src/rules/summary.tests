@@ -1,4 +1,4 @@
-import ./examples { bought, dollars, measure }
+import ./examples { bought, dollars, unit_amount }
 import ./items { Ingredient }
 
 test "a dish is priced by the portion, and its menu price is held to the target" {
@@ -12,7 +12,7 @@ test "a dish is priced by the portion, and its menu price is held to the target"
 }
 
 test "a unit cost allows for trim" {
-  trout = Ingredient { ..bought("trout", measure(80, :oz), none), trim: 40 }
+  trout = Ingredient { ..bought("trout", unit_amount(80, :oz), none), trim: 40 }
   expect unit_cost(:ingredient(trout), dollars(30)) == (dollars(10), :lb)
 }
 
@@ -28,7 +28,7 @@ test "a unit cost is by the kilo, pound, liter, cup or piece, to suit how it's b
     (1, :dozen, 2, :piece),
   ]
   for (size, unit, cost, per) in cases {
-    item = Item.ingredient(bought("a", measure(size, unit), 24.00))
+    item = Item.ingredient(bought("a", unit_amount(size, unit), 24.00))
     expect unit_cost(item, dollars(24)) == (dollars(cost), per)
   }
 }

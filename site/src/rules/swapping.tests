@@ -1,6 +1,6 @@
 import ../sample
 import ./amount { Amount }
-import ./examples { count, dish, garlic, kitchen_of, line, measure, measures, sauce, written }
+import ./examples { count, dish, garlic, kitchen_of, line, measures, sauce, unit_amount, written }
 import ./items { Ingredient, Line, LineUnit, OwnMeasure, Quantity, Recipe, Sauce, Trim }
 import ./kitchen { Kitchen }
 import ./ratio { Ratio }
@@ -70,11 +70,11 @@ test "a swapped line has what its count held after trimming, by a model in whole
 ) {
   scoop = OwnMeasure {
     name: "scoop",
-    size: measure(size, unit),
+    size: unit_amount(size, unit),
     is_as_bought: counting == :as_bought,
   }
 
-  (whole, own) = (measure(size + 1, unit), measures([scoop]))
+  (whole, own) = (unit_amount(size + 1, unit), measures([scoop]))
   was: Item = if is_sauce {
     :recipe(Recipe { name: "a", role: :sauce(Sauce { makes: whole, measures: own }) })
   } else {
@@ -116,7 +116,7 @@ fn linked(links: [(Name, Name)], swap: Swap? = none) -> Items {
       lines.push(Line { ..made, id: "{at}" })
     }
 
-    (Text(name.name), sauce(name.name, measure(2, :liter), lines))
+    (Text(name.name), sauce(name.name, unit_amount(2, :liter), lines))
   })
 }
 

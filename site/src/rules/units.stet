@@ -43,16 +43,17 @@ pub table small_unit(unit: Unit) -> Unit {
   else             => :fl_oz
 }
 
-pub data Measure { amount: Amount, unit: Unit }
+// An amount in a standard unit, such as 2 cups. A clove or a ladle is an OwnMeasure, in items.stet.
+pub data UnitAmount { amount: Amount, unit: Unit }
 
-pub fn Measure.in_base_units(self) -> Ratio {
+pub fn UnitAmount.in_base_units(self) -> Ratio {
   claim result.top() > 0 and result.equals(true_size(self))
 
   @amount.ratio().times(@unit.in_base_units())
 }
 
-pub type Weight = Measure where it.unit.kind == :weight
-pub type Volume = Measure where it.unit.kind == :volume
+pub type Weight = UnitAmount where it.unit.kind == :weight
+pub type Volume = UnitAmount where it.unit.kind == :volume
 
 // As in "1 cup weighs 125 g".
 pub data Density { volume: Volume, weight: Weight }
@@ -84,17 +85,17 @@ pub fn Conversions.grams_in_one(self, kind: Kind) -> Ratio? {
   }
 }
 
-// Returns the measure in grams, milliliters or pieces.
-pub fn Conversions.convert(self, measure: Measure, to: Kind) -> Ratio? {
-  spec from = measure.unit.kind
+// Returns what's given in grams, milliliters or pieces.
+pub fn Conversions.convert(self, given: UnitAmount, to: Kind) -> Ratio? {
+  spec from = given.unit.kind
   claim (result is not none) == (from == to or (@can_weigh(from) and @can_weigh(to)))
 
-  claim if result is some(converted) { converted.equals(true_conversion(self, measure, to)) }
+  claim if result is some(converted) { converted.equals(true_conversion(self, given, to)) }
 
   // Converting never makes something vanish, and so come free.
   claim if result is some(converted) { converted.top() > 0 }
 
-  if measure.unit.kind == to { return measure.in_base_units() }
-  grams = measure.in_base_units().times(try @grams_in_one(measure.unit.kind))
+  if given.unit.kind == to { return given.in_base_units() }
+  grams = given.in_base_units().times(try @grams_in_one(given.unit.kind))
   grams.over(try @grams_in_one(to))
 }

@@ -1,4 +1,4 @@
-import ./examples { measure }
+import ./examples { unit_amount }
 
 test "each unit is the right multiple of a smaller one" {
   multiples: [(Unit, Int, Unit)] = [
@@ -7,7 +7,7 @@ test "each unit is the right multiple of a smaller one" {
     (:dozen, 12, :piece),
   ]
   for (large, count, small) in multiples {
-    expect Conversions {}.convert(measure(count, small), large.kind) == large.in_base_units()
+    expect Conversions {}.convert(unit_amount(count, small), large.kind) == large.in_base_units()
   }
 }
 
@@ -18,20 +18,23 @@ test "the US units are tied to the metric ones by their definitions" {
 }
 
 test "volume and weight are converted only by a stated density" {
-  honey = Conversions { density: Density { volume: measure(1, :cup), weight: measure(336, :g) } }
-  expect honey.convert(measure(2, :tbsp), :weight) == Ratio.whole(42)
-  expect honey.convert(measure(7, :g), :volume) == Unit.tsp.in_base_units()
-  expect honey.convert(measure(1, :piece), :weight) is none
+  honey = Conversions {
+    density: Density { volume: unit_amount(1, :cup), weight: unit_amount(336, :g) },
+  }
 
-  expect Conversions {}.convert(measure(1, :ml), :weight) is none
-  expect Conversions {}.convert(measure(1, :oz), :volume) is none
+  expect honey.convert(unit_amount(2, :tbsp), :weight) == Ratio.whole(42)
+  expect honey.convert(unit_amount(7, :g), :volume) == Unit.tsp.in_base_units()
+  expect honey.convert(unit_amount(1, :piece), :weight) is none
+
+  expect Conversions {}.convert(unit_amount(1, :ml), :weight) is none
+  expect Conversions {}.convert(unit_amount(1, :oz), :volume) is none
 }
 
 test "spoons become pieces only when both have been weighed" {
-  var garlic = Conversions { piece_weight: measure(6, :g) }
-  expect garlic.convert(measure(1, :dozen), :weight) == Ratio.whole(72)
-  expect garlic.convert(measure(1, :tbsp), :count) is none
+  var garlic = Conversions { piece_weight: unit_amount(6, :g) }
+  expect garlic.convert(unit_amount(1, :dozen), :weight) == Ratio.whole(72)
+  expect garlic.convert(unit_amount(1, :tbsp), :count) is none
 
-  garlic.density = Density { volume: measure(1, :tsp), weight: measure(3, :g) }
-  expect garlic.convert(measure(1, :tbsp), :count) == Ratio(3, 2)
+  garlic.density = Density { volume: unit_amount(1, :tsp), weight: unit_amount(3, :g) }
+  expect garlic.convert(unit_amount(1, :tbsp), :count) == Ratio(3, 2)
 }

@@ -236,7 +236,7 @@ test "a tab that hasn't heard of a clove's new size can't add cloves" {
   tab.visit("/recipes/coq-au-vin")
   tab.type("Add a line", "6 cloves garlic")
   change_ingredient_unheard(tab, "garlic", garlic => {
-    for _, edit clove in garlic.measures { clove.size = examples.measure(5, :g) }
+    for _, edit clove in garlic.measures { clove.size = examples.unit_amount(5, :g) }
   })
 
   tab.press("enter")

@@ -1,7 +1,7 @@
 // The fields of the form in item_form.stet.
 import icons { Icon }
 import ../book
-import ../drafts { Field, ItemDraft, MeasureDraft, Mistake, OwnMeasureDraft }
+import ../drafts { Field, ItemDraft, UnitAmountDraft, Mistake, OwnMeasureDraft }
 import ../rules/items { Id, Item, Pack }
 import ../rules/units { Kind, Unit }
 
@@ -21,7 +21,7 @@ pub view ItemFields(
   } else if item.dish() is none {
     <div class="sentence">
       <span>"One batch makes"</span>
-      <MeasureField id="whole" label="Batch size" measure={edit @draft.whole}/>
+      <UnitAmountField id="whole" label="Batch size" draft={edit @draft.whole}/>
     </div>
     <small class="muted">"Measure it when it's finished, after any reducing or straining."</small>
     <Conversions draft={edit @draft} focus={focus}/>
@@ -59,7 +59,7 @@ view Purchase(edit draft: ItemDraft, focus: Field) {
         for pack in Pack.all { <option value={pack.name}>{pack.name}</option> }
       </select>
       <span>"holds"</span>
-      <MeasureField id="whole" label="Pack size" measure={edit @draft.whole}/>
+      <UnitAmountField id="whole" label="Pack size" draft={edit @draft.whole}/>
     </div>
     <div class="sentence">
       <span>"The whole {@draft.pack.name} costs"</span>
@@ -94,24 +94,24 @@ view Conversions(edit draft: ItemDraft, focus: Field) {
   <fieldset>
     <legend>"Conversions, if you need them"</legend>
     <div class="sentence">
-      <MeasureField id="volume" label="Volume" kind={:volume} measure={edit @draft.volume}/>
+      <UnitAmountField id="volume" label="Volume" kind={:volume} draft={edit @draft.volume}/>
       <span>"weighs"</span>
-      <MeasureField
+      <UnitAmountField
         id="weight"
         label="Weight of that volume"
         kind={:weight}
         autofocus={focus == :weight}
-        measure={edit @draft.weight}
+        draft={edit @draft.weight}
       />
     </div>
     <div class="sentence">
       <span>"One whole piece weighs"</span>
-      <MeasureField
+      <UnitAmountField
         id="piece_weight"
         label="Weight of one piece"
         kind={:weight}
         autofocus={focus == :piece_weight}
-        measure={edit @draft.piece_weight}
+        draft={edit @draft.piece_weight}
       />
     </div>
     <small class="muted">
@@ -170,11 +170,11 @@ view MeasureRow(row: Int, is_bought: Bool, autofocus: Bool, edit own: OwnMeasure
         value={edit @own.name}
       />
       <span>"holds"</span>
-      <MeasureField
+      <UnitAmountField
         id="size-{row}"
         label="Size of {which}"
         autofocus={autofocus}
-        measure={edit @own.size}
+        draft={edit @own.size}
       />
     </div>
     <div class="sentence">
@@ -206,10 +206,10 @@ view MeasureRow(row: Int, is_bought: Bool, autofocus: Bool, edit own: OwnMeasure
   </div>
 }
 
-view MeasureField(label: Str, kind: Kind? = none, edit measure: MeasureDraft, ...input) {
-  <span class="measure">
-    <input aria-label={label} autocomplete="off" value={edit @measure.amount} .../>
-    <select aria-label="{label}: unit" value={edit @measure.unit}>
+view UnitAmountField(label: Str, kind: Kind? = none, edit draft: UnitAmountDraft, ...input) {
+  <span class="unit-amount">
+    <input aria-label={label} autocomplete="off" value={edit @draft.amount} .../>
+    <select aria-label="{label}: unit" value={edit @draft.unit}>
       for unit in Unit.all if kind is none or unit.kind == kind {
         <option value={unit.name}>{unit.label}</option>
       }

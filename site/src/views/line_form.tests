@@ -54,7 +54,7 @@ test "a tab that hasn't heard of the case can't add a bottle as one" {
   tab.click("Remove line")
   tab.type("Add a line", "1 bottle red wine")
   change_ingredient_unheard(tab, "red-wine", wine => {
-    (wine.pack, wine.contents) = (:case, examples.measure(9000, :ml))
+    (wine.pack, wine.contents) = (:case, examples.unit_amount(9000, :ml))
   })
 
   tab.press("enter")

@@ -57,8 +57,8 @@ fn introduction(was: Item, now: Item, listed: [Use]) -> Text {
 }
 
 fn size(own: OwnMeasure, other: OwnMeasure) -> Text {
-  if own.is_as_bought == other.is_as_bought { return words.measure(own.size) }
-  "{words.measure(own.size)} {if own.is_as_bought { "as bought" } else { "trimmed" }}"
+  if own.is_as_bought == other.is_as_bought { return words.unit_amount(own.size) }
+  "{words.unit_amount(own.size)} {if own.is_as_bought { "as bought" } else { "trimmed" }}"
 }
 
 // It's just what the line would become, or is rounded if no line could say it.
