@@ -24,7 +24,7 @@ pub fn check_line(recipe: Id, line: Line, seen: Kitchen, newest: Kitchen) {
 
 // `was` is the old item, as its form found it.
 pub fn check_swap(swap: Swap, was: Item, seen: Kitchen, newest: Kitchen) {
-  is_offered = newest.items.get(swap.to) is some(item) and item.dish() is none
+  is_offered = newest.items.get(swap.to) is some(item) and not item.is_dish()
   if newest.items.get(swap.from) != was or not is_offered { fail Conflict.changed }
   for id in swap.recipes {
     if newest.items.get(id) is some(recipe) and recipe.calls_for(swap.from) { continue }

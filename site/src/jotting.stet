@@ -59,7 +59,7 @@ fn Jotting.add_named(edit self, reading: Reading, id: Id, item: Item) {
   if reading.quantity_of(item) is not none {
     @named.push(id)
     @names_an_item = true
-  } else if item.dish() is none and reading.new_measure_name() is some(name) {
+  } else if not item.is_dish() and reading.new_measure_name() is some(name) {
     @new_measures.push(NewMeasure { item: id, name, reading })
   }
 }

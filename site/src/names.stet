@@ -36,10 +36,10 @@ pub fn items_called(typed: Str, kitchen: Kitchen) -> List<Id> {
       }
     } else if name == wanted {
       :loosely_whole
-    } else if item.dish() is none {
-      :part
-    } else {
+    } else if item.is_dish() {
       :part_of_a_dish
+    } else {
+      :part
     }
 
     found.push((Int(fit), at, name, id))

@@ -93,7 +93,7 @@ pub fn unit_of(item: Item, unit: LineUnit?, plural: Bool) -> Text {
   }
 
   if unit is some(:standard(named)) {
-    if named == :piece and item.dish() is not none {
+    if named == :piece and item.is_dish() {
       return if plural { "portions" } else { "portion" }
     }
 

@@ -119,6 +119,10 @@ pub fn Item.dish(self) -> Dish? {
   if self is :recipe(recipe) and recipe.role is :dish(dish) { dish } else { none }
 }
 
+pub fn Item.is_dish(self) -> Bool { self is :recipe(recipe) and recipe.role is :dish(_) }
+
+pub fn Item.is_sauce(self) -> Bool { self is :recipe(recipe) and recipe.role is :sauce(_) }
+
 // How much there is in one pack, or in one batch.
 pub fn Item.whole(self) -> UnitAmount {
   claim if self is :ingredient(ingredient) { result == ingredient.contents }

@@ -82,7 +82,7 @@ fn missing_conversions(used: Item, line: Line) -> List<Lack> {
   unit = line.quantity.unit else return []
   kinds = [used.kind_of(unit), used.whole().unit.kind]
   if kinds[0] == kinds[1] { return [] }
-  if used.dish() is not none { return [:not_by_portion] }
+  if used.is_dish() { return [:not_by_portion] }
 
   unweighed = kinds.filter(kind => used.conversions().grams_in_one(kind) is none)
   unweighed.map(kind => if kind == Kind.volume { Lack.density } else { Lack.piece_weight })

@@ -60,9 +60,7 @@ view Sheet(id: Id, item: Item) {
     <header>
       <hgroup>
         <h1>{item.title()}</h1>
-        <p>
-          "{if item.dish() is none { "House sauce" } else { "Dish" }} · makes {words.whole(item)}"
-        </p>
+        <p>"{if item.is_sauce() { "House sauce" } else { "Dish" }} · makes {words.whole(item)}"</p>
       </hgroup>
       <Actions id={id} item={item}/>
     </header>

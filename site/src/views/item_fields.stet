@@ -18,7 +18,7 @@ pub view ItemFields(
   if item is :ingredient(_) {
     <Purchase draft={edit @draft} focus={focus}/>
     <Conversions draft={edit @draft} focus={focus}/>
-  } else if item.dish() is none {
+  } else if item.is_sauce() {
     <div class="sentence">
       <span>"One batch makes"</span>
       <UnitAmountField id="whole" label="Batch size" draft={edit @draft.whole}/>
@@ -33,7 +33,7 @@ pub view ItemFields(
     </label>
   }
   <Objection mistake={@mistake} row={none}/>
-  if item.dish() is none {
+  if not item.is_dish() {
     <Measures
       is_bought={item is :ingredient(_)}
       focused={new_measure}

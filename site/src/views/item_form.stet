@@ -115,7 +115,7 @@ pub view ItemDialog(editing: Editing, on.save, on.delete, on.close) {
         }
       </div>
       <footer>
-        if not @users.is_empty() and editing.item.dish() is none {
+        if not @users.is_empty() and not editing.item.is_dish() {
           // A measure that the form opened with isn't saved either.
           <button
             type="button"
@@ -161,5 +161,5 @@ pub view ItemDialog(editing: Editing, on.save, on.delete, on.close) {
 }
 
 fn noun(item: Item) -> Text {
-  if item is :ingredient(_) { "ingredient" } else if item.dish() is none { "sauce" } else { "dish" }
+  if item is :ingredient(_) { "ingredient" } else if item.is_sauce() { "sauce" } else { "dish" }
 }

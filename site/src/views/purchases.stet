@@ -56,7 +56,7 @@ fn read_portions(typed: Str) -> Count? {
 }
 
 pub view Purchases(id: Id, item: Item) {
-  live is_dish = item.dish() is not none
+  live is_dish = item.is_dish()
   live per_batch = item.dish()?.portions else 1
 
   // A field that's tied to a number can't tell a blank from a mistake.

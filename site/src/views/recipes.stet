@@ -29,7 +29,7 @@ fn recipes_by_name() -> List<Listed> {
 pub view Recipes() at "/" in Layout {
   var editing: Editing? = none
   live recipes = recipes_by_name()
-  live sauces = @recipes.filter(listed => listed.item.dish() is none)
+  live sauces = @recipes.filter(listed => listed.item.is_sauce())
 
   <title>"Cost of a Plate"</title>
   <header>

@@ -14,7 +14,7 @@ pub view SwapForm(id: Id, was: Item, on.swap, on.close) {
   var picked: Id? = none
   var unticked = Set<Id>()
   live offered = names.items_called(@typed.trim(), book.kitchen)
-    .filter(other => other != id and book.kitchen.item(other).dish() is none)
+    .filter(other => other != id and not book.kitchen.item(other).is_dish())
   live listed = book.kitchen.items.keys().filter(recipe => book.kitchen.item(recipe).calls_for(id))
   live ticked = @listed.filter(recipe => not @unticked.has(recipe))
   live chosen: Swap? = if @picked is some(to) and @offered.has(to) and not @ticked.is_empty() {
