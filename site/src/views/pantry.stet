@@ -11,8 +11,8 @@ import ../rules/summary
 import ../words
 import ./item_form { Editing, ItemForm }
 import ./layout { Layout }
+import ./price_input { PriceInput }
 import ./ripple { RipplePanel }
-import ./unsaved { PriceInput }
 
 data Stocked {
   id: Id,

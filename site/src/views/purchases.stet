@@ -1,18 +1,14 @@
 // A recipe as nothing but what's bought, scaled to how much is to be cooked.
 import fields
-import unicode
 import extra/data_table
+import ../batches { read_batches }
 import ../book
 import ../drafts
-import ../rules/amount { Amount }
 import ../rules/costing { whole_cost }
 import ../rules/items { Id, Item }
 import ../rules/ordering
-import ../rules/ratio { Ratio }
 import ../rules/tracing { Need }
 import ../words
-
-type Count = Int where it >= 1
 
 // `dollars` is only for sorting by.
 data Purchase { id: Id, name: Text, amount: Text, order: Text, cost: Text, dollars: F64 }
@@ -36,27 +32,7 @@ fn hedged(text: Str, need: Need) -> Text {
   if need.count.is_zero() { "?" } else { "at least {text}" }
 }
 
-// Returns none unless it's an amount of a sauce, whole portions of a dish, or a blank.
-fn read_batches(typed: Str, item: Item) -> Ratio? {
-  if typed.is_blank() { return Ratio.whole(1) }
-  dish = item.dish() else return (try Amount.parse(typed)).ratio()
-  Ratio(try read_portions(typed), dish.portions)
-}
-
-// The digits may be of any script, and may have commas between the thousands.
-fn read_portions(typed: Str) -> Count? {
-  var plain = ""
-  for char in unicode.trim(typed).chars {
-    plain.add(if unicode.digit_value(char) is some(digit) { "{digit}" } else { "{char}" })
-  }
-
-  portions = try plain.replace(",", "").to_int()
-  if plain.has(',') and plain != portions.with_commas() { return none }
-  Count.of(portions)
-}
-
 pub view Purchases(id: Id, item: Item) {
-  live is_dish = item.is_dish()
   live per_batch = item.dish()?.portions else 1
 
   // A field that's tied to a number can't tell a blank from a mistake.
@@ -78,9 +54,9 @@ pub view Purchases(id: Id, item: Item) {
     data_table.table(@rows, row => row.id, @columns, default_sort: "-dollars", is_paged: false)
 
   <label>
-    if @is_dish { "Portions to cook" } else { "Batches to make" }
+    if item.is_dish() { "Portions to cook" } else { "Batches to make" }
     <input
-      inputmode={if @is_dish { "numeric" }}
+      inputmode={if item.is_dish() { "numeric" }}
       autocomplete="off"
       aria-invalid={@batches is none}
       placeholder="{@per_batch}"
@@ -99,7 +75,7 @@ pub view Purchases(id: Id, item: Item) {
     </p>
   } else {
     <p class="alert danger" role="alert">
-      if @is_dish { "Enter a whole number, from 1 up." } else { {drafts.amount_advice} }
+      if item.is_dish() { "Enter a whole number, from 1 up." } else { {drafts.amount_advice} }
     </p>
   }
 }

@@ -6,8 +6,8 @@ import ../rules/pricing { Rounding }
 import ../rules/summary { DishSummary }
 import ../words
 import ./plate { Plate }
+import ./price_input { PriceInput }
 import ./standing { StandingBadge }
-import ./unsaved { PriceInput }
 
 pub view DishReceipt(id: Id, item: Item, dish: Dish) {
   live batch = whole_cost(book.costs, id)
