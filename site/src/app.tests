@@ -1,7 +1,7 @@
 import test_tabs { css, open_tab }
 import ./other_tab { change_ingredient_unheard }
 import ./rules/examples
-import ./steps { add_line, reprice }
+import ./steps { add_line, fill_in, pack_of, portion_cost, reprice }
 
 with test_tabs
 
@@ -130,4 +130,34 @@ test "a stray click outside a form loses nothing" {
   tab.pointer_down()
   tab.pointer_up()
   expect tab.count(css("dialog")) == 1 and tab.value(field) == "19"
+}
+
+test "the example in README.md runs as it's shown" {
+  set_time_limit(120s)
+  tab = open_tab("/")
+  for button in ["Start your own kitchen", "Replace", "New dish"] { tab.click(button) }
+  fill_in(tab, [("Name", "Mash"), ("Portions", "4")])
+  tab.click("Save")
+
+  add_line(tab, "2 lb Potatoes")
+  fill_in(tab, pack_of("sack", "50", "lb", "32") + [("Percent trimmed", "20")])
+  tab.click("Save")
+  add_line(tab, "4 tbsp Butter")
+  fill_in(tab, pack_of("box", "1", "lb", "4.40"))
+  tab.click("Save")
+  expect tab.texts(css(".entry")) == ["2 lb Potatoes $1.60", "4 tbsp Butter $?"]
+
+  tab.click("Weigh a cup")
+  tab.type("Weight of that volume", "227")
+  tab.click("Save")
+  expect tab.texts(css(".entry"))[1] == "4 tbsp Butter $0.55"
+  expect tab.texts(css(".total b")) == ["$2.15"] and portion_cost(tab) == "$0.54"
+  expect tab.value("Target margin") == "70" and tab.texts(css("output")) == ["$2.00"]
+
+  tab.click("Use this price")
+  expect tab.texts(css(".figure")).has("Margin 73.1%") and tab.is_visible("On target")
+
+  tab.click(css("nav a", text: "Pantry"))
+  reprice(tab, "Potatoes", "48")
+  expect tab.texts(css(".ripple li")) == ["Mash Under target $0.54 → $0.74 per portion"]
 }
