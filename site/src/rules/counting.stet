@@ -1,9 +1,8 @@
 // The theorem that a count of a measure costs what the amount that it holds would, in every recipe
 // above it. None of this runs.
-import ./amount { Amount }
 import ./fraction { Fraction }
 import ./holding_meaning { equals_old_measures, is_same_but_for_lines, left_after }
-import ./items { Id, Item, Line, Quantity }
+import ./items { Id, Item, Quantity }
 import ./kitchen { Kitchen }
 import ./meaning {
   are_first_lines_known, cost_of_first_lines, is_fully_known, lacks_conversion, true_amount,

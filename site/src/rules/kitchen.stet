@@ -1,7 +1,7 @@
 // All of a cook's ingredients and recipes, kept so that no recipe can contain itself.
 import ./holding { Inexact, Use }
 import ./holding_meaning { is_same_input }
-import ./items { Id, Item, LineUnit, Quantity }
+import ./items { Id, Item }
 import ./repacking
 import ./repacking_meaning {
   can_spell_out, differ_only_in_lines, is_recounted, is_spelled_out, keeps_amounts,

@@ -1,4 +1,4 @@
-import test_tabs { BrowserTab, css, open_tab, role }
+import test_tabs { css, open_tab, role }
 import unicode
 import ../other_tab { change_ingredient_unheard }
 import ../rules/examples

@@ -1,4 +1,4 @@
-import test_tabs { BrowserTab, css, open_tab, role }
+import test_tabs { css, open_tab, role }
 import ../other_tab { saved_text }
 import ../steps { add_line, edit_ingredient, fill_in, pack_of, portion_cost, reprice }
 import ./measuring { add_measure }

@@ -3,7 +3,7 @@ import locale
 import widgets/dialog
 import ../book
 import ../rules/holding { Use }
-import ../rules/items { Id, Item, LineUnit, OwnMeasure, Quantity }
+import ../rules/items { Id, Item, OwnMeasure, Quantity }
 import ../rules/repacking
 import ../words
 
